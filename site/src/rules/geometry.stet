@@ -1,0 +1,159 @@
+// Points and rings on the map. Coordinates are whole numbers, so nothing here is ever rounded.
+//
+// A ring is a list of corners whose last one is joined back to its first.
+import json { Json }
+
+// A unit is a millionth of a degree at the equator, so a polygon can be exported without rounding.
+pub const units_per_meter = 9.0
+
+pub const map_width = 36_000
+pub const map_height = 27_000
+
+// A curve or a polygon may bulge over the edge of the map, but never this far.
+const reach = 1_000_000
+
+pub type Coordinate = Int where -reach <= it <= reach
+
+// The origin is the map's top left corner, and y points down.
+pub data Point is Json { x: Coordinate, y: Coordinate }
+
+pub fn Point.near(x: F64, y: F64) -> Point {
+  Point { x: x.round().to_int_clamped(-reach, reach), y: y.round().to_int_clamped(-reach, reach) }
+}
+
+pub fn Point.is_on_map(self) -> Bool { 0 <= @x <= map_width and 0 <= @y <= map_height }
+
+pub fn Point.kept_on_map(self) -> Point {
+  claim result.is_on_map()
+  claim if @is_on_map() { result == self }
+
+  Point { x: @x.clamp(0, map_width), y: @y.clamp(0, map_height) }
+}
+
+pub fn Point.meters_to(self, other: Point) -> F64 {
+  (across, down) = (F64(other.x - @x), F64(other.y - @y))
+  (across * across + down * down).sqrt() / units_per_meter
+}
+
+// The angle is in radians, clockwise from east.
+pub fn Point.moved(self, meters: F64, angle: F64) -> Point {
+  units = meters * units_per_meter
+  Point.near(F64(@x) + units * angle.cos(), F64(@y) + units * angle.sin())
+}
+
+pub fn Point.angle_to(self, other: Point) -> F64 { F64(other.y - @y).atan2(F64(other.x - @x)) }
+
+// Twice the area of a triangle. It's positive if the corners go clockwise on the map.
+pub fn turn(a: Point, b: Point, c: Point) -> Int {
+  (b.x - a.x) * (c.y - a.y) - (b.y - a.y) * (c.x - a.x)
+}
+
+fn is_on_edge(point: Point, from: Point, to: Point) -> Bool {
+  min(from.y, to.y) <= point.y <= max(from.y, to.y)
+    and min(from.x, to.x) <= point.x <= max(from.x, to.x)
+    and turn(from, to, point) == 0
+}
+
+// Whether a ray that goes east from the point crosses the edge. A corner that's level with the ray
+// counts as above it, so that it isn't counted for both of its edges.
+pub fn is_crossed_east_of(point: Point, from: Point, to: Point) -> Bool {
+  if (from.y > point.y) == (to.y > point.y) { return false }
+  if to.y > from.y { turn(from, to, point) > 0 } else { turn(from, to, point) < 0 }
+}
+
+pub fn corner_after(ring: [Point], index: Int) -> Point {
+  require 0 <= index < ring.size
+
+  ring[if index + 1 == ring.size { 0 } else { index + 1 }]
+}
+
+pub fn corner_before(ring: [Point], index: Int) -> Point {
+  require 0 <= index < ring.size
+
+  ring[if index == 0 { ring.size - 1 } else { index - 1 }]
+}
+
+// A point that's right on the ring is inside it.
+pub fn contains(ring: [Point], point: Point) -> Bool {
+  var is_inside = false
+  for index, from in ring {
+    to = corner_after(ring, index)
+    if is_on_edge(point, from, to) { return true }
+    if is_crossed_east_of(point, from, to) { is_inside = not is_inside }
+  }
+
+  is_inside
+}
+
+// Whether the edge from a to b shares any point with the edge from c to d.
+fn edges_meet(a: Point, b: Point, c: Point, d: Point) -> Bool {
+  if max(a.x, b.x) < min(c.x, d.x) or max(c.x, d.x) < min(a.x, b.x) { return false }
+  if max(a.y, b.y) < min(c.y, d.y) or max(c.y, d.y) < min(a.y, b.y) { return false }
+  straddles(a, b, c, d) and straddles(c, d, a, b)
+}
+
+// Whether the edge from c to d reaches the line that goes through a and b.
+fn straddles(a: Point, b: Point, c: Point, d: Point) -> Bool {
+  (first, second) = (turn(a, b, c), turn(a, b, d))
+  min(first, second) <= 0 <= max(first, second)
+}
+
+// Whether two edges of a ring share more than the corner that joins them, if there is one.
+fn edges_clash(ring: [Point], first: Int, second: Int) -> Bool {
+  require 0 <= first < second < ring.size
+
+  (a, b) = (ring[first], corner_after(ring, first))
+  (c, d) = (ring[second], corner_after(ring, second))
+  if second == first + 1 { return is_on_edge(d, a, b) or is_on_edge(a, c, d) }
+  if first == 0 and second == ring.size - 1 { return is_on_edge(c, a, b) or is_on_edge(b, c, d) }
+  edges_meet(a, b, c, d)
+}
+
+// Whether the edge that starts at this corner keeps clear of all the ring's other edges.
+pub fn is_edge_clear(ring: [Point], edge: Int) -> Bool {
+  require 0 <= edge < ring.size
+
+  for other in 0..ring.size {
+    if other != edge and edges_clash(ring, min(edge, other), max(edge, other)) { return false }
+  }
+
+  true
+}
+
+// Whether the ring encloses an area, and never crosses or touches itself.
+pub fn is_simple(ring: [Point]) -> Bool {
+  claim if result { ring.size >= 3 }
+
+  for second in 0..ring.size {
+    for first in 0..second {
+      if edges_clash(ring, first, second) { return false }
+    }
+  }
+
+  ring.size >= 3
+}
+
+// Twice the area of a simple ring. It's positive if the corners go clockwise on the map.
+pub fn twice_area(ring: [Point]) -> Int {
+  var total = 0
+  for index, from in ring {
+    total += turn(Point { x: 0, y: 0 }, from, corner_after(ring, index))
+  }
+
+  total
+}
+
+pub fn square_kilometers(ring: [Point]) -> F64 {
+  F64(twice_area(ring).abs()) / 2.0 / (units_per_meter * units_per_meter) / 1_000_000.0
+}
+
+// The position of the point that's nearest to `target`.
+pub fn nearest(points: [Point], target: Point) -> Int? {
+  var best: Int? = none, least = 0.0
+  for index, point in points {
+    meters = point.meters_to(target)
+    if best is none or meters < least { (best, least) = (index, meters) }
+  }
+
+  best
+}

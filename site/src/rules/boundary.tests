@@ -1,0 +1,57 @@
+import json
+
+fn at(x: Int, y: Int) -> Point { Point { x: x * 1000, y: y * 1000 } }
+
+fn square() -> Boundary {
+  Boundary.through([at(10, 10), at(20, 10), at(20, 20), at(10, 20)]) else panic("it's a square")
+}
+
+test "the curve passes through each handle, and bulges between them" {
+  boundary = square()
+  for index, handle in boundary.handles { expect boundary.outline[index * 16] == handle }
+  expect boundary.middle_of(0) == Point { x: 15_000, y: 8750 }
+  expect boundary.middle_of(1) == Point { x: 21_250, y: 15_000 }
+}
+
+test "the curve has no kink at a handle, even between a short span and a long one" {
+  boundary = Boundary.through([at(5, 5), at(9, 4), at(30, 10), at(20, 20), at(6, 12)])
+    else panic("it doesn't cross itself")
+  for index, point in boundary.outline {
+    arriving = geometry.corner_before(boundary.outline, index).angle_to(point)
+    leaving = point.angle_to(geometry.corner_after(boundary.outline, index))
+    expect (leaving - arriving).cos() > 0.9
+  }
+}
+
+test "a circle is round" {
+  boundary = Boundary.circle(at(18, 13), 1000.0, 12) else panic("it fits on the map")
+  expect boundary.outline.all(point => 995.0 < point.meters_to(at(18, 13)) < 1001.0)
+}
+
+test "a handle can't be pulled across the curve or onto its neighbor" {
+  expect square().with_handle_moved(0, at(25, 15)) is none
+  expect square().with_handle_moved(0, at(20, 10)) is none
+  expect square().with_handle_moved(0, at(13, 13)) is not none
+}
+
+test "a handle that's pulled off the map stops at its edge" {
+  expect square().with_handle_moved(0, at(-5, 3))?.handles[0] == at(0, 3)
+}
+
+test "a span is split at its middle, including the one that closes the ring" {
+  split = square().with_span_split(3) else panic("there's room for a handle")
+  expect split.handles == square().handles + [Point { x: 8750, y: 15_000 }]
+}
+
+test "there are from 3 to 40 handles" {
+  triangle = square().without_handle(1) else panic("three handles are enough")
+  expect triangle.without_handle(0) is none
+  full = Boundary.circle(at(18, 13), 1000.0, 40) else panic("it fits on the map")
+  expect full.with_span_split(0) is none
+}
+
+test "a saved boundary reads back, unless it's tangled" {
+  expect json.try_decode<Boundary>(json.encode(square())) == square()
+  tangled = [at(10, 10), at(20, 20), at(20, 10), at(10, 20)]
+  expect json.try_decode<Boundary>(json.encode(tangled)) is none
+}

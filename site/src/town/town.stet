@@ -1,0 +1,57 @@
+// A finished town: its streets, and the homes along them.
+import ../rules/geometry { Point }
+import ../rules/rides { Leg, LegSeconds, Rides }
+import ./layout { StreetKind }
+
+// A home stands beside its street. `spot` is the place on the street where its order is handed
+// over.
+pub data Home { key address: Text, place: Point, spot: Size }
+
+// One block's length of street. Its spots are a junction, the stops outside homes, and the next
+// junction, in the direction of travel if it's one-way.
+pub data Street { name: Text, kind: StreetKind, is_one_way: Bool, spots: List<Size> }
+
+pub data Town { name: Text, spots: List<Point>, streets: List<Street>, homes: List<Home> }
+
+pub fn Town.bridges(self) -> List<Street> { @streets.filter(street => street.kind == :bridge) }
+
+pub fn Town.course_of(self, street: Street) -> List<Point> {
+  street.spots.map(spot => @spots[spot])
+}
+
+// Only a bridge can be closed.
+pub fn Street.is_open(self, closed_bridges: [Text]) -> Bool {
+  @kind != :bridge or not closed_bridges.has(@name)
+}
+
+// A kitchen always stands at a junction.
+pub fn Town.junction_near(self, point: Point) -> Size {
+  junctions = @streets.flat_map(street => [street.spots[0], street.spots[street.spots.size - 1]])
+  nearest = geometry.nearest(junctions.map(spot => @spots[spot]), point)
+  junctions[nearest else panic("a town has streets")]
+}
+
+pub fn Town.rides_from(self, kitchens: [Point], closed_bridges: [Text]) -> Rides {
+  Rides(@spots.size, @legs(closed_bridges), kitchens.map(kitchen => @junction_near(kitchen)))
+}
+
+// The legs that go against the streets are listed last, and backward, so that one pass over the
+// list can follow a long street in either direction.
+fn Town.legs(self, closed_bridges: [Text]) -> List<Leg> {
+  var forward = List<Leg>(), backward = List<Leg>()
+  for street in @streets {
+    if not street.is_open(closed_bridges) { continue }
+    for step in 1..street.spots.size {
+      (from, to) = (street.spots[step - 1], street.spots[step])
+      seconds = riding_seconds(@spots[from].meters_to(@spots[to]), street.kind)
+      forward.push(Leg { from, to, seconds })
+      if not street.is_one_way { backward.push(Leg { from: to, to: from, seconds }) }
+    }
+  }
+
+  forward + backward.reversed()
+}
+
+fn riding_seconds(meters: F64, kind: StreetKind) -> LegSeconds {
+  (meters * 3.6 / kind.kilometers_an_hour).round().to_int_clamped(1, 86_400)
+}

@@ -1,0 +1,85 @@
+// Judges each home by whether it's inside the boundary, and whether a rider gets there in time.
+import ../town/town { Home }
+import ./geometry { Point, contains }
+import ./rides { Leg, Rides }
+
+// The longest ride that the service promises.
+pub type Minutes = Int where 2 <= it <= 20
+
+// A home's riding time, which is none if no route leads there.
+pub data TimedHome { place: Point, seconds: Int? }
+
+pub table Verdict | label: Str {
+  served          | "Served on time"
+  late            | "Included but slow"
+  missed          | "Quick but excluded"
+  left_out        | "Rightly left out"
+}
+
+pub fn time_homes(homes: [Home], rides: Rides) -> List<TimedHome> {
+  require homes.all(home => home.spot < rides.spot_count())
+  claim result.size == homes.size
+  claim every i, home in homes {
+    result[i].place == home.place and result[i].seconds == rides.seconds_to(home.spot)
+  }
+
+  homes.map(home => TimedHome { place: home.place, seconds: rides.seconds_to(home.spot) })
+}
+
+pub fn is_on_time(seconds: Int?, promise: Minutes) -> Bool {
+  seconds is some(ride) and ride <= promise * 60
+}
+
+table verdict_for(is_inside: Bool, is_quick: Bool) -> Verdict {
+  true  | true  => :served
+  true  | false => :late
+  false | true  => :missed
+  false | false => :left_out
+}
+
+pub fn judge(homes: [TimedHome], outline: [Point], promise: Minutes) -> List<Verdict> {
+  claim result.size == homes.size
+  claim every i, home in homes {
+    (result[i] is :served | :late) == contains(outline, home.place)
+      and (result[i] is :served | :missed) == is_on_time(home.seconds, promise)
+  }
+
+  // However long the promise is, a home that can't be reached is never shown as quick.
+  claim every i, home in homes {
+    if home.seconds is none { result[i] is :late | :left_out }
+  }
+
+  homes.map(home => verdict_for(contains(outline, home.place), is_on_time(home.seconds, promise)))
+}
+
+// No order is promised that a rider couldn't deliver: a home that's on time has a real route.
+pub proof fn on_time_has_a_route(rides: Rides, home: Home, promise: Minutes) {
+  require home.spot < rides.spot_count() and is_on_time(rides.seconds_to(home.spot), promise)
+  claim rides.route_to(home.spot) is some(route)
+    and rides.is_route(route, home.spot)
+    and route.sum(leg => leg.seconds) <= promise * 60
+}
+
+// No home is wrongly turned away: one that any route reaches within the promise is on time.
+pub proof fn quick_route_is_on_time(found: Rides, home: Home, route: [Leg], promise: Minutes) {
+  require home.spot < found.spot_count() and found.is_route(route, home.spot)
+  require route.sum(leg => leg.seconds) <= promise * 60
+  claim is_on_time(found.seconds_to(home.spot), promise)
+
+  rides.no_route_is_quicker(found, route, home.spot)
+}
+
+pub data Tally { served: Size, late: Size, missed: Size, left_out: Size }
+
+pub fn Tally.of(verdicts: [Verdict]) -> Tally {
+  claim result.served + result.late + result.missed + result.left_out == verdicts.size
+
+  Tally {
+    served: verdicts.count(verdict => verdict == :served),
+    late: verdicts.count(verdict => verdict == :late),
+    missed: verdicts.count(verdict => verdict == :missed),
+    left_out: verdicts.count(verdict => verdict == :left_out),
+  }
+}
+
+pub fn Tally.misplaced(self) -> Int { @late + @missed }

@@ -4,7 +4,7 @@ import ./geometry { Point, contains }
 import ./rides { Leg, Rides }
 
 // The longest ride that the service promises.
-pub type Minutes = Int where 2 <= it <= 20
+pub type Minutes = Int where 2 <= it <= 15
 
 // A home's riding time, which is none if no route leads there.
 pub data TimedHome { place: Point, seconds: Int? }

@@ -1,0 +1,95 @@
+// Ways to read the page back, and a second way to work out what it should show.
+import graph
+import math { pi }
+import test_tabs { BrowserTab, css }
+import ./rules/geometry { Point }
+import ./rules/plan { Plan }
+import ./rules/survey { Verdict }
+import ./town/builder
+
+// The points that a path moves or draws straight to, leaving out each mark's own shape.
+pub fn drawn_points(tab: BrowserTab, selector: Str) -> List<Point> {
+  commands = tab.attribute(css(selector), "d") else panic("{selector} has no path")
+  pieces = commands.replace("L", "M")
+  pieces.split('M').list().filter_map(piece => {
+    (x, rest) = piece.cut(' ')
+    y = try rest
+    digits = y[..y.skip(0, ascii_set("-0123456789"))]
+    Point { x: try x.to_int(), y: try digits.to_int() }
+  })
+}
+
+// Each home's riding time, by the graph library's search and with the speeds written out again.
+pub fn expected_seconds(plan: Plan) -> List<Int?> {
+  town = builder.build(plan.seed)
+  var edges = List<(Int, Int)>(), costs = List<u32>()
+  for street in town.streets.filter(street => not plan.closed_bridges.has(street.name)) {
+    speed = match street.kind {
+      :lane => 12.0
+      :avenue => 18.0
+      :bridge => 15.0
+    }
+
+    for step in 1..street.spots.size {
+      (from, to) = (street.spots[step - 1], street.spots[step])
+      cost = u32(
+        (town.spots[from].meters_to(town.spots[to]) * 3.6 / speed).round().to_int_clamped(1, 999)
+      )
+      edges.push((from, to))
+      costs.push(cost)
+      if street.is_one_way { continue }
+      edges.push((to, from))
+      costs.push(cost)
+    }
+  }
+
+  network = graph.Network.from_edges(town.spots.size, edges) else panic("a street leads nowhere")
+  starts = plan.kitchens.map(kitchen => town.spots.find(kitchen) else panic("it's at no junction"))
+  paths = network.shortest_paths(starts, costs)
+  town.homes.map(home => paths.cost(home.spot))
+}
+
+// Adds up the angles that the ring's edges fill, as seen from the point.
+pub fn is_encircled(ring: [Point], point: Point) -> Bool {
+  var angle = 0.0
+  for index, from in ring {
+    to = ring[(index + 1) % ring.size]
+    (ax, ay, bx, by) = (from.x - point.x, from.y - point.y, to.x - point.x, to.y - point.y)
+    (cross, dot) = (ax * by - ay * bx, ax * bx + ay * by)
+    if cross == 0 and dot <= 0 { return true }
+    angle += F64(cross).atan2(F64(dot))
+  }
+
+  angle.abs() > pi
+}
+
+// The verdicts for the curve that's on the screen, and the rest of this plan.
+pub fn expected_verdicts(tab: BrowserTab, plan: Plan) -> List<Verdict> {
+  outline = drawn_points(tab, ".outline")
+  times = expected_seconds(plan)
+  var verdicts = List<Verdict>()
+  for index, home in builder.build(plan.seed).homes {
+    is_quick = (times[index] else 1_000_000) <= 60 * plan.promise
+    verdicts.push(match (is_encircled(outline, home.place), is_quick) {
+      (true, true) => :served
+      (true, false) => :late
+      (false, true) => :missed
+      (false, false) => :left_out
+    })
+  }
+
+  verdicts
+}
+
+pub fn expect_homes_judged(tab: BrowserTab, plan: Plan) {
+  homes = builder.build(plan.seed).homes
+  verdicts = expected_verdicts(tab, plan)
+  for verdict in Verdict.all {
+    var places = List<Point>()
+    for index, home in homes {
+      if verdicts[index] == verdict { places.push(home.place) }
+    }
+
+    expect drawn_points(tab, ".homes .{verdict.name}") == places
+  }
+}

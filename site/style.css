@@ -37,3 +37,4 @@
 
 .app h1 { margin: 0; font-size: 1.1rem; white-space: nowrap }
 .app > main { display: grid; grid-template-columns: minmax(0, 1fr) 25rem }
+.town-name { margin: 0 auto 0 0; color: var(--muted-foreground) }

@@ -93,3 +93,24 @@ pub fn expect_homes_judged(tab: BrowserTab, plan: Plan) {
     expect drawn_points(tab, ".homes .{verdict.name}") == places
   }
 }
+
+// Moves the pointer to a point of the map, however that's zoomed.
+pub fn point_to(tab: BrowserTab, point: Point) {
+  sheet = tab.bounding_box(css(".sheet"))
+  frame = tab.bounding_box(css(".map"))
+  x = sheet.x - frame.x + F64(point.x) / 36_000.0 * sheet.width
+  y = sheet.y - frame.y + F64(point.y) / 27_000.0 * sheet.height
+  tab.point_at(css(".map"), x, y)
+}
+
+// Takes hold of a piece and moves it, without letting go.
+pub fn pull(tab: BrowserTab, piece: Str, to: Point) {
+  tab.hover(piece)
+  tab.pointer_down()
+  point_to(tab, to)
+}
+
+// Where the drawn curve has this handle. They're numbered from 1, as they are on the page.
+pub fn handle_place(tab: BrowserTab, number: Int) -> Point {
+  drawn_points(tab, ".outline")[16 * (number - 1)]
+}

@@ -6,3 +6,22 @@
 
 .zone { fill: var(--zone) }
 .outline { fill: none; stroke: var(--ink); stroke-width: calc(85px / sqrt(var(--zoom))); stroke-linejoin: round }
+
+.hint {
+  position: absolute;
+  top: 0.75rem;
+  left: 0.75rem;
+  display: flex;
+  align-items: center;
+  gap: 0.75rem;
+  max-width: calc(100% - 1.5rem);
+  min-height: 2.4rem;
+  padding: 0.2rem 0.75rem;
+  border-radius: var(--radius);
+  background: var(--card);
+  box-shadow: 0 1px 4px #0003;
+  pointer-events: none;
+}
+
+.hint button { margin-right: -0.4rem; pointer-events: auto }
+.hint.refused { color: var(--late) }

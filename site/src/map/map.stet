@@ -1,7 +1,9 @@
 // The map, which can be zoomed and panned, with everything that's drawn on it.
 import extra/zoomable { Zoom, Zoomable }
 import ../rules/geometry { map_height, map_width }
+import ../state/editing
 import ../state/session
+import ./handles { Handles }
 import ./homes { Homes }
 import ./land { Land, Streets }
 import ./paths
@@ -12,7 +14,13 @@ pub view TownMap() {
 
   <section class="map" aria-label="Map">
     <Zoomable label="Map of {session.town.name}" zoom={edit @zoom} most={6.0} fills wheel_zooms>
-      <div class="sheet" style.--zoom="{@zoom.scale}">
+      <div
+        class="sheet"
+        style.--zoom="{@zoom.scale}"
+        on.pointermove={editing.follow(event)}
+        on.pointerup={editing.release(event)}
+        on.pointercancel={editing.interrupt(event)}
+      >
         <svg viewBox="0 0 {map_width} {map_height}" aria-hidden="true">
           <Land/>
           <path class="zone" d={@outline}/>
@@ -20,7 +28,24 @@ pub view TownMap() {
           <Homes/>
           <path class="outline" d={@outline}/>
         </svg>
+        <Handles/>
       </div>
     </Zoomable>
+    <Hint/>
   </section>
+}
+
+view Hint() {
+  <div class="hint" class.refused={editing.is_blocked}>
+    if editing.is_blocked {
+      <span role="alert">"The boundary can’t cross itself, and handles need a little room."</span>
+    } else if editing.chosen_handle is some(index) {
+      <span>
+        "Handle {index + 1}" <span class="wide-only">": drag it, or use the arrow keys."</span>
+      </span>
+      <button class="small" on.click={editing.remove_handle(index)}>"Remove handle"</button>
+    } else {
+      <span>"Drag the numbered handles to reshape the zone. Pull a + to add one."</span>
+    }
+  </div>
 }

@@ -1,9 +1,16 @@
 // The plan that's being worked on, and what follows from it.
+//
+// A gesture changes `current` as it goes. When it ends it's settled, as one step to undo, and if
+// it's interrupted the plan goes back to how it was.
+import extra/undo { History }
+import ../rules/boundary { Boundary }
 import ../rules/plan { Plan }
 import ../rules/survey { Tally }
 import ../town/builder
 
 pub var current = Plan(1)
+var settled = @current
+var history = History<Plan>.new(max_steps: 200)
 
 // Each part of the plan is named by itself, so that moving a handle doesn't rebuild the town.
 pub live seed = @current.seed
@@ -17,3 +24,26 @@ pub live rides = @town.rides_from(@kitchens, @closed_bridges)
 pub live homes = survey.time_homes(@town.homes, @rides)
 pub live verdicts = survey.judge(@homes, @boundary.outline, @promise)
 pub live tally = Tally.of(@verdicts)
+
+pub live can_undo = @history.can_undo()
+pub live can_redo = @history.can_redo()
+
+pub fn reshape(take reshaped: Boundary) { @current.boundary = reshaped }
+
+pub fn settle() {
+  if @current == @settled { return }
+  @history.record(@settled)
+  @settled = @current
+}
+
+pub fn revert() { @current = @settled }
+
+pub fn undo() {
+  @history.undo(edit @settled)
+  revert()
+}
+
+pub fn redo() {
+  @history.redo(edit @settled)
+  revert()
+}

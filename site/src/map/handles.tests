@@ -1,0 +1,108 @@
+import test_tabs { css, open_tab, role }
+import ../helpers { drawn_points, expect_homes_judged, handle_place, point_to, pull }
+import ../rules/plan { Plan }
+
+with test_tabs
+
+const north = Point { x: 17_000, y: 6500 }
+
+test "a drag moves a handle, judges the homes again, and is undone in one step" {
+  tab = open_tab("/")
+  before = drawn_points(tab, ".outline")
+  expect tab.is_disabled("Undo")
+  pull(tab, "Handle 1", Point { x: 19_000, y: 5000 })
+  point_to(tab, north)
+  expect_homes_judged(tab, Plan(1))
+  tab.pointer_up()
+  expect handle_place(tab, 1).meters_to(north) < 8.0
+  tab.click("Undo")
+  expect drawn_points(tab, ".outline") == before and tab.is_disabled("Undo")
+  tab.press("ctrl+shift+z")
+  expect handle_place(tab, 1).meters_to(north) < 8.0
+}
+
+test "a handle follows the pointer on a zoomed map, which stays still" {
+  tab = open_tab("/")
+  pull(tab, "Handle 1", Point { x: 18_000, y: 9000 })
+  tab.pointer_up()
+  tab.click("Zoom in")
+  test_tabs.wait(1s)
+  sheet = tab.bounding_box(css(".sheet"))
+  target = Point { x: 19_000, y: 11_000 }
+  pull(tab, "Handle 1", target)
+  tab.pointer_up()
+  expect handle_place(tab, 1).meters_to(target) < 5.0 and tab.bounding_box(css(".sheet")) == sheet
+}
+
+test "a click on a handle chooses it, and doesn't move it" {
+  tab = open_tab("/")
+  tab.click("Handle 3")
+  expect tab.is_disabled("Undo") and tab.texts(css(".handle.chosen")) == ["3"]
+}
+
+test "a handle stops short of crossing the curve, and the page says why" {
+  tab = open_tab("/")
+  pull(tab, "Handle 1", north)
+  point_to(tab, Point { x: 18_000, y: 26_000 })
+  expect tab.has_text(role(:alert), "can’t cross itself")
+  tab.pointer_up()
+  expect geometry.is_simple(drawn_points(tab, ".outline")) and handle_place(tab, 1).y < 23_500
+  expect not tab.has_text(css(".hint"), "can’t cross itself")
+}
+
+test "Escape or Undo in the middle of a drag takes back just that drag" {
+  key = each("escape", "ctrl+z")
+  tab = open_tab("/")
+  tab.press_in("Handle 4", "left")
+  before = drawn_points(tab, ".outline")
+  pull(tab, "Add a handle after handle 12", north)
+  expect tab.count(css(".handle")) == 13
+  tab.press(key)
+  point_to(tab, Point { x: 16_000, y: 7000 })
+  tab.pointer_up()
+  expect drawn_points(tab, ".outline") == before
+}
+
+test "an interrupted touch leaves the boundary as it was" {
+  tab = test_tabs.open_blank_tab()
+  tab.add_touch_screen()
+  tab.visit("/")
+  before = drawn_points(tab, ".outline")
+  tab.finger_down("Handle 1", 12.0, 12.0)
+  tab.finger_move("Handle 1", 12.0, 60.0)
+  expect drawn_points(tab, ".outline") != before
+  tab.cancel_touch()
+  expect drawn_points(tab, ".outline") == before and tab.is_disabled("Undo")
+}
+
+test "pulling a plus adds one handle, and a double click removes it" {
+  tab = open_tab("/")
+  before = drawn_points(tab, ".outline")
+  pull(tab, "Add a handle after handle 12", north)
+  tab.pointer_up()
+  expect tab.count(css(".handle")) == 13 and handle_place(tab, 13).meters_to(north) < 8.0
+  tab.double_click("Handle 13")
+  expect drawn_points(tab, ".outline") == before
+}
+
+test "the keys move, add and remove handles" {
+  tab = open_tab("/")
+  tab.press_in("Handle 1", "down")
+  tab.press("shift+right")
+  expect handle_place(tab, 1) == Point { x: 18_900, y: 3780 }
+  tab.press_in("Add a handle after handle 2", "enter")
+  expect tab.count(css(".handle")) == 13 and tab.is_focused("Handle 3")
+  tab.press("delete")
+  expect tab.count(css(".handle")) == 12
+}
+
+test "the last three handles can't be removed" {
+  tab = open_tab("/")
+  for number in [12, 11, 10, 8, 7, 6, 4, 3, 2, 1] {
+    tab.focus("Handle {number}")
+    tab.click("Remove handle")
+  }
+
+  expect tab.count(css(".handle")) == 3
+  expect tab.is_visible("A boundary needs at least 3 handles.")
+}

@@ -1,0 +1,8 @@
+.pin {
+  position: absolute;
+  display: grid;
+  place-content: center;
+  width: 0;
+  height: 0;
+  scale: calc(1 / var(--zoom));
+}

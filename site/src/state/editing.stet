@@ -1,0 +1,131 @@
+// Changing the plan on the map, by pointer or by key.
+import widgets/toasts
+import ../rules/boundary { fewest_handles }
+import ../rules/geometry { Point, map_height, map_width }
+import ./session
+
+pub type Piece = handle(Size)
+
+// A press that wanders by less than this many pixels is only a click.
+const slack_pixels = 3.0
+
+// `press` is the event that began the drag. It says where on the piece the pointer took hold.
+data Drag { piece: Piece, press: PointerEvent, has_moved: Bool = false, is_blocked: Bool = false }
+
+var drag: Drag? = none
+pub var chosen_handle: Size? = none
+
+pub live held = @drag?.piece
+pub live is_blocked = @drag?.is_blocked else false
+
+pub fn choose_handle(index: Size?) { @chosen_handle = index }
+
+fn can_grab(event: PointerEvent) -> Bool { event.button == 0 and @drag is none }
+
+pub fn grab(piece: Piece, event: PointerEvent) {
+  // Otherwise the map would pan too.
+  event.stop_propagation()
+  if not can_grab(event) { return }
+  @drag = Drag { piece, press: event }
+  @chosen_handle = match piece {
+    :handle(index) => index
+  }
+}
+
+// Adding a handle and dragging it away are one step.
+pub fn grab_span(span: Size, event: PointerEvent) {
+  event.stop_propagation()
+  if can_grab(event) and split(span) { grab(:handle(span + 1), event) }
+}
+
+// Takes an event of the map's sheet.
+pub fn follow(event: PointerEvent) {
+  Drag { piece, press, has_moved, .. } = @drag else return
+  if event.id != press.id { return }
+  wandered = (event.client_x - press.client_x).abs() + (event.client_y - press.client_y).abs()
+  if not has_moved and wandered < slack_pixels { return }
+  x = event.x - (press.x - press.width / 2.0)
+  y = event.y - (press.y - press.height / 2.0)
+  to = Point.near(x / event.width * F64(map_width), y / event.height * F64(map_height))
+  @drag = Drag { piece, press, has_moved: true, is_blocked: not move(piece, to) }
+}
+
+pub fn release(event: PointerEvent) {
+  if @drag?.press.id != event.id { return }
+  @drag = none
+  session.settle()
+}
+
+pub fn interrupt(event: PointerEvent) {
+  if @drag?.press.id == event.id { let_go() }
+}
+
+// Gives up any drag, and chooses no handle. This comes before whatever may renumber the handles.
+pub fn let_go() {
+  if @drag is not none { session.revert() }
+  @drag = none
+  @chosen_handle = none
+}
+
+// A button that's let go in another window may never be reported.
+task let_go_on_leaving {
+  run while @drag is not none
+
+  await Window.wait_for(["blur"])
+  let_go()
+}
+
+// Returns false if the piece can't go there.
+fn move(piece: Piece, to: Point) -> Bool {
+  match piece {
+    :handle(index) =>
+      session.reshape(session.boundary.with_handle_moved(index, to) else return false)
+  }
+
+  true
+}
+
+pub fn nudge(piece: Piece, to: Point) {
+  if @drag is none and move(piece, to) { session.settle() }
+}
+
+fn split(span: Size) -> Bool {
+  reshaped = session.boundary.with_span_split(span) else {
+    toasts.show("There’s no room for another handle here.")
+    return false
+  }
+
+  session.reshape(reshaped)
+  true
+}
+
+pub fn add_handle(span: Size) {
+  if @drag is not none or not split(span) { return }
+  session.settle()
+  Window.focus("handle-{span + 1}")
+}
+
+pub fn remove_handle(index: Size) {
+  if @drag is not none { return }
+  if session.boundary.handles.size == fewest_handles {
+    return toasts.show("A boundary needs at least {fewest_handles} handles.")
+  }
+
+  reshaped = session.boundary.without_handle(index)
+    else return toasts.show("Without that handle, the boundary would be tangled.")
+  session.reshape(reshaped)
+  session.settle()
+
+  // The focus may stay on a button that now stands for the next handle.
+  @chosen_handle = none
+}
+
+pub fn undo() {
+  if @drag is none { session.undo() }
+  let_go()
+}
+
+pub fn redo() {
+  if @drag is none { session.redo() }
+  let_go()
+}

@@ -38,3 +38,17 @@
 .app h1 { margin: 0; font-size: 1.1rem; white-space: nowrap }
 .app > main { display: grid; grid-template-columns: minmax(0, 1fr) 25rem }
 .town-name { margin: 0 auto 0 0; color: var(--muted-foreground) }
+
+.app aside {
+  display: flex;
+  flex-direction: column;
+  gap: 1rem;
+  padding: 1rem;
+  border-left: 1px solid var(--border);
+  overflow-y: auto;
+}
+
+/* A section's title, with its value or its button at the other end. */
+.heading { display: flex; align-items: center; justify-content: space-between; gap: 0.5rem; font-weight: 600 }
+.heading h2 { margin: 0; font: inherit }
+.heading output { color: var(--primary-text); font-variant-numeric: tabular-nums }

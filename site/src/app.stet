@@ -3,6 +3,8 @@ import widgets/shortcuts { Command }
 import widgets/toasts
 import widgets/tooltips
 import ./map/map { TownMap }
+import ./panel/promise { Promise }
+import ./panel/scoreboard { Scoreboard }
 import ./state/editing
 import ./state/session
 
@@ -29,7 +31,7 @@ view Page() {
     <TopBar/>
     <main>
       <TownMap/>
-      <aside></aside>
+      <aside><Scoreboard/><Promise/></aside>
     </main>
     <toasts.ToastList/>
     <tooltips.Tooltips/>

@@ -11,3 +11,11 @@ test "the page opens on a town whose homes are marked by their rides" {
   expect drawn_points(tab, ".homes .late").size > 50
   expect drawn_points(tab, ".homes .missed").size > 50
 }
+
+test "the zone's area is that of its circle, and its homes are counted" {
+  tab = open_tab("/")
+  verdicts = helpers.expected_verdicts(tab, Plan(1))
+  inside = verdicts.count(verdict => verdict is :served | :late)
+  expect tab.texts(css(".coverage"))
+    == ["The zone covers 3.8 km², with {inside} of the town’s {verdicts.size.with_commas()} homes."]
+}

@@ -91,6 +91,8 @@ pub fn expect_homes_judged(tab: BrowserTab, plan: Plan) {
     }
 
     expect drawn_points(tab, ".homes .{verdict.name}") == places
+    expect tab.texts(css(".score.{verdict.name} dt")) == [verdict.label]
+    expect tab.texts(css(".score.{verdict.name} dd")) == [places.size.with_commas()]
   }
 }
 

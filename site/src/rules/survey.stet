@@ -83,3 +83,15 @@ pub fn Tally.of(verdicts: [Verdict]) -> Tally {
 }
 
 pub fn Tally.misplaced(self) -> Int { @late + @missed }
+
+pub fn Tally.count_of(self, verdict: Verdict) -> Size {
+  match verdict {
+    :served => @served
+    :late => @late
+    :missed => @missed
+    :left_out => @left_out
+  }
+}
+
+pub fn Tally.included(self) -> Int { @served + @late }
+pub fn Tally.total(self) -> Int { @served + @late + @missed + @left_out }

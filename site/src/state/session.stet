@@ -5,7 +5,7 @@
 import extra/undo { History }
 import ../rules/boundary { Boundary }
 import ../rules/plan { Plan }
-import ../rules/survey { Tally }
+import ../rules/survey { Minutes, Tally }
 import ../town/builder
 
 pub var current = Plan(1)
@@ -29,6 +29,8 @@ pub live can_undo = @history.can_undo()
 pub live can_redo = @history.can_redo()
 
 pub fn reshape(take reshaped: Boundary) { @current.boundary = reshaped }
+
+pub fn set_promise(minutes: Minutes) { @current.promise = minutes }
 
 pub fn settle() {
   if @current == @settled { return }

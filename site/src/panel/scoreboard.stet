@@ -1,0 +1,26 @@
+// How many homes have each verdict. It's the map's legend too.
+import ../map/homes { Swatch }
+import ../rules/geometry
+import ../rules/survey { Verdict }
+import ../state/session
+
+const order: List<Verdict> = [:late, :missed, :served, :left_out]
+
+pub view Scoreboard() {
+  live area = geometry.square_kilometers(session.boundary.outline)
+
+  <section class="scoreboard" aria-label="Homes by verdict">
+    <dl>
+      for verdict in order {
+        <div class="score {verdict.name}">
+          <dt><Swatch verdict={verdict}/>{verdict.label}</dt>
+          <dd>{session.tally.count_of(verdict).with_commas()}</dd>
+        </div>
+      }
+    </dl>
+    <p class="coverage muted">
+      "The zone covers {@area.to_fixed(1)} km², with {session.tally.included().with_commas()} of "
+      "the town’s {session.tally.total().with_commas()} homes."
+    </p>
+  </section>
+}

@@ -19,6 +19,7 @@
   /* The plan. */
   --ink: light-dark(#2b2560, #d9d4ff);
   --zone: light-dark(#ffffff66, #b9b1ff14);
+  --kitchen: #ffb52e;
   --served: light-dark(#5a9e7c, #4fa57d);
   --late: light-dark(#dc2f2f, #ff6b61);
   --missed: light-dark(#1467d6, #62b0ff);
@@ -52,3 +53,12 @@
 .heading { display: flex; align-items: center; justify-content: space-between; gap: 0.5rem; font-weight: 600 }
 .heading h2 { margin: 0; font: inherit }
 .heading output { color: var(--primary-text); font-variant-numeric: tabular-nums }
+
+.tools { display: flex; flex-direction: column; gap: 1.25rem; padding: 0 }
+.tools .stack { --gap: 0.4rem }
+.note { margin: 0; color: var(--muted-foreground); font-size: 0.9rem }
+
+.rows { margin: 0; padding: 0; list-style: none }
+.rows > li { display: flex; align-items: center; gap: 0.6rem; min-height: 2.4rem; margin: 0 }
+.rows > li + li { border-top: 1px solid var(--border) }
+.rows .grow { flex: 1; min-width: 0 }

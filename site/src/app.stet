@@ -3,8 +3,7 @@ import widgets/shortcuts { Command }
 import widgets/toasts
 import widgets/tooltips
 import ./map/map { TownMap }
-import ./panel/promise { Promise }
-import ./panel/scoreboard { Scoreboard }
+import ./panel/panel { Panel }
 import ./state/editing
 import ./state/session
 
@@ -31,7 +30,7 @@ view Page() {
     <TopBar/>
     <main>
       <TownMap/>
-      <aside><Scoreboard/><Promise/></aside>
+      <Panel/>
     </main>
     <toasts.ToastList/>
     <tooltips.Tooltips/>

@@ -16,6 +16,10 @@ test "the zone's area is that of its circle, and its homes are counted" {
   tab = open_tab("/")
   verdicts = helpers.expected_verdicts(tab, Plan(1))
   inside = verdicts.count(verdict => verdict is :served | :late)
-  expect tab.texts(css(".coverage"))
-    == ["The zone covers 3.8 km², with {inside} of the town’s {verdicts.size.with_commas()} homes."]
+  times = helpers.expected_seconds(Plan(1))
+  cut_off =
+    List.filled_by(times.size, i => times[i] is none and verdicts[i] == :late).count(it => it)
+  expect tab.texts(css(".coverage")) == [
+    "The zone covers 3.8 km² and {inside} homes. No route reaches {cut_off} of them, which always count as slow.",
+  ]
 }

@@ -116,3 +116,16 @@ pub fn pull(tab: BrowserTab, piece: Str, to: Point) {
 pub fn handle_place(tab: BrowserTab, number: Int) -> Point {
   drawn_points(tab, ".outline")[16 * (number - 1)]
 }
+
+// The junctions that the kitchens are drawn at.
+pub fn drawn_kitchens(tab: BrowserTab, seed: Int) -> List<Point> {
+  town = builder.build(seed)
+  sheet = tab.bounding_box(css(".sheet"))
+  tab.bounding_boxes(css(".kitchen")).map(box => {
+    x = (box.x + box.width / 2.0 - sheet.x) / sheet.width * 36_000.0
+    y = (box.y + box.height / 2.0 - sheet.y) / sheet.height * 27_000.0
+    junction = town.snap(Point.near(x, y))
+    expect junction.meters_to(Point.near(x, y)) < 10.0
+    junction
+  })
+}

@@ -6,6 +6,7 @@ import ../state/session
 import ./handles { Handles }
 import ./homes { Homes }
 import ./land { Land, Streets }
+import ./landmarks { Landmarks }
 import ./paths
 
 pub view TownMap() {
@@ -28,6 +29,7 @@ pub view TownMap() {
           <Homes/>
           <path class="outline" d={@outline}/>
         </svg>
+        <Landmarks/>
         <Handles/>
       </div>
     </Zoomable>

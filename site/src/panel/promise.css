@@ -1,4 +1,3 @@
-.stack { --gap: 0.35rem }
 .chart { width: 100% }
 .chart text { fill: var(--muted-foreground); font-size: 9px }
 .promise { stroke: var(--ink); stroke-width: 1.2; stroke-dasharray: 3 2 }

@@ -8,6 +8,7 @@ const order: List<Verdict> = [:late, :missed, :served, :left_out]
 
 pub view Scoreboard() {
   live area = geometry.square_kilometers(session.boundary.outline)
+  live cut_off = survey.count_included_unreachable(session.homes, session.verdicts)
 
   <section class="scoreboard" aria-label="Homes by verdict">
     <dl>
@@ -19,8 +20,10 @@ pub view Scoreboard() {
       }
     </dl>
     <p class="coverage muted">
-      "The zone covers {@area.to_fixed(1)} km², with {session.tally.included().with_commas()} of "
-      "the town’s {session.tally.total().with_commas()} homes."
+      "The zone covers {@area.to_fixed(1)} km² and {session.tally.included().with_noun("home", "homes")}."
+      if @cut_off > 0 {
+        " No route reaches {@cut_off} of them, which always {if @cut_off == 1 { "counts" } else { "count" }} as slow."
+      }
     </p>
   </section>
 }

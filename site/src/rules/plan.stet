@@ -7,10 +7,15 @@ import ./survey { Minutes }
 
 pub type Seed = Int where 1 <= it <= 999_999
 
+pub const most_kitchens = 4
+pub type Kitchens = List<Point> where 1 <= it.size <= most_kitchens
+
+pub fn kitchen_letter(index: Int) -> Str { "ABCD"[index..index + 1] }
+
 pub data Plan is Json {
   seed: Seed,
   boundary: Boundary,
-  kitchens: List<Point>,
+  kitchens: Kitchens,
   closed_bridges: List<Text> = [],
   promise: Minutes = 5,
 }
@@ -21,11 +26,7 @@ const center = Point { x: map_width / 2, y: map_height / 2 }
 pub fn Plan.new(seed: Seed) -> Plan {
   town = builder.build(seed)
   sites = [center.moved(620.0, 3.5), center.moved(620.0, 0.7)]
-  Plan {
-    seed,
-    boundary: first_boundary(),
-    kitchens: sites.map(site => town.spots[town.junction_near(site)]),
-  }
+  Plan { seed, boundary: first_boundary(), kitchens: sites.map(site => town.snap(site)) }
 }
 
 pub fn first_boundary() -> Boundary {

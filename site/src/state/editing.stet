@@ -2,9 +2,11 @@
 import widgets/toasts
 import ../rules/boundary { fewest_handles }
 import ../rules/geometry { Point, map_height, map_width }
+import ../rules/plan { most_kitchens }
+import ../rules/survey
 import ./session
 
-pub type Piece = handle(Size)
+pub type Piece = handle(Size) | kitchen(Size)
 
 // A press that wanders by less than this many pixels is only a click.
 const slack_pixels = 3.0
@@ -27,9 +29,7 @@ pub fn grab(piece: Piece, event: PointerEvent) {
   event.stop_propagation()
   if not can_grab(event) { return }
   @drag = Drag { piece, press: event }
-  @chosen_handle = match piece {
-    :handle(index) => index
-  }
+  @chosen_handle = if piece is :handle(index) { index } else { none }
 }
 
 // Adding a handle and dragging it away are one step.
@@ -80,6 +80,7 @@ fn move(piece: Piece, to: Point) -> Bool {
   match piece {
     :handle(index) =>
       session.reshape(session.boundary.with_handle_moved(index, to) else return false)
+    :kitchen(index) => move_kitchen(index, to)
   }
 
   true
@@ -118,6 +119,43 @@ pub fn remove_handle(index: Size) {
 
   // The focus may stay on a button that now stands for the next handle.
   @chosen_handle = none
+}
+
+// Two kitchens never share a junction, where one would hide the other.
+fn move_kitchen(index: Size, to: Point) {
+  junction = session.town.snap(to)
+  if session.kitchens.has(junction) { return }
+  var kitchens: List<Point> = copy session.kitchens
+  kitchens[index] = junction
+  session.set_kitchens(kitchens)
+}
+
+// A new kitchen opens where it's needed most, which is by the included home that waits longest.
+pub fn add_kitchen() {
+  let_go()
+  if session.kitchens.size == most_kitchens { return }
+  for place in survey.neediest_first(session.homes, session.verdicts) {
+    junction = session.town.snap(place)
+    if session.kitchens.has(junction) { continue }
+    session.set_kitchens(session.kitchens + [junction])
+    return session.settle()
+  }
+}
+
+pub fn remove_kitchen(index: Size) {
+  let_go()
+  if session.kitchens.size == 1 or index >= session.kitchens.size { return }
+  session.set_kitchens(session.kitchens[..index] + session.kitchens[index + 1..])
+  session.settle()
+}
+
+pub fn toggle_bridge(name: Str) {
+  let_go()
+  others = session.closed_bridges.filter(closed => closed != name)
+  session.set_closed_bridges(
+    if session.closed_bridges.has(name) { others } else { others + [name] }
+  )
+  session.settle()
 }
 
 pub fn undo() {

@@ -4,7 +4,7 @@
 // it's interrupted the plan goes back to how it was.
 import extra/undo { History }
 import ../rules/boundary { Boundary }
-import ../rules/plan { Plan }
+import ../rules/plan { Kitchens, Plan }
 import ../rules/survey { Minutes, Tally }
 import ../town/builder
 
@@ -31,6 +31,8 @@ pub live can_redo = @history.can_redo()
 pub fn reshape(take reshaped: Boundary) { @current.boundary = reshaped }
 
 pub fn set_promise(minutes: Minutes) { @current.promise = minutes }
+pub fn set_kitchens(take places: Kitchens) { @current.kitchens = places }
+pub fn set_closed_bridges(take names: List<Text>) { @current.closed_bridges = names }
 
 pub fn settle() {
   if @current == @settled { return }

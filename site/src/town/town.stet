@@ -19,16 +19,31 @@ pub fn Town.course_of(self, street: Street) -> List<Point> {
   street.spots.map(spot => @spots[spot])
 }
 
+pub fn Town.middle_of(self, street: Street) -> Point {
+  (from, to) = (@spots[street.spots[1]], @spots[street.spots[street.spots.size - 2]])
+  Point { x: (from.x + to.x) / 2, y: (from.y + to.y) / 2 }
+}
+
 // Only a bridge can be closed.
 pub fn Street.is_open(self, closed_bridges: [Text]) -> Bool {
   @kind != :bridge or not closed_bridges.has(@name)
 }
 
 // A kitchen always stands at a junction.
-pub fn Town.junction_near(self, point: Point) -> Size {
+fn Town.junction_near(self, point: Point) -> Size {
   junctions = @streets.flat_map(street => [street.spots[0], street.spots[street.spots.size - 1]])
   nearest = geometry.nearest(junctions.map(spot => @spots[spot]), point)
   junctions[nearest else panic("a town has streets")]
+}
+
+pub fn Town.snap(self, point: Point) -> Point { @spots[@junction_near(point)] }
+
+// The first and the last of the streets that meet at the nearest junction.
+pub fn Town.junction_name(self, point: Point) -> Text {
+  junction = @junction_near(point)
+  names = @streets.filter(street => street.spots.has(junction)).map(street => street.name)
+  (first, last) = (names[0], names[names.size - 1])
+  if first == last { first } else { "{first} & {last}" }
 }
 
 pub fn Town.rides_from(self, kitchens: [Point], closed_bridges: [Text]) -> Rides {

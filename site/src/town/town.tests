@@ -32,3 +32,5 @@ test "a closed bridge can't be ridden either way" {
 test "a kitchen goes to the nearest junction, and not to a stop that's nearer" {
   expect triangle().junction_near(at(110, 0)) == 0 and triangle().junction_near(at(380, 280)) == 3
 }
+
+expect triangle().junction_name(at(390, 10)) == "Low Lane & Old Bridge"

@@ -1,0 +1,27 @@
+// The panel beside the map.
+import widgets/tabs
+import ../state/panel_tab { Tab }
+import ./promise { Promise }
+import ./scoreboard { Scoreboard }
+import ./town_settings { TownSettings }
+
+pub view Panel() {
+  <aside>
+    <Scoreboard/>
+    <tabs.Tabs
+      id="tools"
+      aria-label="Tools"
+      items={Tab.all}
+      selected={panel_tab.open}
+      on.select={panel_tab.show(value)}
+    >
+      view label(tab) { {tab.label} }
+    </tabs.Tabs>
+    <tabs.Panel id="tools" class="tools">
+      match panel_tab.open {
+        :zone => <Promise/>
+        :town => <TownSettings/>
+      }
+    </tabs.Panel>
+  </aside>
+}

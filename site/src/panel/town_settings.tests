@@ -1,0 +1,55 @@
+import test_tabs { css, open_tab }
+import ../helpers { drawn_kitchens, expect_homes_judged, pull }
+import ../rules/geometry { Point }
+import ../rules/plan { Plan }
+import ../town/builder
+
+with test_tabs
+
+test "a dragged kitchen lands on a junction, and the rides start from there" {
+  tab = open_tab("/")
+  target = Point { x: 21_000, y: 8000 }
+  pull(tab, "Kitchen A", target)
+  tab.pointer_up()
+  kitchens = drawn_kitchens(tab, 1)
+  expect kitchens[0].meters_to(target) < 110.0 and kitchens[1] == Plan(1).kitchens[1]
+  expect_homes_judged(tab, Plan { ..Plan(1), kitchens })
+}
+
+test "a kitchen can't be put on another, and an arrow key moves it a block" {
+  tab = open_tab("/")
+  pull(tab, "Kitchen A", Plan(1).kitchens[1])
+  tab.pointer_up()
+  dropped = drawn_kitchens(tab, 1)
+  expect dropped[0] != dropped[1]
+  tab.press_in("Kitchen B", "right")
+  expect 900 < drawn_kitchens(tab, 1)[1].x - dropped[1].x < 2000
+}
+
+test "there are from one to four kitchens" {
+  tab = open_tab("/")
+  tab.click("Town")
+  tab.click("Add a kitchen")
+  tab.click("Add a kitchen")
+  expect tab.is_disabled("Add a kitchen")
+  kitchens = drawn_kitchens(tab, 1)
+  expect Set.of(kitchens).size == 4 and tab.count(css(".kitchens li")) == 4
+  expect_homes_judged(tab, Plan { ..Plan(1), kitchens })
+  for letter in ["D", "A", "B"] { tab.click("Remove kitchen {letter}") }
+  expect tab.is_disabled("Remove kitchen A") and drawn_kitchens(tab, 1) == [kitchens[1]]
+}
+
+test "closing the bridges cuts off the far bank, whose included homes count as slow" {
+  tab = open_tab("/")
+  tab.click("Town")
+  tab.click("Remove kitchen B")
+  bridges = builder.build(1).bridges().map(bridge => bridge.name)
+  for name in bridges { tab.click("{name} is open") }
+  cut_off = Plan { ..Plan(1), kitchens: [Plan(1).kitchens[0]], closed_bridges: bridges }
+  expect_homes_judged(tab, cut_off)
+  tab.click("Zone")
+  tab.type("Longest ride, in minutes", "15")
+  expect helpers.drawn_points(tab, ".homes .late").size > 300
+  tab.click("Open {bridges[0]}")
+  expect_homes_judged(tab, Plan { ..cut_off, promise: 15, closed_bridges: bridges[1..] })
+}

@@ -1,0 +1,10 @@
+// Which of the side panel's tabs is open. The map draws different things for each.
+
+pub table Tab | label: Str {
+  zone        | "Zone"
+  town        | "Town"
+}
+
+pub var open = Tab.zone
+
+pub fn show(tab: Tab) { @open = tab }

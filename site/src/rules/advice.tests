@@ -1,0 +1,43 @@
+import math { pi }
+
+const center = Point { x: 18_000, y: 13_500 }
+
+fn circle(handle_count: Size) -> Boundary {
+  Boundary.circle(center, 1000.0, handle_count) else panic("it fits on the map")
+}
+
+fn home(meters: F64, angle: F64, seconds: Int?) -> TimedHome {
+  TimedHome { place: center.moved(meters, angle), seconds }
+}
+
+test "the nearest handle is sent out for quick homes, however few handles there are" {
+  boundary = circle(each(3, 4, 12, 40))
+  homes = [home(1040.0, -pi / 2.0, 60), home(1060.0, -pi / 2.0, 60)]
+  best = suggest(boundary, homes, 5, :balance)[0]
+  expect not best.move.is_new and best.tally == Tally { served: 2, late: 0, missed: 0, left_out: 0 }
+}
+
+test "a handle is pulled in past a home that can't be reached" {
+  best = suggest(circle(12), [home(950.0, 0.0, none), home(500.0, 0.0, 60)], 5, :balance)[0]
+  expect best.tally == Tally { served: 1, late: 0, missed: 0, left_out: 1 }
+}
+
+test "nothing is suggested when every home is on the right side" {
+  expect suggest(circle(12), [home(900.0, 0.0, 60), home(1100.0, 0.0, 999)], 5, :balance).is_empty()
+  expect suggest(circle(12), [], 5, :balance).is_empty()
+}
+
+test "the priority decides whether two quick homes are worth a slow one that shares their plot" {
+  homes = [home(1050.0, 0.0, 60), home(1050.0, 0.0, 60), home(1050.0, 0.0, 999)]
+  expect suggest(circle(12), homes, 5, :punctuality).is_empty()
+  expect suggest(circle(12), homes, 5, :reach)[0].tally.served == 2
+}
+
+test "a handle is added where no move would do" {
+  // Slow homes hem in the four handles, and the quick ones lie between two of them.
+  slow =
+    [0.0, 1.0, 2.0, 3.0].flat_map(quarter => List.filled(20, home(1020.0, quarter * pi / 2.0, 999)))
+  best = suggest(circle(4), slow + List.filled(10, home(1300.0, pi / 4.0, 60)), 5, :balance)[0]
+  expect best.move.is_new and best.move.handle == 2 and best.tally.misplaced() == 0
+  expect best.start_on(circle(4)) == circle(4).middle_of(1)
+}

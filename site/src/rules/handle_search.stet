@@ -1,0 +1,94 @@
+// Looks for places where a handle would leave fewer homes on the wrong side. It only proposes, and
+// advice.stet decides.
+import math { tau }
+import ./boundary { Boundary, most_handles }
+import ./curve
+import ./gauge { Gauge, Wish }
+import ./geometry { Point }
+
+const direction_count = 12
+const move_meters = [30.0, 70.0, 130.0, 210.0, 320.0, 480.0]
+
+// Lengthening the boundary by this much has to win a home, which keeps it from growing tentacles.
+const meters_a_home = 250.0
+
+// A new handle has to win this many more homes than moving an old one would.
+const price_of_a_handle = 2.5
+
+// The best place may turn out to tangle the boundary, so each handle has a few in reserve.
+const proposals_a_handle = 3
+
+// If `is_new`, the handle is first added, by splitting the span before it.
+pub data Move { handle: Size, is_new: Bool, to: Point }
+
+data Proposal { move: Move, worth: F64 }
+
+// The most promising come first.
+pub fn propose(boundary: Boundary, wishes: [Wish]) -> List<Move> {
+  var proposals = List<Proposal>()
+  var gauge = Gauge(wishes, boundary.outline)
+  cost = gauge.cost
+  for handle in 0..boundary.handles.size {
+    proposals.extend(try_places(edit gauge, boundary.handles, handle, false, cost))
+
+    var split = copy boundary.handles
+    split.insert(handle + 1, boundary.middle_of(handle).kept_on_map())
+    if split.size > most_handles { continue }
+    var split_gauge = Gauge(wishes, curve.trace(split))
+    proposals.extend(try_places(edit split_gauge, split, handle + 1, true, cost))
+  }
+
+  proposals.sorted_by(proposal => -proposal.worth).map(proposal => proposal.move)
+}
+
+// The gauge holds the curve through these handles, and is left as it was.
+fn try_places(edit gauge: Gauge, handles: [Point], handle: Size, is_new: Bool, cost_to_beat: Int) -> List<Proposal> {
+  stretch = stretch_around(handles, handle)
+  meters = length_of(stretch)
+  var trial = handles.list(), proposals = List<Proposal>()
+  gauge.flip(stretch)
+  for to in places_around(handles[handle]) {
+    trial[handle] = to
+    bent = stretch_around(trial, handle)
+    gain = cost_to_beat - gauge.cost_with(bent)
+    if gain <= 0 { continue }
+    price = (length_of(bent) - meters) / meters_a_home + if is_new { price_of_a_handle } else { 0.0 }
+    if F64(gain) > price { proposals.push(Proposal { move: Move { handle, is_new, to }, worth: F64(gain) - price }) }
+  }
+
+  gauge.flip(stretch)
+  proposals.sort_by(proposal => -proposal.worth)
+  proposals.truncate(proposals_a_handle)
+  proposals
+}
+
+// Each circle of places is turned half a step from the last, to cover more directions.
+fn places_around(center: Point) -> List<Point> {
+  var places = List<Point>()
+  for circle, meters in move_meters {
+    for direction in 0..direction_count {
+      turns = (F64(direction) + F64(circle) / 2.0) / F64(direction_count)
+      places.push(center.moved(meters, tau * turns).kept_on_map())
+    }
+  }
+
+  places
+}
+
+// The part of the curve that bends when this handle moves.
+fn stretch_around(handles: [Point], handle: Int) -> List<Point> {
+  span_count = min(4, handles.size)
+  var points = List<Point>()
+  for step in 0..span_count {
+    points.extend(curve.trace_span(handles, (handle - 2 + step).floor_mod(handles.size)))
+  }
+
+  points.push(handles[(handle - 2 + span_count).floor_mod(handles.size)])
+  points
+}
+
+fn length_of(path: [Point]) -> F64 {
+  var meters = 0.0
+  for step in 1..path.size { meters += path[step - 1].meters_to(path[step]) }
+  meters
+}

@@ -129,3 +129,9 @@ pub fn drawn_kitchens(tab: BrowserTab, seed: Int) -> List<Point> {
     junction
   })
 }
+
+// A figure from the scoreboard.
+pub fn score(tab: BrowserTab, verdict: Verdict) -> Int {
+  shown = tab.texts(css(".score.{verdict.name} dd"))[0]
+  shown.replace(",", "").to_int() else panic("a score is a number")
+}

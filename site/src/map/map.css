@@ -4,8 +4,11 @@
 .sheet { position: relative; width: min(100cqw, 100cqh * 4 / 3); aspect-ratio: 4 / 3 }
 .sheet > svg { position: absolute; inset: 0; width: 100%; height: 100%; overflow: visible }
 
+/* Lines that are drawn over the town grow more slowly than it does. */
+.sheet { --line: calc(1 / sqrt(var(--zoom))) }
+
 .zone { fill: var(--zone) }
-.outline { fill: none; stroke: var(--ink); stroke-width: calc(85px / sqrt(var(--zoom))); stroke-linejoin: round }
+.outline { fill: none; stroke: var(--ink); stroke-width: calc(85px * var(--line)); stroke-linejoin: round }
 
 .hint {
   position: absolute;

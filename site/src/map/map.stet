@@ -2,7 +2,9 @@
 import extra/zoomable { Zoom, Zoomable }
 import ../rules/geometry { map_height, map_width }
 import ../state/editing
+import ../state/panel_tab
 import ../state/session
+import ./arrows { Arrows }
 import ./handles { Handles }
 import ./homes { Homes }
 import ./land { Land, Streets }
@@ -27,6 +29,7 @@ pub view TownMap() {
           <path class="zone" d={@outline}/>
           <Streets/>
           <Homes/>
+          if panel_tab.open == :zone { <g><Arrows/></g> }
           <path class="outline" d={@outline}/>
         </svg>
         <Landmarks/>

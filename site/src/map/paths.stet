@@ -24,3 +24,8 @@ pub fn chevron(from: Point, to: Point) -> Text {
   tip = from.moved(from.meters_to(to) / 2.0 + 6.0, heading)
   line([tip.moved(16.0, heading + 2.5), tip, tip.moved(16.0, heading - 2.5)])
 }
+
+pub fn arrow(from: Point, to: Point) -> Text {
+  heading = from.angle_to(to)
+  line([from, to]) + line([to.moved(42.0, heading + 2.6), to, to.moved(42.0, heading - 2.6)])
+}

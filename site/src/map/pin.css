@@ -1,6 +1,7 @@
 .pin {
   position: absolute;
   display: grid;
+  grid-template: max-content / max-content;
   place-content: center;
   width: 0;
   height: 0;

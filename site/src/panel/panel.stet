@@ -3,6 +3,7 @@ import widgets/tabs
 import ../state/panel_tab { Tab }
 import ./promise { Promise }
 import ./scoreboard { Scoreboard }
+import ./suggestions { Suggestions }
 import ./town_settings { TownSettings }
 
 pub view Panel() {
@@ -19,7 +20,10 @@ pub view Panel() {
     </tabs.Tabs>
     <tabs.Panel id="tools" class="tools">
       match panel_tab.open {
-        :zone => <Promise/>
+        :zone => {
+          <Promise/>
+          <Suggestions/>
+        }
         :town => <TownSettings/>
       }
     </tabs.Panel>

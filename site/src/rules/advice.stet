@@ -2,7 +2,6 @@
 import json { Json }
 import ./boundary { Boundary }
 import ./gauge { Wish }
-import ./geometry { Point }
 import ./handle_search { Move }
 import ./survey { Minutes, Tally, TimedHome, is_on_time, judge }
 
@@ -78,9 +77,4 @@ fn wishes_of(homes: [TimedHome], promise: Minutes, priority: Priority) -> List<W
     weight = if wants_inside { priority.missed_weight } else { priority.late_weight }
     Wish { place: home.place, wants_inside, weight }
   })
-}
-
-// Where the handle starts from, on the boundary that the move was suggested for.
-pub fn Suggestion.start_on(self, boundary: Boundary) -> Point {
-  if @move.is_new { boundary.middle_of(@move.handle - 1) } else { boundary.handles[@move.handle] }
 }

@@ -1,4 +1,5 @@
 import math { pi }
+import ./geometry { Point }
 
 const center = Point { x: 18_000, y: 13_500 }
 
@@ -34,10 +35,13 @@ test "the priority decides whether two quick homes are worth a slow one that sha
 }
 
 test "a handle is added where no move would do" {
-  // Slow homes hem in the four handles, and the quick ones lie between two of them.
-  slow =
-    [0.0, 1.0, 2.0, 3.0].flat_map(quarter => List.filled(20, home(1020.0, quarter * pi / 2.0, 999)))
-  best = suggest(circle(4), slow + List.filled(10, home(1300.0, pi / 4.0, 60)), 5, :balance)[0]
+  // Each of the four handles is pinned between quick homes and slow ones.
+  pins = [0.0, 1.0, 2.0, 3.0].flat_map(quarter => {
+    angle = quarter * pi / 2.0
+    List.filled(20, home(995.0, angle, 60)) + List.filled(20, home(1005.0, angle, 999))
+  })
+
+  best = suggest(circle(4), pins + List.filled(10, home(1300.0, pi / 4.0, 60)), 5, :balance)[0]
   expect best.move.is_new and best.move.handle == 2 and best.tally.misplaced() == 0
-  expect best.start_on(circle(4)) == circle(4).middle_of(1)
+  expect best.move.from == circle(4).middle_of(1)
 }

@@ -46,3 +46,7 @@ pub fn Gauge.cost_with(edit self, path: [Point]) -> Int {
   @flip(path)
   cost
 }
+
+pub fn Gauge.wrong_places(self) -> List<Point> {
+  @marks.filter(mark => mark.is_wrong).map(mark => mark.place)
+}

@@ -7,19 +7,20 @@ import ./gauge { Gauge, Wish }
 import ./geometry { Point }
 
 const direction_count = 12
+const homes_aimed_at = 30
 const move_meters = [30.0, 70.0, 130.0, 210.0, 320.0, 480.0]
 
 // Lengthening the boundary by this much has to win a home, which keeps it from growing tentacles.
-const meters_a_home = 250.0
+const meters_a_home = 500.0
 
-// A new handle has to win this many more homes than moving an old one would.
-const price_of_a_handle = 2.5
+// A new handle counts against its move as this many homes.
+const price_of_a_handle = 0.9
 
 // The best place may turn out to tangle the boundary, so each handle has a few in reserve.
 const proposals_a_handle = 3
 
 // If `is_new`, the handle is first added, by splitting the span before it.
-pub data Move { handle: Size, is_new: Bool, to: Point }
+pub data Move { handle: Size, is_new: Bool, from: Point, to: Point }
 
 data Proposal { move: Move, worth: F64 }
 
@@ -42,18 +43,31 @@ pub fn propose(boundary: Boundary, wishes: [Wish]) -> List<Move> {
 }
 
 // The gauge holds the curve through these handles, and is left as it was.
-fn try_places(edit gauge: Gauge, handles: [Point], handle: Size, is_new: Bool, cost_to_beat: Int) -> List<Proposal> {
+fn try_places(
+  edit gauge: Gauge,
+  handles: [Point],
+  handle: Size,
+  is_new: Bool,
+  cost_to_beat: Int,
+) -> List<Proposal> {
   stretch = stretch_around(handles, handle)
   meters = length_of(stretch)
   var trial = handles.list(), proposals = List<Proposal>()
+  places = places_around(handles[handle]) + places_past(handles[handle], gauge.wrong_places())
   gauge.flip(stretch)
-  for to in places_around(handles[handle]) {
+  for to in places {
     trial[handle] = to
     bent = stretch_around(trial, handle)
     gain = cost_to_beat - gauge.cost_with(bent)
     if gain <= 0 { continue }
-    price = (length_of(bent) - meters) / meters_a_home + if is_new { price_of_a_handle } else { 0.0 }
-    if F64(gain) > price { proposals.push(Proposal { move: Move { handle, is_new, to }, worth: F64(gain) - price }) }
+    price = (length_of(bent) - meters) / meters_a_home
+      + if is_new { price_of_a_handle } else { 0.0 }
+    if F64(gain) > price {
+      proposals.push(Proposal {
+        move: Move { handle, is_new, from: handles[handle], to },
+        worth: F64(gain) - price,
+      })
+    }
   }
 
   gauge.flip(stretch)
@@ -73,6 +87,13 @@ fn places_around(center: Point) -> List<Point> {
   }
 
   places
+}
+
+// A place just beyond each of the nearest homes that are on the wrong side.
+fn places_past(center: Point, homes: [Point]) -> List<Point> {
+  nearest = homes.sorted_by(home => center.meters_to(home))
+  nearest.first_items(homes_aimed_at)
+    .map(home => home.moved(25.0, center.angle_to(home)).kept_on_map())
 }
 
 // The part of the curve that bends when this handle moves.

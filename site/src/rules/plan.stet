@@ -1,6 +1,7 @@
 // All that the manager has chosen. Everything else on the page is worked out from it.
 import json { Json }
 import ../town/builder
+import ./advice { Priority }
 import ./boundary { Boundary }
 import ./geometry { Point, map_height, map_width }
 import ./survey { Minutes }
@@ -18,6 +19,7 @@ pub data Plan is Json {
   kitchens: Kitchens,
   closed_bridges: List<Text> = [],
   promise: Minutes = 5,
+  priority: Priority = :balance,
 }
 
 const center = Point { x: map_width / 2, y: map_height / 2 }

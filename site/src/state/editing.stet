@@ -1,5 +1,6 @@
 // Changing the plan on the map, by pointer or by key.
 import widgets/toasts
+import ../rules/advice { Priority }
 import ../rules/boundary { fewest_handles }
 import ../rules/geometry { Point, map_height, map_width }
 import ../rules/plan { most_kitchens }
@@ -155,6 +156,12 @@ pub fn toggle_bridge(name: Str) {
   session.set_closed_bridges(
     if session.closed_bridges.has(name) { others } else { others + [name] }
   )
+  session.settle()
+}
+
+pub fn set_priority(choice: Priority) {
+  let_go()
+  session.set_priority(choice)
   session.settle()
 }
 

@@ -3,6 +3,7 @@
 // A gesture changes `current` as it goes. When it ends it's settled, as one step to undo, and if
 // it's interrupted the plan goes back to how it was.
 import extra/undo { History }
+import ../rules/advice { Priority }
 import ../rules/boundary { Boundary }
 import ../rules/plan { Kitchens, Plan }
 import ../rules/survey { Minutes, Tally }
@@ -18,6 +19,7 @@ pub live boundary = @current.boundary
 pub live kitchens = @current.kitchens
 pub live closed_bridges = @current.closed_bridges
 pub live promise = @current.promise
+pub live priority = @current.priority
 
 pub live town = builder.build(@seed)
 pub live rides = @town.rides_from(@kitchens, @closed_bridges)
@@ -31,6 +33,7 @@ pub live can_redo = @history.can_redo()
 pub fn reshape(take reshaped: Boundary) { @current.boundary = reshaped }
 
 pub fn set_promise(minutes: Minutes) { @current.promise = minutes }
+pub fn set_priority(choice: Priority) { @current.priority = choice }
 pub fn set_kitchens(take places: Kitchens) { @current.kitchens = places }
 pub fn set_closed_bridges(take names: List<Text>) { @current.closed_bridges = names }
 
@@ -39,6 +42,9 @@ pub fn settle() {
   @history.record(@settled)
   @settled = @current
 }
+
+// Settles a change as part of the last step.
+pub fn amend() { @settled = @current }
 
 pub fn revert() { @current = @settled }
 

@@ -1,0 +1,110 @@
+import test_tabs { BrowserTab, becomes_true, css, open_tab, wait }
+import ../helpers { drawn_points, expect_homes_judged, handle_place, pull, score }
+import ../rules/geometry { Point }
+import ../rules/plan { Plan }
+
+with test_tabs
+
+fn open_with_suggestions() -> BrowserTab {
+  tab = open_tab("/")
+  wait(1s)
+  tab
+}
+
+fn effect(change: Int, word: Str) -> List<Text> {
+  if change == 0 { return [] }
+  [if change < 0 { "{-change} fewer {word}" } else { "{change} more {word}" }]
+}
+
+test "a suggestion does what its words, its arrow and its preview say" {
+  number = each(1, 2, 3)
+  tab = open_with_suggestions()
+  (late, missed) = (score(tab, :late), score(tab, :missed))
+  row = ".suggestions li:nth-child({number})"
+  effects = tab.texts(css("{row} .effect"))
+  words = tab.texts(css("{row} .move"))[0].words().list()
+  handle = words[2].to_int() else panic("the first suggestions move old handles")
+  from = handle_place(tab, handle)
+  arrow = drawn_points(tab, ".advice:nth-of-type({number}) .arrow")
+  tab.hover("Apply suggestion {number}")
+  preview = drawn_points(tab, ".preview")
+
+  tab.click("Apply suggestion {number}")
+  to = handle_place(tab, handle)
+  expect drawn_points(tab, ".outline") == preview and arrow[..2] == [from, to]
+  expect words[4] == from.meters_to(to).to_fixed(0)
+  expect effects
+    == effect(score(tab, :late) - late, "slow") + effect(score(tab, :missed) - missed, "missed")
+  expect score(tab, :late) + score(tab, :missed) < late + missed
+  expect_homes_judged(tab, Plan(1))
+}
+
+test "a move is described by its length and its point of the compass" {
+  from = Point { x: 0, y: 0 }
+  expect describe(Move { handle: 0, is_new: false, from, to: Point { x: 0, y: -900 } })
+    == "Move handle 1 by 100 m north"
+  expect describe(Move { handle: 4, is_new: true, from, to: Point { x: -270, y: 360 } })
+    == "Add a handle after 4, 50 m south-west"
+}
+
+test "a suggestion for an older plan can't be applied" {
+  tab = open_with_suggestions()
+  tab.focus("Apply suggestion 1")
+  tab.press("enter")
+  once = drawn_points(tab, ".outline")
+  tab.press("enter")
+  expect drawn_points(tab, ".outline") == once and tab.count(css(".arrow")) == 0
+  wait(1s)
+  expect tab.count(css(".arrow")) == 3
+  tab.press("enter")
+  expect drawn_points(tab, ".outline") != once
+}
+
+fn fit(tab: BrowserTab) {
+  tab.click("Fit it for me")
+  expect becomes_true(60s, () => tab.is_visible("Fit it for me"))
+}
+
+test "fitting mends most mistakes, and is undone in one step" {
+  set_time_limit(120s)
+  tab = open_with_suggestions()
+  before = drawn_points(tab, ".outline")
+  mistakes = score(tab, :late) + score(tab, :missed)
+  fit(tab)
+  expect score(tab, :late) + score(tab, :missed) < mistakes / 3 and tab.is_disabled("Fit it for me")
+  expect_homes_judged(tab, Plan(1))
+  tab.click("Undo")
+  expect drawn_points(tab, ".outline") == before and tab.is_disabled("Undo")
+}
+
+test "a fit leans the way that's favored" {
+  set_time_limit(120s)
+  (choice, rare, common) =
+    each(("Punctuality", Verdict.late, Verdict.missed), ("Reach", Verdict.missed, Verdict.late))
+  tab = open_with_suggestions()
+  tab.click(choice)
+  fit(tab)
+  expect 2 * score(tab, rare) < score(tab, common)
+}
+
+test "fitting stops when it's told to, or when the plan is changed under it" {
+  interruption = each("Stop fitting", "Undo", "Reach", "Close Cedar Bridge")
+  tab = open_with_suggestions()
+  tab.click("Fit it for me")
+  wait(150ms)
+  tab.click(interruption)
+  stopped_at = drawn_points(tab, ".outline")
+  wait(2s)
+  expect drawn_points(tab, ".outline") == stopped_at and tab.is_enabled("Fit it for me")
+}
+
+test "taking hold of a handle stops the fitting" {
+  tab = open_with_suggestions()
+  tab.click("Fit it for me")
+  wait(150ms)
+  pull(tab, "Handle 7", Point { x: 18_000, y: 25_000 })
+  tab.pointer_up()
+  dropped = drawn_points(tab, ".outline")
+  wait(2s)
+  expect drawn_points(tab, ".outline") == dropped and tab.is_visible("Fit it for me")
+}

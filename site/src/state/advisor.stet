@@ -1,0 +1,80 @@
+// Keeps the suggestions up to date, and applies them.
+import worker
+import widgets/toasts
+import ../rules/advice { Priority, Suggestion }
+import ../rules/boundary { Boundary }
+import ../rules/survey { Minutes, Tally, TimedHome }
+import ./editing
+import ./session
+
+data Question { boundary: Boundary, homes: List<TimedHome>, promise: Minutes, priority: Priority }
+
+// An answer is kept with its question, so that it's never applied to any other plan.
+data Answer { question: Question, tally: Tally, suggestions: List<Suggestion> }
+
+live question = Question {
+  boundary: session.boundary,
+  homes: session.homes,
+  promise: session.promise,
+  priority: session.priority,
+}
+
+var answer: Answer? = none
+
+// The position of the suggestion that the pointer or the focus is on.
+var pointed_at: Size? = none
+
+pub live is_fresh = @answer is some(known) and known.question == @question
+pub live suggestions: List<Suggestion> = @answer?.suggestions else []
+pub live tally_before = @answer?.tally else session.tally
+
+pub live previewed = if @is_fresh and @pointed_at is some(index) {
+  @suggestions.get(index)
+} else {
+  none
+}
+
+task think {
+  run while editing.held is none
+  restart on @question
+
+  if @is_fresh { return }
+
+  // A slider or a held key may be about to change the plan again.
+  await sleep(60ms)
+  (asked, tally) = (@question, session.tally)
+  found = await worker.run(
+    () => advice.suggest(asked.boundary, asked.homes, asked.promise, asked.priority)
+  ) else return toasts.show("The suggestions couldn’t be worked out.", kind: :error)
+  @answer = Answer { question: asked, tally, suggestions: found }
+}
+
+pub fn point_at(index: Size?) { @pointed_at = index }
+
+pub fn apply(index: Size) {
+  editing.let_go()
+  if not @is_fresh { return }
+  session.reshape((@suggestions.get(index) else return).boundary)
+  session.settle()
+}
+
+// Applies the best suggestion again and again, all as one step to undo. It ends because each move
+// lowers the cost. If the manager changes anything meanwhile, it leaves the plan to her.
+pub action improve() {
+  skip if running
+
+  editing.let_go()
+  var move_count = 0
+  loop {
+    expected = copy session.current
+    await until @is_fresh or session.current != expected or editing.held is not none
+    if session.current != expected or editing.held is not none { return }
+    best = @suggestions.first() else break
+    editing.choose_handle(none)
+    session.reshape(best.boundary)
+    if move_count == 0 { session.settle() } else { session.amend() }
+    move_count += 1
+  }
+
+  toasts.show("Fitted in {move_count.with_noun("move", "moves")}.", kind: :success)
+}

@@ -20,6 +20,6 @@ test "the zone's area is that of its circle, and its homes are counted" {
   cut_off =
     List.filled_by(times.size, i => times[i] is none and verdicts[i] == :late).count(it => it)
   expect tab.texts(css(".coverage")) == [
-    "The zone covers 3.8 km² and {inside} homes. No route reaches {cut_off} of them, which always count as slow.",
+    "The zone covers 4.5 km² and {inside} homes. No route reaches {cut_off} of them, which always count as slow.",
   ]
 }

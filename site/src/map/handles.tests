@@ -46,7 +46,7 @@ test "a handle stops short of crossing the curve, and the page says why" {
   point_to(tab, Point { x: 18_000, y: 26_000 })
   expect tab.has_text(role(:alert), "can’t cross itself")
   tab.pointer_up()
-  expect geometry.is_simple(drawn_points(tab, ".outline")) and handle_place(tab, 1).y < 23_500
+  expect geometry.is_simple(drawn_points(tab, ".outline")) and handle_place(tab, 1).y < 24_400
   expect not tab.has_text(css(".hint"), "can’t cross itself")
 }
 
@@ -55,8 +55,8 @@ test "Escape or Undo in the middle of a drag takes back just that drag" {
   tab = open_tab("/")
   tab.press_in("Handle 4", "left")
   before = drawn_points(tab, ".outline")
-  pull(tab, "Add a handle after handle 12", north)
-  expect tab.count(css(".handle")) == 13
+  pull(tab, "Add a handle after handle 16", north)
+  expect tab.count(css(".handle")) == 17
   tab.press(key)
   point_to(tab, Point { x: 16_000, y: 7000 })
   tab.pointer_up()
@@ -78,10 +78,10 @@ test "an interrupted touch leaves the boundary as it was" {
 test "pulling a plus adds one handle, and a double click removes it" {
   tab = open_tab("/")
   before = drawn_points(tab, ".outline")
-  pull(tab, "Add a handle after handle 12", north)
+  pull(tab, "Add a handle after handle 16", north)
   tab.pointer_up()
-  expect tab.count(css(".handle")) == 13 and handle_place(tab, 13).meters_to(north) < 8.0
-  tab.double_click("Handle 13")
+  expect tab.count(css(".handle")) == 17 and handle_place(tab, 17).meters_to(north) < 8.0
+  tab.double_click("Handle 17")
   expect drawn_points(tab, ".outline") == before
 }
 
@@ -89,16 +89,16 @@ test "the keys move, add and remove handles" {
   tab = open_tab("/")
   tab.press_in("Handle 1", "down")
   tab.press("shift+right")
-  expect handle_place(tab, 1) == Point { x: 18_900, y: 3780 }
+  expect handle_place(tab, 1) == Point { x: 18_900, y: 2880 }
   tab.press_in("Add a handle after handle 2", "enter")
-  expect tab.count(css(".handle")) == 13 and tab.is_focused("Handle 3")
+  expect tab.count(css(".handle")) == 17 and tab.is_focused("Handle 3")
   tab.press("delete")
-  expect tab.count(css(".handle")) == 12
+  expect tab.count(css(".handle")) == 16
 }
 
 test "the last three handles can't be removed" {
   tab = open_tab("/")
-  for number in [12, 11, 10, 8, 7, 6, 4, 3, 2, 1] {
+  for number in [16, 15, 14, 13, 11, 10, 9, 8, 7, 5, 4, 3, 2, 1] {
     tab.focus("Handle {number}")
     tab.click("Remove handle")
   }

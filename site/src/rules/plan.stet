@@ -24,13 +24,18 @@ pub data Plan is Json {
 
 const center = Point { x: map_width / 2, y: map_height / 2 }
 
-// A plan starts as a first guess would, with a circle around two kitchens.
+// A plan starts as a first guess would, with a circle around two kitchens. They're on avenues,
+// since some corners of the one-way lanes have no way out.
 pub fn Plan.new(seed: Seed) -> Plan {
   town = builder.build(seed)
-  sites = [center.moved(620.0, 3.5), center.moved(620.0, 0.7)]
-  Plan { seed, boundary: first_boundary(), kitchens: sites.map(site => town.snap(site)) }
+  avenues = town.streets.filter(street => street.kind == :avenue)
+  junctions = avenues.map(avenue => town.spots[avenue.spots[0]])
+  kitchens = [center.moved(620.0, 3.5), center.moved(620.0, 0.7)].map(
+    site => junctions[geometry.nearest(junctions, site) else panic("a town has avenues")]
+  )
+  Plan { seed, boundary: first_boundary(), kitchens }
 }
 
 pub fn first_boundary() -> Boundary {
-  Boundary.circle(center, 1100.0, 12) else panic("a circle in the middle fits on the map")
+  Boundary.circle(center, 1200.0, 16) else panic("a circle in the middle fits on the map")
 }

@@ -2,6 +2,7 @@
 //
 // A ring is a list of corners whose last one is joined back to its first.
 import json { Json }
+import math { tau }
 
 // A unit is a millionth of a degree at the equator, so a polygon can be exported without rounding.
 pub const units_per_meter = 9.0
@@ -39,6 +40,19 @@ pub fn Point.meters_to(self, other: Point) -> F64 {
 pub fn Point.moved(self, meters: F64, angle: F64) -> Point {
   units = meters * units_per_meter
   Point.near(F64(@x) + units * angle.cos(), F64(@y) + units * angle.sin())
+}
+
+// Places on circles around this point. Each circle is turned half a step from the last, to cover
+// more directions.
+pub fn Point.circles(self, radii_meters: [F64], direction_count: Int) -> List<Point> {
+  var places = List<Point>()
+  for circle, meters in radii_meters {
+    for direction in 0..direction_count {
+      places.push(@moved(meters, tau * (F64(direction) + F64(circle) / 2.0) / F64(direction_count)))
+    }
+  }
+
+  places
 }
 
 pub fn Point.angle_to(self, other: Point) -> F64 { F64(other.y - @y).atan2(F64(other.x - @x)) }

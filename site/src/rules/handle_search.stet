@@ -1,6 +1,5 @@
 // Looks for places where a handle would leave fewer homes on the wrong side. It only proposes, and
 // advice.stet decides.
-import math { tau }
 import ./boundary { Boundary, most_handles }
 import ./curve
 import ./gauge { Gauge, Wish }
@@ -53,9 +52,10 @@ fn try_places(
   stretch = stretch_around(handles, handle)
   meters = length_of(stretch)
   var trial = handles.list(), proposals = List<Proposal>()
-  places = places_around(handles[handle]) + places_past(handles[handle], gauge.wrong_places())
+  from = handles[handle]
+  places = from.circles(move_meters, direction_count) + places_past(from, gauge.wrong_places())
   gauge.flip(stretch)
-  for to in places {
+  for to in places.map(place => place.kept_on_map()) {
     trial[handle] = to
     bent = stretch_around(trial, handle)
     gain = cost_to_beat - gauge.cost_with(bent)
@@ -63,10 +63,7 @@ fn try_places(
     price = (length_of(bent) - meters) / meters_a_home
       + if is_new { price_of_a_handle } else { 0.0 }
     if F64(gain) > price {
-      proposals.push(Proposal {
-        move: Move { handle, is_new, from: handles[handle], to },
-        worth: F64(gain) - price,
-      })
+      proposals.push(Proposal { move: Move { handle, is_new, from, to }, worth: F64(gain) - price })
     }
   }
 
@@ -76,24 +73,10 @@ fn try_places(
   proposals
 }
 
-// Each circle of places is turned half a step from the last, to cover more directions.
-fn places_around(center: Point) -> List<Point> {
-  var places = List<Point>()
-  for circle, meters in move_meters {
-    for direction in 0..direction_count {
-      turns = (F64(direction) + F64(circle) / 2.0) / F64(direction_count)
-      places.push(center.moved(meters, tau * turns).kept_on_map())
-    }
-  }
-
-  places
-}
-
 // A place just beyond each of the nearest homes that are on the wrong side.
 fn places_past(center: Point, homes: [Point]) -> List<Point> {
   nearest = homes.sorted_by(home => center.meters_to(home))
-  nearest.first_items(homes_aimed_at)
-    .map(home => home.moved(25.0, center.angle_to(home)).kept_on_map())
+  nearest.first_items(homes_aimed_at).map(home => home.moved(25.0, center.angle_to(home)))
 }
 
 // The part of the curve that bends when this handle moves.

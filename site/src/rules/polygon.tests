@@ -1,0 +1,57 @@
+import math { tau }
+import ./boundary { Boundary }
+
+fn at(x: Int, y: Int) -> Point { Point { x: x * 1000, y: y * 1000 } }
+
+fn home(x: Int, y: Int) -> Home { Home { address: "{x} {y}", place: at(x, y), spot: 0 } }
+
+const square = [at(0, 0), at(10, 0), at(10, 10), at(0, 10)]
+
+fn drafted(corners: [Point], changed_count: Size) -> Draft { Draft { corners, changed_count } }
+
+test "the homes that change sides are listed, whatever the draft says" {
+  triangle = drafted([at(0, 0), at(14, 0), at(0, 14)], 0)
+  homes = [home(1, 1), home(12, 1), home(9, 9), home(7, 7), home(20, 20)]
+  polygon = choose([triangle], 3, square, homes) else panic("the triangle is within the limit")
+  expect polygon.added == [home(12, 1)] and polygon.dropped == [home(9, 9)]
+  expect polygon.corners == [at(0, 14), at(14, 0), at(0, 0)]
+}
+
+test "a draft with fewer corners is chosen only if it changes fewer homes" {
+  pentagon = square[..] + [at(-1, 5)]
+  drafts = [drafted(pentagon, 2), drafted(square, 2), drafted(square[..3], 1)]
+  expect best_within(drafts[..2], 5)?.corners.size == 5
+  expect best_within(drafts[..2], 4)?.corners.size == 4
+  expect best_within(drafts, 5)?.corners.size == 3
+}
+
+test "a draft that crosses itself is never exported" {
+  expect choose([drafted([at(0, 0), at(9, 9), at(9, 0), at(0, 9)], 0)], 4, square, []) is none
+}
+
+fn grid_of_homes() -> List<Home> { List.filled_by(400, i => home(8 + i % 20, 4 + i / 20)) }
+
+type Radius = Int where 150 <= it <= 1400
+
+test "any boundary gets a polygon at every limit" (radii: [Radius; 7]) {
+  set_time_limit(120s)
+  handles =
+    List.filled_by(7, i => at(18, 13).moved(F64(radii[i]), tau * F64(i) / 7.0).kept_on_map())
+  outline = (Boundary.through(handles) else return).outline
+  homes = List.filled_by(40, i => home(9 + 3 * (i % 7), 5 + 3 * (i / 7)))
+  drafts = draft(outline, homes)
+  expect drafts.map(it => it.corners.size) == List.filled_by(78, i => 80 - i)
+  for it in drafts { expect is_simple(it.corners) }
+  for limit in [3, 4, 9, 80] {
+    polygon = choose(drafts, limit, outline, homes) else panic("there's no polygon of {limit}")
+    expect polygon.changed_count() == best_within(drafts, limit)?.changed_count
+  }
+}
+
+test "corners leave the curve to keep homes in" {
+  outline = (Boundary.circle(at(18, 13), 1000.0, 12) else panic("it fits on the map")).outline
+  drafts = draft(outline, grid_of_homes())
+  expect fewest_exact(drafts) is some(count) and count <= 24
+  polygon = choose(drafts, 6, outline, grid_of_homes()) else panic("there's a hexagon")
+  expect polygon.corners.any(corner => not contains(outline, corner))
+}

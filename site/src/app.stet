@@ -5,6 +5,7 @@ import widgets/tooltips
 import ./map/map { TownMap }
 import ./panel/panel { Panel }
 import ./state/editing
+import ./state/inspector
 import ./state/session
 
 type Shortcut = undo | redo | let_go
@@ -12,14 +13,17 @@ type Shortcut = undo | redo | let_go
 const commands: List<Command<Shortcut>> = [
   Command { id: :undo, label: "Undo", keys: "mod+z" },
   Command { id: :redo, label: "Redo", keys: "mod+shift+z" },
-  Command { id: :let_go, label: "Cancel a drag", keys: "escape" },
+  Command { id: :let_go, label: "Cancel a drag, or close a ride", keys: "escape" },
 ]
 
 fn run(shortcut: Shortcut) {
   match shortcut {
     :undo => editing.undo()
     :redo => editing.redo()
-    :let_go => editing.let_go()
+    :let_go => {
+      editing.let_go()
+      inspector.close()
+    }
   }
 }
 

@@ -1,4 +1,6 @@
-.map { position: relative; container-type: size; background: var(--fields); overflow: hidden }
+/* The hint's height is fixed, so that the map never shifts under a drag. */
+.map { position: relative; display: grid; grid-template: 2.75rem minmax(0, 1fr) / minmax(0, 1fr) }
+.frame { container-type: size; background: var(--fields); overflow: hidden }
 
 /* The sheet is the largest box of the map's shape that fits. The rivers run on past its edges. */
 .sheet { position: relative; width: min(100cqw, 100cqh * 4 / 3); aspect-ratio: 4 / 3 }
@@ -11,20 +13,15 @@
 .outline { fill: none; stroke: var(--ink); stroke-width: calc(85px * var(--line)); stroke-linejoin: round }
 
 .hint {
-  position: absolute;
-  top: 0.75rem;
-  left: 0.75rem;
   display: flex;
   align-items: center;
+  justify-content: center;
   gap: 0.75rem;
-  max-width: calc(100% - 1.5rem);
-  min-height: 2.4rem;
-  padding: 0.2rem 0.75rem;
-  border-radius: var(--radius);
+  padding: 0 0.75rem;
+  border-bottom: 1px solid var(--border);
   background: var(--card);
-  box-shadow: 0 1px 4px #0003;
-  pointer-events: none;
+  color: var(--muted-foreground);
+  line-height: 1.2;
 }
 
-.hint button { margin-right: -0.4rem; pointer-events: auto }
 .hint.refused { color: var(--late) }

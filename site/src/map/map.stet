@@ -2,6 +2,7 @@
 import extra/zoomable { Zoom, Zoomable }
 import ../rules/geometry { map_height, map_width }
 import ../state/editing
+import ../state/inspector
 import ../state/panel_tab
 import ../state/session
 import ./arrows { Arrows }
@@ -10,33 +11,44 @@ import ./homes { Homes }
 import ./land { Land, Streets }
 import ./landmarks { Landmarks }
 import ./paths
+import ./ride { RideCard, Route }
 
 pub view TownMap() {
   var zoom = Zoom()
   live outline = paths.ring(session.boundary.outline)
 
   <section class="map" aria-label="Map">
-    <Zoomable label="Map of {session.town.name}" zoom={edit @zoom} most={6.0} fills wheel_zooms>
-      <div
-        class="sheet"
-        style.--zoom="{@zoom.scale}"
-        on.pointermove={editing.follow(event)}
-        on.pointerup={editing.release(event)}
-        on.pointercancel={editing.interrupt(event)}
-      >
-        <svg viewBox="0 0 {map_width} {map_height}" aria-hidden="true">
-          <Land/>
-          <path class="zone" d={@outline}/>
-          <Streets/>
-          <Homes/>
-          if panel_tab.open == :zone { <g><Arrows/></g> }
-          <path class="outline" d={@outline}/>
-        </svg>
-        <Landmarks/>
-        <Handles/>
-      </div>
-    </Zoomable>
     <Hint/>
+    <div class="frame">
+      <Zoomable label="Map of {session.town.name}" zoom={edit @zoom} most={6.0} fills wheel_zooms>
+        <div
+          class="sheet"
+          style.--zoom="{@zoom.scale}"
+          on.pointermove={editing.follow(event)}
+          on.pointerup={editing.release(event)}
+          on.pointercancel={editing.interrupt(event)}
+        >
+          <svg
+            viewBox="0 0 {map_width} {map_height}"
+            aria-hidden="true"
+            on.pointermove={inspector.point(event)}
+            on.pointerleave={inspector.point_away()}
+            on.click={inspector.pin_under(event)}
+          >
+            <Land/>
+            <path class="zone" d={@outline}/>
+            <Streets/>
+            <Route/>
+            <Homes/>
+            if panel_tab.open == :zone { <g><Arrows/></g> }
+            <path class="outline" d={@outline}/>
+          </svg>
+          <Landmarks/>
+          <Handles/>
+        </div>
+      </Zoomable>
+    </div>
+    <RideCard/>
   </section>
 }
 
@@ -50,7 +62,10 @@ view Hint() {
       </span>
       <button class="small" on.click={editing.remove_handle(index)}>"Remove handle"</button>
     } else {
-      <span>"Drag the numbered handles to reshape the zone. Pull a + to add one."</span>
+      <span>
+        "Drag the numbered handles to reshape the zone. Pull a + to add one."
+        <span class="wide-only">" Point at a home to see its ride."</span>
+      </span>
     }
   </div>
 }

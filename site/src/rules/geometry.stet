@@ -57,6 +57,12 @@ pub fn Point.circles(self, radii_meters: [F64], direction_count: Int) -> List<Po
 
 pub fn Point.angle_to(self, other: Point) -> F64 { F64(other.y - @y).atan2(F64(other.x - @x)) }
 
+pub fn meters_along(path: [Point]) -> F64 {
+  var meters = 0.0
+  for step in 1..path.size { meters += path[step - 1].meters_to(path[step]) }
+  meters
+}
+
 // Twice the area of a triangle. It's positive if the corners go clockwise on the map.
 pub fn turn(a: Point, b: Point, c: Point) -> Int {
   (b.x - a.x) * (c.y - a.y) - (b.y - a.y) * (c.x - a.x)

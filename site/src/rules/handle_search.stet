@@ -3,7 +3,7 @@
 import ./boundary { Boundary, most_handles }
 import ./curve
 import ./gauge { Gauge, Wish }
-import ./geometry { Point }
+import ./geometry { Point, meters_along }
 
 const direction_count = 12
 const homes_aimed_at = 30
@@ -50,7 +50,7 @@ fn try_places(
   cost_to_beat: Int,
 ) -> List<Proposal> {
   stretch = stretch_around(handles, handle)
-  meters = length_of(stretch)
+  meters = meters_along(stretch)
   var trial = handles.list(), proposals = List<Proposal>()
   from = handles[handle]
   places = from.circles(move_meters, direction_count) + places_past(from, gauge.wrong_places())
@@ -60,7 +60,7 @@ fn try_places(
     bent = stretch_around(trial, handle)
     gain = cost_to_beat - gauge.cost_with(bent)
     if gain <= 0 { continue }
-    price = (length_of(bent) - meters) / meters_a_home
+    price = (meters_along(bent) - meters) / meters_a_home
       + if is_new { price_of_a_handle } else { 0.0 }
     if F64(gain) > price {
       proposals.push(Proposal { move: Move { handle, is_new, from, to }, worth: F64(gain) - price })
@@ -89,10 +89,4 @@ fn stretch_around(handles: [Point], handle: Int) -> List<Point> {
 
   points.push(handles[(handle - 2 + span_count).floor_mod(handles.size)])
   points
-}
-
-fn length_of(path: [Point]) -> F64 {
-  var meters = 0.0
-  for step in 1..path.size { meters += path[step - 1].meters_to(path[step]) }
-  meters
 }

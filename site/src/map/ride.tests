@@ -1,0 +1,83 @@
+import test_tabs { BrowserTab, css, open_tab }
+import ../helpers { drawn_points, expected_seconds, expected_verdicts, point_to }
+import ../rules/geometry { Point }
+import ../town/builder
+
+with test_tabs
+
+fn click_at(tab: BrowserTab, point: Point) {
+  point_to(tab, point)
+  tab.pointer_down()
+  tab.pointer_up()
+}
+
+// The slowest home that can be reached, among those near the middle of the map.
+fn slow_home() -> Int {
+  homes = builder.build(1).homes
+  times = expected_seconds(plan.Plan(1))
+  List
+      .filled_by(homes.size, index => index)
+      .filter(index => homes[index].place.meters_to(Point { x: 18_000, y: 13_500 }) < 700.0)
+      .max_by(index => times[index] else 0)
+    else panic("the middle of town has homes")
+}
+
+test "pointing at a home shows its time, and a route that keeps to the streets" {
+  (town, first, index) = (builder.build(1), plan.Plan(1), slow_home())
+  (home, seconds) = (town.homes[index], expected_seconds(first)[index] else 0)
+  tab = open_tab("/")
+  point_to(tab, home.place)
+  route = drawn_points(tab, ".route")
+  expect route.last() == home.place and route[route.size - 2] == town.spots[home.spot]
+  var meters = 0.0
+  for step in 1..route.size - 1 {
+    hop = [route[step - 1], route[step]]
+    meters += hop[0].meters_to(hop[1])
+    expect town.streets.any(street => {
+      course = town.course_of(street)
+      [0, 1, 2].any(
+        at => course[at..at + 2] == hop
+          or (not street.is_one_way and course[at..at + 2] == hop.reversed())
+      )
+    })
+  }
+
+  kitchen = ["A", "B"][first.kitchens.find(route[0]) else panic("it starts at no kitchen")]
+  straight = route[0].meters_to(home.place)
+  expect tab.texts(css(".ride-card h2, .ride-card p")) == [
+    home.address,
+    expected_verdicts(tab, first)[index].label,
+    "{seconds / 60}:{(seconds % 60).zero_pad(2)} from kitchen {kitchen}",
+    "{(meters / 1000.0).to_fixed(2)} km by road, {(straight / 1000.0).to_fixed(2)} km in a straight line",
+  ]
+  tab.hover("Zone")
+  expect tab.count(css(".ride-card")) == 0
+}
+
+test "a click pins a home until it's closed, and panning pins nothing" {
+  home = builder.build(1).homes[slow_home()]
+  tab = open_tab("/")
+  click_at(tab, home.place)
+  tab.hover("Zone")
+  expect tab.texts(css(".ride-card h2")) == [home.address]
+  tab.click("Close this ride")
+  expect tab.count(css(".ride-card")) == 0
+
+  tab.click("Zoom in")
+  test_tabs.wait(1s)
+  point_to(tab, home.place)
+  tab.pointer_down()
+  point_to(tab, home.place.moved(100.0, 0.0))
+  tab.pointer_up()
+  tab.hover("Zone")
+  expect tab.count(css(".ride-card")) == 0
+}
+
+test "a home that can't be reached has no route" {
+  // The first such home is under a handle.
+  index = expected_seconds(plan.Plan(1)).find_last(none) else panic("every home can be reached")
+  tab = open_tab("/")
+  point_to(tab, builder.build(1).homes[index].place)
+  expect tab.is_visible("No route leads here, so an order would always be late.")
+  expect tab.count(css(".route")) == 0
+}

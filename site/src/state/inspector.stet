@@ -1,0 +1,40 @@
+// The home whose ride is being looked at. One that's pointed at comes before one that's pinned.
+import ../rules/geometry { Point, map_width }
+import ../town/trip { Trip }
+import ./session
+
+const reach_pixels = 14.0
+
+var pointed_at: Text? = none
+pub var pinned: Text? = none
+
+live address = @pointed_at else @pinned
+pub live index = session.town.homes.find_where(home => home.address == @address)
+
+pub live ride = if @index is some(at) {
+  Trip.to(session.town.homes[at], session.town, session.rides)
+} else {
+  none
+}
+
+// These take events of the map's sheet.
+pub fn point(event: PointerEvent) {
+  is_hovering = not event.touch and event.pressure == 0.0
+  @pointed_at = if is_hovering { address_under(event) } else { none }
+}
+
+pub fn pin_under(event: PointerEvent) { @pinned = address_under(event) }
+
+fn address_under(event: PointerEvent) -> Text? {
+  units_a_pixel = F64(map_width) / event.width
+  pointer = Point.near(event.x * units_a_pixel, event.y * units_a_pixel)
+  home = session.town.homes[try geometry.nearest(session.homes.map(it => it.place), pointer)]
+  pixels = home.place.meters_to(pointer) * geometry.units_per_meter / units_a_pixel
+  if pixels <= reach_pixels { home.address } else { none }
+}
+
+pub fn point_away() { @pointed_at = none }
+
+pub fn pin(wanted: Str) { @pinned = wanted }
+
+pub fn close() { (@pointed_at, @pinned) = (none, none) }

@@ -30,7 +30,7 @@ pub view TownMap() {
         >
           <svg
             viewBox="0 0 {map_width} {map_height}"
-            aria-hidden="true"
+            role="presentation"
             on.pointermove={inspector.point(event)}
             on.pointerleave={inspector.point_away()}
             on.click={inspector.pin_under(event)}

@@ -1,6 +1,7 @@
 // The panel beside the map.
 import widgets/tabs
 import ../state/panel_tab { Tab }
+import ./misplaced { Misplaced }
 import ./promise { Promise }
 import ./scoreboard { Scoreboard }
 import ./suggestions { Suggestions }
@@ -25,6 +26,7 @@ pub view Panel() {
           <Suggestions/>
         }
         :town => <TownSettings/>
+        :homes => <Misplaced/>
       }
     </tabs.Panel>
   </aside>

@@ -3,6 +3,7 @@
 pub table Tab | label: Str {
   zone        | "Zone"
   town        | "Town"
+  homes       | "Homes"
 }
 
 pub var open = Tab.zone

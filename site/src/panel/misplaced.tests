@@ -1,0 +1,38 @@
+import test_tabs { css, open_tab, wait }
+import ../helpers { expected_seconds, expected_verdicts }
+import ../rules/plan { Plan }
+import ../town/builder
+
+with test_tabs
+
+test "the list has the slow and missed homes of a street, with the longest rides first" {
+  tab = open_tab("/")
+  (times, verdicts) = (expected_seconds(Plan(1)), expected_verdicts(tab, Plan(1)))
+  var rows = List<(Int, List<Text>)>()
+  for index, home in builder.build(1).homes {
+    if not home.address.contains("Hazel") or verdicts[index] is :served | :left_out { continue }
+    seconds = times[index] else 9999
+    ride = if seconds == 9999 { "No route" } else { "{seconds / 60}:{(seconds % 60).zero_pad(2)}" }
+    rows.push(
+      (seconds, [home.address, if verdicts[index] == :late { "Slow" } else { "Missed" }, ride])
+    )
+  }
+
+  tab.click("Homes")
+  expect tab.is_visible("{verdicts.count(it => it is :late | :missed)} homes on the wrong side")
+  tab.type("Search for an address", "Hazel")
+  wait(1s)
+  expect rows.size > 3
+  expect tab.texts(css(".home-table td")) == rows.sorted_by(row => -row.0).flat_map(row => row.1)
+}
+
+test "choosing a home in the list shows its ride, until Escape is pressed" {
+  tab = open_tab("/")
+  tab.click("Homes")
+  address = tab.texts(css(".address"))[0]
+  tab.click(address)
+  expect tab.texts(css(".ride-card h2")) == [address]
+  expect tab.is_visible("No route leads here, so an order would always be late.")
+  tab.press("escape")
+  expect tab.count(css(".ride-card")) == 0
+}

@@ -22,6 +22,7 @@
   --kitchen: #ffb52e;
   --advice: light-dark(#a21caf, #f0abfc);
   --route-edge: #5c3a00;
+  --changed: light-dark(#d9660b, #ffa24d);
   --served: light-dark(#5a9e7c, #4fa57d);
   --late: light-dark(#dc2f2f, #ff6b61);
   --missed: light-dark(#1467d6, #62b0ff);

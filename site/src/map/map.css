@@ -11,6 +11,7 @@
 
 .zone { fill: var(--zone) }
 .outline { fill: none; stroke: var(--ink); stroke-width: calc(85px * var(--line)); stroke-linejoin: round }
+.outline.faint { stroke-width: calc(45px * var(--line)) }
 
 .hint {
   display: flex;

@@ -6,6 +6,7 @@ import ../state/inspector
 import ../state/panel_tab
 import ../state/session
 import ./arrows { Arrows }
+import ./export_layer { ExportLayer }
 import ./handles { Handles }
 import ./homes { Homes }
 import ./land { Land, Streets }
@@ -41,10 +42,11 @@ pub view TownMap() {
             <Route/>
             <Homes/>
             if panel_tab.open == :zone { <g><Arrows/></g> }
-            <path class="outline" d={@outline}/>
+            <path class="outline" class.faint={panel_tab.open == :export} d={@outline}/>
+            if panel_tab.open == :export { <ExportLayer/> }
           </svg>
           <Landmarks/>
-          <Handles/>
+          if panel_tab.open != :export { <Handles/> }
         </div>
       </Zoomable>
     </div>
@@ -54,7 +56,9 @@ pub view TownMap() {
 
 view Hint() {
   <div class="hint" class.refused={editing.is_blocked}>
-    if editing.is_blocked {
+    if panel_tab.open == :export {
+      <span>"The orange polygon stands in for the curve. A ringed home changes sides."</span>
+    } else if editing.is_blocked {
       <span role="alert">"The boundary can’t cross itself, and handles need a little room."</span>
     } else if editing.chosen_handle is some(index) {
       <span>

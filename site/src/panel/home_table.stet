@@ -32,8 +32,8 @@ pub view HomeTable(
 ) {
   live columns = [
     data_table.column("address", "Home"),
-    data_table.column("status", status_label),
-    data_table.column("seconds", "Ride", numeric: true, searchable: false),
+    data_table.column("status", status_label, width: 88),
+    data_table.column("seconds", "Ride", width: 80, numeric: true, searchable: false),
   ]
   live table =
     data_table.table(rows, row => row.address, @columns, default_sort: sort, is_paged: false)

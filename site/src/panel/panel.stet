@@ -1,6 +1,7 @@
 // The panel beside the map.
 import widgets/tabs
 import ../state/panel_tab { Tab }
+import ./export { Export }
 import ./misplaced { Misplaced }
 import ./promise { Promise }
 import ./scoreboard { Scoreboard }
@@ -27,6 +28,7 @@ pub view Panel() {
         }
         :town => <TownSettings/>
         :homes => <Misplaced/>
+        :export => <Export/>
       }
     </tabs.Panel>
   </aside>

@@ -4,6 +4,7 @@ import ../town/builder
 import ./advice { Priority }
 import ./boundary { Boundary }
 import ./geometry { Point, map_height, map_width }
+import ./polygon { CornerLimit }
 import ./survey { Minutes }
 
 pub type Seed = Int where 1 <= it <= 999_999
@@ -20,6 +21,7 @@ pub data Plan is Json {
   closed_bridges: List<Text> = [],
   promise: Minutes = 5,
   priority: Priority = :balance,
+  corner_limit: CornerLimit = 16,
 }
 
 const center = Point { x: map_width / 2, y: map_height / 2 }

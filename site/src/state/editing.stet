@@ -4,6 +4,7 @@ import ../rules/advice { Priority }
 import ../rules/boundary { fewest_handles }
 import ../rules/geometry { Point, map_height, map_width }
 import ../rules/plan { most_kitchens }
+import ../rules/polygon { CornerLimit }
 import ../rules/survey
 import ./session
 
@@ -162,6 +163,12 @@ pub fn toggle_bridge(name: Str) {
 pub fn set_priority(choice: Priority) {
   let_go()
   session.set_priority(choice)
+  session.settle()
+}
+
+pub fn set_corner_limit(limit: CornerLimit) {
+  let_go()
+  session.set_corner_limit(limit)
   session.settle()
 }
 

@@ -1,11 +1,16 @@
 // Which of the side panel's tabs is open. The map draws different things for each.
+import ./editing
 
 pub table Tab | label: Str {
   zone        | "Zone"
   town        | "Town"
   homes       | "Homes"
+  export      | "Export"
 }
 
 pub var open = Tab.zone
 
-pub fn show(tab: Tab) { @open = tab }
+pub fn show(tab: Tab) {
+  editing.let_go()
+  @open = tab
+}

@@ -6,6 +6,7 @@ import extra/undo { History }
 import ../rules/advice { Priority }
 import ../rules/boundary { Boundary }
 import ../rules/plan { Kitchens, Plan }
+import ../rules/polygon { CornerLimit }
 import ../rules/survey { Minutes, Tally }
 import ../town/builder
 
@@ -20,6 +21,7 @@ pub live kitchens = @current.kitchens
 pub live closed_bridges = @current.closed_bridges
 pub live promise = @current.promise
 pub live priority = @current.priority
+pub live corner_limit = @current.corner_limit
 
 pub live town = builder.build(@seed)
 pub live rides = @town.rides_from(@kitchens, @closed_bridges)
@@ -34,6 +36,7 @@ pub fn reshape(take reshaped: Boundary) { @current.boundary = reshaped }
 
 pub fn set_promise(minutes: Minutes) { @current.promise = minutes }
 pub fn set_priority(choice: Priority) { @current.priority = choice }
+pub fn set_corner_limit(limit: CornerLimit) { @current.corner_limit = limit }
 pub fn set_kitchens(take places: Kitchens) { @current.kitchens = places }
 pub fn set_closed_bridges(take names: List<Text>) { @current.closed_bridges = names }
 

@@ -1,0 +1,15 @@
+// The exported polygon, with a ring around each home that it moves to the other side.
+import ../state/exporter
+import ./paths
+
+const corner_shape = "m-110 -110h220v220h-220z"
+const ring_shape = "m-330 0a330 330 0 1 0 660 0a330 330 0 1 0 -660 0"
+
+pub view ExportLayer() {
+  if exporter.chosen is some(chosen) {
+    changed = (chosen.added + chosen.dropped).map(home => home.place)
+    <path class="polygon" d={paths.ring(chosen.corners)}/>
+    <path class="corners" d={paths.marks(chosen.corners, corner_shape)}/>
+    <path class="changed" d={paths.marks(changed, ring_shape)}/>
+  }
+}

@@ -1,0 +1,126 @@
+// The polygon that stands in for the curve, and the homes that it treats differently.
+import browser
+import icons { Icon }
+import extra/code_view
+import ../rules/polygon { CornerLimit, Polygon, most_corners }
+import ../state/editing
+import ../state/exporter
+import ../state/session
+import ./home_table { HomeRow, HomeTable }
+
+pub view Export() {
+  <section class="stack">
+    <div class="heading">
+      <h2>"Corner limit"</h2>
+      <output>"{session.corner_limit} corners"</output>
+    </div>
+    <Chart/>
+    <input
+      type="range"
+      aria-label="Corner limit"
+      min="3"
+      max={most_corners}
+      value={session.corner_limit}
+      on.input={session.set_corner_limit(value)}
+      on.change={session.settle()}
+    />
+  </section>
+  if exporter.chosen is some(chosen) and exporter.file_text is some(text) {
+    <Comparison chosen={chosen} text={text}/>
+  } else {
+    <p class="note" role="status">"Fitting a polygon to the curve…"</p>
+  }
+}
+
+const chart_height = 40.0
+
+// A bar for each limit. Its height is a square root, so that a single home still shows.
+view Chart() {
+  live counts = List.filled_by(most_corners - 2, step => changed_at(step + 3))
+  live scale = chart_height / F64(max(@counts.max() else 0, 1)).sqrt()
+
+  <svg
+    class="chart"
+    viewBox="0 0 {4 * @counts.size} {chart_height + 2.0}"
+    role="img"
+    aria-label="The number of homes that change sides at each limit"
+  >
+    if not exporter.drafts.is_empty() {
+      for step, count in @counts key step {
+        height = F64(count).sqrt() * @scale + 2.0
+        <rect
+          class.exact={count == 0}
+          class.chosen={step + 3 == session.corner_limit}
+          x={4 * step}
+          y={chart_height + 2.0 - height}
+          width="3"
+          height={height}
+        />
+      }
+    }
+    <text x={4 * @counts.size} y="10">"Homes that change sides at each limit"</text>
+  </svg>
+}
+
+fn changed_at(limit: CornerLimit) -> Int {
+  polygon.best_within(exporter.drafts, limit)?.changed_count else 0
+}
+
+view Comparison(chosen: Polygon, text: Str) {
+  live fewest = polygon.fewest_exact(exporter.drafts)
+
+  <section class="stack comparison">
+    <p class="outcome" class.exact={chosen.changed_count() == 0} role="status">{outcome(chosen)}</p>
+    <div class="row">
+      <button
+        id="download"
+        class="primary"
+        on.click={Files.download(File([text], exporter.file_name))}
+      >
+        <Icon name={icons.download}/>"Download GeoJSON"
+      </button>
+      if @fewest is some(count) and count != session.corner_limit {
+        <button
+          on.click={
+            editing.set_corner_limit(count)
+            Window.focus("download")
+          }
+        >
+          "Exact with {count} corners"
+        </button>
+      }
+    </div>
+    if chosen.changed_count() > 0 {
+      <HomeTable
+        rows={changed_rows(chosen)}
+        label="Homes that change sides"
+        status_label="Change"
+        sort="status"
+      />
+    }
+    <details>
+      <summary>"See or copy the file"</summary>
+      <code_view.Code text={text} language="json" title={exporter.file_name} line_numbers={false}/>
+    </details>
+  </section>
+}
+
+fn outcome(chosen: Polygon) -> Text {
+  opening = "With {chosen.corners.size} corners"
+  if chosen.changed_count() == 0 {
+    return "{opening}, the polygon includes exactly the same homes as the curve."
+  }
+
+  "{opening}, {chosen.changed_count().with_noun("home changes", "homes change")} sides: "
+    + "{chosen.added.size} added and {chosen.dropped.size} dropped."
+}
+
+fn changed_rows(chosen: Polygon) -> List<HomeRow> {
+  var rows = List<HomeRow>()
+  for index, home in session.town.homes {
+    if chosen.added.has(home) { rows.push(HomeRow(index, "Added")) }
+    if chosen.dropped.has(home) { rows.push(HomeRow(index, "Dropped")) }
+  }
+
+  rows
+}

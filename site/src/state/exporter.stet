@@ -1,0 +1,37 @@
+// Keeps the polygon up to date while the Export tab is open.
+import worker
+import widgets/toasts
+import ../rules/geojson
+import ../rules/geometry { Point }
+import ../rules/polygon { Draft }
+import ./editing
+import ./panel_tab
+import ./session
+
+// The drafts are kept with the town and the curve that they're for.
+data Drafted { seed: Int, outline: List<Point>, drafts: List<Draft> }
+
+var drafted: Drafted? = none
+
+live is_fresh = @drafted is some(known)
+  and known.seed == session.seed
+  and known.outline == session.boundary.outline
+
+pub live drafts: List<Draft> = if @is_fresh { @drafted?.drafts else [] } else { [] }
+
+pub live chosen =
+  polygon.choose(@drafts, session.corner_limit, session.boundary.outline, session.town.homes)
+
+pub live file_name = "{session.town.name.lower_ascii()}-delivery-zone.geojson"
+pub live file_text = @chosen.map(found => geojson.write(found, session.town.name, session.promise))
+
+task simplify {
+  run while panel_tab.open == :export and editing.held is none
+  restart on session.seed, session.boundary
+
+  if @is_fresh { return }
+  (seed, outline, homes) = (session.seed, session.boundary.outline, session.town.homes)
+  found = await worker.run(() => polygon.draft(outline, homes))
+    else return toasts.show("The polygon couldn’t be worked out.", kind: :error)
+  @drafted = Drafted { seed, outline, drafts: found }
+}

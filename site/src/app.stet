@@ -1,4 +1,3 @@
-import icons { Icon }
 import widgets/shortcuts { Command }
 import widgets/toasts
 import widgets/tooltips
@@ -6,7 +5,7 @@ import ./map/map { TownMap }
 import ./panel/panel { Panel }
 import ./state/editing
 import ./state/inspector
-import ./state/session
+import ./top_bar { TopBar }
 
 type Shortcut = undo | redo | let_go
 
@@ -39,29 +38,4 @@ view Page() {
     <toasts.ToastList/>
     <tooltips.Tooltips/>
   </div>
-}
-
-view TopBar() {
-  <header>
-    <h1>"Delivery Zone Outline"</h1>
-    <p class="town-name">{session.town.name}</p>
-    <button
-      class="ghost icon"
-      aria-label="Undo"
-      data-tip="Undo"
-      disabled={not session.can_undo}
-      on.click={run(:undo)}
-    >
-      <Icon name={icons.undo_2}/>
-    </button>
-    <button
-      class="ghost icon"
-      aria-label="Redo"
-      data-tip="Redo"
-      disabled={not session.can_redo}
-      on.click={run(:redo)}
-    >
-      <Icon name={icons.redo_2}/>
-    </button>
-  </header>
 }

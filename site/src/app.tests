@@ -1,3 +1,4 @@
+import json
 import test_tabs { css, open_tab }
 import ./helpers { drawn_points, expect_homes_judged }
 import ./rules/plan { Plan }
@@ -22,4 +23,60 @@ test "the zone's area is that of its circle, and its homes are counted" {
   expect tab.texts(css(".coverage")) == [
     "The zone covers 4.5 km² and {inside} homes. No route reaches {cut_off} of them, which always count as slow.",
   ]
+}
+
+test "the plan is still there after a reload, and so is an undo" {
+  tab = open_tab("/")
+  tab.press_in("Handle 1", "shift+down")
+  tab.type("Longest ride, in minutes", "7")
+  tab.click("Close Cedar Bridge")
+  tab.click("Close Fisher Bridge")
+  tab.click("Undo")
+  outline = drawn_points(tab, ".outline")
+  tab.reload()
+  expect drawn_points(tab, ".outline") == outline and outline != Plan(1).boundary.outline
+  expect_homes_judged(tab, Plan { ..Plan(1), promise: 7, closed_bridges: ["Cedar Bridge"] })
+}
+
+test "a saved plan that's damaged gives way to the first town" {
+  damage = each(
+    (`"promise":5`, `"promise":0`),
+    (`"boundary":[`, `"boundary":[{"x":18000,"y":27000},`),
+    ("}", ""),
+  )
+  tab = test_tabs.open_blank_tab()
+  tab.store(:local, "plan", json.encode(Plan(2)).replace(damage.0, damage.1))
+  tab.visit("/")
+  expect_homes_judged(tab, Plan(1))
+}
+
+test "a second tab's change is followed, and can't be undone from the first" {
+  (first, second) = (open_tab("/"), open_tab("/"))
+  first.click("Close Cedar Bridge")
+  test_tabs.wait(1s)
+  second.press_in("Handle 16", "delete")
+  test_tabs.wait(1s)
+  expect first.count(css(".handle")) == 15 and first.is_disabled("Undo")
+  expect_homes_judged(first, Plan { ..Plan(1), closed_bridges: ["Cedar Bridge"] })
+}
+
+test "a new town keeps the promise, and Undo brings the old one back" {
+  tab = open_tab("/")
+  tab.type("Longest ride, in minutes", "6")
+  tab.click("Close Cedar Bridge")
+  tab.click("New town")
+  seed = json.decode<Plan>(tab.stored(:local, "plan") else "").seed
+  expect seed != 1
+  expect_homes_judged(tab, Plan { ..Plan(seed), promise: 6 })
+  tab.click("Undo")
+  expect_homes_judged(tab, Plan { ..Plan(1), promise: 6, closed_bridges: ["Cedar Bridge"] })
+}
+
+test "going back to a circle changes only the boundary" {
+  tab = open_tab("/")
+  tab.press_in("Handle 2", "delete")
+  tab.click("Close Cedar Bridge")
+  tab.click("Back to a circle")
+  expect drawn_points(tab, ".outline") == Plan(1).boundary.outline
+  expect tab.count("Open Cedar Bridge") == 1
 }

@@ -7,7 +7,8 @@ import ./geometry { Point, map_height, map_width }
 import ./polygon { CornerLimit }
 import ./survey { Minutes }
 
-pub type Seed = Int where 1 <= it <= 999_999
+pub const last_seed = 999_999
+pub type Seed = Int where 1 <= it <= last_seed
 
 pub const most_kitchens = 4
 pub type Kitchens = List<Point> where 1 <= it.size <= most_kitchens
@@ -36,6 +37,11 @@ pub fn Plan.new(seed: Seed) -> Plan {
     site => junctions[geometry.nearest(junctions, site) else panic("a town has avenues")]
   )
   Plan { seed, boundary: first_boundary(), kitchens }
+}
+
+// A fresh start in another town, which keeps the settings that don't depend on the town.
+pub fn Plan.moved_to(self, seed: Seed) -> Plan {
+  Plan { ..Plan(seed), promise: @promise, priority: @priority, corner_limit: @corner_limit }
 }
 
 pub fn first_boundary() -> Boundary {

@@ -172,6 +172,19 @@ pub fn set_corner_limit(limit: CornerLimit) {
   session.settle()
 }
 
+pub fn start_with_a_circle() {
+  let_go()
+  session.reshape(plan.first_boundary())
+  session.settle()
+}
+
+pub fn move_to_a_new_town() {
+  let_go()
+  session.replace(session.current.moved_to(1 + Random.below(plan.last_seed)))
+  session.settle()
+  toasts.show("Welcome to {session.town.name}. Undo takes you back.")
+}
+
 pub fn undo() {
   if @drag is none { session.undo() }
   let_go()

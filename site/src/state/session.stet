@@ -2,6 +2,7 @@
 //
 // A gesture changes `current` as it goes. When it ends it's settled, as one step to undo, and if
 // it's interrupted the plan goes back to how it was.
+import storage
 import extra/undo { History }
 import ../rules/advice { Priority }
 import ../rules/boundary { Boundary }
@@ -9,8 +10,11 @@ import ../rules/plan { Kitchens, Plan }
 import ../rules/polygon { CornerLimit }
 import ../rules/survey { Minutes, Tally }
 import ../town/builder
+import ./editing
 
-pub var current = Plan(1)
+live saved = storage.slot("plan", Plan(1), on.outside_change: follow_other_tab())
+
+pub var current = @saved.value
 var settled = @current
 var history = History<Plan>.new(max_steps: 200)
 
@@ -32,6 +36,7 @@ pub live tally = Tally.of(@verdicts)
 pub live can_undo = @history.can_undo()
 pub live can_redo = @history.can_redo()
 
+pub fn replace(take other: Plan) { @current = other }
 pub fn reshape(take reshaped: Boundary) { @current.boundary = reshaped }
 
 pub fn set_promise(minutes: Minutes) { @current.promise = minutes }
@@ -43,20 +48,33 @@ pub fn set_closed_bridges(take names: List<Text>) { @current.closed_bridges = na
 pub fn settle() {
   if @current == @settled { return }
   @history.record(@settled)
-  @settled = @current
+  amend()
 }
 
 // Settles a change as part of the last step.
-pub fn amend() { @settled = @current }
+pub fn amend() {
+  @settled = @current
+  @saved.set(@settled)
+}
 
 pub fn revert() { @current = @settled }
 
 pub fn undo() {
   @history.undo(edit @settled)
   revert()
+  @saved.set(@settled)
 }
 
 pub fn redo() {
   @history.redo(edit @settled)
+  revert()
+  @saved.set(@settled)
+}
+
+// The history goes too, or Undo would erase the other tab's work.
+fn follow_other_tab() {
+  editing.let_go()
+  @history.clear()
+  @settled = @saved.value
   revert()
 }

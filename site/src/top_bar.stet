@@ -1,0 +1,35 @@
+// The page's title, and the commands that apply to the whole plan.
+import icons { Icon }
+import ./state/editing
+import ./state/inspector
+import ./state/session
+
+pub view TopBar() {
+  <header>
+    <h1>"Delivery Zone Outline"</h1>
+    <p class="town-name">{session.town.name}</p>
+    <Tool label="Undo" disabled={not session.can_undo} on.click={editing.undo()}>
+      <Icon name={icons.undo_2}/>
+    </Tool>
+    <Tool label="Redo" disabled={not session.can_redo} on.click={editing.redo()}>
+      <Icon name={icons.redo_2}/>
+    </Tool>
+    <Tool label="Back to a circle" on.click={editing.start_with_a_circle()}>
+      <Icon name={icons.circle_dashed}/>
+    </Tool>
+    <button
+      class="ghost"
+      aria-label="New town"
+      on.click={
+        inspector.close()
+        editing.move_to_a_new_town()
+      }
+    >
+      <Icon name={icons.dices}/><span class="wide-only">"New town"</span>
+    </button>
+  </header>
+}
+
+view Tool(label: Str, children: view(), ...button) {
+  <button class="ghost icon" aria-label={label} data-tip={label} ...>children()</button>
+}

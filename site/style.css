@@ -40,7 +40,7 @@
 }
 
 .app h1 { margin: 0; font-size: 1.1rem; white-space: nowrap }
-.app > main { display: grid; grid-template-columns: minmax(0, 1fr) 25rem }
+.app > main { display: grid; grid-template-columns: minmax(0, 1fr) min(25rem, 48%) }
 .town-name { margin: 0 auto 0 0; color: var(--muted-foreground) }
 
 .app aside {
@@ -51,6 +51,8 @@
   border-left: 1px solid var(--border);
   overflow-y: auto;
 }
+
+.app aside > * { flex: none }
 
 /* A section's title, with its value or its button at the other end. */
 .heading { display: flex; align-items: center; justify-content: space-between; gap: 0.5rem; font-weight: 600 }
@@ -65,3 +67,15 @@
 .rows > li { display: flex; align-items: center; gap: 0.6rem; min-height: 2.4rem; margin: 0 }
 .rows > li + li { border-top: 1px solid var(--border) }
 .rows .grow { flex: 1; min-width: 0 }
+
+/* On a narrow screen the map stays at the top, and the panel scrolls under it. */
+@media (max-width: 820px) and (orientation: portrait) {
+  .app > main { grid-template: min(2.75rem + 84vw, 55dvh) minmax(0, 1fr) / minmax(0, 1fr) }
+  .app aside { gap: 0.75rem; padding: 0.75rem; border-left: 0; border-top: 1px solid var(--border) }
+}
+
+@media (max-width: 560px) {
+  .app > header { gap: 0; padding: 0.25rem 0.25rem 0.25rem 0.75rem }
+  .app h1 { margin-right: auto; font-size: 1rem }
+  .town-name { display: none }
+}

@@ -1,40 +1,24 @@
-import widgets/shortcuts { Command }
+import widgets/shortcuts
 import widgets/toasts
 import widgets/tooltips
+import ./help { Help }
 import ./map/map { TownMap }
 import ./panel/panel { Panel }
-import ./state/editing
-import ./state/inspector
 import ./top_bar { TopBar }
-
-type Shortcut = undo | redo | let_go
-
-const commands: List<Command<Shortcut>> = [
-  Command { id: :undo, label: "Undo", keys: "mod+z" },
-  Command { id: :redo, label: "Redo", keys: "mod+shift+z" },
-  Command { id: :let_go, label: "Cancel a drag, or close a ride", keys: "escape" },
-]
-
-fn run(shortcut: Shortcut) {
-  match shortcut {
-    :undo => editing.undo()
-    :redo => editing.redo()
-    :let_go => {
-      editing.let_go()
-      inspector.close()
-    }
-  }
-}
 
 view Page() {
   var listener = shortcuts.Listener()
 
-  <div class="app" on.keydown={if @listener.press(event, commands) is some(id) { run(id) }}>
+  <div
+    class="app"
+    on.keydown={if @listener.press(event, help.commands) is some(id) { help.run(id) }}
+  >
     <TopBar/>
     <main>
       <TownMap/>
       <Panel/>
     </main>
+    <Help/>
     <toasts.ToastList/>
     <tooltips.Tooltips/>
   </div>

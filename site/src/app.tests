@@ -1,6 +1,7 @@
 import json
-import test_tabs { css, open_tab }
+import test_tabs { css, open_tab, role }
 import ./helpers { drawn_points, expect_homes_judged }
+import ./rules/geometry
 import ./rules/plan { Plan }
 
 with test_tabs
@@ -79,4 +80,32 @@ test "going back to a circle changes only the boundary" {
   tab.click("Back to a circle")
   expect drawn_points(tab, ".outline") == Plan(1).boundary.outline
   expect tab.count("Open Cedar Bridge") == 1
+}
+
+test "the help opens from its button or its key, and closes" {
+  tab = open_tab("/")
+  tab.click("How it works")
+  expect tab.has_text(role(:dialog), "18 km/h on the yellow avenues")
+  tab.click("Got it")
+  expect tab.count(role(:dialog)) == 0
+  tab.press("?")
+  expect tab.count(role(:dialog)) == 1
+}
+
+test "every tab fits a phone" {
+  tab = open_tab("/")
+  tab.resize(360, 740)
+  for name in ["Zone", "Town", "Homes", "Export"] {
+    tab.click(name)
+    test_tabs.wait(1s)
+    expect not tab.overflows_horizontally(css("html"))
+      and not tab.overflows_horizontally(css("aside"))
+  }
+}
+
+test "whatever is pressed, the curve stays whole and the page keeps going" {
+  set_time_limit(120s)
+  tab = open_tab("/")
+  tab.run_random_steps(80)
+  expect geometry.is_simple(drawn_points(tab, ".outline"))
 }

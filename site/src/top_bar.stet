@@ -1,5 +1,6 @@
 // The page's title, and the commands that apply to the whole plan.
 import icons { Icon }
+import ./help
 import ./state/editing
 import ./state/inspector
 import ./state/session
@@ -27,6 +28,9 @@ pub view TopBar() {
     >
       <Icon name={icons.dices}/><span class="wide-only">"New town"</span>
     </button>
+    <Tool label="How it works" on.click={help.run(:help)}>
+      <Icon name={icons.circle_question_mark}/>
+    </Tool>
   </header>
 }
 

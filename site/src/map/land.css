@@ -14,3 +14,6 @@ path { fill: none; stroke-linecap: round; stroke-linejoin: round }
 .road.avenue, .road.bridge { stroke: var(--avenue); stroke-width: 190 }
 .curb.bridge { stroke: var(--ink); stroke-width: 310; stroke-linecap: butt }
 .arrows { stroke: var(--arrow); stroke-width: 42 }
+
+.scale path { stroke: var(--arrow); stroke-width: 45 }
+.scale text { fill: var(--arrow); font-size: 440px; text-anchor: middle; user-select: none }

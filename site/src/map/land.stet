@@ -1,5 +1,5 @@
 // The town itself: its ground, its water and its streets.
-import ../rules/geometry { Point }
+import ../rules/geometry { Point, map_width, units_per_meter }
 import ../state/session
 import ../town/layout { StreetKind }
 import ../town/scenery { Scenery }
@@ -18,6 +18,15 @@ pub view Land() {
     <path class="creek" d={paths.line(@scenery.creek)}/>
     <path class="lake" d={paths.ring(@scenery.lake)}/>
     <path class="island" d={paths.ring(@scenery.island)}/>
+  </g>
+}
+
+pub view ScaleBar() {
+  live length = 500.0 * units_per_meter
+
+  <g class="scale" transform="translate({map_width - 5500} 1300)">
+    <path d="M0 -150V0H{@length}V-150"/>
+    <text x={@length / 2.0} y="-220">"500 m"</text>
   </g>
 }
 

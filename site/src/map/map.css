@@ -7,7 +7,12 @@
 .sheet > svg { position: absolute; inset: 0; width: 100%; height: 100%; overflow: visible }
 
 /* Lines that are drawn over the town grow more slowly than it does. */
-.sheet { --line: calc(1 / sqrt(var(--zoom))) }
+.sheet { --line: calc(1 / sqrt(var(--zoom))); --pin-size: 1 }
+
+/* On a small map the pins would hide the town, until it's zoomed in. */
+@container (max-width: 560px) or (max-height: 420px) {
+  .sheet { --line: calc(1.8 / sqrt(var(--zoom))); --pin-size: min(0.68 * sqrt(var(--zoom)), 1.1) }
+}
 
 .zone { fill: var(--zone) }
 .outline { fill: none; stroke: var(--ink); stroke-width: calc(85px * var(--line)); stroke-linejoin: round }
@@ -22,7 +27,9 @@
   border-bottom: 1px solid var(--border);
   background: var(--card);
   color: var(--muted-foreground);
+  font-size: 0.875rem;
   line-height: 1.2;
+  text-align: center;
 }
 
 .hint.refused { color: var(--late) }

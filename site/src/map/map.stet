@@ -9,7 +9,7 @@ import ./arrows { Arrows }
 import ./export_layer { ExportLayer }
 import ./handles { Handles }
 import ./homes { Homes }
-import ./land { Land, Streets }
+import ./land { Land, ScaleBar, Streets }
 import ./landmarks { Landmarks }
 import ./paths
 import ./ride { RideCard, Route }
@@ -37,6 +37,7 @@ pub view TownMap() {
             on.click={inspector.pin_under(event)}
           >
             <Land/>
+            <ScaleBar/>
             <path class="zone" d={@outline}/>
             <Streets/>
             <Route/>

@@ -5,5 +5,5 @@
   place-content: center;
   width: 0;
   height: 0;
-  scale: calc(1 / var(--zoom));
+  scale: calc(var(--pin-size) / var(--zoom));
 }

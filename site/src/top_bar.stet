@@ -1,8 +1,8 @@
 // The page's title, and the commands that apply to the whole plan.
 import icons { Icon }
 import ./help
+import ./state/commands
 import ./state/editing
-import ./state/inspector
 import ./state/session
 
 pub view TopBar() {
@@ -15,17 +15,10 @@ pub view TopBar() {
     <Tool label="Redo" disabled={not session.can_redo} on.click={editing.redo()}>
       <Icon name={icons.redo_2}/>
     </Tool>
-    <Tool label="Back to a circle" on.click={editing.start_with_a_circle()}>
+    <Tool label="Back to a circle" on.click={commands.start_with_a_circle()}>
       <Icon name={icons.circle_dashed}/>
     </Tool>
-    <button
-      class="ghost"
-      aria-label="New town"
-      on.click={
-        inspector.close()
-        editing.move_to_a_new_town()
-      }
-    >
+    <button class="ghost" aria-label="New town" on.click={commands.move_to_a_new_town()}>
       <Icon name={icons.dices}/><span class="wide-only">"New town"</span>
     </button>
     <Tool label="How it works" on.click={help.run(:help)}>

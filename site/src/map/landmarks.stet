@@ -2,6 +2,7 @@
 import icons { Icon }
 import ../rules/geometry { Point }
 import ../rules/plan { kitchen_letter }
+import ../state/commands
 import ../state/editing
 import ../state/session
 import ../town/town { Street }
@@ -45,7 +46,7 @@ view Bridge(bridge: Street) {
       aria-label={@label}
       data-tip={@label}
       on.pointerdown={event.stop_propagation()}
-      on.click={editing.toggle_bridge(bridge.name)}
+      on.click={commands.toggle_bridge(bridge.name)}
     >
       <Icon name={icons.x}/>
     </button>

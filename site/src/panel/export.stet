@@ -3,7 +3,7 @@ import browser
 import icons { Icon }
 import extra/code_view
 import ../rules/polygon { CornerLimit, Polygon, most_corners }
-import ../state/editing
+import ../state/commands
 import ../state/exporter
 import ../state/session
 import ./home_table { HomeRow, HomeTable }
@@ -82,7 +82,7 @@ view Comparison(chosen: Polygon, text: Str) {
       if @fewest is some(count) and count != session.corner_limit {
         <button
           on.click={
-            editing.set_corner_limit(count)
+            commands.set_corner_limit(count)
             Window.focus("download")
           }
         >

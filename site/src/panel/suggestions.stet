@@ -6,7 +6,7 @@ import ../rules/advice { Priority, Suggestion }
 import ../rules/handle_search { Move }
 import ../rules/survey { Verdict }
 import ../state/advisor
-import ../state/editing
+import ../state/commands
 import ../state/session
 
 pub view Suggestions() {
@@ -99,7 +99,7 @@ view Priorities() {
           <button
             class="small"
             aria-pressed={choice == session.priority}
-            on.click={editing.set_priority(choice)}
+            on.click={commands.set_priority(choice)}
           >
             {choice.label}
           </button>

@@ -1,7 +1,7 @@
 // The kitchens and the bridges, as lists.
 import icons { Icon }
 import ../rules/plan { kitchen_letter, most_kitchens }
-import ../state/editing
+import ../state/commands
 import ../state/session
 
 pub view TownSettings() {
@@ -16,7 +16,7 @@ view Kitchens() {
       <button
         class="small"
         disabled={session.kitchens.size == most_kitchens}
-        on.click={editing.add_kitchen()}
+        on.click={commands.add_kitchen()}
       >
         <Icon name={icons.plus}/>"Add a kitchen"
       </button>
@@ -31,7 +31,7 @@ view Kitchens() {
             class="ghost icon small"
             aria-label="Remove kitchen {kitchen_letter(index)}"
             disabled={session.kitchens.size == 1}
-            on.click={editing.remove_kitchen(index)}
+            on.click={commands.remove_kitchen(index)}
           >
             <Icon name={icons.trash_2}/>
           </button>
@@ -61,7 +61,7 @@ view Bridges() {
             role="switch"
             aria-label="{bridge.name} is open"
             checked={is_open}
-            on.change={editing.toggle_bridge(bridge.name)}
+            on.change={commands.toggle_bridge(bridge.name)}
           />
         </li>
       }

@@ -1,0 +1,63 @@
+// The changes that a single button makes. Each gives up any drag, and is one step to undo.
+import widgets/toasts
+import ../rules/advice { Priority }
+import ../rules/plan { most_kitchens }
+import ../rules/polygon { CornerLimit }
+import ../rules/survey
+import ./editing { let_go }
+import ./inspector
+import ./session
+
+// A new kitchen opens where it's needed most, which is by the included home that waits longest.
+pub fn add_kitchen() {
+  let_go()
+  if session.kitchens.size == most_kitchens { return }
+  for place in survey.neediest_first(session.homes, session.verdicts) {
+    junction = session.town.snap(place)
+    if session.kitchens.has(junction) { continue }
+    session.set_kitchens(session.kitchens + [junction])
+    return session.settle()
+  }
+}
+
+pub fn remove_kitchen(index: Size) {
+  let_go()
+  if session.kitchens.size == 1 or index >= session.kitchens.size { return }
+  session.set_kitchens(session.kitchens[..index] + session.kitchens[index + 1..])
+  session.settle()
+}
+
+pub fn toggle_bridge(name: Str) {
+  let_go()
+  others = session.closed_bridges.filter(closed => closed != name)
+  session.set_closed_bridges(
+    if session.closed_bridges.has(name) { others } else { others + [name] }
+  )
+  session.settle()
+}
+
+pub fn set_priority(choice: Priority) {
+  let_go()
+  session.set_priority(choice)
+  session.settle()
+}
+
+pub fn set_corner_limit(limit: CornerLimit) {
+  let_go()
+  session.set_corner_limit(limit)
+  session.settle()
+}
+
+pub fn start_with_a_circle() {
+  let_go()
+  session.reshape(plan.first_boundary())
+  session.settle()
+}
+
+pub fn move_to_a_new_town() {
+  let_go()
+  inspector.close()
+  session.replace(session.current.moved_to(1 + Random.below(plan.last_seed)))
+  session.settle()
+  toasts.show("Welcome to {session.town.name}. Undo takes you back.")
+}

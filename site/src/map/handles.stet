@@ -26,7 +26,11 @@ view Handle(index: Size, place: Point) {
     if event.key == "Delete" or event.key == "Backspace" {
       if not event.repeat { editing.remove_handle(index) }
     } else if pin.take_arrow(event) is some(angle) {
-      editing.nudge(:handle(index), place.moved(if event.shift { 100.0 } else { 20.0 }, angle))
+      editing.nudge(
+        :handle(index),
+        place.moved(if event.shift { 100.0 } else { 20.0 }, angle),
+        event,
+      )
     }
   }
 
@@ -39,7 +43,7 @@ view Handle(index: Size, place: Point) {
     on.focus={editing.choose_handle(index)}
     on.pointerdown={editing.grab(:handle(index), event)}
     on.pointermove={}
-    on.dblclick={editing.remove_handle(index)}
+    on.dblclick={editing.double_click(index, event)}
     on.keydown={press_key(event)}
   >
     "{index + 1}"

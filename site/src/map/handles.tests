@@ -81,6 +81,8 @@ test "pulling a plus adds one handle, and a double click removes it" {
   pull(tab, "Add a handle after handle 16", north)
   tab.pointer_up()
   expect tab.count(css(".handle")) == 17 and handle_place(tab, 17).meters_to(north) < 8.0
+  expect tab.is_focused("Handle 17")
+  test_tabs.wait(1s)
   tab.double_click("Handle 17")
   expect drawn_points(tab, ".outline") == before
 }
@@ -105,4 +107,30 @@ test "the last three handles can't be removed" {
 
   expect tab.count(css(".handle")) == 3
   expect tab.is_visible("A boundary needs at least 3 handles.")
+}
+
+test "a double click on a plus adds a handle, and doesn't remove it again" {
+  tab = open_tab("/")
+  point_to(tab, Plan(1).boundary.middle_of(4))
+  tab.double_click(css(".map"))
+  expect tab.count(css(".handle")) == 17
+}
+
+test "an arrow key that's held down is undone in one step" {
+  tab = open_tab("/")
+  tab.focus("Handle 1")
+  tab.key_down("down")
+  for _ in 0..4 { tab.key_repeat("down") }
+  tab.key_up("down")
+  expect handle_place(tab, 1).y == 3600
+  tab.click("Undo")
+  expect handle_place(tab, 1).y == 2700 and tab.is_disabled("Undo")
+}
+
+test "a handle is no longer chosen once the panel is used" {
+  tab = open_tab("/")
+  tab.focus("Handle 1")
+  expect tab.is_visible("Remove handle")
+  tab.focus("Longest ride, in minutes")
+  expect not tab.is_visible("Remove handle")
 }

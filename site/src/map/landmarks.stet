@@ -26,7 +26,7 @@ view Kitchen(index: Size, place: Point) {
     on.pointermove={}
     on.keydown={
       if pin.take_arrow(event) is some(angle) {
-        editing.nudge(:kitchen(index), place.moved(block_meters, angle))
+        editing.nudge(:kitchen(index), place.moved(block_meters, angle), event)
       }
     }
   >

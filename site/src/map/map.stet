@@ -18,6 +18,13 @@ pub view TownMap() {
   var zoom = Zoom()
   live outline = paths.ring(session.boundary.outline)
 
+  // A home that's chosen from a list could be anywhere.
+  task show_listed_home {
+    restart on inspector.listed_count
+
+    @zoom = Zoom()
+  }
+
   <section class="map" aria-label="Map">
     <Hint/>
     <div class="frame">
@@ -34,7 +41,10 @@ pub view TownMap() {
             role="presentation"
             on.pointermove={inspector.point(event)}
             on.pointerleave={inspector.point_away()}
-            on.click={inspector.pin_under(event)}
+            on.click={
+              editing.choose_handle(none)
+              inspector.pin_under(event)
+            }
           >
             <Land/>
             <ScaleBar/>

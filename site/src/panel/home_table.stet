@@ -48,7 +48,7 @@ pub view HomeTable(
           <button
             class="plain address"
             aria-pressed={inspector.pinned == row.address}
-            on.click={inspector.pin(row.address)}
+            on.click={inspector.pin_from_list(row.address)}
           >
             <Swatch verdict={row.verdict}/>{row.address}
           </button>

@@ -1,5 +1,6 @@
 // The panel beside the map.
 import widgets/tabs
+import ../state/editing
 import ../state/panel_tab { Tab }
 import ./export { Export }
 import ./misplaced { Misplaced }
@@ -9,7 +10,7 @@ import ./suggestions { Suggestions }
 import ./town_settings { TownSettings }
 
 pub view Panel() {
-  <aside>
+  <aside on.focusin={editing.choose_handle(none)}>
     <Scoreboard/>
     <tabs.Tabs
       id="tools"

@@ -9,10 +9,13 @@ pub type Piece = handle(Size) | kitchen(Size)
 // A press that wanders by less than this many pixels is only a click.
 const slack_pixels = 3.0
 
+const double_click_ms = 700.0
+
 // `press` is the event that began the drag. It says where on the piece the pointer took hold.
 data Drag { piece: Piece, press: PointerEvent, has_moved: Bool = false, is_blocked: Bool = false }
 
 var drag: Drag? = none
+var last_split_ms: F64? = none
 pub var chosen_handle: Size? = none
 
 pub live held = @drag?.piece
@@ -33,7 +36,15 @@ pub fn grab(piece: Piece, event: PointerEvent) {
 // Adding a handle and dragging it away are one step.
 pub fn grab_span(span: Size, event: PointerEvent) {
   event.stop_propagation()
-  if can_grab(event) and split(span) { grab(:handle(span + 1), event) }
+  if not can_grab(event) or not split(span) { return }
+  @last_split_ms = event.time_stamp
+  grab(:handle(span + 1), event)
+}
+
+// A double click on a plus ends on the handle that it has just added, which should stay.
+pub fn double_click(index: Size, event: PointerEvent) {
+  if @last_split_ms is some(then) and event.time_stamp - then < double_click_ms { return }
+  remove_handle(index)
 }
 
 // Takes an event of the map's sheet.
@@ -50,6 +61,7 @@ pub fn follow(event: PointerEvent) {
 
 pub fn release(event: PointerEvent) {
   if @drag?.press.id != event.id { return }
+  if @held is some(:handle(index)) { Window.focus("handle-{index}") }
   @drag = none
   session.settle()
 }
@@ -84,8 +96,10 @@ fn move(piece: Piece, to: Point) -> Bool {
   true
 }
 
-pub fn nudge(piece: Piece, to: Point) {
-  if @drag is none and move(piece, to) { session.settle() }
+// A key that's held down makes one step to undo, however often it repeats.
+pub fn nudge(piece: Piece, to: Point, event: KeyEvent) {
+  if @drag is not none or not move(piece, to) { return }
+  if event.repeat { session.amend() } else { session.settle() }
 }
 
 fn split(span: Size) -> Bool {

@@ -8,6 +8,9 @@ const reach_pixels = 14.0
 var pointed_at: Text? = none
 pub var pinned: Text? = none
 
+// How many times a home has been chosen from a list.
+pub var listed_count = 0
+
 live address = @pointed_at else @pinned
 pub live index = session.town.homes.find_where(home => home.address == @address)
 
@@ -35,6 +38,9 @@ fn address_under(event: PointerEvent) -> Text? {
 
 pub fn point_away() { @pointed_at = none }
 
-pub fn pin(wanted: Str) { @pinned = wanted }
+pub fn pin_from_list(wanted: Str) {
+  @pinned = wanted
+  @listed_count += 1
+}
 
 pub fn close() { (@pointed_at, @pinned) = (none, none) }

@@ -29,6 +29,24 @@ pub fn Street.is_open(self, closed_bridges: [Text]) -> Bool {
   @kind != :bridge or not closed_bridges.has(@name)
 }
 
+spec fn Street.allows(self, from: Int, to: Int) -> Bool {
+  any step in 1..@spots.size {
+    (@spots[step - 1] == from and @spots[step] == to)
+      or (not @is_one_way and @spots[step] == from and @spots[step - 1] == to)
+  }
+}
+
+spec fn Street.is_ridden_in(self, forward: [Leg], backward: [Leg]) -> Bool {
+  every step in 1..@spots.size {
+    joins(forward, @spots[step - 1], @spots[step])
+      and (@is_one_way or joins(backward, @spots[step], @spots[step - 1]))
+  }
+}
+
+spec fn joins(legs: [Leg], from: Int, to: Int) -> Bool {
+  any leg in legs { leg.from == from and leg.to == to }
+}
+
 // A kitchen always stands at a junction.
 fn Town.junction_near(self, point: Point) -> Size {
   junctions = @streets.flat_map(street => [street.spots[0], street.spots[street.spots.size - 1]])
@@ -47,16 +65,43 @@ pub fn Town.junction_name(self, point: Point) -> Text {
 }
 
 pub fn Town.rides_from(self, kitchens: [Point], closed_bridges: [Text]) -> Rides {
+  claim result.legs == @legs(closed_bridges)
+
   Rides(@spots.size, @legs(closed_bridges), kitchens.map(kitchen => @junction_near(kitchen)))
 }
 
 // The legs that go against the streets are listed last, and backward, so that one pass over the
 // list can follow a long street in either direction.
 fn Town.legs(self, closed_bridges: [Text]) -> List<Leg> {
+  // No rider is sent the wrong way up a one-way street, over a closed bridge, or across country.
+  claim every leg in result {
+    any street in @streets {
+      street.is_open(closed_bridges) and street.allows(leg.from, leg.to)
+    }
+  }
+
+  // Nor is any open street overlooked.
+  claim every street in @streets {
+    if street.is_open(closed_bridges) { street.is_ridden_in(result, result) }
+  }
+
   var forward = List<Leg>(), backward = List<Leg>()
-  for street in @streets {
+  for index, street in @streets {
+    invariant every done in @streets[..index] {
+      if done.is_open(closed_bridges) { done.is_ridden_in(forward, backward) }
+    }
+
     if not street.is_open(closed_bridges) { continue }
     for step in 1..street.spots.size {
+      invariant every done in @streets[..index] {
+        if done.is_open(closed_bridges) { done.is_ridden_in(forward, backward) }
+      }
+
+      invariant every done in 1..step {
+        joins(forward, street.spots[done - 1], street.spots[done])
+          and (street.is_one_way or joins(backward, street.spots[done], street.spots[done - 1]))
+      }
+
       (from, to) = (street.spots[step - 1], street.spots[step])
       seconds = riding_seconds(@spots[from].meters_to(@spots[to]), street.kind)
       forward.push(Leg { from, to, seconds })

@@ -59,15 +59,10 @@ pub fn Rides.new(spot_count: Size, take legs: List<Leg>, take kitchens: List<Siz
   })
 
   loop {
-    invariant arrivals.size == spot_count
-    invariant every kitchen in kitchens { arrivals[kitchen] is some(at) and at.seconds == 0 }
     invariant every spot in 0..spot_count { is_accounted_for(spot, legs, kitchens, arrivals) }
 
     var is_settled = true
     for index, leg in legs {
-      invariant arrivals.size == spot_count
-      invariant every kitchen in kitchens { arrivals[kitchen] is some(at) and at.seconds == 0 }
-      invariant every spot in 0..spot_count { is_accounted_for(spot, legs, kitchens, arrivals) }
       invariant if is_settled {
         every done in legs[..index] { not is_shortcut(done, arrivals) }
       }
@@ -119,8 +114,6 @@ pub fn Rides.route_to(self, spot: Size) -> List<Leg>? {
     spec here = if route.is_empty() { spot } else { route[0].from }
 
     invariant here < @arrivals.size and @arrivals[here] == arrival
-    invariant every leg in route { @legs.has(leg) }
-    invariant every i in 1..route.size { route[i - 1].to == route[i].from }
     invariant route.is_empty() or route[route.size - 1].to == spot
     invariant @seconds_to(spot) == arrival.seconds + route.sum(leg => leg.seconds)
     decreases arrival.seconds

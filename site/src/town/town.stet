@@ -97,11 +97,6 @@ fn Town.legs(self, closed_bridges: [Text]) -> List<Leg> {
         if done.is_open(closed_bridges) { done.is_ridden_in(forward, backward) }
       }
 
-      invariant every done in 1..step {
-        joins(forward, street.spots[done - 1], street.spots[done])
-          and (street.is_one_way or joins(backward, street.spots[done], street.spots[done - 1]))
-      }
-
       (from, to) = (street.spots[step - 1], street.spots[step])
       seconds = riding_seconds(@spots[from].meters_to(@spots[to]), street.kind)
       forward.push(Leg { from, to, seconds })

@@ -70,7 +70,7 @@
 
 /* On a narrow screen the map stays at the top, and the panel scrolls under it. */
 @media (max-width: 820px) and (orientation: portrait) {
-  .app > main { grid-template: min(2.75rem + 84vw, 55dvh) minmax(0, 1fr) / minmax(0, 1fr) }
+  .app > main { grid-template: min(2.75rem + 96vw, 54dvh) minmax(0, 1fr) / minmax(0, 1fr) }
   .app aside { gap: 0.75rem; padding: 0.75rem; border-left: 0; border-top: 1px solid var(--border) }
 }
 

@@ -4,9 +4,9 @@ path, circle { fill: none; stroke-linecap: round; stroke-linejoin: round }
 .route { stroke: var(--kitchen); stroke-width: calc(160px * var(--line)) }
 .target { stroke: var(--foreground); stroke-width: calc(70px * var(--line)) }
 
-/* Dots travel along the route, to show which way it's ridden. */
+/* Dots travel along the route for a while, to show which way it's ridden. */
 .riders { stroke: var(--route-edge); stroke-width: calc(90px * var(--line)); stroke-dasharray: 0 500 }
-@media (prefers-reduced-motion: no-preference) { .riders { animation: ride 0.6s linear infinite } }
+@media (prefers-reduced-motion: no-preference) { .riders { animation: ride 0.6s linear 12 } }
 @keyframes ride { to { stroke-dashoffset: -500 } }
 
 .ride-card {

@@ -16,4 +16,4 @@ dd { margin: 0; font-weight: 650; font-variant-numeric: tabular-nums }
 .late { color: var(--late) }
 .missed { color: var(--missed) }
 
-.coverage { margin: 0.6rem 0.6rem 0; font-size: 0.9rem }
+.coverage { min-height: 2lh; margin: 0.6rem 0.6rem 0; font-size: 0.9rem }

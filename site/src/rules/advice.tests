@@ -45,3 +45,8 @@ test "a handle is added where no move would do" {
   expect best.move.is_new and best.move.handle == 2 and best.tally.misplaced() == 0
   expect best.move.from == circle(4).middle_of(1)
 }
+
+test "one far home isn't worth a spike, though a street of them is" {
+  expect suggest(circle(40), [home(1400.0, 0.0, 60)], 5, :balance).is_empty()
+  expect not suggest(circle(40), List.filled(30, home(1400.0, 0.0, 60)), 5, :balance).is_empty()
+}

@@ -12,6 +12,9 @@ const move_meters = [30.0, 70.0, 130.0, 210.0, 320.0, 480.0]
 // Lengthening the boundary by this much has to win a home, which keeps it from growing tentacles.
 const meters_a_home = 500.0
 
+// A kink of a right angle counts as this many homes, which keeps it from growing spikes.
+const price_of_a_kink = 6.0
+
 // A new handle counts against its move as this many homes.
 const price_of_a_handle = 0.9
 
@@ -50,7 +53,7 @@ fn try_places(
   cost_to_beat: Int,
 ) -> List<Proposal> {
   stretch = stretch_around(handles, handle)
-  meters = meters_along(stretch)
+  allowance = untidiness(stretch) - if is_new { price_of_a_handle } else { 0.0 }
   var trial = handles.list(), proposals = List<Proposal>()
   from = handles[handle]
   places = from.circles(move_meters, direction_count) + places_past(from, gauge.wrong_places())
@@ -60,8 +63,7 @@ fn try_places(
     bent = stretch_around(trial, handle)
     gain = cost_to_beat - gauge.cost_with(bent)
     if gain <= 0 { continue }
-    price = (meters_along(bent) - meters) / meters_a_home
-      + if is_new { price_of_a_handle } else { 0.0 }
+    price = untidiness(bent) - allowance
     if F64(gain) > price {
       proposals.push(Proposal { move: Move { handle, is_new, from, to }, worth: F64(gain) - price })
     }
@@ -71,6 +73,17 @@ fn try_places(
   proposals.sort_by(proposal => -proposal.worth)
   proposals.truncate(proposals_a_handle)
   proposals
+}
+
+// What a stretch of the curve costs in length and in sharp turns, counted in homes.
+fn untidiness(stretch: [Point]) -> F64 {
+  var kinks = 0.0
+  for step in 2..stretch.size {
+    turn = stretch[step - 1].angle_to(stretch[step]) - stretch[step - 2].angle_to(stretch[step - 1])
+    kinks += 1.0 - turn.cos()
+  }
+
+  meters_along(stretch) / meters_a_home + kinks * price_of_a_kink
 }
 
 // A place just beyond each of the nearest homes that are on the wrong side.

@@ -74,9 +74,14 @@ fn check_export(tab: BrowserTab, limit: Int) -> Int {
 
 test "the file, the list and the map all name just the homes that change sides" {
   tab = open_export()
+  var most_changed = 0
   for limit in [3, 7, 12] {
     tab.type("Corner limit", "{limit}")
-    expect check_export(tab, limit) > 0
+    changed = check_export(tab, limit)
+    height = tab.attribute(css(".chart rect.chosen"), "height")?.to_float() else 0.0
+    if limit == 3 { most_changed = changed }
+    expect changed > 0
+      and (height - 2.0 - 40.0 * (F64(changed) / F64(most_changed)).sqrt()).abs() < 0.01
   }
 }
 

@@ -53,3 +53,19 @@ test "closing the bridges cuts off the far bank, whose included homes count as s
   tab.click("Open {bridges[0]}")
   expect_homes_judged(tab, Plan { ..cut_off, promise: 15, closed_bridges: bridges[1..] })
 }
+
+test "a new kitchen opens by the included home that waits longest, and is listed by its streets" {
+  tab = open_tab("/")
+  (town, times) = (builder.build(1), helpers.expected_seconds(Plan(1)))
+  verdicts = helpers.expected_verdicts(tab, Plan(1))
+  slowest = List
+      .filled_by(times.size, index => index)
+      .filter(index => verdicts[index] == :late)
+      .max_by(index => times[index] else 0)
+    else panic("some homes are late")
+  tab.click("Town")
+  tab.click("Add a kitchen")
+  expect drawn_kitchens(tab, 1)[2].meters_to(town.homes[slowest].place) < 90.0
+  expect tab.texts(css(".kitchens .grow"))[..2]
+    == ["Elder Street & Fisher Avenue", "Juniper Street & Mercer Avenue"]
+}

@@ -52,7 +52,7 @@ test "a suggestion for an older plan can't be applied" {
   tab.focus("Apply suggestion 1")
   tab.press("enter")
   once = drawn_points(tab, ".outline")
-  tab.press("enter")
+  tab.press_in("Apply suggestion 2", "enter")
   expect drawn_points(tab, ".outline") == once and tab.count(css(".arrow")) == 0
   wait(1s)
   expect tab.count(css(".arrow")) == 3

@@ -44,7 +44,12 @@ test "closing the bridges cuts off the far bank, whose included homes count as s
   tab.click("Town")
   tab.click("Remove kitchen B")
   bridges = builder.build(1).bridges().map(bridge => bridge.name)
-  for name in bridges { tab.click("{name} is open") }
+  for name in bridges {
+    expect tab.is_checked("{name} is open")
+    tab.click("{name} is open")
+    expect not tab.is_checked("{name} is open")
+  }
+
   cut_off = Plan { ..Plan(1), kitchens: [Plan(1).kitchens[0]], closed_bridges: bridges }
   expect_homes_judged(tab, cut_off)
   tab.click("Zone")

@@ -53,6 +53,79 @@ test "a ring isn't simple if it crosses, touches or doubles back on itself" {
   expect not is_simple([at(0, 0), at(10, 0)]) and not is_simple([])
 }
 
+test "a ring isn't simple if a corner touches an upright or a level edge, from either side" {
+  touching = [at(0, 0), at(0, 10), at(10, 10), at(0, 5), at(10, 0)]
+  (is_mirrored, is_transposed, start) = (each(false, true), each(false, true), each(0..5))
+  ring = (touching[start..] + touching[..start]).map(it => {
+    x = if is_mirrored { -it.x } else { it.x }
+    if is_transposed { at(it.y, x) } else { at(x, it.y) }
+  })
+
+  expect not is_simple(ring) and not is_simple(ring.reversed())
+}
+
+// The points of an edge whose coordinates are whole numbers.
+fn whole_points(from: Point, to: Point) -> List<Point> {
+  (across, down) = (to.x - from.x, to.y - from.y)
+  steps = max(across.abs(), down.abs())
+  List
+    .filled_by(steps + 1, step => step)
+    .filter(step => across * step % steps == 0 and down * step % steps == 0)
+    .map(step => at(from.x + across * step / steps, from.y + down * step / steps))
+}
+
+// This model shares nothing with the code. It solves for the point where two edges' lines meet, and
+// if they're parallel, it counts the whole points that are on both.
+fn shared_point_count(a: Point, b: Point, c: Point, d: Point) -> Int {
+  whole = (b.x - a.x) * (d.y - c.y) - (b.y - a.y) * (d.x - c.x)
+  if whole == 0 {
+    return whole_points(a, b).count(it => whole_points(c, d).has(it))
+  }
+
+  along_first = F64((c.x - a.x) * (d.y - c.y) - (c.y - a.y) * (d.x - c.x)) / F64(whole)
+  along_second = F64((c.x - a.x) * (b.y - a.y) - (c.y - a.y) * (b.x - a.x)) / F64(whole)
+  if 0.0 <= along_first <= 1.0 and 0.0 <= along_second <= 1.0 { 1 } else { 0 }
+}
+
+fn passes_no_point_twice(ring: [Point]) -> Bool {
+  if ring.size < 3 or Set.of(ring).size < ring.size { return false }
+  closed = ring + [ring[0]]
+  for second in 0..ring.size {
+    for first in 0..second {
+      joint_count = if second - first == 1 or second - first == ring.size - 1 { 1 } else { 0 }
+      shared =
+        shared_point_count(closed[first], closed[first + 1], closed[second], closed[second + 1])
+      if shared != joint_count { return false }
+    }
+  }
+
+  true
+}
+
+test "every small ring is simple just if it passes no point twice" {
+  set_time_limit(120s)
+  (side, corner_count) = each((5, 3), (4, 4), (3, 5))
+  cells = side * side
+  var simple_count = 0
+  for number in 0..cells.pow(corner_count) {
+    ring = List.filled_by(corner_count, corner => {
+      cell = number / cells.pow(corner) % cells
+      at(cell % side, cell / side)
+    })
+
+    expect is_simple(ring) == passes_no_point_twice(ring)
+    if is_simple(ring) { simple_count += 1 }
+  }
+
+  expect simple_count > 1000
+}
+
+test "a longer ring is simple just if it passes no point twice" (corners: [(Small, Small); 8]) {
+  // Corners in a random order nearly always cross. In order around the middle, they often touch.
+  ring = corners.map(((x, y)) => at(x, y)).sorted_by(corner => at(3, 3).angle_to(corner))
+  expect is_simple(ring) == passes_no_point_twice(ring)
+}
+
 test "a ring is simple just if each of its edges is clear" (corners: [(Small, Small); 5]) {
   ring = corners.map(((x, y)) => at(x, y))
   expect is_simple(ring) == [0, 1, 2, 3, 4].all(edge => is_edge_clear(ring, edge))

@@ -4,6 +4,8 @@
 import json { Json }
 import math { tau }
 
+part proofs/geometry
+
 // A unit is a millionth of a degree at the equator, so a polygon can be exported without rounding.
 pub const units_per_meter = 9.0
 
@@ -66,6 +68,20 @@ pub fn meters_along(path: [Point]) -> F64 {
 // Twice the area of a triangle. It's positive if the corners go clockwise on the map.
 pub fn turn(a: Point, b: Point, c: Point) -> Int {
   (b.x - a.x) * (c.y - a.y) - (b.y - a.y) * (c.x - a.x)
+}
+
+// How far along each of two edges, as fractions that have the same denominator.
+spec data Shares { first: Int, second: Int, whole: Int }
+
+// Whether going the first share of the way from a to b, and the second share of the way from c to
+// d, leads to the same point. That point needn't have whole coordinates.
+spec fn meet_at(a: Point, b: Point, c: Point, d: Point, shares: Shares) -> Bool {
+  Shares { first, second, whole } = shares
+  0 < whole
+    and 0 <= first <= whole
+    and 0 <= second <= whole
+    and a.x * (whole - first) + b.x * first == c.x * (whole - second) + d.x * second
+    and a.y * (whole - first) + b.y * first == c.y * (whole - second) + d.y * second
 }
 
 fn is_on_edge(point: Point, from: Point, to: Point) -> Bool {
@@ -140,12 +156,38 @@ pub fn is_edge_clear(ring: [Point], edge: Int) -> Bool {
   true
 }
 
+// No two edges share a point, apart from the corner where one ends and the next begins.
+pub spec fn never_meets_itself(ring: [Point]) -> Bool {
+  every second in 0..ring.size {
+    every first in 0..second { meet_only_at_joint(ring, first, second) }
+  }
+}
+
+spec fn meet_only_at_joint(ring: [Point], first: Int, second: Int) -> Bool {
+  opaque
+
+  require 0 <= first < second < ring.size
+
+  last = ring.size - 1
+  end = if second == last { ring[0] } else { ring[second + 1] }
+  every shares: Shares {
+    if meet_at(ring[first], ring[first + 1], ring[second], end, shares) {
+      if second == first + 1 {
+        shares.first == shares.whole and shares.second == 0
+      } else {
+        first == 0 and second == last and shares.first == 0 and shares.second == shares.whole
+      }
+    }
+  }
+}
+
 // Whether the ring encloses an area, and never crosses or touches itself.
 pub fn is_simple(ring: [Point]) -> Bool {
-  claim if result { ring.size >= 3 }
+  claim result == (ring.size >= 3 and never_meets_itself(ring))
 
   for second in 0..ring.size {
     for first in 0..second {
+      proof clash_is_meeting(ring, first, second)
       if edges_clash(ring, first, second) { return false }
     }
   }

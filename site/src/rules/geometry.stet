@@ -109,11 +109,39 @@ pub fn corner_before(ring: [Point], index: Int) -> Point {
   ring[if index == 0 { ring.size - 1 } else { index - 1 }]
 }
 
-// A point that's right on the ring is inside it.
+spec fn is_on_ring_at(ring: [Point], edge: Int, point: Point) -> Bool {
+  opaque
+
+  0 <= edge < ring.size and any shares: Shares {
+    meet_at(ring[edge], ring[(edge + 1) % ring.size], point, point, shares)
+  }
+}
+
+// Whether the edge goes south from the point's level, and is east of the point at that level.
+spec fn passes_east_of(ring: [Point], edge: Int, point: Point) -> Bool {
+  opaque
+
+  if not (0 <= edge < ring.size) { return false }
+  (from, to) = (ring[edge], ring[(edge + 1) % ring.size])
+  (top, bottom) = if from.y <= to.y { (from, to) } else { (to, from) }
+  top.y <= point.y < bottom.y
+    and top.x * (bottom.y - point.y) + bottom.x * (point.y - top.y) > point.x * (bottom.y - top.y)
+}
+
+// A point that's right on the ring is inside it. Any other follows the even-odd rule.
 pub fn contains(ring: [Point], point: Point) -> Bool {
+  claim result
+    == ((any edge in 0..ring.size { is_on_ring_at(ring, edge, point) })
+      or range_list(0, ring.size).count(edge => passes_east_of(ring, edge, point)) % 2 == 1)
+
   var is_inside = false
   for index, from in ring {
+    invariant every edge in 0..index { not is_on_ring_at(ring, edge, point) }
+    invariant is_inside
+      == (range_list(0, index).count(edge => passes_east_of(ring, edge, point)) % 2 == 1)
+
     to = corner_after(ring, index)
+    proof edge_is_judged(ring, index, point)
     if is_on_edge(point, from, to) { return true }
     if is_crossed_east_of(point, from, to) { is_inside = not is_inside }
   }

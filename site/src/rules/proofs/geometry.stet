@@ -132,3 +132,19 @@ proof fn clash_is_meeting(ring: [Point], first: Int, second: Int) {
     }
   }
 }
+
+proof fn edge_is_judged(ring: [Point], edge: Int, point: Point) {
+  require 0 <= edge < ring.size
+
+  (from, to) = (ring[edge], corner_after(ring, edge))
+  claim is_on_edge(point, from, to) == is_on_ring_at(ring, edge, point)
+  claim is_crossed_east_of(point, from, to) == passes_east_of(ring, edge, point)
+
+  prove to == ring[(edge + 1) % ring.size]
+  if is_on_edge(point, from, to) { point_is_met(point, from, to, point) }
+  prove every shares: Shares {
+    if meet_at(from, to, point, point, shares) { is_on_edge(point, from, to) }
+  } by {
+    meeting_is_found(from, to, point, point, shares)
+  }
+}

@@ -239,11 +239,25 @@ pub fn square_kilometers(ring: [Point]) -> F64 {
 
 // The position of the point that's nearest to `target`.
 pub fn nearest(points: [Point], target: Point) -> Int? {
-  var best: Int? = none, least = 0.0
+  claim (result is none) == points.is_empty()
+  claim if result is some(best) {
+    0 <= best < points.size and every point in points { not is_nearer(point, points[best], target) }
+  }
+
+  var best: Int? = none, least = 0
   for index, point in points {
-    meters = point.meters_to(target)
-    if best is none or meters < least { (best, least) = (index, meters) }
+    (across, down) = (target.x - point.x, target.y - point.y)
+    squared = across * across + down * down
+    if best is none or squared < least { (best, least) = (index, squared) }
   }
 
   best
+}
+
+pub spec fn is_nearer(point: Point, rival: Point, target: Point) -> Bool {
+  squared_distance(point, target) < squared_distance(rival, target)
+}
+
+pub spec fn squared_distance(a: Point, b: Point) -> Int {
+  (b.x - a.x) * (b.x - a.x) + (b.y - a.y) * (b.y - a.y)
 }

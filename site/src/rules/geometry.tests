@@ -136,3 +136,4 @@ expect twice_area(notched) == 140 and twice_area(notched.reversed()) == -140
 expect square_kilometers([at(0, 0), at(0, 9000), at(18_000, 9000), at(18_000, 0)]) == 2.0
 expect at(0, 0).meters_to(at(27, 36)) == 5.0
 expect nearest(notched, at(6, 5)) == 3 and nearest([], at(0, 0)) is none
+expect nearest([at(9, 9), at(3, 4), at(-5, 0)], at(0, 0)) == 1

@@ -1,5 +1,5 @@
 // A finished town: its streets, and the homes along them.
-import ../rules/geometry { Point }
+import ../rules/geometry { Point, is_nearer }
 import ../rules/rides { Leg, LegSeconds, Rides }
 import ./layout { StreetKind }
 
@@ -47,14 +47,30 @@ spec fn joins(legs: [Leg], from: Int, to: Int) -> Bool {
   any leg in legs { leg.from == from and leg.to == to }
 }
 
+spec fn Town.is_junction(self, spot: Int) -> Bool {
+  any street in @streets { street.spots.first() == spot or street.spots.last() == spot }
+}
+
+spec fn Town.is_nearest_junction(self, spot: Int, point: Point) -> Bool {
+  0 <= spot < @spots.size and @is_junction(spot) and every rival in 0..@spots.size {
+    if @is_junction(rival) { not is_nearer(@spots[rival], @spots[spot], point) }
+  }
+}
+
 // A kitchen always stands at a junction.
 fn Town.junction_near(self, point: Point) -> Size {
+  claim @is_nearest_junction(result, point)
+
   junctions = @streets.flat_map(street => [street.spots[0], street.spots[street.spots.size - 1]])
   nearest = geometry.nearest(junctions.map(spot => @spots[spot]), point)
   junctions[nearest else panic("a town has streets")]
 }
 
-pub fn Town.snap(self, point: Point) -> Point { @spots[@junction_near(point)] }
+pub fn Town.snap(self, point: Point) -> Point {
+  claim any spot in 0..@spots.size { @is_nearest_junction(spot, point) and @spots[spot] == result }
+
+  @spots[@junction_near(point)]
+}
 
 // The first and the last of the streets that meet at the nearest junction.
 pub fn Town.junction_name(self, point: Point) -> Text {
@@ -66,6 +82,15 @@ pub fn Town.junction_name(self, point: Point) -> Text {
 
 pub fn Town.rides_from(self, kitchens: [Point], closed_bridges: [Text]) -> Rides {
   claim result.legs == @legs(closed_bridges)
+  claim result.spot_count() == @spots.size and result.kitchens.size == kitchens.size
+  claim every i, kitchen in kitchens { @is_nearest_junction(result.kitchens[i], kitchen) }
+
+  // A kitchen that's drawn at a junction sends its riders from that very place.
+  claim every i, kitchen in kitchens {
+    if any spot in 0..@spots.size { @is_junction(spot) and @spots[spot] == kitchen } {
+      @spots[result.kitchens[i]] == kitchen
+    }
+  }
 
   Rides(@spots.size, @legs(closed_bridges), kitchens.map(kitchen => @junction_near(kitchen)))
 }

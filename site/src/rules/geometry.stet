@@ -34,6 +34,11 @@ pub fn Point.kept_on_map(self) -> Point {
 }
 
 pub fn Point.meters_to(self, other: Point) -> F64 {
+  claim 0.0 <= result <= 1e6
+
+  // This is Pythagoras's theorem, at 9 units to the meter.
+  claim (81.0 * result * result - F64(squared_distance(self, other))).abs() <= 0.1
+
   (across, down) = (F64(other.x - @x), F64(other.y - @y))
   (across * across + down * down).sqrt() / units_per_meter
 }

@@ -26,6 +26,8 @@ pub fn Town.middle_of(self, street: Street) -> Point {
 
 // Only a bridge can be closed.
 pub fn Street.is_open(self, closed_bridges: [Text]) -> Bool {
+  claim result == not (@kind == :bridge and any name in closed_bridges { name == @name })
+
   @kind != :bridge or not closed_bridges.has(@name)
 }
 
@@ -36,15 +38,41 @@ spec fn Street.allows(self, from: Int, to: Int) -> Bool {
   }
 }
 
-spec fn Street.is_ridden_in(self, forward: [Leg], backward: [Leg]) -> Bool {
-  every step in 1..@spots.size {
-    joins(forward, @spots[step - 1], @spots[step])
-      and (@is_one_way or joins(backward, @spots[step], @spots[step - 1]))
+spec fn Town.is_ridden_in(self, street: Street, forward: [Leg], backward: [Leg]) -> Bool {
+  every step in 1..street.spots.size {
+    (from, to) = (street.spots[step - 1], street.spots[step])
+    @joins(forward, from, to, street.kind)
+      and (street.is_one_way or @joins(backward, to, from, street.kind))
   }
 }
 
-spec fn joins(legs: [Leg], from: Int, to: Int) -> Bool {
-  any leg in legs { leg.from == from and leg.to == to }
+spec fn Town.joins(self, legs: [Leg], from: Int, to: Int, kind: StreetKind) -> Bool {
+  any leg in legs {
+    leg.from == from and leg.to == to and @is_timed_for(leg, kind)
+  }
+}
+
+// A stretch may be measured from either end.
+spec fn Town.is_timed_for(self, leg: Leg, kind: StreetKind) -> Bool {
+  from = @spots.get(leg.from) else return false
+  to = @spots.get(leg.to) else return false
+  is_riding_time(leg.seconds, from.meters_to(to), kind)
+    or is_riding_time(leg.seconds, to.meters_to(from), kind)
+}
+
+// The length over the speed, to the nearest second, though never under a second or over a day. The
+// speeds are written out again, so that a slip in their table would be noticed.
+spec fn is_riding_time(seconds: LegSeconds, meters: F64, kind: StreetKind) -> Bool {
+  opaque
+
+  kilometers_an_hour = match kind {
+    :avenue => 18.0
+    :bridge => 15.0
+    :lane => 12.0
+  }
+
+  exact = 3600.0 * (meters / 1000.0) / kilometers_an_hour
+  (F64(seconds) - exact.clamp(1.0, 86_400.0)).abs() <= 0.500_001
 }
 
 spec fn Town.is_junction(self, spot: Int) -> Bool {
@@ -101,25 +129,27 @@ fn Town.legs(self, closed_bridges: [Text]) -> List<Leg> {
   // No rider is sent the wrong way up a one-way street, over a closed bridge, or across country.
   claim every leg in result {
     any street in @streets {
-      street.is_open(closed_bridges) and street.allows(leg.from, leg.to)
+      street.is_open(closed_bridges)
+        and street.allows(leg.from, leg.to)
+        and @is_timed_for(leg, street.kind)
     }
   }
 
-  // Nor is any open street overlooked.
+  // Nor is any open street overlooked, or any stretch of it given another time than its own.
   claim every street in @streets {
-    if street.is_open(closed_bridges) { street.is_ridden_in(result, result) }
+    if street.is_open(closed_bridges) { @is_ridden_in(street, result, result) }
   }
 
   var forward = List<Leg>(), backward = List<Leg>()
   for index, street in @streets {
     invariant every done in @streets[..index] {
-      if done.is_open(closed_bridges) { done.is_ridden_in(forward, backward) }
+      if done.is_open(closed_bridges) { @is_ridden_in(done, forward, backward) }
     }
 
     if not street.is_open(closed_bridges) { continue }
     for step in 1..street.spots.size {
       invariant every done in @streets[..index] {
-        if done.is_open(closed_bridges) { done.is_ridden_in(forward, backward) }
+        if done.is_open(closed_bridges) { @is_ridden_in(done, forward, backward) }
       }
 
       (from, to) = (street.spots[step - 1], street.spots[step])
@@ -133,5 +163,8 @@ fn Town.legs(self, closed_bridges: [Text]) -> List<Leg> {
 }
 
 fn riding_seconds(meters: F64, kind: StreetKind) -> LegSeconds {
+  proved require 0.0 <= meters <= 1e6
+  claim is_riding_time(result, meters, kind)
+
   (meters * 3.6 / kind.kilometers_an_hour).round().to_int_clamped(1, 86_400)
 }

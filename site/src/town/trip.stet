@@ -7,6 +7,23 @@ import ./town { Home, Town }
 pub data Trip { kitchen: Size, path: List<Point>, seconds: Int }
 
 pub fn Trip.to(home: Home, town: Town, rides: Rides) -> Trip? {
+  // The ride that's shown is the one that the home was judged by.
+  claim result?.seconds == rides.seconds_to(home.spot)
+  claim if result is some(trip) {
+    trip.path.first() == town.spots[rides.kitchens[trip.kitchen]]
+      and trip.path.last() == town.spots[home.spot]
+  }
+
+  // Nor does it ever cut across country.
+  claim if result is some(trip) {
+    every step in 1..trip.path.size {
+      any leg in rides.legs {
+        town.spots.get(leg.from) == trip.path[step - 1]
+          and town.spots.get(leg.to) == trip.path[step]
+      }
+    }
+  }
+
   route = try rides.route_to(home.spot)
   spots = route.map(leg => leg.from) + [home.spot]
   Trip {

@@ -15,6 +15,13 @@ pub table Priority | label: Str    | late_weight: Int | missed_weight: Int {
 pub Priority is Json
 
 pub fn Priority.cost_of(self, tally: Tally) -> Int {
+  // These are the words under Favor.
+  claim result == match self {
+    :punctuality => 3 * tally.late + tally.missed
+    :balance => tally.late + tally.missed
+    :reach => tally.late + 3 * tally.missed
+  }
+
   @late_weight * tally.late + @missed_weight * tally.missed
 }
 
@@ -58,6 +65,9 @@ pub fn suggest(
 }
 
 fn tally_for(boundary: Boundary, homes: [TimedHome], promise: Minutes) -> Tally {
+  claim result.late == survey.slow_count(homes, boundary.outline, promise)
+  claim result.missed == survey.missed_count(homes, boundary.outline, promise)
+
   Tally.of(judge(homes, boundary.outline, promise))
 }
 

@@ -27,6 +27,8 @@ pub fn time_homes(homes: [Home], rides: Rides) -> List<TimedHome> {
 }
 
 pub fn is_on_time(seconds: Int?, promise: Minutes) -> Bool {
+  claim if seconds is some(ride) { result == (ride.ceil_div(60) <= promise) } else { not result }
+
   seconds is some(ride) and ride <= promise * 60
 }
 
@@ -91,6 +93,9 @@ pub data Tally { served: Size, late: Size, missed: Size, left_out: Size }
 
 pub fn Tally.of(verdicts: [Verdict]) -> Tally {
   claim result.served + result.late + result.missed + result.left_out == verdicts.size
+  claim result.served == verdicts.count_of(:served) and result.late == verdicts.count_of(:late)
+  claim result.missed == verdicts.count_of(:missed)
+    and result.left_out == verdicts.count_of(:left_out)
 
   Tally {
     served: verdicts.count(verdict => verdict == :served),
@@ -98,6 +103,14 @@ pub fn Tally.of(verdicts: [Verdict]) -> Tally {
     missed: verdicts.count(verdict => verdict == :missed),
     left_out: verdicts.count(verdict => verdict == :left_out),
   }
+}
+
+pub spec fn slow_count(homes: [TimedHome], outline: [Point], promise: Minutes) -> Int {
+  homes.count(home => contains(outline, home.place) and not is_on_time(home.seconds, promise))
+}
+
+pub spec fn missed_count(homes: [TimedHome], outline: [Point], promise: Minutes) -> Int {
+  homes.count(home => not contains(outline, home.place) and is_on_time(home.seconds, promise))
 }
 
 pub fn Tally.misplaced(self) -> Int { @late + @missed }
@@ -109,6 +122,11 @@ pub fn Tally.count_of(self, verdict: Verdict) -> Size {
     :missed => @missed
     :left_out => @left_out
   }
+}
+
+// The page reads each figure by its verdict.
+pub proof fn figures_match_their_labels(verdicts: [Verdict], verdict: Verdict) {
+  claim Tally.of(verdicts).count_of(verdict) == verdicts.count_of(verdict)
 }
 
 pub fn Tally.included(self) -> Int { @served + @late }

@@ -37,6 +37,14 @@ pub fn suggest(
   priority: Priority,
 ) -> List<Suggestion> {
   claim every it in result { after_move(boundary, it.move) == it.boundary }
+
+  // One handle goes from where the move says to where it says, and the others stay where they were.
+  claim every it in result {
+    (at, handles) = (it.move.handle, boundary.handles)
+    rest = if it.move.is_new { handles[at..] } else { handles[at + 1..] }
+    it.move.fits(boundary) and it.boundary.handles == handles[..at] + [it.move.to] + rest
+  }
+
   claim every it in result { it.tally == tally_for(it.boundary, homes, promise) }
   claim every it in result {
     priority.cost_of(it.tally) < priority.cost_of(tally_for(boundary, homes, promise))

@@ -21,7 +21,16 @@ pub Boundary is StandIn {
   fn from_stand_in(take handles: List<Point>) -> Boundary? { Boundary.through(handles) }
 }
 
+// The limits are written out again, so that a slip in a constant would be noticed.
+pub spec fn are_allowed(handles: [Point]) -> Bool {
+  3 <= handles.size <= 40
+    and (every handle in handles { 0 <= handle.x <= 36_000 and 0 <= handle.y <= 27_000 })
+    and (every i, handle in handles { handle.meters_to(handles[(i + 1) % handles.size]) >= 50.0 })
+    and geometry.never_meets_itself(curve.trace(handles))
+}
+
 pub fn Boundary.through(take handles: List<Point>) -> Boundary? {
+  claim (result is not none) == are_allowed(handles)
   claim if result is some(boundary) { boundary.handles == handles }
 
   if not (fewest_handles <= handles.size <= most_handles) { return none }
@@ -59,6 +68,9 @@ pub fn Boundary.with_handle_moved(self, index: Size, to: Point) -> Boundary? {
 // The new handle comes just after the one that starts this span.
 pub fn Boundary.with_span_split(self, span: Size) -> Boundary? {
   require span < @handles.size
+  claim if result is some(split) {
+    split.handles == @handles[..span + 1] + [@middle_of(span).kept_on_map()] + @handles[span + 1..]
+  }
 
   var handles = copy @handles
   handles.insert(span + 1, @middle_of(span).kept_on_map())

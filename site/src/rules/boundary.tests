@@ -13,6 +13,15 @@ test "the curve passes through each handle, and bulges between them" {
   expect boundary.middle_of(1) == Point { x: 21_250, y: 15_000 }
 }
 
+type Across = Int where 0 <= it <= 36_000
+type Down = Int where 0 <= it <= 27_000
+
+test "the curve goes through its handles, wherever they are" (places: [(Across, Down); 5]) {
+  handles = places.map(((x, y)) => Point { x, y })
+  outline = curve.trace(handles)
+  expect List.filled_by(5, index => outline[index * 16]) == handles
+}
+
 test "the curve has no kink at a handle, even between a short span and a long one" {
   boundary = Boundary.through([at(5, 5), at(9, 4), at(30, 10), at(20, 20), at(6, 12)])
     else panic("it doesn't cross itself")
@@ -34,6 +43,14 @@ test "a handle can't be pulled across the curve or onto its neighbor" {
   expect square().with_handle_moved(0, at(13, 13)) is not none
 }
 
+test "neighbors may be 50 m apart and no less, including the last and the first" {
+  start = each(0..5)
+  for gap in [449, 450] {
+    handles = [at(10, 10), Point { x: 10_000 + gap, y: 10_000 }, at(20, 14), at(12, 20), at(3, 14)]
+    expect (Boundary.through(handles[start..] + handles[..start]) is none) == (gap == 449)
+  }
+}
+
 test "a handle that's pulled off the map stops at its edge" {
   expect square().with_handle_moved(0, at(-5, 3))?.handles[0] == at(0, 3)
 }
@@ -41,6 +58,12 @@ test "a handle that's pulled off the map stops at its edge" {
 test "a span is split at its middle, including the one that closes the ring" {
   split = square().with_span_split(3) else panic("there's room for a handle")
   expect split.handles == square().handles + [Point { x: 8750, y: 15_000 }]
+}
+
+test "a handle can't be removed if the rest would cross" {
+  hook = Boundary.through([at(5, 5), at(30, 5), at(30, 22), at(24, 22), at(24, 11), at(5, 11)])
+    else panic("it doesn't cross itself")
+  expect hook.without_handle(1) is none and hook.without_handle(4) is not none
 }
 
 test "there are from 3 to 40 handles" {

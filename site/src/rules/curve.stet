@@ -8,6 +8,8 @@ pub const points_per_span = 16
 
 // Span i runs from handle i to the next. Moving a handle bends two spans on each side of it.
 pub fn trace(handles: [Point]) -> List<Point> {
+  claim result.size == handles.size * points_per_span
+
   var points = List<Point>()
   for span in 0..handles.size { points.extend(trace_span(handles, span)) }
   points

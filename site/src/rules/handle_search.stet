@@ -24,14 +24,30 @@ const proposals_a_handle = 3
 // If `is_new`, the handle is first added, by splitting the span before it.
 pub data Move { handle: Size, is_new: Bool, from: Point, to: Point }
 
+// The words and the arrow start from `from`, so that has to be where the handle really starts.
+pub spec fn Move.fits(self, boundary: Boundary) -> Bool {
+  @to.is_on_map()
+    and if @is_new {
+      1 <= @handle <= boundary.handles.size
+        and @from == boundary.middle_of(@handle - 1).kept_on_map()
+    } else {
+      boundary.handles.get(@handle) == @from
+    }
+}
+
 data Proposal { move: Move, worth: F64 }
 
 // The most promising come first.
 pub fn propose(boundary: Boundary, wishes: [Wish]) -> List<Move> {
+  claim every move in result { move.fits(boundary) }
+
   var proposals = List<Proposal>()
   var gauge = Gauge(wishes, boundary.outline)
   cost = gauge.cost
   for handle in 0..boundary.handles.size {
+    // The prover can find this by itself, but only after a long search.
+    invariant every it in proposals { it.move.fits(boundary) }
+
     proposals.extend(try_places(edit gauge, boundary.handles, handle, false, cost))
 
     var split = copy boundary.handles
@@ -52,6 +68,10 @@ fn try_places(
   is_new: Bool,
   cost_to_beat: Int,
 ) -> List<Proposal> {
+  claim every it in result {
+    it.move == Move { handle, is_new, from: handles[handle], to: it.move.to.kept_on_map() }
+  }
+
   stretch = stretch_around(handles, handle)
   allowance = untidiness(stretch) - if is_new { price_of_a_handle } else { 0.0 }
   var trial = handles.list(), proposals = List<Proposal>()

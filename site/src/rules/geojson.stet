@@ -38,7 +38,46 @@ fn changed(home: Home) -> ChangedHome {
   ChangedHome { address: home.address, position: position_of(home.place) }
 }
 
+spec fn stands_for(position: Position, point: Point) -> Bool {
+  position.0.units == point.x and position.1.units == 27_000 - point.y
+}
+
+spec fn names_each(listed: [ChangedHome], homes: [Home]) -> Bool {
+  listed.size == homes.size and every i, home in homes {
+    listed[i].address == home.address and stands_for(listed[i].position, home.place)
+  }
+}
+
+spec fn goes_around(ring: [Position], corners: [Point]) -> Bool {
+  (every i, corner in corners { i < ring.size and stands_for(ring[i], corner) })
+    and if corners.is_empty() { ring.is_empty() } else { ring[corners.size..] == [ring[0]] }
+}
+
+spec fn Feature.describes(self, polygon: Polygon, town_name: Str, promise: Minutes) -> Bool {
+  opaque
+
+  @kind == "Feature"
+    and @geometry.kind == "Polygon"
+    and @geometry.coordinates.size == 1
+    and goes_around(@geometry.coordinates[0], polygon.corners)
+    and names_each(@properties.homes_added, polygon.added)
+    and names_each(@properties.homes_dropped, polygon.dropped)
+    and @properties.same_homes_as_curve == (polygon.added.is_empty() and polygon.dropped.is_empty())
+    and @properties.town == town_name
+    and @properties.longest_ride_minutes == promise
+}
+
 pub fn write(polygon: Polygon, town_name: Str, promise: Minutes) -> Text {
+  // This is about the text itself, as whoever is sent the file would read it.
+  claim json.try_decode<Feature>(result) is some(file)
+    and file.describes(polygon, town_name, promise)
+
+  json.pretty(json.encode(feature_for(polygon, town_name, promise)))
+}
+
+fn feature_for(polygon: Polygon, town_name: Str, promise: Minutes) -> Feature {
+  claim result.describes(polygon, town_name, promise)
+
   // A ring ends with its first corner again.
   ring = (polygon.corners + polygon.corners.first_items(1)).map(position_of)
   properties = Properties {
@@ -49,9 +88,9 @@ pub fn write(polygon: Polygon, town_name: Str, promise: Minutes) -> Text {
     homes_dropped: polygon.dropped.map(changed),
   }
 
-  json.pretty(json.encode(Feature {
+  Feature {
     kind: "Feature",
     properties,
     geometry: Geometry { kind: "Polygon", coordinates: [ring] },
-  }))
+  }
 }

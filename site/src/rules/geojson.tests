@@ -9,3 +9,22 @@ test "a polygon is written north up, closed, and with its changed homes" {
       + `"geometry":{"type":"Polygon","coordinates":[[[0.000000,0.000000],[0.036001,-0.000005],`
       + `[-0.000007,0.027000],[0.000000,0.000000]]]}}`
 }
+
+test "every home is written, even if more change sides than any town has" {
+  homes = List.filled_by(3000, i => {
+    Home { address: "{i} \"Élm\" Street", place: Point { x: i, y: 27_000 - 2 * i }, spot: 0 }
+  })
+
+  corners = [Point { x: 0, y: 0 }, Point { x: 0, y: 9 }, Point { x: 9, y: 0 }]
+  polygon = Polygon { corners, added: homes[..1400], dropped: homes[1400..] }
+  file = json.parse(write(polygon, "Oxwick", 15))
+  for (name, expected) in [("homes_added", polygon.added), ("homes_dropped", polygon.dropped)] {
+    listed = file.at("properties").at(name).items().map(it => {
+      (east, north) = (it.at("position").item(0).float(), it.at("position").item(1).float())
+      place = Point.near(east * 1e6, 27_000.0 - north * 1e6)
+      Home { address: it.at("address").text(), place, spot: 0 }
+    })
+
+    expect listed == expected
+  }
+}

@@ -1,11 +1,20 @@
 // Ways to read the page back, and a second way to work out what it should show.
 import graph
+import json
 import math { pi }
-import test_tabs { BrowserTab, css }
+import test_tabs { BrowserTab, css, open_blank_tab, wait }
 import ./rules/geometry { Point }
 import ./rules/plan { Plan }
 import ./rules/survey { Verdict }
 import ./town/builder
+
+// Opens the page as if this plan had been saved on an earlier visit.
+pub fn open_with(plan: Plan) -> BrowserTab {
+  tab = open_blank_tab()
+  tab.store(:local, "plan", json.encode(plan))
+  tab.visit("/")
+  tab
+}
 
 // The points that a path moves or draws straight to, leaving out each mark's own shape.
 pub fn drawn_points(tab: BrowserTab, selector: Str) -> List<Point> {
@@ -134,4 +143,31 @@ pub fn drawn_kitchens(tab: BrowserTab, seed: Int) -> List<Point> {
 pub fn score(tab: BrowserTab, verdict: Verdict) -> Int {
   shown = tab.texts(css(".score.{verdict.name} dd"))[0]
   shown.replace(",", "").to_int() else panic("a score is a number")
+}
+
+// The cells of each row in the table of homes. It draws only the rows that are near the view, so
+// this scrolls it from top to bottom.
+pub fn listed_homes(tab: BrowserTab) -> List<List<Text>> {
+  table = css(".home-table")
+  if tab.count(table) == 0 { return [] }
+  var rows = List<List<Text>>()
+  tab.scroll_by(table, 0.0, -100_000.0)
+  loop {
+    wait(100ms)
+    drawn = tab.texts(css(".home-table td")).chunks(3).map(cells => cells.list())
+    unseen = drawn.filter(row => not rows.has(row))
+    if unseen.is_empty() { break }
+    rows.extend(unseen)
+    tab.scroll_by(table, 0.0, 600.0)
+  }
+
+  // The table counts its header too.
+  expect tab.attribute(css(".home-table table"), "aria-rowcount") == "{rows.size + 1}"
+  rows
+}
+
+// A ride as the table of homes gives it.
+pub fn ride_text(seconds: Int?) -> Text {
+  ride = seconds else return "No route"
+  "{ride / 60}:{(ride % 60).zero_pad(2)}"
 }

@@ -1,83 +1,107 @@
 import json
 import test_tabs { BrowserTab, css, open_tab, wait }
-import ../helpers { drawn_points, is_encircled }
+import ../helpers {
+  drawn_points, expected_seconds, is_encircled, listed_homes, open_with, ride_text,
+}
+import ../rules/boundary { Boundary }
 import ../rules/geometry { Point }
+import ../rules/plan { Plan }
 import ../town/builder
 
 with test_tabs
 
-fn open_export() -> BrowserTab {
-  tab = open_tab("/")
+fn open_export(plan: Plan) -> BrowserTab {
+  tab = open_with(plan)
   tab.click("Export")
   wait(1s)
   tab
 }
 
 // What someone who's sent the file would find in it.
-data Received { ring: List<Point>, added: List<Text>, dropped: List<Text>, says_same: Bool }
+data Received {
+  name: Text,
+  town: Text,
+  minutes: Int,
+  ring: List<Point>,
+  added: List<(Text, Point)>,
+  dropped: List<(Text, Point)>,
+  says_same: Bool,
+}
+
+fn place_in(position: json.Node) -> Point {
+  Point.near(position.item(0).float() * 1e6, 27_000.0 - position.item(1).float() * 1e6)
+}
+
+fn homes_in(list: json.Node) -> List<(Text, Point)> {
+  list.items().map(it => (it.at("address").text(), place_in(it.at("position"))))
+}
 
 fn download(tab: BrowserTab) -> Received {
+  earlier_count = tab.downloads().size
   tab.click("Download GeoJSON")
-  file = tab.downloads().last() else panic("nothing was downloaded")
-  expect file.name == "everbridge-delivery-zone.geojson"
+  file = tab.downloads().get(earlier_count) else panic("nothing was downloaded")
   feature = json.parse(file.body)
   properties = feature.at("properties")
-  var received = Received {
-    ring: [],
-    added: [],
-    dropped: [],
+  Received {
+    name: file.name,
+    town: properties.at("town").text(),
+    minutes: properties.at("longest_ride_minutes").int(),
+    ring: feature.at("geometry").at("coordinates").item(0).items().map(it => place_in(it)),
+    added: homes_in(properties.at("homes_added")),
+    dropped: homes_in(properties.at("homes_dropped")),
     says_same: properties.at("same_homes_as_curve").bool(),
   }
+}
 
-  for it in feature.at("geometry").at("coordinates").item(0).items() {
-    received.ring.push(Point.near(it.item(0).float() * 1e6, 27_000.0 - it.item(1).float() * 1e6))
+fn Received.changed_count(self) -> Int { @added.size + @dropped.size }
+
+// Checks the file, the list, the words and the drawing against the curve that's on the screen, and
+// the rest of this plan.
+fn check_export(tab: BrowserTab, plan: Plan) -> Received {
+  (received, town) = (download(tab), builder.build(plan.seed))
+  expect received.name == "{town.name.lower_ascii()}-delivery-zone.geojson"
+  expect received.town == town.name and received.minutes == plan.promise
+
+  (curve, corners) = (drawn_points(tab, ".outline"), received.ring[1..])
+  expect received.ring.first() == received.ring.last() and corners.size <= plan.corner_limit
+  expect geometry.is_simple(corners) and geometry.twice_area(corners) < 0
+  expect drawn_points(tab, ".polygon") == received.ring[..corners.size]
+
+  var added = List<(Text, Point)>(), dropped = List<(Text, Point)>(), rows = List<List<Text>>()
+  times = expected_seconds(plan)
+  for index, home in town.homes {
+    in_polygon = is_encircled(corners, home.place)
+    if in_polygon == is_encircled(curve, home.place) { continue }
+    edit listed = if in_polygon { added } else { dropped }
+    listed.push((home.address, home.place))
+    rows.push([home.address, if in_polygon { "Added" } else { "Dropped" }, ride_text(times[index])])
   }
 
-  for it in properties.at("homes_added").items() { received.added.push(it.at("address").text()) }
-  for it in properties.at("homes_dropped").items() {
-    received.dropped.push(it.at("address").text())
+  expect received.added == added and received.dropped == dropped
+  expect received.says_same == rows.is_empty()
+  expect drawn_points(tab, ".changed") == (added + dropped).map(it => it.1)
+  expect listed_homes(tab) == rows.sorted_by(row => row[1])
+  outcome = match rows.size {
+    0 => "the polygon includes exactly the same homes as the curve"
+    1 => "1 home changes sides: {added.size} added and {dropped.size} dropped"
+    else => "{rows.size} homes change sides: {added.size} added and {dropped.size} dropped"
   }
 
+  expect tab.texts(css(".outcome")) == ["With {corners.size} corners, {outcome}."]
   received
 }
 
-// Checks the file, the list, the words and the drawing against the curve that's on the screen.
-// Returns how many homes change sides.
-fn check_export(tab: BrowserTab, limit: Int) -> Int {
-  received = download(tab)
-  (curve, corners) = (drawn_points(tab, ".outline"), received.ring[1..])
-  expect received.ring.first() == received.ring.last() and corners.size <= limit
-  expect drawn_points(tab, ".polygon") == received.ring[..corners.size]
-
-  homes = builder.build(1).homes
-  added = homes.filter(it => is_encircled(corners, it.place) and not is_encircled(curve, it.place))
-  dropped =
-    homes.filter(it => is_encircled(curve, it.place) and not is_encircled(corners, it.place))
-  changed = added + dropped
-  expect received.added == added.map(it => it.address)
-  expect received.dropped == dropped.map(it => it.address)
-  expect received.says_same == changed.is_empty()
-  expect drawn_points(tab, ".changed") == changed.map(it => it.place)
-  expect tab.has_text(css(".outcome"), "With {corners.size} corners")
-  expect tab.has_text(css(".outcome"), "exactly the same homes") == changed.is_empty()
-  if not changed.is_empty() {
-    expect tab.has_text(css(".outcome"), ": {added.size} added and {dropped.size} dropped.")
-  }
-
-  // The table draws only the rows that are in view.
-  rows =
-    added.flat_map(it => [it.address, "Added"]) + dropped.flat_map(it => [it.address, "Dropped"])
-  shown = tab.texts(css(".home-table td:not(:last-child)"))
-  expect rows.starts_with(shown) and shown.size >= min(rows.size, 10)
-  changed.size
+fn changed_count(tab: BrowserTab, corner_limit: Int) -> Int {
+  check_export(tab, Plan { ..Plan(1), corner_limit }).changed_count()
 }
 
 test "the file, the list and the map all name just the homes that change sides" {
-  tab = open_export()
+  set_time_limit(120s)
+  tab = open_export(Plan(1))
   var most_changed = 0
   for limit in [3, 7, 12] {
     tab.type("Corner limit", "{limit}")
-    changed = check_export(tab, limit)
+    changed = changed_count(tab, limit)
     height = tab.attribute(css(".chart rect.chosen"), "height")?.to_float() else 0.0
     if limit == 3 { most_changed = changed }
     expect changed > 0
@@ -86,15 +110,15 @@ test "the file, the list and the map all name just the homes that change sides" 
 }
 
 test "the exact polygon that's offered changes no home, and one corner fewer does" {
-  tab = open_export()
+  tab = open_export(Plan(1))
   tab.type("Corner limit", "5")
   tab.click(css("button", showing: "Exact with"))
   limit = tab.value("Corner limit").to_int() else panic("the limit is a number")
-  expect check_export(tab, limit) == 0 and tab.is_focused("Download GeoJSON")
+  expect changed_count(tab, limit) == 0 and tab.is_focused("Download GeoJSON")
   expect tab.count(css(".chart rect.exact")) == 81 - limit
   expect tab.attribute(css(".chart rect.chosen"), "x") == "{4 * (limit - 3)}"
   tab.type("Corner limit", "{limit - 1}")
-  expect check_export(tab, limit - 1) > 0
+  expect changed_count(tab, limit - 1) > 0
 }
 
 test "nothing can be downloaded for an older curve" {
@@ -106,5 +130,76 @@ test "nothing can be downloaded for an older curve" {
   tab.click("Undo")
   expect not tab.is_visible("Download GeoJSON") and tab.count(css(".polygon")) == 0
   wait(1s)
-  _ = check_export(tab, 16)
+  _ = check_export(tab, Plan(1))
+}
+
+// A thick C that reaches the edges of a town with more homes than the first. Its slot is given in
+// thousands of units. No triangle comes close to it.
+fn horseshoe_plan(slot: [(Int, Int)], corner_limit: Int) -> Plan {
+  places = [(0, 0), (18, 0), (36, 0)] + slot + [(36, 27), (18, 27), (0, 27), (0, 13)]
+  boundary = Boundary.through(places.map(((x, y)) => Point { x: x * 1000, y: y * 1000 }))
+    else panic("it doesn't cross itself")
+  Plan { ..Plan(47), boundary, promise: 9, corner_limit }
+}
+
+const narrow_slot = [(36, 9), (24, 10), (8, 10), (8, 17), (24, 17), (36, 18)]
+const wide_slot = [(36, 8), (24, 8), (12, 9), (12, 18), (24, 19), (36, 19)]
+
+test "hundreds of added homes are all listed" {
+  set_time_limit(120s)
+  plan = horseshoe_plan(narrow_slot, 3)
+  expect check_export(open_export(plan), plan).added.size > 300
+}
+
+test "hundreds of dropped homes are all listed" {
+  set_time_limit(120s)
+  plan = horseshoe_plan(wide_slot, 3)
+  expect check_export(open_export(plan), plan).dropped.size > 300
+}
+
+test "the very last home of a larger town is listed when it changes sides" {
+  set_time_limit(120s)
+  (plan, homes) = (horseshoe_plan(narrow_slot, 5), builder.build(47).homes)
+  received = check_export(open_export(plan), plan)
+  expect homes.size > builder.build(1).homes.size
+  expect (received.added + received.dropped).any(it => it.0 == homes[homes.size - 1].address)
+}
+
+test "the export follows the promise, the bridges and the town" {
+  set_time_limit(120s)
+  tab = open_export(Plan(1))
+  tab.click("Zone")
+  tab.type("Longest ride, in minutes", "11")
+  tab.click("Export")
+  tab.click("Close Cedar Bridge")
+  _ = check_export(tab, Plan { ..Plan(1), promise: 11, closed_bridges: ["Cedar Bridge"] })
+
+  // The new town starts with the very same curve, so only its homes make the polygon out of date.
+  tab.click("New town")
+  expect not tab.is_visible("Download GeoJSON")
+  wait(1s)
+  seed = json.decode<Plan>(tab.stored(:local, "plan") else "").seed
+  _ = check_export(tab, Plan { ..Plan(seed), promise: 11 })
+}
+
+test "a fitted boundary is exported, at the usual limit and at the largest" {
+  set_time_limit(120s)
+  plan = Plan { ..Plan(2), promise: 4 }
+  tab = open_with(plan)
+  tab.click("Fit it for me")
+  expect test_tabs.becomes_true(60s, () => tab.is_visible("Fit it for me"))
+  expect tab.count(css(".handle")) > 16
+  tab.click("Export")
+  wait(1s)
+  expect check_export(tab, plan).changed_count() > 0
+  tab.type("Corner limit", "80")
+  expect check_export(tab, Plan { ..plan, corner_limit: 80 }).changed_count() == 0
+}
+
+test "the text that can be copied is that of the file" {
+  tab = open_export(Plan(1))
+  _ = download(tab)
+  tab.click("See or copy the file")
+  tab.click("Copy code")
+  expect tab.copied() == tab.downloads()[0].text()
 }

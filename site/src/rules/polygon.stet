@@ -17,11 +17,20 @@ pub fn Polygon.changed_count(self) -> Int { @added.size + @dropped.size }
 
 // This is the slow part, and doesn't depend on the limit. The drafts with most corners come first.
 pub fn draft(outline: [Point], homes: [Home]) -> List<Draft> {
+  claim every it in result {
+    it.changed_count
+      == homes.count(home => contains(it.corners, home.place) != contains(outline, home.place))
+  }
+
   places = homes.map(home => home.place)
   in_curve = places.map(place => contains(outline, place))
   corner_search.simplify(outline, places, most_corners).map(corners => {
     var changed_count: Size = 0
     for index, place in places {
+      invariant changed_count == homes[..index].count(
+        home => contains(corners, home.place) != contains(outline, home.place)
+      )
+
       if contains(corners, place) != in_curve[index] { changed_count += 1 }
     }
 
@@ -31,6 +40,13 @@ pub fn draft(outline: [Point], homes: [Home]) -> List<Draft> {
 
 // The draft within the limit that changes the fewest homes, and of those the closest to the curve.
 pub fn best_within(drafts: [Draft], limit: CornerLimit) -> Draft? {
+  claim (result is none) == every it in drafts { it.corners.size > limit }
+  claim if result is some(best) {
+    drafts.has(best) and best.corners.size <= limit and every it in drafts {
+      it.corners.size > limit or best.changed_count <= it.changed_count
+    }
+  }
+
   drafts.filter(it => it.corners.size <= limit).min_by(it => it.changed_count)
 }
 
@@ -58,6 +74,13 @@ pub fn choose(drafts: [Draft], limit: CornerLimit, outline: [Point], homes: [Hom
     }
   }
 
+  // Nor is an export refused without a reason.
+  claim if best_within(drafts, limit) is some(best)
+      and is_simple(best.corners)
+      and is_simple(best.corners.reversed()) {
+    result is not none
+  }
+
   found = (try best_within(drafts, limit)).corners
   corners = if geometry.twice_area(found) > 0 { found.reversed() } else { found }
   if not is_simple(corners) { return none }
@@ -73,5 +96,13 @@ pub fn choose(drafts: [Draft], limit: CornerLimit, outline: [Point], homes: [Hom
 
 // The fewest corners with which a draft changes no home.
 pub fn fewest_exact(drafts: [Draft]) -> Int? {
+  claim if result is some(count) {
+    any it in drafts { it.changed_count == 0 and it.corners.size == count }
+  }
+
+  claim every it in drafts {
+    if it.changed_count == 0 { result is some(count) and count <= it.corners.size }
+  }
+
   drafts.filter(it => it.changed_count == 0).map(it => it.corners.size).min()
 }

@@ -1,4 +1,5 @@
 import math { tau }
+import random
 import ./boundary { Boundary }
 
 fn at(x: Int, y: Int) -> Point { Point { x: x * 1000, y: y * 1000 } }
@@ -33,19 +34,44 @@ fn grid_of_homes() -> List<Home> { List.filled_by(400, i => home(8 + i % 20, 4 +
 
 type Radius = Int where 150 <= it <= 1400
 
-test "any boundary gets a polygon at every limit" (radii: [Radius; 7]) {
-  set_time_limit(120s)
-  handles =
-    List.filled_by(7, i => at(18, 13).moved(F64(radii[i]), tau * F64(i) / 7.0).kept_on_map())
-  outline = (Boundary.through(handles) else return).outline
+fn expect_polygons_for(outline: [Point]) {
   homes = List.filled_by(40, i => home(9 + 3 * (i % 7), 5 + 3 * (i / 7)))
   drafts = draft(outline, homes)
-  expect drafts.map(it => it.corners.size) == List.filled_by(78, i => 80 - i)
+  most = min(outline.size, 80)
+  expect drafts.map(it => it.corners.size) == List.filled_by(most - 2, i => most - i)
   for it in drafts { expect is_simple(it.corners) }
   for limit in [3, 4, 9, 80] {
     polygon = choose(drafts, limit, outline, homes) else panic("there's no polygon of {limit}")
     expect polygon.changed_count() == best_within(drafts, limit)?.changed_count
+    expect geometry.twice_area(polygon.corners) < 0
   }
+}
+
+test "any boundary gets a polygon at every limit" (radii: [Radius; 7]) {
+  set_time_limit(120s)
+  handles =
+    List.filled_by(7, i => at(18, 13).moved(F64(radii[i]), tau * F64(i) / 7.0).kept_on_map())
+  expect_polygons_for((Boundary.through(handles) else return).outline)
+}
+
+test "so does one that's been pulled all over the map, whichever way it runs" (seed: u16) {
+  set_time_limit(120s)
+  var rng = random.new(seed)
+  var boundary = Boundary.circle(at(18, 13), 1000.0, 3 + rng.below(10)) else panic("it fits")
+  for _ in 0..60 {
+    (handle, to) = (rng.below(boundary.handles.size), at(rng.below(37), rng.below(28)))
+    boundary = boundary.with_handle_moved(handle, to) else continue
+  }
+
+  expect_polygons_for(if seed % 2 == 0 { boundary.outline } else { boundary.outline.reversed() })
+}
+
+test "so does a narrow spiral, where cutting a corner would often cross the other side" {
+  arm = List.filled_by(20, i => (300.0 + 45.0 * F64(i), 0.9 * F64(i)))
+  outer = arm.map(((meters, angle)) => at(18, 13).moved(meters + 60.0, angle))
+  inner = arm.map(((meters, angle)) => at(18, 13).moved(meters, angle))
+  spiral = Boundary.through(outer + inner.reversed()) else panic("it doesn't cross itself")
+  expect_polygons_for(spiral.outline)
 }
 
 test "corners leave the curve to keep homes in" {

@@ -26,6 +26,23 @@ test "the list has the slow and missed homes of a street, with the longest rides
   expect tab.texts(css(".home-table td")) == rows.sorted_by(row => -row.0).flat_map(row => row.1)
 }
 
+test "the list has every slow and missed home, down to its end" {
+  set_time_limit(120s)
+  plan = Plan { ..Plan(47), promise: 6 }
+  tab = helpers.open_with(plan)
+  (times, verdicts) = (expected_seconds(plan), expected_verdicts(tab, plan))
+  var rows = List<(Int, List<Text>)>()
+  for index, home in builder.build(47).homes {
+    if verdicts[index] is :served | :left_out { continue }
+    problem = if verdicts[index] == :late { "Slow" } else { "Missed" }
+    rows.push((times[index] else 9999, [home.address, problem, helpers.ride_text(times[index])]))
+  }
+
+  tab.click("Homes")
+  expect rows.size > 200
+  expect helpers.listed_homes(tab) == rows.sorted_by(row => -row.0).map(row => row.1)
+}
+
 test "choosing a home in the list shows its ride, until Escape is pressed" {
   tab = open_tab("/")
   tab.click("Homes")

@@ -1,5 +1,6 @@
 import test_tabs { BrowserTab, becomes_true, css, open_tab, wait }
 import ../helpers { drawn_points, expect_homes_judged, handle_place, pull, score }
+import ../rules/boundary { Boundary }
 import ../rules/geometry { Point }
 import ../rules/plan { Plan }
 
@@ -37,6 +38,70 @@ test "a suggestion does what its words, its arrow and its preview say" {
     == effect(score(tab, :late) - late, "slow") + effect(score(tab, :missed) - missed, "missed")
   expect score(tab, :late) + score(tab, :missed) < late + missed
   expect_homes_judged(tab, Plan(1))
+}
+
+fn drawn_handles(tab: BrowserTab) -> List<Point> {
+  List.filled_by(tab.count(css(".handle")), index => handle_place(tab, index + 1))
+}
+
+test "a suggestion that adds a handle puts it where it says, and leaves the others alone" {
+  // The first of these goes in the span that closes the ring.
+  (number, after) = each((2, 6), (3, 3))
+  boundary = Boundary.circle(Point { x: 18_000, y: 13_500 }, 1000.0, 6) else panic("it fits")
+  plan = Plan { ..Plan(3), boundary, promise: 4, priority: :reach }
+  tab = helpers.open_with(plan)
+  wait(1s)
+  (late, missed, handles) = (score(tab, :late), score(tab, :missed), drawn_handles(tab))
+  plus = drawn_points(tab, ".outline")[16 * after - 8]
+  row = ".suggestions li:nth-child({number})"
+  (words, effects) = (tab.texts(css("{row} .move"))[0], tab.texts(css("{row} .effect")))
+  arrow = drawn_points(tab, ".advice:nth-of-type({number}) .arrow")
+
+  tab.click("Apply suggestion {number}")
+  expect arrow[0] == plus and drawn_handles(tab) == handles[..after] + [arrow[1]] + handles[after..]
+  expect words.starts_with("Add a handle after {after}, {plus.meters_to(arrow[1]).to_fixed(0)} m ")
+  expect effects
+    == effect(score(tab, :late) - late, "slow") + effect(score(tab, :missed) - missed, "missed")
+  expect score(tab, :late) + 3 * score(tab, :missed) < late + 3 * missed
+  expect_homes_judged(tab, plan)
+}
+
+type Change = promise | bridge | kitchen | town
+
+test "a suggestion's figures follow each change to the plan" {
+  change = each(Change.promise, Change.bridge, Change.kitchen, Change.town)
+  tab = open_with_suggestions()
+  match change {
+    :promise => tab.type("Longest ride, in minutes", "7")
+    :bridge => tab.click("Close Laurel Bridge")
+    :kitchen => tab.press_in("Kitchen A", "left")
+    :town => tab.click("New town")
+  }
+
+  expect tab.count(css(".arrow")) == 0
+  wait(1s)
+  (late, missed) = (score(tab, :late), score(tab, :missed))
+  effects = tab.texts(css(".suggestions li:first-child .effect"))
+  tab.click("Apply suggestion 1")
+  expect not effects.is_empty()
+  expect effects
+    == effect(score(tab, :late) - late, "slow") + effect(score(tab, :missed) - missed, "missed")
+}
+
+test "each point of the compass is named" {
+  (x, y, way) = each(
+    (9, 1, "east"),
+    (7, 6, "south-east"),
+    (-1, 9, "south"),
+    (-7, 6, "south-west"),
+    (-9, 1, "west"),
+    (-9, -1, "west"),
+    (-6, -7, "north-west"),
+    (1, -9, "north"),
+    (7, -6, "north-east"),
+  )
+  (from, to) = (Point { x: 0, y: 0 }, Point { x: 100 * x, y: 100 * y })
+  expect describe(Move { handle: 0, is_new: false, from, to }).ends_with(" m {way}")
 }
 
 test "a move is described by its length and its point of the compass" {

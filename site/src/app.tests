@@ -1,5 +1,5 @@
 import json
-import test_tabs { css, open_tab, role }
+import test_tabs { BrowserTab, css, open_tab, role }
 import ./helpers { drawn_points, expect_homes_judged }
 import ./rules/geometry
 import ./rules/plan { Plan }
@@ -59,6 +59,55 @@ test "a second tab's change is followed, and can't be undone from the first" {
   test_tabs.wait(1s)
   expect first.count(css(".handle")) == 15 and first.is_disabled("Undo")
   expect_homes_judged(first, Plan { ..Plan(1), closed_bridges: ["Cedar Bridge"] })
+}
+
+// Both tabs show the plan that's saved, which is returned.
+fn expect_tabs_agree(first: BrowserTab, second: BrowserTab) -> Plan {
+  plan = json.decode<Plan>(first.stored(:local, "plan") else "")
+  for tab in [first, second] {
+    expect drawn_points(tab, ".outline") == plan.boundary.outline
+    expect_homes_judged(tab, plan)
+  }
+
+  plan
+}
+
+test "a fit stops when a second tab changes the plan, and doesn't overwrite the change" {
+  (first, second) = (open_tab("/"), open_tab("/"))
+  first.click("Fit it for me")
+  test_tabs.wait(150ms)
+  expect first.is_visible("Stop fitting")
+  second.click("New town")
+  test_tabs.wait(2s)
+  plan = expect_tabs_agree(first, second)
+  expect plan.seed != 1 and plan == Plan(plan.seed) and first.is_visible("Fit it for me")
+}
+
+test "a drag is given up when a second tab removes the handle that's held" {
+  (first, second) = (open_tab("/"), open_tab("/"))
+  helpers.pull(first, "Handle 16", geometry.Point { x: 14_000, y: 6000 })
+  expect drawn_points(first, ".outline") != Plan(1).boundary.outline
+  second.press_in("Handle 16", "delete")
+  test_tabs.wait(1s)
+  helpers.point_to(first, geometry.Point { x: 15_000, y: 7000 })
+  first.pointer_up()
+  test_tabs.wait(1s)
+  expect expect_tabs_agree(first, second).boundary.handles == Plan(1).boundary.handles[..15]
+}
+
+// A saved plan names its town by seed, so a change to these figures moves the streets under it.
+test "a plan that was saved earlier opens on the same streets, with the same verdicts" {
+  tab = test_tabs.open_blank_tab()
+  tab.store(
+    :local,
+    "plan",
+    `{"seed":47,"boundary":[{"x":18000,"y":4500},{"x":27000,"y":13500},{"x":18000,"y":22500},`
+      + `{"x":9000,"y":13500}],"kitchens":[{"x":13170,"y":11220},{"x":23419,"y":16862}],`
+      + `"closed_bridges":["Cedar Bridge"],"promise":7,"priority":"reach","corner_limit":9}`,
+  )
+  tab.visit("/")
+  expect_homes_judged(tab, json.decode<Plan>(tab.stored(:local, "plan") else ""))
+  expect tab.texts(css(".town-name, .score dd")) == ["Penbridge", "0", "692", "443", "72"]
 }
 
 test "a new town keeps the promise, and Undo brings the old one back" {

@@ -182,6 +182,14 @@ test "the export follows the promise, the bridges and the town" {
   _ = check_export(tab, Plan { ..Plan(seed), promise: 11 })
 }
 
+test "the export follows a curve that's changed in a second tab" {
+  first = open_export(Plan(1))
+  before = download(first).ring
+  open_tab("/").press_in("Handle 9", "shift+up")
+  wait(1s)
+  expect check_export(first, Plan(1)).ring != before
+}
+
 test "a fitted boundary is exported, at the usual limit and at the largest" {
   set_time_limit(120s)
   plan = Plan { ..Plan(2), promise: 4 }

@@ -33,7 +33,8 @@ pub live homes = survey.time_homes(@town.homes, @rides)
 pub live verdicts = survey.judge(@homes, @boundary.outline, @promise)
 pub live tally = Tally.of(@verdicts)
 
-// Rides start from junctions, so a kitchen that was anywhere else would be drawn in the wrong place.
+// Rides start from junctions, so a kitchen that was anywhere else would be drawn in the wrong
+// place.
 tested claim every kitchen in @kitchens { @town.snap(kitchen) == kitchen }
 
 pub live can_undo = @history.can_undo()

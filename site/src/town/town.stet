@@ -141,17 +141,9 @@ fn Town.legs(self, closed_bridges: [Text]) -> List<Leg> {
   }
 
   var forward = List<Leg>(), backward = List<Leg>()
-  for index, street in @streets {
-    invariant every done in @streets[..index] {
-      if done.is_open(closed_bridges) { @is_ridden_in(done, forward, backward) }
-    }
-
+  for street in @streets {
     if not street.is_open(closed_bridges) { continue }
     for step in 1..street.spots.size {
-      invariant every done in @streets[..index] {
-        if done.is_open(closed_bridges) { @is_ridden_in(done, forward, backward) }
-      }
-
       (from, to) = (street.spots[step - 1], street.spots[step])
       seconds = riding_seconds(@spots[from].meters_to(@spots[to]), street.kind)
       forward.push(Leg { from, to, seconds })

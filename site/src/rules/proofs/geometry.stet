@@ -1,4 +1,4 @@
-// Why the tests for edges that meet agree with what it means to share a point.
+// Why the code's quick tests agree with what it means for edges to share a point.
 part of geometry
 
 proof fn meeting_is_found(a: Point, b: Point, c: Point, d: Point, shares: Shares) {
@@ -6,10 +6,14 @@ proof fn meeting_is_found(a: Point, b: Point, c: Point, d: Point, shares: Shares
   claim edges_meet(a, b, c, d)
 
   Shares { first, second, whole } = shares
+
+  // The shared point is in the box around each edge.
   lies_between(a.x, b.x, first, whole)
   lies_between(a.y, b.y, first, whole)
   lies_between(c.x, d.x, second, whole)
   lies_between(c.y, d.y, second, whole)
+
+  // It's on both lines too, so each edge reaches the other's.
   meeting_straddles(a, b, c, d, shares)
   meeting_straddles(c, d, a, b, Shares { first: second, second: first, whole })
 }
@@ -52,7 +56,7 @@ proof fn found_is_meeting(a: Point, b: Point, c: Point, d: Point) {
   if turn(a, b, c) != turn(a, b, d) {
     lines_cross(a, b, c, d)
   } else {
-    parallel_edges_overlap(a, b, c, d)
+    // Parallel edges that meet have an end of one on the other.
     if is_on_edge(c, a, b) {
       point_is_met(c, a, b, d)
     } else if is_on_edge(d, a, b) {
@@ -71,16 +75,6 @@ proof fn lines_cross(a: Point, b: Point, c: Point, d: Point) {
     second: turn(a, b, c).abs(),
     whole: (turn(a, b, c) - turn(a, b, d)).abs(),
   })
-
-  prove turn(a, b, c) - turn(a, b, d) == turn(c, d, b) - turn(c, d, a)
-}
-
-proof fn parallel_edges_overlap(a: Point, b: Point, c: Point, d: Point) {
-  require edges_meet(a, b, c, d) and turn(a, b, c) == turn(a, b, d)
-  claim is_on_edge(c, a, b) or is_on_edge(d, a, b) or is_on_edge(a, c, d)
-
-  prove turn(a, b, c) - turn(a, b, d) == turn(c, d, b) - turn(c, d, a)
-  prove turn(a, b, c) == 0 and turn(a, b, d) == 0 and turn(c, d, a) == 0 and turn(c, d, b) == 0
 }
 
 // Two edges that are joined at b can only meet again if one doubles back along the other.
@@ -92,6 +86,7 @@ proof fn doubles_back(a: Point, b: Point, c: Point, shares: Shares) {
   if back >= on {
     meeting_is_found(b, c, a, a, Shares { first: on, second: 0, whole: back })
   } else {
+    // The second edge is the shorter, so its far end is on the first.
     meeting_is_found(a, b, c, c, Shares { first: on - back, second: 0, whole: on })
   }
 }
@@ -140,11 +135,8 @@ proof fn edge_is_judged(ring: [Point], edge: Int, point: Point) {
   claim is_on_edge(point, from, to) == is_on_ring_at(ring, edge, point)
   claim is_crossed_east_of(point, from, to) == passes_east_of(ring, edge, point)
 
-  prove to == ring[(edge + 1) % ring.size]
   if is_on_edge(point, from, to) { point_is_met(point, from, to, point) }
   prove every shares: Shares {
     if meet_at(from, to, point, point, shares) { is_on_edge(point, from, to) }
-  } by {
-    meeting_is_found(from, to, point, point, shares)
   }
 }

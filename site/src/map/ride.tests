@@ -54,6 +54,18 @@ test "pointing at a home shows its time, and a route that keeps to the streets" 
   expect tab.count(css(".ride-card")) == 0
 }
 
+test "a home's ride is from whichever kitchen is quicker" {
+  (kitchen, letter) = each((0, "A"), (1, "B"))
+  first = plan.Plan(1)
+  times = expected_seconds(plan.Plan { ..first, kitchens: [first.kitchens[kitchen]] })
+  index = times.find_where(it => 60 <= (it else 0) <= 70) else panic("no home is a minute away")
+  tab = open_tab("/")
+  point_to(tab, builder.build(1).homes[index].place)
+  expect drawn_points(tab, ".route")[0] == first.kitchens[kitchen]
+  expect tab.texts(css(".ride-card p"))[1]
+    == "{helpers.ride_text(times[index])} from kitchen {letter}"
+}
+
 test "a click pins a home until it's closed, and panning pins nothing" {
   home = builder.build(1).homes[slow_home()]
   tab = open_tab("/")

@@ -48,37 +48,65 @@ The brief left these open:
 
 ## What's proved
 
-These hold for every input, in calls that return.
+These hold for every input, in calls that return. They're about the plain functions in rules/ and
+town/. That the page passes them the right plan, and draws what they give, is only tested.
 
-- **Rides** (town/town.stet, rules/rides.stet). The network has every open street, in just the
-  directions that it allows, and nothing else. Every time is that of a real route on it from a
-  kitchen, no route is quicker, and a place has no time only if it has no route.
-- **Verdicts** (rules/survey.stet). A home is counted as quick just if some route reaches it within
-  the limit. One with no route is never counted as quick, so it's late whenever it's included.
-- **The polygon** (rules/polygon.stet). It's within the corner limit, and its two lists have just the
-  homes that it adds and just those that it drops.
-- **Suggestions** (rules/advice.stet). Each one's figures are those of the boundary that its move
-  gives, and it lowers the cost of the mistakes, weighed as Favor says. The search that proposes
-  moves isn't proved, so each move is checked in full before it's offered.
-- **No crossings** (rules/boundary.stet, rules/polygon.stet). No boundary or polygon exists without
-  having passed the test for crossing itself. That rule is checked on every call.
+- **Rides** (rules 1 and 2; town/town.stet, town/trip.stet, rules/rides.stet). The network has every
+  open street, in just the directions that it allows, and nothing else. Each stretch takes its length
+  over its street's speed, to the nearest second, though never under a second or over a day. Rides
+  start at the junction nearest each kitchen, and nowhere else. Every time is that of a real route, no
+  route is quicker, and a place has no time only if it has no route. The ride that's shown for a home
+  follows the network from a kitchen to its stop, and is given that home's time.
+- **Verdicts** (rule 2; rules/survey.stet). A home is counted as quick just if some route reaches it
+  within the limit. One with no route is never counted as quick, so it's late whenever it's included.
+  Each of the four counts is the number of homes with that verdict.
+- **Inside and outside** (rules/geometry.stet). A point is inside a ring just if it's on the ring, or
+  a line going east from it crosses the ring an odd number of times.
+- **The polygon** (rule 3; rules/polygon.stet). It's within the corner limit, and its two lists have
+  just the homes that it adds and just those that it drops.
+- **The file** (rule 3; rules/geojson.stet). Read back as JSON, its text has the polygon's corners as
+  a closed ring, and every home of both lists with its address and exact position. It says that the
+  homes are the same just if both lists are empty, and has the town's name and the longest ride.
+- **Suggestions** (rule 4; rules/advice.stet). Each one moves or adds one handle, from where it says to
+  where it says, and leaves the others where they were. Its numbers of slow and missed homes are those
+  of the boundary that this gives, and it lowers their cost, weighed as Favor says.
+- **Edits** (rules/boundary.stet). Moving, adding or removing a handle leaves the others where they
+  were. A ring of handles is accepted just if there are 3 to 40, they're on the map, each is at least
+  50 m from its neighbors, and their curve doesn't meet itself.
+- **No crossings** (rule 5; rules/geometry.stet). The test for crossing passes just those rings, of
+  three corners or more, in which no two edges share any point but the corner that joins them.
+
+## What's checked as it runs
+
+- Every boundary and polygon is put to the test for crossing, and refused if it fails. It's proved
+  that no boundary, and no polygon that's chosen for export, skips that test.
+- The searches only propose. Each move and polygon is judged in full before it's offered, which is why
+  the claims above hold whatever they find.
 
 ## What's only tested
 
-- The geometry that those proofs share with the code: whether a point is inside a ring, which is
-  compared with a winding count, and whether a ring crosses itself.
-- The time for each stretch of street, and which junction a kitchen is at. The page's verdicts are
-  compared with those from a second shortest-path search.
-- That the searches find anything: a polygon at every limit, and moves that mend most mistakes.
-  Neither search is exhaustive, so a better boundary or a smaller exact polygon may exist.
-- The text of the GeoJSON. A test downloads it, and judges every home again from its coordinates.
-- The towns, the curve's smoothness, the counts, and all that the page draws and does.
+- **That the searches find anything:** a polygon at every limit, even for a winding boundary, and moves
+  that mend most mistakes. Neither is exhaustive, so a better boundary or a smaller exact polygon may
+  exist.
+- **The export on the page.** Tests download the file and judge every home again from its coordinates,
+  and read the page's list to its end. They do that in several towns, at several limits and promises,
+  for a fitted boundary, and with hundreds of homes changing sides. The names of the file's fields,
+  the direction of its ring, and that the chart and **Exact with** agree with it are only tested too.
+- **The verdicts on the page,** which are compared with those from a second shortest-path search and a
+  winding count.
+- **The words, arrow and preview of a suggestion,** and that one for an older plan is never applied.
+- **The curve:** that it's smooth and goes through its handles, and that a new handle starts in the
+  middle of its span.
+- **That each kitchen stands at a junction,** which is tested after every event of a page test. A saved
+  plan that's been edited by hand isn't checked for that, and its rides start at the nearest junction.
+- The towns, saving, undo, two tabs at once, and all else that the page draws and does.
 
 ## The code
 
-In site/src, rules/ and town/ have plain functions, with no vars or views. state/ has the plan and
-what follows from it, and map/ and panel/ have the views. Both searches run in a worker. A saved plan
-names its town by a seed, so a change to how towns are built moves the streets under saved plans.
+In site/src, rules/ and town/ have plain functions, with no vars or views, and rules/proofs/ has the
+geometry's lemmas. state/ has the plan and what follows from it, and map/ and panel/ have the views.
+Both searches run in a worker. A saved plan names its town by a seed, so a change to how towns are
+built moves the streets under saved plans. A test of one saved plan's verdicts is there to notice that.
 
 It uses Stet's look, zoomable, data_table, code_view, undo, icons, dialog, toasts, tabs, tooltips and
 shortcuts. It leaves out panes, since the panel has one useful width and goes under the map on a

@@ -204,6 +204,32 @@ test "a fitted boundary is exported, at the usual limit and at the largest" {
   expect check_export(tab, Plan { ..plan, corner_limit: 80 }).changed_count() == 0
 }
 
+// The usual ray test, in floating-point degrees, as an ordering system would run it on the file.
+fn is_taken_in(ring: [(F64, F64)], place: Point) -> Bool {
+  (x, y) = (F64(place.x) / 1e6, F64(27_000 - place.y) / 1e6)
+  var is_inside = false
+  for step in 1..ring.size {
+    ((ax, ay), (bx, by)) = (ring[step - 1], ring[step])
+    if (ay > y) != (by > y) and x < (bx - ax) * (y - ay) / (by - ay) + ax {
+      is_inside = not is_inside
+    }
+  }
+
+  is_inside
+}
+
+test "an exact polygon has the curve's homes for a program that reads it as floats" {
+  plan = Plan { ..Plan(308), corner_limit: 22 }
+  tab = open_export(plan)
+  expect download(tab).says_same
+  positions = json.parse(tab.downloads()[0].body).at("geometry").at("coordinates").item(0).items()
+  ring = positions.map(it => (it.item(0).float(), it.item(1).float()))
+  changed = builder.build(308).homes.filter(
+    home => is_taken_in(ring, home.place) != is_encircled(plan.boundary.outline, home.place)
+  )
+  expect changed == []
+}
+
 test "the text that can be copied is that of the file" {
   tab = open_export(Plan(1))
   _ = download(tab)

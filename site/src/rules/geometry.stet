@@ -122,6 +122,10 @@ spec fn is_on_ring_at(ring: [Point], edge: Int, point: Point) -> Bool {
   }
 }
 
+pub spec fn is_on_ring(ring: [Point], point: Point) -> Bool {
+  any edge in 0..ring.size { is_on_ring_at(ring, edge, point) }
+}
+
 // Whether the edge goes south from the point's level, and is east of the point at that level.
 spec fn passes_east_of(ring: [Point], edge: Int, point: Point) -> Bool {
   opaque
@@ -136,7 +140,7 @@ spec fn passes_east_of(ring: [Point], edge: Int, point: Point) -> Bool {
 // A point that's right on the ring is inside it. Any other follows the even-odd rule.
 pub fn contains(ring: [Point], point: Point) -> Bool {
   claim result
-    == ((any edge in 0..ring.size { is_on_ring_at(ring, edge, point) })
+    == (is_on_ring(ring, point)
       or range_list(0, ring.size).count(edge => passes_east_of(ring, edge, point)) % 2 == 1)
 
   var is_inside = false

@@ -74,6 +74,11 @@ pub fn choose(drafts: [Draft], limit: CornerLimit, outline: [Point], homes: [Hom
     }
   }
 
+  // Programs differ about a point that's right on an edge, so no home is left for them to decide.
+  claim if result is some(polygon) {
+    every home in homes { not geometry.is_on_ring(polygon.corners, home.place) }
+  }
+
   // Nor is an export refused without a reason.
   claim if best_within(drafts, limit) is some(best)
       and is_simple(best.corners)

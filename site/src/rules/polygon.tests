@@ -74,6 +74,33 @@ test "so does a narrow spiral, where cutting a corner would often cross the othe
   expect_polygons_for(spiral.outline)
 }
 
+// A point is on an edge if the ends lie in opposite directions from it, or it's at one of them.
+fn lies_on(ring: [Point], point: Point) -> Bool {
+  for index, from in ring {
+    to = ring[(index + 1) % ring.size]
+    (ax, ay, bx, by) = (from.x - point.x, from.y - point.y, to.x - point.x, to.y - point.y)
+    if ax * by == ay * bx and ax * bx + ay * by <= 0 { return true }
+  }
+
+  false
+}
+
+type Cell = Int where 0 <= it <= 6
+
+test "no polygon touches a home, even if they stand all along the curve" (
+  cells: [(Cell, Cell); 7],
+) {
+  set_time_limit(120s)
+  outline = cells.map(((x, y)) => at(x, y)).sorted_by(corner => at(3, 3).angle_to(corner))
+  if not is_simple(outline) { return }
+  homes = List.filled_by(49, i => home(i % 7, i / 7))
+  drafts = draft(outline, homes)
+  for limit in 3..=7 {
+    polygon = choose(drafts, limit, outline, homes) else panic("there's no polygon of {limit}")
+    expect not homes.any(it => lies_on(polygon.corners, it.place))
+  }
+}
+
 test "corners leave the curve to keep homes in" {
   outline = (Boundary.circle(at(18, 13), 1000.0, 12) else panic("it fits on the map")).outline
   drafts = draft(outline, grid_of_homes())

@@ -4,10 +4,13 @@
 // Corners are cut one at a time, always the one that's missed least. Whenever that puts homes on
 // the wrong side, the corners near them are nudged, on or off the curve, to win them back.
 import ./gauge { Gauge, Wish }
-import ./geometry { Point, contains, corner_after, corner_before, is_edge_clear }
+import ./geometry { Point, contains, corner_after, corner_before, is_edge_clear, is_on_edge }
 
 const direction_count = 12
 const nudge_meters = [4.0, 10.0, 22.0, 45.0, 90.0, 180.0]
+
+// An edge that runs right through a home only has to miss it by a hair.
+const sidestep_meters = [0.2, 0.5]
 
 // The gauge always holds the ring, and the ring is always simple.
 type Search { ring: List<Point>, gauge: Gauge }
@@ -20,6 +23,7 @@ pub fn simplify(outline: [Point], homes: [Point], most: Int) -> List<List<Point>
   loop {
     if search.ring.size <= most {
       search.polish()
+      for corner in 0..search.ring.size { search.sidestep(corner, homes) }
       polygons.push(search.ring)
     }
 
@@ -96,6 +100,26 @@ fn Search.nudge(edit self, corner: Int) {
 
   @ring[corner] = best
   @gauge.flip(@bend(corner, best))
+}
+
+// Moves a corner so that its edges touch as few homes as they can, and then cost as little.
+fn Search.sidestep(edit self, corner: Int, homes: [Point]) {
+  start = @ring[corner]
+  var best = start, least = (@touched_count(corner, start, homes), @gauge.cost)
+  if least.0 == 0 { return }
+  @gauge.flip(@bend(corner, start))
+  for place in start.circles(sidestep_meters, direction_count) {
+    harm = (@touched_count(corner, place, homes), @gauge.cost_with(@bend(corner, place)))
+    if harm < least and @can_move(corner, place) { (best, least) = (place, harm) }
+  }
+
+  @ring[corner] = best
+  @gauge.flip(@bend(corner, best))
+}
+
+fn Search.touched_count(self, corner: Int, place: Point, homes: [Point]) -> Int {
+  (before, after) = (corner_before(@ring, corner), corner_after(@ring, corner))
+  homes.count(home => is_on_edge(home, before, place) or is_on_edge(home, place, after))
 }
 
 fn Search.can_move(self, corner: Int, to: Point) -> Bool {

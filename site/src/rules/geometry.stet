@@ -89,7 +89,7 @@ spec fn meet_at(a: Point, b: Point, c: Point, d: Point, shares: Shares) -> Bool 
     and a.y * (whole - first) + b.y * first == c.y * (whole - second) + d.y * second
 }
 
-fn is_on_edge(point: Point, from: Point, to: Point) -> Bool {
+pub fn is_on_edge(point: Point, from: Point, to: Point) -> Bool {
   min(from.y, to.y) <= point.y <= max(from.y, to.y)
     and min(from.x, to.x) <= point.x <= max(from.x, to.x)
     and turn(from, to, point) == 0
@@ -124,6 +124,19 @@ spec fn is_on_ring_at(ring: [Point], edge: Int, point: Point) -> Bool {
 
 pub spec fn is_on_ring(ring: [Point], point: Point) -> Bool {
   any edge in 0..ring.size { is_on_ring_at(ring, edge, point) }
+}
+
+pub fn touches(ring: [Point], point: Point) -> Bool {
+  claim result == is_on_ring(ring, point)
+
+  for index, from in ring {
+    invariant every edge in 0..index { not is_on_ring_at(ring, edge, point) }
+
+    proof edge_is_judged(ring, index, point)
+    if is_on_edge(point, from, corner_after(ring, index)) { return true }
+  }
+
+  false
 }
 
 // Whether the edge goes south from the point's level, and is east of the point at that level.

@@ -1,7 +1,7 @@
 // The polygon that's exported in the curve's place, with every home that it treats differently.
 import ../town/town { Home }
 import ./corner_search
-import ./geometry { Point, contains, is_simple }
+import ./geometry { Point, contains, is_on_ring, is_simple, touches }
 
 pub const most_corners = 80
 pub type CornerLimit = Int where 3 <= it <= most_corners
@@ -50,6 +50,10 @@ pub fn best_within(drafts: [Draft], limit: CornerLimit) -> Draft? {
   drafts.filter(it => it.corners.size <= limit).min_by(it => it.changed_count)
 }
 
+spec fn is_fit_to_export(corners: [Point], homes: [Home]) -> Bool {
+  is_simple(corners) and every home in homes { not is_on_ring(corners, home.place) }
+}
+
 // Nothing in the drafts is taken on trust, so all of this holds even if they're for another curve.
 pub fn choose(drafts: [Draft], limit: CornerLimit, outline: [Point], homes: [Home]) -> Polygon? {
   claim if result is some(polygon) {
@@ -76,19 +80,19 @@ pub fn choose(drafts: [Draft], limit: CornerLimit, outline: [Point], homes: [Hom
 
   // Programs differ about a point that's right on an edge, so no home is left for them to decide.
   claim if result is some(polygon) {
-    every home in homes { not geometry.is_on_ring(polygon.corners, home.place) }
+    every home in homes { not is_on_ring(polygon.corners, home.place) }
   }
 
   // Nor is an export refused without a reason.
   claim if best_within(drafts, limit) is some(best)
-      and is_simple(best.corners)
-      and is_simple(best.corners.reversed()) {
+      and is_fit_to_export(best.corners, homes)
+      and is_fit_to_export(best.corners.reversed(), homes) {
     result is not none
   }
 
   found = (try best_within(drafts, limit)).corners
   corners = if geometry.twice_area(found) > 0 { found.reversed() } else { found }
-  if not is_simple(corners) { return none }
+  if not is_simple(corners) or homes.any(home => touches(corners, home.place)) { return none }
   var added = List<Home>(), dropped = List<Home>()
   for home in homes {
     (in_curve, in_polygon) = (contains(outline, home.place), contains(corners, home.place))

@@ -12,7 +12,7 @@ fn drafted(corners: [Point], changed_count: Size) -> Draft { Draft { corners, ch
 
 test "the homes that change sides are listed, whatever the draft says" {
   triangle = drafted([at(0, 0), at(14, 0), at(0, 14)], 0)
-  homes = [home(1, 1), home(12, 1), home(9, 9), home(7, 7), home(20, 20)]
+  homes = [home(1, 1), home(12, 1), home(9, 9), home(20, 20)]
   polygon = choose([triangle], 3, square, homes) else panic("the triangle is within the limit")
   expect polygon.added == [home(12, 1)] and polygon.dropped == [home(9, 9)]
   expect polygon.corners == [at(0, 14), at(14, 0), at(0, 0)]
@@ -28,6 +28,11 @@ test "a draft with fewer corners is chosen only if it changes fewer homes" {
 
 test "a draft that crosses itself is never exported" {
   expect choose([drafted([at(0, 0), at(9, 9), at(9, 0), at(0, 9)], 0)], 4, square, []) is none
+}
+
+test "nor is one that has a home on an edge or at a corner" {
+  triangle = drafted([at(0, 0), at(14, 0), at(0, 14)], 0)
+  expect choose([triangle], 3, square, [home(1, 1), each(home(7, 7), home(0, 14))]) is none
 }
 
 fn grid_of_homes() -> List<Home> { List.filled_by(400, i => home(8 + i % 20, 4 + i / 20)) }

@@ -4,6 +4,7 @@ import icons { Icon }
 import extra/code_view
 import ../rules/polygon { CornerLimit, Polygon, most_corners }
 import ../state/commands
+import ../state/editing
 import ../state/exporter
 import ../state/session
 import ./home_table { HomeRow, HomeTable }
@@ -23,6 +24,7 @@ pub view Export() {
       value={session.corner_limit}
       on.input={session.set_corner_limit(value)}
       on.change={session.settle()}
+      on.pointercancel={editing.let_go()}
     />
   </section>
   if exporter.chosen is some(chosen) and exporter.file_text is some(text) {

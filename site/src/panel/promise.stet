@@ -1,6 +1,7 @@
 // The promised riding time, on a chart of how long the rides take.
 import ../rules/spread { band_count, bands_a_minute }
 import ../rules/survey { Tally, Verdict }
+import ../state/editing
 import ../state/session
 
 const band_width = 10.0
@@ -18,6 +19,7 @@ pub view Promise() {
       value={session.promise}
       on.input={session.set_promise(value)}
       on.change={session.settle()}
+      on.pointercancel={editing.let_go()}
     />
   </section>
 }

@@ -21,6 +21,9 @@ pub var chosen_handle: Size? = none
 pub live held = @drag?.piece
 pub live is_blocked = @drag?.is_blocked else false
 
+// A slider that's being dragged holds no piece, but has a change that isn't settled.
+live is_idle = @drag is none and session.is_settled
+
 pub fn choose_handle(index: Size?) { @chosen_handle = index }
 
 fn can_grab(event: PointerEvent) -> Bool { event.button == 0 and @drag is none }
@@ -70,9 +73,10 @@ pub fn interrupt(event: PointerEvent) {
   if @drag?.press.id == event.id { let_go() }
 }
 
-// Gives up any drag, and chooses no handle. This comes before whatever may renumber the handles.
+// Gives up any drag, on the map or of a slider, and chooses no handle. This comes before whatever
+// may renumber the handles.
 pub fn let_go() {
-  if @drag is not none { session.revert() }
+  session.revert()
   @drag = none
   @chosen_handle = none
 }
@@ -143,11 +147,11 @@ fn move_kitchen(index: Size, to: Point) {
 }
 
 pub fn undo() {
-  if @drag is none { session.undo() }
+  if @is_idle { session.undo() }
   let_go()
 }
 
 pub fn redo() {
-  if @drag is none { session.redo() }
+  if @is_idle { session.redo() }
   let_go()
 }

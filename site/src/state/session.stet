@@ -37,6 +37,7 @@ pub live tally = Tally.of(@verdicts)
 // place.
 tested claim every kitchen in @kitchens { @town.snap(kitchen) == kitchen }
 
+pub live is_settled = @current == @settled
 pub live can_undo = @history.can_undo()
 pub live can_redo = @history.can_redo()
 

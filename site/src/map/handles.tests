@@ -134,3 +134,14 @@ test "a handle is no longer chosen once the panel is used" {
   tab.focus("Longest ride, in minutes")
   expect not tab.is_visible("Remove handle")
 }
+
+test "a key that was already held when a handle was chosen makes a step to undo" {
+  tab = open_tab("/")
+  tab.key_down("down")
+  tab.click("Handle 1")
+  tab.key_repeat("down")
+  tab.key_up("down")
+  expect handle_place(tab, 1).y == 2880
+  tab.press("ctrl+z")
+  expect handle_place(tab, 1).y == 2700
+}

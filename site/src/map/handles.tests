@@ -145,3 +145,11 @@ test "a key that was already held when a handle was chosen makes a step to undo"
   tab.press("ctrl+z")
   expect handle_place(tab, 1).y == 2700
 }
+
+test "each press of an arrow key is a step of its own" {
+  tab = open_tab("/")
+  tab.press_in("Handle 1", "down")
+  tab.press("down")
+  tab.click("Undo")
+  expect handle_place(tab, 1).y == 2880
+}

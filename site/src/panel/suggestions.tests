@@ -173,3 +173,20 @@ test "taking hold of a handle stops the fitting" {
   wait(2s)
   expect drawn_points(tab, ".outline") == dropped and tab.is_visible("Fit it for me")
 }
+
+test "a fit that's stopped and begun again makes two steps to undo" {
+  tab = open_with_suggestions()
+  var outlines = List<List<Point>>()
+  for _ in 0..2 {
+    outlines.push(drawn_points(tab, ".outline"))
+    tab.press_in("Fit it for me", "enter")
+    wait(150ms)
+    tab.press_in("Stop fitting", "enter")
+    wait(1s)
+  }
+
+  for outline in reverse outlines {
+    tab.press("ctrl+z")
+    expect drawn_points(tab, ".outline") == outline
+  }
+}

@@ -64,6 +64,7 @@ pub action improve() {
   skip if running
 
   editing.let_go()
+  session.end_run()
   var move_count = 0
   loop {
     expected = copy session.current
@@ -72,7 +73,7 @@ pub action improve() {
     best = @suggestions.first() else break
     editing.choose_handle(none)
     session.reshape(best.boundary)
-    if move_count == 0 { session.settle() } else { session.amend() }
+    session.settle(run: :fit)
     move_count += 1
   }
 

@@ -102,8 +102,9 @@ fn move(piece: Piece, to: Point) -> Bool {
 
 // A key that's held down makes one step to undo, however often it repeats.
 pub fn nudge(piece: Piece, to: Point, event: KeyEvent) {
+  if not event.repeat { session.end_run() }
   if @drag is not none or not move(piece, to) { return }
-  if event.repeat { session.amend() } else { session.settle() }
+  session.settle(run: :held_key(piece))
 }
 
 fn split(span: Size) -> Bool {

@@ -18,6 +18,12 @@ pub var current = @saved.value
 var settled = @current
 var history = History<Plan>.new(max_steps: 200)
 
+// What may make many changes in a row, which are undone as one.
+pub type Run = held_key(editing.Piece) | fit
+
+// The run that made the last step, while it may still add to it.
+var open_run: Run? = none
+
 // Each part of the plan is named by itself, so that moving a handle doesn't rebuild the town.
 pub live seed = @current.seed
 pub live boundary = @current.boundary
@@ -50,28 +56,29 @@ pub fn set_corner_limit(limit: CornerLimit) { @current.corner_limit = limit }
 pub fn set_kitchens(take places: Kitchens) { @current.kitchens = places }
 pub fn set_closed_bridges(take names: List<Text>) { @current.closed_bridges = names }
 
-pub fn settle() {
-  if @current == @settled { return }
-  @history.record(@settled)
-  amend()
-}
-
-// Settles a change as part of the last step.
-pub fn amend() {
+// A change is a step of its own, unless it's part of the run that made the last one.
+pub fn settle(run: Run? = none) {
+  if @is_settled { return }
+  if run is none or run != @open_run { @history.record(@settled) }
+  @open_run = run
   @settled = @current
   @saved.set(@settled)
 }
+
+pub fn end_run() { @open_run = none }
 
 pub fn revert() { @current = @settled }
 
 pub fn undo() {
   @history.undo(edit @settled)
+  end_run()
   revert()
   @saved.set(@settled)
 }
 
 pub fn redo() {
   @history.redo(edit @settled)
+  end_run()
   revert()
   @saved.set(@settled)
 }
@@ -80,6 +87,7 @@ pub fn redo() {
 fn follow_other_tab() {
   editing.let_go()
   @history.clear()
+  end_run()
   @settled = @saved.value
   revert()
 }

@@ -1,3 +1,4 @@
+import json
 import test_tabs { css, open_tab }
 import ../helpers { drawn_kitchens, expect_homes_judged, pull }
 import ../rules/geometry { Point }
@@ -73,4 +74,24 @@ test "a new kitchen opens by the included home that waits longest, and is listed
   expect drawn_kitchens(tab, 1)[2].meters_to(town.homes[slowest].place) < 90.0
   expect tab.texts(css(".kitchens .grow"))[..2]
     == ["Elder Street & Fisher Avenue", "Juniper Street & Mercer Avenue"]
+}
+
+fn expect_new_kitchen_serves_the_slowest(plan: Plan) {
+  tab = helpers.open_with(plan)
+  (times, verdicts) = (helpers.expected_seconds(plan), helpers.expected_verdicts(tab, plan))
+  slowest = List
+      .filled_by(times.size, index => index)
+      .filter(index => verdicts[index] is :served | :late)
+      .max_by(index => times[index] else 0)
+    else panic("the zone has homes")
+  tab.click("Town")
+  tab.click("Add a kitchen")
+  after = helpers.expected_seconds(json.decode<Plan>(tab.stored(:local, "plan") else ""))
+
+  // No block takes longer than this to ride.
+  expect after[slowest] is some(seconds) and seconds <= 60
+}
+
+test "a new kitchen avoids the corner with no way out that's nearest the slowest home in town 10" {
+  expect_new_kitchen_serves_the_slowest(Plan(10))
 }

@@ -1,8 +1,9 @@
 import json
 import test_tabs { css, open_tab }
 import ../helpers { drawn_kitchens, expect_homes_judged, pull }
+import ../rules/boundary { Boundary }
 import ../rules/geometry { Point }
-import ../rules/plan { Plan }
+import ../rules/plan { Plan, Seed }
 import ../town/builder
 
 with test_tabs
@@ -94,4 +95,14 @@ fn expect_new_kitchen_serves_the_slowest(plan: Plan) {
 
 test "a new kitchen avoids the corner with no way out that's nearest the slowest home in town 10" {
   expect_new_kitchen_serves_the_slowest(Plan(10))
+}
+
+test "a new kitchen is within a block's ride of the slowest home, wherever the zone is" (
+  seed: Seed,
+  pick: u16,
+) {
+  set_time_limit(120s)
+  homes = builder.build(seed).homes
+  boundary = Boundary.circle(homes[pick % homes.size].place, 40.0, 3) else panic("it has room")
+  expect_new_kitchen_serves_the_slowest(Plan { ..Plan(seed), boundary })
 }

@@ -72,7 +72,9 @@ test "a new kitchen opens by the included home that waits longest, and is listed
     else panic("some homes are late")
   tab.click("Town")
   tab.click("Add a kitchen")
-  expect drawn_kitchens(tab, 1)[2].meters_to(town.homes[slowest].place) < 90.0
+  street = town.streets.first_where(it => it.spots.has(town.homes[slowest].spot))
+    else panic("a home is on a street")
+  expect street.is_one_way and drawn_kitchens(tab, 1)[2] == town.spots[street.spots[0]]
   expect tab.texts(css(".kitchens .grow"))[..2]
     == ["Elder Street & Fisher Avenue", "Juniper Street & Mercer Avenue"]
 }
@@ -97,12 +99,20 @@ test "a new kitchen avoids the corner with no way out that's nearest the slowest
   expect_new_kitchen_serves_the_slowest(Plan(10))
 }
 
+fn zone_around_one_home(seed: Seed, pick: Int) -> Plan {
+  homes = builder.build(seed).homes
+  boundary = Boundary.circle(homes[pick % homes.size].place, 40.0, 3) else panic("it has room")
+  Plan { ..Plan(seed), boundary }
+}
+
+test "a new kitchen doesn't open just past the slowest home on a one-way lane" {
+  expect_new_kitchen_serves_the_slowest(zone_around_one_home(256, 45_529))
+}
+
 test "a new kitchen is within a block's ride of the slowest home, wherever the zone is" (
   seed: Seed,
   pick: u16,
 ) {
   set_time_limit(120s)
-  homes = builder.build(seed).homes
-  boundary = Boundary.circle(homes[pick % homes.size].place, 40.0, 3) else panic("it has room")
-  expect_new_kitchen_serves_the_slowest(Plan { ..Plan(seed), boundary })
+  expect_new_kitchen_serves_the_slowest(zone_around_one_home(seed, pick))
 }

@@ -71,13 +71,12 @@ pub proof fn quick_route_is_on_time(found: Rides, home: Home, route: [Leg], prom
   rides.no_route_is_quicker(found, route, home.spot)
 }
 
-// Where the homes are, starting with the included ones that wait longest. Those that can't be
+// The homes' indexes, starting with the included ones that wait longest. Those that can't be
 // reached come after those that can, since a kitchen among them might serve nobody else.
-pub fn neediest_first(homes: [TimedHome], verdicts: [Verdict]) -> List<Point> {
+pub fn neediest_first(homes: [TimedHome], verdicts: [Verdict]) -> List<Int> {
   List
     .filled_by(homes.size, index => index)
     .sorted_by(index => (verdicts[index] is :missed | :left_out, -(homes[index].seconds else 0)))
-    .map(index => homes[index].place)
 }
 
 pub fn count_included_unreachable(homes: [TimedHome], verdicts: [Verdict]) -> Int {

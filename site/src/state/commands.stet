@@ -12,8 +12,8 @@ import ./session
 pub fn add_kitchen() {
   let_go()
   if session.kitchens.size == most_kitchens { return }
-  for place in survey.neediest_first(session.homes, session.verdicts) {
-    junction = session.town.snap(place)
+  for index in survey.neediest_first(session.homes, session.verdicts) {
+    junction = session.town.junction_serving(session.town.homes[index])
     if session.kitchens.has(junction) { continue }
     session.set_kitchens(session.kitchens + [junction])
     return session.settle()

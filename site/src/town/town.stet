@@ -100,6 +100,18 @@ pub fn Town.snap(self, point: Point) -> Point {
   @spots[@junction_near(point)]
 }
 
+// The junction at the nearer end of a home's block. A rider can't come from the end that a one-way
+// street runs to, so there it's the other one.
+pub fn Town.junction_serving(self, home: Home) -> Point {
+  street = @streets.first_where(it => it.spots.has(home.spot)) else panic("a home is on a street")
+  (start, end) = (@spots[street.spots[0]], @spots[street.spots[street.spots.size - 1]])
+  if street.is_one_way or start.meters_to(home.place) <= end.meters_to(home.place) {
+    start
+  } else {
+    end
+  }
+}
+
 // The first and the last of the streets that meet at the nearest junction.
 pub fn Town.junction_name(self, point: Point) -> Text {
   junction = @junction_near(point)

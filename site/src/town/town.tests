@@ -34,3 +34,9 @@ test "a kitchen goes to the nearest junction, and not to a stop that's nearer" {
 }
 
 expect triangle().junction_name(at(390, 10)) == "Low Lane & Old Bridge"
+
+test "a home is served from the nearer end of a two-way street" {
+  (x, end) = each((190, 0), (210, 400))
+  home = Home { address: "1 Low Lane", place: at(x, 20), spot: 1 }
+  expect triangle().junction_serving(home) == at(end, 0)
+}

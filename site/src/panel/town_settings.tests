@@ -116,3 +116,11 @@ test "a new kitchen is within a block's ride of the slowest home, wherever the z
   set_time_limit(120s)
   expect_new_kitchen_serves_the_slowest(zone_around_one_home(seed, pick))
 }
+
+test "a saved kitchen that's off the map is drawn at the junction that its rides start from" {
+  saved = Point { x: -5000, y: 100 }
+  tab = helpers.open_with(Plan { ..Plan(1), kitchens: [saved] })
+  kitchens = drawn_kitchens(tab, 1)
+  expect kitchens == [builder.build(1).snap(saved)]
+  expect_homes_judged(tab, Plan { ..Plan(1), kitchens })
+}

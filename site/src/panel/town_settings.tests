@@ -124,3 +124,11 @@ test "a saved kitchen that's off the map is drawn at the junction that its rides
   expect kitchens == [builder.build(1).snap(saved)]
   expect_homes_judged(tab, Plan { ..Plan(1), kitchens })
 }
+
+// The session's claim, that each kitchen stands at a junction, is tested as the page opens.
+test "wherever a saved plan has its kitchens, they stand at junctions" (kitchens: [Point; 2]) {
+  set_time_limit(120s)
+  tab = helpers.open_with(Plan { ..Plan(1), kitchens: kitchens.list() })
+  town = builder.build(1)
+  expect_homes_judged(tab, Plan { ..Plan(1), kitchens: kitchens.map(it => town.snap(it)) })
+}

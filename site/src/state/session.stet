@@ -27,20 +27,20 @@ var open_run: Run? = none
 // Each part of the plan is named by itself, so that moving a handle doesn't rebuild the town.
 pub live seed = @current.seed
 pub live boundary = @current.boundary
-pub live kitchens = @current.kitchens
+live kitchen_sites = @current.kitchens
 pub live closed_bridges = @current.closed_bridges
 pub live promise = @current.promise
 pub live priority = @current.priority
 pub live corner_limit = @current.corner_limit
 
 pub live town = builder.build(@seed)
-pub live rides = @town.rides_from(@kitchens, @closed_bridges)
+pub live rides = @town.rides_from(@kitchen_sites, @closed_bridges)
 pub live homes = survey.time_homes(@town.homes, @rides)
 pub live verdicts = survey.judge(@homes, @boundary.outline, @promise)
 pub live tally = Tally.of(@verdicts)
 
-// Rides start from junctions, so a kitchen that was anywhere else would be drawn in the wrong
-// place.
+// A kitchen stands at the junction that its rides start from, wherever a saved plan puts it.
+pub live kitchens = @rides.kitchens.map(spot => @town.spots[spot])
 tested claim every kitchen in @kitchens { @town.snap(kitchen) == kitchen }
 
 pub live is_settled = @current == @settled

@@ -51,6 +51,16 @@ test "a saved plan that's damaged gives way to the first town" {
   expect_homes_judged(tab, Plan(1))
 }
 
+const unreadable_warning = "The saved plan couldn’t be read, so this is a new one."
+
+test "the manager is told when her saved plan can't be read" {
+  tab = test_tabs.open_blank_tab()
+  tab.store(:local, "plan", json.encode(Plan(2))[..100])
+  tab.visit("/")
+  test_tabs.wait(1m)
+  expect tab.is_visible(unreadable_warning)
+}
+
 test "a second tab's change is followed, and can't be undone from the first" {
   (first, second) = (open_tab("/"), open_tab("/"))
   first.click("Close Cedar Bridge")

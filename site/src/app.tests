@@ -61,6 +61,21 @@ test "the manager is told when her saved plan can't be read" {
   expect tab.is_visible(unreadable_warning)
 }
 
+test "what's saved is either shown, or warned of and kept, whenever it arrives" {
+  whole = json.encode(Plan(2))
+  text = each(whole, "", "[]", whole[..100], whole.replace(`"promise":5`, `"promise":99`))
+  is_open_already = each(false, true)
+  tab = test_tabs.open_blank_tab()
+  if is_open_already { tab.visit("/") }
+  tab.store(:local, "plan", text)
+  if not is_open_already { tab.visit("/") }
+  test_tabs.wait(1m)
+  expect tab.is_visible(unreadable_warning) == (text != whole)
+  expect_homes_judged(tab, Plan(if text == whole { 2 } else { 1 }))
+  tab.click("Reach")
+  expect text == whole or tab.stored(:local, "plan.unread") == text
+}
+
 test "a second tab's change is followed, and can't be undone from the first" {
   (first, second) = (open_tab("/"), open_tab("/"))
   first.click("Close Cedar Bridge")

@@ -4,6 +4,7 @@
 // it's interrupted the plan goes back to how it was.
 import storage
 import extra/undo { History }
+import widgets/toasts
 import ../rules/advice { Priority }
 import ../rules/boundary { Boundary }
 import ../rules/plan { Kitchens, Plan }
@@ -90,4 +91,10 @@ fn follow_other_tab() {
   end_run()
   @settled = @saved.value
   revert()
+}
+
+task warn_of_unreadable_plan {
+  run while @saved.is_unreadable
+
+  toasts.show("The saved plan couldn’t be read, so this is a new one.", kind: :warning, duration: 0s)
 }

@@ -190,3 +190,13 @@ test "a fit that's stopped and begun again makes two steps to undo" {
     expect drawn_points(tab, ".outline") == outline
   }
 }
+
+test "a preview doesn't outlast a visit to another panel" {
+  tab = open_with_suggestions()
+  tab.hover("Apply suggestion 1")
+  expect tab.count(css(".preview")) == 1
+  tab.press_in("Town", "enter")
+  tab.click("Zone")
+  wait(1s)
+  expect tab.count(css(".preview")) == 0
+}

@@ -1,3 +1,4 @@
+import json
 import test_tabs { BrowserTab, becomes_true, css, open_tab, wait }
 import ../helpers { drawn_points, expect_homes_judged, handle_place, pull, score }
 import ../rules/boundary { Boundary }
@@ -199,4 +200,30 @@ test "a preview doesn't outlast a visit to another panel" {
   tab.click("Zone")
   wait(1s)
   expect tab.count(css(".preview")) == 0
+}
+
+type Leaving = moves_on | other_panel | no_suggestions
+
+test "a preview shows only while its row is pointed at, however that ends" {
+  (is_by_key, leaving) = (each(false, true), each(Leaving.all))
+  tab = open_with_suggestions()
+  if is_by_key { tab.focus("Apply suggestion 2") } else { tab.hover("Apply suggestion 2") }
+  expect tab.count(css(".preview")) == 1
+  match leaving {
+    :moves_on => {}
+    :other_panel => tab.press_in("Town", "enter")
+    :no_suggestions => {
+      // This zone is far from the few homes that a kitchen on the island can reach.
+      boundary = Boundary.circle(Point { x: 1000, y: 26_000 }, 60.0, 3) else panic("it fits")
+      island = Plan { ..Plan(1), boundary, kitchens: [Point { x: 28_500, y: 10_000 }] }
+      tab.store(:local, "plan", json.encode(island))
+      wait(1s)
+      expect tab.count(css(".suggestions li")) == 0
+    }
+  }
+
+  tab.click("Zone")
+  tab.store(:local, "plan", json.encode(Plan(2)))
+  wait(1s)
+  expect tab.count(css(".arrow")) == 3 and tab.count(css(".preview")) == 0
 }

@@ -44,7 +44,10 @@ fn why_none() -> Str {
 }
 
 view Row(index: Size, suggestion: Suggestion) {
-  <li on.pointerenter={advisor.point_at(index)} on.pointerleave={advisor.point_at(none)}>
+  // An earlier row in this place may have gone without hearing the pointer or the focus leave.
+  task start_unpointed { advisor.point_away_from(index) }
+
+  <li on.pointerenter={advisor.point_at(index)} on.pointerleave={advisor.point_away_from(index)}>
     <div class="grow">
       <div class="move">{describe(suggestion.move)}</div>
       <div class="effects">
@@ -57,7 +60,7 @@ view Row(index: Size, suggestion: Suggestion) {
       aria-label="Apply suggestion {index + 1}"
       aria-disabled={not advisor.is_fresh}
       on.focus={advisor.point_at(index)}
-      on.blur={advisor.point_at(none)}
+      on.blur={advisor.point_away_from(index)}
       on.click={advisor.apply(index)}
     >
       "Apply"

@@ -49,7 +49,11 @@ task think {
   @answer = Answer { question: asked, tally, suggestions: found }
 }
 
-pub fn point_at(index: Size?) { @pointed_at = index }
+pub fn point_at(index: Size) { @pointed_at = index }
+
+pub fn point_away_from(index: Size) {
+  if @pointed_at == index { @pointed_at = none }
+}
 
 pub fn apply(index: Size) {
   editing.let_go()

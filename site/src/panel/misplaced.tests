@@ -1,4 +1,4 @@
-import test_tabs { css, open_tab, wait }
+import test_tabs { BrowserTab, css, open_tab, wait }
 import ../helpers { expected_seconds, expected_verdicts }
 import ../rules/plan { Plan }
 import ../town/builder
@@ -55,4 +55,19 @@ test "choosing a home in the list shows its ride, until Escape is pressed" {
   expect tab.is_visible("No route leads here, so an order would always be late.")
   tab.press("escape")
   expect tab.count(css(".ride-card")) == 0
+}
+
+fn choose_by_key(tab: BrowserTab, address: Str) {
+  tab.press_in("Homes", "enter")
+  tab.press_in("List every home", "space")
+  tab.type("Search for an address", address)
+  wait(1s)
+  tab.press_in(address, "enter")
+}
+
+test "the keys can show the ride to a home that's served on time" {
+  tab = open_tab("/")
+  choose_by_key(tab, "70 Maple Street")
+  expect tab.texts(css(".ride-card h2, .ride-card p"))[..3]
+    == ["70 Maple Street", "Served on time", "3:43 from kitchen B"]
 }

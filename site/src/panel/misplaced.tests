@@ -1,6 +1,7 @@
 import test_tabs { BrowserTab, css, open_tab, wait }
 import ../helpers { expected_seconds, expected_verdicts }
 import ../rules/plan { Plan }
+import ../rules/survey { Verdict }
 import ../town/builder
 
 with test_tabs
@@ -70,4 +71,32 @@ test "the keys can show the ride to a home that's served on time" {
   choose_by_key(tab, "70 Maple Street")
   expect tab.texts(css(".ride-card h2, .ride-card p"))[..3]
     == ["70 Maple Street", "Served on time", "3:43 from kitchen B"]
+}
+
+test "whatever a home's verdict, the keys show the ride that pointing at it does" {
+  set_time_limit(120s)
+  (verdict, status) = each(
+    (Verdict.served, "Served"),
+    (Verdict.late, "Slow"),
+    (Verdict.missed, "Missed"),
+    (Verdict.left_out, "Left out"),
+  )
+  tab = open_tab("/")
+  (homes, verdicts) = (builder.build(1).homes, expected_verdicts(tab, Plan(1)))
+
+  // A home near the curve could be under a handle.
+  index = List.filled_by(homes.size, it => it).first_where(it => {
+    verdicts[it] == verdict
+      and Plan(1).boundary.outline.all(point => point.meters_to(homes[it].place) > 120.0)
+  }) else panic("each verdict has such a home")
+
+  helpers.point_to(tab, homes[index].place)
+  (card, route) = (tab.texts(css(".ride-card")), helpers.drawn_points(tab, ".route"))
+  tab.hover("Zone")
+
+  choose_by_key(tab, homes[index].address)
+  expect tab.texts(css(".ride-card")) == card and helpers.drawn_points(tab, ".route") == route
+  expect helpers.listed_homes(tab)
+    .has([homes[index].address, status, helpers.ride_text(expected_seconds(Plan(1))[index])])
+  expect tab.is_visible("All 1,146 homes")
 }

@@ -1,5 +1,6 @@
 import test_tabs { css, open_tab, role }
 import ../helpers { drawn_points, expect_homes_judged, handle_place, point_to, pull }
+import ../rules/boundary { Boundary }
 import ../rules/plan { Plan }
 
 with test_tabs
@@ -152,4 +153,16 @@ test "each press of an arrow key is a step of its own" {
   tab.press("down")
   tab.click("Undo")
   expect handle_place(tab, 1).y == 2880
+}
+
+// Its three handles are only just far enough apart.
+fn cramped_plan() -> Plan {
+  Plan { ..Plan(1), boundary: Boundary.circle(north, 30.0, 3) else panic("it has room") }
+}
+
+test "an arrow key that's refused says why, as a drag does" {
+  tab = helpers.open_with(cramped_plan())
+  tab.press_in("Handle 1", "down")
+  expect drawn_points(tab, ".outline") == cramped_plan().boundary.outline
+  expect tab.is_visible("The boundary can’t cross itself, and handles need a little room.")
 }

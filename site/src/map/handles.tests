@@ -166,3 +166,13 @@ test "an arrow key that's refused says why, as a drag does" {
   expect drawn_points(tab, ".outline") == cramped_plan().boundary.outline
   expect tab.is_visible("The boundary can’t cross itself, and handles need a little room.")
 }
+
+test "a key on a handle either changes the boundary or says why not, and never both" {
+  set_time_limit(120s)
+  (number, key) = (each(1, 2), each("up", "down", "left", "right", "shift+down", "delete"))
+  tab = helpers.open_with(cramped_plan())
+  tab.press_in("Handle {number}", key)
+  is_refused = drawn_points(tab, ".outline") == cramped_plan().boundary.outline
+  expect is_refused
+    == ["can’t cross itself", "needs at least"].any(reason => tab.has_text(css("body"), reason))
+}

@@ -70,7 +70,7 @@ view Hint() {
     if panel_tab.open == :export {
       <span>"The orange polygon stands in for the curve. A ringed home changes sides."</span>
     } else if editing.is_blocked {
-      <span role="alert">"The boundary can’t cross itself, and handles need a little room."</span>
+      <span role="alert">{editing.why_blocked}</span>
     } else if editing.chosen_handle is some(index) {
       <span>
         "Handle {index + 1}" <span class="wide-only">": drag it, or use the arrow keys."</span>

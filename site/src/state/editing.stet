@@ -11,6 +11,8 @@ const slack_pixels = 3.0
 
 const double_click_ms = 700.0
 
+pub const why_blocked = "The boundary can’t cross itself, and handles need a little room."
+
 // `press` is the event that began the drag. It says where on the piece the pointer took hold.
 data Drag { piece: Piece, press: PointerEvent, has_moved: Bool = false, is_blocked: Bool = false }
 
@@ -103,8 +105,12 @@ fn move(piece: Piece, to: Point) -> Bool {
 // A key that's held down makes one step to undo, however often it repeats.
 pub fn nudge(piece: Piece, to: Point, event: KeyEvent) {
   if not event.repeat { session.end_run() }
-  if @drag is not none or not move(piece, to) { return }
-  session.settle(run: :held_key(piece))
+  if @drag is not none { return }
+  if move(piece, to) {
+    session.settle(run: :held_key(piece))
+  } else if not event.repeat {
+    toasts.show(why_blocked)
+  }
 }
 
 fn split(span: Size) -> Bool {

@@ -1,9 +1,9 @@
 // Keeps the suggestions up to date, and applies them.
-import worker
 import widgets/toasts
 import ../rules/advice { Priority, Suggestion }
 import ../rules/boundary { Boundary }
 import ../rules/survey { Minutes, Tally, TimedHome }
+import ./background
 import ./editing
 import ./session
 
@@ -43,9 +43,9 @@ task think {
   // A slider or a held key may be about to change the plan again.
   await sleep(60ms)
   (asked, tally) = (@question, session.tally)
-  found = await worker.run(
+  found = await background.run(
     () => advice.suggest(asked.boundary, asked.homes, asked.promise, asked.priority)
-  ) else return toasts.show("The suggestions couldn’t be worked out.", kind: :error)
+  )
   @answer = Answer { question: asked, tally, suggestions: found }
 }
 

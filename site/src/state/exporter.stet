@@ -1,9 +1,8 @@
 // Keeps the polygon up to date while the Export tab is open.
-import worker
-import widgets/toasts
 import ../rules/geojson
 import ../rules/geometry { Point }
 import ../rules/polygon { Draft }
+import ./background
 import ./editing
 import ./panel_tab
 import ./session
@@ -31,7 +30,6 @@ task simplify {
 
   if @is_fresh { return }
   (seed, outline, homes) = (session.seed, session.boundary.outline, session.town.homes)
-  found = await worker.run(() => polygon.draft(outline, homes))
-    else return toasts.show("The polygon couldn’t be worked out.", kind: :error)
+  found = await background.run(() => polygon.draft(outline, homes))
   @drafted = Drafted { seed, outline, drafts: found }
 }

@@ -96,5 +96,9 @@ fn follow_other_tab() {
 task warn_of_unreadable_plan {
   run while @saved.is_unreadable
 
-  toasts.show("The saved plan couldn’t be read, so this is a new one.", kind: :warning, duration: 0s)
+  toasts.show(
+    "The saved plan couldn’t be read, so this is a new one.",
+    kind: :warning,
+    duration: 0s,
+  )
 }

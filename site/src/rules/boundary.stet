@@ -54,11 +54,14 @@ pub fn Boundary.circle(center: Point, meters: F64, handle_count: Size) -> Bounda
   }))
 }
 
+// An edit gives just these handles, and is refused only if they aren't allowed.
+spec fn is_edit_to(edited: Boundary?, handles: [Point]) -> Bool {
+  if edited is some(boundary) { boundary.handles == handles } else { not are_allowed(handles) }
+}
+
 pub fn Boundary.with_handle_moved(self, index: Size, to: Point) -> Boundary? {
   require index < @handles.size
-  claim if result is some(moved) {
-    moved.handles == @handles[..index] + [to.kept_on_map()] + @handles[index + 1..]
-  }
+  claim is_edit_to(result, @handles[..index] + [to.kept_on_map()] + @handles[index + 1..])
 
   var handles = copy @handles
   handles[index] = to.kept_on_map()
@@ -68,9 +71,10 @@ pub fn Boundary.with_handle_moved(self, index: Size, to: Point) -> Boundary? {
 // The new handle comes just after the one that starts this span.
 pub fn Boundary.with_span_split(self, span: Size) -> Boundary? {
   require span < @handles.size
-  claim if result is some(split) {
-    split.handles == @handles[..span + 1] + [@middle_of(span).kept_on_map()] + @handles[span + 1..]
-  }
+  claim is_edit_to(
+    result,
+    @handles[..span + 1] + [@middle_of(span).kept_on_map()] + @handles[span + 1..],
+  )
 
   var handles = copy @handles
   handles.insert(span + 1, @middle_of(span).kept_on_map())
@@ -79,7 +83,7 @@ pub fn Boundary.with_span_split(self, span: Size) -> Boundary? {
 
 pub fn Boundary.without_handle(self, index: Size) -> Boundary? {
   require index < @handles.size
-  claim if result is some(rest) { rest.handles == @handles[..index] + @handles[index + 1..] }
+  claim is_edit_to(result, @handles[..index] + @handles[index + 1..])
 
   Boundary.through(@handles[..index] + @handles[index + 1..])
 }

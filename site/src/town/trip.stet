@@ -24,6 +24,13 @@ pub fn Trip.to(home: Home, town: Town, rides: Rides) -> Trip? {
     }
   }
 
+  // It's drawn along the very route that takes that time, and makes no detour.
+  claim if result is some(trip) {
+    rides.route_to(home.spot) is some(quickest)
+      and trip.path.size == quickest.size + 1
+      and every step, leg in quickest { town.spots.get(leg.from) == trip.path[step] }
+  }
+
   route = try rides.route_to(home.spot)
   spots = route.map(leg => leg.from) + [home.spot]
   Trip {

@@ -34,38 +34,43 @@ pub view Export() {
   }
 }
 
+const bar_count = most_corners - 2
 const chart_height = 40.0
 
 // A bar for each limit. Its height is a square root, so that a single home still shows.
 view Chart() {
-  live counts = List.filled_by(most_corners - 2, step => changed_at(step + 3))
+  live counts: List<Int> = if exporter.drafts.is_empty() {
+    []
+  } else {
+    List.filled_by(bar_count, step => changed_at(step + 3))
+  }
+
   live scale = chart_height / F64(max(@counts.max() else 0, 1)).sqrt()
 
   <svg
     class="chart"
-    viewBox="0 0 {4 * @counts.size} {chart_height + 2.0}"
+    viewBox="0 0 {4 * bar_count} {chart_height + 2.0}"
     role="img"
     aria-label="The number of homes that change sides at each limit"
   >
-    if not exporter.drafts.is_empty() {
-      for step, count in @counts key step {
-        height = F64(count).sqrt() * @scale + 2.0
-        <rect
-          class.exact={count == 0}
-          class.chosen={step + 3 == session.corner_limit}
-          x={4 * step}
-          y={chart_height + 2.0 - height}
-          width="3"
-          height={height}
-        />
-      }
+    for step, count in @counts key step {
+      height = F64(count).sqrt() * @scale + 2.0
+      <rect
+        class.exact={count == 0}
+        class.chosen={step + 3 == session.corner_limit}
+        x={4 * step}
+        y={chart_height + 2.0 - height}
+        width="3"
+        height={height}
+      />
     }
-    <text x={4 * @counts.size} y="10">"Homes that change sides at each limit"</text>
+    <text x={4 * bar_count} y="10">"Homes that change sides at each limit"</text>
   </svg>
 }
 
 fn changed_at(limit: CornerLimit) -> Int {
-  polygon.best_within(exporter.drafts, limit)?.changed_count else 0
+  polygon.best_within(exporter.drafts, limit)?.changed_count
+    else panic("the last draft is a triangle")
 }
 
 view Comparison(chosen: Polygon, text: Str) {

@@ -54,9 +54,10 @@ pub fn Boundary.circle(center: Point, meters: F64, handle_count: Size) -> Bounda
   }))
 }
 
-// An edit gives just these handles, and is refused only if they aren't allowed.
+// An edit gives just these handles, and is refused just if they aren't allowed.
 spec fn is_edit_to(edited: Boundary?, handles: [Point]) -> Bool {
-  if edited is some(boundary) { boundary.handles == handles } else { not are_allowed(handles) }
+  (edited is not none) == are_allowed(handles)
+    and if edited is some(boundary) { boundary.handles == handles }
 }
 
 pub fn Boundary.with_handle_moved(self, index: Size, to: Point) -> Boundary? {

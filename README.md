@@ -6,9 +6,17 @@ and an island. It's a web page with no server, written in Stet. Stet's pages are
 this one has been tried only in Chromium.
 
     stet run --watch    # serves it at http://127.0.0.1:8080 (needs Node 22.15 or later)
-    stet test           # runs the tests, some of them in Chromium
+    stet test           # runs the tests, some of them in Chromium (--scripts needs Python 3 too)
     stet prove          # proves the claims
     stet release        # writes the site to site/dist
+
+## Questions for the owner
+
+- **Should New town ask first, or keep the old plan?** Only one plan is saved, and Undo's history
+  isn't. So after New town or Back to a circle, a reload loses the old boundary for good. So does
+  trying a new town in a second tab and closing it. The page could confirm, or keep a plan per town.
+- **Should a ride be rounded just once?** Each stretch is rounded to a second. In the first five towns
+  that puts a ride up to 7 seconds out, and gives up to 9 homes the other verdict at 5 minutes.
 
 ## Using it
 
@@ -16,12 +24,14 @@ this one has been tried only in Chromium.
   diamond is included but slow, and a blue ring is quick but excluded. Point at a home to see its ride.
 - **Zone** sets the longest ride, and suggests handle moves. **Fit it for me** applies the best one
   until none is left, and **Favor** says which kind of mistake is worse.
-- **Town** adds kitchens and closes bridges. Kitchens can be dragged on the map.
-- **Homes** lists the homes that are on the wrong side.
+- **Town** adds kitchens and closes bridges. A new kitchen opens within a block's ride of the included
+  home that waits longest, and any can be dragged on the map.
+- **Homes** lists the homes that are on the wrong side, or every home. Choose one to see its ride.
 - **Export** gives a GeoJSON polygon of at most 3 to 80 corners, and offers the fewest corners that it
   found to keep every home on its side.
 
-Every change can be undone, and the plan is saved in the browser. Press ? for the keys.
+The plan is saved in the browser, and the last 200 changes can be undone until the page is reloaded.
+A drag that's interrupted is taken back. Press ? for the keys.
 
 ## The rules
 
@@ -37,14 +47,17 @@ The brief left these open:
 
 - Riders do 18 km/h on avenues, 15 on bridges and 12 elsewhere, with no time for cooking or turning.
   Each stretch between two stops is rounded to a second. A ride of exactly the limit is on time.
-- A home is a point, and one that's right on the boundary is inside it.
+- A home is a point, and one that's right on the curve is inside it. None is ever right on the
+  exported polygon, where other programs would disagree about it.
 - The curve is traced as 16 short edges from each handle to the next, and those same edges are drawn
   and judged. It has 3 to 40 handles, each at least 50 m from its neighbors. A handle stops where it
   would tangle the curve, so a zone is one piece, with no holes.
-- There are 1 to 4 kitchens, and each stands at a junction.
+- There are 1 to 4 kitchens, and each stands at a junction, even if a saved plan puts it elsewhere.
 - The town lies just north-east of 0°, 0°, on a grid of millionths of a degree, so the file's
   coordinates aren't rounded.
 - A second tab follows the first, and each tab's undo history is cleared when the other saves.
+- If the saved plan can't be read, the page says so and starts a new one. At the next save, the old
+  text is kept in the browser's storage as `plan.unread`.
 
 ## What's proved
 
@@ -56,14 +69,14 @@ town/. That the page passes them the right plan, and draws what they give, is on
   over its street's speed, to the nearest second, though never under a second or over a day. Rides
   start at the junction nearest each kitchen, and nowhere else. Every time is that of a real route, no
   route is quicker, and a place has no time only if it has no route. The ride that's shown for a home
-  follows the network from a kitchen to its stop, and is given that home's time.
+  follows a quickest route from a kitchen to its stop, and is given that home's time.
 - **Verdicts** (rule 2; rules/survey.stet). A home is counted as quick just if some route reaches it
   within the limit. One with no route is never counted as quick, so it's late whenever it's included.
   Each of the four counts is the number of homes with that verdict.
 - **Inside and outside** (rules/geometry.stet). A point is inside a ring just if it's on the ring, or
   a line going east from it crosses the ring an odd number of times.
-- **The polygon** (rule 3; rules/polygon.stet). It's within the corner limit, and its two lists have
-  just the homes that it adds and just those that it drops.
+- **The polygon** (rule 3; rules/polygon.stet). It's within the corner limit, no home is on its edges,
+  and its two lists have just the homes that it adds and just those that it drops.
 - **The file** (rule 3; rules/geojson.stet). Read back as JSON, its text has the polygon's corners as
   a closed ring, and every home of both lists with its address and exact position. It says that the
   homes are the same just if both lists are empty, and has the town's name and the longest ride.
@@ -71,8 +84,8 @@ town/. That the page passes them the right plan, and draws what they give, is on
   where it says, and leaves the others where they were. Its numbers of slow and missed homes are those
   of the boundary that this gives, and it lowers their cost, weighed as Favor says.
 - **Edits** (rules/boundary.stet). Moving, adding or removing a handle leaves the others where they
-  were. A ring of handles is accepted just if there are 3 to 40, they're on the map, each is at least
-  50 m from its neighbors, and their curve doesn't meet itself.
+  were. An edit, like any ring of handles, is accepted just if there are 3 to 40, they're on the map,
+  each is at least 50 m from its neighbors, and their curve doesn't meet itself.
 - **No crossings** (rule 5; rules/geometry.stet). The test for crossing passes just those rings, of
   three corners or more, in which no two edges share any point but the corner that joins them.
 
@@ -80,6 +93,7 @@ town/. That the page passes them the right plan, and draws what they give, is on
 
 - Every boundary and polygon is put to the test for crossing, and refused if it fails. It's proved
   that no boundary, and no polygon that's chosen for export, skips that test.
+- A polygon that touches a home is refused too. That the search steps round such homes is only tested.
 - The searches only propose. Each move and polygon is judged in full before it's offered, which is why
   the claims above hold whatever they find.
 
@@ -97,16 +111,18 @@ town/. That the page passes them the right plan, and draws what they give, is on
 - **The words, arrow and preview of a suggestion,** and that one for an older plan is never applied.
 - **The curve:** that it's smooth and goes through its handles, and that a new handle starts in the
   middle of its span.
-- **That each kitchen stands at a junction,** which is tested after every event of a page test. A saved
-  plan that's been edited by hand isn't checked for that, and its rides start at the nearest junction.
+- **That each kitchen stands at a junction,** which is tested after every event of a page test, and
+  that a new one can reach the home that it's opened for.
+- **That the page works with no worker,** which test/no_worker.py tries on the built site.
 - The towns, saving, undo, two tabs at once, and all else that the page draws and does.
 
 ## The code
 
 In site/src, rules/ and town/ have plain functions, with no vars or views, and rules/proofs/ has the
 geometry's lemmas. state/ has the plan and what follows from it, and map/ and panel/ have the views.
-Both searches run in a worker. A saved plan names its town by a seed, so a change to how towns are
-built moves the streets under saved plans. A test of one saved plan's verdicts is there to notice that.
+Both searches run in a worker, or on the page if none can be loaded. A saved plan names its town by a
+seed, so a change to how towns are built moves the streets under saved plans. A test of one saved
+plan's verdicts is there to notice that.
 
 It uses Stet's look, zoomable, data_table, code_view, undo, icons, dialog, toasts, tabs, tooltips and
 shortcuts. It leaves out panes, since the panel has one useful width and goes under the map on a

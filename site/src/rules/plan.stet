@@ -44,6 +44,18 @@ pub fn Plan.moved_to(self, seed: Seed) -> Plan {
   Plan { ..Plan(seed), promise: @promise, priority: @priority, corner_limit: @corner_limit }
 }
 
+// The settings don't count as work, since they go along to each new town.
+pub fn Plan.is_untouched(self) -> Bool {
+  @boundary == first_boundary() and @kitchens == Plan(@seed).kitchens and @closed_bridges.is_empty()
+}
+
+// The order that bridges were closed in makes no difference.
+pub fn Plan.is_same_as(self, other: Plan) -> Bool {
+  Plan { ..self, closed_bridges: other.closed_bridges } == other
+    and @closed_bridges.all(name => other.closed_bridges.has(name))
+    and other.closed_bridges.all(name => @closed_bridges.has(name))
+}
+
 pub fn first_boundary() -> Boundary {
   Boundary.circle(center, 1200.0, 16) else panic("a circle in the middle fits on the map")
 }

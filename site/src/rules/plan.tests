@@ -15,3 +15,22 @@ test "each first kitchen is at a junction, and can reach nearly every home" (see
 test "a first kitchen avoids the corner with no way out that's nearest its site in town 5" {
   expect_kitchens_reach_the_town(5)
 }
+
+test "any change to the map is work, and any change at all makes another plan" {
+  start = Plan(1)
+  moved =
+    start.boundary.with_handle_moved(0, Point { x: 18_000, y: 2699 }) else panic("it has room")
+  (changed, is_work) = each(
+    (Plan { ..start, boundary: moved }, true),
+    (Plan { ..start, kitchens: start.kitchens[..1] }, true),
+    (Plan { ..start, kitchens: Plan(2).kitchens }, true),
+    (Plan { ..start, closed_bridges: ["Cedar Bridge"] }, true),
+    (Plan { ..start, promise: 8 }, false),
+    (Plan { ..start, priority: :reach }, false),
+    (Plan { ..start, corner_limit: 30 }, false),
+    (Plan(2), false),
+  )
+  expect start.is_untouched() and changed.is_untouched() == not is_work
+  expect changed.is_same_as(changed)
+  expect not changed.is_same_as(start) and not start.is_same_as(changed)
+}

@@ -1,0 +1,32 @@
+// The plans that have been put aside, with the newest first.
+import json { Json }
+import ./plan { Plan }
+
+pub const most_plans = 10
+type Plans = List<Plan> where it.size <= most_plans
+
+pub type Shelf { pub readonly plans: Plans }
+  claim every later in 0..@plans.size {
+    every earlier in 0..later { not @plans[later].is_same_as(@plans[earlier]) }
+  }
+
+pub Shelf is Json
+
+pub fn Shelf.new() -> Shelf { Shelf { plans: [] } }
+
+pub fn Shelf.put_on_top(edit self, plan: Plan) {
+  spec others = (old @plans).filter(listed => not listed.is_same_as(plan))
+  claim @plans == [plan] + others[..min(others.size, 9)]
+
+  // No other plan is lost, or goes down by more than one place, unless it was the tenth.
+  claim every place, listed in old @plans {
+    listed.is_same_as(plan)
+      or place == 9
+      or @plans.get(place) == listed
+      or @plans.get(place + 1) == listed
+  }
+
+  var plans = @plans.filter(listed => not listed.is_same_as(plan))
+  plans.truncate(most_plans - 1)
+  @plans = [plan] + plans
+}

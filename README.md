@@ -10,14 +10,6 @@ this one has been tried only in Chromium.
     stet prove          # proves the claims
     stet release        # writes the site to site/dist
 
-## Questions for the owner
-
-- **Should New town ask first, or keep the old plan?** Only one plan is saved, and Undo's history
-  isn't. So after New town or Back to a circle, a reload loses the old boundary for good. So does
-  trying a new town in a second tab and closing it. The page could confirm, or keep a plan per town.
-- **Should a ride be rounded just once?** Each stretch is rounded to a second. In the first five towns
-  that puts a ride up to 7 seconds out, and gives up to 9 homes the other verdict at 5 minutes.
-
 ## Using it
 
 - **Draw.** Drag the numbered handles, pull a + to add one, and double-click one to remove it. A red
@@ -25,7 +17,8 @@ this one has been tried only in Chromium.
 - **Zone** sets the longest ride, and suggests handle moves. **Fit it for me** applies the best one
   until none is left, and **Favor** says which kind of mistake is worse.
 - **Town** adds kitchens and closes bridges. A new kitchen opens within a block's ride of the included
-  home that waits longest, and any can be dragged on the map.
+  home that waits longest, and any can be dragged on the map. **Earlier plans** lists those that New
+  town, Back to a circle or Reopen replaced, to reopen.
 - **Homes** lists the homes that are on the wrong side, or every home. Choose one to see its ride.
 - **Export** gives a GeoJSON polygon of at most 3 to 80 corners, and offers the fewest corners that it
   found to keep every home on its side.
@@ -42,11 +35,14 @@ A drag that's interrupted is taken back. Press ? for the keys.
    changed sides, both on the page and in the file.
 4. A suggested move does just what it says.
 5. Neither the curve nor the polygon crosses itself.
+6. A plan that's been worked on, and that New town, Back to a circle or Reopen replaces, can be
+   reopened exactly as it was until ten others have gone above it, or the page says that it can't.
 
 The brief left these open:
 
 - Riders do 18 km/h on avenues, 15 on bridges and 12 elsewhere, with no time for cooking or turning.
-  Each stretch between two stops is rounded to a second. A ride of exactly the limit is on time.
+  Each stretch between two stops is rounded to a second, so a ride can be several seconds out. A ride
+  of exactly the limit is on time.
 - A home is a point, and one that's right on the curve is inside it. None is ever right on the
   exported polygon, where other programs would disagree about it.
 - The curve is traced as 16 short edges from each handle to the next, and those same edges are drawn
@@ -57,7 +53,15 @@ The brief left these open:
   coordinates aren't rounded.
 - A second tab follows the first, and each tab's undo history is cleared when the other saves.
 - If the saved plan can't be read, the page says so and starts a new one. At the next save, the old
-  text is kept in the browser's storage as `plan.unread`.
+  text is kept in the browser's storage as `plan.unread`. The same goes for the list of earlier
+  plans, as `earlier_plans.unread`.
+- The list holds ten plans, newest first, and is the same in every tab. An eleventh pushes out the
+  oldest, and one that's listed already moves to the top, whatever order its bridges were closed in.
+  A reopened plan moves to the top before the one that it replaces. Undo and Redo leave the list alone.
+- An untouched plan isn't put aside. That's one with the starting circle, the town's starting kitchens
+  and every bridge open, whatever its longest ride, Favor and corner limit.
+- The list shows only what's stored. If the browser won't store it, the button still works, the list
+  stays as it was, and the page says that the old plan couldn't be kept.
 
 ## What's proved
 

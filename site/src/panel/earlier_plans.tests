@@ -1,18 +1,20 @@
 import json
+import random
 import test_tabs { BrowserTab, becomes_true, css, open_tab, wait }
-import ../helpers { score }
+import ../helpers { drawn_points, expect_homes_judged, handle_place, score }
 import ../rules/plan { Plan }
+import ../rules/shelf
 
 with test_tabs
 
 fn listed(tab: BrowserTab) -> List<Text> {
-  tab.click("Town")
+  tab.press_in("Town", "enter")
   tab.texts(css(".earlier-plans .grow"))
 }
 
 // The rows are numbered from 1, at the top.
 fn reopen(tab: BrowserTab, row: Int) {
-  tab.click("Town")
+  tab.press_in("Town", "enter")
   tab.press_in(css(".earlier-plans li:nth-child({row}) button", text: "Reopen"), "enter")
 }
 
@@ -54,41 +56,117 @@ fn summary(tab: BrowserTab) -> Text {
   "{tab.texts(css(".town-name"))[0]} {score(tab, :late)} slow, {score(tab, :missed)} missed"
 }
 
+test "Reopen brings back every part of a plan" {
+  tab = open_tab("/")
+  tab.click("Close Cedar Bridge")
+  tab.type("Longest ride, in minutes", "7")
+  tab.click("Reach")
+  tab.click("Town")
+  tab.click("Add a kitchen")
+  tab.click("Export")
+  tab.type("Corner limit", "30")
+  tab.press("tab")
+  tab.click("Zone")
+  tab.press_in("Handle 1", "up")
+  (worked, words) = (saved_plan(tab), summary(tab))
+  tab.click("Back to a circle")
+  tab.type("Longest ride, in minutes", "4")
+  tab.click("Open Cedar Bridge")
+  tab.reload()
+  circle_words = summary(tab)
+  expect listed(tab) == [words]
+
+  reopen(tab, 1)
+  expect saved_plan(tab) == worked and listed(tab) == [circle_words, words]
+  expect_homes_judged(tab, worked)
+  expect handle_place(tab, 1).y == 2520 and tab.count(css(".kitchen")) == 3
+  expect not tab.is_checked("Cedar Bridge is open")
+  tab.click("Zone")
+  expect tab.texts(css("output, .segmented [aria-pressed=true]")) == ["7 minutes", "Reach"]
+  tab.click("Export")
+  expect tab.value("Corner limit") == "30"
+  reopen(tab, 1)
+  expect saved_plan(tab)
+    == Plan { ..worked, boundary: Plan(1).boundary, promise: 4, closed_bridges: [] }
+}
+
+const empty_note = "plans that you’ve worked on will appear here"
+
+test "looking through towns puts nothing aside" {
+  tab = open_tab("/")
+  tab.type("Longest ride, in minutes", "8")
+  for _ in 0..12 { tab.click("New town") }
+  expect listed(tab) == [] and tab.has_text(css("aside"), empty_note)
+  tab.press_in("Handle 1", "up")
+  tab.click("New town")
+  expect listed(tab).size == 1 and not tab.has_text(css("aside"), empty_note)
+}
+
+// How many presses of Up each stored plan's first handle is from the circle.
+fn stored_presses(tab: BrowserTab) -> List<Int> {
+  stored = json.decode<shelf.Shelf>(tab.stored(:local, "earlier_plans") else "")
+  stored.plans.map(plan => (2700 - plan.boundary.handles[0].y) / 180)
+}
+
+test "an eleventh plan pushes out the oldest, but never the one that's being reopened" {
+  set_time_limit(120s)
+  tab = open_tab("/")
+  for presses in 1..=11 {
+    tab.focus("Handle 1")
+    for _ in 0..presses { tab.press("up") }
+    tab.press_in("Back to a circle", "enter")
+  }
+
+  expect listed(tab).size == 10 and stored_presses(tab) == [11, 10, 9, 8, 7, 6, 5, 4, 3, 2]
+  tab.press_in("Handle 1", "down")
+  reopen(tab, 10)
+  expect tab.is_focused(css(".earlier-plans li:nth-child(2) button"))
+  expect handle_place(tab, 1).y == 2700 - 2 * 180
+  expect listed(tab).size == 10 and stored_presses(tab) == [-1, 2, 11, 10, 9, 8, 7, 6, 5, 4]
+}
+
+test "a plan that's put aside twice is listed once" {
+  tab = open_tab("/")
+  tab.press_in("Handle 1", "up")
+  for button in ["Back to a circle", "Undo", "Back to a circle"] { tab.click(button) }
+  expect listed(tab).size == 1
+}
+
 type Edit = nothing | handle | kitchen | bridge | promise | favor
 type Button = new_town | circle | reopen_first | reopen_last
 type Sequel = nothing | undo | undo_and_redo | reload | other_tab
-data Round { edit_made: Edit, button: Button, sequel: Sequel }
 
 fn make_edit(tab: BrowserTab, edit_made: Edit) {
-  tab.click("Zone")
+  tab.press_in("Zone", "enter")
   match edit_made {
     :nothing => {}
     :handle => tab.press_in("Handle 1", "up")
     :kitchen => tab.press_in("Kitchen B", "left")
     :bridge => tab.press_in(css(".pin:first-of-type .bridge"), "enter")
     :promise => tab.press_in("Longest ride, in minutes", "right")
-    :favor => tab.click("Reach")
+    :favor => tab.press_in("Reach", "enter")
   }
 }
 
-test "the list has just the worked plans that were replaced, and each reopens exactly" (
-  rounds: [Round; 5],
-) {
+// A session takes seconds, so there are a few long ones, and not the hundreds that parameters get.
+test "the list has just the worked plans that were replaced, and each reopens exactly" {
   set_time_limit(120s)
+  var rng = random.new(each(0..8))
   var tab = open_tab("/"), other = open_tab("/")
   tab.press_in("Handle 9", "down")
 
   // Each plan that should be listed, with the words of its row.
   var kept = List<(Plan, Text)>()
-  for round in rounds {
-    make_edit(tab, round.edit_made)
+  for _ in 0..10 {
+    make_edit(tab, Edit.all[rng.below(Edit.all.size)])
+    button = Button.all[rng.below(Button.all.size)]
     (before, words) = (saved_plan(tab), summary(tab))
-    match round.button {
-      :new_town => tab.click("New town")
-      :circle => tab.click("Back to a circle")
+    match button {
+      :new_town => tab.press_in("New town", "enter")
+      :circle => tab.press_in("Back to a circle", "enter")
       :reopen_first | :reopen_last => {
         if kept.is_empty() { continue }
-        row = if round.button == :reopen_first { 1 } else { kept.size }
+        row = if button == :reopen_first { 1 } else { kept.size }
         reopen(tab, row)
         kept.insert(0, kept.remove(row - 1))
         expect saved_plan(tab) == kept[0].0 and summary(tab) == kept[0].1
@@ -104,7 +182,7 @@ test "the list has just the worked plans that were replaced, and each reopens ex
     }
 
     wait(1s)
-    match round.sequel {
+    match Sequel.all[rng.below(Sequel.all.size)] {
       :nothing => {}
       :undo => tab.press("ctrl+z")
       :undo_and_redo => {

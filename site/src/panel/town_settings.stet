@@ -1,12 +1,14 @@
-// The kitchens and the bridges, as lists.
+// The kitchens, the bridges and the earlier plans, as lists.
 import icons { Icon }
 import ../rules/plan { kitchen_letter, most_kitchens }
 import ../state/commands
 import ../state/session
+import ./earlier_plans { EarlierPlans }
 
 pub view TownSettings() {
   <Kitchens/>
   <Bridges/>
+  <EarlierPlans/>
 }
 
 view Kitchens() {

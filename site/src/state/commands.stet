@@ -1,11 +1,12 @@
 // The changes that a single button makes. Each gives up any drag, and is one step to undo.
 import widgets/toasts
 import ../rules/advice { Priority }
-import ../rules/plan { most_kitchens }
+import ../rules/plan { Plan, most_kitchens }
 import ../rules/polygon { CornerLimit }
 import ../rules/survey
 import ./editing { let_go }
 import ./inspector
+import ./keeper
 import ./session
 
 // A new kitchen opens where it's needed most, which is by the included home that waits longest.
@@ -50,14 +51,20 @@ pub fn set_corner_limit(limit: CornerLimit) {
 
 pub fn start_with_a_circle() {
   let_go()
-  session.reshape(plan.first_boundary())
-  session.settle()
+  session.replace(Plan { ..session.current, boundary: plan.first_boundary() })
 }
 
 pub fn move_to_a_new_town() {
   let_go()
   inspector.close()
   session.replace(session.current.moved_to(1 + Random.below(plan.last_seed)))
-  session.settle()
   toasts.show("Welcome to {session.town.name}. Undo takes you back.")
+}
+
+// It goes to the top first, so that the plan that it replaces can't push it out.
+pub fn reopen(earlier: Plan) {
+  let_go()
+  inspector.close()
+  keeper.put_on_top(earlier)
+  session.replace(earlier)
 }

@@ -12,6 +12,7 @@ import ../rules/polygon { CornerLimit }
 import ../rules/survey { Minutes, Tally }
 import ../town/builder
 import ./editing
+import ./keeper
 
 live saved = storage.slot("plan", Plan(1), on.outside_change: follow_other_tab())
 
@@ -48,7 +49,6 @@ pub live is_settled = @current == @settled
 pub live can_undo = @history.can_undo()
 pub live can_redo = @history.can_redo()
 
-pub fn replace(take other: Plan) { @current = other }
 pub fn reshape(take reshaped: Boundary) { @current.boundary = reshaped }
 
 pub fn set_promise(minutes: Minutes) { @current.promise = minutes }
@@ -64,6 +64,16 @@ pub fn settle(run: Run? = none) {
   @open_run = run
   @settled = @current
   @saved.set(@settled)
+}
+
+// Puts the plan aside and opens another, as one step to undo.
+pub fn replace(take other: Plan) {
+  // The plan that's about to be overwritten may be another tab's, which this one hasn't heard of.
+  @saved.read_again()
+  if other.is_same_as(@settled) { return }
+  keeper.put_aside(@settled)
+  @current = other
+  settle()
 }
 
 pub fn end_run() { @open_run = none }

@@ -68,6 +68,9 @@
 .rows > li + li { border-top: 1px solid var(--border) }
 .rows .grow { flex: 1; min-width: 0 }
 
+/* Stet's own notice, that a save has failed, is at the bottom of the window too. */
+.toasts.raised { --toasts-inset: auto 1rem 6rem auto }
+
 /* On a narrow screen the map stays at the top, and the panel scrolls under it. */
 @media (max-width: 820px) and (orientation: portrait) {
   .app > main { grid-template: min(2.75rem + 96vw, 54dvh) minmax(0, 1fr) / minmax(0, 1fr) }

@@ -1,3 +1,4 @@
+import notices
 import widgets/shortcuts
 import widgets/toasts
 import widgets/tooltips
@@ -19,7 +20,7 @@ view Page() {
       <Panel/>
     </main>
     <Help/>
-    <toasts.ToastList/>
+    <toasts.ToastList class.raised={not notices.all.is_empty()}/>
     <tooltips.Tooltips/>
   </div>
 }

@@ -132,6 +132,100 @@ test "a plan that's put aside twice is listed once" {
   expect listed(tab).size == 1
 }
 
+fn has_warned_of_loss(tab: BrowserTab) -> Bool {
+  tab.has_text(css("body"), "The old plan couldn’t be kept")
+}
+
+test "with the storage full, each button works, and says that the old plan couldn't be kept" {
+  button = each("New town", "Back to a circle", "Reopen")
+  tab = open_tab("/")
+  tab.press_in("Handle 9", "shift+down")
+  tab.click("Back to a circle")
+  tab.press_in("Handle 1", "up")
+  (rows, words) = (listed(tab), summary(tab))
+  expect not has_warned_of_loss(tab)
+  tab.set_storage_full(true)
+  tab.press_in(button, "enter")
+  wait(1m)
+  expect handle_place(tab, 1).y == 2700 and has_warned_of_loss(tab) and listed(tab) == rows
+  tab.press("ctrl+z")
+  expect handle_place(tab, 1).y == 2520 and summary(tab) == words
+}
+
+test "the warning of a loss isn't hidden by the notice that saving has failed" {
+  (width, height) = each((390, 800), (844, 390), (1400, 900))
+  tab = open_tab("/")
+  tab.resize(width, height)
+  tab.press_in("Handle 1", "up")
+  tab.set_storage_full(true)
+  tab.click("New town")
+  wait(1s)
+  notice = tab.bounding_box(css("[role=alert]", showing: "couldn't be saved"))
+  expect not tab.bounding_box(css(".toast", showing: "couldn’t be kept")).overlaps(notice)
+}
+
+test "with the storage full, an untouched plan is replaced with no warning of a loss" {
+  tab = open_tab("/")
+  tab.set_storage_full(true)
+  tab.click("New town")
+  expect not has_warned_of_loss(tab)
+}
+
+test "a tab that once couldn't store the list still shares it afterward" {
+  (first, second) = (open_tab("/"), open_tab("/"))
+  first.press_in("Handle 1", "up")
+  first.set_storage_full(true)
+  first.click("Back to a circle")
+  first.set_storage_full(false)
+  for tab in [second, first] {
+    wait(1s)
+    tab.press_in("Handle 1", "down")
+    tab.press_in("Handle 9", "down")
+    tab.click("New town")
+  }
+
+  wait(1s)
+  expect listed(first).size == 2 and listed(first) == listed(second)
+}
+
+test "a tab that has missed another's saves loses neither its plan nor its list" {
+  tab = open_tab("/")
+  (earlier, current) = (
+    Plan { ..Plan(2), kitchens: Plan(2).kitchens[..1] },
+    Plan { ..Plan(3), kitchens: Plan(3).kitchens[..1] },
+  )
+  tab.store(:local, "earlier_plans", list_text([earlier]), is_heard: false)
+  tab.store(:local, "plan", json.encode(current), is_heard: false)
+  tab.click("New town")
+  expect tab.stored(:local, "earlier_plans") == list_text([current, earlier])
+}
+
+fn list_text(plans: List<Plan>) -> Text { `{"plans":` + json.encode(plans) + "}" }
+
+test "a list that can't be read is warned of and kept, and the plan opens as usual" {
+  listed_plan = Plan(3)
+  whole = list_text([listed_plan])
+  text = each(
+    whole,
+    "",
+    whole[..100],
+    whole.replace(`"promise":5`, `"promise":99`),
+    list_text([listed_plan, listed_plan]),
+    list_text(List.filled_by(11, index => Plan { ..listed_plan, seed: index + 1 })),
+  )
+  current = Plan { ..Plan(2), promise: 7 }
+  tab = helpers.open_with(current)
+  tab.store(:local, "earlier_plans", text)
+  tab.reload()
+  wait(1m)
+  expect tab.has_text(css("body"), "earlier plans couldn’t be read") == (text != whole)
+  expect_homes_judged(tab, current)
+  tab.press_in("Handle 1", "up")
+  tab.click("Back to a circle")
+  expect listed(tab).size == if text == whole { 2 } else { 1 }
+  expect text == whole or tab.stored(:local, "earlier_plans.unread") == text
+}
+
 type Edit = nothing | handle | kitchen | bridge | promise | favor
 type Button = new_town | circle | reopen_first | reopen_last
 type Sequel = nothing | undo | undo_and_redo | reload | other_tab

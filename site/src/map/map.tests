@@ -1,5 +1,9 @@
+import json
 import test_tabs { BoundingBox, BrowserTab, css, open_tab, wait }
 import ../helpers { handle_place }
+import ../rules/boundary { Boundary }
+import ../rules/geometry { Point }
+import ../rules/plan { Plan }
 
 with test_tabs
 
@@ -47,4 +51,68 @@ test "a handle that's dragged toward a zoom button can be dragged again" {
     expect handle_place(tab, 7).y == 27_000 and can_drag(tab, 7)
     expect_zoom_buttons_work(tab)
   }
+}
+
+fn plan_through(places: [(Int, Int)]) -> Plan {
+  handles = places.map(((x, y)) => Point { x, y })
+  Plan { ..Plan(1), boundary: Boundary.through(handles) else panic("they're allowed") }
+}
+
+// Its handles are at the map's corners, and in the middle of its sides.
+fn plan_at_the_edges() -> Plan {
+  plan_through([
+    (0, 0), (18_000, 0), (36_000, 0), (36_000, 13_500),
+    (36_000, 27_000), (18_000, 27_000), (0, 27_000), (0, 13_500),
+  ])
+}
+
+// It has a touch screen if it's the size of a phone, and the buttons are then larger.
+fn open_sized(plan: Plan, width: Int, height: Int) -> BrowserTab {
+  tab = test_tabs.open_blank_tab()
+  if min(width, height) < 500 { tab.add_touch_screen() }
+  tab.store(:local, "plan", json.encode(plan))
+  tab.visit("/")
+  tab.resize(width, height)
+  tab
+}
+
+fn pin_a_ride(tab: BrowserTab) {
+  tab.press_in("Homes", "enter")
+  wait(1s)
+  tab.press_in(tab.texts(css(".home-table .address"))[0], "enter")
+  wait(1s)
+}
+
+fn encloses(outer: BoundingBox, inner: BoundingBox) -> Bool {
+  outer.x <= inner.x
+    and outer.y <= inner.y
+    and inner.x + inner.width <= outer.x + outer.width
+    and inner.y + inner.height <= outer.y + outer.height
+}
+
+test "at any size, all of the map is clear of other buttons, with room for a handle at its edge" {
+  set_time_limit(120s)
+  (width, height) = each((1400, 900), (1280, 600), (820, 1100), (390, 800), (320, 568), (844, 390))
+  tab = open_sized(plan_at_the_edges(), width, height)
+  pin_a_ride(tab)
+  frame = tab.bounding_box(css(".frame"))
+  for button in tab.bounding_boxes(css(".map button:not(.sheet *)")) {
+    expect not button.overlaps(frame) and encloses(tab.bounding_box(css(".map")), button)
+  }
+
+  for handle in tab.bounding_boxes(css(".handle")) { expect encloses(frame, handle) }
+  for number in 1..=8 { expect can_drag(tab, number) }
+}
+
+test "a drag from a handle's middle moves that handle, however near another is" {
+  set_time_limit(120s)
+  (width, height) = each((1400, 900), (390, 800))
+
+  // Handles 1 and 2 are as near as neighbors may be, and 4 and 7 pinch the zone to a neck.
+  plan = plan_through([
+    (17_775, 4000), (18_225, 4000), (24_000, 8000), (18_100, 13_500),
+    (24_000, 20_000), (12_000, 20_000), (17_900, 13_500), (12_000, 8000),
+  ])
+  tab = open_sized(plan, width, height)
+  for number in [1, 2, 4, 7] { expect can_drag(tab, number) }
 }

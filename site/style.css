@@ -29,7 +29,7 @@
   --left-out: light-dark(#a9a293, #5b6068);
 }
 
-.app { display: grid; grid-template-rows: auto minmax(0, 1fr); height: 100dvh }
+.app { display: grid; grid-template: auto minmax(0, 1fr) / minmax(0, 1fr); height: 100dvh }
 
 .app > header {
   display: flex;
@@ -78,7 +78,7 @@
 }
 
 @media (max-width: 560px) {
-  .app > header { gap: 0; padding: 0.25rem 0.25rem 0.25rem 0.75rem }
-  .app h1 { margin-right: auto; font-size: 1rem }
+  .app > header { gap: 0; padding: 0.25rem 0 0.25rem 0.75rem }
+  .app h1 { margin-right: auto; font-size: 1rem; line-height: 1.1; white-space: normal }
   .town-name { display: none }
 }

@@ -1,9 +1,21 @@
-/* The hint's height is fixed, so that the map never shifts under a drag. */
-.map { position: relative; display: grid; grid-template: 2.75rem minmax(0, 1fr) / minmax(0, 1fr) }
-.frame { container-type: size; background: var(--fields); overflow: hidden }
+/* The bars' heights are fixed, so that the map never shifts under a drag. */
+.map { --bar: 2.75rem; display: grid; grid-template: var(--bar) minmax(0, 1fr) var(--bar) / minmax(0, 1fr) }
+.frame { position: relative; container-type: size; background: var(--fields) }
 
-/* The sheet is the largest box of the map's shape that fits. The rivers run on past its edges. */
-.sheet { position: relative; width: min(100cqw, 100cqh * 4 / 3); aspect-ratio: 4 / 3 }
+/* The map's buttons are in the bar under it, where they can't cover a handle. */
+.foot { display: flex; align-items: center; padding: 0 0.75rem; border-top: 1px solid var(--border); background: var(--card) }
+.frame :global(.zoomable-buttons) { top: 100%; bottom: auto; height: var(--bar); align-items: center }
+
+/* The margin has room for a handle at the map's very edge. The rivers run on through it. */
+.margin { --margin: 15px; padding: var(--margin) }
+
+/* The sheet is the largest box of the map's shape that fits. */
+.sheet {
+  position: relative;
+  width: min(100cqw - 2 * var(--margin), (100cqh - 2 * var(--margin)) * 4 / 3);
+  aspect-ratio: 4 / 3;
+}
+
 .sheet > svg { position: absolute; inset: 0; width: 100%; height: 100%; overflow: visible }
 
 /* Lines that are drawn over the town grow more slowly than it does. */
@@ -11,6 +23,7 @@
 
 /* On a small map the pins would hide the town, until it's zoomed in. */
 @container (max-width: 560px) or (max-height: 420px) {
+  .margin { --margin: 11px }
   .sheet { --line: calc(1.8 / sqrt(var(--zoom))); --pin-size: min(0.68 * sqrt(var(--zoom)), 1.1) }
 }
 

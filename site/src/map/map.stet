@@ -16,7 +16,6 @@ import ./ride { RideCard, Route }
 
 pub view TownMap() {
   var zoom = Zoom()
-  live outline = paths.ring(session.boundary.outline)
 
   // A home that's chosen from a list could be anywhere.
   task show_listed_home {
@@ -29,40 +28,51 @@ pub view TownMap() {
     <Hint/>
     <div class="frame">
       <Zoomable label="Map of {session.town.name}" zoom={edit @zoom} most={6.0} fills wheel_zooms>
-        <div
-          class="sheet"
-          style.--zoom="{@zoom.scale}"
-          on.pointermove={editing.follow(event)}
-          on.pointerup={editing.release(event)}
-          on.pointercancel={editing.interrupt(event)}
-        >
-          <svg
-            viewBox="0 0 {map_width} {map_height}"
-            role="presentation"
-            on.pointermove={inspector.point(event)}
-            on.pointerleave={inspector.point_away()}
-            on.click={
-              editing.choose_handle(none)
-              inspector.pin_under(event)
-            }
-          >
-            <Land/>
-            <ScaleBar/>
-            <path class="zone" d={@outline}/>
-            <Streets/>
-            <Route/>
-            <Homes/>
-            if panel_tab.open == :zone { <g><Arrows/></g> }
-            <path class="outline" class.faint={panel_tab.open == :export} d={@outline}/>
-            if panel_tab.open == :export { <ExportLayer/> }
-          </svg>
-          <Landmarks/>
-          if panel_tab.open != :export { <Handles/> }
-        </div>
+        <div class="margin"><Sheet scale={@zoom.scale}/></div>
       </Zoomable>
+      <RideCard/>
     </div>
-    <RideCard/>
+    <div class="foot">
+      if inspector.is_showing_pinned {
+        <button class="small" on.click={inspector.close()}>"Close this ride"</button>
+      }
+    </div>
   </section>
+}
+
+view Sheet(scale: F64) {
+  live outline = paths.ring(session.boundary.outline)
+
+  <div
+    class="sheet"
+    style.--zoom="{scale}"
+    on.pointermove={editing.follow(event)}
+    on.pointerup={editing.release(event)}
+    on.pointercancel={editing.interrupt(event)}
+  >
+    <svg
+      viewBox="0 0 {map_width} {map_height}"
+      role="presentation"
+      on.pointermove={inspector.point(event)}
+      on.pointerleave={inspector.point_away()}
+      on.click={
+        editing.choose_handle(none)
+        inspector.pin_under(event)
+      }
+    >
+      <Land/>
+      <ScaleBar/>
+      <path class="zone" d={@outline}/>
+      <Streets/>
+      <Route/>
+      <Homes/>
+      if panel_tab.open == :zone { <g><Arrows/></g> }
+      <path class="outline" class.faint={panel_tab.open == :export} d={@outline}/>
+      if panel_tab.open == :export { <ExportLayer/> }
+    </svg>
+    <Landmarks/>
+    if panel_tab.open != :export { <Handles/> }
+  </div>
 }
 
 view Hint() {

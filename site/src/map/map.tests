@@ -66,7 +66,7 @@ fn plan_at_the_edges() -> Plan {
   ])
 }
 
-// It has a touch screen if it's the size of a phone, and the buttons are then larger.
+// It has a touch screen if it's the size of a phone, which makes the top bar's buttons larger.
 fn open_sized(plan: Plan, width: Int, height: Int) -> BrowserTab {
   tab = test_tabs.open_blank_tab()
   if min(width, height) < 500 { tab.add_touch_screen() }

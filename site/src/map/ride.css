@@ -22,6 +22,5 @@ path, circle { fill: none; stroke-linecap: round; stroke-linejoin: round }
 }
 
 .ride-card .heading { min-height: 2rem }
-.ride-card button { margin-right: -0.4rem; pointer-events: auto }
 .ride-card p { margin: 0 }
 .verdict { display: flex; align-items: center; gap: 0.35rem }

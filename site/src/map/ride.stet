@@ -1,5 +1,4 @@
 // The ride to the home that's being looked at: its route, and a card that describes it.
-import icons { Icon }
 import ../rules/geometry
 import ../rules/plan { kitchen_letter }
 import ../state/inspector
@@ -26,18 +25,7 @@ pub view RideCard() {
   if inspector.index is some(index) {
     (home, verdict) = (session.town.homes[index], session.verdicts[index])
     <section class="ride-card" aria-label="The ride to {home.address}">
-      <div class="heading">
-        <h2>{home.address}</h2>
-        if inspector.pinned == home.address {
-          <button
-            class="ghost icon small"
-            aria-label="Close this ride"
-            on.click={inspector.close()}
-          >
-            <Icon name={icons.x}/>
-          </button>
-        }
-      </div>
+      <div class="heading"><h2>{home.address}</h2></div>
       <p class="verdict"><Swatch verdict={verdict}/>{verdict.label}</p>
       if inspector.ride is some(ride) {
         <p>

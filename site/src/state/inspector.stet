@@ -14,6 +14,8 @@ pub var listed_count = 0
 live address = @pointed_at else @pinned
 pub live index = session.town.homes.find_where(home => home.address == @address)
 
+pub live is_showing_pinned = @index is not none and @address == @pinned
+
 pub live ride = if @index is some(at) {
   Trip.to(session.town.homes[at], session.town, session.rides)
 } else {

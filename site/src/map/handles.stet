@@ -40,10 +40,10 @@ view Handle(index: Size, place: Point) {
     class.chosen={editing.chosen_handle == index}
     class.refused={editing.is_blocked and editing.held == :handle(index)}
     aria-label="Handle {index + 1}"
-    on.focus={editing.choose_handle(index)}
-    on.pointerdown={editing.grab(:handle(index), event)}
+    on.focus={if editing.held is none { editing.choose_handle(index) }}
+    on.pointerdown={editing.grab_handle(event)}
     on.pointermove={}
-    on.dblclick={editing.double_click(index, event)}
+    on.dblclick={editing.double_click(event)}
     on.keydown={press_key(event)}
   >
     "{index + 1}"

@@ -116,3 +116,17 @@ test "a drag from a handle's middle moves that handle, however near another is" 
   tab = open_sized(plan, width, height)
   for number in [1, 2, 4, 7] { expect can_drag(tab, number) }
 }
+
+test "a click on a half-hidden handle chooses it, and a double click removes it" {
+  plan = plan_through([(17_775, 4000), (18_225, 4000), (24_000, 20_000), (12_000, 20_000)])
+  tab = open_sized(plan, 1400, 900)
+  point_at_middle(tab, tab.bounding_box("Handle 1"))
+  tab.pointer_down()
+  expect tab.texts(css(".handle.chosen")) == ["1"]
+  tab.pointer_up()
+  expect tab.is_focused("Handle 1")
+  wait(1s)
+  point_at_middle(tab, tab.bounding_box("Handle 1"))
+  tab.double_click(css(".app"))
+  expect tab.count(css(".handle")) == 3 and handle_place(tab, 1) == plan.boundary.handles[1]
+}

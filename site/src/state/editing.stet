@@ -1,4 +1,5 @@
 // Changing the plan on the map, by pointer or by key.
+import page
 import widgets/toasts
 import ../rules/boundary { fewest_handles }
 import ../rules/geometry { Point, map_height, map_width }
@@ -38,6 +39,24 @@ pub fn grab(piece: Piece, event: PointerEvent) {
   @chosen_handle = if piece is :handle(index) { index } else { none }
 }
 
+// Handles can overlap, so a press on one is for whichever has its middle nearest.
+fn handle_under(event: PointerEvent) -> Size {
+  sheet = page.rect(".sheet") else panic("a handle is on the sheet")
+  pointer = on_map((event.client_x - sheet.x) / sheet.width, (event.client_y - sheet.y) / sheet.height)
+  geometry.nearest(session.boundary.handles, pointer) else panic("a boundary has handles")
+}
+
+// Takes shares of the map's width and height.
+fn on_map(across: F64, down: F64) -> Point {
+  Point.near(across * F64(map_width), down * F64(map_height))
+}
+
+pub fn grab_handle(event: PointerEvent) {
+  index = handle_under(event)
+  box = page.rect("#handle-{index}") else panic("every handle is drawn")
+  grab(:handle(index), PointerEvent { ..event, x: event.client_x - box.x, y: event.client_y - box.y })
+}
+
 // Adding a handle and dragging it away are one step.
 pub fn grab_span(span: Size, event: PointerEvent) {
   event.stop_propagation()
@@ -47,9 +66,9 @@ pub fn grab_span(span: Size, event: PointerEvent) {
 }
 
 // A double click on a plus ends on the handle that it has just added, which should stay.
-pub fn double_click(index: Size, event: PointerEvent) {
+pub fn double_click(event: PointerEvent) {
   if @last_split_ms is some(then) and event.time_stamp - then < double_click_ms { return }
-  remove_handle(index)
+  remove_handle(handle_under(event))
 }
 
 // Takes an event of the map's sheet.
@@ -60,7 +79,7 @@ pub fn follow(event: PointerEvent) {
   if not has_moved and wandered < slack_pixels { return }
   x = event.x - (press.x - press.width / 2.0)
   y = event.y - (press.y - press.height / 2.0)
-  to = Point.near(x / event.width * F64(map_width), y / event.height * F64(map_height))
+  to = on_map(x / event.width, y / event.height)
   @drag = Drag { piece, press, has_moved: true, is_blocked: not move(piece, to) }
 }
 

@@ -130,3 +130,30 @@ test "a click on a half-hidden handle chooses it, and a double click removes it"
   tab.double_click(css(".app"))
   expect tab.count(css(".handle")) == 3 and handle_place(tab, 1) == plan.boundary.handles[1]
 }
+
+fn zoom_right_in(tab: BrowserTab) {
+  for _ in 0..3 { tab.click("Zoom in") }
+  wait(1s)
+}
+
+fn is_in_view(tab: BrowserTab, target: Str) -> Bool {
+  box = tab.bounding_box(target)
+  is_behind_card =
+    tab.count(css(".ride-card")) > 0 and tab.bounding_box(css(".ride-card")).overlaps(box)
+  encloses(tab.bounding_box(css(".frame")), box) and not is_behind_card
+}
+
+test "a handle that's moved by key on a zoomed map is in view after every press" {
+  set_time_limit(120s)
+  tab = open_tab("/")
+  zoom_right_in(tab)
+  tab.press_in("Handle 1", "up")
+  expect is_in_view(tab, "Handle 1")
+  for _ in 0..20 {
+    tab.press("down")
+    expect is_in_view(tab, "Handle 1")
+  }
+
+  expect handle_place(tab, 1).y == 2700 + 19 * 180
+  expect tab.attribute(css(".sheet"), "style") == "--zoom: 6;"
+}

@@ -157,3 +157,67 @@ test "a handle that's moved by key on a zoomed map is in view after every press"
   expect handle_place(tab, 1).y == 2700 + 19 * 180
   expect tab.attribute(css(".sheet"), "style") == "--zoom: 6;"
 }
+
+const focused = css(".sheet :focus")
+
+// After a key, what has the focus is in view. The zoom is the same, and the map has stayed still
+// unless it had to pan.
+fn expect_followed(tab: BrowserTab, key: Str) {
+  before = tab.bounding_box(css(".sheet"))
+  tab.press(key)
+  (after, box) = (tab.bounding_box(css(".sheet")), tab.bounding_box(focused))
+  expect is_in_view(tab, focused) and (after.width - before.width).abs() < 0.01
+  unpanned = BoundingBox { ..box, x: box.x + before.x - after.x, y: box.y + before.y - after.y }
+  expect after == before or not encloses(tab.bounding_box(css(".frame")), unpanned)
+}
+
+test "everything on the map is in view as the Tab key comes to it" {
+  set_time_limit(120s)
+
+  // The curve through the map's corners bulges off it, where no pan can go.
+  (plan, width, height, zoom_count, has_card) = each(
+    (Plan(1), 1400, 900, 3, false),
+    (Plan(1), 390, 800, 3, false),
+    (Plan(1), 390, 800, 0, true),
+    (plan_at_the_edges(), 1400, 900, 0, true),
+    (plan_at_the_edges(), 844, 390, 1, true),
+  )
+  tab = open_sized(plan, width, height)
+  if has_card { pin_a_ride(tab) }
+  for _ in 0..zoom_count { tab.press_in("Zoom in", "enter") }
+  wait(1s)
+  tab.focus("Map of Everbridge")
+
+  // There are five bridges and two kitchens, and a + for each handle.
+  for _ in 0..7 + 2 * plan.boundary.handles.size { expect_followed(tab, "tab") }
+  expect tab.is_focused("Handle {plan.boundary.handles.size}")
+}
+
+test "whichever key moves what has the focus, the map follows" {
+  set_time_limit(120s)
+  (target, keys) = each(
+    ("Handle 1", "shift+down shift+down shift+down shift+down shift+down shift+down shift+down"),
+    ("Handle 5", "left delete delete delete ctrl+z ctrl+z ctrl+z ctrl+shift+z ctrl+shift+z"),
+    ("Kitchen A", "up up up left left left down down right right ctrl+z ctrl+z"),
+    ("Add a handle after handle 9", "enter shift+left shift+left shift+up"),
+  )
+  tab = open_sized(Plan(1), 390, 800)
+  zoom_right_in(tab)
+  tab.focus(target)
+  for key in keys.words() { expect_followed(tab, key) }
+}
+
+test "the pointer doesn't pan the map, even when it drops a new handle out of view" {
+  tab = open_tab("/")
+  tab.click("Zoom in")
+  wait(1s)
+  tab.press_in("Handle 1", "up")
+  sheet = tab.bounding_box(css(".sheet"))
+  tab.hover("Add a handle after handle 1")
+  tab.pointer_down()
+  point_at_middle(tab, tab.bounding_box(css(".hint")), right: 200.0, down: -20.0)
+  tab.pointer_up()
+  wait(1s)
+  expect tab.is_focused("Handle 2") and not is_in_view(tab, "Handle 2")
+  expect tab.bounding_box(css(".sheet")) == sheet
+}

@@ -6,6 +6,9 @@
 .foot { display: flex; align-items: center; padding: 0 0.75rem; border-top: 1px solid var(--border); background: var(--card) }
 .frame :global(.zoomable-buttons) { top: 100%; bottom: auto; height: var(--bar); align-items: center }
 
+/* A pan that follows the keys is instant, so that the next key measures where it ended. */
+.frame :global(.zoomable-picture:focus-within) { transition: none }
+
 /* The margin has room for a handle at the map's very edge. The rivers run on through it. */
 .margin { --margin: 15px; padding: var(--margin) }
 

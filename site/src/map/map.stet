@@ -7,6 +7,7 @@ import ../state/panel_tab
 import ../state/session
 import ./arrows { Arrows }
 import ./export_layer { ExportLayer }
+import ./focus
 import ./handles { Handles }
 import ./homes { Homes }
 import ./land { Land, ScaleBar, Streets }
@@ -16,6 +17,8 @@ import ./ride { RideCard, Route }
 
 pub view TownMap() {
   var zoom = Zoom()
+  var is_using_keys = false
+  var is_card_at_top = false
 
   // A home that's chosen from a list could be anywhere.
   task show_listed_home {
@@ -24,13 +27,41 @@ pub view TownMap() {
     @zoom = Zoom()
   }
 
+  // The map follows only the keys, since it mustn't shift under the pointer.
+  task notice_keys {
+    loop { @is_using_keys = await Window.wait_for_input(false) }
+  }
+
+  action show_focus() {
+    restart if running
+
+    if not @is_using_keys or editing.held is not none { return }
+    await next_draw()
+    @zoom = focus.panned_to_show(@zoom)
+    await next_draw()
+    if focus.is_behind_card() { @is_card_at_top = not @is_card_at_top }
+  }
+
+  // Undo and Delete move what has the focus too, as the arrows do.
+  task follow_moves {
+    restart on session.boundary, session.kitchens
+
+    show_focus()
+  }
+
+  task put_card_back {
+    run while inspector.index is none
+
+    @is_card_at_top = false
+  }
+
   <section class="map" aria-label="Map">
     <Hint/>
     <div class="frame">
       <Zoomable label="Map of {session.town.name}" zoom={edit @zoom} most={6.0} fills wheel_zooms>
-        <div class="margin"><Sheet scale={@zoom.scale}/></div>
+        <div class="margin" on.focusin={show_focus()}><Sheet scale={@zoom.scale}/></div>
       </Zoomable>
-      <RideCard/>
+      <RideCard is_at_top={@is_card_at_top}/>
     </div>
     <div class="foot">
       if inspector.is_showing_pinned {

@@ -21,6 +21,7 @@ path, circle { fill: none; stroke-linecap: round; stroke-linejoin: round }
   pointer-events: none;
 }
 
+.ride-card.at-top { top: 0.75rem; bottom: auto }
 .ride-card .heading { min-height: 2rem }
 .ride-card p { margin: 0 }
 .verdict { display: flex; align-items: center; gap: 0.35rem }

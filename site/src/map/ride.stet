@@ -21,10 +21,10 @@ pub view Route() {
   }
 }
 
-pub view RideCard() {
+pub view RideCard(is_at_top: Bool) {
   if inspector.index is some(index) {
     (home, verdict) = (session.town.homes[index], session.verdicts[index])
-    <section class="ride-card" aria-label="The ride to {home.address}">
+    <section class="ride-card" class.at-top={is_at_top} aria-label="The ride to {home.address}">
       <div class="heading"><h2>{home.address}</h2></div>
       <p class="verdict"><Swatch verdict={verdict}/>{verdict.label}</p>
       if inspector.ride is some(ride) {

@@ -1,4 +1,4 @@
-import test_tabs { open_tab }
+import test_tabs { css, open_tab }
 import ../helpers { drawn_points }
 import ../town/builder
 
@@ -24,4 +24,13 @@ test "each one-way street has an arrow, which points the way that it's ridden" {
     expect tip.meters_to(built.middle_of(street)) < 10.0
     expect tip.meters_to(end) < wing.meters_to(end)
   }
+}
+
+// A handle is 24 pixels high at full size, and its number is 11.
+test "on a phone, the scale bar's label is no smaller than a handle's number" {
+  tab = open_tab("/")
+  tab.resize(390, 800)
+  handle = tab.bounding_box("Handle 1")
+  expect tab.bounding_box(css(".sheet :not(:has(*))", text: "500 m")).height
+    >= handle.height * 11.0 / 24.0
 }

@@ -34,3 +34,20 @@ test "on a phone, the scale bar's label is no smaller than a handle's number" {
   expect tab.bounding_box(css(".sheet :not(:has(*))", text: "500 m")).height
     >= handle.height * 11.0 / 24.0
 }
+
+test "at any size and zoom, the label is that large, and stands just over its bar" {
+  set_time_limit(120s)
+  (width, height) = each((320, 568), (390, 800), (844, 390), (820, 1100), (1400, 900))
+  tab = open_tab("/")
+  tab.resize(width, height)
+  for zoom_count in 0..=3 {
+    if zoom_count > 0 { tab.click("Zoom in") }
+    test_tabs.wait(1s)
+    label = tab.bounding_box(css(".sheet :not(:has(*))", text: "500 m"))
+    bar = tab.bounding_box(css(".scale path"))
+    expect label.height >= tab.bounding_box("Handle 1").height * 11.0 / 24.0
+    expect (label.x + label.width / 2.0 - bar.x - bar.width / 2.0).abs() < 1.0
+    expect 0.0 <= bar.y + bar.height - label.y - label.height < label.height
+    expect zoom_count > 0 or label.y >= tab.bounding_box(css(".frame")).y
+  }
+}

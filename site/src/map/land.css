@@ -16,4 +16,5 @@ path { fill: none; stroke-linecap: round; stroke-linejoin: round }
 .arrows { stroke: var(--arrow); stroke-width: 42 }
 
 .scale path { stroke: var(--arrow); stroke-width: 45 }
-.scale text { fill: var(--arrow); font-size: 440px; text-anchor: middle; user-select: none }
+.scale-label { --pin-size: 1; color: var(--arrow); font-size: 13px; line-height: 1; pointer-events: none; user-select: none }
+.scale-label span { translate: 0 calc(-50% - 3px) }

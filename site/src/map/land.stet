@@ -5,6 +5,7 @@ import ../town/layout { StreetKind }
 import ../town/scenery { Scenery }
 import ../town/town { Street, Town }
 import ./paths
+import ./pin { Pin }
 
 pub view Land() {
   live scenery = Scenery(session.seed)
@@ -21,13 +22,22 @@ pub view Land() {
   </g>
 }
 
-pub view ScaleBar() {
-  live length = 500.0 * units_per_meter
+const scale_meters = 500.0
+const scale_start = Point { x: map_width - 5500, y: 1300 }
 
-  <g class="scale" transform="translate({map_width - 5500} 1300)">
-    <path d="M0 -150V0H{@length}V-150"/>
-    <text x={@length / 2.0} y="-220">"500 m"</text>
+pub view ScaleBar() {
+  <g class="scale" transform="translate({scale_start.x} {scale_start.y})">
+    <path d="M0 -150V0H{scale_meters * units_per_meter}V-150"/>
   </g>
+}
+
+// It's apart from the bar, so that it doesn't shrink with the map.
+pub view ScaleLabel() {
+  <div class="scale-label">
+    <Pin at={scale_start.moved(scale_meters / 2.0, 0.0)}>
+      <span>"{scale_meters.to_fixed(0)} m"</span>
+    </Pin>
+  </div>
 }
 
 pub view Streets() {

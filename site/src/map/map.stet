@@ -10,7 +10,7 @@ import ./export_layer { ExportLayer }
 import ./focus
 import ./handles { Handles }
 import ./homes { Homes }
-import ./land { Land, ScaleBar, Streets }
+import ./land { Land, ScaleBar, ScaleLabel, Streets }
 import ./landmarks { Landmarks }
 import ./paths
 import ./ride { RideCard, Route }
@@ -101,6 +101,7 @@ view Sheet(scale: F64) {
       <path class="outline" class.faint={panel_tab.open == :export} d={@outline}/>
       if panel_tab.open == :export { <ExportLayer/> }
     </svg>
+    <ScaleLabel/>
     <Landmarks/>
     if panel_tab.open != :export { <Handles/> }
   </div>

@@ -236,7 +236,7 @@ fn make_edit(tab: BrowserTab, edit_made: Edit) {
     :nothing => {}
     :handle => tab.press_in("Handle 1", "up")
     :kitchen => tab.press_in("Kitchen B", "left")
-    :bridge => tab.press_in(css(".pin:first-of-type .bridge"), "enter")
+    :bridge => tab.press_in(css(":nth-child(1 of .pin) > .bridge"), "enter")
     :promise => tab.press_in("Longest ride, in minutes", "right")
     :favor => tab.press_in("Reach", "enter")
   }

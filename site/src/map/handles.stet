@@ -14,7 +14,9 @@ pub view Handles() {
   for span, handle in @handles key span {
     has_room = @handles.size < most_handles
       and handle.meters_to(geometry.corner_after(@handles, span)) >= least_span_meters
-    <Pin at={session.boundary.middle_of(span).kept_on_map()}><Adder span={span} has_room={has_room}/></Pin>
+    <Pin at={session.boundary.middle_of(span).kept_on_map()}>
+      <Adder span={span} has_room={has_room}/>
+    </Pin>
   }
   for index, handle in @handles key index {
     <Pin at={handle}><Handle index={index} place={handle}/></Pin>

@@ -42,7 +42,8 @@ pub fn grab(piece: Piece, event: PointerEvent) {
 // Handles can overlap, so a press on one is for whichever has its middle nearest.
 fn handle_under(event: PointerEvent) -> Size {
   sheet = page.rect(".sheet") else panic("a handle is on the sheet")
-  pointer = on_map((event.client_x - sheet.x) / sheet.width, (event.client_y - sheet.y) / sheet.height)
+  pointer =
+    on_map((event.client_x - sheet.x) / sheet.width, (event.client_y - sheet.y) / sheet.height)
   geometry.nearest(session.boundary.handles, pointer) else panic("a boundary has handles")
 }
 
@@ -54,7 +55,11 @@ fn on_map(across: F64, down: F64) -> Point {
 pub fn grab_handle(event: PointerEvent) {
   index = handle_under(event)
   box = page.rect("#handle-{index}") else panic("every handle is drawn")
-  grab(:handle(index), PointerEvent { ..event, x: event.client_x - box.x, y: event.client_y - box.y })
+  grab(:handle(index), PointerEvent {
+    ..event,
+    x: event.client_x - box.x,
+    y: event.client_y - box.y,
+  })
 }
 
 // Adding a handle and dragging it away are one step.

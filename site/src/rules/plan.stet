@@ -51,6 +51,16 @@ pub fn Plan.is_untouched(self) -> Bool {
 
 // The order that bridges were closed in makes no difference.
 pub fn Plan.is_same_as(self, other: Plan) -> Bool {
+  // No plan is taken for one that differs in any part, which would push it off the list.
+  claim result
+    == (@seed == other.seed
+      and @boundary == other.boundary
+      and @kitchens == other.kitchens
+      and @promise == other.promise
+      and @priority == other.priority
+      and @corner_limit == other.corner_limit
+      and every name: Text { @closed_bridges.has(name) == other.closed_bridges.has(name) })
+
   Plan { ..self, closed_bridges: other.closed_bridges } == other
     and @closed_bridges.all(name => other.closed_bridges.has(name))
     and other.closed_bridges.all(name => @closed_bridges.has(name))

@@ -48,6 +48,11 @@ The brief left these open:
 - The curve is traced as 16 short edges from each handle to the next, and those same edges are drawn
   and judged. It has 3 to 40 handles, each at least 50 m from its neighbors. A handle stops where it
   would tangle the curve, so a zone is one piece, with no holes.
+- A handle can be dragged wherever it's left. The map's buttons are in a bar under it, and where
+  handles overlap, a press is for the one whose middle is nearest.
+- While the keys are in use, the map pans to keep in view the handle, +, kitchen or bridge that has
+  the focus, and a ride's card moves out of its way. Where the curve bulges off the map, its + is
+  drawn at the edge.
 - There are 1 to 4 kitchens, and each stands at a junction, even if a saved plan puts it elsewhere.
 - The town lies just north-east of 0°, 0°, on a grid of millionths of a degree, so the file's
   coordinates aren't rounded.
@@ -92,6 +97,9 @@ town/. That the page passes them the right plan, and draws what they give, is on
   each is at least 50 m from its neighbors, and their curve doesn't meet itself.
 - **No crossings** (rule 5; rules/geometry.stet). The test for crossing passes just those rings, of
   three corners or more, in which no two edges share any point but the corner that joins them.
+- **The list of earlier plans** (rule 6; rules/shelf.stet, rules/plan.stet). It has at most ten, and no
+  two are the same in every part. A plan that's put on it goes to the top, whole, and the others keep
+  their order. One is dropped only if it was the tenth and the plan wasn't listed already.
 
 ## What's checked as it runs
 
@@ -117,6 +125,11 @@ town/. That the page passes them the right plan, and draws what they give, is on
   middle of its span.
 - **That each kitchen stands at a junction,** which is tested after every event of a page test, and
   that a new one can reach the home that it's opened for.
+- **The rest of rule 6:** which plans are untouched, that each button puts the old plan aside, the rows'
+  numbers, and storing the list. Tests draw sessions in two tabs, and fill or damage the storage. A
+  browser has no lock on that, so two tabs' presses within a few milliseconds could lose one plan.
+- **That handles are within reach and in view,** and the size of the scale bar's label, in windows from
+  320 to 1400 pixels wide.
 - **That the page works with no worker,** which test/no_worker.py tries on the built site.
 - The towns, saving, undo, two tabs at once, and all else that the page draws and does.
 
@@ -130,4 +143,6 @@ plan's verdicts is there to notice that.
 
 It uses Stet's look, zoomable, data_table, code_view, undo, icons, dialog, toasts, tabs, tooltips and
 shortcuts. It leaves out panes, since the panel has one useful width and goes under the map on a
-phone, and menus, since the few commands fit in the top bar.
+phone, and menus, since the few commands fit in the top bar. Earlier plans are a plain list like the
+kitchens and bridges above them, and not a data_table, since their order is fixed and has a meaning.
+map/map.css moves zoomable's buttons and stops its glide, by the names of its classes.

@@ -31,12 +31,29 @@ A drag that's interrupted is taken back. Press ? for the keys.
 1. A home's time is that of the quickest route along the streets from any kitchen. A one-way street
    is ridden one way, and a closed bridge isn't ridden.
 2. A home that no route reaches always counts as late.
-3. The exported polygon includes exactly the same homes as the drawn curve, or lists every home that
-   changed sides, both on the page and in the file.
-4. A suggested move does just what it says.
-5. Neither the curve nor the polygon crosses itself.
+3. The exported polygon, holes and all, keeps to the corner limit. It includes exactly the zone's
+   homes, or lists every home that changed sides, both on the page and in the file.
+4. A suggestion does just what it says.
+5. No curve, and no ring of the polygon, crosses itself.
 6. A plan that's been worked on, and that New town, Back to a circle or Reopen replaces, can be
    reopened exactly as it was until ten others have gone above it, or the page says that it can't.
+7. Every cut-out lies wholly inside the boundary and outside the others, touching none, and so do the
+   file's holes. An edit of any curve that would break this is refused, with the reason.
+
+Cut-outs:
+
+- A zone has up to five. Each is a curve under the boundary's rules, but with 3 to 12 handles.
+- A home that's strictly inside one is excluded, and one that's right on its curve stays included.
+  Riders still pass through, and a kitchen may stand in one. The zone's area leaves them out.
+- **Cut out here** puts six handles evenly round an included home, clockwise from due north, 90 m away,
+  or 60 m if that doesn't fit. A circle with a handle off the map doesn't fit.
+- Suggested moves include their handles. Only when no move is found is a new cut-out suggested, or the
+  removal of one.
+- The file has the outer ring, counterclockwise, and then at most one clockwise hole for each cut-out.
+  The corner limit counts all rings together. A cut-out gets no hole where its corners keep more homes
+  on their sides elsewhere, and the page says how many have none.
+- They belong to the plan. New town and Back to a circle leave none. The same cut-outs in another
+  order make another plan, since they're numbered.
 
 The brief left these open:
 
@@ -47,7 +64,7 @@ The brief left these open:
   exported polygon, where other programs would disagree about it.
 - The curve is traced as 16 short edges from each handle to the next, and those same edges are drawn
   and judged. It has 3 to 40 handles, each at least 50 m from its neighbors. A handle stops where it
-  would tangle the curve, so a zone is one piece, with no holes.
+  would tangle the curve, so a zone is one piece.
 - A handle can be dragged wherever it's left. The map's buttons are in a bar under it, and where
   handles overlap, a press is for the one whose middle is nearest.
 - While the keys are in use, the map pans to keep in view the handle, +, kitchen or bridge that has
@@ -63,8 +80,8 @@ The brief left these open:
 - The list holds ten plans, newest first, and is the same in every tab. An eleventh pushes out the
   oldest, and one that's listed already moves to the top, whatever order its bridges were closed in.
   A reopened plan moves to the top before the one that it replaces. Undo and Redo leave the list alone.
-- An untouched plan isn't put aside. That's one with the starting circle, the town's starting kitchens
-  and every bridge open, whatever its longest ride, Favor and corner limit.
+- An untouched plan isn't put aside. That's one with the starting circle, no cut-out, the town's
+  starting kitchens and every bridge open, whatever its longest ride, Favor and corner limit.
 - The list shows only what's stored. If the browser won't store it, the button still works, the list
   stays as it was, and the page says that the old plan couldn't be kept.
 

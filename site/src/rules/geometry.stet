@@ -245,6 +245,59 @@ pub fn is_simple(ring: [Point]) -> Bool {
   ring.size >= 3
 }
 
+// Some edge of one ring shares a point with some edge of the other.
+pub spec fn share_a_point(ring: [Point], other: [Point]) -> Bool {
+  any edge in 0..ring.size {
+    any other_edge in 0..other.size { share_a_point_at(ring, edge, other, other_edge) }
+  }
+}
+
+spec fn share_a_point_at(ring: [Point], edge: Int, other: [Point], other_edge: Int) -> Bool {
+  opaque
+
+  0 <= edge < ring.size and 0 <= other_edge < other.size and any shares: Shares {
+    meet_at(
+      ring[edge],
+      ring[(edge + 1) % ring.size],
+      other[other_edge],
+      other[(other_edge + 1) % other.size],
+      shares,
+    )
+  }
+}
+
+// It's quickest if `other` is the smaller, since edges outside the box around it are passed over.
+pub fn rings_meet(ring: [Point], other: [Point]) -> Bool {
+  claim result == share_a_point(ring, other)
+
+  (least, most) = box_around(other)
+  for edge, a in ring {
+    b = corner_after(ring, edge)
+    if max(a.x, b.x) < least.x or most.x < min(a.x, b.x) { continue }
+    if max(a.y, b.y) < least.y or most.y < min(a.y, b.y) { continue }
+    for other_edge, c in other {
+      if edges_meet(a, b, c, corner_after(other, other_edge)) { return true }
+    }
+  }
+
+  false
+}
+
+// The top left and bottom right corners of a box that has all of these points in it.
+fn box_around(points: [Point]) -> (Point, Point) {
+  claim every it in points {
+    result.0.x <= it.x <= result.1.x and result.0.y <= it.y <= result.1.y
+  }
+
+  var least = Point { x: reach, y: reach }, most = Point { x: -reach, y: -reach }
+  for it in points {
+    least = Point { x: min(least.x, it.x), y: min(least.y, it.y) }
+    most = Point { x: max(most.x, it.x), y: max(most.y, it.y) }
+  }
+
+  (least, most)
+}
+
 // Twice the area of a simple ring. It's positive if the corners go clockwise on the map.
 pub fn twice_area(ring: [Point]) -> Int {
   var total = 0

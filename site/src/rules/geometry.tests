@@ -137,3 +137,21 @@ expect square_kilometers([at(0, 0), at(0, 9000), at(18_000, 9000), at(18_000, 0)
 expect at(0, 0).meters_to(at(27, 36)) == 5.0
 expect nearest(notched, at(6, 5)) == 3 and nearest([], at(0, 0)) is none
 expect nearest([at(9, 9), at(3, 4), at(-5, 0)], at(0, 0)) == 1
+
+type Shift = Int where -7 <= it <= 7
+
+test "two rings meet just if some pair of their edges shares a point" (
+  first: [(Small, Small); 3],
+  second: [(Small, Small); 3],
+  shift: (Shift, Shift),
+) {
+  (ring, other) =
+    (first.map(((x, y)) => at(x, y)), second.map(((x, y)) => at(x + shift.0, y + shift.1)))
+  if Set.of(ring).size < 3 or Set.of(other).size < 3 { return }
+  is_shared = [0, 1, 2].any(
+    i => [0, 1, 2].any(
+      j => shared_point_count(ring[i], ring[(i + 1) % 3], other[j], other[(j + 1) % 3]) > 0
+    )
+  )
+  expect rings_meet(ring, other) == is_shared and rings_meet(other, ring) == is_shared
+}

@@ -1,0 +1,182 @@
+// The area that takes orders: a boundary, less its cut-outs. An edit is refused if it would leave a
+// cut-out touching another curve, or on the wrong side of one.
+import math { tau }
+import ./boundary { Boundary, most_handles }
+import ./geometry { Point }
+import ./region { Region, lie_apart, lies_inside }
+
+pub const most_cut_outs = 5
+const most_cut_out_handles = 12
+
+// The oldest cut-out comes first.
+pub type Zone { pub readonly boundary: Boundary, pub readonly cut_outs: List<Boundary> }
+  claim can_have(@boundary, @cut_outs)
+
+// One of a zone's curves.
+pub type Border = boundary | cut_out(Size)
+
+pub fn Border.most_handles(self) -> Int {
+  if self == :boundary { most_handles } else { most_cut_out_handles }
+}
+
+pub type Refusal = too_many | tangled | not_inside | not_apart
+
+pub fn can_have(boundary: Boundary, cut_outs: [Boundary]) -> Bool {
+  claim result == are_allowed(boundary, cut_outs)
+
+  fault_in(boundary, cut_outs) is none
+}
+
+// The limits are written out again, so that a slip in a constant would be noticed.
+pub spec fn are_allowed(boundary: Boundary, cut_outs: [Boundary]) -> Bool {
+  cut_outs.size <= 5
+    and (every it in cut_outs { it.handles.size <= 12 })
+    and are_inside(boundary, cut_outs)
+    and are_apart(cut_outs)
+}
+
+spec fn are_inside(boundary: Boundary, cut_outs: [Boundary]) -> Bool {
+  every it in cut_outs { lies_inside(it.outline, boundary.outline) }
+}
+
+spec fn are_apart(cut_outs: [Boundary]) -> Bool {
+  every later in 0..cut_outs.size {
+    every earlier in 0..later {
+      lie_apart(cut_outs[earlier].outline, cut_outs[later].outline)
+    }
+  }
+}
+
+fn fault_in(boundary: Boundary, cut_outs: [Boundary]) -> Refusal? {
+  claim (result is none) == are_allowed(boundary, cut_outs)
+
+  // The reason that's given is a true one.
+  claim (result == :too_many) == (cut_outs.size > 5)
+  claim if result == :not_inside { not are_inside(boundary, cut_outs) }
+  claim if result == :not_apart { not are_apart(cut_outs) }
+
+  if cut_outs.size > most_cut_outs { return :too_many }
+  if cut_outs.any(it => it.handles.size > most_cut_out_handles) { return :tangled }
+  area = region_of(boundary, cut_outs)
+  if not area.has_holes_inside() { return :not_inside }
+  if not area.has_holes_apart() { return :not_apart }
+  none
+}
+
+fn region_of(boundary: Boundary, cut_outs: [Boundary]) -> Region {
+  Region { outer: boundary.outline, holes: cut_outs.map(it => it.outline) }
+}
+
+pub fn Zone.new(take boundary: Boundary, take cut_outs: List<Boundary> = []) -> Zone {
+  proved require can_have(boundary, cut_outs)
+  claim result.boundary == boundary and result.cut_outs == cut_outs
+
+  Zone { boundary, cut_outs }
+}
+
+fn Zone.checked(take boundary: Boundary, take cut_outs: List<Boundary>) -> Zone {
+  claim succeeds == are_allowed(boundary, cut_outs)
+  claim if succeeds { result.boundary == boundary and result.cut_outs == cut_outs }
+
+  if fault_in(boundary, cut_outs) is some(refusal) { fail refusal }
+  Zone { boundary, cut_outs }
+}
+
+pub fn Zone.region(self) -> Region {
+  claim result.outer == @boundary.outline and result.holes == @cut_outs.map(it => it.outline)
+
+  region_of(@boundary, @cut_outs)
+}
+
+pub fn Zone.borders(self) -> List<Border> {
+  claim every border in result { @has(border) }
+
+  [Border.boundary] + List.filled_by(@cut_outs.size, index => Border.cut_out(index))
+}
+
+pub fn Zone.has(self, border: Border) -> Bool {
+  if border is :cut_out(index) { index < @cut_outs.size } else { true }
+}
+
+pub fn Zone.curve(self, border: Border) -> read Boundary {
+  require @has(border)
+
+  if border is :cut_out(index) { @cut_outs[index] } else { @boundary }
+}
+
+// The boundary and the cut-outs that there would be with this curve in place of one of them.
+pub spec fn Zone.boundary_with(self, border: Border, curve: Boundary) -> Boundary {
+  if border == :boundary { curve } else { @boundary }
+}
+
+pub spec fn Zone.cut_outs_with(self, border: Border, curve: Boundary) -> [Boundary] {
+  require @has(border)
+
+  :cut_out(index) = border else return @cut_outs
+  @cut_outs[..index] + [curve] + @cut_outs[index + 1..]
+}
+
+// `edited` is what an edit of that curve gave, which is none if it would be tangled.
+pub fn Zone.with_curve(self, border: Border, edited: Boundary?) -> Zone {
+  require @has(border)
+  claim succeeds
+    == (edited is some(curve)
+      and are_allowed(@boundary_with(border, curve), @cut_outs_with(border, curve)))
+  claim if succeeds and edited is some(curve) {
+    result.boundary == @boundary_with(border, curve)
+      and result.cut_outs == @cut_outs_with(border, curve)
+  }
+
+  curve = edited else fail Refusal.tangled
+  :cut_out(index) = border else return Zone.checked(curve, @cut_outs)
+  Zone.checked(@boundary, @cut_outs[..index] + [curve] + @cut_outs[index + 1..])
+}
+
+// The handles go clockwise from due north.
+pub fn handles_round(center: Point, meters: F64, count: Size) -> List<Point> {
+  List.filled_by(count, index => center.moved(meters, tau * (F64(index) / F64(count) - 0.25)))
+}
+
+pub fn Zone.with_cut_out(self, handles: [Point]) -> Zone {
+  claim succeeds
+    == (Boundary.through(handles) is some(curve) and are_allowed(@boundary, @cut_outs + [curve]))
+  claim if succeeds { result.is_cut_from(self, handles) }
+
+  Zone.checked(@boundary, @cut_outs + [Boundary.through(handles) else fail Refusal.tangled])
+}
+
+// It's the other zone with one more cut-out, which has these handles.
+pub spec fn Zone.is_cut_from(self, other: Zone, handles: [Point]) -> Bool {
+  @boundary == other.boundary
+    and @cut_outs.size == other.cut_outs.size + 1
+    and @cut_outs[..other.cut_outs.size] == other.cut_outs
+    and @cut_outs[other.cut_outs.size].handles == handles
+}
+
+// It's none if there's no room, or the zone has all the cut-outs that it may.
+pub fn Zone.with_cut_out_round(self, home: Point) -> Zone? {
+  spec wide = handles_round(home, 90.0, 6)
+  spec narrow = handles_round(home, 60.0, 6)
+  claim (result is not none) == (@has_room_for(wide) or @has_room_for(narrow))
+  claim if result is some(zone) {
+    zone.is_cut_from(self, if @has_room_for(wide) { wide } else { narrow })
+  }
+
+  for meters in [90.0, 60.0] {
+    return @with_cut_out(handles_round(home, meters, 6)) catch _ { continue }
+  }
+
+  none
+}
+
+spec fn Zone.has_room_for(self, handles: [Point]) -> Bool {
+  Boundary.through(handles) is some(curve) and are_allowed(@boundary, @cut_outs + [curve])
+}
+
+pub fn Zone.without_cut_out(self, index: Size) -> Zone {
+  require index < @cut_outs.size
+  claim result.boundary == @boundary
+  claim result.cut_outs == @cut_outs[..index] + @cut_outs[index + 1..]
+
+  Zone { boundary: @boundary, cut_outs: @cut_outs[..index] + @cut_outs[index + 1..] }
+}

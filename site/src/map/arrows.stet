@@ -4,7 +4,7 @@ import ./paths
 
 pub view Arrows() {
   if advisor.previewed is some(suggestion) {
-    <path class="preview" d={paths.ring(suggestion.boundary.outline)}/>
+    <path class="preview" d={paths.ring(suggestion.zone.curve(suggestion.move.border).outline)}/>
   }
   if advisor.is_fresh {
     for index, suggestion in advisor.suggestions key index {

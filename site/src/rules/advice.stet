@@ -1,9 +1,9 @@
 // Suggests handle moves. Each one is tried in full first, so it does just what it says.
 import json { Json }
-import ./boundary { Boundary }
 import ./gauge { Wish }
 import ./handle_search { Move }
 import ./survey { Minutes, Tally, TimedHome, is_on_time, judge }
+import ./zone { Zone }
 
 // What each kind of mistake costs.
 pub table Priority | label: Str    | late_weight: Int | missed_weight: Int {
@@ -27,44 +27,35 @@ pub fn Priority.cost_of(self, tally: Tally) -> Int {
 
 const most_suggestions = 3
 
-// `boundary` and `tally` are what there will be once the move is made.
-pub data Suggestion { move: Move, boundary: Boundary, tally: Tally }
+// `zone` and `tally` are what there will be once the move is made.
+pub data Suggestion { move: Move, zone: Zone, tally: Tally }
 
 pub fn suggest(
-  boundary: Boundary,
+  zone: Zone,
   homes: [TimedHome],
   promise: Minutes,
   priority: Priority,
 ) -> List<Suggestion> {
-  claim every it in result { after_move(boundary, it.move) == it.boundary }
-
-  // One handle goes from where the move says to where it says, and the others stay where they were.
+  claim every it in result { after_move(zone, it.move) == it.zone }
+  claim every it in result { does_as_it_says(it.move, zone, it.zone) }
+  claim every it in result { it.tally == tally_for(it.zone, homes, promise) }
   claim every it in result {
-    (at, handles) = (it.move.handle, boundary.handles)
-    rest = if it.move.is_new { handles[at..] } else { handles[at + 1..] }
-    it.move.fits(boundary) and it.boundary.handles == handles[..at] + [it.move.to] + rest
-  }
-
-  claim every it in result { it.tally == tally_for(it.boundary, homes, promise) }
-  claim every it in result {
-    priority.cost_of(it.tally) < priority.cost_of(tally_for(boundary, homes, promise))
+    priority.cost_of(it.tally) < priority.cost_of(tally_for(zone, homes, promise))
   }
 
   // Whatever the priority, a suggestion always mends one kind of mistake or the other.
   claim every it in result {
-    it.tally.late < tally_for(boundary, homes, promise).late
-      or it.tally.missed < tally_for(boundary, homes, promise).missed
+    it.tally.late < tally_for(zone, homes, promise).late
+      or it.tally.missed < tally_for(zone, homes, promise).missed
   }
 
-  cost = priority.cost_of(tally_for(boundary, homes, promise))
+  cost = priority.cost_of(tally_for(zone, homes, promise))
   var suggestions = List<Suggestion>()
-  for move in handle_search.propose(boundary, wishes_of(homes, promise, priority)) {
+  for move in handle_search.propose(zone, wishes_of(homes, promise, priority)) {
     if suggestions.any(it => are_alike(it.move, move)) { continue }
-    moved = after_move(boundary, move) else continue
+    moved = after_move(zone, move) else continue
     tally = tally_for(moved, homes, promise)
-    if priority.cost_of(tally) < cost {
-      suggestions.push(Suggestion { move, boundary: moved, tally })
-    }
+    if priority.cost_of(tally) < cost { suggestions.push(Suggestion { move, zone: moved, tally }) }
 
     if suggestions.size == most_suggestions { break }
   }
@@ -72,21 +63,38 @@ pub fn suggest(
   suggestions
 }
 
-fn tally_for(boundary: Boundary, homes: [TimedHome], promise: Minutes) -> Tally {
-  claim result.late == survey.slow_count(homes, boundary.outline, promise)
-  claim result.missed == survey.missed_count(homes, boundary.outline, promise)
-
-  Tally.of(judge(homes, boundary.outline, promise))
+// One handle goes from where the move says to where it says, and the others, on every curve, stay
+// where they were.
+spec fn does_as_it_says(move: Move, before: Zone, after: Zone) -> Bool {
+  if not (move.fits(before) and after.has(move.border)) { return false }
+  (at, handles, moved) = (move.handle, before.curve(move.border).handles, after.curve(move.border))
+  rest = if move.is_new { handles[at..] } else { handles[at + 1..] }
+  moved.handles == handles[..at] + [move.to] + rest
+    and after.boundary == before.boundary_with(move.border, moved)
+    and after.cut_outs == before.cut_outs_with(move.border, moved)
 }
 
-fn after_move(boundary: Boundary, move: Move) -> Boundary? {
-  if not move.is_new { return boundary.with_handle_moved(move.handle, move.to) }
-  (try boundary.with_span_split(move.handle - 1)).with_handle_moved(move.handle, move.to)
+fn tally_for(zone: Zone, homes: [TimedHome], promise: Minutes) -> Tally {
+  claim result.late == survey.slow_count(homes, zone.region(), promise)
+  claim result.missed == survey.missed_count(homes, zone.region(), promise)
+
+  Tally.of(judge(homes, zone.region(), promise))
+}
+
+fn after_move(zone: Zone, move: Move) -> Zone? {
+  drawn = zone.curve(move.border)
+  edited = if move.is_new {
+    (try drawn.with_span_split(move.handle - 1)).with_handle_moved(move.handle, move.to)
+  } else {
+    drawn.with_handle_moved(move.handle, move.to)
+  }
+
+  zone.with_curve(move.border, edited) catch _ { return none }
 }
 
 // Two moves that end close together would mend the same homes.
 fn are_alike(a: Move, b: Move) -> Bool {
-  (a.handle, a.is_new) == (b.handle, b.is_new) or a.to.meters_to(b.to) < 300.0
+  (a.border, a.handle, a.is_new) == (b.border, b.handle, b.is_new) or a.to.meters_to(b.to) < 300.0
 }
 
 fn wishes_of(homes: [TimedHome], promise: Minutes, priority: Priority) -> List<Wish> {

@@ -1,10 +1,12 @@
 import math { pi }
+import ./boundary { Boundary }
 import ./geometry { Point }
+import ./zone { handles_round }
 
 const center = Point { x: 18_000, y: 13_500 }
 
-fn circle(handle_count: Size) -> Boundary {
-  Boundary.circle(center, 1000.0, handle_count) else panic("it fits on the map")
+fn circle(handle_count: Size) -> Zone {
+  Zone(Boundary.circle(center, 1000.0, handle_count) else panic("it fits on the map"))
 }
 
 fn home(meters: F64, angle: F64, seconds: Int?) -> TimedHome {
@@ -12,9 +14,9 @@ fn home(meters: F64, angle: F64, seconds: Int?) -> TimedHome {
 }
 
 test "the nearest handle is sent out for quick homes, however few handles there are" {
-  boundary = circle(each(3, 4, 12, 40))
+  zone = circle(each(3, 4, 12, 40))
   homes = [home(1040.0, -pi / 2.0, 60), home(1060.0, -pi / 2.0, 60)]
-  best = suggest(boundary, homes, 5, :balance)[0]
+  best = suggest(zone, homes, 5, :balance)[0]
   expect not best.move.is_new and best.tally == Tally { served: 2, late: 0, missed: 0, left_out: 0 }
 }
 
@@ -43,10 +45,31 @@ test "a handle is added where no move would do" {
 
   best = suggest(circle(4), pins + List.filled(10, home(1300.0, pi / 4.0, 60)), 5, :balance)[0]
   expect best.move.is_new and best.move.handle == 2 and best.tally.misplaced() == 0
-  expect best.move.from == circle(4).middle_of(1)
+  expect best.move.from == circle(4).boundary.middle_of(1)
 }
 
 test "one far home isn't worth a spike, though a street of them is" {
   expect suggest(circle(40), [home(1400.0, 0.0, 60)], 5, :balance).is_empty()
   expect not suggest(circle(40), List.filled(30, home(1400.0, 0.0, 60)), 5, :balance).is_empty()
+}
+
+fn with_cut_out(zone: Zone, meters_east: F64, radius: F64, handle_count: Size = 6) -> Zone {
+  zone.with_cut_out(handles_round(center.moved(meters_east, 0.0), radius, handle_count))
+}
+
+test "a cut-out's handle is sent out for slow homes, and pulled in past quick ones" {
+  zone = with_cut_out(with_cut_out(circle(12), -500.0, 90.0), 0.0, each(90.0, 150.0), each(3, 6))
+  radius = zone.cut_outs[1].handles[0].meters_to(center)
+  wrong = each(home(radius + 20.0, -pi / 2.0, none), home(radius - 15.0, -pi / 2.0, 60))
+  best = suggest(zone, List.filled(2, wrong), 5, :balance)[0]
+  expect best.move.border == :cut_out(1) and best.tally.misplaced() == 0
+  expect best.zone.boundary == zone.boundary and best.zone.cut_outs[0] == zone.cut_outs[0]
+}
+
+test "the boundary isn't pulled through a cut-out, but still goes as far as it may" {
+  zone = with_cut_out(circle(12), 750.0, 60.0)
+  homes = List.filled(3, home(950.0, 0.0, none))
+    + List.filled(9, home(750.0, 0.0, none))
+    + List.filled(30, home(620.0, 0.0, none))
+  expect suggest(zone, homes, 5, :balance).any(it => it.move.border == :boundary)
 }

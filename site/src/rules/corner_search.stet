@@ -5,6 +5,7 @@
 // the wrong side, the corners near them are nudged, on or off the curve, to win them back.
 import ./gauge { Gauge, Wish }
 import ./geometry { Point, contains, corner_after, corner_before, is_edge_clear, is_on_edge }
+import ./region { Region }
 
 const direction_count = 12
 const nudge_meters = [4.0, 10.0, 22.0, 45.0, 90.0, 180.0]
@@ -18,7 +19,7 @@ type Search { ring: List<Point>, gauge: Gauge }
 // One polygon for each number of corners, from `most` down to 3.
 pub fn simplify(outline: [Point], homes: [Point], most: Int) -> List<List<Point>> {
   wishes = homes.map(place => Wish { place, wants_inside: contains(outline, place) })
-  var search = Search { ring: outline, gauge: Gauge(wishes, outline) }
+  var search = Search { ring: outline, gauge: Gauge(wishes, Region { outer: outline }) }
   var polygons = List<List<Point>>()
   loop {
     if search.ring.size <= most {

@@ -29,7 +29,7 @@ test "the cost is that of judging every home, before and after a corner moves" (
   // A gauge doesn't answer for a home that's right on an edge.
   wishes.retain(wish => not lies_along(ring, wish.place) and not lies_along(changed, wish.place))
 
-  var gauge = Gauge(wishes, ring)
+  var gauge = Gauge(wishes, Region { outer: ring })
   expect gauge.cost == plain_cost(wishes, ring)
   gauge.flip(ring[..3])
   expect gauge.cost_with(changed[..3]) == plain_cost(wishes, changed)

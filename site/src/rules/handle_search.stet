@@ -1,9 +1,10 @@
 // Looks for places where a handle would leave fewer homes on the wrong side. It only proposes, and
 // advice.stet decides.
-import ./boundary { Boundary, most_handles }
+import ./boundary { Boundary }
 import ./curve
 import ./gauge { Gauge, Wish }
 import ./geometry { Point, meters_along }
+import ./zone { Border, Zone }
 
 const direction_count = 12
 const homes_aimed_at = 30
@@ -22,54 +23,64 @@ const price_of_a_handle = 0.9
 const proposals_a_handle = 3
 
 // If `is_new`, the handle is first added, by splitting the span before it.
-pub data Move { handle: Size, is_new: Bool, from: Point, to: Point }
+pub data Move { border: Border = :boundary, handle: Size, is_new: Bool, from: Point, to: Point }
 
 // The words and the arrow start from `from`, so that has to be where the handle really starts.
-pub spec fn Move.fits(self, boundary: Boundary) -> Bool {
-  @to.is_on_map()
+pub spec fn Move.fits(self, zone: Zone) -> Bool {
+  zone.has(@border)
+    and @to.is_on_map()
     and if @is_new {
-      1 <= @handle <= boundary.handles.size
-        and @from == boundary.middle_of(@handle - 1).kept_on_map()
+      1 <= @handle <= zone.curve(@border).handles.size
+        and @from == zone.curve(@border).middle_of(@handle - 1).kept_on_map()
     } else {
-      boundary.handles.get(@handle) == @from
+      zone.curve(@border).handles.get(@handle) == @from
     }
 }
 
 data Proposal { move: Move, worth: F64 }
 
 // The most promising come first.
-pub fn propose(boundary: Boundary, wishes: [Wish]) -> List<Move> {
-  claim every move in result { move.fits(boundary) }
+pub fn propose(zone: Zone, wishes: [Wish]) -> List<Move> {
+  claim every move in result { move.fits(zone) }
 
   var proposals = List<Proposal>()
-  var gauge = Gauge(wishes, boundary.outline)
+  var gauge = Gauge(wishes, zone.region())
   cost = gauge.cost
-  for handle in 0..boundary.handles.size {
-    // The prover can find this by itself, but only after a long search.
-    invariant every it in proposals { it.move.fits(boundary) }
+  for border in zone.borders() {
+    invariant every it in proposals { it.move.fits(zone) }
 
-    proposals.extend(try_places(edit gauge, boundary.handles, handle, false, cost))
+    drawn = zone.curve(border)
+    for handle in 0..drawn.handles.size {
+      // The prover can find this by itself, but only after a long search.
+      invariant every it in proposals { it.move.fits(zone) }
 
-    var split = copy boundary.handles
-    split.insert(handle + 1, boundary.middle_of(handle).kept_on_map())
-    if split.size > most_handles { continue }
-    var split_gauge = Gauge(wishes, curve.trace(split))
-    proposals.extend(try_places(edit split_gauge, split, handle + 1, true, cost))
+      proposals.extend(try_places(edit gauge, zone, border, drawn.handles, handle, false, cost))
+
+      var split = copy drawn.handles
+      split.insert(handle + 1, drawn.middle_of(handle).kept_on_map())
+      if split.size > border.most_handles() { continue }
+      var split_gauge = copy gauge
+      split_gauge.flip_ring(drawn.outline)
+      split_gauge.flip_ring(curve.trace(split))
+      proposals.extend(try_places(edit split_gauge, zone, border, split, handle + 1, true, cost))
+    }
   }
 
   proposals.sorted_by(proposal => -proposal.worth).map(proposal => proposal.move)
 }
 
-// The gauge holds the curve through these handles, and is left as it was.
+// The gauge holds the zone with this border through these handles, and is left as it was.
 fn try_places(
   edit gauge: Gauge,
+  zone: Zone,
+  border: Border,
   handles: [Point],
   handle: Size,
   is_new: Bool,
   cost_to_beat: Int,
 ) -> List<Proposal> {
   claim every it in result {
-    it.move == Move { handle, is_new, from: handles[handle], to: it.move.to.kept_on_map() }
+    it.move == Move { border, handle, is_new, from: handles[handle], to: it.move.to.kept_on_map() }
   }
 
   stretch = stretch_around(handles, handle)
@@ -85,14 +96,27 @@ fn try_places(
     if gain <= 0 { continue }
     price = untidiness(bent) - allowance
     if F64(gain) > price {
-      proposals.push(Proposal { move: Move { handle, is_new, from, to }, worth: F64(gain) - price })
+      proposals.push(Proposal { move: Move { border, handle, is_new, from, to }, worth: F64(gain) - price })
     }
   }
 
   gauge.flip(stretch)
   proposals.sort_by(proposal => -proposal.worth)
-  proposals.truncate(proposals_a_handle)
-  proposals
+  var kept = List<Proposal>()
+  for proposal in proposals {
+    if kept.size == proposals_a_handle { break }
+    trial[handle] = proposal.move.to
+
+    // Among cut-outs there's so little room that all of a handle's reserve might be refused.
+    if zone.cut_outs.is_empty() or allows(zone, border, trial) { kept.push(proposal) }
+  }
+
+  kept
+}
+
+fn allows(zone: Zone, border: Border, handles: [Point]) -> Bool {
+  _ = zone.with_curve(border, Boundary.through(handles)) catch _ { return false }
+  true
 }
 
 // What a stretch of the curve costs in length and in sharp turns, counted in homes.

@@ -1,6 +1,7 @@
-// Judges each home by whether it's inside the boundary, and whether a rider gets there in time.
+// Judges each home by whether it's in the zone, and whether a rider gets there in time.
 import ../town/town { Home }
-import ./geometry { Point, contains }
+import ./geometry { Point }
+import ./region { Region }
 import ./rides { Leg, Rides }
 
 // The longest ride that the service promises.
@@ -39,10 +40,10 @@ table verdict_for(is_inside: Bool, is_quick: Bool) -> Verdict {
   false | false => :left_out
 }
 
-pub fn judge(homes: [TimedHome], outline: [Point], promise: Minutes) -> List<Verdict> {
+pub fn judge(homes: [TimedHome], area: Region, promise: Minutes) -> List<Verdict> {
   claim result.size == homes.size
   claim every i, home in homes {
-    (result[i] is :served | :late) == contains(outline, home.place)
+    (result[i] is :served | :late) == area.includes(home.place)
       and (result[i] is :served | :missed) == is_on_time(home.seconds, promise)
   }
 
@@ -51,7 +52,7 @@ pub fn judge(homes: [TimedHome], outline: [Point], promise: Minutes) -> List<Ver
     if home.seconds is none { result[i] is :late | :left_out }
   }
 
-  homes.map(home => verdict_for(contains(outline, home.place), is_on_time(home.seconds, promise)))
+  homes.map(home => verdict_for(area.includes(home.place), is_on_time(home.seconds, promise)))
 }
 
 // No order is promised that a rider couldn't deliver: a home that's on time has a real route.
@@ -104,12 +105,12 @@ pub fn Tally.of(verdicts: [Verdict]) -> Tally {
   }
 }
 
-pub spec fn slow_count(homes: [TimedHome], outline: [Point], promise: Minutes) -> Int {
-  homes.count(home => contains(outline, home.place) and not is_on_time(home.seconds, promise))
+pub spec fn slow_count(homes: [TimedHome], area: Region, promise: Minutes) -> Int {
+  homes.count(home => area.includes(home.place) and not is_on_time(home.seconds, promise))
 }
 
-pub spec fn missed_count(homes: [TimedHome], outline: [Point], promise: Minutes) -> Int {
-  homes.count(home => not contains(outline, home.place) and is_on_time(home.seconds, promise))
+pub spec fn missed_count(homes: [TimedHome], area: Region, promise: Minutes) -> Int {
+  homes.count(home => not area.includes(home.place) and is_on_time(home.seconds, promise))
 }
 
 pub fn Tally.misplaced(self) -> Int { @late + @missed }

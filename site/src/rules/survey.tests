@@ -2,7 +2,7 @@ import ./geometry { Coordinate }
 
 fn at(x: Coordinate, y: Coordinate) -> Point { Point { x, y } }
 
-const square = [at(0, 0), at(10, 0), at(10, 10), at(0, 10)]
+const square = Region { outer: [at(0, 0), at(10, 0), at(10, 10), at(0, 10)] }
 
 fn verdicts(place: Point, times: [Int?]) -> List<Verdict> {
   judge(times.map(seconds => TimedHome { place, seconds }), square, 5)
@@ -15,6 +15,15 @@ test "a ride of exactly the promise is on time, and one a second longer isn't" {
 
 test "a home that can't be reached is late if it's included" {
   expect verdicts(at(5, 5), [none]) == [:late] and verdicts(at(15, 5), [none]) == [:left_out]
+}
+
+test "a home in a hole is excluded, and one that's right on its ring isn't" {
+  holed = Region { ..square, holes: [[at(2, 2), at(8, 2), at(5, 8)]] }
+  homes = [at(5, 4), at(5, 2)].flat_map(place => [
+    TimedHome { place, seconds: 60 },
+    TimedHome { place, seconds: none },
+  ])
+  expect judge(homes, holed, 5) == [:missed, :left_out, :served, :late]
 }
 
 test "a home next door to the kitchen is late if the road goes the long way round" {

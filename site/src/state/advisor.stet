@@ -1,19 +1,19 @@
 // Keeps the suggestions up to date, and applies them.
 import widgets/toasts
 import ../rules/advice { Priority, Suggestion }
-import ../rules/boundary { Boundary }
 import ../rules/survey { Minutes, Tally, TimedHome }
+import ../rules/zone { Zone }
 import ./background
 import ./editing
 import ./session
 
-data Question { boundary: Boundary, homes: List<TimedHome>, promise: Minutes, priority: Priority }
+data Question { zone: Zone, homes: List<TimedHome>, promise: Minutes, priority: Priority }
 
 // An answer is kept with its question, so that it's never applied to any other plan.
 data Answer { question: Question, tally: Tally, suggestions: List<Suggestion> }
 
 live question = Question {
-  boundary: session.boundary,
+  zone: session.zone,
   homes: session.homes,
   promise: session.promise,
   priority: session.priority,
@@ -44,7 +44,7 @@ task think {
   await sleep(60ms)
   (asked, tally) = (@question, session.tally)
   found = await background.run(
-    () => advice.suggest(asked.boundary, asked.homes, asked.promise, asked.priority)
+    () => advice.suggest(asked.zone, asked.homes, asked.promise, asked.priority)
   )
   @answer = Answer { question: asked, tally, suggestions: found }
 }
@@ -58,7 +58,7 @@ pub fn point_away_from(index: Size) {
 pub fn apply(index: Size) {
   editing.let_go()
   if not @is_fresh { return }
-  session.reshape((@suggestions.get(index) else return).boundary)
+  session.reshape((@suggestions.get(index) else return).zone.boundary)
   session.settle()
 }
 
@@ -76,7 +76,7 @@ pub action improve() {
     if session.current != expected or editing.held is not none { return }
     best = @suggestions.first() else break
     editing.choose_handle(none)
-    session.reshape(best.boundary)
+    session.reshape(best.zone.boundary)
     session.settle(run: :fit)
     move_count += 1
   }

@@ -10,6 +10,7 @@ import ../rules/boundary { Boundary }
 import ../rules/plan { Kitchens, Plan }
 import ../rules/polygon { CornerLimit }
 import ../rules/survey { Minutes, Tally }
+import ../rules/zone { Zone }
 import ../town/builder
 import ./editing
 import ./keeper
@@ -29,6 +30,7 @@ var open_run: Run? = none
 // Each part of the plan is named by itself, so that moving a handle doesn't rebuild the town.
 pub live seed = @current.seed
 pub live boundary = @current.boundary
+pub live zone = Zone(@boundary)
 live kitchen_sites = @current.kitchens
 pub live closed_bridges = @current.closed_bridges
 pub live promise = @current.promise
@@ -38,7 +40,7 @@ pub live corner_limit = @current.corner_limit
 pub live town = builder.build(@seed)
 pub live rides = @town.rides_from(@kitchen_sites, @closed_bridges)
 pub live homes = survey.time_homes(@town.homes, @rides)
-pub live verdicts = survey.judge(@homes, @boundary.outline, @promise)
+pub live verdicts = survey.judge(@homes, @zone.region(), @promise)
 pub live tally = Tally.of(@verdicts)
 
 // A kitchen stands at the junction that its rides start from, wherever a saved plan puts it.

@@ -8,6 +8,8 @@ pub fn line(points: [Point]) -> Text {
 
 pub fn ring(points: [Point]) -> Text { line(points) + "Z" }
 
+pub fn rings(all: [List<Point>]) -> Text { all.map(points => ring(points)).join("") }
+
 pub fn lines(courses: [List<Point>]) -> Text { courses.map(course => line(course)).join("") }
 
 // Draws a shape, given in relative commands, at each point.

@@ -113,7 +113,7 @@ view Comparison(chosen: Polygon, text: Str) {
 }
 
 fn outcome(chosen: Polygon) -> Text {
-  opening = "With {chosen.corners.size} corners"
+  opening = "With {chosen.region.corner_count()} corners"
   if chosen.changed_count() == 0 {
     return "{opening}, the polygon includes exactly the same homes as the curve."
   }

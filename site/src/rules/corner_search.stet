@@ -1,11 +1,12 @@
-// Simplifies a curve into polygons that keep as many homes on the same side as they can. It only
+// Simplifies a zone into polygons that keep as many homes on the same side as they can. It only
 // proposes, and polygon.stet decides.
 //
 // Corners are cut one at a time, always the one that's missed least. Whenever that puts homes on
-// the wrong side, the corners near them are nudged, on or off the curve, to win them back.
+// the wrong side, the corners near them are nudged, on or off the curve, to win them back. A hole
+// is filled in once that does better than cutting as many corners elsewhere.
 import ./gauge { Gauge, Wish }
-import ./geometry { Point, contains, corner_after, corner_before, is_edge_clear, is_on_edge }
-import ./region { Region }
+import ./geometry { Point, corner_after, corner_before, is_edge_clear, is_on_edge }
+import ./region { Region, lie_apart, lies_inside }
 
 const direction_count = 12
 const nudge_meters = [4.0, 10.0, 22.0, 45.0, 90.0, 180.0]
@@ -13,41 +14,73 @@ const nudge_meters = [4.0, 10.0, 22.0, 45.0, 90.0, 180.0]
 // An edge that runs right through a home only has to miss it by a hair.
 const sidestep_meters = [0.2, 0.5]
 
-// The gauge always holds the ring, and the ring is always simple.
-type Search { ring: List<Point>, gauge: Gauge }
+// The outer ring comes first. The gauge always holds the rings, each ring is always simple, and the
+// holes are always inside the outer ring and clear of each other.
+type Search { rings: List<List<Point>>, gauge: Gauge }
 
-// One polygon for each number of corners, from `most` down to 3.
-pub fn simplify(outline: [Point], homes: [Point], most: Int) -> List<List<Point>> {
-  wishes = homes.map(place => Wish { place, wants_inside: contains(outline, place) })
-  var search = Search { ring: outline, gauge: Gauge(wishes, Region { outer: outline }) }
-  var polygons = List<List<Point>>()
-  loop {
-    if search.ring.size <= most {
-      search.polish()
-      for corner in 0..search.ring.size { search.sidestep(corner, homes) }
-      polygons.push(search.ring)
+data Corner { ring: Int, index: Int }
+
+// At most one polygon for each number of corners, from `most` down to 3.
+pub fn simplify(zone: Region, homes: [Point], most: Int) -> List<Region> {
+  wishes = homes.map(place => Wish { place, wants_inside: zone.includes(place) })
+
+  // The searches that have come down to each number of corners. Only the best of them goes on.
+  var waiting = List.filled(zone.corner_count() + 1, List<Search>())
+  waiting[zone.corner_count()].push(Search { rings: zone.rings(), gauge: Gauge(wishes, zone) })
+  var polygons = List<Region>()
+  for count in reverse 3..waiting.size {
+    var rivals = replace(edit waiting[count], [])
+    if count <= most {
+      for edit rival in rivals { rival.tidy(homes) }
     }
 
-    if not search.cut_a_corner() { return polygons }
+    var search = rivals.min_by(it => (it.gauge.cost, -it.rings.size)) else continue
+    found = Region { outer: search.rings[0], holes: search.rings[1..] }
+
+    // A hole may leave no room to step round a home, and a polygon with fewer corners then serves.
+    if count <= most and (found.holes.is_empty() or not homes.any(home => found.touches(home))) {
+      polygons.push(found)
+    }
+
+    corner = search.corner_to_cut()
+    if (count <= most or corner is none) and search.hole_to_fill() is some(hole) {
+      waiting[count - search.rings[hole].size].push(search.without_hole(hole))
+    }
+
+    search.cut(corner else continue)
+    waiting[count - 1].push(search)
   }
+
+  polygons
 }
 
+fn Search.corners(self) -> List<Corner> {
+  var corners = List<Corner>()
+  for ring, points in @rings {
+    for index in 0..points.size { corners.push(Corner { ring, index }) }
+  }
+
+  corners
+}
+
+fn Search.place_of(self, corner: Corner) -> Point { @rings[corner.ring][corner.index] }
+
 // The two edges that meet at a corner, if it were at this place.
-fn Search.bend(self, corner: Int, place: Point) -> [Point; 3] {
-  [corner_before(@ring, corner), place, corner_after(@ring, corner)]
+fn Search.bend(self, corner: Corner, place: Point) -> [Point; 3] {
+  ring = @rings[corner.ring]
+  [corner_before(ring, corner.index), place, corner_after(ring, corner.index)]
 }
 
 // The triangle that cutting a corner would add or take away, as a closed path.
-fn Search.ear(self, corner: Int) -> [Point; 4] {
-  before = corner_before(@ring, corner)
-  [before, @ring[corner], corner_after(@ring, corner), before]
+fn Search.ear(self, corner: Corner) -> [Point; 4] {
+  [before, place, after] = @bend(corner, @place_of(corner))
+  [before, place, after, before]
 }
 
-// Among the corners that cost the same, the one with the smallest ear goes.
-fn Search.cut_a_corner(edit self) -> Bool {
-  if @ring.size <= 3 { return false }
-  var best: (Int, Int)? = none
-  for corner in List.filled_by(@ring.size, it => it).sorted_by(it => area_of(@ear(it))) {
+// Among the corners that cost the same, it's the one with the smallest ear.
+fn Search.corner_to_cut(edit self) -> Corner? {
+  var best: (Corner, Int)? = none
+  for corner in @corners().sorted_by(it => area_of(@ear(it))) {
     cost = @gauge.cost_with(@ear(corner))
     if best is some((_, least)) and least <= cost { continue }
     if not @can_cut(corner) { continue }
@@ -55,25 +88,57 @@ fn Search.cut_a_corner(edit self) -> Bool {
     if cost <= @gauge.cost { break }
   }
 
-  (corner, _) = best else return false
-  @gauge.flip(@ear(corner))
-  _ = @ring.remove(corner)
-  true
+  best.map(it => it.0)
 }
 
 fn area_of(ear: [Point]) -> Int { geometry.turn(ear[0], ear[1], ear[2]).abs() }
 
-fn Search.can_cut(self, corner: Int) -> Bool {
-  rest = @ring[..corner] + @ring[corner + 1..]
-  is_edge_clear(rest, (corner - 1).floor_mod(rest.size))
+fn Search.can_cut(self, corner: Corner) -> Bool {
+  rest = @rings[corner.ring][..corner.index] + @rings[corner.ring][corner.index + 1..]
+  rest.size >= 3
+    and is_edge_clear(rest, (corner.index - 1).floor_mod(rest.size))
+    and @has_room_for(corner.ring, rest)
+}
+
+// Whether the ring, if it had these corners, would keep to its side of all the others.
+fn Search.has_room_for(self, ring: Int, corners: [Point]) -> Bool {
+  if ring == 0 { return @rings[1..].all(hole => lies_inside(hole, corners)) }
+  for other in 1..@rings.size {
+    if other != ring and not lie_apart(@rings[other], corners) { return false }
+  }
+
+  lies_inside(corners, @rings[0])
+}
+
+fn Search.cut(edit self, corner: Corner) {
+  @gauge.flip(@ear(corner))
+  _ = @rings[corner.ring].remove(corner.index)
+}
+
+// The hole that wins the fewest homes for each of its corners.
+fn Search.hole_to_fill(self) -> Int? {
+  List
+    .filled_by(@rings.size - 1, index => index + 1)
+    .min_by(hole => 1000 * (@without_hole(hole).gauge.cost - @gauge.cost) / @rings[hole].size)
+}
+
+fn Search.without_hole(self, hole: Int) -> Search {
+  var filled = copy self
+  filled.gauge.flip_ring(filled.rings.remove(hole))
+  filled
+}
+
+fn Search.tidy(edit self, homes: [Point]) {
+  @polish()
+  for corner in @corners() { @sidestep(corner, homes) }
 }
 
 fn Search.polish(edit self) {
   while @gauge.cost > 0 {
     cost = @gauge.cost
     wrong = @gauge.wrong_places()
-    for corner in 0..@ring.size {
-      if wrong.any(home => is_near(home, @bend(corner, @ring[corner]))) { @nudge(corner) }
+    for corner in @corners() {
+      if wrong.any(home => is_near(home, @bend(corner, @place_of(corner)))) { @nudge(corner) }
     }
 
     if @gauge.cost == cost { return }
@@ -90,8 +155,8 @@ fn is_near(home: Point, points: [Point]) -> Bool {
 }
 
 // Moves a corner to the nearest of the places that cost least.
-fn Search.nudge(edit self, corner: Int) {
-  start = @ring[corner]
+fn Search.nudge(edit self, corner: Corner) {
+  start = @place_of(corner)
   var best = start, least = @gauge.cost
   @gauge.flip(@bend(corner, start))
   for place in start.circles(nudge_meters, direction_count) {
@@ -99,13 +164,13 @@ fn Search.nudge(edit self, corner: Int) {
     if cost < least and @can_move(corner, place) { (best, least) = (place, cost) }
   }
 
-  @ring[corner] = best
+  @rings[corner.ring][corner.index] = best
   @gauge.flip(@bend(corner, best))
 }
 
 // Moves a corner so that its edges touch as few homes as they can, and then cost as little.
-fn Search.sidestep(edit self, corner: Int, homes: [Point]) {
-  start = @ring[corner]
+fn Search.sidestep(edit self, corner: Corner, homes: [Point]) {
+  start = @place_of(corner)
   var best = start, least = (@touched_count(corner, start, homes), @gauge.cost)
   if least.0 == 0 { return }
   @gauge.flip(@bend(corner, start))
@@ -114,17 +179,19 @@ fn Search.sidestep(edit self, corner: Int, homes: [Point]) {
     if harm < least and @can_move(corner, place) { (best, least) = (place, harm) }
   }
 
-  @ring[corner] = best
+  @rings[corner.ring][corner.index] = best
   @gauge.flip(@bend(corner, best))
 }
 
-fn Search.touched_count(self, corner: Int, place: Point, homes: [Point]) -> Int {
-  (before, after) = (corner_before(@ring, corner), corner_after(@ring, corner))
+fn Search.touched_count(self, corner: Corner, place: Point, homes: [Point]) -> Int {
+  [before, _, after] = @bend(corner, place)
   homes.count(home => is_on_edge(home, before, place) or is_on_edge(home, place, after))
 }
 
-fn Search.can_move(self, corner: Int, to: Point) -> Bool {
-  var moved = copy @ring
-  moved[corner] = to
-  is_edge_clear(moved, corner) and is_edge_clear(moved, (corner - 1).floor_mod(moved.size))
+fn Search.can_move(self, corner: Corner, to: Point) -> Bool {
+  var moved = copy @rings[corner.ring]
+  moved[corner.index] = to
+  is_edge_clear(moved, corner.index)
+    and is_edge_clear(moved, (corner.index - 1).floor_mod(moved.size))
+    and @has_room_for(corner.ring, moved)
 }

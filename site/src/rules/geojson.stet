@@ -34,6 +34,13 @@ fn position_of(point: Point) -> Position {
   (Degrees.units(point.x), Degrees.units(map_height - point.y))
 }
 
+// A ring ends with its first corner again.
+fn closed(corners: [Point]) -> List<Position> {
+  claim goes_around(result, corners)
+
+  (corners + corners.first_items(1)).map(position_of)
+}
+
 fn changed(home: Home) -> ChangedHome {
   ChangedHome { address: home.address, position: position_of(home.place) }
 }
@@ -58,8 +65,9 @@ spec fn Feature.describes(self, polygon: Polygon, town_name: Str, promise: Minut
 
   @kind == "Feature"
     and @geometry.kind == "Polygon"
-    and @geometry.coordinates.size == 1
-    and goes_around(@geometry.coordinates[0], polygon.corners)
+    and @geometry.coordinates.size == 1 + polygon.region.holes.size
+    and goes_around(@geometry.coordinates[0], polygon.region.outer)
+    and (every i, hole in polygon.region.holes { goes_around(@geometry.coordinates[i + 1], hole) })
     and names_each(@properties.homes_added, polygon.added)
     and names_each(@properties.homes_dropped, polygon.dropped)
     and @properties.same_homes_as_curve == (polygon.added.is_empty() and polygon.dropped.is_empty())
@@ -78,8 +86,6 @@ pub fn write(polygon: Polygon, town_name: Str, promise: Minutes) -> Text {
 fn feature_for(polygon: Polygon, town_name: Str, promise: Minutes) -> Feature {
   claim result.describes(polygon, town_name, promise)
 
-  // A ring ends with its first corner again.
-  ring = (polygon.corners + polygon.corners.first_items(1)).map(position_of)
   properties = Properties {
     town: town_name,
     longest_ride_minutes: promise,
@@ -91,6 +97,9 @@ fn feature_for(polygon: Polygon, town_name: Str, promise: Minutes) -> Feature {
   Feature {
     kind: "Feature",
     properties,
-    geometry: Geometry { kind: "Polygon", coordinates: [ring] },
+    geometry: Geometry {
+      kind: "Polygon",
+      coordinates: polygon.region.rings().map(ring => closed(ring)),
+    },
   }
 }

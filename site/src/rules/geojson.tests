@@ -1,7 +1,9 @@
+import ./region { Region }
+
 test "a polygon is written north up, closed, and with its changed homes" {
   corners = [Point { x: 0, y: 27_000 }, Point { x: 36_001, y: 27_005 }, Point { x: -7, y: 0 }]
   added = [Home { address: "3 Elm Street", place: Point { x: 1200, y: 26_000 }, spot: 0 }]
-  written = write(Polygon { corners, added, dropped: [] }, "Oxwick", 5)
+  written = write(Polygon { region: Region { outer: corners }, added, dropped: [] }, "Oxwick", 5)
   expect written.words().list().join("")
     == `{"type":"Feature","properties":{"town":"Oxwick","longest_ride_minutes":5,`
       + `"same_homes_as_curve":false,`
@@ -10,13 +12,36 @@ test "a polygon is written north up, closed, and with its changed homes" {
       + `[-0.000007,0.027000],[0.000000,0.000000]]]}}`
 }
 
+test "each hole follows the outer ring, and is closed too" {
+  triangles = [0, 10, 20].map(left => [(0, 0), (0, 5), (5, 0)].map(((x, y)) => Point {
+    x: left + x,
+    y: 27_000 - y,
+  }))
+
+  region = Region { outer: triangles[0], holes: triangles[1..] }
+  written = write(Polygon { region, added: [], dropped: [] }, "Oxwick", 5)
+  expect written.words()
+    .list()
+    .join("")
+    .ends_with(
+      `[[[0.000000,0.000000],[0.000000,0.000005],[0.000005,0.000000],[0.000000,0.000000]],`
+        + `[[0.000010,0.000000],[0.000010,0.000005],[0.000015,0.000000],[0.000010,0.000000]],`
+        + `[[0.000020,0.000000],[0.000020,0.000005],[0.000025,0.000000],[0.000020,0.000000]]]}}`
+    )
+}
+
 test "every home is written, even if more change sides than any town has" {
   homes = List.filled_by(3000, i => {
     Home { address: "{i} \"Élm\" Street", place: Point { x: i, y: 27_000 - 2 * i }, spot: 0 }
   })
 
   corners = [Point { x: 0, y: 0 }, Point { x: 0, y: 9 }, Point { x: 9, y: 0 }]
-  polygon = Polygon { corners, added: homes[..1400], dropped: homes[1400..] }
+  polygon = Polygon {
+    region: Region { outer: corners },
+    added: homes[..1400],
+    dropped: homes[1400..],
+  }
+
   file = json.parse(write(polygon, "Oxwick", 15))
   for (name, expected) in [("homes_added", polygon.added), ("homes_dropped", polygon.dropped)] {
     listed = file.at("properties").at(name).items().map(it => {

@@ -1,35 +1,35 @@
 // Keeps the polygon up to date while the Export tab is open.
 import ../rules/geojson
-import ../rules/geometry { Point }
 import ../rules/polygon { Draft }
+import ../rules/zone { Zone }
 import ./background
 import ./editing
 import ./panel_tab
 import ./session
 
-// The drafts are kept with the town and the curve that they're for.
-data Drafted { seed: Int, outline: List<Point>, drafts: List<Draft> }
+// The drafts are kept with the town and the zone that they're for.
+data Drafted { seed: Int, zone: Zone, drafts: List<Draft> }
 
 var drafted: Drafted? = none
 
 live is_fresh = @drafted is some(known)
   and known.seed == session.seed
-  and known.outline == session.boundary.outline
+  and known.zone == session.zone
 
 pub live drafts: List<Draft> = if @is_fresh { @drafted?.drafts else [] } else { [] }
 
 pub live chosen =
-  polygon.choose(@drafts, session.corner_limit, session.boundary.outline, session.town.homes)
+  polygon.choose(@drafts, session.corner_limit, session.zone.region(), session.town.homes)
 
 pub live file_name = "{session.town.name.lower_ascii()}-delivery-zone.geojson"
 pub live file_text = @chosen.map(found => geojson.write(found, session.town.name, session.promise))
 
 task simplify {
   run while panel_tab.open == :export and editing.held is none
-  restart on session.seed, session.boundary
+  restart on session.seed, session.zone
 
   if @is_fresh { return }
-  (seed, outline, homes) = (session.seed, session.boundary.outline, session.town.homes)
-  found = await background.run(() => polygon.draft(outline, homes))
-  @drafted = Drafted { seed, outline, drafts: found }
+  (seed, zone, homes) = (session.seed, session.zone, session.town.homes)
+  found = await background.run(() => polygon.draft(zone.region(), homes))
+  @drafted = Drafted { seed, zone, drafts: found }
 }

@@ -18,7 +18,14 @@ pub fn open_with(plan: Plan) -> BrowserTab {
 
 // The points that a path moves or draws straight to, leaving out each mark's own shape.
 pub fn drawn_points(tab: BrowserTab, selector: Str) -> List<Point> {
-  commands = tab.attribute(css(selector), "d") else panic("{selector} has no path")
+  points_in(path_of(tab, selector))
+}
+
+fn path_of(tab: BrowserTab, selector: Str) -> Text {
+  tab.attribute(css(selector), "d") else panic("{selector} has no path")
+}
+
+fn points_in(commands: Str) -> List<Point> {
   pieces = commands.replace("L", "M")
   pieces.split('M').list().filter_map(piece => {
     (x, rest) = piece.cut(' ')
@@ -26,6 +33,19 @@ pub fn drawn_points(tab: BrowserTab, selector: Str) -> List<Point> {
     digits = y[..y.skip(0, ascii_set("-0123456789"))]
     Point { x: try x.to_int(), y: try digits.to_int() }
   })
+}
+
+// The rings of a path that has several, each of which ends with a Z.
+pub fn drawn_rings(tab: BrowserTab, selector: Str) -> List<List<Point>> {
+  path_of(tab, selector).split('Z').list().filter(it => not it.is_empty()).map(it => points_in(it))
+}
+
+// The curves of the cut-outs, oldest first.
+pub fn drawn_cut_outs(tab: BrowserTab) -> List<List<Point>> {
+  List.filled_by(
+    tab.count(css(".cut-out")),
+    index => drawn_points(tab, ":nth-child({index + 1} of .cut-out)"),
+  )
 }
 
 // Each home's riding time, by the graph library's search and with the speeds written out again.
@@ -72,14 +92,54 @@ pub fn is_encircled(ring: [Point], point: Point) -> Bool {
   angle.abs() > pi
 }
 
-// The verdicts for the curve that's on the screen, and the rest of this plan.
+// A point is on an edge if the ends lie in opposite directions from it, or it's at one of them.
+pub fn lies_on(ring: [Point], point: Point) -> Bool {
+  for index, from in ring {
+    to = ring[(index + 1) % ring.size]
+    (ax, ay, bx, by) = (from.x - point.x, from.y - point.y, to.x - point.x, to.y - point.y)
+    if ax * by == ay * bx and ax * bx + ay * by <= 0 { return true }
+  }
+
+  false
+}
+
+pub fn is_within(outer: [Point], holes: [List<Point>], point: Point) -> Bool {
+  is_encircled(outer, point) and holes.all(hole => lies_on(hole, point) or not is_encircled(hole, point))
+}
+
+// The ticket that brought in cut-outs made them at these homes of Everbridge.
+pub const the_five: List<Text> = [
+  "42 Mason Lane", "74 Chestnut Street", "59 Juniper Street", "43 Glover Lane", "35 Potter Lane",
+]
+
+pub fn place_of(address: Str) -> Point {
+  builder.build(1).homes.first_where(home => home.address == address)?.place
+    else panic("Everbridge has no {address}")
+}
+
+// The starting plan, with a cut-out at each of these homes.
+pub fn plan_cut_at(addresses: [Text]) -> Plan {
+  var zone = Plan(1).zone()
+  for address in addresses {
+    zone = zone.with_cut_out_round(place_of(address)) else panic("{address} has no room")
+  }
+
+  Plan(1).with_zone(zone)
+}
+
+// Slow, missed, served and left out.
+pub fn scores(tab: BrowserTab) -> List<Int> {
+  [Verdict.late, Verdict.missed, Verdict.served, Verdict.left_out].map(verdict => score(tab, verdict))
+}
+
+// The verdicts for the curves that are on the screen, and the rest of this plan.
 pub fn expected_verdicts(tab: BrowserTab, plan: Plan) -> List<Verdict> {
-  outline = drawn_points(tab, ".outline")
+  (outline, cut_outs) = (drawn_points(tab, ".outline"), drawn_cut_outs(tab))
   times = expected_seconds(plan)
   var verdicts = List<Verdict>()
   for index, home in builder.build(plan.seed).homes {
     is_quick = (times[index] else 1_000_000) <= 60 * plan.promise
-    verdicts.push(match (is_encircled(outline, home.place), is_quick) {
+    verdicts.push(match (is_within(outline, cut_outs, home.place), is_quick) {
       (true, true) => :served
       (true, false) => :late
       (false, true) => :missed

@@ -9,7 +9,10 @@ pub view ExportLayer() {
   if exporter.chosen is some(chosen) {
     changed = (chosen.added + chosen.dropped).map(home => home.place)
     <path class="polygon" d={paths.rings(chosen.region.rings())}/>
-    <path class="corners" d={paths.marks(chosen.region.rings().flat_map(ring => ring), corner_shape)}/>
+    <path
+      class="corners"
+      d={paths.marks(chosen.region.rings().flat_map(ring => ring), corner_shape)}
+    />
     <path class="changed" d={paths.marks(changed, ring_shape)}/>
   }
 }

@@ -39,3 +39,8 @@
 
 .adder:hover { background: var(--ink); color: var(--card) }
 .adder.unused { opacity: 0; pointer-events: none }
+
+/* A cut-out's handles are about 33 m wide, so that they leave its homes in view at any zoom. */
+.slight { --size: clamp(5px, var(--sheet-width) * var(--zoom) / 120, 15px); width: var(--size); height: var(--size) }
+.slight { min-width: 0; border-width: 1px; box-shadow: none; font-size: var(--size) }
+.slight::before { inset: -5px }

@@ -1,35 +1,49 @@
-// The handles on the boundary, and the buttons between them that add more.
-import ../rules/boundary { most_handles }
+// The handles on the boundary and the cut-outs, and the buttons between them that add more.
 import ../rules/geometry { Point }
-import ../state/editing
+import ../rules/zone { Border }
+import ../state/editing { Handle }
 import ../state/session
 import ./pin { Pin }
 
-// On a shorter span, the button would cover the handles.
-const least_span_meters = 190.0
+// On a shorter span of the boundary, the button would cover the handles. A cut-out's are smaller,
+// so it has a button wherever there's room for a handle.
+fn least_span_meters(border: Border) -> F64 {
+  if border == :boundary { 190.0 } else { 100.0 }
+}
 
+// What follows the word "handle", as in "3 of cut-out 2".
+pub fn name_of(handle: Handle) -> Text {
+  :cut_out(index) = handle.border else return "{handle.index + 1}"
+  "{handle.index + 1} of cut-out {index + 1}"
+}
+
+// Every + comes before every handle, so that none covers one.
 pub view Handles() {
-  live handles = session.boundary.handles
-
-  for span, handle in @handles key span {
-    has_room = @handles.size < most_handles
-      and handle.meters_to(geometry.corner_after(@handles, span)) >= least_span_meters
-    <Pin at={session.boundary.middle_of(span).kept_on_map()}>
-      <Adder span={span} has_room={has_room}/>
-    </Pin>
+  for border in session.zone.borders() key border {
+    curve = session.zone.curve(border)
+    for span, handle in curve.handles key span {
+      has_room = curve.handles.size < border.most_handles()
+        and handle.meters_to(geometry.corner_after(curve.handles, span))
+          >= least_span_meters(border)
+      <Pin at={curve.middle_of(span).kept_on_map()}>
+        <Adder border={border} span={span} has_room={has_room}/>
+      </Pin>
+    }
   }
-  for index, handle in @handles key index {
-    <Pin at={handle}><Handle index={index} place={handle}/></Pin>
+  for border in session.zone.borders() key border {
+    for index, place in session.zone.curve(border).handles key index {
+      <Pin at={place}><Grip handle={Handle { border, index }} place={place}/></Pin>
+    }
   }
 }
 
-view Handle(index: Size, place: Point) {
+view Grip(handle: Handle, place: Point) {
   fn press_key(event: KeyEvent) {
     if event.key == "Delete" or event.key == "Backspace" {
-      if not event.repeat { editing.remove_handle(index) }
+      if not event.repeat { editing.remove_handle(handle) }
     } else if pin.take_arrow(event) is some(angle) {
       editing.nudge(
-        :handle(index),
+        :handle(handle),
         place.moved(if event.shift { 100.0 } else { 20.0 }, angle),
         event,
       )
@@ -37,32 +51,34 @@ view Handle(index: Size, place: Point) {
   }
 
   <button
-    id="handle-{index}"
+    id={handle.element_id()}
     class="plain handle"
-    class.chosen={editing.chosen_handle == index}
-    class.refused={editing.is_blocked and editing.held == :handle(index)}
-    aria-label="Handle {index + 1}"
-    on.focus={if editing.held is none { editing.choose_handle(index) }}
+    class.slight={handle.border != :boundary}
+    class.chosen={editing.chosen_handle == handle}
+    class.refused={editing.why_blocked is not none and editing.held == :handle(handle)}
+    aria-label="Handle {name_of(handle)}"
+    on.focus={if editing.held is none { editing.choose_handle(handle) }}
     on.pointerdown={editing.grab_handle(event)}
     on.pointermove={}
     on.dblclick={editing.double_click(event)}
     on.keydown={press_key(event)}
   >
-    "{index + 1}"
+    if handle.border == :boundary { "{handle.index + 1}" }
   </button>
 }
 
 // It stays on the page even with no room, since it may be holding the pointer for a drag.
-view Adder(span: Size, has_room: Bool) {
+view Adder(border: Border, span: Size, has_room: Bool) {
   <button
     class="plain adder"
+    class.slight={border != :boundary}
     class.unused={not has_room}
     tabindex={if has_room { 0 } else { -1 }}
     aria-hidden={not has_room}
-    aria-label="Add a handle after handle {span + 1}"
-    on.pointerdown={editing.grab_span(span, event)}
+    aria-label="Add a handle after handle {name_of(Handle { border, index: span })}"
+    on.pointerdown={editing.grab_span(border, span, event)}
     on.pointermove={}
-    on.click={if event.click_count == 0 { editing.add_handle(span) }}
+    on.click={if event.click_count == 0 { editing.add_handle(border, span) }}
   >
     "+"
   </button>

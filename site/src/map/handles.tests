@@ -1,7 +1,11 @@
 import test_tabs { css, open_tab, role }
-import ../helpers { drawn_points, expect_homes_judged, handle_place, point_to, pull }
+import ../helpers {
+  drawn_cut_outs, drawn_points, open_with, place_of, plan_cut_at, scores, the_five,
+  expect_homes_judged, handle_place, point_to, pull,
+}
 import ../rules/boundary { Boundary }
 import ../rules/plan { Plan }
+import ../rules/zone { handles_round }
 
 with test_tabs
 
@@ -175,4 +179,106 @@ test "a key on a handle either changes the boundary or says why not, and never b
   is_refused = drawn_points(tab, ".outline") == cramped_plan().boundary.outline
   expect is_refused
     == ["can’t cross itself", "needs at least"].any(reason => tab.has_text(css("body"), reason))
+}
+
+const why_not_inside = "A cut-out has to stay inside the boundary, without touching it."
+const why_not_apart = "Cut-outs can’t touch or overlap each other."
+
+test "a cut-out is left out of the zone's fill, its scores and its area" {
+  plan = plan_cut_at(the_five)
+  tab = open_with(plan)
+  expect drawn_cut_outs(tab) == plan.cut_outs.map(it => it.outline)
+  expect helpers.drawn_rings(tab, ".zone") == [plan.boundary.outline] + drawn_cut_outs(tab)
+  expect scores(tab) == [106, 186, 553, 301]
+  expect tab.texts(css(".coverage")) == [
+    "The zone covers 4.4 km² and 659 homes. No route reaches 2 of them, which always count as slow.",
+  ]
+  expect_homes_judged(tab, plan)
+}
+
+test "a cut-out's handle is dragged, and that's undone in one step" {
+  plan = plan_cut_at(the_five[..2])
+  tab = open_with(plan)
+  target = plan.cut_outs[0].handles[3].moved(120.0, 1.5)
+  pull(tab, "Handle 4 of cut-out 1", target)
+  tab.pointer_up()
+  expect drawn_cut_outs(tab)[0][48].meters_to(target) < 8.0
+    and tab.is_focused("Handle 4 of cut-out 1")
+  expect drawn_cut_outs(tab)[1] == plan.cut_outs[1].outline
+  expect drawn_points(tab, ".outline") == plan.boundary.outline
+  expect_homes_judged(tab, plan)
+  tab.click("Undo")
+  expect drawn_cut_outs(tab)[0] == plan.cut_outs[0].outline and tab.is_disabled("Undo")
+}
+
+test "the boundary can't be moved onto a cut-out, or jump past one" {
+  plan = plan_cut_at(["35 Potter Lane"])
+  tab = open_with(plan)
+  tab.press_in("Handle 4", "left")
+  expect tab.is_visible(why_not_inside)
+  pull(tab, "Handle 4", place_of("42 Mason Lane"))
+  expect tab.texts(css(".hint [role=alert]")) == [why_not_inside]
+  tab.pointer_up()
+  expect drawn_points(tab, ".outline") == plan.boundary.outline and tab.is_disabled("Undo")
+}
+
+test "nor can it lose a handle that a cut-out needs" {
+  tab = open_with(plan_cut_at(["35 Potter Lane"]))
+  tab.press_in("Handle 4", "delete")
+  expect tab.is_visible(why_not_inside) and tab.is_disabled("Undo")
+}
+
+test "a cut-out's handle stops short of another cut-out" {
+  tab = open_with(plan_cut_at(the_five[..2]))
+  start = drawn_cut_outs(tab)[0][0]
+  tab.focus("Handle 1 of cut-out 1")
+  for presses in 1..=8 {
+    tab.press("up")
+    expect drawn_cut_outs(tab)[0][0] == Point { ..start, y: start.y - 180 * min(presses, 7) }
+    expect tab.is_visible(why_not_apart) == (presses == 8)
+  }
+
+  expect scores(tab) == [117, 186, 553, 290]
+}
+
+fn plan_with_cut_out(meters: F64, handle_count: Size) -> Plan {
+  handles = handles_round(Point { x: 18_000, y: 13_500 }, meters, handle_count)
+  Plan(1).with_zone(Plan(1).zone().with_cut_out(handles))
+}
+
+test "a cut-out's handles are added and removed by pointer, as the boundary's are" {
+  plan = plan_with_cut_out(150.0, 6)
+  tab = open_with(plan)
+  target = Point { x: 16_800, y: 11_500 }
+  pull(tab, "Add a handle after handle 6 of cut-out 1", target)
+  tab.pointer_up()
+  expect drawn_cut_outs(tab)[0][96].meters_to(target) < 8.0
+  test_tabs.wait(1s)
+  tab.double_click("Handle 7 of cut-out 1")
+  expect drawn_cut_outs(tab) == [plan.cut_outs[0].outline]
+  tab.click("Handle 2 of cut-out 1")
+  expect tab.has_text(css(".hint"), "Handle 2 of cut-out 1")
+  tab.click("Remove handle")
+  expect tab.count(css(".handle.slight")) == 5 and tab.count(css(".handle")) == 21
+}
+
+test "the keys give a cut-out 12 handles at most, and 3 at least" {
+  tab = open_with(plan_with_cut_out(400.0, 11))
+  expect tab.count(css(".adder.slight:not(.unused)")) == 11
+  tab.press_in("Add a handle after handle 1 of cut-out 1", "enter")
+  expect tab.is_focused("Handle 2 of cut-out 1") and tab.count(css(".handle.slight")) == 12
+  expect tab.count(css(".adder.slight:not(.unused)")) == 0
+  for number in [12, 11, 10, 8, 7, 6, 4, 3, 2, 1] {
+    tab.press_in("Handle {number} of cut-out 1", "delete")
+  }
+
+  expect tab.count(css(".handle.slight")) == 3
+  expect tab.is_visible("A cut-out needs at least 3 handles.")
+}
+
+test "a cut-out's handles keep their distance, as the boundary's do" {
+  tab = open_with(plan_with_cut_out(30.0, 3))
+  tab.press_in("Handle 1 of cut-out 1", "down")
+  expect tab.is_visible("A cut-out can’t cross itself, and handles need a little room.")
+  expect tab.is_disabled("Undo")
 }

@@ -14,8 +14,9 @@
 
 /* The sheet is the largest box of the map's shape that fits. */
 .sheet {
+  --sheet-width: min(100cqw - 2 * var(--margin), (100cqh - 2 * var(--margin)) * 4 / 3);
   position: relative;
-  width: min(100cqw - 2 * var(--margin), (100cqh - 2 * var(--margin)) * 4 / 3);
+  width: var(--sheet-width);
   aspect-ratio: 4 / 3;
 }
 
@@ -30,9 +31,13 @@
   .sheet { --line: calc(1.8 / sqrt(var(--zoom))); --pin-size: min(0.68 * sqrt(var(--zoom)), 1.1) }
 }
 
-.zone { fill: var(--zone) }
+.zone { fill: var(--zone); fill-rule: evenodd }
 .outline { fill: none; stroke: var(--ink); stroke-width: calc(85px * var(--line)); stroke-linejoin: round }
 .outline.faint { stroke-width: calc(45px * var(--line)) }
+
+/* A line as thick as the boundary's would hide the homes in so small a curve. */
+.cut-out { fill: none; stroke: var(--ink); stroke-width: calc(55px * var(--line)); stroke-linejoin: round }
+.cut-out.faint { stroke-width: calc(30px * var(--line)) }
 
 .hint {
   display: flex;

@@ -44,7 +44,7 @@ pub view TownMap() {
 
   // Undo and Delete move what has the focus too, as the arrows do.
   task follow_moves {
-    restart on session.boundary, session.kitchens
+    restart on session.zone, session.kitchens
 
     show_focus()
   }
@@ -72,7 +72,7 @@ pub view TownMap() {
 }
 
 view Sheet(scale: F64) {
-  live outline = paths.ring(session.boundary.outline)
+  live outline = paths.ring(session.zone.boundary.outline)
 
   <div
     class="sheet"
@@ -93,12 +93,19 @@ view Sheet(scale: F64) {
     >
       <Land/>
       <ScaleBar/>
-      <path class="zone" d={@outline}/>
+      <path class="zone" d={paths.rings(session.zone.region().rings())}/>
       <Streets/>
       <Route/>
       <Homes/>
       if panel_tab.open == :zone { <g><Arrows/></g> }
       <path class="outline" class.faint={panel_tab.open == :export} d={@outline}/>
+      for index, cut_out in session.zone.cut_outs key index {
+        <path
+          class="cut-out"
+          class.faint={panel_tab.open == :export}
+          d={paths.ring(cut_out.outline)}
+        />
+      }
       if panel_tab.open == :export { <ExportLayer/> }
     </svg>
     <ScaleLabel/>
@@ -108,16 +115,17 @@ view Sheet(scale: F64) {
 }
 
 view Hint() {
-  <div class="hint" class.refused={editing.is_blocked}>
+  <div class="hint" class.refused={editing.why_blocked is not none}>
     if panel_tab.open == :export {
       <span>"The orange polygon stands in for the curve. A ringed home changes sides."</span>
-    } else if editing.is_blocked {
-      <span role="alert">{editing.why_blocked}</span>
-    } else if editing.chosen_handle is some(index) {
+    } else if editing.why_blocked is some(reason) {
+      <span role="alert">{reason}</span>
+    } else if editing.chosen_handle is some(handle) {
       <span>
-        "Handle {index + 1}" <span class="wide-only">": drag it, or use the arrow keys."</span>
+        "Handle {handles.name_of(handle)}"
+        <span class="wide-only">": drag it, or use the arrow keys."</span>
       </span>
-      <button class="small" on.click={editing.remove_handle(index)}>"Remove handle"</button>
+      <button class="small" on.click={editing.remove_handle(handle)}>"Remove handle"</button>
     } else {
       <span>
         "Drag the numbered handles to reshape the zone. Pull a + to add one."

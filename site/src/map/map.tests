@@ -198,10 +198,12 @@ test "whichever key moves what has the focus, the map follows" {
   (target, keys) = each(
     ("Handle 1", "shift+down shift+down shift+down shift+down shift+down shift+down shift+down"),
     ("Handle 5", "left delete delete delete ctrl+z ctrl+z ctrl+z ctrl+shift+z ctrl+shift+z"),
+    ("Handle 4 of cut-out 1", "shift+down shift+down shift+down shift+down shift+down ctrl+z"),
     ("Kitchen A", "up up up left left left down down right right ctrl+z ctrl+z"),
     ("Add a handle after handle 9", "enter shift+left shift+left shift+up"),
   )
-  tab = open_sized(Plan(1), 390, 800)
+  plan = if target.contains("cut-out") { helpers.plan_cut_at(["42 Mason Lane"]) } else { Plan(1) }
+  tab = open_sized(plan, 390, 800)
   zoom_right_in(tab)
   tab.focus(target)
   for key in keys.words() { expect_followed(tab, key) }
@@ -220,4 +222,20 @@ test "the pointer doesn't pan the map, even when it drops a new handle out of vi
   wait(1s)
   expect tab.is_focused("Handle 2") and not is_in_view(tab, "Handle 2")
   expect tab.bounding_box(css(".sheet")) == sheet
+}
+
+test "a cut-out's handles leave gaps between them, and each can be taken hold of, at any size" {
+  set_time_limit(120s)
+  (width, height) = each((1400, 900), (390, 800))
+  tab = open_sized(helpers.plan_cut_at(["35 Potter Lane"]), width, height)
+  boxes = tab.bounding_boxes(css(".handle.slight"))
+  radius = (boxes[3].y - boxes[0].y) / 2.0
+  for index, box in boxes {
+    expect box.width < 0.7 * radius and box.height < 0.7 * radius
+    point_at_middle(tab, box)
+    tab.pointer_down()
+    expect tab.attribute(css(".handle.chosen"), "aria-label") == "Handle {index + 1} of cut-out 1"
+    tab.pointer_up()
+    wait(1s)
+  }
 }

@@ -2,7 +2,6 @@
 import ../rules/plan { Plan }
 import ../rules/shelf { most_plans }
 import ../rules/survey { Tally }
-import ../rules/zone { Zone }
 import ../state/commands
 import ../state/keeper
 import ../town/builder
@@ -25,7 +24,7 @@ pub view EarlierPlans() {
 view Row(index: Size, plan: Plan) {
   live town = builder.build(plan.seed)
   live homes = survey.time_homes(@town.homes, @town.rides_from(plan.kitchens, plan.closed_bridges))
-  live tally = Tally.of(survey.judge(@homes, Zone(plan.boundary).region(), plan.promise))
+  live tally = Tally.of(survey.judge(@homes, plan.zone().region(), plan.promise))
 
   <li>
     <span id="earlier-plan-{index}" class="grow">

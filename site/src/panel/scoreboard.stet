@@ -1,13 +1,12 @@
 // How many homes have each verdict. It's the map's legend too.
 import ../map/homes { Swatch }
-import ../rules/geometry
 import ../rules/survey { Verdict }
 import ../state/session
 
 const order: List<Verdict> = [:late, :missed, :served, :left_out]
 
 pub view Scoreboard() {
-  live area = geometry.square_kilometers(session.boundary.outline)
+  live area = session.zone.region().square_kilometers()
   live cut_off = survey.count_included_unreachable(session.homes, session.verdicts)
 
   <section class="scoreboard" aria-label="Homes by verdict">

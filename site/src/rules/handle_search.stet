@@ -96,7 +96,10 @@ fn try_places(
     if gain <= 0 { continue }
     price = untidiness(bent) - allowance
     if F64(gain) > price {
-      proposals.push(Proposal { move: Move { border, handle, is_new, from, to }, worth: F64(gain) - price })
+      proposals.push(Proposal {
+        move: Move { border, handle, is_new, from, to },
+        worth: F64(gain) - price,
+      })
     }
   }
 

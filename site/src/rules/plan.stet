@@ -6,6 +6,7 @@ import ./boundary { Boundary }
 import ./geometry { Point, map_height, map_width }
 import ./polygon { CornerLimit }
 import ./survey { Minutes }
+import ./zone { Zone }
 
 pub const last_seed = 999_999
 pub type Seed = Int where 1 <= it <= last_seed
@@ -18,11 +19,18 @@ pub fn kitchen_letter(index: Int) -> Str { "ABCD"[index..index + 1] }
 pub data Plan is Json {
   seed: Seed,
   boundary: Boundary,
+  cut_outs: List<Boundary> = [],
   kitchens: Kitchens,
   closed_bridges: List<Text> = [],
   promise: Minutes = 5,
   priority: Priority = :balance,
   corner_limit: CornerLimit = 16,
+} where zone.can_have(boundary, cut_outs)
+
+pub fn Plan.zone(self) -> Zone { Zone(@boundary, @cut_outs) }
+
+pub fn Plan.with_zone(self, other: Zone) -> Plan {
+  Plan { ..self, boundary: other.boundary, cut_outs: other.cut_outs }
 }
 
 const center = Point { x: map_width / 2, y: map_height / 2 }
@@ -46,7 +54,10 @@ pub fn Plan.moved_to(self, seed: Seed) -> Plan {
 
 // The settings don't count as work, since they go along to each new town.
 pub fn Plan.is_untouched(self) -> Bool {
-  @boundary == first_boundary() and @kitchens == Plan(@seed).kitchens and @closed_bridges.is_empty()
+  @boundary == first_boundary()
+    and @cut_outs.is_empty()
+    and @kitchens == Plan(@seed).kitchens
+    and @closed_bridges.is_empty()
 }
 
 // The order that bridges were closed in makes no difference.
@@ -55,6 +66,7 @@ pub fn Plan.is_same_as(self, other: Plan) -> Bool {
   claim result
     == (@seed == other.seed
       and @boundary == other.boundary
+      and @cut_outs == other.cut_outs
       and @kitchens == other.kitchens
       and @promise == other.promise
       and @priority == other.priority

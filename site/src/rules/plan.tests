@@ -20,7 +20,9 @@ test "any change to the map is work, and any change at all makes another plan" {
   start = Plan(1)
   moved =
     start.boundary.with_handle_moved(0, Point { x: 18_000, y: 2699 }) else panic("it has room")
+  cut = start.zone().with_cut_out_round(center) else panic("it has room")
   (changed, is_work) = each(
+    (start.with_zone(cut), true),
     (Plan { ..start, boundary: moved }, true),
     (Plan { ..start, kitchens: start.kitchens[..1] }, true),
     (Plan { ..start, kitchens: Plan(2).kitchens }, true),
@@ -33,4 +35,19 @@ test "any change to the map is work, and any change at all makes another plan" {
   expect start.is_untouched() and changed.is_untouched() == not is_work
   expect changed.is_same_as(changed)
   expect not changed.is_same_as(start) and not start.is_same_as(changed)
+}
+
+test "a saved plan's cut-outs read back, unless they're too many or out of place" {
+  start = Plan(1)
+  (places, is_allowed) = each(
+    ([12, 15, 18, 21, 24].list(), true),
+    ([9, 12, 15, 18, 21, 24].list(), false),
+    ([12, 13].list(), false),
+    ([12, 2].list(), false),
+  )
+  handles = places.map(x => zone.handles_round(Point { ..center, x: x * 1000 }, 90.0, 6))
+  text = json.encode(start).replace(`"cut_outs":[]`, `"cut_outs":` + json.encode(handles))
+  read_back = json.try_decode<Plan>(text)
+  expect read_back.map(plan => plan.cut_outs.map(it => it.handles))
+    == if is_allowed { some(handles) } else { none }
 }

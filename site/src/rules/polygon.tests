@@ -1,6 +1,6 @@
 import math { tau }
 import random
-import ../helpers { is_encircled }
+import ../helpers { is_encircled, lies_on }
 import ./boundary { Boundary }
 import ./geometry { Point, contains }
 import ./zone { Zone, handles_round }
@@ -87,17 +87,6 @@ test "so does a narrow spiral, where cutting a corner would often cross the othe
   inner = arm.map(((meters, angle)) => at(18, 13).moved(meters, angle))
   spiral = Boundary.through(outer + inner.reversed()) else panic("it doesn't cross itself")
   expect_polygons_for(spiral.outline)
-}
-
-// A point is on an edge if the ends lie in opposite directions from it, or it's at one of them.
-fn lies_on(ring: [Point], point: Point) -> Bool {
-  for index, from in ring {
-    to = ring[(index + 1) % ring.size]
-    (ax, ay, bx, by) = (from.x - point.x, from.y - point.y, to.x - point.x, to.y - point.y)
-    if ax * by == ay * bx and ax * bx + ay * by <= 0 { return true }
-  }
-
-  false
 }
 
 type Cell = Int where 0 <= it <= 6

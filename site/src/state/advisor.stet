@@ -58,7 +58,7 @@ pub fn point_away_from(index: Size) {
 pub fn apply(index: Size) {
   editing.let_go()
   if not @is_fresh { return }
-  session.reshape((@suggestions.get(index) else return).zone.boundary)
+  session.reshape((@suggestions.get(index) else return).zone)
   session.settle()
 }
 
@@ -76,7 +76,7 @@ pub action improve() {
     if session.current != expected or editing.held is not none { return }
     best = @suggestions.first() else break
     editing.choose_handle(none)
-    session.reshape(best.zone.boundary)
+    session.reshape(best.zone)
     session.settle(run: :fit)
     move_count += 1
   }

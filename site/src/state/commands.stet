@@ -4,6 +4,7 @@ import ../rules/advice { Priority }
 import ../rules/plan { Plan, most_kitchens }
 import ../rules/polygon { CornerLimit }
 import ../rules/survey
+import ../rules/zone { Zone }
 import ./editing { let_go }
 import ./inspector
 import ./keeper
@@ -51,7 +52,7 @@ pub fn set_corner_limit(limit: CornerLimit) {
 
 pub fn start_with_a_circle() {
   let_go()
-  session.replace(Plan { ..session.current, boundary: plan.first_boundary() })
+  session.replace(session.current.with_zone(Zone(plan.first_boundary())))
 }
 
 pub fn move_to_a_new_town() {

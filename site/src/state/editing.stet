@@ -3,31 +3,44 @@ import page
 import widgets/toasts
 import ../rules/boundary { fewest_handles }
 import ../rules/geometry { Point, map_height, map_width }
+import ../rules/zone { Border, Refusal }
 import ./session
 
-pub type Piece = handle(Size) | kitchen(Size)
+pub data Handle { border: Border, index: Size }
+pub type Piece = handle(Handle) | kitchen(Size)
 
 // A press that wanders by less than this many pixels is only a click.
 const slack_pixels = 3.0
 
 const double_click_ms = 700.0
 
-pub const why_blocked = "The boundary can’t cross itself, and handles need a little room."
-
 // `press` is the event that began the drag. It says where on the piece the pointer took hold.
-data Drag { piece: Piece, press: PointerEvent, has_moved: Bool = false, is_blocked: Bool = false }
+data Drag { piece: Piece, press: PointerEvent, has_moved: Bool = false, why_blocked: Text? = none }
 
 var drag: Drag? = none
 var last_split_ms: F64? = none
-pub var chosen_handle: Size? = none
+pub var chosen_handle: Handle? = none
 
 pub live held = @drag?.piece
-pub live is_blocked = @drag?.is_blocked else false
+pub live why_blocked = @drag?.why_blocked
 
 // A slider that's being dragged holds no piece, but has a change that isn't settled.
 live is_idle = @drag is none and session.is_settled
 
-pub fn choose_handle(index: Size?) { @chosen_handle = index }
+pub fn Handle.element_id(self) -> HtmlName {
+  if @border is :cut_out(number) { "cut-out-{number}-handle-{@index}" } else { "handle-{@index}" }
+}
+
+// `tangled` is what to say if the curve breaks its own rules.
+fn explain(refusal: Refusal, tangled: Str) -> Text {
+  match refusal {
+    :not_inside => "A cut-out has to stay inside the boundary, without touching it."
+    :not_apart => "Cut-outs can’t touch or overlap each other."
+    else => tangled
+  }
+}
+
+pub fn choose_handle(handle: Handle?) { @chosen_handle = handle }
 
 fn can_grab(event: PointerEvent) -> Bool { event.button == 0 and @drag is none }
 
@@ -36,15 +49,22 @@ pub fn grab(piece: Piece, event: PointerEvent) {
   event.stop_propagation()
   if not can_grab(event) { return }
   @drag = Drag { piece, press: event }
-  @chosen_handle = if piece is :handle(index) { index } else { none }
+  @chosen_handle = if piece is :handle(handle) { handle } else { none }
 }
 
 // Handles can overlap, so a press on one is for whichever has its middle nearest.
-fn handle_under(event: PointerEvent) -> Size {
+fn handle_under(event: PointerEvent) -> Handle {
   sheet = page.rect(".sheet") else panic("a handle is on the sheet")
   pointer =
     on_map((event.client_x - sheet.x) / sheet.width, (event.client_y - sheet.y) / sheet.height)
-  geometry.nearest(session.boundary.handles, pointer) else panic("a boundary has handles")
+  all = session.zone.borders()
+    .flat_map(border => List.filled_by(session.zone.curve(border).handles.size, index => Handle {
+      border,
+      index,
+    }))
+
+  places = all.map(it => session.zone.curve(it.border).handles[it.index])
+  all[geometry.nearest(places, pointer) else panic("a boundary has handles")]
 }
 
 // Takes shares of the map's width and height.
@@ -53,9 +73,9 @@ fn on_map(across: F64, down: F64) -> Point {
 }
 
 pub fn grab_handle(event: PointerEvent) {
-  index = handle_under(event)
-  box = page.rect("#handle-{index}") else panic("every handle is drawn")
-  grab(:handle(index), PointerEvent {
+  handle = handle_under(event)
+  box = page.rect("#{handle.element_id()}") else panic("every handle is drawn")
+  grab(:handle(handle), PointerEvent {
     ..event,
     x: event.client_x - box.x,
     y: event.client_y - box.y,
@@ -63,11 +83,11 @@ pub fn grab_handle(event: PointerEvent) {
 }
 
 // Adding a handle and dragging it away are one step.
-pub fn grab_span(span: Size, event: PointerEvent) {
+pub fn grab_span(border: Border, span: Size, event: PointerEvent) {
   event.stop_propagation()
-  if not can_grab(event) or not split(span) { return }
+  if not can_grab(event) or not split(border, span) { return }
   @last_split_ms = event.time_stamp
-  grab(:handle(span + 1), event)
+  grab(:handle(Handle { border, index: span + 1 }), event)
 }
 
 // A double click on a plus ends on the handle that it has just added, which should stay.
@@ -85,12 +105,12 @@ pub fn follow(event: PointerEvent) {
   x = event.x - (press.x - press.width / 2.0)
   y = event.y - (press.y - press.height / 2.0)
   to = on_map(x / event.width, y / event.height)
-  @drag = Drag { piece, press, has_moved: true, is_blocked: not move(piece, to) }
+  @drag = Drag { piece, press, has_moved: true, why_blocked: move(piece, to) }
 }
 
 pub fn release(event: PointerEvent) {
   if @drag?.press.id != event.id { return }
-  if @held is some(:handle(index)) { Window.focus("handle-{index}") }
+  if @held is some(:handle(handle)) { Window.focus(handle.element_id()) }
   @drag = none
   session.settle()
 }
@@ -115,31 +135,34 @@ task let_go_on_leaving {
   let_go()
 }
 
-// Returns false if the piece can't go there.
-fn move(piece: Piece, to: Point) -> Bool {
+// Returns why not, if the piece can't go there.
+fn move(piece: Piece, to: Point) -> Text? {
   match piece {
-    :handle(index) =>
-      session.reshape(session.boundary.with_handle_moved(index, to) else return false)
+    :handle(Handle { border, index }) => {
+      name = if border == :boundary { "The boundary" } else { "A cut-out" }
+      edited = session.zone.curve(border).with_handle_moved(index, to)
+      session.reshape(session.zone.with_curve(border, edited) catch refusal {
+        return explain(refusal, "{name} can’t cross itself, and handles need a little room.")
+      })
+    }
     :kitchen(index) => move_kitchen(index, to)
   }
 
-  true
+  none
 }
 
 // A key that's held down makes one step to undo, however often it repeats.
 pub fn nudge(piece: Piece, to: Point, event: KeyEvent) {
   if not event.repeat { session.end_run() }
   if @drag is not none { return }
-  if move(piece, to) {
-    session.settle(run: :held_key(piece))
-  } else if not event.repeat {
-    toasts.show(why_blocked)
-  }
+  why_not = move(piece, to) else return session.settle(run: :held_key(piece))
+  if not event.repeat { toasts.show(why_not) }
 }
 
-fn split(span: Size) -> Bool {
-  reshaped = session.boundary.with_span_split(span) else {
-    toasts.show("There’s no room for another handle here.")
+fn split(border: Border, span: Size) -> Bool {
+  edited = session.zone.curve(border).with_span_split(span)
+  reshaped = session.zone.with_curve(border, edited) catch refusal {
+    toasts.show(explain(refusal, "There’s no room for another handle here."))
     return false
   }
 
@@ -147,20 +170,27 @@ fn split(span: Size) -> Bool {
   true
 }
 
-pub fn add_handle(span: Size) {
-  if @drag is not none or not split(span) { return }
+pub fn add_handle(border: Border, span: Size) {
+  if @drag is not none or not split(border, span) { return }
   session.settle()
-  Window.focus("handle-{span + 1}")
+  Window.focus(Handle { border, index: span + 1 }.element_id())
 }
 
-pub fn remove_handle(index: Size) {
+pub fn remove_handle(handle: Handle) {
   if @drag is not none { return }
-  if session.boundary.handles.size == fewest_handles {
-    return toasts.show("A boundary needs at least {fewest_handles} handles.")
+  curve = session.zone.curve(handle.border)
+  noun = if handle.border == :boundary { "boundary" } else { "cut-out" }
+  if curve.handles.size == fewest_handles {
+    return toasts.show("A {noun} needs at least {fewest_handles} handles.")
   }
 
-  reshaped = session.boundary.without_handle(index)
-    else return toasts.show("Without that handle, the boundary would be tangled.")
+  reshaped = session.zone.with_curve(
+    handle.border,
+    curve.without_handle(handle.index),
+  ) catch refusal {
+    return toasts.show(explain(refusal, "Without that handle, the {noun} would be tangled."))
+  }
+
   session.reshape(reshaped)
   session.settle()
 

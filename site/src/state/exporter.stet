@@ -12,9 +12,8 @@ data Drafted { seed: Int, zone: Zone, drafts: List<Draft> }
 
 var drafted: Drafted? = none
 
-live is_fresh = @drafted is some(known)
-  and known.seed == session.seed
-  and known.zone == session.zone
+live is_fresh =
+  @drafted is some(known) and known.seed == session.seed and known.zone == session.zone
 
 pub live drafts: List<Draft> = if @is_fresh { @drafted?.drafts else [] } else { [] }
 

@@ -6,7 +6,6 @@ import storage
 import extra/undo { History }
 import widgets/toasts
 import ../rules/advice { Priority }
-import ../rules/boundary { Boundary }
 import ../rules/plan { Kitchens, Plan }
 import ../rules/polygon { CornerLimit }
 import ../rules/survey { Minutes, Tally }
@@ -29,8 +28,7 @@ var open_run: Run? = none
 
 // Each part of the plan is named by itself, so that moving a handle doesn't rebuild the town.
 pub live seed = @current.seed
-pub live boundary = @current.boundary
-pub live zone = Zone(@boundary)
+pub live zone = @current.zone()
 live kitchen_sites = @current.kitchens
 pub live closed_bridges = @current.closed_bridges
 pub live promise = @current.promise
@@ -51,7 +49,7 @@ pub live is_settled = @current == @settled
 pub live can_undo = @history.can_undo()
 pub live can_redo = @history.can_redo()
 
-pub fn reshape(take reshaped: Boundary) { @current.boundary = reshaped }
+pub fn reshape(reshaped: Zone) { @current = @current.with_zone(reshaped) }
 
 pub fn set_promise(minutes: Minutes) { @current.promise = minutes }
 pub fn set_priority(choice: Priority) { @current.priority = choice }

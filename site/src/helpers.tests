@@ -127,6 +127,27 @@ pub fn plan_cut_at(addresses: [Text]) -> Plan {
   Plan(1).with_zone(zone)
 }
 
+// The starting plan, with a cut-out whose northern handle is exactly on this home.
+pub fn plan_cut_through(address: Str) -> Plan {
+  zone = Plan(1).zone().with_cut_out_round(place_of(address).moved(90.0, pi / 2.0))
+  Plan(1).with_zone(zone else panic("{address} has no room"))
+}
+
+// Pins a home's ride by way of the list of every home, and goes back to the Zone tab.
+pub fn choose_home(tab: BrowserTab, address: Str) {
+  tab.press_in("Homes", "enter")
+  tab.press_in("List every home", "space")
+  tab.type("Search for an address", address)
+  wait(1s)
+  tab.press_in(address, "enter")
+  tab.press_in("Zone", "enter")
+}
+
+pub fn cut_out_at(tab: BrowserTab, address: Str) {
+  choose_home(tab, address)
+  tab.press_in("Cut out here", "enter")
+}
+
 // Slow, missed, served and left out.
 pub fn scores(tab: BrowserTab) -> List<Int> {
   [Verdict.late, Verdict.missed, Verdict.served, Verdict.left_out].map(verdict => score(tab, verdict))

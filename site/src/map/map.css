@@ -3,8 +3,11 @@
 .frame { position: relative; container-type: size; background: var(--fields) }
 
 /* The map's buttons are in the bar under it, where they can't cover a handle. */
-.foot { display: flex; align-items: center; padding: 0 0.75rem; border-top: 1px solid var(--border); background: var(--card) }
+.foot { display: flex; align-items: center; gap: 0.4rem; padding: 0 7.5rem 0 0.75rem; border-top: 1px solid var(--border); background: var(--card) }
 .frame :global(.zoomable-buttons) { top: 100%; bottom: auto; height: var(--bar); align-items: center }
+
+/* On a narrow map a ride's buttons take two lines each, and so stop short of the zoom buttons. */
+.foot button { flex: 0 1 auto; min-width: 0; padding: 0 0.6rem; line-height: 1.05; white-space: normal }
 
 /* A pan that follows the keys is instant, so that the next key measures where it ended. */
 .frame :global(.zoomable-picture:focus-within) { transition: none }
@@ -38,6 +41,9 @@
 /* A line as thick as the boundary's would hide the homes in so small a curve. */
 .cut-out { fill: none; stroke: var(--ink); stroke-width: calc(55px * var(--line)); stroke-linejoin: round }
 .cut-out.faint { stroke-width: calc(30px * var(--line)) }
+
+.cut-out-numbers { color: var(--ink); font-size: 13px; font-weight: 700; line-height: 1; pointer-events: none; user-select: none }
+.cut-out-numbers span { translate: 0 -14px; text-shadow: 0 0 2px var(--card), 0 0 2px var(--card), 0 0 3px var(--card) }
 
 .hint {
   display: flex;

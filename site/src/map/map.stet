@@ -1,6 +1,7 @@
 // The map, which can be zoomed and panned, with everything that's drawn on it.
 import extra/zoomable { Zoom, Zoomable }
 import ../rules/geometry { map_height, map_width }
+import ../state/commands
 import ../state/editing
 import ../state/inspector
 import ../state/panel_tab
@@ -13,6 +14,7 @@ import ./homes { Homes }
 import ./land { Land, ScaleBar, ScaleLabel, Streets }
 import ./landmarks { Landmarks }
 import ./paths
+import ./pin { Pin }
 import ./ride { RideCard, Route }
 
 pub view TownMap() {
@@ -64,11 +66,28 @@ pub view TownMap() {
       <RideCard is_at_top={@is_card_at_top}/>
     </div>
     <div class="foot">
-      if inspector.is_showing_pinned {
-        <button class="small" on.click={inspector.close()}>"Close this ride"</button>
+      if inspector.is_showing_pinned and inspector.index is some(index) {
+        <RideButtons index={index}/>
       }
     </div>
   </section>
+}
+
+view RideButtons(index: Size) {
+  <button id="close-ride" class="small" on.click={inspector.close()}>"Close this ride"</button>
+  if session.verdicts[index] is :served | :late {
+    <button
+      class="small"
+      on.click={
+        commands.cut_out_round(session.homes[index].place)
+
+        // This button goes once its home is cut out.
+        if session.verdicts[index] is :missed | :left_out { Window.focus("close-ride") }
+      }
+    >
+      "Cut out here"
+    </button>
+  }
 }
 
 view Sheet(scale: F64) {
@@ -109,8 +128,19 @@ view Sheet(scale: F64) {
       if panel_tab.open == :export { <ExportLayer/> }
     </svg>
     <ScaleLabel/>
+    if panel_tab.open == :zone { <CutOutNumbers/> }
     <Landmarks/>
     if panel_tab.open != :export { <Handles/> }
+  </div>
+}
+
+// Each is just north of its curve, and matches a row of the Zone tab.
+view CutOutNumbers() {
+  <div class="cut-out-numbers" aria-hidden="true">
+    for index, cut_out in session.zone.cut_outs key index {
+      top = cut_out.outline.min_by(point => point.y) else panic("a curve has points")
+      <Pin at={top}><span>"{index + 1}"</span></Pin>
+    }
   </div>
 }
 

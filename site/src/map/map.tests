@@ -104,6 +104,19 @@ test "at any size, all of the map is clear of other buttons, with room for a han
   for number in 1..=8 { expect can_drag(tab, number) }
 }
 
+test "at any size, a ride's buttons are in the bar, clear of each other and of the zoom buttons" {
+  set_time_limit(120s)
+  (width, height) = each((1400, 900), (390, 800), (360, 740), (320, 568), (568, 320))
+  tab = open_sized(Plan(1), width, height)
+  helpers.choose_home(tab, "42 Mason Lane")
+  boxes =
+    (zoom_buttons[..] + ["Close this ride", "Cut out here"]).map(label => tab.bounding_box(label))
+  for index, box in boxes {
+    expect encloses(tab.bounding_box(css(".foot")), box)
+    expect not boxes[..index].any(other => other.overlaps(box))
+  }
+}
+
 test "a drag from a handle's middle moves that handle, however near another is" {
   set_time_limit(120s)
   (width, height) = each((1400, 900), (390, 800))

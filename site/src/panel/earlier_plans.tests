@@ -90,6 +90,37 @@ test "Reopen brings back every part of a plan" {
     == Plan { ..worked, boundary: Plan(1).boundary, promise: 4, closed_bridges: [] }
 }
 
+test "cut-outs are put aside with their plan, and reopened in every tab" {
+  set_time_limit(120s)
+  tab = open_tab("/")
+  helpers.cut_out_at(tab, "42 Mason Lane")
+  cut_outs = helpers.drawn_cut_outs(tab)
+  tab.click("Back to a circle")
+  expect helpers.scores(tab) == [129, 181, 558, 278] and tab.count(css(".cut-out")) == 0
+  helpers.cut_out_at(tab, "35 Potter Lane")
+  tab.click("New town")
+  tab.reload()
+  expect tab.count(css(".cut-out")) == 0
+  expect listed(tab) == ["Everbridge 125 slow, 181 missed", "Everbridge 122 slow, 182 missed"]
+  second = open_tab("/")
+  reopen(tab, 2)
+  wait(1s)
+  for it in [tab, second] {
+    expect helpers.drawn_cut_outs(it) == cut_outs and helpers.scores(it) == [122, 182, 557, 285]
+  }
+}
+
+test "a list that was stored before there were cut-outs still opens, with none" {
+  plan = Plan { ..Plan(2), closed_bridges: ["Cedar Bridge"] }
+  text = list_text([plan]).replace(`"cut_outs":[],`, "")
+  expect not text.contains("cut_outs")
+  tab = helpers.open_with(helpers.plan_cut_at(["42 Mason Lane"]))
+  tab.store(:local, "earlier_plans", text)
+  tab.reload()
+  reopen(tab, 1)
+  expect saved_plan(tab) == plan and tab.count(css(".cut-out")) == 0
+}
+
 const empty_note = "plans that you’ve worked on will appear here"
 
 test "looking through towns puts nothing aside" {

@@ -2,6 +2,7 @@
 import widgets/tabs
 import ../state/editing
 import ../state/panel_tab { Tab }
+import ./cut_outs { CutOuts }
 import ./export { Export }
 import ./misplaced { Misplaced }
 import ./promise { Promise }
@@ -26,6 +27,7 @@ pub view Panel() {
         :zone => {
           <Promise/>
           <Suggestions/>
+          <CutOuts/>
         }
         :town => <TownSettings/>
         :homes => <Misplaced/>

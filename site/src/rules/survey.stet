@@ -1,7 +1,7 @@
 // Judges each home by whether it's in the zone, and whether a rider gets there in time.
 import ../town/town { Home }
 import ./geometry { Point }
-import ./region { Region }
+import ./region { Region, keeps_out }
 import ./rides { Leg, Rides }
 
 // The longest ride that the service promises.
@@ -87,6 +87,16 @@ pub fn count_included_unreachable(homes: [TimedHome], verdicts: [Verdict]) -> In
   }
 
   count
+}
+
+pub data KeptOut { slow: Size, quick: Size }
+
+pub fn count_kept_out(homes: [TimedHome], hole: [Point], promise: Minutes) -> KeptOut {
+  inside = homes.filter(home => keeps_out(hole, home.place))
+  KeptOut {
+    slow: inside.count(home => not is_on_time(home.seconds, promise)),
+    quick: inside.count(home => is_on_time(home.seconds, promise)),
+  }
 }
 
 pub data Tally { served: Size, late: Size, missed: Size, left_out: Size }

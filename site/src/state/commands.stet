@@ -1,10 +1,11 @@
 // The changes that a single button makes. Each gives up any drag, and is one step to undo.
 import widgets/toasts
 import ../rules/advice { Priority }
+import ../rules/geometry { Point }
 import ../rules/plan { Plan, most_kitchens }
 import ../rules/polygon { CornerLimit }
 import ../rules/survey
-import ../rules/zone { Zone }
+import ../rules/zone { Zone, most_cut_outs }
 import ./editing { let_go }
 import ./inspector
 import ./keeper
@@ -26,6 +27,25 @@ pub fn remove_kitchen(index: Size) {
   let_go()
   if session.kitchens.size == 1 or index >= session.kitchens.size { return }
   session.set_kitchens(session.kitchens[..index] + session.kitchens[index + 1..])
+  session.settle()
+}
+
+pub fn cut_out_round(home: Point) {
+  let_go()
+  if session.zone.cut_outs.size == most_cut_outs {
+    return toasts.show("There are five cut-outs already, which is the most that a zone can have.")
+  }
+
+  reshaped = session.zone.with_cut_out_round(home)
+    else return toasts.show("There’s no room for a cut-out here, clear of the other curves.")
+  session.reshape(reshaped)
+  session.settle()
+}
+
+pub fn remove_cut_out(index: Size) {
+  let_go()
+  if index >= session.zone.cut_outs.size { return }
+  session.reshape(session.zone.without_cut_out(index))
   session.settle()
 }
 

@@ -104,7 +104,8 @@ pub fn lies_on(ring: [Point], point: Point) -> Bool {
 }
 
 pub fn is_within(outer: [Point], holes: [List<Point>], point: Point) -> Bool {
-  is_encircled(outer, point) and holes.all(hole => lies_on(hole, point) or not is_encircled(hole, point))
+  is_encircled(outer, point)
+    and holes.all(hole => lies_on(hole, point) or not is_encircled(hole, point))
 }
 
 // The ticket that brought in cut-outs made them at these homes of Everbridge.
@@ -150,7 +151,9 @@ pub fn cut_out_at(tab: BrowserTab, address: Str) {
 
 // Slow, missed, served and left out.
 pub fn scores(tab: BrowserTab) -> List<Int> {
-  [Verdict.late, Verdict.missed, Verdict.served, Verdict.left_out].map(verdict => score(tab, verdict))
+  [Verdict.late, Verdict.missed, Verdict.served, Verdict.left_out].map(
+    verdict => score(tab, verdict)
+  )
 }
 
 // The verdicts for the curves that are on the screen, and the rest of this plan.

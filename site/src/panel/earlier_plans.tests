@@ -36,13 +36,13 @@ test "a fitted plan can be reopened after New town in a second tab, and a reload
   second.close()
   wait(1s)
   new_town = first.texts(css(".town-name, .score dd"))
-  expect listed(first) == ["Everbridge 39 slow, 25 missed"]
+  expect listed(first) == ["Everbridge 19 slow, 25 missed"]
 
   first.reload()
   reopen(first, 1)
-  expect first.texts(css(".score dd")) == ["39", "25", "714", "368"]
+  expect first.texts(css(".score dd")) == ["19", "25", "714", "388"]
   expect exported_file(first) == file
-  expect listed(first) == ["Everbridge 39 slow, 25 missed"]
+  expect listed(first) == ["Everbridge 19 slow, 25 missed"]
   first.click("Undo")
   expect first.texts(css(".town-name, .score dd")) == new_town and first.is_disabled("Undo")
 }

@@ -1,7 +1,8 @@
 import json
 import test_tabs { BrowserTab, css, open_tab, wait }
 import ../helpers {
-  drawn_points, expected_seconds, is_encircled, listed_homes, open_with, ride_text,
+  drawn_cut_outs, drawn_points, drawn_rings, expected_seconds, is_encircled, is_within, lies_on,
+  listed_homes, open_with, ride_text,
 }
 import ../rules/boundary { Boundary }
 import ../rules/geometry { Point }
@@ -23,6 +24,7 @@ data Received {
   town: Text,
   minutes: Int,
   ring: List<Point>,
+  holes: List<List<Point>>,
   added: List<(Text, Point)>,
   dropped: List<(Text, Point)>,
   says_same: Bool,
@@ -42,11 +44,17 @@ fn download(tab: BrowserTab) -> Received {
   file = tab.downloads().get(earlier_count) else panic("nothing was downloaded")
   feature = json.parse(file.body)
   properties = feature.at("properties")
+  rings = feature
+    .at("geometry")
+    .at("coordinates")
+    .items()
+    .map(ring => ring.items().map(it => place_in(it)))
   Received {
     name: file.name,
     town: properties.at("town").text(),
     minutes: properties.at("longest_ride_minutes").int(),
-    ring: feature.at("geometry").at("coordinates").item(0).items().map(it => place_in(it)),
+    ring: rings[0],
+    holes: rings[1..],
     added: homes_in(properties.at("homes_added")),
     dropped: homes_in(properties.at("homes_dropped")),
     says_same: properties.at("same_homes_as_curve").bool(),
@@ -55,23 +63,33 @@ fn download(tab: BrowserTab) -> Received {
 
 fn Received.changed_count(self) -> Int { @added.size + @dropped.size }
 
-// Checks the file, the list, the words and the drawing against the curve that's on the screen, and
-// the rest of this plan.
+// Checks the file, the list, the words and the drawing against the curves that are on the screen,
+// and the rest of this plan.
 fn check_export(tab: BrowserTab, plan: Plan) -> Received {
   (received, town) = (download(tab), builder.build(plan.seed))
   expect received.name == "{town.name.lower_ascii()}-delivery-zone.geojson"
   expect received.town == town.name and received.minutes == plan.promise
 
-  (curve, corners) = (drawn_points(tab, ".outline"), received.ring[1..])
-  expect received.ring.first() == received.ring.last() and corners.size <= plan.corner_limit
-  expect geometry.is_simple(corners) and geometry.twice_area(corners) < 0
-  expect drawn_points(tab, ".polygon") == received.ring[..corners.size]
+  (curve, cut_outs) = (drawn_points(tab, ".outline"), drawn_cut_outs(tab))
+  closed = [received.ring] + received.holes
+  rings = closed.map(ring => ring[..ring.size - 1].list())
+  (corners, holes, corner_count) = (rings[0], rings[1..], rings.sum(ring => ring.size))
+  expect closed.all(ring => ring.first() == ring.last()) and corner_count <= plan.corner_limit
+  expect rings.all(ring => geometry.is_simple(ring)) and geometry.twice_area(corners) < 0
+  expect drawn_rings(tab, ".polygon") == rings and holes.size <= cut_outs.size
+  expect not town.homes.any(home => rings.any(ring => lies_on(ring, home.place)))
+  for index, hole in holes {
+    others = holes[..index] + holes[index + 1..]
+    expect geometry.twice_area(hole) > 0 and not geometry.rings_meet(corners, hole)
+    expect not others.any(other => geometry.rings_meet(other, hole))
+    expect hole.all(corner => is_within(corners, others, corner))
+  }
 
   var added = List<(Text, Point)>(), dropped = List<(Text, Point)>(), rows = List<List<Text>>()
   times = expected_seconds(plan)
   for index, home in town.homes {
-    in_polygon = is_encircled(corners, home.place)
-    if in_polygon == is_encircled(curve, home.place) { continue }
+    in_polygon = is_within(corners, holes, home.place)
+    if in_polygon == is_within(curve, cut_outs, home.place) { continue }
     edit listed = if in_polygon { added } else { dropped }
     listed.push((home.address, home.place))
     rows.push([home.address, if in_polygon { "Added" } else { "Dropped" }, ride_text(times[index])])
@@ -87,7 +105,7 @@ fn check_export(tab: BrowserTab, plan: Plan) -> Received {
     else => "{rows.size} homes change sides: {added.size} added and {dropped.size} dropped"
   }
 
-  expect tab.texts(css(".outcome")) == ["With {corners.size} corners, {outcome}."]
+  expect tab.texts(css(".outcome")) == ["With {corner_count} corners, {outcome}."]
   received
 }
 

@@ -1,12 +1,15 @@
 // The suggested moves, and what each would do.
 import icons { Icon }
 import math { tau }
+import ../map/handles
 import ../map/homes { Swatch }
-import ../rules/advice { Priority, Suggestion }
+import ../rules/advice { Priority, Remedy, Suggestion }
+import ../rules/geometry
 import ../rules/handle_search { Move }
 import ../rules/survey { Verdict }
 import ../state/advisor
 import ../state/commands
+import ../state/editing { Handle }
 import ../state/session
 
 pub view Suggestions() {
@@ -40,7 +43,7 @@ pub view Suggestions() {
 fn why_none() -> Str {
   if not advisor.is_fresh { return "Looking for moves…" }
   if session.tally.misplaced() == 0 { return "Every home is on the right side of the boundary." }
-  "No single move that was tried is worth making. Drag a handle a long way, or move a kitchen, to get new ones."
+  "No single move or cut-out that was tried is worth making. Drag a handle a long way, or move a kitchen, to get new ones."
 }
 
 view Row(index: Size, suggestion: Suggestion) {
@@ -49,7 +52,7 @@ view Row(index: Size, suggestion: Suggestion) {
 
   <li on.pointerenter={advisor.point_at(index)} on.pointerleave={advisor.point_away_from(index)}>
     <div class="grow">
-      <div class="move">{describe(suggestion.move)}</div>
+      <div class="move">{words_for(suggestion.remedy)}</div>
       <div class="effects">
         <Effect verdict={:late} word="slow" suggestion={suggestion}/>
         <Effect verdict={:missed} word="missed" suggestion={suggestion}/>
@@ -83,14 +86,25 @@ const compass = [
   "east", "south-east", "south", "south-west", "west", "north-west", "north", "north-east",
 ]
 
+fn words_for(remedy: Remedy) -> Text {
+  match remedy {
+    :move(move) => describe(move)
+    :cut_out(pocket) => {
+      nearest = geometry.nearest(session.homes.map(home => home.place), pocket.center)
+        else panic("a town has homes")
+      address = session.town.homes[nearest].address
+      "Add a cut-out near {address}, {(2.0 * pocket.meters).to_fixed(0)} m across"
+    }
+    :remove(index) => "Remove cut-out {index + 1}"
+  }
+}
+
 fn describe(move: Move) -> Text {
   eighths = (8.0 * move.from.angle_to(move.to) / tau).round().to_int_clamped(-4, 4)
   way = "{move.from.meters_to(move.to).to_fixed(0)} m {compass[eighths.floor_mod(8)]}"
-  if move.is_new {
-    "Add a handle after {move.handle}, {way}"
-  } else {
-    "Move handle {move.handle + 1} by {way}"
-  }
+  index = if move.is_new { move.handle - 1 } else { move.handle }
+  name = handles.name_of(Handle { border: move.border, index })
+  if move.is_new { "Add a handle after {name}, {way}" } else { "Move handle {name} by {way}" }
 }
 
 view Priorities() {

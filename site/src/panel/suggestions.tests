@@ -1,9 +1,10 @@
 import json
 import test_tabs { BrowserTab, becomes_true, css, open_tab, wait }
-import ../helpers { drawn_points, expect_homes_judged, handle_place, pull, score }
+import ../helpers { drawn_cut_outs, drawn_points, expect_homes_judged, handle_place, pull, score }
 import ../rules/boundary { Boundary }
 import ../rules/geometry { Point }
 import ../rules/plan { Plan }
+import ../rules/zone { Zone, handles_round }
 
 with test_tabs
 
@@ -138,9 +139,80 @@ test "fitting mends most mistakes, and is undone in one step" {
   mistakes = score(tab, :late) + score(tab, :missed)
   fit(tab)
   expect score(tab, :late) + score(tab, :missed) < mistakes / 3 and tab.is_disabled("Fit it for me")
+  expect score(tab, :late) + score(tab, :missed) <= 50 and not drawn_cut_outs(tab).is_empty()
   expect_homes_judged(tab, Plan(1))
   tab.click("Undo")
   expect drawn_points(tab, ".outline") == before and tab.is_disabled("Undo")
+  expect drawn_cut_outs(tab).is_empty()
+}
+
+// This is where the first 24 moves of a fit take Everbridge's boundary.
+fn fitted_zone() -> Zone {
+  places = [
+    (18_270, 2700), (18_647, 16_202), (22_268, 12_102), (23_676, 5140), (25_884, 6672),
+    (26_871, 9180), (32_736, 17_738), (26_755, 25_310), (20_693, 25_972), (15_692, 23_293),
+    (13_147, 22_699), (9941, 20_665), (10_515, 19_146), (7037, 12_891), (7430, 6172),
+    (7725, 5128), (10_511, 4287), (13_867, 642),
+  ]
+  Zone(Boundary.through(places.map(((x, y)) => Point { x, y })) else panic("they're allowed"))
+}
+
+// What a suggestion showed, before it was applied.
+data Shown { words: Text, mark: List<Point>, preview: List<Point> }
+
+// Its effects have to be just those that it gave, and to lower the cost.
+fn apply_suggestion(tab: BrowserTab, number: Int) -> Shown {
+  wait(1s)
+  (late, missed) = (score(tab, :late), score(tab, :missed))
+  row = ".suggestions li:nth-child({number})"
+  effects = tab.texts(css("{row} .effect"))
+  tab.focus("Apply suggestion {number}")
+  shown = Shown {
+    words: tab.texts(css("{row} .move"))[0],
+    mark: drawn_points(tab, ".advice:nth-of-type({number}) .arrow"),
+    preview: drawn_points(tab, ".preview"),
+  }
+
+  tab.press("enter")
+  expect effects
+    == effect(score(tab, :late) - late, "slow") + effect(score(tab, :missed) - missed, "missed")
+  expect score(tab, :late) + score(tab, :missed) < late + missed
+  expect_homes_judged(tab, Plan(1))
+  shown
+}
+
+test "a new cut-out is where its words, its mark and its preview say" {
+  tab = helpers.open_with(Plan(1).with_zone(fitted_zone()))
+  expect (score(tab, :late), score(tab, :missed)) == (39, 25)
+  shown = apply_suggestion(tab, each(1, 2, 3))
+  expect drawn_cut_outs(tab) == [shown.preview]
+  expect drawn_points(tab, ".outline") == fitted_zone().boundary.outline
+  (place, size) = (shown.words.strip_prefix("Add a cut-out near ") else "").cut(',')
+  expect helpers.place_of(place).meters_to(shown.mark[0]) < 51.0
+  expect size == " {(2.0 * shown.mark[0].meters_to(shown.preview[0])).to_fixed(0)} m across"
+  tab.click("Undo")
+  expect drawn_cut_outs(tab).is_empty() and tab.is_disabled("Undo")
+}
+
+test "a cut-out's handle is moved as its words, its arrow and its preview say" {
+  zone = fitted_zone().with_cut_out(handles_round(helpers.place_of("42 Mason Lane"), 60.0, 6))
+  tab = helpers.open_with(Plan(1).with_zone(zone))
+  shown = apply_suggestion(tab, 1)
+  (from, to) = (shown.mark[0], shown.mark[1])
+  handle = zone.cut_outs[0].handles.find(from) else panic("the arrow starts at no handle")
+  expect drawn_cut_outs(tab) == [shown.preview] and shown.preview[16 * handle] == to
+  expect shown.words.starts_with(
+    "Move handle {handle + 1} of cut-out 1 by {from.meters_to(to).to_fixed(0)} m "
+  )
+  expect drawn_points(tab, ".outline") == zone.boundary.outline
+}
+
+test "a cut-out that only does harm is removed, as its words and its preview say" {
+  zone = fitted_zone().with_cut_out(handles_round(helpers.place_of("46 Aspen Street"), 52.0, 6))
+  tab = helpers.open_with(Plan(1).with_zone(zone))
+  shown = apply_suggestion(tab, 1)
+  expect shown.words == "Remove cut-out 1" and shown.preview == zone.cut_outs[0].outline
+  expect drawn_cut_outs(tab).is_empty() and score(tab, :missed) == 25
 }
 
 test "a fit leans the way that's favored" {

@@ -1,9 +1,11 @@
-// Suggests handle moves. Each one is tried in full first, so it does just what it says.
+// Suggests handle moves, and then cut-outs. Each one is tried in full first, so it does just what
+// it says.
 import json { Json }
 import ./gauge { Wish }
 import ./handle_search { Move }
+import ./pocket_search { Pocket }
 import ./survey { Minutes, Tally, TimedHome, is_on_time, judge }
-import ./zone { Zone }
+import ./zone { Zone, most_cut_outs }
 
 // What each kind of mistake costs.
 pub table Priority | label: Str    | late_weight: Int | missed_weight: Int {
@@ -27,8 +29,10 @@ pub fn Priority.cost_of(self, tally: Tally) -> Int {
 
 const most_suggestions = 3
 
-// `zone` and `tally` are what there will be once the move is made.
-pub data Suggestion { move: Move, zone: Zone, tally: Tally }
+pub type Remedy = move(Move) | cut_out(Pocket) | remove(Size)
+
+// `zone` and `tally` are what there will be once the remedy is made.
+pub data Suggestion { remedy: Remedy, zone: Zone, tally: Tally }
 
 pub fn suggest(
   zone: Zone,
@@ -36,8 +40,8 @@ pub fn suggest(
   promise: Minutes,
   priority: Priority,
 ) -> List<Suggestion> {
-  claim every it in result { after_move(zone, it.move) == it.zone }
-  claim every it in result { does_as_it_says(it.move, zone, it.zone) }
+  claim every it in result { after(zone, it.remedy) == it.zone }
+  claim every it in result { does_as_it_says(it.remedy, zone, it.zone) }
   claim every it in result { it.tally == tally_for(it.zone, homes, promise) }
   claim every it in result {
     priority.cost_of(it.tally) < priority.cost_of(tally_for(zone, homes, promise))
@@ -49,13 +53,55 @@ pub fn suggest(
       or it.tally.missed < tally_for(zone, homes, promise).missed
   }
 
+  // No cut-out is added or removed while there's a move to suggest.
+  claim (every it in result { it.remedy is :move(_) })
+    or every it in result { it.remedy is not :move(_) }
+
+  wishes = wishes_of(homes, promise, priority)
+  moves = handle_search.propose(zone, wishes).map(move => Remedy.move(move))
+  suggestions = first_that_help(moves, zone, homes, promise, priority)
+  if not suggestions.is_empty() { return suggestions }
+
+  // A removal comes first, since it makes room for a better cut-out.
+  removals = List.filled_by(zone.cut_outs.size, index => Remedy.remove(index))
+  pockets = if zone.cut_outs.size < most_cut_outs {
+    pocket_search.propose(zone, wishes)
+  } else {
+    []
+  }
+
+  first_that_help(
+    removals + pockets.map(pocket => Remedy.cut_out(pocket)),
+    zone,
+    homes,
+    promise,
+    priority,
+  )
+}
+
+fn first_that_help(
+  remedies: [Remedy],
+  zone: Zone,
+  homes: [TimedHome],
+  promise: Minutes,
+  priority: Priority,
+) -> List<Suggestion> {
+  claim every it in result {
+    remedies.has(it.remedy)
+      and after(zone, it.remedy) == it.zone
+      and it.tally == tally_for(it.zone, homes, promise)
+      and priority.cost_of(it.tally) < priority.cost_of(tally_for(zone, homes, promise))
+  }
+
   cost = priority.cost_of(tally_for(zone, homes, promise))
   var suggestions = List<Suggestion>()
-  for move in handle_search.propose(zone, wishes_of(homes, promise, priority)) {
-    if suggestions.any(it => are_alike(it.move, move)) { continue }
-    moved = after_move(zone, move) else continue
-    tally = tally_for(moved, homes, promise)
-    if priority.cost_of(tally) < cost { suggestions.push(Suggestion { move, zone: moved, tally }) }
+  for remedy in remedies {
+    if suggestions.any(it => are_alike(it.remedy, remedy)) { continue }
+    changed = after(zone, remedy) else continue
+    tally = tally_for(changed, homes, promise)
+    if priority.cost_of(tally) < cost {
+      suggestions.push(Suggestion { remedy, zone: changed, tally })
+    }
 
     if suggestions.size == most_suggestions { break }
   }
@@ -63,15 +109,26 @@ pub fn suggest(
   suggestions
 }
 
+spec fn does_as_it_says(remedy: Remedy, before: Zone, changed: Zone) -> Bool {
+  match remedy {
+    :move(move) => moves_as_it_says(move, before, changed)
+    :cut_out(pocket) => changed.is_cut_from(before, pocket.handles())
+    :remove(index) => index < before.cut_outs.size
+      and changed.boundary == before.boundary
+      and changed.cut_outs == before.cut_outs[..index] + before.cut_outs[index + 1..]
+  }
+}
+
 // One handle goes from where the move says to where it says, and the others, on every curve, stay
 // where they were.
-spec fn does_as_it_says(move: Move, before: Zone, after: Zone) -> Bool {
-  if not (move.fits(before) and after.has(move.border)) { return false }
-  (at, handles, moved) = (move.handle, before.curve(move.border).handles, after.curve(move.border))
+spec fn moves_as_it_says(move: Move, before: Zone, changed: Zone) -> Bool {
+  if not (move.fits(before) and changed.has(move.border)) { return false }
+  (at, handles, moved) =
+    (move.handle, before.curve(move.border).handles, changed.curve(move.border))
   rest = if move.is_new { handles[at..] } else { handles[at + 1..] }
   moved.handles == handles[..at] + [move.to] + rest
-    and after.boundary == before.boundary_with(move.border, moved)
-    and after.cut_outs == before.cut_outs_with(move.border, moved)
+    and changed.boundary == before.boundary_with(move.border, moved)
+    and changed.cut_outs == before.cut_outs_with(move.border, moved)
 }
 
 fn tally_for(zone: Zone, homes: [TimedHome], promise: Minutes) -> Tally {
@@ -79,6 +136,14 @@ fn tally_for(zone: Zone, homes: [TimedHome], promise: Minutes) -> Tally {
   claim result.missed == survey.missed_count(homes, zone.region(), promise)
 
   Tally.of(judge(homes, zone.region(), promise))
+}
+
+fn after(zone: Zone, remedy: Remedy) -> Zone? {
+  match remedy {
+    :move(move) => after_move(zone, move)
+    :cut_out(pocket) => zone.with_cut_out(pocket.handles()) catch _ { return none }
+    :remove(index) => zone.without_cut_out(index)
+  }
 }
 
 fn after_move(zone: Zone, move: Move) -> Zone? {
@@ -92,9 +157,14 @@ fn after_move(zone: Zone, move: Move) -> Zone? {
   zone.with_curve(move.border, edited) catch _ { return none }
 }
 
-// Two moves that end close together would mend the same homes.
-fn are_alike(a: Move, b: Move) -> Bool {
-  (a.border, a.handle, a.is_new) == (b.border, b.handle, b.is_new) or a.to.meters_to(b.to) < 300.0
+// Two remedies that end close together would mend the same homes.
+fn are_alike(first: Remedy, second: Remedy) -> Bool {
+  match (first, second) {
+    (:move(a), :move(b)) => (a.border, a.handle, a.is_new) == (b.border, b.handle, b.is_new)
+      or a.to.meters_to(b.to) < 300.0
+    (:cut_out(a), :cut_out(b)) => a.center.meters_to(b.center) < 300.0
+    else => false
+  }
 }
 
 fn wishes_of(homes: [TimedHome], promise: Minutes, priority: Priority) -> List<Wish> {

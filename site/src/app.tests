@@ -3,6 +3,7 @@ import test_tabs { BrowserTab, css, open_tab, role }
 import ./helpers { drawn_points, expect_homes_judged }
 import ./rules/geometry
 import ./rules/plan { Plan }
+import ./rules/region { Region }
 
 with test_tabs
 
@@ -160,6 +161,7 @@ test "the help opens from its button or its key, and closes" {
   tab = open_tab("/")
   tab.click("How it works")
   expect tab.has_text(role(:dialog), "18 km/h on the yellow avenues")
+  expect tab.has_text(role(:dialog), "press Cut out here")
   tab.click("Got it")
   expect tab.count(role(:dialog)) == 0
   tab.press("?")
@@ -175,6 +177,14 @@ test "every tab fits a phone" {
     expect not tab.overflows_horizontally(css("html"))
       and not tab.overflows_horizontally(css("aside"))
   }
+}
+
+test "whatever is pressed, the cut-outs stay in their places and the page keeps going" {
+  set_time_limit(120s)
+  tab = helpers.open_with(helpers.plan_cut_at(helpers.the_five))
+  tab.run_random_steps(40)
+  shown = Region { outer: drawn_points(tab, ".outline"), holes: helpers.drawn_cut_outs(tab) }
+  expect shown.has_holes_inside() and shown.has_holes_apart()
 }
 
 test "whatever is pressed, the curve stays whole and the page keeps going" {

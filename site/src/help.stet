@@ -43,9 +43,18 @@ pub view Help() {
         "{speed_on(:lane)} elsewhere. They obey the one-way arrows. A home that they can’t reach "
         "always counts as slow."
       </p>
+      <p>
+        "To leave out a slow pocket deep inside the zone, click an included home and press Cut out "
+        "here. A zone can have five cut-outs, each inside the boundary and clear of the others. Homes "
+        "in one are excluded, but riders still pass through. In the exported polygon each becomes a "
+        "hole, if the corner limit leaves enough corners for it."
+      </p>
       <ul>
         <li>"Drag a handle, or choose it and use the arrow keys. Shift takes longer steps."</li>
         <li>"Pull a + to add a handle. Double-click a handle, or press Delete, to remove it."</li>
+        <li>
+          "A cut-out’s small handles work the same way. The Zone tab lists and removes cut-outs."
+        </li>
         <li>"Drag a kitchen to move it, and click a bridge to close it."</li>
         <li>"Click a home to keep its ride in view. Scroll or pinch to zoom."</li>
       </ul>

@@ -147,7 +147,7 @@ view CutOutNumbers() {
 view Hint() {
   <div class="hint" class.refused={editing.why_blocked is not none}>
     if panel_tab.open == :export {
-      <span>"The orange polygon stands in for the curve. A ringed home changes sides."</span>
+      <span>"The orange polygon adds the ringed homes, and drops the crossed ones."</span>
     } else if editing.why_blocked is some(reason) {
       <span role="alert">{reason}</span>
     } else if editing.chosen_handle is some(handle) {

@@ -16,3 +16,5 @@ section.comparison { gap: 0.75rem; --code-max-height: 18rem }
 }
 
 .outcome.exact { background: color-mix(in srgb, var(--served) 20%, transparent) }
+
+.figures, .unholed { margin: 0 }

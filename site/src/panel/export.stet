@@ -1,8 +1,9 @@
-// The polygon that stands in for the curve, and the homes that it treats differently.
+// The polygon that stands in for the zone, and the homes that it treats differently.
 import browser
 import icons { Icon }
 import extra/code_view
 import ../rules/polygon { CornerLimit, Polygon, most_corners }
+import ../rules/survey { Tally }
 import ../state/commands
 import ../state/editing
 import ../state/exporter
@@ -78,6 +79,7 @@ view Comparison(chosen: Polygon, text: Str) {
 
   <section class="stack comparison">
     <p class="outcome" class.exact={chosen.changed_count() == 0} role="status">{outcome(chosen)}</p>
+    <Consequences chosen={chosen}/>
     <div class="row">
       <button
         id="download"
@@ -112,10 +114,30 @@ view Comparison(chosen: Polygon, text: Str) {
   </section>
 }
 
+// It's the polygon that takes orders, so it has figures of its own.
+view Consequences(chosen: Polygon) {
+  live verdicts = survey.judge(session.homes, chosen.region, session.promise)
+  live tally = Tally.of(@verdicts)
+  live cut_off = survey.count_included_unreachable(session.homes, @verdicts)
+  live unholed = session.zone.cut_outs.size - chosen.region.holes.size
+
+  <p class="figures">
+    "The polygon includes " <strong>{@tally.late.with_noun("slow home", "slow homes")}</strong>
+    ", {@cut_off.with_commas()} with no route, and misses "
+    <strong>{@tally.missed.with_noun("quick one", "quick ones")}</strong>"."
+  </p>
+  if @unholed > 0 {
+    <p class="unholed">
+      "{@unholed.with_noun("cut-out has", "cut-outs have")} no hole at this limit."
+    </p>
+  }
+}
+
 fn outcome(chosen: Polygon) -> Text {
   opening = "With {chosen.region.corner_count()} corners"
   if chosen.changed_count() == 0 {
-    return "{opening}, the polygon includes exactly the same homes as the curve."
+    drawn = if session.zone.cut_outs.is_empty() { "curve" } else { "zone" }
+    return "{opening}, the polygon includes exactly the same homes as the {drawn}."
   }
 
   "{opening}, {chosen.changed_count().with_noun("home changes", "homes change")} sides: "

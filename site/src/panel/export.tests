@@ -86,9 +86,14 @@ fn check_export(tab: BrowserTab, plan: Plan) -> Received {
   }
 
   var added = List<(Text, Point)>(), dropped = List<(Text, Point)>(), rows = List<List<Text>>()
+  var slow = 0, cut_off = 0, missed = 0
   times = expected_seconds(plan)
   for index, home in town.homes {
     in_polygon = is_within(corners, holes, home.place)
+    is_quick = (times[index] else 1_000_000) <= 60 * plan.promise
+    if in_polygon and not is_quick { slow += 1 }
+    if in_polygon and times[index] is none { cut_off += 1 }
+    if is_quick and not in_polygon { missed += 1 }
     if in_polygon == is_within(curve, cut_outs, home.place) { continue }
     edit listed = if in_polygon { added } else { dropped }
     listed.push((home.address, home.place))
@@ -97,16 +102,30 @@ fn check_export(tab: BrowserTab, plan: Plan) -> Received {
 
   expect received.added == added and received.dropped == dropped
   expect received.says_same == rows.is_empty()
-  expect drawn_points(tab, ".changed") == (added + dropped).map(it => it.1)
+  expect drawn_points(tab, ".changed.added") == added.map(it => it.1)
+  expect drawn_points(tab, ".changed.dropped") == dropped.map(it => it.1)
   expect listed_homes(tab) == rows.sorted_by(row => row[1])
   outcome = match rows.size {
-    0 => "the polygon includes exactly the same homes as the curve"
+    0 if cut_outs.is_empty() => "the polygon includes exactly the same homes as the curve"
+    0 => "the polygon includes exactly the same homes as the zone"
     1 => "1 home changes sides: {added.size} added and {dropped.size} dropped"
     else => "{rows.size} homes change sides: {added.size} added and {dropped.size} dropped"
   }
 
   expect tab.texts(css(".outcome")) == ["With {corner_count} corners, {outcome}."]
+  expect numbers_in(tab, ".figures") == [slow, cut_off, missed]
+  unholed = cut_outs.size - holes.size
+  expect numbers_in(tab, ".unholed") == [unholed].filter(count => count > 0)
   received
+}
+
+fn numbers_in(tab: BrowserTab, selector: Str) -> List<Int> {
+  tab.texts(css(selector))
+    .join(" ")
+    .replace(",", "")
+    .words()
+    .list()
+    .filter_map(word => word.to_int())
 }
 
 fn changed_count(tab: BrowserTab, corner_limit: Int) -> Int {
@@ -254,4 +273,63 @@ test "the text that can be copied is that of the file" {
   tab.click("See or copy the file")
   tab.click("Copy code")
   expect tab.copied() == tab.downloads()[0].text()
+}
+
+test "five cut-outs are exported at any limit, with the holes that it has corners for" {
+  set_time_limit(120s)
+  plan = Plan { ..helpers.plan_cut_at(helpers.the_five), corner_limit: each(3, 5, 6, 16, 30, 80) }
+  tab = open_export(plan)
+  received = check_export(tab, plan)
+  if plan.corner_limit <= 5 {
+    expect received.holes == [] and tab.is_visible("5 cut-outs have no hole at this limit.")
+  }
+
+  if plan.corner_limit == 80 {
+    expect received.holes.size == 5 and received.says_same
+    expect tab.texts(css(".figures"))
+      == ["The polygon includes 106 slow homes, 2 with no route, and misses 186 quick ones."]
+  }
+}
+
+test "the chart and the exact polygon that's offered count the holes' corners and homes" {
+  set_time_limit(120s)
+  tab = open_export(helpers.plan_cut_at(helpers.the_five))
+  tab.click(css("button", showing: "Exact with"))
+  limit = tab.value("Corner limit").to_int() else panic("the limit is a number")
+  expect changed_count(tab, limit) == 0 and tab.count(css(".chart rect.exact")) == 81 - limit
+  tab.type("Corner limit", "{limit - 1}")
+  expect changed_count(tab, limit - 1) > 0
+}
+
+test "a home that's right on a cut-out's curve is on no ring of the file" {
+  plan = Plan { ..helpers.plan_cut_through("42 Mason Lane"), corner_limit: 80 }
+  (received, home) = (check_export(open_export(plan), plan), helpers.place_of("42 Mason Lane"))
+  expect received.holes.size == 1 and not lies_on(received.holes[0], home)
+  expect is_within(received.ring, received.holes, home) != received.dropped.any(it => it.1 == home)
+}
+
+test "nothing can be downloaded for the zone as it was before a cut-out" {
+  set_time_limit(120s)
+  tab = open_tab("/")
+  helpers.choose_home(tab, "42 Mason Lane")
+  tab.click("Export")
+  tab.type("Corner limit", "80")
+  tab.press("tab")
+  wait(1s)
+  expect download(tab).holes == []
+  tab.click("Cut out here")
+  expect not tab.is_visible("Download GeoJSON")
+  wait(1s)
+  expect check_export(tab, Plan { ..Plan(1), corner_limit: 80 }).holes.size == 1
+}
+
+// What a path draws at its first point.
+fn first_shape(tab: BrowserTab, selector: Str) -> Text {
+  mark = (tab.attribute(css(selector), "d") else "").split('M').list()[1]
+  mark[mark.skip(0, ascii_set("0123456789 "))..]
+}
+
+test "added and dropped homes have different shapes on the map" {
+  tab = open_export(Plan { ..Plan(1), corner_limit: 4 })
+  expect first_shape(tab, ".changed.added") != first_shape(tab, ".changed.dropped")
 }

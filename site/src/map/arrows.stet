@@ -1,12 +1,9 @@
-// A mark for each suggestion, and the curve that the one being pointed at would give.
-import ../rules/advice { Remedy, Suggestion }
+// An arrow for each suggestion, and the curve that the one being pointed at would give.
+import ../rules/advice { Suggestion }
 import ../rules/geometry { Point }
 import ../state/advisor
 import ../state/session
 import ./paths
-
-const plus_shape = "m-250 0h500m-250 -250v500"
-const cross_shape = "m-200 -200l400 400m0 -400l-400 400"
 
 pub view Arrows() {
   if advisor.previewed is some(suggestion) {
@@ -18,7 +15,7 @@ pub view Arrows() {
   }
   if advisor.is_fresh {
     for index, suggestion in advisor.suggestions key index {
-      arrow = mark_for(suggestion.remedy)
+      arrow = arrow_for(suggestion)
       <g class="advice"><path class="halo" d={arrow}/><path class="arrow" d={arrow}/></g>
     }
   }
@@ -33,10 +30,9 @@ fn changed_curve(suggestion: Suggestion) -> List<Point> {
   }
 }
 
-fn mark_for(remedy: Remedy) -> Text {
-  match remedy {
-    :move(move) => paths.arrow(move.from, move.to)
-    :cut_out(pocket) => paths.marks([pocket.center], plus_shape)
-    :remove(index) => paths.marks([session.zone.cut_outs[index].middle_of(0)], cross_shape)
-  }
+// One for a cut-out that's added or removed points at its top, and leaves its homes in view.
+fn arrow_for(suggestion: Suggestion) -> Text {
+  if suggestion.remedy is :move(move) { return paths.arrow(move.from, move.to) }
+  top = changed_curve(suggestion).min_by(point => point.y) else panic("a curve has points")
+  paths.arrow(top.moved(130.0, -1.0), top)
 }

@@ -92,8 +92,7 @@ fn words_for(remedy: Remedy) -> Text {
     :cut_out(pocket) => {
       nearest = geometry.nearest(session.homes.map(home => home.place), pocket.center)
         else panic("a town has homes")
-      address = session.town.homes[nearest].address
-      "Add a cut-out near {address}, {(2.0 * pocket.meters).to_fixed(0)} m across"
+      "Add a cut-out near {session.town.homes[nearest].address}"
     }
     :remove(index) => "Remove cut-out {index + 1}"
   }

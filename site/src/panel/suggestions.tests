@@ -158,7 +158,7 @@ fn fitted_zone() -> Zone {
 }
 
 // What a suggestion showed, before it was applied.
-data Shown { words: Text, mark: List<Point>, preview: List<Point> }
+data Shown { words: Text, arrow: List<Point>, preview: List<Point> }
 
 // Its effects have to be just those that it gave, and to lower the cost.
 fn apply_suggestion(tab: BrowserTab, number: Int) -> Shown {
@@ -169,7 +169,7 @@ fn apply_suggestion(tab: BrowserTab, number: Int) -> Shown {
   tab.focus("Apply suggestion {number}")
   shown = Shown {
     words: tab.texts(css("{row} .move"))[0],
-    mark: drawn_points(tab, ".advice:nth-of-type({number}) .arrow"),
+    arrow: drawn_points(tab, ".advice:nth-of-type({number}) .arrow"),
     preview: drawn_points(tab, ".preview"),
   }
 
@@ -181,15 +181,14 @@ fn apply_suggestion(tab: BrowserTab, number: Int) -> Shown {
   shown
 }
 
-test "a new cut-out is where its words, its mark and its preview say" {
+test "a new cut-out is where its words, its arrow and its preview say" {
   tab = helpers.open_with(Plan(1).with_zone(fitted_zone()))
   expect (score(tab, :late), score(tab, :missed)) == (39, 25)
   shown = apply_suggestion(tab, each(1, 2, 3))
   expect drawn_cut_outs(tab) == [shown.preview]
   expect drawn_points(tab, ".outline") == fitted_zone().boundary.outline
-  (place, size) = (shown.words.strip_prefix("Add a cut-out near ") else "").cut(',')
-  expect helpers.place_of(place).meters_to(shown.mark[0]) < 51.0
-  expect size == " {(2.0 * shown.mark[0].meters_to(shown.preview[0])).to_fixed(0)} m across"
+  home = helpers.place_of(shown.words.strip_prefix("Add a cut-out near ") else "")
+  expect helpers.is_encircled(shown.preview, home) and shown.arrow[1] == shown.preview[0]
   tab.click("Undo")
   expect drawn_cut_outs(tab).is_empty() and tab.is_disabled("Undo")
 }
@@ -198,7 +197,7 @@ test "a cut-out's handle is moved as its words, its arrow and its preview say" {
   zone = fitted_zone().with_cut_out(handles_round(helpers.place_of("42 Mason Lane"), 60.0, 6))
   tab = helpers.open_with(Plan(1).with_zone(zone))
   shown = apply_suggestion(tab, 1)
-  (from, to) = (shown.mark[0], shown.mark[1])
+  (from, to) = (shown.arrow[0], shown.arrow[1])
   handle = zone.cut_outs[0].handles.find(from) else panic("the arrow starts at no handle")
   expect drawn_cut_outs(tab) == [shown.preview] and shown.preview[16 * handle] == to
   expect shown.words.starts_with(
@@ -212,6 +211,7 @@ test "a cut-out that only does harm is removed, as its words and its preview say
   tab = helpers.open_with(Plan(1).with_zone(zone))
   shown = apply_suggestion(tab, 1)
   expect shown.words == "Remove cut-out 1" and shown.preview == zone.cut_outs[0].outline
+  expect shown.arrow[1] == shown.preview[0]
   expect drawn_cut_outs(tab).is_empty() and score(tab, :missed) == 25
 }
 

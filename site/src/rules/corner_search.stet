@@ -80,7 +80,7 @@ fn Search.ear(self, corner: Corner) -> [Point; 4] {
 // Among the corners that cost the same, it's the one with the smallest ear.
 fn Search.corner_to_cut(edit self) -> Corner? {
   var best: (Corner, Int)? = none
-  for corner in @corners().sorted_by(it => area_of(@ear(it))) {
+  for (corner, _) in @corners().map(it => (it, area_of(@ear(it)))).sorted_by(it => it.1) {
     cost = @gauge.cost_with(@ear(corner))
     if best is some((_, least)) and least <= cost { continue }
     if not @can_cut(corner) { continue }

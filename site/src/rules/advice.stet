@@ -53,7 +53,7 @@ pub fn suggest(
       or it.tally.missed < tally_for(zone, homes, promise).missed
   }
 
-  // No cut-out is added or removed while there's a move to suggest.
+  // A list that has a move in it adds no cut-out, and removes none.
   claim (every it in result { it.remedy is :move(_) })
     or every it in result { it.remedy is not :move(_) }
 
@@ -87,7 +87,7 @@ fn first_that_help(
   priority: Priority,
 ) -> List<Suggestion> {
   claim every it in result {
-    remedies.has(it.remedy)
+    (any tried in remedies { identical(tried, it.remedy) })
       and after(zone, it.remedy) == it.zone
       and it.tally == tally_for(it.zone, homes, promise)
       and priority.cost_of(it.tally) < priority.cost_of(tally_for(zone, homes, promise))
@@ -96,6 +96,13 @@ fn first_that_help(
   cost = priority.cost_of(tally_for(zone, homes, promise))
   var suggestions = List<Suggestion>()
   for remedy in remedies {
+    invariant every it in suggestions {
+      (any tried in remedies { identical(tried, it.remedy) })
+        and after(zone, it.remedy) == it.zone
+        and it.tally == tally_for(it.zone, homes, promise)
+        and priority.cost_of(it.tally) < cost
+    }
+
     if suggestions.any(it => are_alike(it.remedy, remedy)) { continue }
     changed = after(zone, remedy) else continue
     tally = tally_for(changed, homes, promise)

@@ -272,7 +272,18 @@ pub fn rings_meet(ring: [Point], other: [Point]) -> Bool {
 
   (least, most) = box_around(other)
   for edge, a in ring {
+    invariant every done in 0..edge {
+      every other_edge in 0..other.size { not share_a_point_at(ring, done, other, other_edge) }
+    }
+
     b = corner_after(ring, edge)
+    prove every other_edge in 0..other.size {
+      share_a_point_at(ring, edge, other, other_edge)
+        == edges_meet(a, b, other[other_edge], corner_after(other, other_edge))
+    } by {
+      edge_pair_is_judged(ring, edge, other, other_edge)
+    }
+
     if max(a.x, b.x) < least.x or most.x < min(a.x, b.x) { continue }
     if max(a.y, b.y) < least.y or most.y < min(a.y, b.y) { continue }
     for other_edge, c in other {

@@ -90,6 +90,10 @@ fn try_places(
   places = from.circles(move_meters, direction_count) + places_past(from, gauge.wrong_places())
   gauge.flip(stretch)
   for to in places.map(place => place.kept_on_map()) {
+    invariant every it in proposals {
+      it.move == Move { border, handle, is_new, from, to: it.move.to.kept_on_map() }
+    }
+
     trial[handle] = to
     bent = stretch_around(trial, handle)
     gain = cost_to_beat - gauge.cost_with(bent)

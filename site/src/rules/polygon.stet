@@ -76,7 +76,9 @@ fn wound_for_export(found: Region) -> Region {
 // Nothing in the drafts is taken on trust, so all of this holds even if they're for another zone.
 pub fn choose(drafts: [Draft], limit: CornerLimit, zone: Region, homes: [Home]) -> Polygon? {
   claim if result is some(polygon) {
-    3 <= polygon.region.corner_count() <= limit and is_fit_to_export(polygon.region, zone, homes)
+    3 <= polygon.region.outer.size
+      and polygon.region.outer.size + polygon.region.holes.sum(hole => hole.size) <= limit
+      and is_fit_to_export(polygon.region, zone, homes)
   }
 
   claim if result is some(polygon) {

@@ -140,3 +140,18 @@ proof fn edge_is_judged(ring: [Point], edge: Int, point: Point) {
     if meet_at(from, to, point, point, shares) { is_on_edge(point, from, to) }
   }
 }
+
+proof fn edge_pair_is_judged(ring: [Point], edge: Int, other: [Point], other_edge: Int) {
+  require 0 <= edge < ring.size and 0 <= other_edge < other.size
+
+  (a, b) = (ring[edge], corner_after(ring, edge))
+  (c, d) = (other[other_edge], corner_after(other, other_edge))
+  claim edges_meet(a, b, c, d) == share_a_point_at(ring, edge, other, other_edge)
+
+  if edges_meet(a, b, c, d) { found_is_meeting(a, b, c, d) }
+  prove every shares: Shares {
+    if meet_at(a, b, c, d, shares) { edges_meet(a, b, c, d) }
+  } by {
+    meeting_is_found(a, b, c, d, shares)
+  }
+}

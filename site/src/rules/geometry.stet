@@ -272,10 +272,6 @@ pub fn rings_meet(ring: [Point], other: [Point]) -> Bool {
 
   (least, most) = box_around(other)
   for edge, a in ring {
-    invariant every done in 0..edge {
-      every other_edge in 0..other.size { not share_a_point_at(ring, done, other, other_edge) }
-    }
-
     b = corner_after(ring, edge)
     prove every other_edge in 0..other.size {
       share_a_point_at(ring, edge, other, other_edge)

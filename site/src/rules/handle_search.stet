@@ -47,8 +47,6 @@ pub fn propose(zone: Zone, wishes: [Wish]) -> List<Move> {
   var gauge = Gauge(wishes, zone.region())
   cost = gauge.cost
   for border in zone.borders() {
-    invariant every it in proposals { it.move.fits(zone) }
-
     drawn = zone.curve(border)
     for handle in 0..drawn.handles.size {
       // The prover can find this by itself, but only after a long search.

@@ -14,14 +14,18 @@ this one has been tried only in Chromium.
 
 - **Draw.** Drag the numbered handles, pull a + to add one, and double-click one to remove it. A red
   diamond is included but slow, and a blue ring is quick but excluded. Point at a home to see its ride.
-- **Zone** sets the longest ride, and suggests handle moves. **Fit it for me** applies the best one
-  until none is left, and **Favor** says which kind of mistake is worse.
+- **Cut out** a slow pocket by choosing an included home, and pressing **Cut out here** under the map.
+  A cut-out's small handles work as the boundary's do. Zoom in to edit one closely.
+- **Zone** sets the longest ride, and suggests handle moves and then cut-outs. **Fit it for me** applies
+  the best one until none is left, and **Favor** says which kind of mistake is worse. Below that are the
+  cut-outs, each with the homes that it keeps out, and **Remove**.
 - **Town** adds kitchens and closes bridges. A new kitchen opens within a block's ride of the included
   home that waits longest, and any can be dragged on the map. **Earlier plans** lists those that New
   town, Back to a circle or Reopen replaced, to reopen.
 - **Homes** lists the homes that are on the wrong side, or every home. Choose one to see its ride.
 - **Export** gives a GeoJSON polygon of at most 3 to 80 corners, and offers the fewest corners that it
-  found to keep every home on its side.
+  found to keep every home on its side. Cut-outs are its holes. It gives the polygon's own numbers of
+  slow and missed homes, and the map rings the homes that it adds and crosses those that it drops.
 
 The plan is saved in the browser, and the last 200 changes can be undone until the page is reloaded.
 A drag that's interrupted is taken back. Press ? for the keys.
@@ -48,7 +52,9 @@ Cut-outs:
 - **Cut out here** puts six handles evenly round an included home, clockwise from due north, 90 m away,
   or 60 m if that doesn't fit. A circle with a handle off the map doesn't fit.
 - Suggested moves include their handles. Only when no move is found is a new cut-out suggested, or the
-  removal of one.
+  removal of one. A new one is round, and 72 to 440 m across. Every suggestion lowers the cost, so a
+  cut-out that keeps nobody out is left for you to remove.
+- A span of a cut-out has a + once it's 100 m long, which is when there's room for another handle.
 - The file has the outer ring, counterclockwise, and then at most one clockwise hole for each cut-out.
   The corner limit counts all rings together. A cut-out gets no hole where its corners keep more homes
   on their sides elsewhere, and the page says how many have none.
@@ -60,7 +66,7 @@ The brief left these open:
 - Riders do 18 km/h on avenues, 15 on bridges and 12 elsewhere, with no time for cooking or turning.
   Each stretch between two stops is rounded to a second, so a ride can be several seconds out. A ride
   of exactly the limit is on time.
-- A home is a point, and one that's right on the curve is inside it. None is ever right on the
+- A home is a point, and one that's right on the boundary is inside it. None is ever right on the
   exported polygon, where other programs would disagree about it.
 - The curve is traced as 16 short edges from each handle to the next, and those same edges are drawn
   and judged. It has 3 to 40 handles, each at least 50 m from its neighbors. A handle stops where it
@@ -100,17 +106,26 @@ town/. That the page passes them the right plan, and draws what they give, is on
   within the limit. One with no route is never counted as quick, so it's late whenever it's included.
   Each of the four counts is the number of homes with that verdict.
 - **Inside and outside** (rules/geometry.stet). A point is inside a ring just if it's on the ring, or
-  a line going east from it crosses the ring an odd number of times.
-- **The polygon** (rule 3; rules/polygon.stet). It's within the corner limit, no home is on its edges,
-  and its two lists have just the homes that it adds and just those that it drops.
-- **The file** (rule 3; rules/geojson.stet). Read back as JSON, its text has the polygon's corners as
-  a closed ring, and every home of both lists with its address and exact position. It says that the
-  homes are the same just if both lists are empty, and has the town's name and the longest ride.
+  a line going east from it crosses the ring an odd number of times. The zone, like the polygon,
+  includes a point just if it's inside the outer ring and strictly inside no hole (rules/region.stet).
+- **Cut-outs** (rule 7; rules/zone.stet, rules/region.stet). A zone has at most five, of at most 12
+  handles each. Each shares no point with the boundary or with another, and starts inside the boundary
+  and outside the others. A curve that never meets another is all on one side of it, but that last step
+  is only tested. A new or edited curve is accepted just if this still holds, and adding, editing or
+  removing one leaves the others as they were. Cut out here makes the 90 m one if that's allowed, or
+  else the 60 m one if that is.
+- **The polygon** (rules 3 and 7; rules/polygon.stet). Its rings together are within the corner limit, no
+  home is on their edges, and its two lists have just the homes that it adds and just those that it
+  drops. It has no more holes than there are cut-outs, and they're placed as cut-outs have to be.
+- **The file** (rule 3; rules/geojson.stet). Read back as JSON, its text has the outer ring and then
+  each hole, all closed, and every home of both lists with its address and exact position. It says that
+  the homes are the same just if both lists are empty, and has the town's name and the longest ride.
 - **Suggestions** (rule 4; rules/advice.stet). Each one moves or adds one handle, from where it says to
-  where it says, and leaves the others where they were. Its numbers of slow and missed homes are those
-  of the boundary that this gives, and it lowers their cost, weighed as Favor says.
+  where it says, or adds or removes one cut-out, and leaves all else as it was. Its numbers of slow and
+  missed homes are those of the zone that this gives, and it lowers their cost, weighed as Favor says.
+  Moves are never listed together with the other kinds.
 - **Edits** (rules/boundary.stet). Moving, adding or removing a handle leaves the others where they
-  were. An edit, like any ring of handles, is accepted just if there are 3 to 40, they're on the map,
+  were. An edit, like any ring of handles, gives a curve just if there are 3 to 40, they're on the map,
   each is at least 50 m from its neighbors, and their curve doesn't meet itself.
 - **No crossings** (rule 5; rules/geometry.stet). The test for crossing passes just those rings, of
   three corners or more, in which no two edges share any point but the corner that joins them.
@@ -120,24 +135,30 @@ town/. That the page passes them the right plan, and draws what they give, is on
 
 ## What's checked as it runs
 
-- Every boundary and polygon is put to the test for crossing, and refused if it fails. It's proved
-  that no boundary, and no polygon that's chosen for export, skips that test.
+- Every curve and ring is put to the test for crossing, and every zone and polygon to the tests of
+  where its holes lie, and is refused if it fails. It's proved that no curve, no zone and no polygon
+  that's chosen for export skips them. A saved plan whose cut-outs fail them counts as unreadable.
 - A polygon that touches a home is refused too. That the search steps round such homes is only tested.
-- The searches only propose. Each move and polygon is judged in full before it's offered, which is why
+- The searches only propose. Each suggestion and polygon is judged in full before it's offered, which is why
   the claims above hold whatever they find.
 
 ## What's only tested
 
-- **That the searches find anything:** a polygon at every limit, even for a winding boundary, and moves
-  that mend most mistakes. Neither is exhaustive, so a better boundary or a smaller exact polygon may
-  exist.
+- **That the searches find anything:** a polygon at every limit, even for a winding boundary or
+  crowded cut-outs, and moves and cut-outs that mend most mistakes. None is exhaustive, so a better zone
+  or a smaller exact polygon may exist.
 - **The export on the page.** Tests download the file and judge every home again from its coordinates,
   and read the page's list to its end. They do that in several towns, at several limits and promises,
-  for a fitted boundary, and with hundreds of homes changing sides. The names of the file's fields,
-  the direction of its ring, and that the chart and **Exact with** agree with it are only tested too.
+  for a fitted zone, with five cut-outs, and with hundreds of homes changing sides. The names of the
+  file's fields, the directions of its rings, the polygon's own figures, and that the chart and
+  **Exact with** agree with it are only tested too.
 - **The verdicts on the page,** which are compared with those from a second shortest-path search and a
   winding count.
 - **The words, arrow and preview of a suggestion,** and that one for an older plan is never applied.
+  So is that cut-outs wait until no move is found, and that without them the moves and files are as
+  they were before.
+- **The rest of cut-outs:** where a new one's handles go, the words of a refusal, the rows' numbers and
+  the zone's area.
 - **The curve:** that it's smooth and goes through its handles, and that a new handle starts in the
   middle of its span.
 - **That each kitchen stands at a junction,** which is tested after every event of a page test, and
@@ -154,12 +175,12 @@ town/. That the page passes them the right plan, and draws what they give, is on
 
 In site/src, rules/ and town/ have plain functions, with no vars or views, and rules/proofs/ has the
 geometry's lemmas. state/ has the plan and what follows from it, and map/ and panel/ have the views.
-Both searches run in a worker, or on the page if none can be loaded. A saved plan names its town by a
+The searches run in a worker, or on the page if none can be loaded. A saved plan names its town by a
 seed, so a change to how towns are built moves the streets under saved plans. A test of one saved
 plan's verdicts is there to notice that.
 
 It uses Stet's look, zoomable, data_table, code_view, undo, icons, dialog, toasts, tabs, tooltips and
 shortcuts. It leaves out panes, since the panel has one useful width and goes under the map on a
-phone, and menus, since the few commands fit in the top bar. Earlier plans are a plain list like the
-kitchens and bridges above them, and not a data_table, since their order is fixed and has a meaning.
+phone, and menus, since the few commands fit in the top bar. Earlier plans and cut-outs are plain lists
+like the kitchens and bridges, and not data_tables, since their order is fixed and has a meaning.
 map/map.css moves zoomable's buttons and stops its glide, by the names of its classes.

@@ -1,7 +1,7 @@
 // The polygon that's exported in the zone's place, with every home that it treats differently.
 import ../town/town { Home }
 import ./corner_search
-import ./geometry { is_simple, twice_area }
+import ./geometry { is_on_ring, is_simple, twice_area }
 import ./region { Region, lies_inside }
 
 pub const most_corners = 80
@@ -50,7 +50,6 @@ pub fn best_within(drafts: [Draft], limit: CornerLimit) -> Draft? {
   drafts.filter(it => it.region.corner_count() <= limit).min_by(it => it.changed_count)
 }
 
-// Programs differ about a point that's right on an edge, so no home is left for them to decide.
 spec fn is_fit_to_export(polygon: Region, zone: Region, homes: [Home]) -> Bool {
   is_simple(polygon.outer)
     and polygon.holes.size <= zone.holes.size
@@ -94,6 +93,14 @@ pub fn choose(drafts: [Draft], limit: CornerLimit, zone: Region, homes: [Home]) 
       polygon.region.includes(home.place) == zone.includes(home.place)
         or polygon.added.has(home)
         or polygon.dropped.has(home)
+    }
+  }
+
+  // Programs differ about a point that's right on an edge, so no home is left for them to decide.
+  claim if result is some(polygon) {
+    every home in homes {
+      not is_on_ring(polygon.region.outer, home.place)
+        and every hole in polygon.region.holes { not is_on_ring(hole, home.place) }
     }
   }
 

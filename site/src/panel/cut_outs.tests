@@ -21,6 +21,7 @@ fn expect_handles_round(curve: [Point], address: Str, meters: F64) {
 }
 
 test "Cut out here leaves a home and its neighbors out, as one step to undo" {
+  set_time_limit(120s)
   tab = open_tab("/")
   expect not is_offered(tab) and tab.has_text(css("aside"), "a slow pocket")
   cut_out_at(tab, "42 Mason Lane")
@@ -47,6 +48,7 @@ test "a home that's clicked on the map can be cut out, though one that's pointed
 }
 
 test "near the boundary a cut-out is smaller, or the page says that there's no room" {
+  set_time_limit(120s)
   tab = open_tab("/")
   cut_out_at(tab, "85 Damson Street")
   expect tab.has_text(css(".toast"), "There’s no room") and tab.is_disabled("Undo")

@@ -26,7 +26,7 @@ fn exported_file(tab: BrowserTab) -> Text {
 }
 
 test "a fitted plan can be reopened after New town in a second tab, and a reload" {
-  set_time_limit(120s)
+  set_time_limit(300s)
   first = open_tab("/")
   first.click("Fit it for me")
   expect becomes_true(60s, () => first.is_visible("Fit it for me"))

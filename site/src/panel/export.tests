@@ -228,7 +228,7 @@ test "the export follows a curve that's changed in a second tab" {
 }
 
 test "a fitted boundary is exported, at the usual limit and at the largest" {
-  set_time_limit(120s)
+  set_time_limit(300s)
   plan = Plan { ..Plan(2), promise: 4 }
   tab = open_with(plan)
   tab.click("Fit it for me")

@@ -26,6 +26,8 @@ this one has been tried only in Chromium.
 - **Export** gives a GeoJSON polygon of at most 3 to 80 corners, and offers the fewest corners that it
   found to keep every home on its side. Cut-outs are its holes. It gives the polygon's own numbers of
   slow and missed homes, and the map rings the homes that it adds and crosses those that it drops.
+  **Decimal places** rounds its corners to 4, 5 or 6 places, for an ordering system that takes fewer.
+  A step in the last place is about 11 m, 1 m or 11 cm.
 
 The plan is saved in the browser, and the last 200 changes can be undone until the page is reloaded.
 A drag that's interrupted is taken back. Press ? for the keys.
@@ -43,6 +45,7 @@ A drag that's interrupted is taken back. Press ? for the keys.
    reopened exactly as it was until ten others have gone above it, or the page says that it can't.
 7. Every cut-out lies wholly inside the boundary and outside the others, touching none, and so do the
    file's holes. An edit of any curve that would break this is refused, with the reason.
+8. No corner in the file has more decimal places than were chosen. At 6, nothing is rounded.
 
 Cut-outs:
 
@@ -61,6 +64,21 @@ Cut-outs:
 - They belong to the plan. New town and Back to a circle leave none. The same cut-outs in another
   order make another plan, since they're numbered.
 
+Decimal places:
+
+- The polygon is the one that 6 places give at the same limit, with each longitude and latitude
+  rounded to the nearest number of 4 or 5 places. A half goes away from zero. Each is written with
+  exactly that many places, and zero has no minus sign. A home's position keeps its six.
+- It's the rounded polygon that's drawn and judged. The lists of homes that change sides, its figures,
+  the chart and **Exact with** all follow it. So a higher limit can change more homes than a lower one,
+  and if no limit is exact, none is offered.
+- Neighboring corners that round to the same point are written once.
+- Rules 5 and 7 outrank rounding to the nearest, and so does the rule that no home is right on the
+  polygon. Where it would break one, the corners in the way go to the nearest point that's safe, at
+  most two steps from their own. If there's none, the best polygon with fewer corners is rounded.
+- The choice belongs to the plan, as the corner limit does. It starts at 6, and so it is in a plan
+  that was stored without one. It makes no difference to the zone, its scores or the suggestions.
+
 The brief left these open:
 
 - Riders do 18 km/h on avenues, 15 on bridges and 12 elsewhere, with no time for cooking or turning.
@@ -77,8 +95,8 @@ The brief left these open:
   the focus, and a ride's card moves out of its way. Where the curve bulges off the map, its + is
   drawn at the edge.
 - There are 1 to 4 kitchens, and each stands at a junction, even if a saved plan puts it elsewhere.
-- The town lies just north-east of 0°, 0°, on a grid of millionths of a degree, so the file's
-  coordinates aren't rounded.
+- The town lies just north-east of 0°, 0°, on a grid of millionths of a degree, so six decimal places
+  give every point exactly.
 - A second tab follows the first, and each tab's undo history is cleared when the other saves.
 - If the saved plan can't be read, the page says so and starts a new one. At the next save, the old
   text is kept in the browser's storage as `plan.unread`. The same goes for the list of earlier
@@ -87,7 +105,8 @@ The brief left these open:
   oldest, and one that's listed already moves to the top, whatever order its bridges were closed in.
   A reopened plan moves to the top before the one that it replaces. Undo and Redo leave the list alone.
 - An untouched plan isn't put aside. That's one with the starting circle, no cut-out, the town's
-  starting kitchens and every bridge open, whatever its longest ride, Favor and corner limit.
+  starting kitchens and every bridge open, whatever its longest ride, Favor, corner limit and decimal
+  places.
 - The list shows only what's stored. If the browser won't store it, the button still works, the list
   stays as it was, and the page says that the old plan couldn't be kept.
 

@@ -141,7 +141,8 @@ test "until it makes a cut-out, a fit has the same moves and files that it alway
 
   drafts = polygon.draft(zone.region(), town.homes)
   for limit in 3..=80 {
-    chosen = polygon.choose(drafts, limit, zone.region(), town.homes) else panic("there's no file")
+    chosen =
+      polygon.choose(drafts, limit, 6, zone.region(), town.homes) else panic("there's no file")
     files.add(geojson.write(chosen, town.name, 5))
   }
 

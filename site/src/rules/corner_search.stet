@@ -6,6 +6,7 @@
 // is filled in once that does better than cutting as many corners elsewhere.
 import ./gauge { Gauge, Wish }
 import ./geometry { Point, corner_after, corner_before, is_edge_clear, is_on_edge }
+import ./grid { DecimalPlaces }
 import ./region { Region, lie_apart, lies_inside }
 
 const direction_count = 12
@@ -52,6 +53,45 @@ pub fn simplify(zone: Region, homes: [Point], most: Int) -> List<Region> {
   }
 
   polygons
+}
+
+// Rounds a polygon one corner at a time, so that it never tangles or touches a home. A corner gets
+// a worse choice of place only when no corner can have a better one. It's none if one has no place.
+pub fn round_with_care(polygon: Region, homes: [Point], decimals: DecimalPlaces) -> Region? {
+  var search = Search { rings: polygon.rings(), gauge: Gauge([], polygon) }
+  var choice = 0
+  while choice < grid.choice_count {
+    // Going backward, a corner that's cut doesn't renumber those that are still to come.
+    waiting =
+      search.corners().filter(it => not grid.has_point(search.place_of(it), decimals)).reversed()
+    if waiting.is_empty() {
+      return Region { outer: search.rings[0], holes: search.rings[1..] }
+    }
+
+    var has_moved = false
+    for corner in waiting {
+      place = grid.choices_for(search.place_of(corner), decimals)[choice]
+      if search.move_if_safe(corner, place, homes) { has_moved = true }
+      if has_moved and choice > 0 { break }
+    }
+
+    choice = if has_moved { 0 } else { choice + 1 }
+  }
+
+  none
+}
+
+// A corner that's moved onto its neighbor becomes one with it.
+fn Search.move_if_safe(edit self, corner: Corner, to: Point, homes: [Point]) -> Bool {
+  [before, _, after] = @bend(corner, to)
+  is_cut = to == before or to == after
+  has_room = if is_cut { @can_cut(corner) } else { @can_move(corner, to) }
+  if not has_room or @touched_count(corner, to, homes) > 0 { return false }
+  @gauge.flip(@bend(corner, @place_of(corner)))
+  @rings[corner.ring][corner.index] = to
+  @gauge.flip(@bend(corner, to))
+  if is_cut { @cut(corner) }
+  true
 }
 
 fn Search.corners(self) -> List<Corner> {

@@ -3,7 +3,11 @@ import ./region { Region }
 test "a polygon is written north up, closed, and with its changed homes" {
   corners = [Point { x: 0, y: 27_000 }, Point { x: 36_001, y: 27_005 }, Point { x: -7, y: 0 }]
   added = [Home { address: "3 Elm Street", place: Point { x: 1200, y: 26_000 }, spot: 0 }]
-  written = write(Polygon { region: Region { outer: corners }, added, dropped: [] }, "Oxwick", 5)
+  written = write(
+    Polygon { region: Region { outer: corners }, decimals: 6, added, dropped: [] },
+    "Oxwick",
+    5,
+  )
   expect written.words().list().join("")
     == `{"type":"Feature","properties":{"town":"Oxwick","longest_ride_minutes":5,`
       + `"same_homes_as_curve":false,`
@@ -19,7 +23,7 @@ test "each hole follows the outer ring, and is closed too" {
   }))
 
   region = Region { outer: triangles[0], holes: triangles[1..] }
-  written = write(Polygon { region, added: [], dropped: [] }, "Oxwick", 5)
+  written = write(Polygon { region, decimals: 6, added: [], dropped: [] }, "Oxwick", 5)
   expect written.words()
     .list()
     .join("")
@@ -38,6 +42,7 @@ test "every home is written, even if more change sides than any town has" {
   corners = [Point { x: 0, y: 0 }, Point { x: 0, y: 9 }, Point { x: 9, y: 0 }]
   polygon = Polygon {
     region: Region { outer: corners },
+    decimals: 6,
     added: homes[..1400],
     dropped: homes[1400..],
   }

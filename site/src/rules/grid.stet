@@ -5,6 +5,8 @@ import ./region { Region }
 
 pub type DecimalPlaces = Int where 4 <= it <= 6
 
+pub const choice_count = 5 * 5
+
 // A step in the last place, in units of the map.
 pub table step_of(decimals: DecimalPlaces) -> Int {
   4 => 100
@@ -42,6 +44,18 @@ pub fn nearest(point: Point, decimals: DecimalPlaces) -> Point {
   claim is_rounding_of(27_000 - result.y, 27_000 - point.y, decimals)
 
   Point { x: round(point.x, decimals), y: map_height - round(map_height - point.y, decimals) }
+}
+
+// The points that are up to two steps each way from the nearest, which comes first. The closer of
+// the rest come before the farther.
+pub fn choices_for(point: Point, decimals: DecimalPlaces) -> List<Point> {
+  (middle, step) = (nearest(point, decimals), step_of(decimals))
+  List
+    .filled_by(choice_count, i => Point {
+      x: middle.x + step * (i % 5 - 2),
+      y: middle.y + step * (i / 5 - 2),
+    })
+    .sorted_by(it => (it != middle, (it.x - point.x).pow(2) + (it.y - point.y).pow(2)))
 }
 
 // Neighbors that round to the same point become one corner, since an edge needs a length.

@@ -2,6 +2,7 @@
 import ../town/town { Home }
 import ./corner_search
 import ./geometry { is_on_ring, is_simple, twice_area }
+import ./grid { DecimalPlaces }
 import ./region { Region, lies_inside }
 
 pub const most_corners = 80
@@ -12,7 +13,8 @@ pub data Draft { region: Region, changed_count: Size }
 
 // `added` has the homes that only the polygon includes, and `dropped` those that only the zone
 // does. The outer ring goes counterclockwise and the holes clockwise, as GeoJSON asks.
-pub data Polygon { region: Region, added: List<Home>, dropped: List<Home> }
+pub data Polygon { region: Region, decimals: DecimalPlaces, added: List<Home>, dropped: List<Home> }
+  where grid.has_corners(region, decimals)
 
 pub fn Polygon.changed_count(self) -> Int { @added.size + @dropped.size }
 
@@ -58,6 +60,38 @@ spec fn is_fit_to_export(polygon: Region, zone: Region, homes: [Home]) -> Bool {
     and every home in homes { not polygon.touches(home.place) }
 }
 
+fn can_export(polygon: Region, zone: Region, homes: [Home]) -> Bool {
+  claim result == is_fit_to_export(polygon, zone, homes)
+
+  is_simple(polygon.outer)
+    and polygon.holes.all(hole => is_simple(hole))
+    and polygon.has_holes_inside()
+    and polygon.has_holes_apart()
+    and polygon.holes.size <= zone.holes.size
+    and not homes.any(home => polygon.touches(home.place))
+}
+
+// The best draft, with its corners rounded. They go to the nearest points unless that would make it
+// unfit to export, and a draft that can't be rounded at all gives way to one with fewer corners.
+fn round_best(
+  drafts: [Draft],
+  limit: CornerLimit,
+  decimals: DecimalPlaces,
+  zone: Region,
+  homes: [Home],
+) -> Region? {
+  var most: CornerLimit = limit
+  loop {
+    best = (try best_within(drafts, most)).region
+    if grid.has_corners(best, decimals) { return best }
+    nearest = grid.rounded(best, decimals)
+    if can_export(nearest, zone, homes) { return nearest }
+    careful = corner_search.round_with_care(best, homes.map(home => home.place), decimals)
+    if careful is not none { return careful }
+    most = try CornerLimit.of(best.corner_count() - 1)
+  }
+}
+
 fn wound_for_export(found: Region) -> Region {
   claim result.outer == found.outer or result.outer == found.outer.reversed()
   claim result.holes.size == found.holes.size and every i, hole in found.holes {
@@ -73,11 +107,18 @@ fn wound_for_export(found: Region) -> Region {
 }
 
 // Nothing in the drafts is taken on trust, so all of this holds even if they're for another zone.
-pub fn choose(drafts: [Draft], limit: CornerLimit, zone: Region, homes: [Home]) -> Polygon? {
+pub fn choose(
+  drafts: [Draft],
+  limit: CornerLimit,
+  decimals: DecimalPlaces,
+  zone: Region,
+  homes: [Home],
+) -> Polygon? {
   claim if result is some(polygon) {
     3 <= polygon.region.outer.size
       and polygon.region.outer.size + polygon.region.holes.sum(hole => hole.size) <= limit
       and is_fit_to_export(polygon.region, zone, homes)
+      and polygon.decimals == decimals
   }
 
   claim if result is some(polygon) {
@@ -104,17 +145,16 @@ pub fn choose(drafts: [Draft], limit: CornerLimit, zone: Region, homes: [Home]) 
     }
   }
 
-  // Nor is an export refused without a reason.
-  claim if best_within(drafts, limit) is some(best)
+  // Nor is an export refused without a reason, and at six places it's the best draft as it stands.
+  claim if decimals == 6
+      and best_within(drafts, limit) is some(best)
       and is_fit_to_export(wound_for_export(best.region), zone, homes) {
-    result is not none
+    result is some(polygon) and polygon.region == wound_for_export(best.region)
   }
 
-  region = wound_for_export((try best_within(drafts, limit)).region)
-  if not is_simple(region.outer) or not region.holes.all(hole => is_simple(hole)) { return none }
-  if not region.has_holes_inside() or not region.has_holes_apart() { return none }
-  if region.holes.size > zone.holes.size { return none }
-  if homes.any(home => region.touches(home.place)) { return none }
+  region = wound_for_export(try round_best(drafts, limit, decimals, zone, homes))
+  if region.corner_count() > limit or not grid.has_corners(region, decimals) { return none }
+  if not can_export(region, zone, homes) { return none }
   var added = List<Home>(), dropped = List<Home>()
   for home in homes {
     (in_zone, in_polygon) = (zone.includes(home.place), region.includes(home.place))
@@ -122,7 +162,7 @@ pub fn choose(drafts: [Draft], limit: CornerLimit, zone: Region, homes: [Home]) 
     if in_zone and not in_polygon { dropped.push(home) }
   }
 
-  Polygon { region, added, dropped }
+  Polygon { region, decimals, added, dropped }
 }
 
 // The fewest corners with which a draft changes no home.

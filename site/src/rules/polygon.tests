@@ -21,7 +21,7 @@ test "the homes that change sides are listed, whatever the draft says" {
   triangle = drafted([at(0, 0), at(14, 0), at(0, 14)], 0)
   homes = [home(1, 1), home(12, 1), home(9, 9), home(20, 20)]
   polygon =
-    choose([triangle], 3, solid(square), homes) else panic("the triangle is within the limit")
+    choose([triangle], 3, 6, solid(square), homes) else panic("the triangle is within the limit")
   expect polygon.added == [home(12, 1)] and polygon.dropped == [home(9, 9)]
   expect polygon.region.outer == [at(0, 14), at(14, 0), at(0, 0)]
 }
@@ -35,13 +35,14 @@ test "a draft with fewer corners is chosen only if it changes fewer homes" {
 }
 
 test "a draft that crosses itself is never exported" {
-  expect choose([drafted([at(0, 0), at(9, 9), at(9, 0), at(0, 9)], 0)], 4, solid(square), [])
+  expect choose([drafted([at(0, 0), at(9, 9), at(9, 0), at(0, 9)], 0)], 4, 6, solid(square), [])
     is none
 }
 
 test "nor is one that has a home on an edge or at a corner" {
   triangle = drafted([at(0, 0), at(14, 0), at(0, 14)], 0)
-  expect choose([triangle], 3, solid(square), [home(1, 1), each(home(7, 7), home(0, 14))]) is none
+  expect choose([triangle], 3, 6, solid(square), [home(1, 1), each(home(7, 7), home(0, 14))])
+    is none
 }
 
 fn grid_of_homes() -> List<Home> { List.filled_by(400, i => home(8 + i % 20, 4 + i / 20)) }
@@ -56,7 +57,7 @@ fn expect_polygons_for(outline: [Point]) {
   for it in drafts { expect is_simple(it.region.outer) }
   for limit in [3, 4, 9, 80] {
     polygon =
-      choose(drafts, limit, solid(outline), homes) else panic("there's no polygon of {limit}")
+      choose(drafts, limit, 6, solid(outline), homes) else panic("there's no polygon of {limit}")
     expect polygon.changed_count() == best_within(drafts, limit)?.changed_count
     expect geometry.twice_area(polygon.region.outer) < 0
   }
@@ -101,7 +102,7 @@ test "no polygon touches a home, even if they stand all along the curve" (
   drafts = draft(solid(outline), homes)
   for limit in 3..=7 {
     polygon =
-      choose(drafts, limit, solid(outline), homes) else panic("there's no polygon of {limit}")
+      choose(drafts, limit, 6, solid(outline), homes) else panic("there's no polygon of {limit}")
     expect not homes.any(it => lies_on(polygon.region.outer, it.place))
   }
 }
@@ -110,7 +111,7 @@ test "corners leave the curve to keep homes in" {
   outline = (Boundary.circle(at(18, 13), 1000.0, 12) else panic("it fits on the map")).outline
   drafts = draft(solid(outline), grid_of_homes())
   expect fewest_exact(drafts) is some(count) and count <= 24
-  polygon = choose(drafts, 6, solid(outline), grid_of_homes()) else panic("there's a hexagon")
+  polygon = choose(drafts, 6, 6, solid(outline), grid_of_homes()) else panic("there's a hexagon")
   expect polygon.region.outer.any(corner => not contains(outline, corner))
 }
 
@@ -124,8 +125,8 @@ test "a hole's corners count toward the limit, and its homes are compared with t
   }
 
   homes = [home(2, 2), home(6, 6), home(9, 9)]
-  expect choose([holed], 6, zone, homes) is none
-  polygon = choose([holed], 7, zone, homes) else panic("it's within the limit")
+  expect choose([holed], 6, 6, zone, homes) is none
+  polygon = choose([holed], 7, 6, zone, homes) else panic("it's within the limit")
   expect polygon.added == [home(2, 2)] and polygon.dropped == [home(6, 6)]
   expect polygon.region.holes == [triangle_at(5, 5)]
 }
@@ -142,7 +143,7 @@ test "a hole is never exported if it's tangled, out of place, on a home or one t
     ([triangle_at(6, 1), triangle_at(1, 6)].list(), false),
   )
   region = Region { outer: square, holes: [triangle_at(1, 1)] + others }
-  expect (choose([Draft { region, changed_count: 0 }], 80, zone, [home(7, 6)]) is not none)
+  expect (choose([Draft { region, changed_count: 0 }], 80, 6, zone, [home(7, 6)]) is not none)
     == is_fit
 }
 
@@ -178,7 +179,7 @@ test "a zone with cut-outs gets a polygon at every limit, with its holes in thei
   homes = places.map(place => Home { address: "{place.x} {place.y}", place, spot: 0 })
   drafts = draft(zone, homes)
   for limit in 3..=80 {
-    polygon = choose(drafts, limit, zone, homes) else panic("there's no polygon of {limit}")
+    polygon = choose(drafts, limit, 6, zone, homes) else panic("there's no polygon of {limit}")
     Region { outer, holes } = polygon.region
     expect polygon.changed_count() == best_within(drafts, limit)?.changed_count
     expect twice_area(outer) < 0 and holes.all(hole => twice_area(hole) > 0)
@@ -196,6 +197,109 @@ test "a cut-out with no homes in it keeps its hole while there are corners to sp
   zone = Region { outer: square, holes: [triangle_at(1, 1), triangle_at(5, 5)] }
   homes = [home(6, 6), home(9, 1), home(1, 9), home(9, 9)]
   drafts = draft(zone, homes)
-  expect choose(drafts, 10, zone, homes)?.region.holes == zone.holes
-  expect choose(drafts, 7, zone, homes)?.region.holes == zone.holes[1..]
+  expect choose(drafts, 10, 6, zone, homes)?.region.holes == zone.holes
+  expect choose(drafts, 7, 6, zone, homes)?.region.holes == zone.holes[1..]
+}
+
+fn homes_at(places: [Point]) -> List<Home> {
+  places.map(place => Home { address: "{place.x} {place.y}", place, spot: 0 })
+}
+
+fn ring_of(corners: [(Int, Int)]) -> List<Point> { corners.map(((x, y)) => Point { x, y }) }
+
+// The zone itself is the only draft.
+fn at_four_places(zone: Region, homes: [Home]) -> Polygon {
+  choose([Draft { region: zone, changed_count: 0 }], 80, 4, zone, homes) else panic("it has room")
+}
+
+test "a home that changes sides only by rounding is listed" {
+  zone = solid(ring_of([(40, 0), (40, 1000), (1040, 1000), (1040, 0)]))
+  homes = homes_at(ring_of([(20, 500), (500, 500), (1020, 500)]))
+  polygon = at_four_places(zone, homes)
+  expect polygon.region.outer == ring_of([(0, 0), (0, 1000), (1000, 1000), (1000, 0)])
+  expect polygon.added == homes[..1] and polygon.dropped == homes[2..]
+}
+
+test "where rounding would put an edge on a home, one corner goes to its next nearest point" {
+  zone = solid(ring_of([(40, 10), (10, 1010), (1010, 1010), (1010, 10)]))
+  polygon = at_four_places(zone, homes_at(ring_of([(0, 500)])))
+  expect polygon.region.outer == ring_of([(100, 0), (0, 1000), (1000, 1000), (1000, 0)])
+}
+
+test "so it does where a ring would be flat, or would touch itself or another" {
+  box = [(0, 0), (0, 1000), (1000, 1000), (1000, 0)].list()
+  (rings, from, to) = each(
+    ([[(0, 0), (500, 40), (1000, 0)].list()].list(), (500, 40), (500, 100)),
+    ([box[..2] + [(500, 40)] + box[2..]].list(), (500, 40), (500, 100)),
+    ([box, [(40, 500), (500, 300), (500, 700)].list()].list(), (40, 500), (100, 500)),
+    (
+      [
+        box,
+        [(100, 500), (500, 300), (500, 700)].list(),
+        [(540, 500), (800, 300), (800, 700)].list(),
+      ].list(),
+      (540, 500),
+      (600, 500),
+    ),
+  )
+  zone = Region { outer: ring_of(rings[0]), holes: rings[1..].map(ring => ring_of(ring)) }
+  expect at_four_places(zone, []).region.rings()
+    == rings.map(ring => ring_of(ring.map(it => if it == from { to } else { it })))
+}
+
+test "a ring that rounding turns inside out still goes the right way round" {
+  zone = solid(ring_of([(0, 51), (500, 140), (1000, 151)]))
+  polygon = at_four_places(zone, [])
+  expect twice_area(zone.outer) < 0 and twice_area(polygon.region.outer) < 0
+  expect polygon.region.outer == ring_of([(1000, 200), (500, 100), (0, 100)])
+}
+
+test "a draft that can't be rounded gives way to one with fewer corners" {
+  zone = Region { outer: square, holes: [ring_of([(5010, 5010), (6010, 5010), (5010, 6010)])] }
+  homes =
+    homes_at(List.filled_by(25, i => Point { x: 4800 + 100 * (i % 5), y: 4800 + 100 * (i / 5) }))
+  drafts = [Draft { region: zone, changed_count: 0 }, drafted(square, 4)]
+  expect choose(drafts, 7, 5, zone, homes)?.region.holes == zone.holes
+  polygon = choose(drafts, 7, 4, zone, homes) else panic("the square is within the limit")
+  expect polygon.region.holes == [] and polygon.added.size == 4
+}
+
+// The smallest boundaries, whose curves have several corners to each step of 11 m.
+fn tiny_zone(seed: Int) -> Zone {
+  var rng = random.new(seed)
+  start = at(18, 13).moved(20.0 * rng.float(), tau * rng.float())
+  heading = tau * rng.float()
+  bend = if seed % 2 == 0 { 2.0 } else { 0.2 }
+  middle = start.moved(52.0, heading)
+  Zone(
+    Boundary.through([start, middle, middle.moved(52.0, heading + bend)]) else panic("it's whole")
+  )
+}
+
+test "a tiny or crowded zone gets a rounded polygon at every limit, with its rings in their places" {
+  set_time_limit(120s)
+  seed = each(0..8)
+  zone = each(pulled_about(seed), tiny_zone(seed)).region()
+
+  // These homes are all on the coarsest grid, and some are where corners would be rounded to.
+  places = List.filled_by(80, i => at(9 + 2 * (i % 10), 5 + 2 * (i / 10)))
+    + zone.rings().flat_map(ring => ring.chunks(24).map(chunk => grid.nearest(chunk[0], 4)))
+  homes = homes_at(places)
+  drafts = draft(zone, homes)
+  for (decimals, step) in [(4, 100), (5, 10)] {
+    for limit in 3..=80 {
+      polygon =
+        choose(drafts, limit, decimals, zone, homes) else panic("there's no polygon of {limit}")
+      rings = polygon.region.rings()
+      expect rings.all(ring => ring.all(it => it.x % step == 0 and it.y % step == 0))
+      expect not rings.any(ring => places.any(place => lies_on(ring, place)))
+      for index, hole in polygon.region.holes {
+        others = polygon.region.holes[..index] + polygon.region.holes[index + 1..]
+        expect twice_area(hole) > 0 and hole.all(it => helpers.is_within(rings[0], others, it))
+      }
+
+      // No hole is lost to rounding.
+      expect polygon.region.holes.size == best_within(drafts, limit)?.region.holes.size
+    }
+  }
 }

@@ -18,7 +18,7 @@ live is_fresh =
 pub live drafts: List<Draft> = if @is_fresh { @drafted?.drafts else [] } else { [] }
 
 pub live chosen =
-  polygon.choose(@drafts, session.corner_limit, session.zone.region(), session.town.homes)
+  polygon.choose(@drafts, session.corner_limit, 6, session.zone.region(), session.town.homes)
 
 pub live file_name = "{session.town.name.lower_ascii()}-delivery-zone.geojson"
 pub live file_text = @chosen.map(found => geojson.write(found, session.town.name, session.promise))

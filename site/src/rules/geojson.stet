@@ -1,24 +1,26 @@
 // Writes a polygon as GeoJSON. The made-up town lies just north-east of 0°, 0°, and a unit of the
-// map is a millionth of a degree. So nothing is rounded, and no home can change sides on the way
-// out.
+// map is a millionth of a degree. The polygon's corners are rounded already, so nothing is rounded
+// here, and no home can change sides on the way out.
 import json { Json }
 import ../town/town { Home }
 import ./geometry { Point, map_height }
+import ./grid
 import ./polygon { Polygon }
 import ./survey { Minutes }
 
-type Degrees = Decimal(6)
+// Each is written with exactly this many decimal places.
+type FourPlaces = Decimal(4)
+type FivePlaces = Decimal(5)
+type SixPlaces = Decimal(6)
 
-// A longitude and a latitude.
-type Position = (Degrees, Degrees)
+// A position is a longitude and a latitude. The corners' are of type D.
+data Feature<D> { kind: Text, properties: Properties, geometry: Geometry<D> }
+Feature<D: Json> is Json { kind as "type" }
 
-data Feature { kind: Text, properties: Properties, geometry: Geometry }
-Feature is Json { kind as "type" }
+data Geometry<D> { kind: Text, coordinates: List<List<(D, D)>> }
+Geometry<D: Json> is Json { kind as "type" }
 
-data Geometry { kind: Text, coordinates: List<List<Position>> }
-Geometry is Json { kind as "type" }
-
-data ChangedHome is Json { address: Text, position: Position }
+data ChangedHome is Json { address: Text, position: (SixPlaces, SixPlaces) }
 
 data Properties is Json {
   town: Text,
@@ -28,25 +30,28 @@ data Properties is Json {
   homes_dropped: List<ChangedHome>,
 }
 
-fn position_of(point: Point) -> Position {
-  claim result.0.units == point.x and result.1.units == map_height - point.y
+fn position_of<D: Decimal>(point: Point) -> (D, D) {
+  require 4 <= D.places <= 6 and grid.has_point(point, D.places)
+  claim stands_for(result, point)
 
-  (Degrees.units(point.x), Degrees.units(map_height - point.y))
+  step = grid.step_of(D.places)
+  (D.units(point.x / step), D.units((map_height - point.y) / step))
 }
 
 // A ring ends with its first corner again.
-fn closed(corners: [Point]) -> List<Position> {
+fn closed<D: Decimal>(corners: [Point]) -> List<(D, D)> {
   claim goes_around(result, corners)
 
-  (corners + corners.first_items(1)).map(position_of)
+  (corners + corners.first_items(1)).map(corner => position_of<D>(corner))
 }
 
 fn changed(home: Home) -> ChangedHome {
-  ChangedHome { address: home.address, position: position_of(home.place) }
+  ChangedHome { address: home.address, position: position_of<SixPlaces>(home.place) }
 }
 
-spec fn stands_for(position: Position, point: Point) -> Bool {
-  position.0.units == point.x and position.1.units == 27_000 - point.y
+spec fn stands_for<D: Decimal>(position: (D, D), point: Point) -> Bool {
+  millionths = if D.places == 4 { 100 } else if D.places == 5 { 10 } else { 1 }
+  position.0.units * millionths == point.x and position.1.units * millionths == 27_000 - point.y
 }
 
 spec fn names_each(listed: [ChangedHome], homes: [Home]) -> Bool {
@@ -55,12 +60,17 @@ spec fn names_each(listed: [ChangedHome], homes: [Home]) -> Bool {
   }
 }
 
-spec fn goes_around(ring: [Position], corners: [Point]) -> Bool {
+spec fn goes_around<D: Decimal>(ring: [(D, D)], corners: [Point]) -> Bool {
   (every i, corner in corners { i < ring.size and stands_for(ring[i], corner) })
     and if corners.is_empty() { ring.is_empty() } else { ring[corners.size..] == [ring[0]] }
 }
 
-spec fn Feature.describes(self, polygon: Polygon, town_name: Str, promise: Minutes) -> Bool {
+spec fn Feature.describes<D: Decimal>(
+  self,
+  polygon: Polygon,
+  town_name: Str,
+  promise: Minutes,
+) -> Bool {
   opaque
 
   @kind == "Feature"
@@ -77,13 +87,25 @@ spec fn Feature.describes(self, polygon: Polygon, town_name: Str, promise: Minut
 
 pub fn write(polygon: Polygon, town_name: Str, promise: Minutes) -> Text {
   // This is about the text itself, as whoever is sent the file would read it.
-  claim json.try_decode<Feature>(result) is some(file)
-    and file.describes(polygon, town_name, promise)
+  // A reader that takes only the chosen number of places finds every corner exactly.
+  claim match polygon.decimals {
+    4 => json.try_decode<Feature<FourPlaces>>(result) is some(file)
+      and file.describes(polygon, town_name, promise)
+    5 => json.try_decode<Feature<FivePlaces>>(result) is some(file)
+      and file.describes(polygon, town_name, promise)
+    6 => json.try_decode<Feature<SixPlaces>>(result) is some(file)
+      and file.describes(polygon, town_name, promise)
+  }
 
-  json.pretty(json.encode(feature_for(polygon, town_name, promise)))
+  json.pretty(match polygon.decimals {
+    4 => json.encode(feature_for<FourPlaces>(polygon, town_name, promise))
+    5 => json.encode(feature_for<FivePlaces>(polygon, town_name, promise))
+    6 => json.encode(feature_for<SixPlaces>(polygon, town_name, promise))
+  })
 }
 
-fn feature_for(polygon: Polygon, town_name: Str, promise: Minutes) -> Feature {
+fn feature_for<D: Decimal>(polygon: Polygon, town_name: Str, promise: Minutes) -> Feature<D> {
+  require D.places == polygon.decimals
   claim result.describes(polygon, town_name, promise)
 
   properties = Properties {
@@ -99,7 +121,7 @@ fn feature_for(polygon: Polygon, town_name: Str, promise: Minutes) -> Feature {
     properties,
     geometry: Geometry {
       kind: "Polygon",
-      coordinates: polygon.region.rings().map(ring => closed(ring)),
+      coordinates: polygon.region.rings().map(ring => closed<D>(ring)),
     },
   }
 }

@@ -58,3 +58,21 @@ test "every home is written, even if more change sides than any town has" {
     expect listed == expected
   }
 }
+
+test "corners have just the chosen places, zero has no sign, and a home keeps its six" {
+  (decimals, corners) = each(
+    (4, "[[[0.0000,0.0000],[0.0390,-0.0001],[-0.0110,0.0270],[0.0000,0.0000]]]"),
+    (5, "[[[-0.00004,-0.00001],[0.03900,-0.00005],[-0.01100,0.02700],[-0.00004,-0.00001]]]"),
+  )
+  exact = [Point { x: -40, y: 27_005 }, Point { x: 39_004, y: 27_050 }, Point { x: -10_995, y: 0 }]
+  region = grid.rounded(Region { outer: exact }, decimals)
+  dropped = [Home { address: "3 Elm Street", place: Point { x: 1234, y: 26_000 }, spot: 0 }]
+  written = write(Polygon { region, decimals, added: [], dropped }, "Oxwick", 5)
+  expect written.words().list().join("")
+    == `{"type":"Feature","properties":{"town":"Oxwick","longest_ride_minutes":5,`
+      + `"same_homes_as_curve":false,`
+      + `"homes_added":[],"homes_dropped":[{"address":"3ElmStreet","position":[0.001234,0.001000]}]},`
+      + `"geometry":{"type":"Polygon","coordinates":`
+      + corners
+      + "}}"
+}

@@ -6,7 +6,7 @@ import math { tau }
 
 part proofs/geometry
 
-// A unit is a millionth of a degree at the equator, so a polygon can be exported without rounding.
+// A unit is a millionth of a degree at the equator, so six decimal places give any point exactly.
 pub const units_per_meter = 9.0
 
 pub const map_width = 36_000

@@ -2,7 +2,7 @@
 import browser
 import icons { Icon }
 import extra/code_view
-import ../rules/polygon { CornerLimit, Polygon, most_corners }
+import ../rules/polygon { Polygon, most_corners }
 import ../rules/survey { Tally }
 import ../state/commands
 import ../state/editing
@@ -40,12 +40,7 @@ const chart_height = 40.0
 
 // A bar for each limit. Its height is a square root, so that a single home still shows.
 view Chart() {
-  live counts: List<Int> = if exporter.drafts.is_empty() {
-    []
-  } else {
-    List.filled_by(bar_count, step => changed_at(step + 3))
-  }
-
+  live counts = exporter.changed_counts
   live scale = chart_height / F64(max(@counts.max() else 0, 1)).sqrt()
 
   <svg
@@ -69,13 +64,8 @@ view Chart() {
   </svg>
 }
 
-fn changed_at(limit: CornerLimit) -> Int {
-  polygon.best_within(exporter.drafts, limit)?.changed_count
-    else panic("the last draft is a triangle")
-}
-
 view Comparison(chosen: Polygon, text: Str) {
-  live fewest = polygon.fewest_exact(exporter.drafts)
+  live fewest = polygon.fewest_exact(exporter.changed_counts)
 
   <section class="stack comparison">
     <p class="outcome" class.exact={chosen.changed_count() == 0} role="status">{outcome(chosen)}</p>

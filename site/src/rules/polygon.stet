@@ -20,24 +20,38 @@ pub fn Polygon.changed_count(self) -> Int { @added.size + @dropped.size }
 
 // This is the slow part, and doesn't depend on the limit. The drafts with most corners come first.
 pub fn draft(zone: Region, homes: [Home]) -> List<Draft> {
-  claim every it in result {
-    it.changed_count
-      == homes.count(home => it.region.includes(home.place) != zone.includes(home.place))
-  }
+  claim every it in result { it.changed_count == count_changed(it.region, zone, homes) }
 
   places = homes.map(home => home.place)
   in_zone = places.map(place => zone.includes(place))
-  corner_search.simplify(zone, places, most_corners).map(region => {
-    var changed_count: Size = 0
-    for index, place in places {
-      invariant changed_count
-        == homes[..index].count(home => region.includes(home.place) != zone.includes(home.place))
+  corner_search.simplify(zone, places, most_corners)
+    .map(region => Draft { region, changed_count: count_unlike(region, homes, in_zone) })
+}
 
-      if region.includes(place) != in_zone[index] { changed_count += 1 }
+spec fn count_changed(polygon: Region, zone: Region, homes: [Home]) -> Int {
+  homes.count(home => polygon.includes(home.place) != zone.includes(home.place))
+}
+
+// A zone has far more edges than a polygon, so its homes are found just once, as `in_zone`.
+fn count_unlike(polygon: Region, homes: [Home], in_zone: [Bool]) -> Size {
+  claim every zone: Region {
+    if in_zone == homes.map(home => zone.includes(home.place)) {
+      result == count_changed(polygon, zone, homes)
+    }
+  }
+
+  var count: Size = 0
+  for index, home in homes {
+    invariant every zone: Region {
+      if in_zone == homes.map(it => zone.includes(it.place)) {
+        count == count_changed(polygon, zone, homes[..index])
+      }
     }
 
-    Draft { region, changed_count }
-  })
+    if polygon.includes(home.place) != in_zone[index] { count += 1 }
+  }
+
+  count
 }
 
 // The draft within the limit that changes the fewest homes, and of those the closest to the zone.
@@ -165,15 +179,38 @@ pub fn choose(
   Polygon { region, decimals, added, dropped }
 }
 
-// The fewest corners with which a draft changes no home.
-pub fn fewest_exact(drafts: [Draft]) -> Int? {
-  claim if result is some(count) {
-    any it in drafts { it.changed_count == 0 and it.region.corner_count() == count }
+// How many homes change sides at each limit, from 3 up, once the corners are rounded. The drafts
+// have to be this zone's, since one that needs no rounding isn't counted again.
+pub fn changed_counts(
+  drafts: [Draft],
+  decimals: DecimalPlaces,
+  zone: Region,
+  homes: [Home],
+) -> List<Int> {
+  claim result.size == 78
+  claim if every it in drafts { it.changed_count == count_changed(it.region, zone, homes) } {
+    every step, count in result {
+      round_best(drafts, step + 3, decimals, zone, homes) is some(region)
+        and count == count_changed(region, zone, homes)
+    }
   }
 
-  claim every it in drafts {
-    if it.changed_count == 0 { result is some(count) and count <= it.region.corner_count() }
+  in_zone = homes.map(home => zone.includes(home.place))
+  List.filled_by(most_corners - 2, step => {
+    best = best_within(drafts, step + 3) else panic("the last draft is a triangle")
+    if grid.has_corners(best.region, decimals) { return best.changed_count }
+    region = round_best(drafts, step + 3, decimals, zone, homes)
+      else panic("a triangle has room to be rounded")
+    count_unlike(region, homes, in_zone)
+  })
+}
+
+// The lowest limit at which no home changes sides, given the counts at each.
+pub fn fewest_exact(counts: [Int]) -> Int? {
+  claim if result is some(limit) { counts.get(limit - 3) == 0 }
+  claim every step, count in counts {
+    if count == 0 { result is some(limit) and limit <= step + 3 }
   }
 
-  drafts.filter(it => it.changed_count == 0).map(it => it.region.corner_count()).min()
+  counts.find(0).map(step => step + 3)
 }

@@ -110,7 +110,8 @@ test "no polygon touches a home, even if they stand all along the curve" (
 test "corners leave the curve to keep homes in" {
   outline = (Boundary.circle(at(18, 13), 1000.0, 12) else panic("it fits on the map")).outline
   drafts = draft(solid(outline), grid_of_homes())
-  expect fewest_exact(drafts) is some(count) and count <= 24
+  expect fewest_exact(changed_counts(drafts, 6, solid(outline), grid_of_homes())) is some(count)
+    and count <= 24
   polygon = choose(drafts, 6, 6, solid(outline), grid_of_homes()) else panic("there's a hexagon")
   expect polygon.region.outer.any(corner => not contains(outline, corner))
 }
@@ -287,9 +288,11 @@ test "a tiny or crowded zone gets a rounded polygon at every limit, with its rin
   homes = homes_at(places)
   drafts = draft(zone, homes)
   for (decimals, step) in [(4, 100), (5, 10)] {
+    counts = changed_counts(drafts, decimals, zone, homes)
     for limit in 3..=80 {
       polygon =
         choose(drafts, limit, decimals, zone, homes) else panic("there's no polygon of {limit}")
+      expect polygon.changed_count() == counts[limit - 3]
       rings = polygon.region.rings()
       expect rings.all(ring => ring.all(it => it.x % step == 0 and it.y % step == 0))
       expect not rings.any(ring => places.any(place => lies_on(ring, place)))

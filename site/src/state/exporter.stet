@@ -15,7 +15,14 @@ var drafted: Drafted? = none
 live is_fresh =
   @drafted is some(known) and known.seed == session.seed and known.zone == session.zone
 
-pub live drafts: List<Draft> = if @is_fresh { @drafted?.drafts else [] } else { [] }
+live drafts: List<Draft> = if @is_fresh { @drafted?.drafts else [] } else { [] }
+
+// One for each limit, or none until the drafts are ready.
+pub live changed_counts: List<Int> = if @drafts.is_empty() {
+  []
+} else {
+  polygon.changed_counts(@drafts, 6, session.zone.region(), session.town.homes)
+}
 
 pub live chosen =
   polygon.choose(@drafts, session.corner_limit, 6, session.zone.region(), session.town.homes)

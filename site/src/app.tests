@@ -162,6 +162,7 @@ test "the help opens from its button or its key, and closes" {
   tab.click("How it works")
   expect tab.has_text(role(:dialog), "18 km/h on the yellow avenues")
   expect tab.has_text(role(:dialog), "press Cut out here")
+  expect tab.has_text(role(:dialog), "four or five decimal places")
   tab.click("Got it")
   expect tab.count(role(:dialog)) == 0
   tab.press("?")

@@ -49,6 +49,12 @@ pub view Help() {
         "in one are excluded, but riders still pass through. In the exported polygon each becomes a "
         "hole, if the corner limit leaves enough corners for it."
       </p>
+      <p>
+        "If your ordering system takes only four or five decimal places, choose that in the Export tab. "
+        "Each corner is rounded, which can move a few more homes to the other side, and they’re listed "
+        "too. Where that would put an edge on a home or on another edge, a corner goes a step or two "
+        "aside."
+      </p>
       <ul>
         <li>"Drag a handle, or choose it and use the arrow keys. Shift takes longer steps."</li>
         <li>"Pull a + to add a handle. Double-click a handle, or press Delete, to remove it."</li>

@@ -121,6 +121,38 @@ test "a list that was stored before there were cut-outs still opens, with none" 
   expect saved_plan(tab) == plan and tab.count(css(".cut-out")) == 0
 }
 
+fn choose_places(tab: BrowserTab, places: Str) {
+  tab.click("Export")
+  tab.click(places)
+}
+
+fn chosen_places(tab: BrowserTab) -> List<Text> {
+  tab.click("Export")
+  tab.texts(css(".segmented [aria-pressed=true]"))
+}
+
+test "the decimal places go along to a new town, and don't count as work" {
+  tab = open_tab("/")
+  choose_places(tab, "5")
+  tab.click("New town")
+  expect saved_plan(tab).seed != 1 and chosen_places(tab) == ["5"] and listed(tab) == []
+}
+
+test "plans that differ only in their decimal places are both listed, and reopen with their own" {
+  set_time_limit(120s)
+  tab = open_tab("/")
+  helpers.choose_home(tab, "42 Mason Lane")
+  for places in ["5", "6"] {
+    tab.press_in("Cut out here", "enter")
+    choose_places(tab, places)
+    tab.click("Back to a circle")
+  }
+
+  expect listed(tab) == ["Everbridge 122 slow, 182 missed", "Everbridge 122 slow, 182 missed"]
+  reopen(tab, 2)
+  expect chosen_places(tab) == ["5"]
+}
+
 const empty_note = "plans that you’ve worked on will appear here"
 
 test "looking through towns puts nothing aside" {

@@ -2,6 +2,7 @@
 import browser
 import icons { Icon }
 import extra/code_view
+import ../rules/grid { DecimalPlaces }
 import ../rules/polygon { Polygon, most_corners }
 import ../rules/survey { Tally }
 import ../state/commands
@@ -28,11 +29,40 @@ pub view Export() {
       on.pointercancel={editing.let_go()}
     />
   </section>
+  <Decimals/>
   if exporter.chosen is some(chosen) and exporter.file_text is some(text) {
     <Comparison chosen={chosen} text={text}/>
   } else {
     <p class="note" role="status">"Fitting a polygon to the curve…"</p>
   }
+}
+
+view Decimals() {
+  <section class="stack">
+    <div class="heading">
+      <h2 id="decimals">"Decimal places"</h2>
+      <div class="segmented" role="group" aria-labelledby="decimals">
+        for count in 4..=6 {
+          <button
+            class="small"
+            aria-pressed={count == session.decimal_places}
+            on.click={commands.set_decimal_places(count)}
+          >
+            "{count}"
+          </button>
+        }
+      </div>
+    </div>
+    <p class="note step">
+      "A step in the last place is about {step_length(session.decimal_places)}."
+    </p>
+  </section>
+}
+
+table step_length(decimals: DecimalPlaces) -> Str {
+  4 => "11 m"
+  5 => "1 m"
+  6 => "11 cm"
 }
 
 const bar_count = most_corners - 2

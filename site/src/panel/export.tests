@@ -1,4 +1,6 @@
+import codec
 import json
+import sha256
 import test_tabs { BrowserTab, css, open_tab, wait }
 import ../helpers {
   drawn_cut_outs, drawn_points, drawn_rings, expected_seconds, is_encircled, is_within, lies_on,
@@ -332,4 +334,182 @@ fn first_shape(tab: BrowserTab, selector: Str) -> Text {
 test "added and dropped homes have different shapes on the map" {
   tab = open_export(Plan { ..Plan(1), corner_limit: 4 })
   expect first_shape(tab, ".changed.added") != first_shape(tab, ".changed.dropped")
+}
+
+fn downloaded_text(tab: BrowserTab) -> Text {
+  tab.click("Download GeoJSON")
+  (tab.downloads().last() else panic("nothing was downloaded")).text()
+}
+
+fn unspaced(text: Str) -> Text { text.words().list().join("") }
+
+// Each ring's corners just as they're written, without the repeat that closes it.
+fn written_rings(tab: BrowserTab) -> List<List<Text>> {
+  (_, rest) = unspaced(downloaded_text(tab)).cut_text(`"coordinates":[[[`)
+  rings = rest?.strip_suffix("]]]}}") else panic("the file ends with its rings")
+  rings.split_text("]],[[").list().map(ring => {
+    corners = ring.split_text("],[").list()
+    corners[..corners.size - 1].map(corner => "{corner}")
+  })
+}
+
+fn chosen_places(tab: BrowserTab) -> List<Text> { tab.texts(css(".segmented [aria-pressed=true]")) }
+
+fn set_limit(tab: BrowserTab, limit: Int) {
+  tab.type("Corner limit", "{limit}")
+  tab.press("tab")
+}
+
+test "choosing five places rounds the corners and nothing else, as one step to undo" {
+  set_time_limit(120s)
+  tab = open_export(Plan(1))
+  set_limit(tab, 3)
+  first_file = downloaded_text(tab)
+  expect chosen_places(tab) == ["6"]
+  expect written_rings(tab) == [["0.002960,0.003885", "0.030392,0.006132", "0.018268,0.035455"]]
+
+  tab.click("5")
+  expect written_rings(tab) == [["0.00296,0.00389", "0.03039,0.00613", "0.01827,0.03546"]]
+  file = downloaded_text(tab)
+  expect unspaced(file).contains(`"44AspenStreet","position":[0.013406,0.025306]`)
+  expect helpers.scores(tab) == [129, 181, 558, 278]
+  _ = check_export(tab, Plan { ..Plan(1), corner_limit: 3 })
+  tab.click("See or copy the file")
+  tab.click("Copy code")
+  expect tab.copied() == file
+
+  tab.click("5")
+  tab.click("Undo")
+  expect chosen_places(tab) == ["6"] and downloaded_text(tab) == first_file
+}
+
+test "the places can be chosen by key, and a line says how long a step is" {
+  tab = open_export(Plan(1))
+  tab.focus("Corner limit")
+  for (places, key, length) in [
+    ("4", "enter", "11 m"), ("5", "space", "1 m"), ("6", "enter", "11 cm"),
+  ] {
+    tab.press("tab")
+    tab.press(key)
+    expect chosen_places(tab) == [places] and tab.is_focused(places)
+    expect tab.texts(css(".step")) == ["A step in the last place is about {length}."]
+  }
+}
+
+test "the places and their file are the same after a reload, and in other tabs" {
+  set_time_limit(120s)
+  (tab, open_already) = (open_export(Plan(1)), open_tab("/"))
+  set_limit(tab, 4)
+  tab.click("5")
+  expect written_rings(tab)
+    == [["0.00804,0.02209", "0.01179,0.00046", "0.02967,0.00642", "0.02348,0.02593"]]
+  file = downloaded_text(tab)
+  tab.reload()
+  for it in [tab, open_already, open_tab("/")] {
+    it.click("Export")
+    wait(1s)
+    expect chosen_places(it) == ["5"] and downloaded_text(it) == file
+  }
+}
+
+test "a hole's corners are rounded too" {
+  set_time_limit(120s)
+  plan = Plan { ..helpers.plan_cut_at(["42 Mason Lane"]), corner_limit: 12 }
+  tab = open_export(plan)
+  tab.click("5")
+  [outer, hole] = written_rings(tab) else panic("there's one hole")
+  expect outer.size == 9 and outer[0] == "0.01586,0.02453"
+  expect hole == ["0.02519,0.01693", "0.02543,0.01493", "0.02398,0.01564"]
+  _ = check_export(tab, plan)
+}
+
+test "corners that are west or south of zero are rounded, and keep their last zeros" {
+  set_time_limit(120s)
+  handles = [(0, 0), (36_000, 0), (36_000, 27_000), (0, 27_000)].map(((x, y)) => Point { x, y })
+  tab = open_export(Plan {
+    ..Plan(1),
+    boundary: Boundary.through(handles) else panic("it's whole"),
+  })
+
+  set_limit(tab, 3)
+  tab.click("4")
+  expect written_rings(tab) == [["-0.0110,0.0112", "0.0390,-0.0118", "0.0297,0.0386"]]
+  set_limit(tab, 4)
+  tab.click("5")
+  expect written_rings(tab)
+    == [["-0.00220,0.02313", "0.00491,-0.00255", "0.03820,0.00387", "0.03109,0.02955"]]
+}
+
+test "a polygon that's exact at six places lists the homes that four move, and isn't called exact" {
+  set_time_limit(120s)
+  tab = open_export(Plan { ..Plan(1), corner_limit: 80 })
+  expect download(tab).says_same and tab.count(css("button", showing: "Exact with")) == 1
+  tab.click("4")
+  expect changed_count(tab, 80) == 2
+  expect tab.count(css(".chart rect.exact")) == 0
+  expect tab.count(css("button", showing: "Exact with")) == 0
+}
+
+test "the exact polygon that's offered is still exact once it's rounded" {
+  set_time_limit(120s)
+  plan = Plan { ..Plan(11), decimal_places: 4 }
+  tab = open_export(plan)
+  tab.click("Exact with 25 corners")
+  expect check_export(tab, Plan { ..plan, corner_limit: 25 }).says_same
+  set_limit(tab, 24)
+  expect not check_export(tab, Plan { ..plan, corner_limit: 24 }).says_same
+}
+
+fn by_hand(corner: Point) -> Point {
+  Point.near(
+    10.0 * (F64(corner.x) / 10.0).round(),
+    27_000.0 - 10.0 * (F64(27_000 - corner.y) / 10.0).round(),
+  )
+}
+
+test "where rounding by hand would put an edge on a home, one corner steps aside" {
+  set_time_limit(120s)
+  homes = builder.build(2).homes
+  var zone = Plan(2).zone()
+  for index in 0..40 {
+    zone = zone.with_cut_out_round(homes[(137 * index + 300) % homes.size].place) else continue
+  }
+
+  plan = Plan { ..Plan(2).with_zone(zone), corner_limit: 80 }
+  tab = open_export(plan)
+  exact = download(tab)
+  nearest = ([exact.ring] + exact.holes).map(ring => ring[1..].map(by_hand))
+  expect homes.any(home => nearest.any(ring => lies_on(ring, home.place)))
+  tab.click("5")
+  rounded = check_export(tab, plan)
+  corners = ([rounded.ring] + rounded.holes).flat_map(ring => ring[1..].list())
+  expect corners.size == nearest.sum(ring => ring.size)
+  expect corners.count(corner => not nearest.any(ring => ring.has(corner))) == 1
+}
+
+// The texts, and the digests of their files, are from the page as it was before it had the choice.
+test "a plan and a list that were stored without decimal places open with six" {
+  set_time_limit(120s)
+  later_handles = `{"x":22133,"y":3522},{"x":25637,"y":5863},{"x":27978,"y":9367},`
+    + `{"x":28800,"y":13500},{"x":27978,"y":17633},{"x":25637,"y":21137},{"x":22133,"y":23478},`
+    + `{"x":18000,"y":24300},{"x":13867,"y":23478},{"x":10363,"y":21137},{"x":8022,"y":17633},`
+    + `{"x":7200,"y":13500},{"x":8022,"y":9367},{"x":10363,"y":5863},{"x":13867,"y":3522}],`
+  cut_outs = `"cut_outs":[[{"x":24745,"y":10325},{"x":25446,"y":10730},{"x":25446,"y":11540},`
+    + `{"x":24745,"y":11945},{"x":24044,"y":11540},{"x":24044,"y":10730}]],`
+  rest = `"kitchens":[{"x":14641,"y":11573},{"x":23982,"y":18076}],"closed_bridges":[],`
+    + `"promise":5,"priority":"balance","corner_limit":16}`
+  plan = `{"seed":1,"boundary":[{"x":18000,"y":2700},` + later_handles + cut_outs + rest
+  earlier = `{"seed":1,"boundary":[{"x":18000,"y":2520},` + later_handles + `"cut_outs":[],` + rest
+  tab = test_tabs.open_blank_tab()
+  tab.store(:local, "plan", plan)
+  tab.store(:local, "earlier_plans", `{"plans":[` + earlier + "]}")
+  tab.visit("/")
+  for digest in ["f5c289e5d20d9922", "52e979717c18f9b9"] {
+    tab.click("Export")
+    wait(1s)
+    expect chosen_places(tab) == ["6"] and tab.count(css(".toast")) == 0
+    expect codec.hex(sha256.sha256(downloaded_text(tab))).starts_with(digest)
+    tab.click("Town")
+    tab.click(css(".earlier-plans li:last-child button"))
+  }
 }

@@ -4,6 +4,7 @@ import ../town/builder
 import ./advice { Priority }
 import ./boundary { Boundary }
 import ./geometry { Point, map_height, map_width }
+import ./grid { DecimalPlaces }
 import ./polygon { CornerLimit }
 import ./survey { Minutes }
 import ./zone { Zone }
@@ -25,6 +26,7 @@ pub data Plan is Json {
   promise: Minutes = 5,
   priority: Priority = :balance,
   corner_limit: CornerLimit = 16,
+  decimal_places: DecimalPlaces = 6,
 } where zone.can_have(boundary, cut_outs)
 
 pub fn Plan.zone(self) -> Zone { Zone(@boundary, @cut_outs) }
@@ -49,7 +51,13 @@ pub fn Plan.new(seed: Seed) -> Plan {
 
 // A fresh start in another town, which keeps the settings that don't depend on the town.
 pub fn Plan.moved_to(self, seed: Seed) -> Plan {
-  Plan { ..Plan(seed), promise: @promise, priority: @priority, corner_limit: @corner_limit }
+  Plan {
+    ..Plan(seed),
+    promise: @promise,
+    priority: @priority,
+    corner_limit: @corner_limit,
+    decimal_places: @decimal_places,
+  }
 }
 
 // The settings don't count as work, since they go along to each new town.
@@ -71,6 +79,7 @@ pub fn Plan.is_same_as(self, other: Plan) -> Bool {
       and @promise == other.promise
       and @priority == other.priority
       and @corner_limit == other.corner_limit
+      and @decimal_places == other.decimal_places
       and every name: Text { @closed_bridges.has(name) == other.closed_bridges.has(name) })
 
   Plan { ..self, closed_bridges: other.closed_bridges } == other

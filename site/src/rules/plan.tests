@@ -30,6 +30,7 @@ test "any change to the map is work, and any change at all makes another plan" {
     (Plan { ..start, promise: 8 }, false),
     (Plan { ..start, priority: :reach }, false),
     (Plan { ..start, corner_limit: 30 }, false),
+    (Plan { ..start, decimal_places: 5 }, false),
     (Plan(2), false),
   )
   expect start.is_untouched() and changed.is_untouched() == not is_work

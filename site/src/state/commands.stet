@@ -2,6 +2,7 @@
 import widgets/toasts
 import ../rules/advice { Priority }
 import ../rules/geometry { Point }
+import ../rules/grid { DecimalPlaces }
 import ../rules/plan { Plan, most_kitchens }
 import ../rules/polygon { CornerLimit }
 import ../rules/survey
@@ -67,6 +68,12 @@ pub fn set_priority(choice: Priority) {
 pub fn set_corner_limit(limit: CornerLimit) {
   let_go()
   session.set_corner_limit(limit)
+  session.settle()
+}
+
+pub fn set_decimal_places(count: DecimalPlaces) {
+  let_go()
+  session.set_decimal_places(count)
   session.settle()
 }
 

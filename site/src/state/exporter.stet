@@ -21,11 +21,16 @@ live drafts: List<Draft> = if @is_fresh { @drafted?.drafts else [] } else { [] }
 pub live changed_counts: List<Int> = if @drafts.is_empty() {
   []
 } else {
-  polygon.changed_counts(@drafts, 6, session.zone.region(), session.town.homes)
+  polygon.changed_counts(@drafts, session.decimal_places, session.zone.region(), session.town.homes)
 }
 
-pub live chosen =
-  polygon.choose(@drafts, session.corner_limit, 6, session.zone.region(), session.town.homes)
+pub live chosen = polygon.choose(
+  @drafts,
+  session.corner_limit,
+  session.decimal_places,
+  session.zone.region(),
+  session.town.homes,
+)
 
 pub live file_name = "{session.town.name.lower_ascii()}-delivery-zone.geojson"
 pub live file_text = @chosen.map(found => geojson.write(found, session.town.name, session.promise))

@@ -6,6 +6,7 @@ import storage
 import extra/undo { History }
 import widgets/toasts
 import ../rules/advice { Priority }
+import ../rules/grid { DecimalPlaces }
 import ../rules/plan { Kitchens, Plan }
 import ../rules/polygon { CornerLimit }
 import ../rules/survey { Minutes, Tally }
@@ -34,6 +35,7 @@ pub live closed_bridges = @current.closed_bridges
 pub live promise = @current.promise
 pub live priority = @current.priority
 pub live corner_limit = @current.corner_limit
+pub live decimal_places = @current.decimal_places
 
 pub live town = builder.build(@seed)
 pub live rides = @town.rides_from(@kitchen_sites, @closed_bridges)
@@ -54,6 +56,7 @@ pub fn reshape(reshaped: Zone) { @current = @current.with_zone(reshaped) }
 pub fn set_promise(minutes: Minutes) { @current.promise = minutes }
 pub fn set_priority(choice: Priority) { @current.priority = choice }
 pub fn set_corner_limit(limit: CornerLimit) { @current.corner_limit = limit }
+pub fn set_decimal_places(count: DecimalPlaces) { @current.decimal_places = count }
 pub fn set_kitchens(take places: Kitchens) { @current.kitchens = places }
 pub fn set_closed_bridges(take names: List<Text>) { @current.closed_bridges = names }
 

@@ -60,6 +60,14 @@ pub fn choices_for(point: Point, decimals: DecimalPlaces) -> List<Point> {
 
 // Neighbors that round to the same point become one corner, since an edge needs a length.
 fn rounded_ring(ring: [Point], decimals: DecimalPlaces) -> List<Point> {
+  spec places = ring.map(corner => nearest(corner, decimals))
+  claim result.size <= ring.size
+  claim (every it in result { places.has(it) }) and every it in places { result.has(it) }
+  claim if (every i in 1..places.size { places[i - 1] != places[i] })
+      and places.first() != places.last() {
+    result == places
+  }
+
   var corners = List<Point>()
   for corner in ring {
     place = nearest(corner, decimals)
@@ -72,6 +80,10 @@ fn rounded_ring(ring: [Point], decimals: DecimalPlaces) -> List<Point> {
 
 // The rings that this gives may be flat, tangled or touching.
 pub fn rounded(region: Region, decimals: DecimalPlaces) -> Region {
+  claim result.outer == rounded_ring(region.outer, decimals)
+  claim result.holes == region.holes.map(hole => rounded_ring(hole, decimals))
+  claim has_corners(result, decimals) and result.all_corners() <= region.all_corners()
+
   Region {
     outer: rounded_ring(region.outer, decimals),
     holes: region.holes.map(hole => rounded_ring(hole, decimals)),

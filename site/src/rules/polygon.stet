@@ -94,15 +94,39 @@ fn round_best(
   zone: Region,
   homes: [Home],
 ) -> Region? {
+  claim if result is some(region) {
+    region.all_corners() <= limit and grid.has_corners(region, decimals)
+  }
+
+  spec is_plain = best_within(drafts, limit) is some(first)
+    and (grid.has_corners(first.region, decimals)
+      or is_fit_to_export(grid.rounded(first.region, decimals), zone, homes))
+  claim if is_plain and best_within(drafts, limit) is some(first) {
+    result
+      == if grid.has_corners(first.region, decimals) {
+        first.region
+      } else {
+        grid.rounded(first.region, decimals)
+      }
+  }
+
   var most: CornerLimit = limit
   loop {
+    invariant most <= limit and (most == limit or not is_plain)
+
     best = (try best_within(drafts, most)).region
+    corner_count = best.corner_count()
     if grid.has_corners(best, decimals) { return best }
     nearest = grid.rounded(best, decimals)
     if can_export(nearest, zone, homes) { return nearest }
     careful = corner_search.round_with_care(best, homes.map(home => home.place), decimals)
-    if careful is not none { return careful }
-    most = try CornerLimit.of(best.corner_count() - 1)
+    if careful is some(region)
+        and region.corner_count() <= limit
+        and grid.has_corners(region, decimals) {
+      return region
+    }
+
+    most = try CornerLimit.of(corner_count - 1)
   }
 }
 
@@ -112,7 +136,7 @@ fn wound_for_export(found: Region) -> Region {
     result.holes[i] == hole or result.holes[i] == hole.reversed()
   }
 
-  claim result.corner_count() == found.corner_count()
+  claim result.all_corners() == found.all_corners()
 
   Region {
     outer: if twice_area(found.outer) > 0 { found.outer.reversed() } else { found.outer },
@@ -160,14 +184,24 @@ pub fn choose(
   }
 
   // Nor is an export refused without a reason, and at six places it's the best draft as it stands.
-  claim if decimals == 6
-      and best_within(drafts, limit) is some(best)
+  claim if best_within(drafts, limit) is some(best)
+      and (decimals == 6 or grid.has_corners(best.region, decimals))
       and is_fit_to_export(wound_for_export(best.region), zone, homes) {
     result is some(polygon) and polygon.region == wound_for_export(best.region)
   }
 
+  // If it needs rounding, it's that same draft at the nearest points, whenever that's fit to
+  // export.
+  claim if best_within(drafts, limit) is some(best)
+      and not grid.has_corners(best.region, decimals) {
+    nearest = grid.rounded(best.region, decimals)
+    if is_fit_to_export(nearest, zone, homes)
+        and is_fit_to_export(wound_for_export(nearest), zone, homes) {
+      result is some(polygon) and polygon.region == wound_for_export(nearest)
+    }
+  }
+
   region = wound_for_export(try round_best(drafts, limit, decimals, zone, homes))
-  if region.corner_count() > limit or not grid.has_corners(region, decimals) { return none }
   if not can_export(region, zone, homes) { return none }
   var added = List<Home>(), dropped = List<Home>()
   for home in homes {
@@ -190,8 +224,9 @@ pub fn changed_counts(
   claim result.size == 78
   claim if every it in drafts { it.changed_count == count_changed(it.region, zone, homes) } {
     every step, count in result {
-      round_best(drafts, step + 3, decimals, zone, homes) is some(region)
-        and count == count_changed(region, zone, homes)
+      if round_best(drafts, step + 3, decimals, zone, homes) returns found {
+        found is some(region) and count == count_changed(region, zone, homes)
+      }
     }
   }
 

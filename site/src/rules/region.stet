@@ -7,6 +7,9 @@ pub fn Region.rings(self) -> List<List<Point>> { [@outer] + @holes }
 
 pub fn Region.corner_count(self) -> Int { @outer.size + @holes.sum(hole => hole.size) }
 
+// The same count for claims, where it can't overflow.
+pub spec fn Region.all_corners(self) -> Int { @outer.size + @holes.sum(hole => hole.size) }
+
 // A point that's right on a hole's ring is still in the region.
 pub fn Region.includes(self, point: Point) -> Bool {
   claim result

@@ -72,12 +72,14 @@ Decimal places:
 - It's the rounded polygon that's drawn and judged. The lists of homes that change sides, its figures,
   the chart and **Exact with** all follow it. So a higher limit can change more homes than a lower one,
   and if no limit is exact, none is offered.
-- Neighboring corners that round to the same point are written once.
+- Neighboring corners that round to the same point are written once, so the polygon can have fewer
+  corners than at 6, or than **Exact with** says.
 - Rules 5 and 7 outrank rounding to the nearest, and so does the rule that no home is right on the
-  polygon. Where it would break one, the corners in the way go to the nearest point that's safe, at
-  most two steps from their own. If there's none, the best polygon with fewer corners is rounded.
-- The choice belongs to the plan, as the corner limit does. It starts at 6, and so it is in a plan
-  that was stored without one. It makes no difference to the zone, its scores or the suggestions.
+  polygon. Where it would break one, the corners are rounded one at a time, and any that's in the way
+  goes to the closest safe point, up to two steps each way from the nearest. If it has none, the best
+  polygon with fewer corners is rounded instead.
+- The choice belongs to the plan, as the corner limit does. It starts at 6, and a plan that was
+  stored without one opens with 6. It makes no difference to the zone, its scores or the suggestions.
 
 The brief left these open:
 
@@ -136,9 +138,14 @@ town/. That the page passes them the right plan, and draws what they give, is on
 - **The polygon** (rules 3 and 7; rules/polygon.stet). Its rings together are within the corner limit, no
   home is on their edges, and its two lists have just the homes that it adds and just those that it
   drops. It has no more holes than there are cut-outs, and they're placed as cut-outs have to be.
-- **The file** (rule 3; rules/geojson.stet). Read back as JSON, its text has the outer ring and then
-  each hole, all closed, and every home of both lists with its address and exact position. It says that
-  the homes are the same just if both lists are empty, and has the town's name and the longest ride.
+  All of that is true of the rounded polygon, at any number of decimal places.
+- **Rounding** (rule 8; rules/grid.stet, rules/polygon.stet). A longitude or latitude goes to the nearest
+  number with the chosen places, and a half away from zero. At 6 places the polygon is the search's
+  best, untouched. At 4 or 5 it's that same one with each corner so rounded, whenever that's fit to export.
+- **The file** (rules 3 and 8; rules/geojson.stet). Read back as JSON, by a reader that takes only the
+  chosen places for a corner, its text has exactly the polygon's outer ring and then each hole, all closed.
+  It has every home of both lists with its address and exact position. It says that the homes are the
+  same just if both lists are empty, and has the town's name and the longest ride.
 - **Suggestions** (rule 4; rules/advice.stet). Each one moves or adds one handle, from where it says to
   where it says, or adds or removes one cut-out, and leaves all else as it was. Its numbers of slow and
   missed homes are those of the zone that this gives, and it lowers their cost, weighed as Favor says.
@@ -171,6 +178,9 @@ town/. That the page passes them the right plan, and draws what they give, is on
   for a fitted zone, with five cut-outs, and with hundreds of homes changing sides. The names of the
   file's fields, the directions of its rings, the polygon's own figures, and that the chart and
   **Exact with** agree with it are only tested too.
+- **The rest of decimal places:** that there's a file at every limit even where rounding to the nearest
+  isn't fit to export, and where the corners then go; that a number keeps its last zeros, and zero has
+  no sign; and that files at 6 places are byte for byte as they were.
 - **The verdicts on the page,** which are compared with those from a second shortest-path search and a
   winding count.
 - **The words, arrow and preview of a suggestion,** and that one for an older plan is never applied.

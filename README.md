@@ -115,7 +115,8 @@ The brief left these open:
 ## What's proved
 
 These hold for every input, in calls that return. They're about the plain functions in rules/ and
-town/. That the page passes them the right plan, and draws what they give, is only tested.
+town/. That the page passes them the right plan, and draws what they give, is only tested. So is that
+a polygon or a suggestion is found at all: the proofs say what's true of any that's offered.
 
 - **Rides** (rules 1 and 2; town/town.stet, town/trip.stet, rules/rides.stet). The network has every
   open street, in just the directions that it allows, and nothing else. Each stretch takes its length
@@ -130,31 +131,35 @@ town/. That the page passes them the right plan, and draws what they give, is on
   a line going east from it crosses the ring an odd number of times. The zone, like the polygon,
   includes a point just if it's inside the outer ring and strictly inside no hole (rules/region.stet).
 - **Cut-outs** (rule 7; rules/zone.stet, rules/region.stet). A zone has at most five, of at most 12
-  handles each. Each shares no point with the boundary or with another, and starts inside the boundary
-  and outside the others. A curve that never meets another is all on one side of it, but that last step
-  is only tested. A new or edited curve is accepted just if this still holds, and adding, editing or
-  removing one leaves the others as they were. Cut out here makes the 90 m one if that's allowed, or
-  else the 60 m one if that is.
-- **The polygon** (rules 3 and 7; rules/polygon.stet). Its rings together are within the corner limit, no
-  home is on their edges, and its two lists have just the homes that it adds and just those that it
-  drops. It has no more holes than there are cut-outs, and they're placed as cut-outs have to be.
-  All of that is true of the rounded polygon, at any number of decimal places.
-- **Rounding** (rule 8; rules/grid.stet, rules/polygon.stet). A longitude or latitude goes to the nearest
-  number with the chosen places, and a half away from zero. At 6 places the polygon is the search's
-  best, untouched. At 4 or 5 it's that same one with each corner so rounded, whenever that's fit to export.
-- **The file** (rules 3 and 8; rules/geojson.stet). Read back as JSON, by a reader that takes only the
-  chosen places for a corner, its text has exactly the polygon's outer ring and then each hole, all closed.
-  It has every home of both lists with its address and exact position. It says that the homes are the
-  same just if both lists are empty, and has the town's name and the longest ride.
+  handles each. None touches or crosses the boundary or another, and each has its first point inside
+  the boundary and outside the others. It follows that the whole cut-out lies there, but that last
+  step is only tested. A new or edited curve is accepted just if all this still holds, and adding,
+  editing or removing one leaves the others as they were. Cut out here makes the 90 m one if that's
+  allowed, or else the 60 m one if that is.
+- **The polygon** (rules 3 and 7; rules/polygon.stet). At any number of decimal places, its rings
+  together are within the corner limit, and no home is on their edges. Its two lists have just the
+  homes that it adds and just those that it drops. It has no more holes than there are cut-outs, and
+  like cut-outs they're inside the outer ring and clear of each other. Nothing is proved about how
+  closely it follows the zone, or whether a hole is where a cut-out was drawn.
+- **Rounding** (rule 8; rules/grid.stet, rules/polygon.stet). At 6 places nothing is rounded. At 4 or 5,
+  each corner of the 6-place polygon goes to the nearest number with that many places, and a half away
+  from zero, unless that would put an edge on a home or break rule 5 or 7. Where the corners go in
+  that case is only tested, and so is their order when two neighbors become one.
+- **The file** (rules 3 and 8; rules/geojson.stet). Read back as JSON, it has exactly the polygon's
+  outer ring and then each hole, all closed. No corner needs more places than were chosen, but that
+  it's written with exactly that many, as 0.0390 and not 0.039000 or 0.039, is only tested. The file has
+  every home of both lists with its address and exact position. It says that the homes are the same
+  just if both lists are empty, and has the town's name and the longest ride.
 - **Suggestions** (rule 4; rules/advice.stet). Each one moves or adds one handle, from where it says to
   where it says, or adds or removes one cut-out, and leaves all else as it was. Its numbers of slow and
   missed homes are those of the zone that this gives, and it lowers their cost, weighed as Favor says.
   Moves are never listed together with the other kinds.
 - **Edits** (rules/boundary.stet). Moving, adding or removing a handle leaves the others where they
-  were. An edit, like any ring of handles, gives a curve just if there are 3 to 40, they're on the map,
-  each is at least 50 m from its neighbors, and their curve doesn't meet itself.
-- **No crossings** (rule 5; rules/geometry.stet). The test for crossing passes just those rings, of
-  three corners or more, in which no two edges share any point but the corner that joins them.
+  were. Apart from the rules for cut-outs, an edit is accepted just if it leaves 3 to 40 handles, all
+  on the map and at least 50 m from their neighbors, on a curve that doesn't meet itself.
+- **No crossings** (rule 5; rules/geometry.stet). The test for crossing, which every curve and ring has
+  to pass, is exact. It passes a ring of three corners or more just if no two edges share any point
+  but the corner that joins them.
 - **The list of earlier plans** (rule 6; rules/shelf.stet, rules/plan.stet). It has at most ten, and no
   two are the same in every part. A plan that's put on it goes to the top, whole, and the others keep
   their order. One is dropped only if it was the tenth and the plan wasn't listed already.
@@ -178,9 +183,8 @@ town/. That the page passes them the right plan, and draws what they give, is on
   for a fitted zone, with five cut-outs, and with hundreds of homes changing sides. The names of the
   file's fields, the directions of its rings, the polygon's own figures, and that the chart and
   **Exact with** agree with it are only tested too.
-- **The rest of decimal places:** that there's a file at every limit even where rounding to the nearest
-  isn't fit to export, and where the corners then go; that a number keeps its last zeros, and zero has
-  no sign; and that files at 6 places are byte for byte as they were.
+- **The rest of decimal places:** that there's a file at every limit even where a corner can't go to
+  the nearest point, that zero has no sign, and that files at 6 places are byte for byte as they were.
 - **The verdicts on the page,** which are compared with those from a second shortest-path search and a
   winding count.
 - **The words, arrow and preview of a suggestion,** and that one for an older plan is never applied.

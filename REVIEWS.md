@@ -54,3 +54,60 @@ Each was seen in Everbridge, and most look deliberate. "The five" are cut-outs a
   tab's fit; and a tab that was frozen, or came back by Back. Nothing was lost without a warning.
 - **The controls.** Double clicks on buttons, Escape and the right button in a drag, Undo in the search
   box and the help, and the Export tab on a phone.
+
+## 2027-01-09, at 9bc6ff4
+
+This one looked where the first didn't: at gestures, touch, small screens and a second fit. It found
+three small bugs, all in the controls, and no wrong verdict or lost plan. The bug above is still open.
+Each input starts with nothing stored, in Everbridge, in Chromium.
+
+### Bug 1: a handle that's clicked, and then dragged at once, is deleted
+
+- **Input.** At 1400 by 900, click handle 3. Press it again soon enough to count as a second click,
+  drag it 60 pixels right and 60 up over a second, and let go. The mouse was driven through DevTools,
+  so the second press was given a click count of 2 by the script, and not by a desktop.
+- **Right answer.** The handle stays where it was dropped, with 16 handles and 147 slow homes, as after
+  any other drag. Only a double click removes one, and this was a long drag.
+- **What it did.** The handle followed the pointer, and vanished on release with no word, leaving 15
+  handles and 126 slow homes. Undo brings it back. Clicking the + after handle 3, and at once dragging
+  the new handle for a second, deletes that one too.
+
+### Bug 2: on a phone, a ride's card hides the ride
+
+- **Input.** At 390 by 800, with touch, open Homes and choose 75 Glover Lane.
+- **Right answer.** The home and its route can be seen, since the tab says "Choose one to see its ride
+  on the map", and Cut out here is offered for that place.
+- **What it did.** The card covers the home, kitchen B and the whole route, and closing the card takes
+  the route away too. Of the 310 listed homes, 104 are wholly under their own card. It's 145 at 390 by
+  664, 175 at 800 by 360, and none at 1024 by 768 or 1400 by 900.
+
+### Bug 3: Escape doesn't cancel a slider's drag if the mouse then moves at all
+
+- **Input.** Drag Longest ride from 5 minutes to 12, and press Escape with the button still down. Move
+  the mouse one pixel, across or down, and let go.
+- **Right answer.** It stays at 5. The help says that Escape cancels a drag, and README.md that an
+  interrupted drag is taken back. A handle stays put after the same steps.
+- **What it did.** It went back to 5, jumped to 12 again, and saved 12. Corner limit does the same, from
+  16 to 59. Escape holds only if the mouse is quite still until the button is up.
+
+### For the owner to decide
+
+1. **The cut-outs of one fit hold back the next, and the page doesn't suggest removing them.** Fit it for
+   me, choose 3 minutes, and fit again. It ends at 48 slow and 31 missed. With the five cut-outs removed
+   first it ends at 18 and 41, and from the circle at 12 and 34. At 2 minutes it's 41 and 21, against
+   2 and 38, and 2 and 22.
+2. **An exact polygon can stray well off the curve where there are no homes.** In 20 zones, at the lowest
+   exact limit, four had a corner over 100 m from any curve, and the farthest was about 180 m. That
+   matters only for an address that isn't on the map. No hole missed every cut-out, at any limit.
+
+### What was tried
+
+- **Random sessions.** About 4,500 steps by mouse, keys and touch, with keys, the wheel or a second finger
+  in the middle of a drag. After each step the stored plan was the one on the page, and nothing panicked.
+- **The map.** Drags and pointing at homes at each zoom, double taps, dark and forced colors, and windows
+  down to 350 by 225. By a separate count, the arrow keys can take a kitchen to all 375 junctions.
+- **The lists.** Each order of the Homes table, odd searches, and a search left in place for Export.
+- **Saved work.** 200 Undos and Redos, storage that the browser blocks, and Back to a page that had to
+  load again after another tab had changed the plan.
+- **Speed, in the browser.** With 40 handles and five cut-outs of 12, the export took 1.4 seconds and a
+  fit 24. Neither those, nor listing ten such plans, held the page up for over 0.2 seconds.

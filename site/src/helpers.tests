@@ -9,8 +9,8 @@ import ./rules/survey { Verdict }
 import ./town/builder
 
 // Opens the page as if this plan had been saved on an earlier visit.
-pub fn open_with(plan: Plan) -> BrowserTab {
-  tab = open_blank_tab()
+pub fn open_with(plan: Plan, browser: Str = "tab") -> BrowserTab {
+  tab = open_blank_tab(browser)
   tab.store(:local, "plan", json.encode(plan))
   tab.visit("/")
   tab
@@ -255,3 +255,21 @@ pub fn ride_text(seconds: Int?) -> Text {
   ride = seconds else return "No route"
   "{ride / 60}:{(ride % 60).zero_pad(2)}"
 }
+
+// Moves the pointer to where a slider's thumb stands for this value, or a little to the right.
+pub fn point_along(tab: BrowserTab, slider: Str, value: Int, right: F64 = 0.0) {
+  low = tab.attribute(slider, "min")?.to_float() else panic("a slider has a least value")
+  high = tab.attribute(slider, "max")?.to_float() else panic("a slider has a greatest value")
+  (box, thumb) = (tab.bounding_box(slider), 16.0)
+  x = thumb / 2.0 + (box.width - thumb) * (F64(value) - low) / (high - low)
+  tab.point_at(slider, x + right, box.height / 2.0)
+}
+
+// Takes hold of a slider's thumb and moves it, without letting go.
+pub fn slide(tab: BrowserTab, slider: Str, to: Int) {
+  point_along(tab, slider, tab.value(slider).to_int() else panic("a slider has a number"))
+  tab.pointer_down()
+  point_along(tab, slider, to)
+}
+
+pub fn saved_plan(tab: BrowserTab) -> Plan { json.decode<Plan>(tab.stored(:local, "plan") else "") }

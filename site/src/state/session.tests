@@ -1,6 +1,6 @@
 import json
 import test_tabs { BrowserTab, css, open_blank_tab, open_tab, wait }
-import ../helpers { drawn_points }
+import ../helpers { drawn_points, saved_plan }
 import ../rules/geometry
 
 with test_tabs
@@ -61,8 +61,6 @@ test "however a drag ends, it's either saved or taken back, and nothing else is"
 
 // What may happen between two repeats of a key.
 type Interlude = nothing | other_handle | bridge | undo | other_tab
-
-fn saved_plan(tab: BrowserTab) -> Plan { json.decode<Plan>(tab.stored(:local, "plan") else "") }
 
 test "whatever happens while a key is held, Undo goes back through every step" {
   set_time_limit(120s)

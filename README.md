@@ -46,6 +46,16 @@ A drag that's interrupted is taken back. Press ? for the keys.
 7. Every cut-out lies wholly inside the boundary and outside the others, touching none, and so do the
    file's holes. An edit of any curve that would break this is refused, with the reason.
 8. No corner in the file has more decimal places than were chosen. At 6, nothing is rounded.
+9. A fit runs to its end, unless Stop fitting is pressed or the page says that it stopped.
+
+Fitting:
+
+- The corner limit and the decimal places can be changed while a fit runs, and it ends where it would
+  have. Each such change is its own step to undo, and splits the fit's step in two. Until the fit
+  ends, the Export tab says that the zone is still being fitted.
+- Any other change stops it, in this tab or another, and so does pressing a handle or a kitchen, or
+  reloading. The page then says that the fit stopped before it was done, as soon as its tab is in view.
+  A tab that's closed during a fit keeps the moves so far, and the next visit says nothing of it.
 
 Cut-outs:
 
@@ -190,6 +200,8 @@ a polygon or a suggestion is found at all: the proofs say what's true of any tha
 - **The words, arrow and preview of a suggestion,** and that one for an older plan is never applied.
   So is that cut-outs wait until no move is found, and that without them the moves and files are as
   they were before.
+- **That a fit ends or says that it stopped** (rule 9). A test does 18 kinds of thing in the middle of
+  one, and compares each fit that ends with one that was left alone.
 - **The rest of cut-outs:** where a new one's handles go, the words of a refusal, the rows' numbers and
   the zone's area.
 - **The curve:** that it's smooth and goes through its handles, and that a new handle starts in the

@@ -7,7 +7,7 @@
 
 section.comparison { gap: 0.75rem; --code-max-height: 18rem }
 
-.outcome {
+.outcome, .fitting {
   margin: 0;
   padding: 0.6rem 0.75rem;
   border-radius: var(--radius);
@@ -16,5 +16,6 @@ section.comparison { gap: 0.75rem; --code-max-height: 18rem }
 }
 
 .outcome.exact { background: color-mix(in srgb, var(--served) 20%, transparent) }
+.fitting { background: color-mix(in srgb, var(--advice) 14%, transparent) }
 
 .figures, .unholed { margin: 0 }

@@ -5,6 +5,7 @@ import extra/code_view
 import ../rules/grid { DecimalPlaces }
 import ../rules/polygon { Polygon, most_corners }
 import ../rules/survey { Tally }
+import ../state/advisor
 import ../state/commands
 import ../state/editing
 import ../state/exporter
@@ -30,6 +31,7 @@ pub view Export() {
     />
   </section>
   <Decimals/>
+  if advisor.improve.running { <p class="fitting" role="status">"The zone is still being fitted."</p> }
   if exporter.chosen is some(chosen) and exporter.file_text is some(text) {
     <Comparison chosen={chosen} text={text}/>
   } else {

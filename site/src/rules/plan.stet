@@ -35,6 +35,11 @@ pub fn Plan.with_zone(self, other: Zone) -> Plan {
   Plan { ..self, boundary: other.boundary, cut_outs: other.cut_outs }
 }
 
+// These are the settings that make no difference to the zone, its scores or the suggestions.
+pub fn Plan.with_export_settings_of(self, other: Plan) -> Plan {
+  Plan { ..self, corner_limit: other.corner_limit, decimal_places: other.decimal_places }
+}
+
 const center = Point { x: map_width / 2, y: map_height / 2 }
 
 // A plan starts as a first guess would, with a circle around two kitchens. They're on avenues,

@@ -1,6 +1,7 @@
 // Keeps the suggestions up to date, and applies them.
 import widgets/toasts
 import ../rules/advice { Priority, Suggestion }
+import ../rules/plan { Plan }
 import ../rules/survey { Minutes, Tally, TimedHome }
 import ../rules/zone { Zone }
 import ./background
@@ -63,23 +64,46 @@ pub fn apply(index: Size) {
 }
 
 // Applies the best suggestion again and again, all as one step to undo. It ends because each move
-// lowers the cost. If the manager changes anything meanwhile, it leaves the plan to her.
+// lowers the cost. If the manager changes anything but the export's settings meanwhile, it leaves
+// the plan to her.
 pub action improve() {
   skip if running
 
   editing.let_go()
   session.end_run()
+  _ = Storage.set(:session, fitting_key, "yes")
+  on_exit(() => _ = Storage.set(:session, fitting_key, none))
   var move_count = 0
   loop {
     expected = copy session.current
-    await until @is_fresh or session.current != expected or editing.held is not none
-    if session.current != expected or editing.held is not none { return }
+    await until @is_fresh or has_taken_over(expected)
+    if has_taken_over(expected) { return say_cut_short() }
     best = @suggestions.first() else break
     editing.choose_handle(none)
-    session.reshape(best.zone)
-    session.settle(run: :fit)
+    session.settle_fitted(best.zone)
     move_count += 1
   }
 
   toasts.show("Fitted in {move_count.with_noun("move", "moves")}.", kind: :success)
+}
+
+fn has_taken_over(expected: Plan) -> Bool {
+  session.current.with_export_settings_of(expected) != expected or editing.held is not none
+}
+
+action say_cut_short() {
+  restart if running
+
+  // A change in another tab stops a fit while nobody is looking at this one.
+  while not Window.is_visible() { await Window.wait_for(["visibilitychange"]) }
+  toasts.show("The fit stopped before it was done.", kind: :warning, duration: 10s)
+}
+
+// The tab keeps this key while a fit runs, so it's still there if the page was reloaded meanwhile.
+const fitting_key = "is_fitting"
+
+task warn_of_reloaded_fit {
+  if Storage.get(:session, fitting_key) is none { return }
+  _ = Storage.set(:session, fitting_key, none)
+  say_cut_short()
 }

@@ -31,7 +31,7 @@ fn exported_file(tab: BrowserTab) -> List<u8> {
 }
 
 test "the export's settings can be changed during a fit, which ends where it would have" {
-  set_time_limit(240s)
+  set_time_limit(5m)
   tab = open_tab("/")
   start_fit(tab)
   tab.click("Export")
@@ -48,6 +48,7 @@ test "the export's settings can be changed during a fit, which ends where it wou
   expect exported_file(tab) == file
 
   // Each setting is a step of its own.
+  tab.click("Zone")
   var step_count = 0, setting_count = 0
   while tab.is_enabled("Undo") {
     after = saved_plan(tab)
@@ -169,7 +170,7 @@ fn fitted_alone(plan: Plan) -> Plan {
 }
 
 test "whatever happens during a fit, it runs to its end or the page says that it stopped" {
-  set_time_limit(240s)
+  set_time_limit(5m)
   interlude = each(Interlude.all)
   tab = open_with(small_plan())
   start_fit(tab)

@@ -69,6 +69,15 @@ pub fn settle(run: Run? = none) {
   @saved.set(@settled)
 }
 
+// Settles a fit's move by itself. The corner limit may be in the middle of a drag, which has yet to
+// become its own step or be taken back.
+pub fn settle_fitted(fitted: Zone) {
+  shown = @current.with_zone(fitted)
+  @current = @settled.with_zone(fitted)
+  settle(run: :fit)
+  @current = shown
+}
+
 // Puts the plan aside and opens another, as one step to undo.
 pub fn replace(take other: Plan) {
   // The plan that's about to be overwritten may be another tab's, which this one hasn't heard of.

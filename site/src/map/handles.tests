@@ -1,4 +1,4 @@
-import test_tabs { css, open_tab, role }
+import test_tabs { BrowserTab, css, open_tab, role }
 import ../helpers {
   drawn_cut_outs, drawn_points, open_with, place_of, plan_cut_at, scores, the_five,
   expect_homes_judged, handle_place, point_to, pull,
@@ -281,4 +281,46 @@ test "a cut-out's handles keep their distance, as the boundary's do" {
   tab.press_in("Handle 1 of cut-out 1", "down")
   expect tab.is_visible("A cut-out can’t cross itself, and handles need a little room.")
   expect tab.is_disabled("Undo")
+}
+
+fn middle_of(tab: BrowserTab, target: Str) -> (F64, F64) {
+  box = tab.bounding_box(target)
+  (box.x + box.width / 2.0, box.y + box.height / 2.0)
+}
+
+// A test's presses are never counted as second clicks, so this sends what a desktop then would.
+fn end_as_double_click(tab: BrowserTab, handle: Str) { tab.fire_event(handle, "dblclick") }
+
+// Clicks, and at once drags what's there 60 pixels right and 60 up. Returns where it was dropped.
+fn click_and_drag(tab: BrowserTab, target: Str, handle: Str) -> (F64, F64) {
+  (x, y) = middle_of(tab, target)
+  tab.point_at(css(".app"), x, y)
+  tab.pointer_down()
+  tab.pointer_up()
+  tab.pointer_down()
+  test_tabs.wait(1s)
+  tab.point_at(css(".app"), x + 60.0, y - 60.0)
+  tab.pointer_up()
+  end_as_double_click(tab, handle)
+  (x + 60.0, y - 60.0)
+}
+
+test "a handle that's clicked and then dragged stays, and a double click still removes it" {
+  tab = open_tab("/")
+  tab.resize(1400, 900)
+  _ = click_and_drag(tab, "Handle 3", "Handle 3")
+  expect tab.count(css(".handle")) == 16 and scores(tab) == [147, 181, 558, 260]
+  tab.click("Undo")
+  expect helpers.saved_plan(tab) == Plan(1) and tab.is_disabled("Undo")
+  tab.double_click("Handle 3")
+  expect tab.count(css(".handle")) == 15 and scores(tab) == [126, 181, 558, 281]
+}
+
+test "a handle that's added by a click and then dragged stays where it's dropped" {
+  tab = open_tab("/")
+  tab.resize(1400, 900)
+  (x, y) = click_and_drag(tab, "Add a handle after handle 3", "Handle 4")
+  expect tab.count(css(".handle")) == 17
+  now = middle_of(tab, "Handle 4")
+  expect (now.0 - x).abs() < 1.0 and (now.1 - y).abs() < 1.0
 }

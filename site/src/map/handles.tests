@@ -324,3 +324,48 @@ test "a handle that's added by a click and then dragged stays where it's dropped
   now = middle_of(tab, "Handle 4")
   expect (now.0 - x).abs() < 1.0 and (now.1 - y).abs() < 1.0
 }
+
+type Press = click | slight_drag | long_drag | there_and_back | cancelled_click | cancelled_drag
+
+fn press(tab: BrowserTab, target: Str, kind: Press) {
+  (x, y) = middle_of(tab, target)
+  tab.point_at(css(".app"), x, y)
+  tab.pointer_down()
+  if kind is not :click | :cancelled_click {
+    tab.point_at(css(".app"), x + if kind == :slight_drag { 4.0 } else { 15.0 }, y)
+  }
+
+  if kind == :there_and_back { tab.point_at(css(".app"), x, y) }
+  if kind is :cancelled_click | :cancelled_drag { tab.press("escape") }
+  tab.pointer_up()
+}
+
+test "of any two presses in a row, only two clicks on a handle remove one" {
+  set_time_limit(5m)
+  (start, handle) = each(
+    ("Handle 3", "Handle 3"),
+    ("Handle 2 of cut-out 1", "Handle 2 of cut-out 1"),
+    ("Add a handle after handle 3", "Handle 4"),
+    ("Add a handle after handle 1 of cut-out 1", "Handle 2 of cut-out 1"),
+  )
+  plan = plan_with_cut_out(400.0, 6)
+  tab = open_with(plan)
+  for first in Press.all {
+    // A + that's cancelled leaves no handle to press again.
+    if start != handle and first is :cancelled_click | :cancelled_drag { continue }
+    for second in Press.all {
+      press(tab, start, first)
+      press(tab, handle, second)
+      (dropped, count) = (helpers.saved_plan(tab), tab.count(css(".handle")))
+      end_as_double_click(tab, handle)
+      if start == handle and (first, second) == (:click, :click) {
+        expect tab.count(css(".handle")) == count - 1
+      } else {
+        expect helpers.saved_plan(tab) == dropped and tab.count(css(".handle")) == count
+      }
+
+      while tab.is_enabled("Undo") { tab.press("ctrl+z") }
+      expect helpers.saved_plan(tab) == plan
+    }
+  }
+}

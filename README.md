@@ -47,6 +47,13 @@ A drag that's interrupted is taken back. Press ? for the keys.
    file's holes. An edit of any curve that would break this is refused, with the reason.
 8. No corner in the file has more decimal places than were chosen. At 6, nothing is rounded.
 9. A fit runs to its end, unless Stop fitting is pressed or the page says that it stopped.
+10. A drag that's finished leaves the thing where it was dropped, and one that's cancelled changes
+    nothing.
+
+Dragging:
+
+- A double click removes a handle only if both presses were plain clicks. One that moved or added a
+  handle, or was cancelled, never removes any, however soon it follows another.
 
 Fitting:
 
@@ -202,6 +209,8 @@ a polygon or a suggestion is found at all: the proofs say what's true of any tha
   they were before.
 - **That a fit ends or says that it stopped** (rule 9). A test does 18 kinds of thing in the middle of
   one, and compares each fit that ends with one that was left alone.
+- **How drags end** (rule 10). A test tries every pair of clicks, drags and cancelled presses on a
+  handle. It sends the browser's double click by hand, since a test's presses never count as one.
 - **The rest of cut-outs:** where a new one's handles go, the words of a refusal, the rows' numbers and
   the zone's area.
 - **The curve:** that it's smooth and goes through its handles, and that a new handle starts in the

@@ -12,14 +12,20 @@ pub type Piece = handle(Handle) | kitchen(Size)
 // A press that wanders by less than this many pixels is only a click.
 const slack_pixels = 3.0
 
-const double_click_ms = 700.0
-
 // `press` is the event that began the drag. It says where on the piece the pointer took hold.
-data Drag { piece: Piece, press: PointerEvent, has_moved: Bool = false, why_blocked: Text? = none }
+data Drag {
+  piece: Piece,
+  press: PointerEvent,
+  has_added: Bool,
+  has_moved: Bool = false,
+  why_blocked: Text? = none,
+}
 
 var drag: Drag? = none
-var last_split_ms: F64? = none
 pub var chosen_handle: Handle? = none
+
+// How many presses in a row were only clicks, which added nothing, moved nothing and weren't given up.
+var click_count = 0
 
 pub live held = @drag?.piece
 pub live why_blocked = @drag?.why_blocked
@@ -44,11 +50,11 @@ pub fn choose_handle(handle: Handle?) { @chosen_handle = handle }
 
 fn can_grab(event: PointerEvent) -> Bool { event.button == 0 and @drag is none }
 
-pub fn grab(piece: Piece, event: PointerEvent) {
+pub fn grab(piece: Piece, event: PointerEvent, has_added: Bool = false) {
   // Otherwise the map would pan too.
   event.stop_propagation()
   if not can_grab(event) { return }
-  @drag = Drag { piece, press: event }
+  @drag = Drag { piece, press: event, has_added }
   @chosen_handle = if piece is :handle(handle) { handle } else { none }
 }
 
@@ -86,31 +92,31 @@ pub fn grab_handle(event: PointerEvent) {
 pub fn grab_span(border: Border, span: Size, event: PointerEvent) {
   event.stop_propagation()
   if not can_grab(event) or not split(border, span) { return }
-  @last_split_ms = event.time_stamp
-  grab(:handle(Handle { border, index: span + 1 }), event)
+  grab(:handle(Handle { border, index: span + 1 }), event, has_added: true)
 }
 
-// A double click on a plus ends on the handle that it has just added, which should stay.
+// The browser reports one for any two quick presses, whatever they did.
 pub fn double_click(event: PointerEvent) {
-  if @last_split_ms is some(then) and event.time_stamp - then < double_click_ms { return }
-  remove_handle(handle_under(event))
+  if @click_count >= 2 { remove_handle(handle_under(event)) }
 }
 
 // Takes an event of the map's sheet.
 pub fn follow(event: PointerEvent) {
-  Drag { piece, press, has_moved, .. } = @drag else return
+  Drag { piece, press, has_added, has_moved, .. } = @drag else return
   if event.id != press.id { return }
   wandered = (event.client_x - press.client_x).abs() + (event.client_y - press.client_y).abs()
   if not has_moved and wandered < slack_pixels { return }
   x = event.x - (press.x - press.width / 2.0)
   y = event.y - (press.y - press.height / 2.0)
   to = on_map(x / event.width, y / event.height)
-  @drag = Drag { piece, press, has_moved: true, why_blocked: move(piece, to) }
+  @drag = Drag { piece, press, has_added, has_moved: true, why_blocked: move(piece, to) }
 }
 
 pub fn release(event: PointerEvent) {
-  if @drag?.press.id != event.id { return }
-  if @held is some(:handle(handle)) { Window.focus(handle.element_id()) }
+  Drag { piece, press, has_added, has_moved, .. } = @drag else return
+  if event.id != press.id { return }
+  if piece is :handle(handle) { Window.focus(handle.element_id()) }
+  @click_count = if has_added or has_moved { 0 } else { @click_count + 1 }
   @drag = none
   session.settle()
 }
@@ -124,6 +130,7 @@ pub fn interrupt(event: PointerEvent) {
 pub fn let_go() {
   session.revert()
   @drag = none
+  @click_count = 0
   @chosen_handle = none
 }
 

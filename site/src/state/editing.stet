@@ -24,7 +24,8 @@ data Drag {
 var drag: Drag? = none
 pub var chosen_handle: Handle? = none
 
-// How many presses in a row were only clicks, which added nothing, moved nothing and weren't given up.
+// How many presses in a row were only clicks, which added nothing, moved nothing and weren't given
+// up.
 var click_count = 0
 
 pub live held = @drag?.piece

@@ -54,6 +54,8 @@ Dragging:
 
 - A double click removes a handle only if both presses were plain clicks. One that moved or added a
   handle, or was cancelled, never removes any, however soon it follows another.
+- Escape or Undo cancels a drag, on the map or of a slider, and so does leaving the window or a change
+  in another tab. It stays cancelled until the button or the finger is up, and leaves nothing to undo.
 
 Fitting:
 
@@ -211,6 +213,7 @@ a polygon or a suggestion is found at all: the proofs say what's true of any tha
   one, and compares each fit that ends with one that was left alone.
 - **How drags end** (rule 10). A test tries every pair of clicks, drags and cancelled presses on a
   handle. It sends the browser's double click by hand, since a test's presses never count as one.
+  Another cancels drags of both sliders, a handle and a kitchen, by mouse and by finger.
 - **The rest of cut-outs:** where a new one's handles go, the words of a refusal, the rows' numbers and
   the zone's area.
 - **The curve:** that it's smooth and goes through its handles, and that a new handle starts in the

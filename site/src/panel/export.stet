@@ -7,10 +7,10 @@ import ../rules/polygon { Polygon, most_corners }
 import ../rules/survey { Tally }
 import ../state/advisor
 import ../state/commands
-import ../state/editing
 import ../state/exporter
 import ../state/session
 import ./home_table { HomeRow, HomeTable }
+import ./slider { Slider }
 
 pub view Export() {
   <section class="stack">
@@ -19,19 +19,19 @@ pub view Export() {
       <output>"{session.corner_limit} corners"</output>
     </div>
     <Chart/>
-    <input
-      type="range"
+    <Slider
+      id="corner-limit"
       aria-label="Corner limit"
       min="3"
       max={most_corners}
-      value={session.corner_limit}
-      on.input={session.set_corner_limit(value)}
-      on.change={session.settle()}
-      on.pointercancel={editing.let_go()}
+      at={session.corner_limit}
+      on.slide={session.set_corner_limit(value)}
     />
   </section>
   <Decimals/>
-  if advisor.improve.running { <p class="fitting" role="status">"The zone is still being fitted."</p> }
+  if advisor.improve.running {
+    <p class="fitting" role="status">"The zone is still being fitted."</p>
+  }
   if exporter.chosen is some(chosen) and exporter.file_text is some(text) {
     <Comparison chosen={chosen} text={text}/>
   } else {

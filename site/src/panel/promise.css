@@ -8,4 +8,4 @@
 .left_out { fill: var(--left-out); opacity: 0.55 }
 
 /* The slider spans the chart's 2 to 15 minutes, so that its thumb stays under the dashed line. */
-input { margin: 0 0 0 calc(100% * 42 / 336 - 8px); width: calc(100% * 260 / 336 + 16px) }
+.slider { margin: 0 0 0 calc(100% * 42 / 336 - 8px); width: calc(100% * 260 / 336 + 16px) }

@@ -1,8 +1,8 @@
 // The promised riding time, on a chart of how long the rides take.
 import ../rules/spread { band_count, bands_a_minute }
 import ../rules/survey { Tally, Verdict }
-import ../state/editing
 import ../state/session
+import ./slider { Slider }
 
 const band_width = 10.0
 const chart_height = 56.0
@@ -11,15 +11,14 @@ pub view Promise() {
   <section class="stack">
     <div class="heading"><h2>"Longest ride"</h2><output>"{session.promise} minutes"</output></div>
     <Chart/>
-    <input
-      type="range"
+    <Slider
+      id="longest-ride"
+      class="slider"
       aria-label="Longest ride, in minutes"
       min="2"
       max="15"
-      value={session.promise}
-      on.input={session.set_promise(value)}
-      on.change={session.settle()}
-      on.pointercancel={editing.let_go()}
+      at={session.promise}
+      on.slide={session.set_promise(value)}
     />
   </section>
 }

@@ -1,4 +1,4 @@
-// Changing the plan on the map, by pointer or by key.
+// Changing the plan on the map or with a slider, by pointer or by key.
 import page
 import widgets/toasts
 import ../rules/boundary { fewest_handles }
@@ -28,11 +28,15 @@ pub var chosen_handle: Handle? = none
 // up.
 var click_count = 0
 
+// The id of the slider that's being dragged.
+var held_slider: HtmlName? = none
+pub var cancelled_slide_count = 0
+
 pub live held = @drag?.piece
 pub live why_blocked = @drag?.why_blocked
 
-// A slider that's being dragged holds no piece, but has a change that isn't settled.
-live is_idle = @drag is none and session.is_settled
+live is_dragging = @drag is not none or @held_slider is not none
+live is_idle = not @is_dragging and session.is_settled
 
 pub fn Handle.element_id(self) -> HtmlName {
   if @border is :cut_out(number) { "cut-out-{number}-handle-{@index}" } else { "handle-{@index}" }
@@ -126,6 +130,23 @@ pub fn interrupt(event: PointerEvent) {
   if @drag?.press.id == event.id { let_go() }
 }
 
+pub fn grab_slider(id: HtmlName, event: PointerEvent) {
+  if event.button == 0 { @held_slider = id }
+}
+
+// A key that's pressed during a drag is part of it.
+pub fn settle_slider() {
+  if @held_slider is none { session.settle() }
+}
+
+task release_slider {
+  run while @held_slider is not none
+
+  await Window.wait_for(["pointerup"])
+  @held_slider = none
+  session.settle()
+}
+
 // Gives up any drag, on the map or of a slider, and chooses no handle. This comes before whatever
 // may renumber the handles.
 pub fn let_go() {
@@ -133,11 +154,15 @@ pub fn let_go() {
   @drag = none
   @click_count = 0
   @chosen_handle = none
+  if @held_slider.take() is some(id) {
+    @cancelled_slide_count += 1
+    if page.exists("#{id}:focus") { Window.focus(id) }
+  }
 }
 
 // A button that's let go in another window may never be reported.
 task let_go_on_leaving {
-  run while @drag is not none
+  run while @is_dragging
 
   await Window.wait_for(["blur"])
   let_go()

@@ -93,3 +93,18 @@ test "a home that can't be reached has no route" {
   expect tab.is_visible("No route leads here, so an order would always be late.")
   expect tab.count(css(".route")) == 0
 }
+
+test "the distance by road goes right up to the home" {
+  set_time_limit(120s)
+  (address, time, by_road, straight) = each(
+    ("42 Fisher Avenue", some("0:12"), "0.09", "0.08"),
+    ("76 Juniper Street", none, "0.08", "0.07"),
+    ("27 Fisher Avenue", none, "0.59", "0.58"),
+    ("75 Glover Lane", some("5:51"), "1.55", "1.07"),
+  )
+  tab = open_tab("/")
+  helpers.choose_home(tab, address)
+  expect tab.is_visible("{by_road} km by road, {straight} km in a straight line")
+  if time is some(shown) { expect tab.texts(css(".ride-card strong")) == [shown] }
+  expect helpers.scores(tab) == [129, 181, 558, 278]
+}

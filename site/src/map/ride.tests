@@ -1,6 +1,7 @@
 import test_tabs { BrowserTab, css, open_tab }
 import ../helpers { drawn_points, expected_seconds, expected_verdicts, point_to }
 import ../rules/geometry { Point }
+import ../rules/plan { Plan, Seed }
 import ../town/builder
 
 with test_tabs
@@ -14,7 +15,7 @@ fn click_at(tab: BrowserTab, point: Point) {
 // The slowest home that can be reached, among those near the middle of the map.
 fn slow_home() -> Int {
   homes = builder.build(1).homes
-  times = expected_seconds(plan.Plan(1))
+  times = expected_seconds(Plan(1))
   List
       .filled_by(homes.size, index => index)
       .filter(index => homes[index].place.meters_to(Point { x: 18_000, y: 13_500 }) < 700.0)
@@ -23,7 +24,7 @@ fn slow_home() -> Int {
 }
 
 test "pointing at a home shows its time, and a route that keeps to the streets" {
-  (town, first, index) = (builder.build(1), plan.Plan(1), slow_home())
+  (town, first, index) = (builder.build(1), Plan(1), slow_home())
   (home, seconds) = (town.homes[index], expected_seconds(first)[index] else 0)
   tab = open_tab("/")
   point_to(tab, home.place)
@@ -56,8 +57,8 @@ test "pointing at a home shows its time, and a route that keeps to the streets" 
 
 test "a home's ride is from whichever kitchen is quicker" {
   (kitchen, letter) = each((0, "A"), (1, "B"))
-  first = plan.Plan(1)
-  times = expected_seconds(plan.Plan { ..first, kitchens: [first.kitchens[kitchen]] })
+  first = Plan(1)
+  times = expected_seconds(Plan { ..first, kitchens: [first.kitchens[kitchen]] })
   index = times.find_where(it => 60 <= (it else 0) <= 70) else panic("no home is a minute away")
   tab = open_tab("/")
   point_to(tab, builder.build(1).homes[index].place)
@@ -87,7 +88,7 @@ test "a click pins a home until it's closed, and panning pins nothing" {
 
 test "a home that can't be reached has no route" {
   // The first such home is under a handle.
-  index = expected_seconds(plan.Plan(1)).find_last(none) else panic("every home can be reached")
+  index = expected_seconds(Plan(1)).find_last(none) else panic("every home can be reached")
   tab = open_tab("/")
   point_to(tab, builder.build(1).homes[index].place)
   expect tab.is_visible("No route leads here, so an order would always be late.")
@@ -107,4 +108,21 @@ test "the distance by road goes right up to the home" {
   expect tab.is_visible("{by_road} km by road, {straight} km in a straight line")
   if time is some(shown) { expect tab.texts(css(".ride-card strong")) == [shown] }
   expect helpers.scores(tab) == [129, 181, 558, 278]
+}
+
+// Where a kitchen is dropped, in hundreds of units.
+data Site { x: Int, y: Int } where 0 <= x <= 360 and 0 <= y <= 270
+
+test "in any town, no card gives a road that's shorter than the straight line" (
+  seed: Seed,
+  site: Site,
+) {
+  town = builder.build(seed)
+  rides = town.rides_from([Point { x: 100 * site.x, y: 100 * site.y }], [])
+  for home in town.homes {
+    card = distances(Trip.to(home, town, rides) else continue, home)
+    [by_road, straight] =
+      card.words().list().filter_map(word => word.to_float()) else panic("a card has two distances")
+    expect by_road >= straight
+  }
 }

@@ -9,14 +9,17 @@ pub data Trip { kitchen: Size, path: List<Point>, seconds: Int }
 pub fn Trip.to(home: Home, town: Town, rides: Rides) -> Trip? {
   // The ride that's shown is the one that the home was judged by.
   claim result?.seconds == rides.seconds_to(home.spot)
+
+  // It goes all the way, from the kitchen to the stop and then to the home itself.
   claim if result is some(trip) {
     trip.path.first() == town.spots[rides.kitchens[trip.kitchen]]
-      and trip.path.last() == town.spots[home.spot]
+      and trip.path.get(trip.path.size - 2) == town.spots[home.spot]
+      and trip.path.last() == home.place
   }
 
-  // Nor does it ever cut across country.
+  // As far as the stop, it never cuts across country.
   claim if result is some(trip) {
-    every step in 1..trip.path.size {
+    every step in 1..trip.path.size - 1 {
       any leg in rides.legs {
         town.spots.get(leg.from) == trip.path[step - 1]
           and town.spots.get(leg.to) == trip.path[step]
@@ -27,7 +30,7 @@ pub fn Trip.to(home: Home, town: Town, rides: Rides) -> Trip? {
   // It's drawn along the very route that takes that time, and makes no detour.
   claim if result is some(trip) {
     rides.route_to(home.spot) is some(quickest)
-      and trip.path.size == quickest.size + 1
+      and trip.path.size == quickest.size + 2
       and every step, leg in quickest { town.spots.get(leg.from) == trip.path[step] }
   }
 

@@ -49,6 +49,8 @@ A drag that's interrupted is taken back. Press ? for the keys.
 9. A fit runs to its end, unless Stop fitting is pressed or the page says that it stopped.
 10. A drag that's finished leaves the thing where it was dropped, and one that's cancelled changes
     nothing.
+11. A ride's distance by road is the length of its route as it's drawn, from the kitchen right up to the
+    home, so it's never less than the straight line. Its time is to the stop outside the home.
 
 Dragging:
 
@@ -142,7 +144,8 @@ a polygon or a suggestion is found at all: the proofs say what's true of any tha
   over its street's speed, to the nearest second, though never under a second or over a day. Rides
   start at the junction nearest each kitchen, and nowhere else. Every time is that of a real route, no
   route is quicker, and a place has no time only if it has no route. The ride that's shown for a home
-  follows a quickest route from a kitchen to its stop, and is given that home's time.
+  follows a quickest route from a kitchen to its stop, ends at the home itself, and is given that home's
+  time. Measuring it for the card (rule 11) is only tested, for every home of generated towns.
 - **Verdicts** (rule 2; rules/survey.stet). A home is counted as quick just if some route reaches it
   within the limit. One with no route is never counted as quick, so it's late whenever it's included.
   Each of the four counts is the number of homes with that verdict.

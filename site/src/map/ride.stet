@@ -12,7 +12,7 @@ pub view Route() {
   if inspector.index is some(index) {
     place = session.homes[index].place
     if inspector.ride is some(ride) {
-      course = paths.line(ride.path + [place])
+      course = paths.line(ride.path)
       <path class="route-edge" d={course}/>
       <path class="route" d={course}/>
       <path class="riders" d={course}/>

@@ -30,7 +30,7 @@ test "pointing at a home shows its time, and a route that keeps to the streets" 
   point_to(tab, home.place)
   route = drawn_points(tab, ".route")
   expect route.last() == home.place and route[route.size - 2] == town.spots[home.spot]
-  var meters = 0.0
+  var meters = town.spots[home.spot].meters_to(home.place)
   for step in 1..route.size - 1 {
     hop = [route[step - 1], route[step]]
     meters += hop[0].meters_to(hop[1])

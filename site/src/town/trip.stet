@@ -3,7 +3,7 @@ import ../rules/geometry { Point }
 import ../rules/rides { Rides }
 import ./town { Home, Town }
 
-// `path` runs from the kitchen to the stop outside the home.
+// `path` runs from the kitchen right up to the home. `seconds` is the time to the stop outside it.
 pub data Trip { kitchen: Size, path: List<Point>, seconds: Int }
 
 pub fn Trip.to(home: Home, town: Town, rides: Rides) -> Trip? {
@@ -38,7 +38,7 @@ pub fn Trip.to(home: Home, town: Town, rides: Rides) -> Trip? {
   spots = route.map(leg => leg.from) + [home.spot]
   Trip {
     kitchen: rides.kitchens.find(spots[0]) else panic("a route starts at a kitchen"),
-    path: spots.map(spot => town.spots[spot]),
+    path: spots.map(spot => town.spots[spot]) + [home.place],
     seconds: route.sum(leg => leg.seconds),
   }
 }

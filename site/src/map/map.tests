@@ -252,3 +252,51 @@ test "a cut-out's handles leave gaps between them, and each can be taken hold of
     wait(1s)
   }
 }
+
+// The home, its route and its kitchen are all in the frame, and clear of the card.
+fn expect_ride_in_view(tab: BrowserTab) {
+  (frame, card) = (tab.bounding_box(css(".frame")), tab.bounding_box(css(".ride-card")))
+  var parts = tab.bounding_boxes(css(".target, .route"))
+  if tab.texts(css(".ride-card p"))[1].cut_text("from kitchen ").1 is some(letter) {
+    parts.push(tab.bounding_box("Kitchen {letter}"))
+  }
+
+  expect not parts.is_empty()
+  for part in parts { expect encloses(frame, part) and not part.overlaps(card) }
+}
+
+test "on a phone, a home that's chosen from the list is seen with its ride and its card" {
+  tab = open_sized(Plan(1), 390, 800)
+  tab.tap("Homes")
+  tab.type("Search for an address", "75 Glover Lane")
+  wait(1s)
+  tab.tap("75 Glover Lane")
+  wait(1s)
+  expect_ride_in_view(tab)
+  expect tab.texts(css(".ride-card h2, .ride-card p")) == [
+    "75 Glover Lane",
+    "Included but slow",
+    "5:51 from kitchen B",
+    "1.55 km by road, 1.07 km in a straight line",
+  ]
+  tab.tap("Cut out here")
+  expect tab.count(css(".cut-out")) == 1
+}
+
+test "in a small window, each of the listed homes is seen with its ride" {
+  set_time_limit(5m)
+  (width, height) = each((390, 664), (320, 568), (800, 360))
+  tab = open_sized(Plan(1), width, height)
+  tab.press_in("Homes", "enter")
+  wait(1s)
+  tab.focus(tab.texts(css(".home-table .address"))[0])
+  var seen = Set<Text>()
+  for _ in 0..310 {
+    tab.press("enter")
+    expect_ride_in_view(tab)
+    seen.add(tab.texts(css(".ride-card h2"))[0])
+    tab.press("tab")
+  }
+
+  expect seen.size == 310
+}

@@ -4,6 +4,8 @@ import ../helpers { handle_place }
 import ../rules/boundary { Boundary }
 import ../rules/geometry { Point }
 import ../rules/plan { Plan }
+import ../town/builder
+import ../town/town { Home }
 
 with test_tabs
 
@@ -299,4 +301,67 @@ test "in a small window, each of the listed homes is seen with its ride" {
   }
 
   expect seen.size == 310
+}
+
+// The homes that are furthest toward each corner of the map, and one that has no route.
+fn far_homes(plan: Plan) -> List<Home> {
+  homes = builder.build(plan.seed).homes
+  corners = [(1, 1), (1, -1), (-1, 1), (-1, -1)].filter_map(
+    ((across, down)) => homes.max_by(home => across * home.place.x + down * home.place.y)
+  )
+  corners + [homes[helpers.expected_seconds(plan).find_last(none) else panic("all have a route")]]
+}
+
+// All that the card says is in the window, and the map is where it was.
+fn expect_card_shown(tab: BrowserTab, home: Home, sheet: BoundingBox) {
+  card = tab.bounding_box(css(".ride-card"))
+  expect tab.texts(css(".ride-card h2")) == [home.address]
+  expect encloses(tab.bounding_box(css(".app")), card)
+  expect tab.bounding_boxes(css(".ride-card h2, .ride-card p")).all(line => encloses(card, line))
+  expect not tab.overflows_horizontally(css(".ride-card"))
+  expect tab.bounding_box(css(".sheet")) == sheet
+}
+
+test "at any size, no card hides its ride or shifts the map, however its home was chosen" {
+  set_time_limit(5m)
+  (width, height) = each(
+    (320, 360),
+    (361, 360),
+    (568, 360),
+    (1400, 360),
+    (320, 1000),
+    (820, 821),
+    (821, 1200),
+    (1024, 768),
+    (1400, 900),
+  )
+
+  // With one kitchen, some rides cross the whole town. The zone's handles cover none of these
+  // homes.
+  boundary = Boundary.circle(Point { x: 18_000, y: 13_500 }, 200.0, 3) else panic("it fits")
+  plan = Plan { ..Plan(1), boundary, kitchens: Plan(1).kitchens[1..] }
+  tab = open_sized(plan, width, height)
+  sheet = tab.bounding_box(css(".sheet"))
+  for home in far_homes(plan) {
+    helpers.point_to(tab, home.place)
+    expect_card_shown(tab, home, sheet)
+    expect_ride_in_view(tab)
+    tab.pointer_down()
+    tab.pointer_up()
+    tab.hover("Undo")
+    expect_card_shown(tab, home, sheet)
+    expect_ride_in_view(tab)
+    tab.press("escape")
+  }
+
+  // The list's choice is shown even if the map was zoomed in, with the mouse left on another home.
+  for home in far_homes(plan) {
+    tab.press_in("Zoom in", "enter")
+    wait(1s)
+    helpers.point_to(tab, helpers.place_of("42 Mason Lane"))
+    helpers.choose_home(tab, home.address)
+    wait(1s)
+    expect_card_shown(tab, home, sheet)
+    expect_ride_in_view(tab)
+  }
 }

@@ -51,6 +51,8 @@ A drag that's interrupted is taken back. Press ? for the keys.
     nothing.
 11. A ride's distance by road is the length of its route as it's drawn, from the kitchen right up to the
     home, so it's never less than the straight line. Its time is to the stop outside the home.
+12. No ride's card hides any of its ride, or shifts the map. It's at the foot of the panel, and never on
+    the map. A home that's chosen from a list is in view with its route and its kitchen.
 
 Dragging:
 
@@ -115,8 +117,7 @@ The brief left these open:
 - A handle can be dragged wherever it's left. The map's buttons are in a bar under it, and where
   handles overlap, a press is for the one whose middle is nearest.
 - While the keys are in use, the map pans to keep in view the handle, +, kitchen or bridge that has
-  the focus, and a ride's card moves out of its way. Where the curve bulges off the map, its + is
-  drawn at the edge.
+  the focus. Where the curve bulges off the map, its + is drawn at the edge.
 - There are 1 to 4 kitchens, and each stands at a junction, even if a saved plan puts it elsewhere.
 - The town lies just north-east of 0°, 0°, on a grid of millionths of a degree, so six decimal places
   give every point exactly.
@@ -227,7 +228,8 @@ a polygon or a suggestion is found at all: the proofs say what's true of any tha
   numbers, and storing the list. Tests draw sessions in two tabs, and fill or damage the storage. A
   browser has no lock on that, so two tabs' presses within a few milliseconds could lose one plan.
 - **That handles are within reach and in view,** and the size of the scale bar's label, in windows from
-  320 to 1400 pixels wide.
+  320 to 1400 pixels wide. So is that rides are in view and clear of their cards (rule 12), in such
+  windows from 360 pixels high.
 - **That the page works with no worker,** which test/no_worker.py tries on the built site.
 - The towns, saving, undo, two tabs at once, and all else that the page draws and does.
 

@@ -43,13 +43,16 @@
 .app > main { display: grid; grid-template-columns: minmax(0, 1fr) min(25rem, 48%) }
 .town-name { margin: 0 auto 0 0; color: var(--muted-foreground) }
 
+/* A ride's card takes its room from the foot of the panel, so that nothing shifts as it comes and goes. */
+.side { display: grid; grid-template: minmax(0, 1fr) auto / minmax(0, 1fr); min-height: 0; border-left: 1px solid var(--border) }
+
 .app aside {
   display: flex;
   flex-direction: column;
   gap: 1rem;
   padding: 1rem;
-  border-left: 1px solid var(--border);
   overflow-y: auto;
+  scrollbar-gutter: stable;
 }
 
 .app aside > * { flex: none }
@@ -68,13 +71,14 @@
 .rows > li + li { border-top: 1px solid var(--border) }
 .rows .grow { flex: 1; min-width: 0 }
 
-/* Stet's own notice, that a save has failed, is at the bottom of the window too. */
+/* A ride's card is at the bottom of the window too, and so is Stet's notice that a save has failed. */
 .toasts.raised { --toasts-inset: auto 1rem 6rem auto }
 
 /* On a narrow screen the map stays at the top, and the panel scrolls under it. */
 @media (max-width: 820px) and (orientation: portrait) {
   .app > main { grid-template: min(2.75rem + 96vw, 54dvh) minmax(0, 1fr) / minmax(0, 1fr) }
-  .app aside { gap: 0.75rem; padding: 0.75rem; border-left: 0; border-top: 1px solid var(--border) }
+  .side { border-left: 0; border-top: 1px solid var(--border) }
+  .app aside { gap: 0.75rem; padding: 0.75rem }
 }
 
 @media (max-width: 560px) {

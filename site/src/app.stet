@@ -4,7 +4,9 @@ import widgets/toasts
 import widgets/tooltips
 import ./help { Help }
 import ./map/map { TownMap }
+import ./map/ride { RideCard }
 import ./panel/panel { Panel }
+import ./state/inspector
 import ./top_bar { TopBar }
 
 view Page() {
@@ -17,10 +19,13 @@ view Page() {
     <TopBar/>
     <main>
       <TownMap/>
-      <Panel/>
+      <div class="side">
+        <Panel/>
+        <RideCard/>
+      </div>
     </main>
     <Help/>
-    <toasts.ToastList class.raised={not notices.all.is_empty()}/>
+    <toasts.ToastList class.raised={not notices.all.is_empty() or inspector.index is not none}/>
     <tooltips.Tooltips/>
   </div>
 }

@@ -30,10 +30,3 @@ fn overshoot(start: F64, size: F64, frame_size: F64) -> F64 {
   if start + size > frame_size { return start + size - frame_size + room_pixels }
   0.0
 }
-
-pub fn is_behind_card() -> Bool {
-  page.exists(".ride-card")
-    and page.rect(".ride-card") is some(card)
-    and page.rect(focused) is some(box)
-    and box.overlaps(card)
-}

@@ -15,12 +15,11 @@ import ./land { Land, ScaleBar, ScaleLabel, Streets }
 import ./landmarks { Landmarks }
 import ./paths
 import ./pin { Pin }
-import ./ride { RideCard, Route }
+import ./ride { Route }
 
 pub view TownMap() {
   var zoom = Zoom()
   var is_using_keys = false
-  var is_card_at_top = false
 
   // A home that's chosen from a list could be anywhere.
   task show_listed_home {
@@ -40,8 +39,6 @@ pub view TownMap() {
     if not @is_using_keys or editing.held is not none { return }
     await next_draw()
     @zoom = focus.panned_to_show(@zoom)
-    await next_draw()
-    if focus.is_behind_card() { @is_card_at_top = not @is_card_at_top }
   }
 
   // Undo and Delete move what has the focus too, as the arrows do.
@@ -51,19 +48,12 @@ pub view TownMap() {
     show_focus()
   }
 
-  task put_card_back {
-    run while inspector.index is none
-
-    @is_card_at_top = false
-  }
-
   <section class="map" aria-label="Map">
     <Hint/>
     <div class="frame">
       <Zoomable label="Map of {session.town.name}" zoom={edit @zoom} most={6.0} fills wheel_zooms>
         <div class="margin" on.focusin={show_focus()}><Sheet scale={@zoom.scale}/></div>
       </Zoomable>
-      <RideCard is_at_top={@is_card_at_top}/>
     </div>
     <div class="foot">
       if inspector.is_showing_pinned and inspector.index is some(index) {

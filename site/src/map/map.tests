@@ -313,9 +313,8 @@ fn far_homes(plan: Plan) -> List<Home> {
 }
 
 // All that the card says is in the window, and the map is where it was.
-fn expect_card_shown(tab: BrowserTab, home: Home, sheet: BoundingBox) {
+fn expect_card_shown(tab: BrowserTab, sheet: BoundingBox) {
   card = tab.bounding_box(css(".ride-card"))
-  expect tab.texts(css(".ride-card h2")) == [home.address]
   expect encloses(tab.bounding_box(css(".app")), card)
   expect tab.bounding_boxes(css(".ride-card h2, .ride-card p")).all(line => encloses(card, line))
   expect not tab.overflows_horizontally(css(".ride-card"))
@@ -344,12 +343,17 @@ test "at any size, no card hides its ride or shifts the map, however its home wa
   sheet = tab.bounding_box(css(".sheet"))
   for home in far_homes(plan) {
     helpers.point_to(tab, home.place)
-    expect_card_shown(tab, home, sheet)
+    expect tab.texts(css(".ride-card h2")) == [home.address]
+    expect_card_shown(tab, sheet)
     expect_ride_in_view(tab)
     tab.pointer_down()
     tab.pointer_up()
     tab.hover("Undo")
-    expect_card_shown(tab, home, sheet)
+
+    // A click is at a whole pixel, which on a small map can be nearer to the home next door.
+    clicked = helpers.place_of(tab.texts(css(".ride-card h2"))[0])
+    expect clicked.meters_to(home.place) <= 3.0 * 4000.0 / sheet.width
+    expect_card_shown(tab, sheet)
     expect_ride_in_view(tab)
     tab.press("escape")
   }
@@ -361,7 +365,8 @@ test "at any size, no card hides its ride or shifts the map, however its home wa
     helpers.point_to(tab, helpers.place_of("42 Mason Lane"))
     helpers.choose_home(tab, home.address)
     wait(1s)
-    expect_card_shown(tab, home, sheet)
+    expect tab.texts(css(".ride-card h2")) == [home.address]
+    expect_card_shown(tab, sheet)
     expect_ride_in_view(tab)
   }
 }

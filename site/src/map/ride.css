@@ -10,18 +10,21 @@ path, circle { fill: none; stroke-linecap: round; stroke-linejoin: round }
 @keyframes ride { to { stroke-dashoffset: -500 } }
 
 .ride-card {
-  position: absolute;
-  bottom: 0.75rem;
-  left: 0.75rem;
-  max-width: calc(100% - 1.5rem);
-  padding: 0.4rem 0.8rem 0.6rem;
-  border-radius: var(--radius);
+  display: flex;
+  flex-wrap: wrap;
+  justify-content: space-between;
+  column-gap: 0.5rem;
+  padding: 0.6rem 1rem;
+  border-top: 3px solid var(--kitchen);
   background: var(--card);
-  box-shadow: 0 1px 6px #0004;
-  pointer-events: none;
 }
 
-.ride-card.at-top { top: 0.75rem; bottom: auto }
-.ride-card .heading { min-height: 2rem }
+.ride-card h2 { margin: 0; font: inherit; font-weight: 600 }
 .ride-card p { margin: 0 }
+.ride-card p:not(.verdict) { width: 100% }
 .verdict { display: flex; align-items: center; gap: 0.35rem }
+
+/* In a small window it leaves the panel all the room that it can. */
+@media (max-width: 820px) or (max-height: 500px) {
+  .ride-card { padding: 0.25rem 0.75rem; font-size: 13px; line-height: 1.25 }
+}

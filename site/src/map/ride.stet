@@ -21,11 +21,12 @@ pub view Route() {
   }
 }
 
-pub view RideCard(is_at_top: Bool) {
+// It's under the panel, since a small map has no place that's clear of every ride.
+pub view RideCard() {
   if inspector.index is some(index) {
     (home, verdict) = (session.town.homes[index], session.verdicts[index])
-    <section class="ride-card" class.at-top={is_at_top} aria-label="The ride to {home.address}">
-      <div class="heading"><h2>{home.address}</h2></div>
+    <section class="ride-card" aria-label="The ride to {home.address}">
+      <h2>{home.address}</h2>
       <p class="verdict"><Swatch verdict={verdict}/>{verdict.label}</p>
       if inspector.ride is some(ride) {
         <p>

@@ -41,7 +41,7 @@ fn address_under(event: PointerEvent) -> Text? {
 pub fn point_away() { @pointed_at = none }
 
 pub fn pin_from_list(wanted: Str) {
-  @pinned = wanted
+  (@pointed_at, @pinned) = (none, wanted)
   @listed_count += 1
 }
 

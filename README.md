@@ -52,7 +52,8 @@ A drag that's interrupted is taken back. Press ? for the keys.
 11. A ride's distance by road is the length of its route as it's drawn, from the kitchen right up to the
     home, so it's never less than the straight line. Its time is to the stop outside the home.
 12. No ride's card hides any of its ride, or shifts the map. It's at the foot of the panel, and never on
-    the map. A home that's chosen from a list is in view with its route and its kitchen.
+    the map. A home that's chosen from a list is in view with its route and its kitchen, and the
+    handles let it show through until one is chosen.
 
 Dragging:
 

@@ -38,6 +38,7 @@
 }
 
 .adder:hover { background: var(--ink); color: var(--card) }
+.see-through:not(:hover, :focus-visible, .unused) { opacity: 0.3 }
 .adder.unused { opacity: 0; pointer-events: none }
 
 /* A cut-out's handles are about 33 m wide, so that they leave its homes in view at any zoom. */

@@ -2,6 +2,7 @@
 import ../rules/geometry { Point }
 import ../rules/zone { Border }
 import ../state/editing { Handle }
+import ../state/inspector
 import ../state/session
 import ./pin { Pin }
 
@@ -10,6 +11,9 @@ import ./pin { Pin }
 fn least_span_meters(border: Border) -> F64 {
   if border == :boundary { 190.0 } else { 100.0 }
 }
+
+// A home that's chosen from a list could be under a handle, as could its route or its kitchen.
+live are_see_through = inspector.is_showing_listed and editing.chosen_handle is none
 
 // What follows the word "handle", as in "3 of cut-out 2".
 pub fn name_of(handle: Handle) -> Text {
@@ -54,6 +58,7 @@ view Grip(handle: Handle, place: Point) {
     id={handle.element_id()}
     class="plain handle"
     class.slight={handle.border != :boundary}
+    class.see-through={@are_see_through}
     class.chosen={editing.chosen_handle == handle}
     class.refused={editing.why_blocked is not none and editing.held == :handle(handle)}
     aria-label="Handle {name_of(handle)}"
@@ -72,6 +77,7 @@ view Adder(border: Border, span: Size, has_room: Bool) {
   <button
     class="plain adder"
     class.slight={border != :boundary}
+    class.see-through={@are_see_through}
     class.unused={not has_room}
     tabindex={if has_room { 0 } else { -1 }}
     aria-hidden={not has_room}

@@ -369,3 +369,17 @@ test "of any two presses in a row, only two clicks on a handle remove one" {
     }
   }
 }
+
+test "the handles let a listed home's ride show through, until one of them is chosen" {
+  tab = open_tab("/")
+  helpers.choose_home(tab, "75 Glover Lane")
+  expect tab.count(css(".see-through")) == tab.count(css(".handle, .adder"))
+  tab.click("Handle 1")
+  expect tab.count(css(".see-through")) == 0 and tab.count(css(".route")) == 1
+
+  // A home that can be clicked is in view already.
+  point_to(tab, place_of("42 Mason Lane"))
+  tab.pointer_down()
+  tab.pointer_up()
+  expect tab.count(css(".see-through")) == 0 and tab.is_visible("Cut out here")
+}

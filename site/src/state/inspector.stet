@@ -10,11 +10,13 @@ pub var pinned: Text? = none
 
 // How many times a home has been chosen from a list.
 pub var listed_count = 0
+var was_pinned_from_list = false
 
 live address = @pointed_at else @pinned
 pub live index = session.town.homes.find_where(home => home.address == @address)
 
 pub live is_showing_pinned = @index is not none and @address == @pinned
+pub live is_showing_listed = @is_showing_pinned and @was_pinned_from_list
 
 pub live ride = if @index is some(at) {
   Trip.to(session.town.homes[at], session.town, session.rides)
@@ -28,7 +30,10 @@ pub fn point(event: PointerEvent) {
   @pointed_at = if is_hovering { address_under(event) } else { none }
 }
 
-pub fn pin_under(event: PointerEvent) { @pinned = address_under(event) }
+pub fn pin_under(event: PointerEvent) {
+  @pinned = address_under(event)
+  @was_pinned_from_list = false
+}
 
 fn address_under(event: PointerEvent) -> Text? {
   units_a_pixel = F64(map_width) / event.width
@@ -42,6 +47,7 @@ pub fn point_away() { @pointed_at = none }
 
 pub fn pin_from_list(wanted: Str) {
   (@pointed_at, @pinned) = (none, wanted)
+  @was_pinned_from_list = true
   @listed_count += 1
 }
 

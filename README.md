@@ -13,7 +13,8 @@ this one has been tried only in Chromium.
 ## Using it
 
 - **Draw.** Drag the numbered handles, pull a + to add one, and double-click one to remove it. A red
-  diamond is included but slow, and a blue ring is quick but excluded. Point at a home to see its ride.
+  diamond is included but slow, and a blue ring is quick but excluded. Point at a home to see its ride,
+  whose card is at the foot of the panel.
 - **Cut out** a slow pocket by choosing an included home, and pressing **Cut out here** under the map.
   A cut-out's small handles work as the boundary's do. Zoom in to edit one closely.
 - **Zone** sets the longest ride, and suggests handle moves and then cut-outs. **Fit it for me** applies
@@ -31,6 +32,13 @@ this one has been tried only in Chromium.
 
 The plan is saved in the browser, and the last 200 changes can be undone until the page is reloaded.
 A drag that's interrupted is taken back. Press ? for the keys.
+
+## Limits
+
+- **Add a kitchen** passes over homes that have no route. You can drag a kitchen to them.
+- A fit starts from the zone as it stands, so after a change of longest ride it can do better from a
+  circle.
+- Where there are no homes, even an exact polygon can stray well off the curve.
 
 ## The rules
 

@@ -1,9 +1,13 @@
 import json
 import test_tabs { BrowserTab, css, open_tab, role }
-import ./helpers { drawn_points, expect_homes_judged }
 import ./rules/geometry
 import ./rules/plan { Plan }
 import ./rules/region { Region }
+import ./testing/judging { expect_homes_judged, expected_verdicts }
+import ./testing/model { expected_seconds }
+import ./testing/plans { five_cut_out_homes, plan_cut_at }
+import ./testing/reading { drawn_cut_outs, drawn_points }
+import ./testing/steps { open_with, point_to, pull }
 
 with test_tabs
 
@@ -17,9 +21,9 @@ test "the page opens on a town whose homes are marked by their rides" {
 
 test "the zone's area is that of its circle, and its homes are counted" {
   tab = open_tab("/")
-  verdicts = helpers.expected_verdicts(tab, Plan(1))
+  verdicts = expected_verdicts(tab, Plan(1))
   inside = verdicts.count(verdict => verdict is :served | :late)
-  times = helpers.expected_seconds(Plan(1))
+  times = expected_seconds(Plan(1))
   cut_off =
     List.filled_by(times.size, i => times[i] is none and verdicts[i] == :late).count(it => it)
   expect tab.texts(css(".coverage")) == [
@@ -111,11 +115,11 @@ test "a fit stops when a second tab changes the plan, and doesn't overwrite the 
 
 test "a drag is given up when a second tab removes the handle that's held" {
   (first, second) = (open_tab("/"), open_tab("/"))
-  helpers.pull(first, "Handle 16", geometry.Point { x: 14_000, y: 6000 })
+  pull(first, "Handle 16", geometry.Point { x: 14_000, y: 6000 })
   expect drawn_points(first, ".outline") != Plan(1).boundary.outline
   second.press_in("Handle 16", "delete")
   test_tabs.wait(1s)
-  helpers.point_to(first, geometry.Point { x: 15_000, y: 7000 })
+  point_to(first, geometry.Point { x: 15_000, y: 7000 })
   first.pointer_up()
   test_tabs.wait(1s)
   expect expect_tabs_agree(first, second).boundary.handles == Plan(1).boundary.handles[..15]
@@ -182,9 +186,9 @@ test "every tab fits a phone" {
 
 test "whatever is pressed, the cut-outs stay in their places and the page keeps going" {
   set_time_limit(120s)
-  tab = helpers.open_with(helpers.plan_cut_at(helpers.the_five))
+  tab = open_with(plan_cut_at(five_cut_out_homes))
   tab.run_random_steps(40)
-  shown = Region { outer: drawn_points(tab, ".outline"), holes: helpers.drawn_cut_outs(tab) }
+  shown = Region { outer: drawn_points(tab, ".outline"), holes: drawn_cut_outs(tab) }
   expect shown.has_holes_inside() and shown.has_holes_apart()
 }
 

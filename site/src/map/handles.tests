@@ -1,11 +1,13 @@
 import test_tabs { BrowserTab, css, open_tab, role }
-import ../helpers {
-  drawn_cut_outs, drawn_points, open_with, place_of, plan_cut_at, scores, the_five,
-  expect_homes_judged, handle_place, point_to, pull,
-}
 import ../rules/boundary { Boundary }
 import ../rules/plan { Plan }
 import ../rules/zone { handles_round }
+import ../testing/judging { expect_homes_judged }
+import ../testing/plans { five_cut_out_homes, place_of, plan_cut_at }
+import ../testing/reading {
+  drawn_cut_outs, drawn_points, drawn_rings, handle_place, saved_plan, scores,
+}
+import ../testing/steps { choose_home, open_with, point_to, pull }
 
 with test_tabs
 
@@ -165,7 +167,7 @@ fn cramped_plan() -> Plan {
 }
 
 test "an arrow key that's refused says why, as a drag does" {
-  tab = helpers.open_with(cramped_plan())
+  tab = open_with(cramped_plan())
   tab.press_in("Handle 1", "down")
   expect drawn_points(tab, ".outline") == cramped_plan().boundary.outline
   expect tab.is_visible("The boundary can’t cross itself, and handles need a little room.")
@@ -174,7 +176,7 @@ test "an arrow key that's refused says why, as a drag does" {
 test "a key on a handle either changes the boundary or says why not, and never both" {
   set_time_limit(120s)
   (number, key) = (each(1, 2), each("up", "down", "left", "right", "shift+down", "delete"))
-  tab = helpers.open_with(cramped_plan())
+  tab = open_with(cramped_plan())
   tab.press_in("Handle {number}", key)
   is_refused = drawn_points(tab, ".outline") == cramped_plan().boundary.outline
   expect is_refused
@@ -185,10 +187,10 @@ const why_not_inside = "A cut-out has to stay inside the boundary, without touch
 const why_not_apart = "Cut-outs can’t touch or overlap each other."
 
 test "a cut-out is left out of the zone's fill, its scores and its area" {
-  plan = plan_cut_at(the_five)
+  plan = plan_cut_at(five_cut_out_homes)
   tab = open_with(plan)
   expect drawn_cut_outs(tab) == plan.cut_outs.map(it => it.outline)
-  expect helpers.drawn_rings(tab, ".zone") == [plan.boundary.outline] + drawn_cut_outs(tab)
+  expect drawn_rings(tab, ".zone") == [plan.boundary.outline] + drawn_cut_outs(tab)
   expect scores(tab) == [106, 186, 553, 301]
   expect tab.texts(css(".coverage")) == [
     "The zone covers 4.4 km² and 659 homes. No route reaches 2 of them, which always count as slow.",
@@ -197,7 +199,7 @@ test "a cut-out is left out of the zone's fill, its scores and its area" {
 }
 
 test "a cut-out's handle is dragged, and that's undone in one step" {
-  plan = plan_cut_at(the_five[..2])
+  plan = plan_cut_at(five_cut_out_homes[..2])
   tab = open_with(plan)
   target = plan.cut_outs[0].handles[3].moved(120.0, 1.5)
   pull(tab, "Handle 4 of cut-out 1", target)
@@ -229,7 +231,7 @@ test "nor can it lose a handle that a cut-out needs" {
 }
 
 test "a cut-out's handle stops short of another cut-out" {
-  tab = open_with(plan_cut_at(the_five[..2]))
+  tab = open_with(plan_cut_at(five_cut_out_homes[..2]))
   start = drawn_cut_outs(tab)[0][0]
   tab.focus("Handle 1 of cut-out 1")
   for presses in 1..=8 {
@@ -311,7 +313,7 @@ test "a handle that's clicked and then dragged stays, and a double click still r
   _ = click_and_drag(tab, "Handle 3", "Handle 3")
   expect tab.count(css(".handle")) == 16 and scores(tab) == [147, 181, 558, 260]
   tab.click("Undo")
-  expect helpers.saved_plan(tab) == Plan(1) and tab.is_disabled("Undo")
+  expect saved_plan(tab) == Plan(1) and tab.is_disabled("Undo")
   tab.double_click("Handle 3")
   expect tab.count(css(".handle")) == 15 and scores(tab) == [126, 181, 558, 281]
 }
@@ -356,23 +358,23 @@ test "of any two presses in a row, only two clicks on a handle remove one" {
     for second in Press.all {
       press(tab, start, first)
       press(tab, handle, second)
-      (dropped, count) = (helpers.saved_plan(tab), tab.count(css(".handle")))
+      (dropped, count) = (saved_plan(tab), tab.count(css(".handle")))
       end_as_double_click(tab, handle)
       if start == handle and (first, second) == (:click, :click) {
         expect tab.count(css(".handle")) == count - 1
       } else {
-        expect helpers.saved_plan(tab) == dropped and tab.count(css(".handle")) == count
+        expect saved_plan(tab) == dropped and tab.count(css(".handle")) == count
       }
 
       while tab.is_enabled("Undo") { tab.press("ctrl+z") }
-      expect helpers.saved_plan(tab) == plan
+      expect saved_plan(tab) == plan
     }
   }
 }
 
 test "the handles let a listed home's ride show through, until one of them is chosen" {
   tab = open_tab("/")
-  helpers.choose_home(tab, "75 Glover Lane")
+  choose_home(tab, "75 Glover Lane")
   expect tab.count(css(".see-through")) == tab.count(css(".handle, .adder"))
   tab.click("Handle 1")
   expect tab.count(css(".see-through")) == 0 and tab.count(css(".route")) == 1

@@ -1,5 +1,5 @@
 import test_tabs { css, open_tab }
-import ../helpers { drawn_points }
+import ../testing/reading { drawn_points }
 import ../town/builder
 
 with test_tabs

@@ -1,9 +1,12 @@
 import json
 import test_tabs { BoundingBox, BrowserTab, css, open_tab, wait }
-import ../helpers { handle_place }
 import ../rules/boundary { Boundary }
 import ../rules/geometry { Point }
 import ../rules/plan { Plan }
+import ../testing/model { expected_seconds }
+import ../testing/plans { place_of, plan_cut_at }
+import ../testing/reading { handle_place }
+import ../testing/steps { choose_home, point_to }
 import ../town/builder
 import ../town/town { Home }
 
@@ -110,7 +113,7 @@ test "at any size, a ride's buttons are in the bar, clear of each other and of t
   set_time_limit(120s)
   (width, height) = each((1400, 900), (390, 800), (360, 740), (320, 568), (568, 320))
   tab = open_sized(Plan(1), width, height)
-  helpers.choose_home(tab, "42 Mason Lane")
+  choose_home(tab, "42 Mason Lane")
   boxes =
     (zoom_buttons[..] + ["Close this ride", "Cut out here"]).map(label => tab.bounding_box(label))
   for index, box in boxes {
@@ -217,7 +220,7 @@ test "whichever key moves what has the focus, the map follows" {
     ("Kitchen A", "up up up left left left down down right right ctrl+z ctrl+z"),
     ("Add a handle after handle 9", "enter shift+left shift+left shift+up"),
   )
-  plan = if target.contains("cut-out") { helpers.plan_cut_at(["42 Mason Lane"]) } else { Plan(1) }
+  plan = if target.contains("cut-out") { plan_cut_at(["42 Mason Lane"]) } else { Plan(1) }
   tab = open_sized(plan, 390, 800)
   zoom_right_in(tab)
   tab.focus(target)
@@ -242,7 +245,7 @@ test "the pointer doesn't pan the map, even when it drops a new handle out of vi
 test "a cut-out's handles leave gaps between them, and each can be taken hold of, at any size" {
   set_time_limit(120s)
   (width, height) = each((1400, 900), (390, 800))
-  tab = open_sized(helpers.plan_cut_at(["35 Potter Lane"]), width, height)
+  tab = open_sized(plan_cut_at(["35 Potter Lane"]), width, height)
   boxes = tab.bounding_boxes(css(".handle.slight"))
   radius = (boxes[3].y - boxes[0].y) / 2.0
   for index, box in boxes {
@@ -309,7 +312,7 @@ fn far_homes(plan: Plan) -> List<Home> {
   corners = [(1, 1), (1, -1), (-1, 1), (-1, -1)].filter_map(
     ((across, down)) => homes.max_by(home => across * home.place.x + down * home.place.y)
   )
-  corners + [homes[helpers.expected_seconds(plan).find_last(none) else panic("all have a route")]]
+  corners + [homes[expected_seconds(plan).find_last(none) else panic("all have a route")]]
 }
 
 // All that the card says is in the window, and the map is where it was.
@@ -342,7 +345,7 @@ test "at any size, no card hides its ride or shifts the map, however its home wa
   tab = open_sized(plan, width, height)
   sheet = tab.bounding_box(css(".sheet"))
   for home in far_homes(plan) {
-    helpers.point_to(tab, home.place)
+    point_to(tab, home.place)
     expect tab.texts(css(".ride-card h2")) == [home.address]
     expect_card_shown(tab, sheet)
     expect_ride_in_view(tab)
@@ -351,7 +354,7 @@ test "at any size, no card hides its ride or shifts the map, however its home wa
     tab.hover("Undo")
 
     // A click is at a whole pixel, which on a small map can be nearer to the home next door.
-    clicked = helpers.place_of(tab.texts(css(".ride-card h2"))[0])
+    clicked = place_of(tab.texts(css(".ride-card h2"))[0])
     expect clicked.meters_to(home.place) <= 3.0 * 4000.0 / sheet.width
     expect_card_shown(tab, sheet)
     expect_ride_in_view(tab)
@@ -362,8 +365,8 @@ test "at any size, no card hides its ride or shifts the map, however its home wa
   for home in far_homes(plan) {
     tab.press_in("Zoom in", "enter")
     wait(1s)
-    helpers.point_to(tab, helpers.place_of("42 Mason Lane"))
-    helpers.choose_home(tab, home.address)
+    point_to(tab, place_of("42 Mason Lane"))
+    choose_home(tab, home.address)
     wait(1s)
     expect tab.texts(css(".ride-card h2")) == [home.address]
     expect_card_shown(tab, sheet)

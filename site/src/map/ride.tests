@@ -1,7 +1,10 @@
 import test_tabs { BrowserTab, css, open_tab }
-import ../helpers { drawn_points, expected_seconds, expected_verdicts, point_to }
 import ../rules/geometry { Point }
 import ../rules/plan { Plan, Seed }
+import ../testing/judging { expected_verdicts }
+import ../testing/model { expected_seconds, ride_text }
+import ../testing/reading { drawn_points, scores }
+import ../testing/steps { choose_home, point_to }
 import ../town/builder
 
 with test_tabs
@@ -63,8 +66,7 @@ test "a home's ride is from whichever kitchen is quicker" {
   tab = open_tab("/")
   point_to(tab, builder.build(1).homes[index].place)
   expect drawn_points(tab, ".route")[0] == first.kitchens[kitchen]
-  expect tab.texts(css(".ride-card p"))[1]
-    == "{helpers.ride_text(times[index])} from kitchen {letter}"
+  expect tab.texts(css(".ride-card p"))[1] == "{ride_text(times[index])} from kitchen {letter}"
 }
 
 test "a click pins a home until it's closed, and panning pins nothing" {
@@ -104,10 +106,10 @@ test "the distance by road goes right up to the home" {
     ("75 Glover Lane", some("5:51"), "1.55", "1.07"),
   )
   tab = open_tab("/")
-  helpers.choose_home(tab, address)
+  choose_home(tab, address)
   expect tab.is_visible("{by_road} km by road, {straight} km in a straight line")
   if time is some(shown) { expect tab.texts(css(".ride-card strong")) == [shown] }
-  expect helpers.scores(tab) == [129, 181, 558, 278]
+  expect scores(tab) == [129, 181, 558, 278]
 }
 
 // Where a kitchen is dropped, in hundreds of units.

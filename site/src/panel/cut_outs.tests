@@ -1,10 +1,10 @@
 import test_tabs { BrowserTab, css, open_tab, role, wait }
-import ../helpers {
-  choose_home, cut_out_at, drawn_cut_outs, expect_homes_judged, open_with, place_of, plan_cut_at,
-  scores, the_five,
-}
 import ../rules/geometry { Point }
 import ../rules/plan { Plan }
+import ../testing/judging { expect_homes_judged }
+import ../testing/plans { five_cut_out_homes, place_of, plan_cut_at, plan_cut_through }
+import ../testing/reading { drawn_cut_outs, scores }
+import ../testing/steps { choose_home, cut_out_at, open_with, point_to, pull }
 
 with test_tabs
 
@@ -39,7 +39,7 @@ test "Cut out here leaves a home and its neighbors out, as one step to undo" {
 
 test "a home that's clicked on the map can be cut out, though one that's pointed at can't" {
   tab = open_tab("/")
-  helpers.point_to(tab, place_of("42 Mason Lane"))
+  point_to(tab, place_of("42 Mason Lane"))
   expect tab.count(css(".ride-card")) == 1 and not is_offered(tab)
   tab.pointer_down()
   tab.pointer_up()
@@ -61,7 +61,7 @@ test "near the boundary a cut-out is smaller, or the page says that there's no r
 test "a sixth is refused, and removing one numbers the rest again" {
   set_time_limit(120s)
   tab = open_tab("/")
-  for address in the_five { cut_out_at(tab, address) }
+  for address in five_cut_out_homes { cut_out_at(tab, address) }
   (five, words) = (drawn_cut_outs(tab), rows(tab).map(row => Text(row[2..])))
   cut_out_at(tab, "69 Cedar Avenue")
   expect tab.has_text(css(".toast"), "five cut-outs already") and drawn_cut_outs(tab) == five
@@ -76,7 +76,7 @@ test "a sixth is refused, and removing one numbers the rest again" {
 
 test "a row's numbers are what removing its cut-out gives back, whatever the promise" {
   (number, promise) = each((2, 5), (4, 5), (5, 15), (1, 6))
-  tab = open_with(plan_cut_at(the_five))
+  tab = open_with(plan_cut_at(five_cut_out_homes))
   tab.type("Longest ride, in minutes", "{promise}")
   (words, before) = (rows(tab)[number - 1].words().list(), scores(tab))
   tab.click("Remove cut-out {number}")
@@ -84,7 +84,7 @@ test "a row's numbers are what removing its cut-out gives back, whatever the pro
 }
 
 test "a home that's right on a cut-out's curve is still included" {
-  plan = helpers.plan_cut_through("42 Mason Lane")
+  plan = plan_cut_through("42 Mason Lane")
   tab = open_with(plan)
   expect drawn_cut_outs(tab)[0][0] == place_of("42 Mason Lane")
   choose_home(tab, "42 Mason Lane")
@@ -102,13 +102,13 @@ test "a kitchen may stand in a cut-out, and no ride changes" {
 }
 
 test "a drag is given up when a second tab removes the cut-out that's held" {
-  plan = plan_cut_at(the_five[..2])
+  plan = plan_cut_at(five_cut_out_homes[..2])
   (first, second) = (open_with(plan), open_tab("/"))
-  helpers.pull(first, "Handle 1 of cut-out 2", plan.cut_outs[1].handles[0].moved(60.0, -1.5))
+  pull(first, "Handle 1 of cut-out 2", plan.cut_outs[1].handles[0].moved(60.0, -1.5))
   expect drawn_cut_outs(first)[1] != plan.cut_outs[1].outline
   second.click("Remove cut-out 1")
   wait(1s)
-  helpers.point_to(first, plan.cut_outs[1].handles[0].moved(90.0, -1.5))
+  point_to(first, plan.cut_outs[1].handles[0].moved(90.0, -1.5))
   first.pointer_up()
   wait(1s)
   for tab in [first, second] { expect drawn_cut_outs(tab) == [plan.cut_outs[1].outline] }

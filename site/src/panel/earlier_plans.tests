@@ -1,9 +1,12 @@
 import json
 import random
 import test_tabs { BrowserTab, becomes_true, css, open_tab, wait }
-import ../helpers { drawn_points, expect_homes_judged, handle_place, score }
 import ../rules/plan { Plan }
 import ../rules/shelf
+import ../testing/judging { expect_homes_judged }
+import ../testing/plans { plan_cut_at }
+import ../testing/reading { drawn_cut_outs, handle_place, score, scores }
+import ../testing/steps { choose_home, cut_out_at, open_with }
 
 with test_tabs
 
@@ -93,11 +96,11 @@ test "Reopen brings back every part of a plan" {
 test "cut-outs are put aside with their plan, and reopened in every tab" {
   set_time_limit(120s)
   tab = open_tab("/")
-  helpers.cut_out_at(tab, "42 Mason Lane")
-  cut_outs = helpers.drawn_cut_outs(tab)
+  cut_out_at(tab, "42 Mason Lane")
+  cut_outs = drawn_cut_outs(tab)
   tab.click("Back to a circle")
-  expect helpers.scores(tab) == [129, 181, 558, 278] and tab.count(css(".cut-out")) == 0
-  helpers.cut_out_at(tab, "35 Potter Lane")
+  expect scores(tab) == [129, 181, 558, 278] and tab.count(css(".cut-out")) == 0
+  cut_out_at(tab, "35 Potter Lane")
   tab.click("New town")
   tab.reload()
   expect tab.count(css(".cut-out")) == 0
@@ -106,7 +109,7 @@ test "cut-outs are put aside with their plan, and reopened in every tab" {
   reopen(tab, 2)
   wait(1s)
   for it in [tab, second] {
-    expect helpers.drawn_cut_outs(it) == cut_outs and helpers.scores(it) == [122, 182, 557, 285]
+    expect drawn_cut_outs(it) == cut_outs and scores(it) == [122, 182, 557, 285]
   }
 }
 
@@ -114,7 +117,7 @@ test "a list that was stored before there were cut-outs still opens, with none" 
   plan = Plan { ..Plan(2), closed_bridges: ["Cedar Bridge"] }
   text = list_text([plan]).replace(`"cut_outs":[],`, "")
   expect not text.contains("cut_outs")
-  tab = helpers.open_with(helpers.plan_cut_at(["42 Mason Lane"]))
+  tab = open_with(plan_cut_at(["42 Mason Lane"]))
   tab.store(:local, "earlier_plans", text)
   tab.reload()
   reopen(tab, 1)
@@ -141,7 +144,7 @@ test "the decimal places go along to a new town, and don't count as work" {
 test "plans that differ only in their decimal places are both listed, and reopen with their own" {
   set_time_limit(120s)
   tab = open_tab("/")
-  helpers.choose_home(tab, "42 Mason Lane")
+  choose_home(tab, "42 Mason Lane")
   for places in ["5", "6"] {
     tab.press_in("Cut out here", "enter")
     choose_places(tab, places)
@@ -277,7 +280,7 @@ test "a list that can't be read is warned of and kept, and the plan opens as usu
     list_text(List.filled_by(11, index => Plan { ..listed_plan, seed: index + 1 })),
   )
   current = Plan { ..Plan(2), promise: 7 }
-  tab = helpers.open_with(current)
+  tab = open_with(current)
   tab.store(:local, "earlier_plans", text)
   tab.reload()
   wait(1m)

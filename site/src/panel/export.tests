@@ -2,13 +2,13 @@ import codec
 import json
 import sha256
 import test_tabs { BrowserTab, css, open_tab, wait }
-import ../helpers {
-  drawn_cut_outs, drawn_points, drawn_rings, expected_seconds, is_encircled, is_within, lies_on,
-  listed_homes, open_with, ride_text,
-}
 import ../rules/boundary { Boundary }
 import ../rules/geometry { Point }
 import ../rules/plan { Plan }
+import ../testing/model { expected_seconds, is_encircled, is_within, lies_on, ride_text }
+import ../testing/plans { five_cut_out_homes, place_of, plan_cut_at, plan_cut_through }
+import ../testing/reading { drawn_cut_outs, drawn_points, drawn_rings, listed_homes, scores }
+import ../testing/steps { choose_home, open_with }
 import ../town/builder
 
 with test_tabs
@@ -279,7 +279,7 @@ test "the text that can be copied is that of the file" {
 
 test "five cut-outs are exported at any limit, with the holes that it has corners for" {
   set_time_limit(120s)
-  plan = Plan { ..helpers.plan_cut_at(helpers.the_five), corner_limit: each(3, 5, 6, 16, 30, 80) }
+  plan = Plan { ..plan_cut_at(five_cut_out_homes), corner_limit: each(3, 5, 6, 16, 30, 80) }
   tab = open_export(plan)
   received = check_export(tab, plan)
   if plan.corner_limit <= 5 {
@@ -295,7 +295,7 @@ test "five cut-outs are exported at any limit, with the holes that it has corner
 
 test "the chart and the exact polygon that's offered count the holes' corners and homes" {
   set_time_limit(120s)
-  tab = open_export(helpers.plan_cut_at(helpers.the_five))
+  tab = open_export(plan_cut_at(five_cut_out_homes))
   tab.click(css("button", showing: "Exact with"))
   limit = tab.value("Corner limit").to_int() else panic("the limit is a number")
   expect changed_count(tab, limit) == 0 and tab.count(css(".chart rect.exact")) == 81 - limit
@@ -304,8 +304,8 @@ test "the chart and the exact polygon that's offered count the holes' corners an
 }
 
 test "a home that's right on a cut-out's curve is on no ring of the file" {
-  plan = Plan { ..helpers.plan_cut_through("42 Mason Lane"), corner_limit: 80 }
-  (received, home) = (check_export(open_export(plan), plan), helpers.place_of("42 Mason Lane"))
+  plan = Plan { ..plan_cut_through("42 Mason Lane"), corner_limit: 80 }
+  (received, home) = (check_export(open_export(plan), plan), place_of("42 Mason Lane"))
   expect received.holes.size == 1 and not lies_on(received.holes[0], home)
   expect is_within(received.ring, received.holes, home) != received.dropped.any(it => it.1 == home)
 }
@@ -313,7 +313,7 @@ test "a home that's right on a cut-out's curve is on no ring of the file" {
 test "nothing can be downloaded for the zone as it was before a cut-out" {
   set_time_limit(120s)
   tab = open_tab("/")
-  helpers.choose_home(tab, "42 Mason Lane")
+  choose_home(tab, "42 Mason Lane")
   tab.click("Export")
   tab.type("Corner limit", "80")
   tab.press("tab")
@@ -372,7 +372,7 @@ test "choosing five places rounds the corners and nothing else, as one step to u
   expect written_rings(tab) == [["0.00296,0.00389", "0.03039,0.00613", "0.01827,0.03546"]]
   file = downloaded_text(tab)
   expect unspaced(file).contains(`"44AspenStreet","position":[0.013406,0.025306]`)
-  expect helpers.scores(tab) == [129, 181, 558, 278]
+  expect scores(tab) == [129, 181, 558, 278]
   _ = check_export(tab, Plan { ..Plan(1), corner_limit: 3 })
   tab.click("See or copy the file")
   tab.click("Copy code")
@@ -414,7 +414,7 @@ test "the places and their file are the same after a reload, and in other tabs" 
 
 test "a hole's corners are rounded too" {
   set_time_limit(120s)
-  plan = Plan { ..helpers.plan_cut_at(["42 Mason Lane"]), corner_limit: 12 }
+  plan = Plan { ..plan_cut_at(["42 Mason Lane"]), corner_limit: 12 }
   tab = open_export(plan)
   tab.click("5")
   [outer, hole] = written_rings(tab) else panic("there's one hole")

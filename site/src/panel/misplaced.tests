@@ -1,7 +1,10 @@
 import test_tabs { BrowserTab, css, open_tab, wait }
-import ../helpers { expected_seconds, expected_verdicts }
 import ../rules/plan { Plan }
 import ../rules/survey { Verdict }
+import ../testing/judging { expected_verdicts }
+import ../testing/model { expected_seconds, ride_text }
+import ../testing/reading { drawn_points, listed_homes }
+import ../testing/steps { open_with, point_to }
 import ../town/builder
 
 with test_tabs
@@ -30,18 +33,18 @@ test "the list has the slow and missed homes of a street, with the longest rides
 test "the list has every slow and missed home, down to its end" {
   set_time_limit(120s)
   plan = Plan { ..Plan(47), promise: 6 }
-  tab = helpers.open_with(plan)
+  tab = open_with(plan)
   (times, verdicts) = (expected_seconds(plan), expected_verdicts(tab, plan))
   var rows = List<(Int, List<Text>)>()
   for index, home in builder.build(47).homes {
     if verdicts[index] is :served | :left_out { continue }
     problem = if verdicts[index] == :late { "Slow" } else { "Missed" }
-    rows.push((times[index] else 9999, [home.address, problem, helpers.ride_text(times[index])]))
+    rows.push((times[index] else 9999, [home.address, problem, ride_text(times[index])]))
   }
 
   tab.click("Homes")
   expect rows.size > 200
-  expect helpers.listed_homes(tab) == rows.sorted_by(row => -row.0).map(row => row.1)
+  expect listed_homes(tab) == rows.sorted_by(row => -row.0).map(row => row.1)
 }
 
 test "choosing a home in the list shows its ride, until Escape is pressed" {
@@ -90,13 +93,13 @@ test "whatever a home's verdict, the keys show the ride that pointing at it does
       and Plan(1).boundary.outline.all(point => point.meters_to(homes[it].place) > 120.0)
   }) else panic("each verdict has such a home")
 
-  helpers.point_to(tab, homes[index].place)
-  (card, route) = (tab.texts(css(".ride-card")), helpers.drawn_points(tab, ".route"))
+  point_to(tab, homes[index].place)
+  (card, route) = (tab.texts(css(".ride-card")), drawn_points(tab, ".route"))
   tab.hover("Zone")
 
   choose_by_key(tab, homes[index].address)
-  expect tab.texts(css(".ride-card")) == card and helpers.drawn_points(tab, ".route") == route
-  expect helpers.listed_homes(tab)
-    .has([homes[index].address, status, helpers.ride_text(expected_seconds(Plan(1))[index])])
+  expect tab.texts(css(".ride-card")) == card and drawn_points(tab, ".route") == route
+  expect listed_homes(tab)
+    .has([homes[index].address, status, ride_text(expected_seconds(Plan(1))[index])])
   expect tab.is_visible("All 1,146 homes")
 }

@@ -1,6 +1,7 @@
 import test_tabs { BrowserTab, css, open_tab }
-import ../helpers { drawn_points, expect_homes_judged, expected_seconds, expected_verdicts }
 import ../rules/plan { Plan }
+import ../testing/judging { expect_homes_judged, expected_verdicts }
+import ../testing/model { expected_seconds }
 
 with test_tabs
 

@@ -1,10 +1,14 @@
 import json
 import test_tabs { BrowserTab, becomes_true, css, open_tab, wait }
-import ../helpers { drawn_cut_outs, drawn_points, expect_homes_judged, handle_place, pull, score }
 import ../rules/boundary { Boundary }
 import ../rules/geometry { Point }
 import ../rules/plan { Plan }
 import ../rules/zone { Zone, handles_round }
+import ../testing/judging { expect_homes_judged }
+import ../testing/model { is_encircled }
+import ../testing/plans { place_of }
+import ../testing/reading { drawn_cut_outs, drawn_points, handle_place, score }
+import ../testing/steps { open_with, pull }
 
 with test_tabs
 
@@ -51,7 +55,7 @@ test "a suggestion that adds a handle puts it where it says, and leaves the othe
   (number, after) = each((2, 6), (3, 3))
   boundary = Boundary.circle(Point { x: 18_000, y: 13_500 }, 1000.0, 6) else panic("it fits")
   plan = Plan { ..Plan(3), boundary, promise: 4, priority: :reach }
-  tab = helpers.open_with(plan)
+  tab = open_with(plan)
   wait(1s)
   (late, missed, handles) = (score(tab, :late), score(tab, :missed), drawn_handles(tab))
   plus = drawn_points(tab, ".outline")[16 * after - 8]
@@ -182,20 +186,20 @@ fn apply_suggestion(tab: BrowserTab, number: Int) -> Shown {
 }
 
 test "a new cut-out is where its words, its arrow and its preview say" {
-  tab = helpers.open_with(Plan(1).with_zone(fitted_zone()))
+  tab = open_with(Plan(1).with_zone(fitted_zone()))
   expect (score(tab, :late), score(tab, :missed)) == (39, 25)
   shown = apply_suggestion(tab, each(1, 2, 3))
   expect drawn_cut_outs(tab) == [shown.preview]
   expect drawn_points(tab, ".outline") == fitted_zone().boundary.outline
-  home = helpers.place_of(shown.words.strip_prefix("Add a cut-out near ") else "")
-  expect helpers.is_encircled(shown.preview, home) and shown.arrow[1] == shown.preview[0]
+  home = place_of(shown.words.strip_prefix("Add a cut-out near ") else "")
+  expect is_encircled(shown.preview, home) and shown.arrow[1] == shown.preview[0]
   tab.click("Undo")
   expect drawn_cut_outs(tab).is_empty() and tab.is_disabled("Undo")
 }
 
 test "a cut-out's handle is moved as its words, its arrow and its preview say" {
-  zone = fitted_zone().with_cut_out(handles_round(helpers.place_of("42 Mason Lane"), 60.0, 6))
-  tab = helpers.open_with(Plan(1).with_zone(zone))
+  zone = fitted_zone().with_cut_out(handles_round(place_of("42 Mason Lane"), 60.0, 6))
+  tab = open_with(Plan(1).with_zone(zone))
   shown = apply_suggestion(tab, 1)
   (from, to) = (shown.arrow[0], shown.arrow[1])
   handle = zone.cut_outs[0].handles.find(from) else panic("the arrow starts at no handle")
@@ -207,8 +211,8 @@ test "a cut-out's handle is moved as its words, its arrow and its preview say" {
 }
 
 test "a cut-out that only does harm is removed, as its words and its preview say" {
-  zone = fitted_zone().with_cut_out(handles_round(helpers.place_of("46 Aspen Street"), 52.0, 6))
-  tab = helpers.open_with(Plan(1).with_zone(zone))
+  zone = fitted_zone().with_cut_out(handles_round(place_of("46 Aspen Street"), 52.0, 6))
+  tab = open_with(Plan(1).with_zone(zone))
   shown = apply_suggestion(tab, 1)
   expect shown.words == "Remove cut-out 1" and shown.preview == zone.cut_outs[0].outline
   expect shown.arrow[1] == shown.preview[0]

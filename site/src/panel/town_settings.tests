@@ -1,9 +1,12 @@
 import json
 import test_tabs { css, open_tab }
-import ../helpers { drawn_kitchens, expect_homes_judged, pull }
 import ../rules/boundary { Boundary }
 import ../rules/geometry { Point }
 import ../rules/plan { Plan, Seed }
+import ../testing/judging { expect_homes_judged, expected_verdicts }
+import ../testing/model { expected_seconds }
+import ../testing/reading { drawn_kitchens, drawn_points }
+import ../testing/steps { open_with, pull }
 import ../town/builder
 
 with test_tabs
@@ -56,15 +59,15 @@ test "closing the bridges cuts off the far bank, whose included homes count as s
   expect_homes_judged(tab, cut_off)
   tab.click("Zone")
   tab.type("Longest ride, in minutes", "15")
-  expect helpers.drawn_points(tab, ".homes .late").size > 300
+  expect drawn_points(tab, ".homes .late").size > 300
   tab.click("Open {bridges[0]}")
   expect_homes_judged(tab, Plan { ..cut_off, promise: 15, closed_bridges: bridges[1..] })
 }
 
 test "a new kitchen opens by the included home that waits longest, and is listed by its streets" {
   tab = open_tab("/")
-  (town, times) = (builder.build(1), helpers.expected_seconds(Plan(1)))
-  verdicts = helpers.expected_verdicts(tab, Plan(1))
+  (town, times) = (builder.build(1), expected_seconds(Plan(1)))
+  verdicts = expected_verdicts(tab, Plan(1))
   slowest = List
       .filled_by(times.size, index => index)
       .filter(index => verdicts[index] == :late)
@@ -80,8 +83,8 @@ test "a new kitchen opens by the included home that waits longest, and is listed
 }
 
 fn expect_new_kitchen_serves_the_slowest(plan: Plan) {
-  tab = helpers.open_with(plan)
-  (times, verdicts) = (helpers.expected_seconds(plan), helpers.expected_verdicts(tab, plan))
+  tab = open_with(plan)
+  (times, verdicts) = (expected_seconds(plan), expected_verdicts(tab, plan))
   slowest = List
       .filled_by(times.size, index => index)
       .filter(index => verdicts[index] is :served | :late)
@@ -89,7 +92,7 @@ fn expect_new_kitchen_serves_the_slowest(plan: Plan) {
     else panic("the zone has homes")
   tab.click("Town")
   tab.click("Add a kitchen")
-  after = helpers.expected_seconds(json.decode<Plan>(tab.stored(:local, "plan") else ""))
+  after = expected_seconds(json.decode<Plan>(tab.stored(:local, "plan") else ""))
 
   // No block takes longer than this to ride.
   expect after[slowest] is some(seconds) and seconds <= 60
@@ -119,7 +122,7 @@ test "a new kitchen is within a block's ride of the slowest home, wherever the z
 
 test "a saved kitchen that's off the map is drawn at the junction that its rides start from" {
   saved = Point { x: -5000, y: 100 }
-  tab = helpers.open_with(Plan { ..Plan(1), kitchens: [saved] })
+  tab = open_with(Plan { ..Plan(1), kitchens: [saved] })
   kitchens = drawn_kitchens(tab, 1)
   expect kitchens == [builder.build(1).snap(saved)]
   expect_homes_judged(tab, Plan { ..Plan(1), kitchens })
@@ -128,7 +131,7 @@ test "a saved kitchen that's off the map is drawn at the junction that its rides
 // The session's claim, that each kitchen stands at a junction, is tested as the page opens.
 test "wherever a saved plan has its kitchens, they stand at junctions" (kitchens: [Point; 2]) {
   set_time_limit(120s)
-  tab = helpers.open_with(Plan { ..Plan(1), kitchens: kitchens.list() })
+  tab = open_with(Plan { ..Plan(1), kitchens: kitchens.list() })
   town = builder.build(1)
   expect_homes_judged(tab, Plan { ..Plan(1), kitchens: kitchens.map(it => town.snap(it)) })
 }

@@ -1,6 +1,6 @@
 import math { tau }
 import random
-import ../helpers { is_encircled, lies_on }
+import ../testing/model { is_encircled, is_within, lies_on }
 import ./boundary { Boundary }
 import ./geometry { Point, contains }
 import ./zone { Zone, handles_round }
@@ -298,7 +298,7 @@ test "a tiny or crowded zone gets a rounded polygon at every limit, with its rin
       expect not rings.any(ring => places.any(place => lies_on(ring, place)))
       for index, hole in polygon.region.holes {
         others = polygon.region.holes[..index] + polygon.region.holes[index + 1..]
-        expect twice_area(hole) > 0 and hole.all(it => helpers.is_within(rings[0], others, it))
+        expect twice_area(hole) > 0 and hole.all(it => is_within(rings[0], others, it))
       }
 
       // No hole is lost to rounding.

@@ -1,5 +1,5 @@
 import random
-import ../helpers { is_encircled }
+import ../testing/model { is_encircled }
 
 const center = Point { x: 18_000, y: 13_500 }
 

@@ -1,8 +1,9 @@
 import json
 import test_tabs { BrowserTab, becomes_true, css, open_tab, wait }
-import ../helpers { drawn_points, open_with, saved_plan, scores, slide }
 import ../rules/boundary { Boundary }
 import ../rules/plan { Plan }
+import ../testing/reading { drawn_points, saved_plan, scores }
+import ../testing/steps { open_with, slide }
 
 with test_tabs
 

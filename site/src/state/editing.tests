@@ -1,7 +1,8 @@
 import json
 import test_tabs { BrowserTab, css, open_tab, wait }
-import ../helpers { drawn_points, point_along, saved_plan, slide }
 import ../rules/plan { Plan }
+import ../testing/reading { drawn_points, saved_plan }
+import ../testing/steps { point_along, slide }
 
 with test_tabs
 

@@ -1,7 +1,7 @@
 import json
 import test_tabs { BrowserTab, css, open_blank_tab, open_tab, wait }
-import ../helpers { drawn_points, saved_plan }
 import ../rules/geometry
+import ../testing/reading { drawn_points, saved_plan }
 
 with test_tabs
 

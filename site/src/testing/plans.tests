@@ -1,0 +1,31 @@
+// Plans and places that several files' tests start from.
+import math { pi }
+import ../rules/geometry { Point }
+import ../rules/plan { Plan }
+import ../town/builder
+
+// Homes in Everbridge's starting zone, with room for a cut-out at every one of them at once.
+pub const five_cut_out_homes: List<Text> = [
+  "42 Mason Lane", "74 Chestnut Street", "59 Juniper Street", "43 Glover Lane", "35 Potter Lane",
+]
+
+pub fn place_of(address: Str) -> Point {
+  builder.build(1).homes.first_where(home => home.address == address)?.place
+    else panic("Everbridge has no {address}")
+}
+
+// The starting plan, with a cut-out at each of these homes.
+pub fn plan_cut_at(addresses: [Text]) -> Plan {
+  var zone = Plan(1).zone()
+  for address in addresses {
+    zone = zone.with_cut_out_round(place_of(address)) else panic("{address} has no room")
+  }
+
+  Plan(1).with_zone(zone)
+}
+
+// The starting plan, with a cut-out whose northern handle is exactly on this home.
+pub fn plan_cut_through(address: Str) -> Plan {
+  zone = Plan(1).zone().with_cut_out_round(place_of(address).moved(90.0, pi / 2.0))
+  Plan(1).with_zone(zone else panic("{address} has no room"))
+}

@@ -1,0 +1,60 @@
+// Ways to work the page.
+import json
+import test_tabs { BrowserTab, css, open_blank_tab, wait }
+import ../rules/geometry { Point }
+import ../rules/plan { Plan }
+
+// Opens the page as if this plan had been saved on an earlier visit.
+pub fn open_with(plan: Plan, browser: Str = "tab") -> BrowserTab {
+  tab = open_blank_tab(browser)
+  tab.store(:local, "plan", json.encode(plan))
+  tab.visit("/")
+  tab
+}
+
+// Moves the pointer to a point of the map, however that's zoomed.
+pub fn point_to(tab: BrowserTab, point: Point) {
+  sheet = tab.bounding_box(css(".sheet"))
+  frame = tab.bounding_box(css(".map"))
+  x = sheet.x - frame.x + F64(point.x) / 36_000.0 * sheet.width
+  y = sheet.y - frame.y + F64(point.y) / 27_000.0 * sheet.height
+  tab.point_at(css(".map"), x, y)
+}
+
+// Takes hold of a piece and moves it, without letting go.
+pub fn pull(tab: BrowserTab, piece: Str, to: Point) {
+  tab.hover(piece)
+  tab.pointer_down()
+  point_to(tab, to)
+}
+
+// Moves the pointer to where a slider's thumb stands for this value, or a little to the right.
+pub fn point_along(tab: BrowserTab, slider: Str, value: Int, right: F64 = 0.0) {
+  low = tab.attribute(slider, "min")?.to_float() else panic("a slider has a least value")
+  high = tab.attribute(slider, "max")?.to_float() else panic("a slider has a greatest value")
+  (box, thumb) = (tab.bounding_box(slider), 16.0)
+  x = thumb / 2.0 + (box.width - thumb) * (F64(value) - low) / (high - low)
+  tab.point_at(slider, x + right, box.height / 2.0)
+}
+
+// Takes hold of a slider's thumb and moves it, without letting go.
+pub fn slide(tab: BrowserTab, slider: Str, to: Int) {
+  point_along(tab, slider, tab.value(slider).to_int() else panic("a slider has a number"))
+  tab.pointer_down()
+  point_along(tab, slider, to)
+}
+
+// Pins a home's ride by way of the list of every home, and goes back to the Zone tab.
+pub fn choose_home(tab: BrowserTab, address: Str) {
+  tab.press_in("Homes", "enter")
+  tab.press_in("List every home", "space")
+  tab.type("Search for an address", address)
+  wait(1s)
+  tab.press_in(address, "enter")
+  tab.press_in("Zone", "enter")
+}
+
+pub fn cut_out_at(tab: BrowserTab, address: Str) {
+  choose_home(tab, address)
+  tab.press_in("Cut out here", "enter")
+}

@@ -6,7 +6,7 @@ import ./rules/region { Region }
 import ./testing/judging { expect_homes_judged, expected_verdicts }
 import ./testing/model { expected_seconds }
 import ./testing/plans { five_cut_out_homes, plan_cut_at }
-import ./testing/reading { drawn_cut_outs, drawn_points }
+import ./testing/reading { drawn_cut_outs, drawn_points, saved_plan }
 import ./testing/steps { open_with, point_to, pull }
 
 with test_tabs
@@ -93,7 +93,7 @@ test "a second tab's change is followed, and can't be undone from the first" {
 
 // Both tabs show the plan that's saved, which is returned.
 fn expect_tabs_agree(first: BrowserTab, second: BrowserTab) -> Plan {
-  plan = json.decode<Plan>(first.stored(:local, "plan") else "")
+  plan = saved_plan(first)
   for tab in [first, second] {
     expect drawn_points(tab, ".outline") == plan.boundary.outline
     expect_homes_judged(tab, plan)
@@ -136,7 +136,7 @@ test "a plan that was saved earlier opens on the same streets, with the same ver
       + `"closed_bridges":["Cedar Bridge"],"promise":7,"priority":"reach","corner_limit":9}`,
   )
   tab.visit("/")
-  expect_homes_judged(tab, json.decode<Plan>(tab.stored(:local, "plan") else ""))
+  expect_homes_judged(tab, saved_plan(tab))
   expect tab.texts(css(".town-name, .score dd")) == ["Penbridge", "0", "692", "443", "72"]
 }
 
@@ -145,7 +145,7 @@ test "a new town keeps the promise, and Undo brings the old one back" {
   tab.type("Longest ride, in minutes", "6")
   tab.click("Close Cedar Bridge")
   tab.click("New town")
-  seed = json.decode<Plan>(tab.stored(:local, "plan") else "").seed
+  seed = saved_plan(tab).seed
   expect seed != 1
   expect_homes_judged(tab, Plan { ..Plan(seed), promise: 6 })
   tab.click("Undo")

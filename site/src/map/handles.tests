@@ -7,7 +7,7 @@ import ../testing/plans { five_cut_out_homes, place_of, plan_cut_at }
 import ../testing/reading {
   drawn_cut_outs, drawn_points, drawn_rings, handle_place, saved_plan, scores,
 }
-import ../testing/steps { choose_home, open_with, point_to, pull }
+import ../testing/steps { choose_home, click_at, open_with, point_to, pull }
 
 with test_tabs
 
@@ -71,9 +71,7 @@ test "Escape or Undo in the middle of a drag takes back just that drag" {
 }
 
 test "an interrupted touch leaves the boundary as it was" {
-  tab = test_tabs.open_blank_tab()
-  tab.add_touch_screen()
-  tab.visit("/")
+  tab = open_with(Plan(1), has_touch_screen: true)
   before = drawn_points(tab, ".outline")
   tab.finger_down("Handle 1", 12.0, 12.0)
   tab.finger_move("Handle 1", 12.0, 60.0)
@@ -380,8 +378,6 @@ test "the handles let a listed home's ride show through, until one of them is ch
   expect tab.count(css(".see-through")) == 0 and tab.count(css(".route")) == 1
 
   // A home that can be clicked is in view already.
-  point_to(tab, place_of("42 Mason Lane"))
-  tab.pointer_down()
-  tab.pointer_up()
+  click_at(tab, place_of("42 Mason Lane"))
   expect tab.count(css(".see-through")) == 0 and tab.is_visible("Cut out here")
 }

@@ -1,4 +1,3 @@
-import json
 import test_tabs { BoundingBox, BrowserTab, css, open_tab, wait }
 import ../rules/boundary { Boundary }
 import ../rules/geometry { Point }
@@ -6,7 +5,7 @@ import ../rules/plan { Plan }
 import ../testing/model { expected_seconds }
 import ../testing/plans { place_of, plan_cut_at }
 import ../testing/reading { handle_place }
-import ../testing/steps { choose_home, point_to }
+import ../testing/steps { choose_home, open_with, point_to }
 import ../town/builder
 import ../town/town { Home }
 
@@ -73,10 +72,7 @@ fn plan_at_the_edges() -> Plan {
 
 // It has a touch screen if it's the size of a phone, which makes the top bar's buttons larger.
 fn open_sized(plan: Plan, width: Int, height: Int) -> BrowserTab {
-  tab = test_tabs.open_blank_tab()
-  if min(width, height) < 500 { tab.add_touch_screen() }
-  tab.store(:local, "plan", json.encode(plan))
-  tab.visit("/")
+  tab = open_with(plan, has_touch_screen: min(width, height) < 500)
   tab.resize(width, height)
   tab
 }

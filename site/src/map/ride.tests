@@ -4,16 +4,10 @@ import ../rules/plan { Plan, Seed }
 import ../testing/judging { expected_verdicts }
 import ../testing/model { expected_seconds, ride_text }
 import ../testing/reading { drawn_points, scores }
-import ../testing/steps { choose_home, point_to }
+import ../testing/steps { choose_home, click_at, point_to }
 import ../town/builder
 
 with test_tabs
-
-fn click_at(tab: BrowserTab, point: Point) {
-  point_to(tab, point)
-  tab.pointer_down()
-  tab.pointer_up()
-}
 
 // The slowest home that can be reached, among those near the middle of the map.
 fn slow_home() -> Int {

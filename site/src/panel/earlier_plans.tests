@@ -5,8 +5,10 @@ import ../rules/plan { Plan }
 import ../rules/shelf
 import ../testing/judging { expect_homes_judged }
 import ../testing/plans { plan_cut_at }
-import ../testing/reading { drawn_cut_outs, handle_place, score, scores }
-import ../testing/steps { choose_home, cut_out_at, open_with }
+import ../testing/reading { chosen_places, drawn_cut_outs, handle_place, saved_plan, score, scores }
+import ../testing/steps {
+  choose_home, cut_out_at, download, fit_to_the_end, open_with, show_export,
+}
 
 with test_tabs
 
@@ -21,19 +23,12 @@ fn reopen(tab: BrowserTab, row: Int) {
   tab.press_in(css(".earlier-plans li:nth-child({row}) button", text: "Reopen"), "enter")
 }
 
-fn exported_file(tab: BrowserTab) -> Text {
-  tab.click("Export")
-  wait(1s)
-  tab.click("Download GeoJSON")
-  (tab.downloads().last() else panic("nothing was downloaded")).text()
-}
-
 test "a fitted plan can be reopened after New town in a second tab, and a reload" {
   set_time_limit(300s)
   first = open_tab("/")
-  first.click("Fit it for me")
-  expect becomes_true(60s, () => first.is_visible("Fit it for me"))
-  file = exported_file(first)
+  fit_to_the_end(first)
+  show_export(first)
+  file = download(first).text()
   second = open_tab("/")
   second.click("New town")
   second.close()
@@ -44,14 +39,11 @@ test "a fitted plan can be reopened after New town in a second tab, and a reload
   first.reload()
   reopen(first, 1)
   expect first.texts(css(".score dd")) == ["19", "25", "714", "388"]
-  expect exported_file(first) == file
+  show_export(first)
+  expect download(first).text() == file
   expect listed(first) == ["Everbridge 19 slow, 25 missed"]
   first.click("Undo")
   expect first.texts(css(".town-name, .score dd")) == new_town and first.is_disabled("Undo")
-}
-
-fn saved_plan(tab: BrowserTab) -> Plan {
-  json.decode<Plan>(tab.stored(:local, "plan") else return Plan(1))
 }
 
 // What the row of the plan that's open would say.
@@ -129,11 +121,6 @@ fn choose_places(tab: BrowserTab, places: Str) {
   tab.click(places)
 }
 
-fn chosen_places(tab: BrowserTab) -> List<Text> {
-  tab.click("Export")
-  tab.texts(css(".segmented [aria-pressed=true]"))
-}
-
 test "the decimal places go along to a new town, and don't count as work" {
   tab = open_tab("/")
   choose_places(tab, "5")
@@ -153,6 +140,7 @@ test "plans that differ only in their decimal places are both listed, and reopen
 
   expect listed(tab) == ["Everbridge 122 slow, 182 missed", "Everbridge 122 slow, 182 missed"]
   reopen(tab, 2)
+  tab.click("Export")
   expect chosen_places(tab) == ["5"]
 }
 

@@ -7,16 +7,17 @@ import ../rules/geometry { Point }
 import ../rules/plan { Plan }
 import ../testing/model { expected_seconds, is_encircled, is_within, lies_on, ride_text }
 import ../testing/plans { five_cut_out_homes, place_of, plan_cut_at, plan_cut_through }
-import ../testing/reading { drawn_cut_outs, drawn_points, drawn_rings, listed_homes, scores }
-import ../testing/steps { choose_home, open_with }
+import ../testing/reading {
+  chosen_places, drawn_cut_outs, drawn_points, drawn_rings, listed_homes, saved_plan, scores,
+}
+import ../testing/steps { choose_home, download, fit_to_the_end, open_with, show_export }
 import ../town/builder
 
 with test_tabs
 
 fn open_export(plan: Plan) -> BrowserTab {
   tab = open_with(plan)
-  tab.click("Export")
-  wait(1s)
+  show_export(tab)
   tab
 }
 
@@ -40,10 +41,8 @@ fn homes_in(list: json.Node) -> List<(Text, Point)> {
   list.items().map(it => (it.at("address").text(), place_in(it.at("position"))))
 }
 
-fn download(tab: BrowserTab) -> Received {
-  earlier_count = tab.downloads().size
-  tab.click("Download GeoJSON")
-  file = tab.downloads().get(earlier_count) else panic("nothing was downloaded")
+fn receive(tab: BrowserTab) -> Received {
+  file = download(tab)
   feature = json.parse(file.body)
   properties = feature.at("properties")
   rings = feature
@@ -68,7 +67,7 @@ fn Received.changed_count(self) -> Int { @added.size + @dropped.size }
 // Checks the file, the list, the words and the drawing against the curves that are on the screen,
 // and the rest of this plan.
 fn check_export(tab: BrowserTab, plan: Plan) -> Received {
-  (received, town) = (download(tab), builder.build(plan.seed))
+  (received, town) = (receive(tab), builder.build(plan.seed))
   expect received.name == "{town.name.lower_ascii()}-delivery-zone.geojson"
   expect received.town == town.name and received.minutes == plan.promise
 
@@ -163,8 +162,7 @@ test "the exact polygon that's offered changes no home, and one corner fewer doe
 test "nothing can be downloaded for an older curve" {
   tab = open_tab("/")
   tab.press_in("Handle 5", "shift+left")
-  tab.click("Export")
-  wait(1s)
+  show_export(tab)
   expect tab.is_visible("Download GeoJSON")
   tab.click("Undo")
   expect not tab.is_visible("Download GeoJSON") and tab.count(css(".polygon")) == 0
@@ -217,13 +215,13 @@ test "the export follows the promise, the bridges and the town" {
   tab.click("New town")
   expect not tab.is_visible("Download GeoJSON")
   wait(1s)
-  seed = json.decode<Plan>(tab.stored(:local, "plan") else "").seed
+  seed = saved_plan(tab).seed
   _ = check_export(tab, Plan { ..Plan(seed), promise: 11 })
 }
 
 test "the export follows a curve that's changed in a second tab" {
   first = open_export(Plan(1))
-  before = download(first).ring
+  before = receive(first).ring
   open_tab("/").press_in("Handle 9", "shift+up")
   wait(1s)
   expect check_export(first, Plan(1)).ring != before
@@ -233,11 +231,9 @@ test "a fitted boundary is exported, at the usual limit and at the largest" {
   set_time_limit(300s)
   plan = Plan { ..Plan(2), promise: 4 }
   tab = open_with(plan)
-  tab.click("Fit it for me")
-  expect test_tabs.becomes_true(60s, () => tab.is_visible("Fit it for me"))
+  fit_to_the_end(tab)
   expect tab.count(css(".handle")) > 16
-  tab.click("Export")
-  wait(1s)
+  show_export(tab)
   expect check_export(tab, plan).changed_count() > 0
   tab.type("Corner limit", "80")
   expect check_export(tab, Plan { ..plan, corner_limit: 80 }).changed_count() == 0
@@ -260,7 +256,7 @@ fn is_taken_in(ring: [(F64, F64)], place: Point) -> Bool {
 test "an exact polygon has the curve's homes for a program that reads it as floats" {
   plan = Plan { ..Plan(308), corner_limit: 22 }
   tab = open_export(plan)
-  expect download(tab).says_same
+  expect receive(tab).says_same
   positions = json.parse(tab.downloads()[0].body).at("geometry").at("coordinates").item(0).items()
   ring = positions.map(it => (it.item(0).float(), it.item(1).float()))
   changed = builder.build(308).homes.filter(
@@ -271,10 +267,10 @@ test "an exact polygon has the curve's homes for a program that reads it as floa
 
 test "the text that can be copied is that of the file" {
   tab = open_export(Plan(1))
-  _ = download(tab)
+  file = download(tab).text()
   tab.click("See or copy the file")
   tab.click("Copy code")
-  expect tab.copied() == tab.downloads()[0].text()
+  expect tab.copied() == file
 }
 
 test "five cut-outs are exported at any limit, with the holes that it has corners for" {
@@ -318,7 +314,7 @@ test "nothing can be downloaded for the zone as it was before a cut-out" {
   tab.type("Corner limit", "80")
   tab.press("tab")
   wait(1s)
-  expect download(tab).holes == []
+  expect receive(tab).holes == []
   tab.click("Cut out here")
   expect not tab.is_visible("Download GeoJSON")
   wait(1s)
@@ -336,24 +332,17 @@ test "added and dropped homes have different shapes on the map" {
   expect first_shape(tab, ".changed.added") != first_shape(tab, ".changed.dropped")
 }
 
-fn downloaded_text(tab: BrowserTab) -> Text {
-  tab.click("Download GeoJSON")
-  (tab.downloads().last() else panic("nothing was downloaded")).text()
-}
-
 fn unspaced(text: Str) -> Text { text.words().list().join("") }
 
 // Each ring's corners just as they're written, without the repeat that closes it.
 fn written_rings(tab: BrowserTab) -> List<List<Text>> {
-  (_, rest) = unspaced(downloaded_text(tab)).cut_text(`"coordinates":[[[`)
+  (_, rest) = unspaced(download(tab).text()).cut_text(`"coordinates":[[[`)
   rings = rest?.strip_suffix("]]]}}") else panic("the file ends with its rings")
   rings.split_text("]],[[").list().map(ring => {
     corners = ring.split_text("],[").list()
     corners[..corners.size - 1].map(corner => "{corner}")
   })
 }
-
-fn chosen_places(tab: BrowserTab) -> List<Text> { tab.texts(css(".segmented [aria-pressed=true]")) }
 
 fn set_limit(tab: BrowserTab, limit: Int) {
   tab.type("Corner limit", "{limit}")
@@ -364,13 +353,13 @@ test "choosing five places rounds the corners and nothing else, as one step to u
   set_time_limit(120s)
   tab = open_export(Plan(1))
   set_limit(tab, 3)
-  first_file = downloaded_text(tab)
+  first_file = download(tab).text()
   expect chosen_places(tab) == ["6"]
   expect written_rings(tab) == [["0.002960,0.003885", "0.030392,0.006132", "0.018268,0.035455"]]
 
   tab.click("5")
   expect written_rings(tab) == [["0.00296,0.00389", "0.03039,0.00613", "0.01827,0.03546"]]
-  file = downloaded_text(tab)
+  file = download(tab).text()
   expect unspaced(file).contains(`"44AspenStreet","position":[0.013406,0.025306]`)
   expect scores(tab) == [129, 181, 558, 278]
   _ = check_export(tab, Plan { ..Plan(1), corner_limit: 3 })
@@ -380,7 +369,7 @@ test "choosing five places rounds the corners and nothing else, as one step to u
 
   tab.click("5")
   tab.click("Undo")
-  expect chosen_places(tab) == ["6"] and downloaded_text(tab) == first_file
+  expect chosen_places(tab) == ["6"] and download(tab).text() == first_file
 }
 
 test "the places can be chosen by key, and a line says how long a step is" {
@@ -403,12 +392,11 @@ test "the places and their file are the same after a reload, and in other tabs" 
   tab.click("5")
   expect written_rings(tab)
     == [["0.00804,0.02209", "0.01179,0.00046", "0.02967,0.00642", "0.02348,0.02593"]]
-  file = downloaded_text(tab)
+  file = download(tab).text()
   tab.reload()
   for it in [tab, open_already, open_tab("/")] {
-    it.click("Export")
-    wait(1s)
-    expect chosen_places(it) == ["5"] and downloaded_text(it) == file
+    show_export(it)
+    expect chosen_places(it) == ["5"] and download(it).text() == file
   }
 }
 
@@ -443,7 +431,7 @@ test "corners that are west or south of zero are rounded, and keep their last ze
 test "a polygon that's exact at six places lists the homes that four move, and isn't called exact" {
   set_time_limit(120s)
   tab = open_export(Plan { ..Plan(1), corner_limit: 80 })
-  expect download(tab).says_same and tab.count(css("button", showing: "Exact with")) == 1
+  expect receive(tab).says_same and tab.count(css("button", showing: "Exact with")) == 1
   tab.click("4")
   expect changed_count(tab, 80) == 2
   expect tab.count(css(".chart rect.exact")) == 0
@@ -477,7 +465,7 @@ test "where rounding by hand would put an edge on a home, one corner steps aside
 
   plan = Plan { ..Plan(2).with_zone(zone), corner_limit: 80 }
   tab = open_export(plan)
-  exact = download(tab)
+  exact = receive(tab)
   nearest = ([exact.ring] + exact.holes).map(ring => ring[1..].map(by_hand))
   expect homes.any(home => nearest.any(ring => lies_on(ring, home.place)))
   tab.click("5")
@@ -505,10 +493,9 @@ test "a plan and a list that were stored without decimal places open with six" {
   tab.store(:local, "earlier_plans", `{"plans":[` + earlier + "]}")
   tab.visit("/")
   for digest in ["f5c289e5d20d9922", "52e979717c18f9b9"] {
-    tab.click("Export")
-    wait(1s)
+    show_export(tab)
     expect chosen_places(tab) == ["6"] and tab.count(css(".toast")) == 0
-    expect codec.hex(sha256.sha256(downloaded_text(tab))).starts_with(digest)
+    expect codec.hex(sha256.sha256(download(tab).text())).starts_with(digest)
     tab.click("Town")
     tab.click(css(".earlier-plans li:last-child button"))
   }

@@ -4,7 +4,7 @@ import ../rules/survey { Verdict }
 import ../testing/judging { expected_verdicts }
 import ../testing/model { expected_seconds, ride_text }
 import ../testing/reading { drawn_points, listed_homes }
-import ../testing/steps { open_with, point_to }
+import ../testing/steps { choose_from_list, open_with, point_to }
 import ../town/builder
 
 with test_tabs
@@ -61,17 +61,9 @@ test "choosing a home in the list shows its ride, until Escape is pressed" {
   expect tab.count(css(".ride-card")) == 0
 }
 
-fn choose_by_key(tab: BrowserTab, address: Str) {
-  tab.press_in("Homes", "enter")
-  tab.press_in("List every home", "space")
-  tab.type("Search for an address", address)
-  wait(1s)
-  tab.press_in(address, "enter")
-}
-
 test "the keys can show the ride to a home that's served on time" {
   tab = open_tab("/")
-  choose_by_key(tab, "70 Maple Street")
+  choose_from_list(tab, "70 Maple Street")
   expect tab.texts(css(".ride-card h2, .ride-card p"))[..3]
     == ["70 Maple Street", "Served on time", "3:43 from kitchen B"]
 }
@@ -97,7 +89,7 @@ test "whatever a home's verdict, the keys show the ride that pointing at it does
   (card, route) = (tab.texts(css(".ride-card")), drawn_points(tab, ".route"))
   tab.hover("Zone")
 
-  choose_by_key(tab, homes[index].address)
+  choose_from_list(tab, homes[index].address)
   expect tab.texts(css(".ride-card")) == card and drawn_points(tab, ".route") == route
   expect listed_homes(tab)
     .has([homes[index].address, status, ride_text(expected_seconds(Plan(1))[index])])

@@ -7,8 +7,8 @@ import ../rules/zone { Zone, handles_round }
 import ../testing/judging { expect_homes_judged }
 import ../testing/model { is_encircled }
 import ../testing/plans { place_of }
-import ../testing/reading { drawn_cut_outs, drawn_points, handle_place, score }
-import ../testing/steps { open_with, pull }
+import ../testing/reading { drawn_cut_outs, drawn_points, handle_place, saved_plan, score }
+import ../testing/steps { fit_to_the_end, open_with, pull }
 
 with test_tabs
 
@@ -23,31 +23,54 @@ fn effect(change: Int, word: Str) -> List<Text> {
   [if change < 0 { "{-change} fewer {word}" } else { "{change} more {word}" }]
 }
 
-test "a suggestion does what its words, its arrow and its preview say" {
-  number = each(1, 2, 3)
-  tab = open_with_suggestions()
+// The weights are written out again, from the words under Favor.
+fn cost(tab: BrowserTab, plan: Plan) -> Int {
   (late, missed) = (score(tab, :late), score(tab, :missed))
-  row = ".suggestions li:nth-child({number})"
-  effects = tab.texts(css("{row} .effect"))
-  words = tab.texts(css("{row} .move"))[0].words().list()
-  handle = words[2].to_int() else panic("the first suggestions move old handles")
-  from = handle_place(tab, handle)
-  arrow = drawn_points(tab, ".advice:nth-of-type({number}) .arrow")
-  tab.hover("Apply suggestion {number}")
-  preview = drawn_points(tab, ".preview")
+  match plan.priority {
+    :punctuality => 3 * late + missed
+    :balance => late + missed
+    :reach => late + 3 * missed
+  }
+}
 
-  tab.click("Apply suggestion {number}")
-  to = handle_place(tab, handle)
-  expect drawn_points(tab, ".outline") == preview and arrow[..2] == [from, to]
-  expect words[4] == from.meters_to(to).to_fixed(0)
+// What a suggestion showed, before it was applied.
+data Shown { words: Text, arrow: List<Point>, preview: List<Point> }
+
+// Its effects have to be just those that it gave, and to lower the cost. `plan` has all but the
+// curves.
+fn apply_suggestion(tab: BrowserTab, number: Int, plan: Plan, by_key: Bool = false) -> Shown {
+  wait(1s)
+  (late, missed, cost_before) = (score(tab, :late), score(tab, :missed), cost(tab, plan))
+  (row, button) = (".suggestions li:nth-child({number})", "Apply suggestion {number}")
+  effects = tab.texts(css("{row} .effect"))
+  if by_key { tab.focus(button) } else { tab.hover(button) }
+  shown = Shown {
+    words: tab.texts(css("{row} .move"))[0],
+    arrow: drawn_points(tab, ".advice:nth-of-type({number}) .arrow"),
+    preview: drawn_points(tab, ".preview"),
+  }
+
+  if by_key { tab.press("enter") } else { tab.click(button) }
   expect effects
     == effect(score(tab, :late) - late, "slow") + effect(score(tab, :missed) - missed, "missed")
-  expect score(tab, :late) + score(tab, :missed) < late + missed
-  expect_homes_judged(tab, Plan(1))
+  expect cost(tab, plan) < cost_before
+  expect_homes_judged(tab, plan)
+  shown
 }
 
 fn drawn_handles(tab: BrowserTab) -> List<Point> {
   List.filled_by(tab.count(css(".handle")), index => handle_place(tab, index + 1))
+}
+
+test "a suggestion does what its words, its arrow and its preview say" {
+  tab = open_tab("/")
+  handles = drawn_handles(tab)
+  shown = apply_suggestion(tab, each(1, 2, 3), Plan(1))
+  words = shown.words.words().list()
+  handle = words[2].to_int() else panic("the first suggestions move old handles")
+  (from, to) = (handles[handle - 1], handle_place(tab, handle))
+  expect drawn_points(tab, ".outline") == shown.preview and shown.arrow[..2] == [from, to]
+  expect words[4] == from.meters_to(to).to_fixed(0)
 }
 
 test "a suggestion that adds a handle puts it where it says, and leaves the others alone" {
@@ -56,20 +79,10 @@ test "a suggestion that adds a handle puts it where it says, and leaves the othe
   boundary = Boundary.circle(Point { x: 18_000, y: 13_500 }, 1000.0, 6) else panic("it fits")
   plan = Plan { ..Plan(3), boundary, promise: 4, priority: :reach }
   tab = open_with(plan)
-  wait(1s)
-  (late, missed, handles) = (score(tab, :late), score(tab, :missed), drawn_handles(tab))
-  plus = drawn_points(tab, ".outline")[16 * after - 8]
-  row = ".suggestions li:nth-child({number})"
-  (words, effects) = (tab.texts(css("{row} .move"))[0], tab.texts(css("{row} .effect")))
-  arrow = drawn_points(tab, ".advice:nth-of-type({number}) .arrow")
-
-  tab.click("Apply suggestion {number}")
+  (handles, plus) = (drawn_handles(tab), drawn_points(tab, ".outline")[16 * after - 8])
+  Shown { words, arrow, .. } = apply_suggestion(tab, number, plan)
   expect arrow[0] == plus and drawn_handles(tab) == handles[..after] + [arrow[1]] + handles[after..]
   expect words.starts_with("Add a handle after {after}, {plus.meters_to(arrow[1]).to_fixed(0)} m ")
-  expect effects
-    == effect(score(tab, :late) - late, "slow") + effect(score(tab, :missed) - missed, "missed")
-  expect score(tab, :late) + 3 * score(tab, :missed) < late + 3 * missed
-  expect_homes_judged(tab, plan)
 }
 
 type Change = promise | bridge | kitchen | town
@@ -85,13 +98,8 @@ test "a suggestion's figures follow each change to the plan" {
   }
 
   expect tab.count(css(".arrow")) == 0
-  wait(1s)
-  (late, missed) = (score(tab, :late), score(tab, :missed))
-  effects = tab.texts(css(".suggestions li:first-child .effect"))
-  tab.click("Apply suggestion 1")
-  expect not effects.is_empty()
-  expect effects
-    == effect(score(tab, :late) - late, "slow") + effect(score(tab, :missed) - missed, "missed")
+  plan = if change == :promise { Plan { ..Plan(1), promise: 7 } } else { saved_plan(tab) }
+  _ = apply_suggestion(tab, 1, plan)
 }
 
 test "each point of the compass is named" {
@@ -131,17 +139,12 @@ test "a suggestion for an older plan can't be applied" {
   expect drawn_points(tab, ".outline") != once
 }
 
-fn fit(tab: BrowserTab) {
-  tab.click("Fit it for me")
-  expect becomes_true(60s, () => tab.is_visible("Fit it for me"))
-}
-
 test "fitting mends most mistakes, and is undone in one step" {
   set_time_limit(120s)
   tab = open_with_suggestions()
   before = drawn_points(tab, ".outline")
   mistakes = score(tab, :late) + score(tab, :missed)
-  fit(tab)
+  fit_to_the_end(tab)
   expect score(tab, :late) + score(tab, :missed) < mistakes / 3 and tab.is_disabled("Fit it for me")
   expect score(tab, :late) + score(tab, :missed) <= 50 and not drawn_cut_outs(tab).is_empty()
   expect_homes_judged(tab, Plan(1))
@@ -161,34 +164,10 @@ fn fitted_zone() -> Zone {
   Zone(Boundary.through(places.map(((x, y)) => Point { x, y })) else panic("they're allowed"))
 }
 
-// What a suggestion showed, before it was applied.
-data Shown { words: Text, arrow: List<Point>, preview: List<Point> }
-
-// Its effects have to be just those that it gave, and to lower the cost.
-fn apply_suggestion(tab: BrowserTab, number: Int) -> Shown {
-  wait(1s)
-  (late, missed) = (score(tab, :late), score(tab, :missed))
-  row = ".suggestions li:nth-child({number})"
-  effects = tab.texts(css("{row} .effect"))
-  tab.focus("Apply suggestion {number}")
-  shown = Shown {
-    words: tab.texts(css("{row} .move"))[0],
-    arrow: drawn_points(tab, ".advice:nth-of-type({number}) .arrow"),
-    preview: drawn_points(tab, ".preview"),
-  }
-
-  tab.press("enter")
-  expect effects
-    == effect(score(tab, :late) - late, "slow") + effect(score(tab, :missed) - missed, "missed")
-  expect score(tab, :late) + score(tab, :missed) < late + missed
-  expect_homes_judged(tab, Plan(1))
-  shown
-}
-
 test "a new cut-out is where its words, its arrow and its preview say" {
   tab = open_with(Plan(1).with_zone(fitted_zone()))
   expect (score(tab, :late), score(tab, :missed)) == (39, 25)
-  shown = apply_suggestion(tab, each(1, 2, 3))
+  shown = apply_suggestion(tab, each(1, 2, 3), Plan(1), by_key: true)
   expect drawn_cut_outs(tab) == [shown.preview]
   expect drawn_points(tab, ".outline") == fitted_zone().boundary.outline
   home = place_of(shown.words.strip_prefix("Add a cut-out near ") else "")
@@ -200,7 +179,7 @@ test "a new cut-out is where its words, its arrow and its preview say" {
 test "a cut-out's handle is moved as its words, its arrow and its preview say" {
   zone = fitted_zone().with_cut_out(handles_round(place_of("42 Mason Lane"), 60.0, 6))
   tab = open_with(Plan(1).with_zone(zone))
-  shown = apply_suggestion(tab, 1)
+  shown = apply_suggestion(tab, 1, Plan(1), by_key: true)
   (from, to) = (shown.arrow[0], shown.arrow[1])
   handle = zone.cut_outs[0].handles.find(from) else panic("the arrow starts at no handle")
   expect drawn_cut_outs(tab) == [shown.preview] and shown.preview[16 * handle] == to
@@ -213,7 +192,7 @@ test "a cut-out's handle is moved as its words, its arrow and its preview say" {
 test "a cut-out that only does harm is removed, as its words and its preview say" {
   zone = fitted_zone().with_cut_out(handles_round(place_of("46 Aspen Street"), 52.0, 6))
   tab = open_with(Plan(1).with_zone(zone))
-  shown = apply_suggestion(tab, 1)
+  shown = apply_suggestion(tab, 1, Plan(1), by_key: true)
   expect shown.words == "Remove cut-out 1" and shown.preview == zone.cut_outs[0].outline
   expect shown.arrow[1] == shown.preview[0]
   expect drawn_cut_outs(tab).is_empty() and score(tab, :missed) == 25
@@ -225,7 +204,7 @@ test "a fit leans the way that's favored" {
     each(("Punctuality", Verdict.late, Verdict.missed), ("Reach", Verdict.missed, Verdict.late))
   tab = open_with_suggestions()
   tab.click(choice)
-  fit(tab)
+  fit_to_the_end(tab)
   expect 2 * score(tab, rare) < score(tab, common)
 }
 

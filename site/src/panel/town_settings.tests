@@ -1,11 +1,10 @@
-import json
 import test_tabs { css, open_tab }
 import ../rules/boundary { Boundary }
 import ../rules/geometry { Point }
 import ../rules/plan { Plan, Seed }
 import ../testing/judging { expect_homes_judged, expected_verdicts }
 import ../testing/model { expected_seconds }
-import ../testing/reading { drawn_kitchens, drawn_points }
+import ../testing/reading { drawn_kitchens, drawn_points, saved_plan }
 import ../testing/steps { open_with, pull }
 import ../town/builder
 
@@ -92,7 +91,7 @@ fn expect_new_kitchen_serves_the_slowest(plan: Plan) {
     else panic("the zone has homes")
   tab.click("Town")
   tab.click("Add a kitchen")
-  after = expected_seconds(json.decode<Plan>(tab.stored(:local, "plan") else ""))
+  after = expected_seconds(saved_plan(tab))
 
   // No block takes longer than this to ride.
   expect after[slowest] is some(seconds) and seconds <= 60

@@ -3,7 +3,7 @@ import test_tabs { BrowserTab, becomes_true, css, open_tab, wait }
 import ../rules/boundary { Boundary }
 import ../rules/plan { Plan }
 import ../testing/reading { drawn_points, saved_plan, scores }
-import ../testing/steps { open_with, slide }
+import ../testing/steps { download, open_with, show_export, slide }
 
 with test_tabs
 
@@ -25,12 +25,6 @@ fn choose_export_settings(tab: BrowserTab) {
   tab.pointer_up()
 }
 
-fn exported_file(tab: BrowserTab) -> List<u8> {
-  wait(1s)
-  tab.press_in("Download GeoJSON", "enter")
-  tab.downloads().last()?.body else panic("nothing was downloaded")
-}
-
 test "the export's settings can be changed during a fit, which ends where it would have" {
   set_time_limit(5m)
   tab = open_tab("/")
@@ -45,8 +39,9 @@ test "the export's settings can be changed during a fit, which ends where it wou
   afterward = open_with(Plan(1).with_zone(saved_plan(tab).zone()), browser: "other")
   afterward.click("Export")
   choose_export_settings(afterward)
-  file = exported_file(afterward)
-  expect exported_file(tab) == file
+  wait(1s)
+  file = download(afterward).body
+  expect download(tab).body == file
 
   // Each setting is a step of its own.
   tab.click("Zone")
@@ -63,9 +58,9 @@ test "the export's settings can be changed during a fit, which ends where it wou
 
   for _ in 0..step_count { tab.press("ctrl+shift+z") }
   tab.reload()
-  tab.click("Export")
+  show_export(tab)
   expect tab.value("Corner limit") == "40" and tab.attribute("5", "aria-pressed") == "true"
-  expect exported_file(tab) == file
+  expect download(tab).body == file
 }
 
 test "closing a bridge stops a fit, and the page says so" {
@@ -197,8 +192,7 @@ test "a fit that's stopped by its button needs no warning, and leaves no notice"
   tab = open_tab("/")
   start_fit(tab)
   tab.click("Stop fitting")
-  tab.click("Export")
-  wait(1s)
+  show_export(tab)
   expect tab.count(css(".toast")) == 0 and not tab.is_visible(still_fitting)
   tab.reload()
   wait(1s)

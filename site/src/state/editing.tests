@@ -2,7 +2,7 @@ import json
 import test_tabs { BrowserTab, css, open_tab, wait }
 import ../rules/plan { Plan }
 import ../testing/reading { drawn_points, saved_plan }
-import ../testing/steps { point_along, slide }
+import ../testing/steps { open_with, point_along, slide }
 
 with test_tabs
 
@@ -67,10 +67,7 @@ fn shown(tab: BrowserTab, control: Control) -> (List<Text>, List<Point>, Text) {
 test "whatever is dragged and however it's cancelled, it changes nothing until the next press" {
   set_time_limit(5m)
   (control, is_finger) = (each(controls), each(false, true))
-  tab = test_tabs.open_blank_tab()
-  if is_finger { tab.add_touch_screen() }
-  tab.store(:local, "plan", json.encode(Plan(1)))
-  tab.visit("/")
+  tab = open_with(Plan(1), has_touch_screen: is_finger)
   tab.click(control.panel)
   box = tab.bounding_box(control.name)
   pointer = Pointer { tab, is_finger, x: box.x + control.x, y: box.y + control.y }

@@ -2,18 +2,12 @@ import json
 import test_tabs { BrowserTab, css, open_blank_tab, open_tab, wait }
 import ../rules/geometry
 import ../testing/reading { drawn_points, saved_plan }
+import ../testing/steps { open_with }
 
 with test_tabs
 
-fn open_touch_screen() -> BrowserTab {
-  tab = open_blank_tab()
-  tab.add_touch_screen()
-  tab.visit("/")
-  tab
-}
-
 test "an interrupted touch leaves the promise as it was" {
-  tab = open_touch_screen()
+  tab = open_with(Plan(1), has_touch_screen: true)
   tab.finger_down("Longest ride, in minutes", 200.0, 8.0)
   tab.finger_move("Longest ride, in minutes", 240.0, 8.0)
   expect tab.texts(css("output")) == ["13 minutes"]
@@ -37,7 +31,7 @@ test "however a drag ends, it's either saved or taken back, and nothing else is"
     ("Zone", "Longest ride, in minutes", 200.0),
     ("Export", "Corner limit", 200.0),
   )
-  tab = open_touch_screen()
+  tab = open_with(Plan(1), has_touch_screen: true)
   for ending in Ending.all {
     // An earlier step is there for a stray Undo to take.
     tab.press_in("Kitchen B", "up")

@@ -91,3 +91,8 @@ pub fn listed_homes(tab: BrowserTab) -> List<List<Text>> {
 }
 
 pub fn saved_plan(tab: BrowserTab) -> Plan { json.decode<Plan>(tab.stored(:local, "plan") else "") }
+
+// The number of decimal places that the Export tab shows as chosen.
+pub fn chosen_places(tab: BrowserTab) -> List<Text> {
+  tab.texts(css(".segmented [aria-pressed=true]"))
+}

@@ -1,12 +1,13 @@
 // Ways to work the page.
 import json
-import test_tabs { BrowserTab, css, open_blank_tab, wait }
+import test_tabs { BrowserTab, TestFile, becomes_true, css, open_blank_tab, wait }
 import ../rules/geometry { Point }
 import ../rules/plan { Plan }
 
 // Opens the page as if this plan had been saved on an earlier visit.
-pub fn open_with(plan: Plan, browser: Str = "tab") -> BrowserTab {
+pub fn open_with(plan: Plan, browser: Str = "tab", has_touch_screen: Bool = false) -> BrowserTab {
   tab = open_blank_tab(browser)
+  if has_touch_screen { tab.add_touch_screen() }
   tab.store(:local, "plan", json.encode(plan))
   tab.visit("/")
   tab
@@ -19,6 +20,12 @@ pub fn point_to(tab: BrowserTab, point: Point) {
   x = sheet.x - frame.x + F64(point.x) / 36_000.0 * sheet.width
   y = sheet.y - frame.y + F64(point.y) / 27_000.0 * sheet.height
   tab.point_at(css(".map"), x, y)
+}
+
+pub fn click_at(tab: BrowserTab, point: Point) {
+  point_to(tab, point)
+  tab.pointer_down()
+  tab.pointer_up()
 }
 
 // Takes hold of a piece and moves it, without letting go.
@@ -44,17 +51,39 @@ pub fn slide(tab: BrowserTab, slider: Str, to: Int) {
   point_along(tab, slider, to)
 }
 
-// Pins a home's ride by way of the list of every home, and goes back to the Zone tab.
-pub fn choose_home(tab: BrowserTab, address: Str) {
+// Pins a home's ride by way of the list of every home, with the keys alone.
+pub fn choose_from_list(tab: BrowserTab, address: Str) {
   tab.press_in("Homes", "enter")
   tab.press_in("List every home", "space")
   tab.type("Search for an address", address)
   wait(1s)
   tab.press_in(address, "enter")
+}
+
+// Does that, and goes back to the Zone tab.
+pub fn choose_home(tab: BrowserTab, address: Str) {
+  choose_from_list(tab, address)
   tab.press_in("Zone", "enter")
 }
 
 pub fn cut_out_at(tab: BrowserTab, address: Str) {
   choose_home(tab, address)
   tab.press_in("Cut out here", "enter")
+}
+
+pub fn fit_to_the_end(tab: BrowserTab) {
+  tab.click("Fit it for me")
+  expect becomes_true(60s, () => tab.is_visible("Fit it for me"))
+}
+
+// Opens the Export tab, and waits for its polygon.
+pub fn show_export(tab: BrowserTab) {
+  tab.click("Export")
+  wait(1s)
+}
+
+pub fn download(tab: BrowserTab) -> TestFile {
+  earlier_count = tab.downloads().size
+  tab.click("Download GeoJSON")
+  tab.downloads().get(earlier_count) else panic("nothing was downloaded")
 }

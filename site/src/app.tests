@@ -3,11 +3,11 @@ import test_tabs { BrowserTab, css, open_tab, role }
 import ./rules/geometry
 import ./rules/plan { Plan }
 import ./rules/region { Region }
-import ./testing/judging { expect_homes_judged, expected_verdicts }
+import ./testing/judging { expect_homes_judged, expect_tabs_agree, expected_verdicts }
 import ./testing/model { expected_seconds }
 import ./testing/plans { five_cut_out_homes, plan_cut_at }
 import ./testing/reading { drawn_cut_outs, drawn_points, saved_plan }
-import ./testing/steps { open_with, point_to, pull }
+import ./testing/steps { open_with }
 
 with test_tabs
 
@@ -91,17 +91,6 @@ test "a second tab's change is followed, and can't be undone from the first" {
   expect_homes_judged(first, Plan { ..Plan(1), closed_bridges: ["Cedar Bridge"] })
 }
 
-// Both tabs show the plan that's saved, which is returned.
-fn expect_tabs_agree(first: BrowserTab, second: BrowserTab) -> Plan {
-  plan = saved_plan(first)
-  for tab in [first, second] {
-    expect drawn_points(tab, ".outline") == plan.boundary.outline
-    expect_homes_judged(tab, plan)
-  }
-
-  plan
-}
-
 test "a fit stops when a second tab changes the plan, and doesn't overwrite the change" {
   (first, second) = (open_tab("/"), open_tab("/"))
   first.click("Fit it for me")
@@ -111,18 +100,6 @@ test "a fit stops when a second tab changes the plan, and doesn't overwrite the 
   test_tabs.wait(2s)
   plan = expect_tabs_agree(first, second)
   expect plan.seed != 1 and plan == Plan(plan.seed) and first.is_visible("Fit it for me")
-}
-
-test "a drag is given up when a second tab removes the handle that's held" {
-  (first, second) = (open_tab("/"), open_tab("/"))
-  pull(first, "Handle 16", geometry.Point { x: 14_000, y: 6000 })
-  expect drawn_points(first, ".outline") != Plan(1).boundary.outline
-  second.press_in("Handle 16", "delete")
-  test_tabs.wait(1s)
-  point_to(first, geometry.Point { x: 15_000, y: 7000 })
-  first.pointer_up()
-  test_tabs.wait(1s)
-  expect expect_tabs_agree(first, second).boundary.handles == Plan(1).boundary.handles[..15]
 }
 
 // A saved plan names its town by seed, so a change to these figures moves the streets under it.

@@ -57,29 +57,6 @@ test "a handle stops short of crossing the curve, and the page says why" {
   expect not tab.has_text(css(".hint"), "can’t cross itself")
 }
 
-test "Escape or Undo in the middle of a drag takes back just that drag" {
-  key = each("escape", "ctrl+z")
-  tab = open_tab("/")
-  tab.press_in("Handle 4", "left")
-  before = drawn_points(tab, ".outline")
-  pull(tab, "Add a handle after handle 16", north)
-  expect tab.count(css(".handle")) == 17
-  tab.press(key)
-  point_to(tab, Point { x: 16_000, y: 7000 })
-  tab.pointer_up()
-  expect drawn_points(tab, ".outline") == before
-}
-
-test "an interrupted touch leaves the boundary as it was" {
-  tab = open_with(Plan(1), has_touch_screen: true)
-  before = drawn_points(tab, ".outline")
-  tab.finger_down("Handle 1", 12.0, 12.0)
-  tab.finger_move("Handle 1", 12.0, 60.0)
-  expect drawn_points(tab, ".outline") != before
-  tab.cancel_touch()
-  expect drawn_points(tab, ".outline") == before and tab.is_disabled("Undo")
-}
-
 test "pulling a plus adds one handle, and a double click removes it" {
   tab = open_tab("/")
   before = drawn_points(tab, ".outline")

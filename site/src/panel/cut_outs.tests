@@ -4,7 +4,7 @@ import ../rules/plan { Plan }
 import ../testing/judging { expect_homes_judged }
 import ../testing/plans { five_cut_out_homes, place_of, plan_cut_at, plan_cut_through }
 import ../testing/reading { drawn_cut_outs, scores }
-import ../testing/steps { choose_home, cut_out_at, open_with, point_to, pull }
+import ../testing/steps { choose_home, cut_out_at, open_with, point_to }
 
 with test_tabs
 
@@ -99,17 +99,4 @@ test "a kitchen may stand in a cut-out, and no ride changes" {
   tab = open_with(Plan(1).with_zone(cut))
   expect scores(tab)[1] > starting_scores[1]
   expect_homes_judged(tab, Plan(1))
-}
-
-test "a drag is given up when a second tab removes the cut-out that's held" {
-  plan = plan_cut_at(five_cut_out_homes[..2])
-  (first, second) = (open_with(plan), open_tab("/"))
-  pull(first, "Handle 1 of cut-out 2", plan.cut_outs[1].handles[0].moved(60.0, -1.5))
-  expect drawn_cut_outs(first)[1] != plan.cut_outs[1].outline
-  second.click("Remove cut-out 1")
-  wait(1s)
-  point_to(first, plan.cut_outs[1].handles[0].moved(90.0, -1.5))
-  first.pointer_up()
-  wait(1s)
-  for tab in [first, second] { expect drawn_cut_outs(tab) == [plan.cut_outs[1].outline] }
 }

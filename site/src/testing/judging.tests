@@ -5,7 +5,7 @@ import ../rules/plan { Plan }
 import ../rules/survey { Verdict }
 import ../town/builder
 import ./model { verdicts_within }
-import ./reading { drawn_cut_outs, drawn_points }
+import ./reading { drawn_cut_outs, drawn_points, saved_plan }
 
 // The verdicts for the curves that are on the screen, and the rest of this plan.
 pub fn expected_verdicts(tab: BrowserTab, plan: Plan) -> List<Verdict> {
@@ -25,4 +25,15 @@ pub fn expect_homes_judged(tab: BrowserTab, plan: Plan) {
     expect tab.texts(css(".score.{verdict.name} dt")) == [verdict.label]
     expect tab.texts(css(".score.{verdict.name} dd")) == [places.size.with_commas()]
   }
+}
+
+// Both tabs show the plan that's saved, which is returned.
+pub fn expect_tabs_agree(first: BrowserTab, second: BrowserTab) -> Plan {
+  plan = saved_plan(first)
+  for tab in [first, second] {
+    expect drawn_points(tab, ".outline") == plan.boundary.outline
+    expect_homes_judged(tab, plan)
+  }
+
+  plan
 }

@@ -3,7 +3,7 @@ import test_tabs { BrowserTab, css, open_tab, role }
 import ./rules/geometry
 import ./rules/plan { Plan }
 import ./rules/region { Region }
-import ./testing/judging { expect_homes_judged, expect_tabs_agree, expected_verdicts }
+import ./testing/judging { expect_homes_judged, expected_verdicts }
 import ./testing/model { expected_seconds }
 import ./testing/plans { five_cut_out_homes, plan_cut_at }
 import ./testing/reading { drawn_cut_outs, drawn_points, saved_plan }
@@ -89,17 +89,6 @@ test "a second tab's change is followed, and can't be undone from the first" {
   test_tabs.wait(1s)
   expect first.count(css(".handle")) == 15 and first.is_disabled("Undo")
   expect_homes_judged(first, Plan { ..Plan(1), closed_bridges: ["Cedar Bridge"] })
-}
-
-test "a fit stops when a second tab changes the plan, and doesn't overwrite the change" {
-  (first, second) = (open_tab("/"), open_tab("/"))
-  first.click("Fit it for me")
-  test_tabs.wait(150ms)
-  expect first.is_visible("Stop fitting")
-  second.click("New town")
-  test_tabs.wait(2s)
-  plan = expect_tabs_agree(first, second)
-  expect plan.seed != 1 and plan == Plan(plan.seed) and first.is_visible("Fit it for me")
 }
 
 // A saved plan names its town by seed, so a change to these figures moves the streets under it.

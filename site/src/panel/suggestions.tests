@@ -8,7 +8,7 @@ import ../testing/judging { expect_homes_judged }
 import ../testing/model { is_encircled }
 import ../testing/plans { place_of }
 import ../testing/reading { drawn_cut_outs, drawn_points, handle_place, saved_plan, score }
-import ../testing/steps { fit_to_the_end, open_with, pull }
+import ../testing/steps { open_with }
 
 with test_tabs
 
@@ -139,20 +139,6 @@ test "a suggestion for an older plan can't be applied" {
   expect drawn_points(tab, ".outline") != once
 }
 
-test "fitting mends most mistakes, and is undone in one step" {
-  set_time_limit(120s)
-  tab = open_with_suggestions()
-  before = drawn_points(tab, ".outline")
-  mistakes = score(tab, :late) + score(tab, :missed)
-  fit_to_the_end(tab)
-  expect score(tab, :late) + score(tab, :missed) < mistakes / 3 and tab.is_disabled("Fit it for me")
-  expect score(tab, :late) + score(tab, :missed) <= 50 and not drawn_cut_outs(tab).is_empty()
-  expect_homes_judged(tab, Plan(1))
-  tab.click("Undo")
-  expect drawn_points(tab, ".outline") == before and tab.is_disabled("Undo")
-  expect drawn_cut_outs(tab).is_empty()
-}
-
 // This is where the first 24 moves of a fit take Everbridge's boundary.
 fn fitted_zone() -> Zone {
   places = [
@@ -196,55 +182,6 @@ test "a cut-out that only does harm is removed, as its words and its preview say
   expect shown.words == "Remove cut-out 1" and shown.preview == zone.cut_outs[0].outline
   expect shown.arrow[1] == shown.preview[0]
   expect drawn_cut_outs(tab).is_empty() and score(tab, :missed) == 25
-}
-
-test "a fit leans the way that's favored" {
-  set_time_limit(120s)
-  (choice, rare, common) =
-    each(("Punctuality", Verdict.late, Verdict.missed), ("Reach", Verdict.missed, Verdict.late))
-  tab = open_with_suggestions()
-  tab.click(choice)
-  fit_to_the_end(tab)
-  expect 2 * score(tab, rare) < score(tab, common)
-}
-
-test "fitting stops when it's told to, or when the plan is changed under it" {
-  interruption = each("Stop fitting", "Undo", "Reach", "Close Cedar Bridge")
-  tab = open_with_suggestions()
-  tab.click("Fit it for me")
-  wait(150ms)
-  tab.click(interruption)
-  stopped_at = drawn_points(tab, ".outline")
-  wait(2s)
-  expect drawn_points(tab, ".outline") == stopped_at and tab.is_enabled("Fit it for me")
-}
-
-test "taking hold of a handle stops the fitting" {
-  tab = open_with_suggestions()
-  tab.click("Fit it for me")
-  wait(150ms)
-  pull(tab, "Handle 7", Point { x: 18_000, y: 25_000 })
-  tab.pointer_up()
-  dropped = drawn_points(tab, ".outline")
-  wait(2s)
-  expect drawn_points(tab, ".outline") == dropped and tab.is_visible("Fit it for me")
-}
-
-test "a fit that's stopped and begun again makes two steps to undo" {
-  tab = open_with_suggestions()
-  var outlines = List<List<Point>>()
-  for _ in 0..2 {
-    outlines.push(drawn_points(tab, ".outline"))
-    tab.press_in("Fit it for me", "enter")
-    wait(150ms)
-    tab.press_in("Stop fitting", "enter")
-    wait(1s)
-  }
-
-  for outline in reverse outlines {
-    tab.press("ctrl+z")
-    expect drawn_points(tab, ".outline") == outline
-  }
 }
 
 test "a preview doesn't outlast a visit to another panel" {

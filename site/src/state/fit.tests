@@ -1,9 +1,13 @@
+// Fit it for me: what it comes to, what it outlasts and what stops it.
 import json
 import test_tabs { BrowserTab, becomes_true, css, open_tab, wait }
 import ../rules/boundary { Boundary }
 import ../rules/plan { Plan }
-import ../testing/reading { drawn_points, saved_plan, scores }
-import ../testing/steps { download, open_with, show_export, slide }
+import ../rules/survey { Verdict }
+import ../testing/judging { expect_homes_judged, expect_tabs_agree }
+import ../testing/reading { drawn_cut_outs, drawn_points, handle_place, saved_plan, score, scores }
+import ../testing/steps { download, fit_to_the_end, open_with, pull, show_export, slide }
+import ../rules/geometry { Point }
 
 with test_tabs
 
@@ -11,6 +15,32 @@ const still_fitting = "The zone is still being fitted."
 const cut_short = "The fit stopped before it was done."
 
 fn says_fitted(tab: BrowserTab) -> Bool { tab.count(css(".toast"), showing: "Fitted in") > 0 }
+
+test "fitting mends most mistakes, and is undone in one step" {
+  set_time_limit(120s)
+  tab = open_tab("/")
+  wait(1s)
+  before = drawn_points(tab, ".outline")
+  mistakes = score(tab, :late) + score(tab, :missed)
+  fit_to_the_end(tab)
+  expect score(tab, :late) + score(tab, :missed) < mistakes / 3 and tab.is_disabled("Fit it for me")
+  expect score(tab, :late) + score(tab, :missed) <= 50 and not drawn_cut_outs(tab).is_empty()
+  expect_homes_judged(tab, Plan(1))
+  tab.click("Undo")
+  expect drawn_points(tab, ".outline") == before and tab.is_disabled("Undo")
+  expect drawn_cut_outs(tab).is_empty()
+}
+
+test "a fit leans the way that's favored" {
+  set_time_limit(120s)
+  (choice, rare, common) =
+    each(("Punctuality", Verdict.late, Verdict.missed), ("Reach", Verdict.missed, Verdict.late))
+  tab = open_tab("/")
+  wait(1s)
+  tab.click(choice)
+  fit_to_the_end(tab)
+  expect 2 * score(tab, rare) < score(tab, common)
+}
 
 // It's a move or two in.
 fn start_fit(tab: BrowserTab) {
@@ -63,16 +93,6 @@ test "the export's settings can be changed during a fit, which ends where it wou
   expect download(tab).body == file
 }
 
-test "closing a bridge stops a fit, and the page says so" {
-  tab = open_tab("/")
-  start_fit(tab)
-  tab.click("Close Cedar Bridge")
-  stopped_at = drawn_points(tab, ".outline")
-  wait(2s)
-  expect tab.is_visible(cut_short) and not says_fitted(tab)
-  expect drawn_points(tab, ".outline") == stopped_at and tab.count("Open Cedar Bridge") == 1
-}
-
 type Interlude =
   | places
   | limit_by_key
@@ -87,6 +107,7 @@ type Interlude =
   | kitchen
   | handle_by_key
   | handle_clicked
+  | handle_dragged
   | undo
   | circle
   | new_town
@@ -131,10 +152,19 @@ fn act_out(tab: BrowserTab, interlude: Interlude) -> (Int, Int)? {
     }
     :promise => tab.press_in("Longest ride, in minutes", "right")
     :favor => tab.click("Reach")
-    :bridge => tab.click("Close Cedar Bridge")
+    :bridge => {
+      tab.click("Close Cedar Bridge")
+      expect saved_plan(tab).closed_bridges == ["Cedar Bridge"]
+    }
     :kitchen => tab.press_in("Kitchen A", "up")
     :handle_by_key => tab.press_in("Handle 1", "down")
     :handle_clicked => tab.click("Handle 1")
+    :handle_dragged => {
+      before = handle_place(tab, 1)
+      pull(tab, "Handle 1", before.moved(100.0, -1.5))
+      tab.pointer_up()
+      expect handle_place(tab, 1) != before
+    }
     :undo => tab.click("Undo")
     :circle => tab.click("Back to a circle")
     :new_town => tab.click("New town")
@@ -172,6 +202,7 @@ test "whatever happens during a fit, it runs to its end or the page says that it
   start_fit(tab)
   expect tab.is_visible("Stop fitting")
   settings = act_out(tab, interlude)
+  left = (saved_plan(tab), drawn_points(tab, ".outline"))
   expect becomes_true(3s, () => says_fitted(tab) or tab.is_visible(cut_short))
   expect says_fitted(tab) == (settings is not none)
     and says_fitted(tab) != tab.is_visible(cut_short)
@@ -179,6 +210,11 @@ test "whatever happens during a fit, it runs to its end or the page says that it
   if settings is some((limit, places)) {
     expect plan
       == Plan { ..fitted_alone(small_plan()), corner_limit: limit, decimal_places: places }
+  } else {
+    // It makes no more moves, and can be started again.
+    wait(2s)
+    expect (saved_plan(tab), drawn_points(tab, ".outline")) == left
+    expect tab.is_enabled("Fit it for me") and not says_fitted(tab)
   }
 
   // Either way it's over, and isn't spoken of again.
@@ -188,13 +224,45 @@ test "whatever happens during a fit, it runs to its end or the page says that it
   expect saved_plan(tab) == plan and not tab.is_visible(cut_short)
 }
 
-test "a fit that's stopped by its button needs no warning, and leaves no notice" {
+test "a fit that's stopped by its button makes no more moves, and needs no warning" {
   tab = open_tab("/")
   start_fit(tab)
   tab.click("Stop fitting")
+  stopped_at = drawn_points(tab, ".outline")
+  wait(2s)
+  expect drawn_points(tab, ".outline") == stopped_at and tab.is_enabled("Fit it for me")
   show_export(tab)
   expect tab.count(css(".toast")) == 0 and not tab.is_visible(still_fitting)
   tab.reload()
   wait(1s)
   expect tab.count(css(".toast")) == 0
+}
+
+test "a fit that's stopped and begun again makes two steps to undo" {
+  tab = open_tab("/")
+  wait(1s)
+  var outlines = List<List<Point>>()
+  for _ in 0..2 {
+    outlines.push(drawn_points(tab, ".outline"))
+    tab.press_in("Fit it for me", "enter")
+    wait(150ms)
+    tab.press_in("Stop fitting", "enter")
+    wait(1s)
+  }
+
+  for outline in reverse outlines {
+    tab.press("ctrl+z")
+    expect drawn_points(tab, ".outline") == outline
+  }
+}
+
+test "a fit stops when a second tab changes the plan, and doesn't overwrite the change" {
+  (first, second) = (open_tab("/"), open_tab("/"))
+  first.click("Fit it for me")
+  wait(150ms)
+  expect first.is_visible("Stop fitting")
+  second.click("New town")
+  wait(2s)
+  plan = expect_tabs_agree(first, second)
+  expect plan.seed != 1 and plan == Plan(plan.seed) and first.is_visible("Fit it for me")
 }

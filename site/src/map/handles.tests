@@ -7,7 +7,7 @@ import ../testing/plans { five_cut_out_homes, place_of, plan_cut_at }
 import ../testing/reading {
   drawn_cut_outs, drawn_points, drawn_rings, handle_place, saved_plan, scores,
 }
-import ../testing/steps { choose_home, click_at, open_with, point_to, pull }
+import ../testing/steps { open_with, point_to, pull }
 
 with test_tabs
 
@@ -345,16 +345,4 @@ test "of any two presses in a row, only two clicks on a handle remove one" {
       expect saved_plan(tab) == plan
     }
   }
-}
-
-test "the handles let a listed home's ride show through, until one of them is chosen" {
-  tab = open_tab("/")
-  choose_home(tab, "75 Glover Lane")
-  expect tab.count(css(".see-through")) == tab.count(css(".handle, .adder"))
-  tab.click("Handle 1")
-  expect tab.count(css(".see-through")) == 0 and tab.count(css(".route")) == 1
-
-  // A home that can be clicked is in view already.
-  click_at(tab, place_of("42 Mason Lane"))
-  expect tab.count(css(".see-through")) == 0 and tab.is_visible("Cut out here")
 }

@@ -2,12 +2,9 @@ import test_tabs { BoundingBox, BrowserTab, css, open_tab, wait }
 import ../rules/boundary { Boundary }
 import ../rules/geometry { Point }
 import ../rules/plan { Plan }
-import ../testing/model { expected_seconds }
-import ../testing/plans { place_of, plan_cut_at }
-import ../testing/reading { handle_place }
-import ../testing/steps { choose_home, open_with, point_to }
-import ../town/builder
-import ../town/town { Home }
+import ../testing/plans { plan_cut_at }
+import ../testing/reading { encloses, handle_place }
+import ../testing/steps { choose_home, open_sized }
 
 with test_tabs
 
@@ -70,25 +67,11 @@ fn plan_at_the_edges() -> Plan {
   ])
 }
 
-// It has a touch screen if it's the size of a phone, which makes the top bar's buttons larger.
-fn open_sized(plan: Plan, width: Int, height: Int) -> BrowserTab {
-  tab = open_with(plan, has_touch_screen: min(width, height) < 500)
-  tab.resize(width, height)
-  tab
-}
-
 fn pin_a_ride(tab: BrowserTab) {
   tab.press_in("Homes", "enter")
   wait(1s)
   tab.press_in(tab.texts(css(".home-table .address"))[0], "enter")
   wait(1s)
-}
-
-fn encloses(outer: BoundingBox, inner: BoundingBox) -> Bool {
-  outer.x <= inner.x
-    and outer.y <= inner.y
-    and inner.x + inner.width <= outer.x + outer.width
-    and inner.y + inner.height <= outer.y + outer.height
 }
 
 test "at any size, all of the map is clear of other buttons, with room for a handle at its edge" {
@@ -251,121 +234,5 @@ test "a cut-out's handles leave gaps between them, and each can be taken hold of
     expect tab.attribute(css(".handle.chosen"), "aria-label") == "Handle {index + 1} of cut-out 1"
     tab.pointer_up()
     wait(1s)
-  }
-}
-
-// The home, its route and its kitchen are all in the frame, and clear of the card.
-fn expect_ride_in_view(tab: BrowserTab) {
-  (frame, card) = (tab.bounding_box(css(".frame")), tab.bounding_box(css(".ride-card")))
-  var parts = tab.bounding_boxes(css(".target, .route"))
-  if tab.texts(css(".ride-card p"))[1].cut_text("from kitchen ").1 is some(letter) {
-    parts.push(tab.bounding_box("Kitchen {letter}"))
-  }
-
-  expect not parts.is_empty()
-  for part in parts { expect encloses(frame, part) and not part.overlaps(card) }
-}
-
-test "on a phone, a home that's chosen from the list is seen with its ride and its card" {
-  tab = open_sized(Plan(1), 390, 800)
-  tab.tap("Homes")
-  tab.type("Search for an address", "75 Glover Lane")
-  wait(1s)
-  tab.tap("75 Glover Lane")
-  wait(1s)
-  expect_ride_in_view(tab)
-  expect tab.texts(css(".ride-card h2, .ride-card p")) == [
-    "75 Glover Lane",
-    "Included but slow",
-    "5:51 from kitchen B",
-    "1.55 km by road, 1.07 km in a straight line",
-  ]
-  tab.tap("Cut out here")
-  expect tab.count(css(".cut-out")) == 1
-}
-
-test "in a small window, each of the listed homes is seen with its ride" {
-  set_time_limit(5m)
-  (width, height) = each((390, 664), (320, 568), (800, 360))
-  tab = open_sized(Plan(1), width, height)
-  tab.press_in("Homes", "enter")
-  wait(1s)
-  tab.focus(tab.texts(css(".home-table .address"))[0])
-  var seen = Set<Text>()
-  for _ in 0..310 {
-    tab.press("enter")
-    expect_ride_in_view(tab)
-    seen.add(tab.texts(css(".ride-card h2"))[0])
-    tab.press("tab")
-  }
-
-  expect seen.size == 310
-}
-
-// The homes that are furthest toward each corner of the map, and one that has no route.
-fn far_homes(plan: Plan) -> List<Home> {
-  homes = builder.build(plan.seed).homes
-  corners = [(1, 1), (1, -1), (-1, 1), (-1, -1)].filter_map(
-    ((across, down)) => homes.max_by(home => across * home.place.x + down * home.place.y)
-  )
-  corners + [homes[expected_seconds(plan).find_last(none) else panic("all have a route")]]
-}
-
-// All that the card says is in the window, and the map is where it was.
-fn expect_card_shown(tab: BrowserTab, sheet: BoundingBox) {
-  card = tab.bounding_box(css(".ride-card"))
-  expect encloses(tab.bounding_box(css(".app")), card)
-  expect tab.bounding_boxes(css(".ride-card h2, .ride-card p")).all(line => encloses(card, line))
-  expect not tab.overflows_horizontally(css(".ride-card"))
-  expect tab.bounding_box(css(".sheet")) == sheet
-}
-
-test "at any size, no card hides its ride or shifts the map, however its home was chosen" {
-  set_time_limit(5m)
-  (width, height) = each(
-    (320, 360),
-    (361, 360),
-    (568, 360),
-    (1400, 360),
-    (320, 1000),
-    (820, 821),
-    (821, 1200),
-    (1024, 768),
-    (1400, 900),
-  )
-
-  // With one kitchen, some rides cross the whole town. The zone's handles cover none of these
-  // homes.
-  boundary = Boundary.circle(Point { x: 18_000, y: 13_500 }, 200.0, 3) else panic("it fits")
-  plan = Plan { ..Plan(1), boundary, kitchens: Plan(1).kitchens[1..] }
-  tab = open_sized(plan, width, height)
-  sheet = tab.bounding_box(css(".sheet"))
-  for home in far_homes(plan) {
-    point_to(tab, home.place)
-    expect tab.texts(css(".ride-card h2")) == [home.address]
-    expect_card_shown(tab, sheet)
-    expect_ride_in_view(tab)
-    tab.pointer_down()
-    tab.pointer_up()
-    tab.hover("Undo")
-
-    // A click is at a whole pixel, which on a small map can be nearer to the home next door.
-    clicked = place_of(tab.texts(css(".ride-card h2"))[0])
-    expect clicked.meters_to(home.place) <= 3.0 * 4000.0 / sheet.width
-    expect_card_shown(tab, sheet)
-    expect_ride_in_view(tab)
-    tab.press("escape")
-  }
-
-  // The list's choice is shown even if the map was zoomed in, with the mouse left on another home.
-  for home in far_homes(plan) {
-    tab.press_in("Zoom in", "enter")
-    wait(1s)
-    point_to(tab, place_of("42 Mason Lane"))
-    choose_home(tab, home.address)
-    wait(1s)
-    expect tab.texts(css(".ride-card h2")) == [home.address]
-    expect_card_shown(tab, sheet)
-    expect_ride_in_view(tab)
   }
 }

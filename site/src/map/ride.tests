@@ -1,10 +1,12 @@
-import test_tabs { BrowserTab, css, open_tab }
+import test_tabs { BoundingBox, BrowserTab, css, open_tab, wait }
+import ../rules/boundary { Boundary }
 import ../rules/geometry { Point }
 import ../rules/plan { Plan, Seed }
 import ../testing/judging { expected_verdicts }
 import ../testing/model { expected_seconds, ride_text }
-import ../testing/reading { drawn_points, scores }
-import ../testing/steps { choose_home, click_at, point_to }
+import ../testing/plans { place_of }
+import ../testing/reading { drawn_points, encloses, scores }
+import ../testing/steps { choose_home, click_at, open_sized, point_to }
 import ../town/builder
 
 with test_tabs
@@ -73,7 +75,7 @@ test "a click pins a home until it's closed, and panning pins nothing" {
   expect tab.count(css(".ride-card")) == 0
 
   tab.click("Zoom in")
-  test_tabs.wait(1s)
+  wait(1s)
   point_to(tab, home.place)
   tab.pointer_down()
   point_to(tab, home.place.moved(100.0, 0.0))
@@ -121,4 +123,132 @@ test "in any town, no card gives a road that's shorter than the straight line" (
       card.words().list().filter_map(word => word.to_float()) else panic("a card has two distances")
     expect by_road >= straight
   }
+}
+
+// The home, its route and its kitchen are all in the frame, and clear of the card.
+fn expect_ride_in_view(tab: BrowserTab) {
+  (frame, card) = (tab.bounding_box(css(".frame")), tab.bounding_box(css(".ride-card")))
+  var parts = tab.bounding_boxes(css(".target, .route"))
+  if tab.texts(css(".ride-card p"))[1].cut_text("from kitchen ").1 is some(letter) {
+    parts.push(tab.bounding_box("Kitchen {letter}"))
+  }
+
+  expect not parts.is_empty()
+  for part in parts { expect encloses(frame, part) and not part.overlaps(card) }
+}
+
+test "on a phone, a home that's chosen from the list is seen with its ride and its card" {
+  tab = open_sized(Plan(1), 390, 800)
+  tab.tap("Homes")
+  tab.type("Search for an address", "75 Glover Lane")
+  wait(1s)
+  tab.tap("75 Glover Lane")
+  wait(1s)
+  expect_ride_in_view(tab)
+  expect tab.texts(css(".ride-card h2, .ride-card p")) == [
+    "75 Glover Lane",
+    "Included but slow",
+    "5:51 from kitchen B",
+    "1.55 km by road, 1.07 km in a straight line",
+  ]
+  tab.tap("Cut out here")
+  expect tab.count(css(".cut-out")) == 1
+}
+
+test "in a small window, each of the listed homes is seen with its ride" {
+  set_time_limit(5m)
+  (width, height) = each((390, 664), (320, 568), (800, 360))
+  tab = open_sized(Plan(1), width, height)
+  tab.press_in("Homes", "enter")
+  wait(1s)
+  tab.focus(tab.texts(css(".home-table .address"))[0])
+  var seen = Set<Text>()
+  for _ in 0..310 {
+    tab.press("enter")
+    expect_ride_in_view(tab)
+    seen.add(tab.texts(css(".ride-card h2"))[0])
+    tab.press("tab")
+  }
+
+  expect seen.size == 310
+}
+
+// The homes that are furthest toward each corner of the map, and one that has no route.
+fn far_homes(plan: Plan) -> List<Home> {
+  homes = builder.build(plan.seed).homes
+  corners = [(1, 1), (1, -1), (-1, 1), (-1, -1)].filter_map(
+    ((across, down)) => homes.max_by(home => across * home.place.x + down * home.place.y)
+  )
+  corners + [homes[expected_seconds(plan).find_last(none) else panic("all have a route")]]
+}
+
+// All that the card says is in the window, and the map is where it was.
+fn expect_card_shown(tab: BrowserTab, sheet: BoundingBox) {
+  card = tab.bounding_box(css(".ride-card"))
+  expect encloses(tab.bounding_box(css(".app")), card)
+  expect tab.bounding_boxes(css(".ride-card h2, .ride-card p")).all(line => encloses(card, line))
+  expect not tab.overflows_horizontally(css(".ride-card"))
+  expect tab.bounding_box(css(".sheet")) == sheet
+}
+
+test "at any size, no card hides its ride or shifts the map, however its home was chosen" {
+  set_time_limit(5m)
+  (width, height) = each(
+    (320, 360),
+    (361, 360),
+    (568, 360),
+    (1400, 360),
+    (320, 1000),
+    (820, 821),
+    (821, 1200),
+    (1024, 768),
+    (1400, 900),
+  )
+
+  // With one kitchen, some rides cross the whole town. The zone's handles cover none of these
+  // homes.
+  boundary = Boundary.circle(Point { x: 18_000, y: 13_500 }, 200.0, 3) else panic("it fits")
+  plan = Plan { ..Plan(1), boundary, kitchens: Plan(1).kitchens[1..] }
+  tab = open_sized(plan, width, height)
+  sheet = tab.bounding_box(css(".sheet"))
+  for home in far_homes(plan) {
+    point_to(tab, home.place)
+    expect tab.texts(css(".ride-card h2")) == [home.address]
+    expect_card_shown(tab, sheet)
+    expect_ride_in_view(tab)
+    tab.pointer_down()
+    tab.pointer_up()
+    tab.hover("Undo")
+
+    // A click is at a whole pixel, which on a small map can be nearer to the home next door.
+    clicked = place_of(tab.texts(css(".ride-card h2"))[0])
+    expect clicked.meters_to(home.place) <= 3.0 * 4000.0 / sheet.width
+    expect_card_shown(tab, sheet)
+    expect_ride_in_view(tab)
+    tab.press("escape")
+  }
+
+  // The list's choice is shown even if the map was zoomed in, with the mouse left on another home.
+  for home in far_homes(plan) {
+    tab.press_in("Zoom in", "enter")
+    wait(1s)
+    point_to(tab, place_of("42 Mason Lane"))
+    choose_home(tab, home.address)
+    wait(1s)
+    expect tab.texts(css(".ride-card h2")) == [home.address]
+    expect_card_shown(tab, sheet)
+    expect_ride_in_view(tab)
+  }
+}
+
+test "the handles let a listed home's ride show through, until one of them is chosen" {
+  tab = open_tab("/")
+  choose_home(tab, "75 Glover Lane")
+  expect tab.count(css(".see-through")) == tab.count(css(".handle, .adder"))
+  tab.click("Handle 1")
+  expect tab.count(css(".see-through")) == 0 and tab.count(css(".route")) == 1
+
+  // A home that can be clicked is in view already.
+  click_at(tab, place_of("42 Mason Lane"))
+  expect tab.count(css(".see-through")) == 0 and tab.is_visible("Cut out here")
 }

@@ -2,12 +2,12 @@
 import json
 import test_tabs { BrowserTab, becomes_true, css, open_tab, wait }
 import ../rules/boundary { Boundary }
+import ../rules/geometry { Point }
 import ../rules/plan { Plan }
 import ../rules/survey { Verdict }
 import ../testing/judging { expect_homes_judged, expect_tabs_agree }
 import ../testing/reading { drawn_cut_outs, drawn_points, handle_place, saved_plan, score, scores }
 import ../testing/steps { download, fit_to_the_end, open_with, pull, show_export, slide }
-import ../rules/geometry { Point }
 
 with test_tabs
 

@@ -1,6 +1,6 @@
 // Ways to read back what the page shows and stores.
 import json
-import test_tabs { BrowserTab, css, wait }
+import test_tabs { BoundingBox, BrowserTab, css, wait }
 import ../rules/geometry { Point }
 import ../rules/plan { Plan }
 import ../rules/survey { Verdict }
@@ -95,4 +95,11 @@ pub fn saved_plan(tab: BrowserTab) -> Plan { json.decode<Plan>(tab.stored(:local
 // The number of decimal places that the Export tab shows as chosen.
 pub fn chosen_places(tab: BrowserTab) -> List<Text> {
   tab.texts(css(".segmented [aria-pressed=true]"))
+}
+
+pub fn encloses(outer: BoundingBox, inner: BoundingBox) -> Bool {
+  outer.x <= inner.x
+    and outer.y <= inner.y
+    and inner.x + inner.width <= outer.x + outer.width
+    and inner.y + inner.height <= outer.y + outer.height
 }

@@ -13,6 +13,13 @@ pub fn open_with(plan: Plan, browser: Str = "tab", has_touch_screen: Bool = fals
   tab
 }
 
+// It has a touch screen if it's the size of a phone, which makes the top bar's buttons larger.
+pub fn open_sized(plan: Plan, width: Int, height: Int) -> BrowserTab {
+  tab = open_with(plan, has_touch_screen: min(width, height) < 500)
+  tab.resize(width, height)
+  tab
+}
+
 // Moves the pointer to a point of the map, however that's zoomed.
 pub fn point_to(tab: BrowserTab, point: Point) {
   sheet = tab.bounding_box(css(".sheet"))

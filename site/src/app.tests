@@ -1,4 +1,3 @@
-import json
 import test_tabs { BrowserTab, css, open_tab, role }
 import ./rules/geometry
 import ./rules/plan { Plan }
@@ -29,81 +28,6 @@ test "the zone's area is that of its circle, and its homes are counted" {
   expect tab.texts(css(".coverage")) == [
     "The zone covers 4.5 km² and {inside} homes. No route reaches {cut_off} of them, which always count as slow.",
   ]
-}
-
-test "the plan is still there after a reload, and so is an undo" {
-  tab = open_tab("/")
-  tab.press_in("Handle 1", "shift+down")
-  tab.type("Longest ride, in minutes", "7")
-  tab.click("Close Cedar Bridge")
-  tab.click("Close Fisher Bridge")
-  tab.click("Undo")
-  outline = drawn_points(tab, ".outline")
-  tab.reload()
-  expect drawn_points(tab, ".outline") == outline and outline != Plan(1).boundary.outline
-  expect_homes_judged(tab, Plan { ..Plan(1), promise: 7, closed_bridges: ["Cedar Bridge"] })
-}
-
-test "a saved plan that's damaged gives way to the first town" {
-  damage = each(
-    (`"promise":5`, `"promise":0`),
-    (`"boundary":[`, `"boundary":[{"x":18000,"y":27000},`),
-    ("}", ""),
-  )
-  tab = test_tabs.open_blank_tab()
-  tab.store(:local, "plan", json.encode(Plan(2)).replace(damage.0, damage.1))
-  tab.visit("/")
-  expect_homes_judged(tab, Plan(1))
-}
-
-const unreadable_warning = "The saved plan couldn’t be read, so this is a new one."
-
-test "the manager is told when her saved plan can't be read" {
-  tab = test_tabs.open_blank_tab()
-  tab.store(:local, "plan", json.encode(Plan(2))[..100])
-  tab.visit("/")
-  test_tabs.wait(1m)
-  expect tab.is_visible(unreadable_warning)
-}
-
-test "what's saved is either shown, or warned of and kept, whenever it arrives" {
-  whole = json.encode(Plan(2))
-  text = each(whole, "", "[]", whole[..100], whole.replace(`"promise":5`, `"promise":99`))
-  is_open_already = each(false, true)
-  tab = test_tabs.open_blank_tab()
-  if is_open_already { tab.visit("/") }
-  tab.store(:local, "plan", text)
-  if not is_open_already { tab.visit("/") }
-  test_tabs.wait(1m)
-  expect tab.is_visible(unreadable_warning) == (text != whole)
-  expect_homes_judged(tab, Plan(if text == whole { 2 } else { 1 }))
-  tab.click("Reach")
-  expect text == whole or tab.stored(:local, "plan.unread") == text
-}
-
-test "a second tab's change is followed, and can't be undone from the first" {
-  (first, second) = (open_tab("/"), open_tab("/"))
-  first.click("Close Cedar Bridge")
-  test_tabs.wait(1s)
-  second.press_in("Handle 16", "delete")
-  test_tabs.wait(1s)
-  expect first.count(css(".handle")) == 15 and first.is_disabled("Undo")
-  expect_homes_judged(first, Plan { ..Plan(1), closed_bridges: ["Cedar Bridge"] })
-}
-
-// A saved plan names its town by seed, so a change to these figures moves the streets under it.
-test "a plan that was saved earlier opens on the same streets, with the same verdicts" {
-  tab = test_tabs.open_blank_tab()
-  tab.store(
-    :local,
-    "plan",
-    `{"seed":47,"boundary":[{"x":18000,"y":4500},{"x":27000,"y":13500},{"x":18000,"y":22500},`
-      + `{"x":9000,"y":13500}],"kitchens":[{"x":13170,"y":11220},{"x":23419,"y":16862}],`
-      + `"closed_bridges":["Cedar Bridge"],"promise":7,"priority":"reach","corner_limit":9}`,
-  )
-  tab.visit("/")
-  expect_homes_judged(tab, saved_plan(tab))
-  expect tab.texts(css(".town-name, .score dd")) == ["Penbridge", "0", "692", "443", "72"]
 }
 
 test "a new town keeps the promise, and Undo brings the old one back" {

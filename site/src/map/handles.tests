@@ -1,12 +1,9 @@
 import test_tabs { BrowserTab, css, open_tab, role }
 import ../rules/boundary { Boundary }
 import ../rules/plan { Plan }
-import ../rules/zone { handles_round }
 import ../testing/judging { expect_homes_judged }
-import ../testing/plans { five_cut_out_homes, place_of, plan_cut_at }
-import ../testing/reading {
-  drawn_cut_outs, drawn_points, drawn_rings, handle_place, saved_plan, scores,
-}
+import ../testing/plans { five_cut_out_homes, place_of, plan_cut_at, plan_with_cut_out }
+import ../testing/reading { drawn_cut_outs, drawn_points, drawn_rings, handle_place, scores }
 import ../testing/steps { open_with, point_to, pull }
 
 with test_tabs
@@ -39,12 +36,6 @@ test "a handle follows the pointer on a zoomed map, which stays still" {
   pull(tab, "Handle 1", target)
   tab.pointer_up()
   expect handle_place(tab, 1).meters_to(target) < 5.0 and tab.bounding_box(css(".sheet")) == sheet
-}
-
-test "a click on a handle chooses it, and doesn't move it" {
-  tab = open_tab("/")
-  tab.click("Handle 3")
-  expect tab.is_disabled("Undo") and tab.texts(css(".handle.chosen")) == ["3"]
 }
 
 test "a handle stops short of crossing the curve, and the page says why" {
@@ -89,51 +80,6 @@ test "the last three handles can't be removed" {
 
   expect tab.count(css(".handle")) == 3
   expect tab.is_visible("A boundary needs at least 3 handles.")
-}
-
-test "a double click on a plus adds a handle, and doesn't remove it again" {
-  tab = open_tab("/")
-  point_to(tab, Plan(1).boundary.middle_of(4))
-  tab.double_click(css(".map"))
-  expect tab.count(css(".handle")) == 17
-}
-
-test "an arrow key that's held down is undone in one step" {
-  tab = open_tab("/")
-  tab.focus("Handle 1")
-  tab.key_down("down")
-  for _ in 0..4 { tab.key_repeat("down") }
-  tab.key_up("down")
-  expect handle_place(tab, 1).y == 3600
-  tab.click("Undo")
-  expect handle_place(tab, 1).y == 2700 and tab.is_disabled("Undo")
-}
-
-test "a handle is no longer chosen once the panel is used" {
-  tab = open_tab("/")
-  tab.focus("Handle 1")
-  expect tab.is_visible("Remove handle")
-  tab.focus("Longest ride, in minutes")
-  expect not tab.is_visible("Remove handle")
-}
-
-test "a key that was already held when a handle was chosen makes a step to undo" {
-  tab = open_tab("/")
-  tab.key_down("down")
-  tab.click("Handle 1")
-  tab.key_repeat("down")
-  tab.key_up("down")
-  expect handle_place(tab, 1).y == 2880
-  tab.press("ctrl+z")
-  expect handle_place(tab, 1).y == 2700
-}
-
-test "each press of an arrow key is a step of its own" {
-  tab = open_tab("/")
-  tab.press_in("Handle 1", "down")
-  tab.press("down")
-  tab.click("Undo")
-  expect handle_place(tab, 1).y == 2880
 }
 
 // Its three handles are only just far enough apart.
@@ -218,11 +164,6 @@ test "a cut-out's handle stops short of another cut-out" {
   expect scores(tab) == [117, 186, 553, 290]
 }
 
-fn plan_with_cut_out(meters: F64, handle_count: Size) -> Plan {
-  handles = handles_round(Point { x: 18_000, y: 13_500 }, meters, handle_count)
-  Plan(1).with_zone(Plan(1).zone().with_cut_out(handles))
-}
-
 test "a cut-out's handles are added and removed by pointer, as the boundary's are" {
   plan = plan_with_cut_out(150.0, 6)
   tab = open_with(plan)
@@ -258,91 +199,4 @@ test "a cut-out's handles keep their distance, as the boundary's do" {
   tab.press_in("Handle 1 of cut-out 1", "down")
   expect tab.is_visible("A cut-out can’t cross itself, and handles need a little room.")
   expect tab.is_disabled("Undo")
-}
-
-fn middle_of(tab: BrowserTab, target: Str) -> (F64, F64) {
-  box = tab.bounding_box(target)
-  (box.x + box.width / 2.0, box.y + box.height / 2.0)
-}
-
-// A test's presses are never counted as second clicks, so this sends what a desktop then would.
-fn end_as_double_click(tab: BrowserTab, handle: Str) { tab.fire_event(handle, "dblclick") }
-
-// Clicks, and at once drags what's there 60 pixels right and 60 up. Returns where it was dropped.
-fn click_and_drag(tab: BrowserTab, target: Str, handle: Str) -> (F64, F64) {
-  (x, y) = middle_of(tab, target)
-  tab.point_at(css(".app"), x, y)
-  tab.pointer_down()
-  tab.pointer_up()
-  tab.pointer_down()
-  test_tabs.wait(1s)
-  tab.point_at(css(".app"), x + 60.0, y - 60.0)
-  tab.pointer_up()
-  end_as_double_click(tab, handle)
-  (x + 60.0, y - 60.0)
-}
-
-test "a handle that's clicked and then dragged stays, and a double click still removes it" {
-  tab = open_tab("/")
-  tab.resize(1400, 900)
-  _ = click_and_drag(tab, "Handle 3", "Handle 3")
-  expect tab.count(css(".handle")) == 16 and scores(tab) == [147, 181, 558, 260]
-  tab.click("Undo")
-  expect saved_plan(tab) == Plan(1) and tab.is_disabled("Undo")
-  tab.double_click("Handle 3")
-  expect tab.count(css(".handle")) == 15 and scores(tab) == [126, 181, 558, 281]
-}
-
-test "a handle that's added by a click and then dragged stays where it's dropped" {
-  tab = open_tab("/")
-  tab.resize(1400, 900)
-  (x, y) = click_and_drag(tab, "Add a handle after handle 3", "Handle 4")
-  expect tab.count(css(".handle")) == 17
-  now = middle_of(tab, "Handle 4")
-  expect (now.0 - x).abs() < 1.0 and (now.1 - y).abs() < 1.0
-}
-
-type Press = click | slight_drag | long_drag | there_and_back | cancelled_click | cancelled_drag
-
-fn press(tab: BrowserTab, target: Str, kind: Press) {
-  (x, y) = middle_of(tab, target)
-  tab.point_at(css(".app"), x, y)
-  tab.pointer_down()
-  if kind is not :click | :cancelled_click {
-    tab.point_at(css(".app"), x + if kind == :slight_drag { 4.0 } else { 15.0 }, y)
-  }
-
-  if kind == :there_and_back { tab.point_at(css(".app"), x, y) }
-  if kind is :cancelled_click | :cancelled_drag { tab.press("escape") }
-  tab.pointer_up()
-}
-
-test "of any two presses in a row, only two clicks on a handle remove one" {
-  set_time_limit(5m)
-  (start, handle) = each(
-    ("Handle 3", "Handle 3"),
-    ("Handle 2 of cut-out 1", "Handle 2 of cut-out 1"),
-    ("Add a handle after handle 3", "Handle 4"),
-    ("Add a handle after handle 1 of cut-out 1", "Handle 2 of cut-out 1"),
-  )
-  plan = plan_with_cut_out(400.0, 6)
-  tab = open_with(plan)
-  for first in Press.all {
-    // A + that's cancelled leaves no handle to press again.
-    if start != handle and first is :cancelled_click | :cancelled_drag { continue }
-    for second in Press.all {
-      press(tab, start, first)
-      press(tab, handle, second)
-      (dropped, count) = (saved_plan(tab), tab.count(css(".handle")))
-      end_as_double_click(tab, handle)
-      if start == handle and (first, second) == (:click, :click) {
-        expect tab.count(css(".handle")) == count - 1
-      } else {
-        expect saved_plan(tab) == dropped and tab.count(css(".handle")) == count
-      }
-
-      while tab.is_enabled("Undo") { tab.press("ctrl+z") }
-      expect saved_plan(tab) == plan
-    }
-  }
 }

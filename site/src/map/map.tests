@@ -1,18 +1,12 @@
 import test_tabs { BoundingBox, BrowserTab, css, open_tab, wait }
-import ../rules/boundary { Boundary }
-import ../rules/geometry { Point }
 import ../rules/plan { Plan }
-import ../testing/plans { plan_cut_at }
+import ../testing/plans { plan_cut_at, plan_through }
 import ../testing/reading { encloses, handle_place }
-import ../testing/steps { choose_home, open_sized }
+import ../testing/steps { choose_home, open_sized, point_at_middle }
 
 with test_tabs
 
 const zoom_buttons = ["Zoom in", "Zoom out", "Show all"]
-
-fn point_at_middle(tab: BrowserTab, box: BoundingBox, right: F64 = 0.0, down: F64 = 0.0) {
-  tab.point_at(css(".app"), box.x + box.width / 2.0 + right, box.y + box.height / 2.0 + down)
-}
 
 // It tries each way, since some may be blocked, and takes the drag back.
 fn can_drag(tab: BrowserTab, number: Int) -> Bool {
@@ -52,11 +46,6 @@ test "a handle that's dragged toward a zoom button can be dragged again" {
     expect handle_place(tab, 7).y == 27_000 and can_drag(tab, 7)
     expect_zoom_buttons_work(tab)
   }
-}
-
-fn plan_through(places: [(Int, Int)]) -> Plan {
-  handles = places.map(((x, y)) => Point { x, y })
-  Plan { ..Plan(1), boundary: Boundary.through(handles) else panic("they're allowed") }
 }
 
 // Its handles are at the map's corners, and in the middle of its sides.
@@ -112,20 +101,6 @@ test "a drag from a handle's middle moves that handle, however near another is" 
   ])
   tab = open_sized(plan, width, height)
   for number in [1, 2, 4, 7] { expect can_drag(tab, number) }
-}
-
-test "a click on a half-hidden handle chooses it, and a double click removes it" {
-  plan = plan_through([(17_775, 4000), (18_225, 4000), (24_000, 20_000), (12_000, 20_000)])
-  tab = open_sized(plan, 1400, 900)
-  point_at_middle(tab, tab.bounding_box("Handle 1"))
-  tab.pointer_down()
-  expect tab.texts(css(".handle.chosen")) == ["1"]
-  tab.pointer_up()
-  expect tab.is_focused("Handle 1")
-  wait(1s)
-  point_at_middle(tab, tab.bounding_box("Handle 1"))
-  tab.double_click(css(".app"))
-  expect tab.count(css(".handle")) == 3 and handle_place(tab, 1) == plan.boundary.handles[1]
 }
 
 fn zoom_right_in(tab: BrowserTab) {

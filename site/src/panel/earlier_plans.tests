@@ -105,7 +105,7 @@ test "cut-outs are put aside with their plan, and reopened in every tab" {
   }
 }
 
-test "a list that was stored before there were cut-outs still opens, with none" {
+test "a listed plan whose text doesn't mention cut-outs reopens with none" {
   plan = Plan { ..Plan(2), closed_bridges: ["Cedar Bridge"] }
   text = list_text([plan]).replace(`"cut_outs":[],`, "")
   expect not text.contains("cut_outs")

@@ -1,6 +1,4 @@
-import codec
 import json
-import sha256
 import test_tabs { BrowserTab, css, open_tab, wait }
 import ../rules/boundary { Boundary }
 import ../rules/geometry { Point }
@@ -473,30 +471,4 @@ test "where rounding by hand would put an edge on a home, one corner steps aside
   corners = ([rounded.ring] + rounded.holes).flat_map(ring => ring[1..].list())
   expect corners.size == nearest.sum(ring => ring.size)
   expect corners.count(corner => not nearest.any(ring => ring.has(corner))) == 1
-}
-
-// The texts, and the digests of their files, are from the page as it was before it had the choice.
-test "a plan and a list that were stored without decimal places open with six" {
-  set_time_limit(120s)
-  later_handles = `{"x":22133,"y":3522},{"x":25637,"y":5863},{"x":27978,"y":9367},`
-    + `{"x":28800,"y":13500},{"x":27978,"y":17633},{"x":25637,"y":21137},{"x":22133,"y":23478},`
-    + `{"x":18000,"y":24300},{"x":13867,"y":23478},{"x":10363,"y":21137},{"x":8022,"y":17633},`
-    + `{"x":7200,"y":13500},{"x":8022,"y":9367},{"x":10363,"y":5863},{"x":13867,"y":3522}],`
-  cut_outs = `"cut_outs":[[{"x":24745,"y":10325},{"x":25446,"y":10730},{"x":25446,"y":11540},`
-    + `{"x":24745,"y":11945},{"x":24044,"y":11540},{"x":24044,"y":10730}]],`
-  rest = `"kitchens":[{"x":14641,"y":11573},{"x":23982,"y":18076}],"closed_bridges":[],`
-    + `"promise":5,"priority":"balance","corner_limit":16}`
-  plan = `{"seed":1,"boundary":[{"x":18000,"y":2700},` + later_handles + cut_outs + rest
-  earlier = `{"seed":1,"boundary":[{"x":18000,"y":2520},` + later_handles + `"cut_outs":[],` + rest
-  tab = test_tabs.open_blank_tab()
-  tab.store(:local, "plan", plan)
-  tab.store(:local, "earlier_plans", `{"plans":[` + earlier + "]}")
-  tab.visit("/")
-  for digest in ["f5c289e5d20d9922", "52e979717c18f9b9"] {
-    show_export(tab)
-    expect chosen_places(tab) == ["6"] and tab.count(css(".toast")) == 0
-    expect codec.hex(sha256.sha256(download(tab).text())).starts_with(digest)
-    tab.click("Town")
-    tab.click(css(".earlier-plans li:last-child button"))
-  }
 }

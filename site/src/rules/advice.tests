@@ -120,8 +120,10 @@ test "a cut-out that's too small to move off its quick home is removed" {
 
 fn digest(text: Str) -> Text { codec.hex(sha256.sha256(text))[..12] }
 
-// The digests were taken from the program as it was before it had cut-outs.
-test "until it makes a cut-out, a fit has the same moves and files that it always had" {
+// The digests guard the searches against any change to their answers, which the claims would allow.
+// One is of every move that's suggested on the way from the circle to the first cut-out, and the
+// other of that zone's file at each limit. Take new ones only if a search is meant to change.
+test "the moves up to a fit's first cut-out, and that zone's files, match their digests" {
   set_time_limit(120s)
   (seed, priority, move_count, moves_digest, files_digest) = each(
     (1, Priority.balance, 24, "d567addf990c", "4dd653fa37af"),

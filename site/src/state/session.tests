@@ -1,8 +1,39 @@
+// What makes a step to undo.
 import json
 import test_tabs { BrowserTab, css, open_blank_tab, open_tab, wait }
-import ../testing/reading { saved_plan }
+import ../testing/reading { handle_place, saved_plan }
 
 with test_tabs
+
+test "each press of an arrow key is a step of its own" {
+  tab = open_tab("/")
+  tab.press_in("Handle 1", "down")
+  tab.press("down")
+  tab.click("Undo")
+  expect handle_place(tab, 1).y == 2880
+}
+
+test "an arrow key that's held down is undone in one step" {
+  tab = open_tab("/")
+  tab.focus("Handle 1")
+  tab.key_down("down")
+  for _ in 0..4 { tab.key_repeat("down") }
+  tab.key_up("down")
+  expect handle_place(tab, 1).y == 3600
+  tab.click("Undo")
+  expect handle_place(tab, 1).y == 2700 and tab.is_disabled("Undo")
+}
+
+test "a key that was already held when a handle was chosen makes a step to undo" {
+  tab = open_tab("/")
+  tab.key_down("down")
+  tab.click("Handle 1")
+  tab.key_repeat("down")
+  tab.key_up("down")
+  expect handle_place(tab, 1).y == 2880
+  tab.press("ctrl+z")
+  expect handle_place(tab, 1).y == 2700
+}
 
 // What may happen between two repeats of a key.
 type Interlude = nothing | other_handle | bridge | undo | other_tab

@@ -1,7 +1,9 @@
 // Plans and places that several files' tests start from.
 import math { pi }
+import ../rules/boundary { Boundary }
 import ../rules/geometry { Point }
 import ../rules/plan { Plan }
+import ../rules/zone { handles_round }
 import ../town/builder
 
 // Homes in Everbridge's starting zone, with room for a cut-out at every one of them at once.
@@ -28,4 +30,16 @@ pub fn plan_cut_at(addresses: [Text]) -> Plan {
 pub fn plan_cut_through(address: Str) -> Plan {
   zone = Plan(1).zone().with_cut_out_round(place_of(address).moved(90.0, pi / 2.0))
   Plan(1).with_zone(zone else panic("{address} has no room"))
+}
+
+// The starting plan, with a boundary through these places.
+pub fn plan_through(places: [(Int, Int)]) -> Plan {
+  handles = places.map(((x, y)) => Point { x, y })
+  Plan { ..Plan(1), boundary: Boundary.through(handles) else panic("they're allowed") }
+}
+
+// The starting plan, with a round cut-out in the middle of the map.
+pub fn plan_with_cut_out(meters: F64, handle_count: Size) -> Plan {
+  handles = handles_round(Point { x: 18_000, y: 13_500 }, meters, handle_count)
+  Plan(1).with_zone(Plan(1).zone().with_cut_out(handles))
 }

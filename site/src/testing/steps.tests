@@ -1,6 +1,6 @@
 // Ways to work the page.
 import json
-import test_tabs { BrowserTab, TestFile, becomes_true, css, open_blank_tab, wait }
+import test_tabs { BoundingBox, BrowserTab, TestFile, becomes_true, css, open_blank_tab, wait }
 import ../rules/geometry { Point }
 import ../rules/plan { Plan }
 
@@ -18,6 +18,10 @@ pub fn open_sized(plan: Plan, width: Int, height: Int) -> BrowserTab {
   tab = open_with(plan, has_touch_screen: min(width, height) < 500)
   tab.resize(width, height)
   tab
+}
+
+pub fn point_at_middle(tab: BrowserTab, box: BoundingBox, right: F64 = 0.0, down: F64 = 0.0) {
+  tab.point_at(css(".app"), box.x + box.width / 2.0 + right, box.y + box.height / 2.0 + down)
 }
 
 // Moves the pointer to a point of the map, however that's zoomed.

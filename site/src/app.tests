@@ -4,9 +4,9 @@ import ./rules/plan { Plan }
 import ./rules/region { Region }
 import ./testing/judging { expect_homes_judged, expected_verdicts }
 import ./testing/model { expected_seconds }
-import ./testing/plans { five_cut_out_homes, plan_cut_at }
-import ./testing/reading { drawn_cut_outs, drawn_points, saved_plan }
-import ./testing/steps { open_with }
+import ./testing/plans { five_cut_out_homes, plan_cut_at, starting_scores }
+import ./testing/reading { drawn_cut_outs, drawn_points, saved_plan, scores }
+import ./testing/steps { download, first_visit, fit_to_the_end, open_with, show_export }
 
 with test_tabs
 
@@ -28,6 +28,35 @@ test "the zone's area is that of its circle, and its homes are counted" {
   expect tab.texts(css(".coverage")) == [
     "The zone covers 4.5 km² and {inside} homes. No route reaches {cut_off} of them, which always count as slow.",
   ]
+}
+
+// This is the example in README.md.
+test "the circle is fitted, and exported as a polygon that's exact" {
+  set_time_limit(5m)
+  tab = first_visit()
+  expect scores(tab) == starting_scores
+  fit_to_the_end(tab)
+  expect tab.is_visible("Fitted in 30 moves.") and tab.count(css(".cut-out")) == 5
+  expect scores(tab) == [19, 25, 714, 388]
+  expect tab.texts(css(".note.verdict"))[0]
+    .starts_with("No single move or cut-out that was tried is worth making.")
+
+  show_export(tab)
+  expect tab.texts(css(".outcome, .unholed")) == [
+    "With 16 corners, 22 homes change sides: 18 added and 4 dropped.",
+    "3 cut-outs have no hole at this limit.",
+  ]
+  tab.click("Exact with 43 corners")
+  expect tab.texts(css(".outcome, .unholed"))
+    == ["With 43 corners, the polygon includes exactly the same homes as the zone."]
+  expect download(tab).name == "everbridge-delivery-zone.geojson"
+}
+
+test "a new town is welcomed by its name" {
+  tab = first_visit()
+  tab.click("New town")
+  name = tab.texts(css(".town-name"))[0]
+  expect name != "Everbridge" and tab.is_visible("Welcome to {name}. Undo takes you back.")
 }
 
 test "a new town keeps the promise, and Undo brings the old one back" {

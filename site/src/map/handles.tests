@@ -4,7 +4,7 @@ import ../rules/plan { Plan }
 import ../testing/judging { expect_homes_judged }
 import ../testing/plans { five_cut_out_homes, place_of, plan_cut_at, plan_with_cut_out }
 import ../testing/reading { drawn_cut_outs, drawn_points, drawn_rings, handle_place, scores }
-import ../testing/steps { open_with, point_to, pull }
+import ../testing/steps { first_visit, open_with, point_to, pull }
 
 with test_tabs
 
@@ -69,6 +69,24 @@ test "the keys move, add and remove handles" {
   expect tab.count(css(".handle")) == 17 and tab.is_focused("Handle 3")
   tab.press("delete")
   expect tab.count(css(".handle")) == 16
+}
+
+test "Backspace removes one handle, however long it's held" {
+  tab = first_visit()
+  tab.focus("Handle 3")
+  tab.key_down("backspace")
+  for _ in 0..4 { tab.key_repeat("backspace") }
+  tab.key_up("backspace")
+  expect tab.count(css(".handle")) == 15 and scores(tab) == [126, 181, 558, 281]
+}
+
+test "a span offers a plus only while it's long enough" {
+  tab = first_visit()
+  for (handle_count, plus_count) in [(17, 17), (18, 16)] {
+    tab.click("Add a handle after handle 1")
+    expect tab.count(css(".handle")) == handle_count
+    expect tab.count(css(".adder:not(.unused)")) == plus_count
+  }
 }
 
 test "the last three handles can't be removed" {

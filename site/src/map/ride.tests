@@ -4,7 +4,7 @@ import ../rules/geometry { Point }
 import ../rules/plan { Plan, Seed }
 import ../testing/judging { expected_verdicts }
 import ../testing/model { expected_seconds, ride_text }
-import ../testing/plans { place_of }
+import ../testing/plans { place_of, starting_scores }
 import ../testing/reading { drawn_points, encloses, scores }
 import ../testing/steps { choose_home, click_at, open_sized, point_to }
 import ../town/builder
@@ -105,7 +105,7 @@ test "the distance by road goes right up to the home" {
   choose_home(tab, address)
   expect tab.is_visible("{by_road} km by road, {straight} km in a straight line")
   if time is some(shown) { expect tab.texts(css(".ride-card strong")) == [shown] }
-  expect scores(tab) == [129, 181, 558, 278]
+  expect scores(tab) == starting_scores
 }
 
 // Where a kitchen is dropped, in hundreds of units.

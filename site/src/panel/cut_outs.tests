@@ -2,13 +2,13 @@ import test_tabs { BrowserTab, css, open_tab, role, wait }
 import ../rules/geometry { Point }
 import ../rules/plan { Plan }
 import ../testing/judging { expect_homes_judged }
-import ../testing/plans { five_cut_out_homes, place_of, plan_cut_at, plan_cut_through }
+import ../testing/plans {
+  five_cut_out_homes, place_of, plan_cut_at, plan_cut_through, starting_scores,
+}
 import ../testing/reading { drawn_cut_outs, scores }
 import ../testing/steps { choose_home, cut_out_at, open_with, point_to }
 
 with test_tabs
-
-const starting_scores = [129, 181, 558, 278]
 
 fn rows(tab: BrowserTab) -> List<Text> { tab.texts(css(".cut-outs .grow")) }
 

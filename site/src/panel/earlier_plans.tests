@@ -4,7 +4,7 @@ import test_tabs { BrowserTab, becomes_true, css, open_tab, wait }
 import ../rules/plan { Plan }
 import ../rules/shelf
 import ../testing/judging { expect_homes_judged }
-import ../testing/plans { plan_cut_at }
+import ../testing/plans { plan_cut_at, starting_scores }
 import ../testing/reading { chosen_places, drawn_cut_outs, handle_place, saved_plan, score, scores }
 import ../testing/steps {
   choose_home, cut_out_at, download, fit_to_the_end, open_with, show_export,
@@ -91,7 +91,7 @@ test "cut-outs are put aside with their plan, and reopened in every tab" {
   cut_out_at(tab, "42 Mason Lane")
   cut_outs = drawn_cut_outs(tab)
   tab.click("Back to a circle")
-  expect scores(tab) == [129, 181, 558, 278] and tab.count(css(".cut-out")) == 0
+  expect scores(tab) == starting_scores and tab.count(css(".cut-out")) == 0
   cut_out_at(tab, "35 Potter Lane")
   tab.click("New town")
   tab.reload()

@@ -4,11 +4,15 @@ import ../rules/boundary { Boundary }
 import ../rules/geometry { Point }
 import ../rules/plan { Plan }
 import ../testing/model { expected_seconds, is_encircled, is_within, lies_on, ride_text }
-import ../testing/plans { five_cut_out_homes, place_of, plan_cut_at, plan_cut_through }
+import ../testing/plans {
+  five_cut_out_homes, place_of, plan_cut_at, plan_cut_through, starting_scores,
+}
 import ../testing/reading {
   chosen_places, drawn_cut_outs, drawn_points, drawn_rings, listed_homes, saved_plan, scores,
 }
-import ../testing/steps { choose_home, download, fit_to_the_end, open_with, show_export }
+import ../testing/steps {
+  choose_home, cut_out_at, download, first_visit, fit_to_the_end, open_with, show_export,
+}
 import ../town/builder
 
 with test_tabs
@@ -287,6 +291,18 @@ test "five cut-outs are exported at any limit, with the holes that it has corner
   }
 }
 
+test "a limit that leaves a cut-out no hole says so, and gives the polygon's own figures" {
+  tab = first_visit()
+  cut_out_at(tab, "42 Mason Lane")
+  show_export(tab)
+  tab.type("Corner limit", "5")
+  expect tab.texts(css(".outcome, .figures, .unholed")) == [
+    "With 5 corners, 87 homes change sides: 59 added and 28 dropped.",
+    "The polygon includes 141 slow homes, 12 with no route, and misses 170 quick ones.",
+    "1 cut-out has no hole at this limit.",
+  ]
+}
+
 test "the chart and the exact polygon that's offered count the holes' corners and homes" {
   set_time_limit(120s)
   tab = open_export(plan_cut_at(five_cut_out_homes))
@@ -359,7 +375,7 @@ test "choosing five places rounds the corners and nothing else, as one step to u
   expect written_rings(tab) == [["0.00296,0.00389", "0.03039,0.00613", "0.01827,0.03546"]]
   file = download(tab).text()
   expect unspaced(file).contains(`"44AspenStreet","position":[0.013406,0.025306]`)
-  expect scores(tab) == [129, 181, 558, 278]
+  expect scores(tab) == starting_scores
   _ = check_export(tab, Plan { ..Plan(1), corner_limit: 3 })
   tab.click("See or copy the file")
   tab.click("Copy code")

@@ -8,7 +8,7 @@ import ../testing/judging { expect_homes_judged }
 import ../testing/model { is_encircled }
 import ../testing/plans { place_of }
 import ../testing/reading { drawn_cut_outs, drawn_points, handle_place, saved_plan, score }
-import ../testing/steps { open_with }
+import ../testing/steps { first_visit, open_with }
 
 with test_tabs
 
@@ -218,4 +218,16 @@ test "a preview shows only while its row is pointed at, however that ends" {
   tab.store(:local, "plan", json.encode(Plan(2)))
   wait(1s)
   expect tab.count(css(".arrow")) == 3 and tab.count(css(".preview")) == 0
+}
+
+test "each choice under Favor says how it weighs the two mistakes" {
+  tab = first_visit()
+  for (choice, words) in [
+    ("Punctuality", "One slow home is as bad as three missed ones."),
+    ("Balance", "A slow home and a missed one are equally bad."),
+    ("Reach", "One missed home is as bad as three slow ones."),
+  ] {
+    tab.click(choice)
+    expect tab.is_visible(words)
+  }
 }

@@ -5,7 +5,7 @@ import ../rules/plan { Plan, Seed }
 import ../testing/judging { expect_homes_judged, expected_verdicts }
 import ../testing/model { expected_seconds }
 import ../testing/reading { drawn_kitchens, drawn_points, saved_plan }
-import ../testing/steps { open_with, pull }
+import ../testing/steps { first_visit, open_with, pull }
 import ../town/builder
 
 with test_tabs
@@ -41,6 +41,12 @@ test "there are from one to four kitchens" {
   expect_homes_judged(tab, Plan { ..Plan(1), kitchens })
   for letter in ["D", "A", "B"] { tab.click("Remove kitchen {letter}") }
   expect tab.is_disabled("Remove kitchen A") and drawn_kitchens(tab, 1) == [kitchens[1]]
+}
+
+test "only the one-way bridge is marked as one" {
+  tab = first_visit()
+  tab.click("Town")
+  expect tab.texts(css(".bridges .grow", showing: "one-way")) == ["Hawthorn Bridge one-way"]
 }
 
 test "closing the bridges cuts off the far bank, whose included homes count as slow" {

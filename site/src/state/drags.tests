@@ -5,9 +5,11 @@ import test_tabs { BrowserTab, css, open_tab, wait }
 import ../rules/geometry { Point }
 import ../rules/plan { Plan }
 import ../testing/judging { expect_tabs_agree }
-import ../testing/plans { five_cut_out_homes, plan_cut_at }
-import ../testing/reading { drawn_cut_outs, drawn_points, saved_plan }
-import ../testing/steps { open_with, point_along, point_to, pull, slide }
+import ../testing/plans { five_cut_out_homes, plan_cut_at, starting_scores }
+import ../testing/reading { drawn_cut_outs, drawn_points, handle_place, saved_plan, scores }
+import ../testing/steps {
+  first_visit, open_with, point_along, point_at_middle, point_to, pull, slide,
+}
 
 with test_tabs
 
@@ -197,6 +199,49 @@ test "an interrupted touch leaves the promise as it was" {
   tab.cancel_touch()
   wait(1s)
   expect tab.texts(css("output")) == ["5 minutes"] and tab.is_disabled("Undo")
+}
+
+fn leave_and_come_back(tab: BrowserTab) {
+  tab.hide()
+  wait(100ms)
+  tab.show()
+}
+
+test "a drag is cancelled when the window loses the focus" {
+  tab = first_visit()
+  box = tab.bounding_box("Handle 3")
+  point_at_middle(tab, box)
+  tab.pointer_down()
+  point_at_middle(tab, box, right: 60.0, down: -60.0)
+  expect scores(tab) == [147, 181, 558, 260]
+  leave_and_come_back(tab)
+  point_at_middle(tab, box, right: 80.0, down: -70.0)
+  tab.pointer_up()
+  expect scores(tab) == starting_scores and tab.is_disabled("Undo")
+
+  slide(tab, longest_ride, 12)
+  expect tab.value(longest_ride) == "12"
+  leave_and_come_back(tab)
+  point_along(tab, longest_ride, 14)
+  tab.pointer_up()
+  expect tab.value(longest_ride) == "5" and tab.is_disabled("Undo")
+}
+
+test "one finger can hold a handle while another holds a slider, and Escape cancels both" {
+  is_cancelled = each(false, true)
+  tab = open_with(Plan(1), has_touch_screen: true)
+  start = handle_place(tab, 1)
+  tab.finger_down("Handle 1", 12.0, 12.0)
+  tab.finger_down(longest_ride, 200.0, 8.0, finger: 2)
+  tab.finger_move("Handle 1", 12.0, 60.0)
+  expect handle_place(tab, 1) != start and tab.value(longest_ride) != "5"
+  if is_cancelled { tab.press("escape") }
+  tab.finger_up(finger: 2)
+  tab.finger_up()
+  wait(1s)
+  plan = saved_plan(tab)
+  expect (plan.boundary == Plan(1).boundary) == is_cancelled and (plan.promise == 5) == is_cancelled
+  expect plan.boundary.handles[0] == handle_place(tab, 1)
 }
 
 test "a drag is given up when a second tab removes the handle that's held" {

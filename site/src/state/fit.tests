@@ -6,6 +6,7 @@ import ../rules/geometry { Point }
 import ../rules/plan { Plan }
 import ../rules/survey { Verdict }
 import ../testing/judging { expect_homes_judged, expect_tabs_agree }
+import ../testing/plans { starting_scores }
 import ../testing/reading { drawn_cut_outs, drawn_points, handle_place, saved_plan, score, scores }
 import ../testing/steps { download, fit_to_the_end, open_with, pull, show_export, slide }
 
@@ -84,7 +85,7 @@ test "the export's settings can be changed during a fit, which ends where it wou
   }
 
   expect setting_count == 2 and step_count <= 5
-  expect saved_plan(tab) == Plan(1) and scores(tab) == [129, 181, 558, 278]
+  expect saved_plan(tab) == Plan(1) and scores(tab) == starting_scores
 
   for _ in 0..step_count { tab.press("ctrl+shift+z") }
   tab.reload()

@@ -3,7 +3,7 @@ import test_tabs { BrowserTab, css, open_tab, wait }
 import ../rules/plan { Plan }
 import ../testing/plans { plan_through, plan_with_cut_out }
 import ../testing/reading { handle_place, saved_plan, scores }
-import ../testing/steps { open_sized, open_with, point_at_middle, point_to }
+import ../testing/steps { first_visit, open_sized, open_with, point_at_middle, point_to }
 
 with test_tabs
 
@@ -65,8 +65,7 @@ fn click_and_drag(tab: BrowserTab, target: Str, handle: Str) -> (F64, F64) {
 }
 
 test "a handle that's clicked and then dragged stays, and a double click still removes it" {
-  tab = open_tab("/")
-  tab.resize(1400, 900)
+  tab = first_visit()
   _ = click_and_drag(tab, "Handle 3", "Handle 3")
   expect tab.count(css(".handle")) == 16 and scores(tab) == [147, 181, 558, 260]
   tab.click("Undo")
@@ -76,8 +75,7 @@ test "a handle that's clicked and then dragged stays, and a double click still r
 }
 
 test "a handle that's added by a click and then dragged stays where it's dropped" {
-  tab = open_tab("/")
-  tab.resize(1400, 900)
+  tab = first_visit()
   (x, y) = click_and_drag(tab, "Add a handle after handle 3", "Handle 4")
   expect tab.count(css(".handle")) == 17
   now = middle_of(tab, "Handle 4")

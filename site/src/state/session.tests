@@ -1,7 +1,9 @@
 // What makes a step to undo.
 import json
+import math { pi }
 import test_tabs { BrowserTab, css, open_blank_tab, open_tab, wait }
 import ../testing/reading { handle_place, saved_plan }
+import ../testing/steps { first_visit }
 
 with test_tabs
 
@@ -33,6 +35,23 @@ test "a key that was already held when a handle was chosen makes a step to undo"
   expect handle_place(tab, 1).y == 2880
   tab.press("ctrl+z")
   expect handle_place(tab, 1).y == 2700
+}
+
+test "the last 200 changes can be undone, and no more" {
+  set_time_limit(5m)
+  tab = first_visit()
+  start = handle_place(tab, 1)
+  tab.focus("Handle 1")
+  for press in 0..205 {
+    tab.press(if press % 2 == 0 { "down" } else { "up" })
+  }
+
+  for _ in 0..200 {
+    expect tab.is_enabled("Undo")
+    tab.press("ctrl+z")
+  }
+
+  expect tab.is_disabled("Undo") and handle_place(tab, 1) == start.moved(20.0, pi / 2.0)
 }
 
 // What may happen between two repeats of a key.

@@ -6,6 +6,9 @@ import ../rules/plan { Plan }
 import ../rules/zone { handles_round }
 import ../town/builder
 
+// Slow, missed, served and left out, for Everbridge's starting plan.
+pub const starting_scores = [129, 181, 558, 278]
+
 // Homes in Everbridge's starting zone, with room for a cut-out at every one of them at once.
 pub const five_cut_out_homes: List<Text> = [
   "42 Mason Lane", "74 Chestnut Street", "59 Juniper Street", "43 Glover Lane", "35 Potter Lane",

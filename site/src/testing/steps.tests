@@ -1,8 +1,17 @@
 // Ways to work the page.
 import json
-import test_tabs { BoundingBox, BrowserTab, TestFile, becomes_true, css, open_blank_tab, wait }
+import test_tabs {
+  BoundingBox, BrowserTab, TestFile, becomes_true, css, open_blank_tab, open_tab, wait,
+}
 import ../rules/geometry { Point }
 import ../rules/plan { Plan }
+
+// Opens the page with nothing stored, in a window of 1400 by 900.
+pub fn first_visit() -> BrowserTab {
+  tab = open_tab("/")
+  tab.resize(1400, 900)
+  tab
+}
 
 // Opens the page as if this plan had been saved on an earlier visit.
 pub fn open_with(plan: Plan, browser: Str = "tab", has_touch_screen: Bool = false) -> BrowserTab {

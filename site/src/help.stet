@@ -1,16 +1,16 @@
 // What the page is for, and how to work it.
 import widgets/dialog
 import widgets/shortcuts { Command }
-import ./state/editing
 import ./state/inspector
+import ./state/session
 import ./town/layout { StreetKind }
 
-pub type Shortcut = undo | redo | let_go | help
+pub type Shortcut = undo | redo | cancel | help
 
 pub const commands: List<Command<Shortcut>> = [
   Command { id: :undo, label: "Undo", keys: "mod+z" },
   Command { id: :redo, label: "Redo", keys: "mod+shift+z" },
-  Command { id: :let_go, label: "Cancel a drag, or close a ride", keys: "escape" },
+  Command { id: :cancel, label: "Cancel a drag, or close a ride", keys: "escape" },
   Command { id: :help, label: "Show this help", keys: "?" },
 ]
 
@@ -18,11 +18,11 @@ var is_open = false
 
 pub fn run(shortcut: Shortcut) {
   match shortcut {
-    :undo => editing.undo()
-    :redo => editing.redo()
+    :undo => session.undo()
+    :redo => session.redo()
     :help => @is_open = true
-    :let_go => {
-      editing.let_go()
+    :cancel => {
+      session.interrupt()
       inspector.close()
     }
   }

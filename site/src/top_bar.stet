@@ -2,17 +2,16 @@
 import icons { Icon }
 import ./help
 import ./state/commands
-import ./state/editing
 import ./state/session
 
 pub view TopBar() {
   <header>
     <h1>"Delivery Zone Outline"</h1>
     <p class="town-name">{session.town.name}</p>
-    <Tool label="Undo" disabled={not session.can_undo} on.click={editing.undo()}>
+    <Tool label="Undo" disabled={not session.can_undo} on.click={session.undo()}>
       <Icon name={icons.undo_2}/>
     </Tool>
-    <Tool label="Redo" disabled={not session.can_redo} on.click={editing.redo()}>
+    <Tool label="Redo" disabled={not session.can_redo} on.click={session.redo()}>
       <Icon name={icons.redo_2}/>
     </Tool>
     <Tool label="Back to a circle" on.click={commands.start_with_a_circle()}>

@@ -1,10 +1,14 @@
 // The handles on the boundary and the cut-outs, and the buttons between them that add more.
 import ../rules/geometry { Point }
 import ../rules/zone { Border }
-import ../state/editing { Handle }
+import ../state/drags
+import ../state/editing
 import ../state/inspector
+import ../state/pieces { Handle }
+import ../state/selection
 import ../state/session
 import ./pin { Pin }
+import ./pointer
 
 // On a shorter span of the boundary, the button would cover the handles. A cut-out's are smaller,
 // so it has a button wherever there's room for a handle.
@@ -13,7 +17,7 @@ fn least_span_meters(border: Border) -> F64 {
 }
 
 // A home that's chosen from a list could be under a handle, as could its route or its kitchen.
-live are_see_through = inspector.is_showing_listed and editing.chosen_handle is none
+live are_see_through = inspector.is_showing_listed and selection.chosen_handle is none
 
 // What follows the word "handle", as in "3 of cut-out 2".
 pub fn name_of(handle: Handle) -> Text {
@@ -22,6 +26,10 @@ pub fn name_of(handle: Handle) -> Text {
 }
 
 // Every + comes before every handle, so that none covers one.
+//
+// An element holds on to the pointer only if it has an `on.pointermove` beside its
+// `on.pointerdown`. So each has an empty one, and its moves bubble up to the sheet even from off
+// the map.
 pub view Handles() {
   for border in session.zone.borders() key border {
     curve = session.zone.curve(border)
@@ -59,13 +67,13 @@ view Grip(handle: Handle, place: Point) {
     class="plain handle"
     class.slight={handle.border != :boundary}
     class.see-through={@are_see_through}
-    class.chosen={editing.chosen_handle == handle}
-    class.refused={editing.why_blocked is not none and editing.held == :handle(handle)}
+    class.chosen={selection.chosen_handle == handle}
+    class.refused={drags.why_blocked is not none and drags.held_piece == :handle(handle)}
     aria-label="Handle {name_of(handle)}"
-    on.focus={if editing.held is none { editing.choose_handle(handle) }}
-    on.pointerdown={editing.grab_handle(event)}
+    on.focus={if drags.held_piece is none { selection.choose(handle) }}
+    on.pointerdown={pointer.grab_handle(event)}
     on.pointermove={}
-    on.dblclick={editing.double_click(event)}
+    on.dblclick={pointer.double_click(event)}
     on.keydown={press_key(event)}
   >
     if handle.border == :boundary { "{handle.index + 1}" }
@@ -82,7 +90,7 @@ view Adder(border: Border, span: Size, has_room: Bool) {
     tabindex={if has_room { 0 } else { -1 }}
     aria-hidden={not has_room}
     aria-label="Add a handle after handle {name_of(Handle { border, index: span })}"
-    on.pointerdown={editing.grab_span(border, span, event)}
+    on.pointerdown={pointer.grab_span(border, span, event)}
     on.pointermove={}
     on.click={if event.click_count == 0 { editing.add_handle(border, span) }}
   >

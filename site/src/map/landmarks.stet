@@ -7,6 +7,7 @@ import ../state/editing
 import ../state/session
 import ../town/town { Street }
 import ./pin { Pin }
+import ./pointer
 
 // An arrow key moves a kitchen about this far, and it then goes to the nearest junction.
 const block_meters = 170.0
@@ -18,11 +19,13 @@ pub view Landmarks() {
   }
 }
 
+// The empty `on.pointermove` makes it hold on to the pointer, whose moves then bubble up to the
+// sheet even from off the map.
 view Kitchen(index: Size, place: Point) {
   <button
     class="plain kitchen"
     aria-label="Kitchen {kitchen_letter(index)}"
-    on.pointerdown={editing.grab(:kitchen(index), event)}
+    on.pointerdown={pointer.grab(:kitchen(index), event)}
     on.pointermove={}
     on.keydown={
       if pin.take_arrow(event) is some(angle) {

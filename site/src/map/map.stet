@@ -2,9 +2,11 @@
 import extra/zoomable { Zoom, Zoomable }
 import ../rules/geometry { map_height, map_width }
 import ../state/commands
+import ../state/drags
 import ../state/editing
 import ../state/inspector
 import ../state/panel_tab
+import ../state/selection
 import ../state/session
 import ./arrows { Arrows }
 import ./export_layer { ExportLayer }
@@ -15,6 +17,7 @@ import ./land { Land, ScaleBar, ScaleLabel, Streets }
 import ./landmarks { Landmarks }
 import ./paths
 import ./pin { Pin }
+import ./pointer
 import ./ride { Route }
 
 pub view TownMap() {
@@ -36,7 +39,7 @@ pub view TownMap() {
   action show_focus() {
     restart if running
 
-    if not @is_using_keys or editing.held is not none { return }
+    if not @is_using_keys or drags.held_piece is not none { return }
     await next_draw()
     @zoom = focus.panned_to_show(@zoom)
   }
@@ -86,9 +89,9 @@ view Sheet(scale: F64) {
   <div
     class="sheet"
     style.--zoom="{scale}"
-    on.pointermove={editing.follow(event)}
-    on.pointerup={editing.release(event)}
-    on.pointercancel={editing.interrupt(event)}
+    on.pointermove={pointer.follow(event)}
+    on.pointerup={pointer.release(event)}
+    on.pointercancel={pointer.cancel(event)}
   >
     <svg
       viewBox="0 0 {map_width} {map_height}"
@@ -96,7 +99,7 @@ view Sheet(scale: F64) {
       on.pointermove={inspector.point(event)}
       on.pointerleave={inspector.point_away()}
       on.click={
-        editing.choose_handle(none)
+        selection.choose(none)
         inspector.pin_under(event)
       }
     >
@@ -135,12 +138,12 @@ view CutOutNumbers() {
 }
 
 view Hint() {
-  <div class="hint" class.refused={editing.why_blocked is not none}>
+  <div class="hint" class.refused={drags.why_blocked is not none}>
     if panel_tab.open == :export {
       <span>"The orange polygon adds the ringed homes, and drops the crossed ones."</span>
-    } else if editing.why_blocked is some(reason) {
+    } else if drags.why_blocked is some(reason) {
       <span role="alert">{reason}</span>
-    } else if editing.chosen_handle is some(handle) {
+    } else if selection.chosen_handle is some(handle) {
       <span>
         "Handle {handles.name_of(handle)}"
         <span class="wide-only">": drag it, or use the arrow keys."</span>

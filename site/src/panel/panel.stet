@@ -1,7 +1,7 @@
 // The panel beside the map.
 import widgets/tabs
-import ../state/editing
 import ../state/panel_tab { Tab }
+import ../state/selection
 import ./cut_outs { CutOuts }
 import ./export { Export }
 import ./misplaced { Misplaced }
@@ -11,7 +11,7 @@ import ./suggestions { Suggestions }
 import ./town_settings { TownSettings }
 
 pub view Panel() {
-  <aside on.focusin={editing.choose_handle(none)}>
+  <aside on.focusin={selection.choose(none)}>
     <Scoreboard/>
     <tabs.Tabs
       id="tools"

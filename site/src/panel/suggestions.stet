@@ -9,7 +9,7 @@ import ../rules/handle_search { Move }
 import ../rules/survey { Verdict }
 import ../state/advisor
 import ../state/commands
-import ../state/editing { Handle }
+import ../state/pieces { Handle }
 import ../state/session
 
 pub view Suggestions() {

@@ -5,7 +5,8 @@ import ../rules/plan { Plan }
 import ../rules/survey { Minutes, Tally, TimedHome }
 import ../rules/zone { Zone }
 import ./background
-import ./editing
+import ./drags
+import ./selection
 import ./session
 
 data Question { zone: Zone, homes: List<TimedHome>, promise: Minutes, priority: Priority }
@@ -36,7 +37,7 @@ pub live previewed = if @is_fresh and @pointed_at is some(index) {
 }
 
 task think {
-  run while editing.held is none
+  run while drags.held_piece is none
   restart on @question
 
   if @is_fresh { return }
@@ -57,7 +58,7 @@ pub fn point_away_from(index: Size) {
 }
 
 pub fn apply(index: Size) {
-  editing.let_go()
+  session.interrupt()
   if not @is_fresh { return }
   session.reshape((@suggestions.get(index) else return).zone)
   session.settle()
@@ -69,7 +70,7 @@ pub fn apply(index: Size) {
 pub action improve() {
   skip if running
 
-  editing.let_go()
+  session.interrupt()
   session.end_run()
   _ = Storage.set(:session, fitting_key, "yes")
   on_exit(() => _ = Storage.set(:session, fitting_key, none))
@@ -79,7 +80,7 @@ pub action improve() {
     await until @is_fresh or has_taken_over(expected)
     if has_taken_over(expected) { return say_cut_short() }
     best = @suggestions.first() else break
-    editing.choose_handle(none)
+    selection.choose(none)
     session.settle_fitted(best.zone)
     move_count += 1
   }
@@ -88,7 +89,7 @@ pub action improve() {
 }
 
 fn has_taken_over(expected: Plan) -> Bool {
-  session.current.with_export_settings_of(expected) != expected or editing.held is not none
+  session.current.with_export_settings_of(expected) != expected or drags.held_piece is not none
 }
 
 action say_cut_short() {

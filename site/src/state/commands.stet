@@ -7,14 +7,13 @@ import ../rules/plan { Plan, most_kitchens }
 import ../rules/polygon { CornerLimit }
 import ../rules/survey
 import ../rules/zone { Zone, most_cut_outs }
-import ./editing { let_go }
 import ./inspector
 import ./keeper
 import ./session
 
 // A new kitchen opens where it's needed most, which is by the included home that waits longest.
 pub fn add_kitchen() {
-  let_go()
+  session.interrupt()
   if session.kitchens.size == most_kitchens { return }
   for index in survey.neediest_first(session.homes, session.verdicts) {
     junction = session.town.junction_serving(session.town.homes[index])
@@ -25,14 +24,14 @@ pub fn add_kitchen() {
 }
 
 pub fn remove_kitchen(index: Size) {
-  let_go()
+  session.interrupt()
   if session.kitchens.size == 1 or index >= session.kitchens.size { return }
   session.set_kitchens(session.kitchens[..index] + session.kitchens[index + 1..])
   session.settle()
 }
 
 pub fn cut_out_round(home: Point) {
-  let_go()
+  session.interrupt()
   if session.zone.cut_outs.size == most_cut_outs {
     return toasts.show("There are five cut-outs already, which is the most that a zone can have.")
   }
@@ -44,14 +43,14 @@ pub fn cut_out_round(home: Point) {
 }
 
 pub fn remove_cut_out(index: Size) {
-  let_go()
+  session.interrupt()
   if index >= session.zone.cut_outs.size { return }
   session.reshape(session.zone.without_cut_out(index))
   session.settle()
 }
 
 pub fn toggle_bridge(name: Str) {
-  let_go()
+  session.interrupt()
   others = session.closed_bridges.filter(closed => closed != name)
   session.set_closed_bridges(
     if session.closed_bridges.has(name) { others } else { others + [name] }
@@ -60,30 +59,30 @@ pub fn toggle_bridge(name: Str) {
 }
 
 pub fn set_priority(choice: Priority) {
-  let_go()
+  session.interrupt()
   session.set_priority(choice)
   session.settle()
 }
 
 pub fn set_corner_limit(limit: CornerLimit) {
-  let_go()
+  session.interrupt()
   session.set_corner_limit(limit)
   session.settle()
 }
 
 pub fn set_decimal_places(count: DecimalPlaces) {
-  let_go()
+  session.interrupt()
   session.set_decimal_places(count)
   session.settle()
 }
 
 pub fn start_with_a_circle() {
-  let_go()
+  session.interrupt()
   session.replace(session.current.with_zone(Zone(plan.first_boundary())))
 }
 
 pub fn move_to_a_new_town() {
-  let_go()
+  session.interrupt()
   inspector.close()
   session.replace(session.current.moved_to(1 + Random.below(plan.last_seed)))
   toasts.show("Welcome to {session.town.name}. Undo takes you back.")
@@ -91,7 +90,7 @@ pub fn move_to_a_new_town() {
 
 // It goes to the top first, so that the plan that it replaces can't push it out.
 pub fn reopen(earlier: Plan) {
-  let_go()
+  session.interrupt()
   inspector.close()
   keeper.put_on_top(earlier)
   session.replace(earlier)

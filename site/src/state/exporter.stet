@@ -3,7 +3,7 @@ import ../rules/geojson
 import ../rules/polygon { Draft }
 import ../rules/zone { Zone }
 import ./background
-import ./editing
+import ./drags
 import ./panel_tab
 import ./session
 
@@ -36,7 +36,7 @@ pub live file_name = "{session.town.name.lower_ascii()}-delivery-zone.geojson"
 pub live file_text = @chosen.map(found => geojson.write(found, session.town.name, session.promise))
 
 task simplify {
-  run while panel_tab.open == :export and editing.held is none
+  run while panel_tab.open == :export and drags.held_piece is none
   restart on session.seed, session.zone
 
   if @is_fresh { return }

@@ -1,5 +1,5 @@
 // Which of the side panel's tabs is open. The map draws different things for each.
-import ./editing
+import ./session
 
 pub table Tab | label: Str {
   zone        | "Zone"
@@ -11,6 +11,6 @@ pub table Tab | label: Str {
 pub var open = Tab.zone
 
 pub fn show(tab: Tab) {
-  editing.let_go()
+  session.interrupt()
   @open = tab
 }

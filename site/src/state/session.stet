@@ -12,8 +12,10 @@ import ../rules/polygon { CornerLimit }
 import ../rules/survey { Minutes, Tally }
 import ../rules/zone { Zone }
 import ../town/builder
-import ./editing
+import ./drags { Drag }
 import ./keeper
+import ./pieces { Piece }
+import ./selection
 
 live saved = storage.slot("plan", Plan(1), on.outside_change: follow_other_tab())
 
@@ -22,7 +24,7 @@ var settled = @current
 var history = History<Plan>.new(max_steps: 200)
 
 // What may make many changes in a row, which are undone as one.
-pub type Run = held_key(editing.Piece) | fit
+pub type Run = held_key(Piece) | fit
 
 // The run that made the last step, while it may still add to it.
 var open_run: Run? = none
@@ -47,7 +49,7 @@ pub live tally = Tally.of(@verdicts)
 pub live kitchens = @rides.kitchens.map(spot => @town.spots[spot])
 tested claim every kitchen in @kitchens { @town.snap(kitchen) == kitchen }
 
-pub live is_settled = @current == @settled
+live is_settled = @current == @settled
 pub live can_undo = @history.can_undo()
 pub live can_redo = @history.can_redo()
 
@@ -90,29 +92,47 @@ pub fn replace(take other: Plan) {
 
 pub fn end_run() { @open_run = none }
 
-pub fn revert() { @current = @settled }
-
-pub fn undo() {
-  @history.undo(edit @settled)
-  end_run()
-  revert()
-  @saved.set(@settled)
+pub fn finish(drag: Drag) {
+  drags.end(drag)
+  settle()
 }
 
-pub fn redo() {
-  @history.redo(edit @settled)
-  end_run()
-  revert()
-  @saved.set(@settled)
+// Takes back any gesture that's under way. It comes before whatever may renumber the handles, so it
+// also leaves none chosen.
+pub fn interrupt() {
+  @current = @settled
+  drags.cancel_all()
+  selection.clear()
+}
+
+// A button that's let go in another window may never be reported.
+task interrupt_on_leaving {
+  run while drags.are_under_way
+
+  await Window.wait_for(["blur"])
+  interrupt()
+}
+
+pub fn undo() { travel((history, plan) => history.undo(edit plan)) }
+pub fn redo() { travel((history, plan) => history.redo(edit plan)) }
+
+// In the middle of a gesture, Undo and Redo only take that back.
+fn travel(step: fn(edit History<Plan>, edit Plan)) {
+  if @is_settled and not drags.are_under_way {
+    step(edit @history, edit @settled)
+    end_run()
+    @saved.set(@settled)
+  }
+
+  interrupt()
 }
 
 // The history goes too, or Undo would erase the other tab's work.
 fn follow_other_tab() {
-  editing.let_go()
   @history.clear()
   end_run()
   @settled = @saved.value
-  revert()
+  interrupt()
 }
 
 task warn_of_unreadable_plan {

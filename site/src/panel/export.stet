@@ -25,7 +25,7 @@ pub view Export() {
       min="3"
       max={most_corners}
       at={session.corner_limit}
-      on.slide={session.set_corner_limit(value)}
+      on.slide={session.adjust(plan => plan.corner_limit = value)}
     />
   </section>
   <Decimals/>

@@ -18,7 +18,7 @@ pub view Promise() {
       min="2"
       max="15"
       at={session.promise}
-      on.slide={session.set_promise(value)}
+      on.slide={session.adjust(plan => plan.promise = value)}
     />
   </section>
 }

@@ -31,9 +31,11 @@ pub data Plan is Json {
 
 pub fn Plan.zone(self) -> Zone { Zone(@boundary, @cut_outs) }
 
-pub fn Plan.with_zone(self, other: Zone) -> Plan {
+pub fn Plan.with_zone(take self, other: Zone) -> Plan {
   Plan { ..self, boundary: other.boundary, cut_outs: other.cut_outs }
 }
+
+pub fn Plan.set_zone(edit self, other: Zone) { self = @with_zone(other) }
 
 // These are the settings that make no difference to the zone, its scores or the suggestions.
 pub fn Plan.with_export_settings_of(self, other: Plan) -> Plan {

@@ -58,10 +58,9 @@ pub fn point_away_from(index: Size) {
 }
 
 pub fn apply(index: Size) {
-  session.interrupt()
-  if not @is_fresh { return }
-  session.reshape((@suggestions.get(index) else return).zone)
-  session.settle()
+  session.commit(plan => {
+    if @is_fresh and @suggestions.get(index) is some(chosen) { plan.set_zone(chosen.zone) }
+  })
 }
 
 // Applies the best suggestion again and again, all as one step to undo. It ends because each move

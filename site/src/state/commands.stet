@@ -13,67 +13,55 @@ import ./session
 
 // A new kitchen opens where it's needed most, which is by the included home that waits longest.
 pub fn add_kitchen() {
-  session.interrupt()
-  if session.kitchens.size == most_kitchens { return }
-  for index in survey.neediest_first(session.homes, session.verdicts) {
-    junction = session.town.junction_serving(session.town.homes[index])
-    if session.kitchens.has(junction) { continue }
-    session.set_kitchens(session.kitchens + [junction])
-    return session.settle()
-  }
+  session.commit(plan => {
+    if session.kitchens.size == most_kitchens { return }
+    for index in survey.neediest_first(session.homes, session.verdicts) {
+      junction = session.town.junction_serving(session.town.homes[index])
+      if session.kitchens.has(junction) { continue }
+      plan.kitchens = session.kitchens + [junction]
+      break
+    }
+  })
 }
 
 pub fn remove_kitchen(index: Size) {
-  session.interrupt()
-  if session.kitchens.size == 1 or index >= session.kitchens.size { return }
-  session.set_kitchens(session.kitchens[..index] + session.kitchens[index + 1..])
-  session.settle()
+  session.commit(plan => {
+    if session.kitchens.size == 1 or index >= session.kitchens.size { return }
+    plan.kitchens = session.kitchens[..index] + session.kitchens[index + 1..]
+  })
 }
 
 pub fn cut_out_round(home: Point) {
-  session.interrupt()
-  if session.zone.cut_outs.size == most_cut_outs {
-    return toasts.show("There are five cut-outs already, which is the most that a zone can have.")
-  }
+  session.commit(plan => {
+    if session.zone.cut_outs.size == most_cut_outs {
+      return toasts.show("There are five cut-outs already, which is the most that a zone can have.")
+    }
 
-  reshaped = session.zone.with_cut_out_round(home)
-    else return toasts.show("There’s no room for a cut-out here, clear of the other curves.")
-  session.reshape(reshaped)
-  session.settle()
+    reshaped = session.zone.with_cut_out_round(home)
+      else return toasts.show("There’s no room for a cut-out here, clear of the other curves.")
+    plan.set_zone(reshaped)
+  })
 }
 
 pub fn remove_cut_out(index: Size) {
-  session.interrupt()
-  if index >= session.zone.cut_outs.size { return }
-  session.reshape(session.zone.without_cut_out(index))
-  session.settle()
+  session.commit(plan => {
+    if index < session.zone.cut_outs.size { plan.set_zone(session.zone.without_cut_out(index)) }
+  })
 }
 
 pub fn toggle_bridge(name: Str) {
-  session.interrupt()
-  others = session.closed_bridges.filter(closed => closed != name)
-  session.set_closed_bridges(
-    if session.closed_bridges.has(name) { others } else { others + [name] }
-  )
-  session.settle()
+  session.commit(plan => {
+    others = plan.closed_bridges.filter(closed => closed != name)
+    plan.closed_bridges = if plan.closed_bridges.has(name) { others } else { others + [name] }
+  })
 }
 
-pub fn set_priority(choice: Priority) {
-  session.interrupt()
-  session.set_priority(choice)
-  session.settle()
-}
+pub fn set_priority(choice: Priority) { session.commit(plan => plan.priority = choice) }
 
-pub fn set_corner_limit(limit: CornerLimit) {
-  session.interrupt()
-  session.set_corner_limit(limit)
-  session.settle()
-}
+pub fn set_corner_limit(limit: CornerLimit) { session.commit(plan => plan.corner_limit = limit) }
 
 pub fn set_decimal_places(count: DecimalPlaces) {
-  session.interrupt()
-  session.set_decimal_places(count)
-  session.settle()
+  session.commit(plan => plan.decimal_places = count)
 }
 
 pub fn start_with_a_circle() {

@@ -23,9 +23,11 @@ pub fn move(piece: Piece, to: Point) -> Text? {
     :handle(Handle { border, index }) => {
       name = if border == :boundary { "The boundary" } else { "A cut-out" }
       edited = session.zone.curve(border).with_handle_moved(index, to)
-      session.reshape(session.zone.with_curve(border, edited) catch refusal {
+      reshaped = session.zone.with_curve(border, edited) catch refusal {
         return explain(refusal, "{name} can’t cross itself, and handles need a little room.")
-      })
+      }
+
+      session.adjust(plan => plan.set_zone(reshaped))
     }
     :kitchen(index) => move_kitchen(index, to)
   }
@@ -39,7 +41,7 @@ fn move_kitchen(index: Size, to: Point) {
   if session.kitchens.has(junction) { return }
   var kitchens: List<Point> = copy session.kitchens
   kitchens[index] = junction
-  session.set_kitchens(kitchens)
+  session.adjust(plan => plan.kitchens = kitchens)
 }
 
 // A key that's held down makes one step to undo, however often it repeats.
@@ -58,7 +60,7 @@ pub fn split(border: Border, span: Size) -> Bool {
     return false
   }
 
-  session.reshape(reshaped)
+  session.adjust(plan => plan.set_zone(reshaped))
   true
 }
 
@@ -83,7 +85,7 @@ pub fn remove_handle(handle: Handle) {
     return toasts.show(explain(refusal, "Without that handle, the {noun} would be tangled."))
   }
 
-  session.reshape(reshaped)
+  session.adjust(plan => plan.set_zone(reshaped))
   session.settle()
 
   // The focus may stay on a button that now stands for the next handle.

@@ -5,11 +5,8 @@
 import storage
 import extra/undo { History }
 import widgets/toasts
-import ../rules/advice { Priority }
-import ../rules/grid { DecimalPlaces }
-import ../rules/plan { Kitchens, Plan }
-import ../rules/polygon { CornerLimit }
-import ../rules/survey { Minutes, Tally }
+import ../rules/plan { Plan }
+import ../rules/survey { Tally }
 import ../rules/zone { Zone }
 import ../town/builder
 import ./drags { Drag }
@@ -53,14 +50,19 @@ live is_settled = @current == @settled
 pub live can_undo = @history.can_undo()
 pub live can_redo = @history.can_redo()
 
-pub fn reshape(reshaped: Zone) { @current = @current.with_zone(reshaped) }
+// Changes the plan as part of a gesture, which has yet to be settled or interrupted.
+pub fn adjust(change: fn(edit Plan)) { change(edit @current) }
 
-pub fn set_promise(minutes: Minutes) { @current.promise = minutes }
-pub fn set_priority(choice: Priority) { @current.priority = choice }
-pub fn set_corner_limit(limit: CornerLimit) { @current.corner_limit = limit }
-pub fn set_decimal_places(count: DecimalPlaces) { @current.decimal_places = count }
-pub fn set_kitchens(take places: Kitchens) { @current.kitchens = places }
-pub fn set_closed_bridges(take names: List<Text>) { @current.closed_bridges = names }
+// Makes a change that's a step of its own, in place of any gesture that's under way.
+pub fn commit(change: fn(edit Plan)) {
+  interrupt()
+
+  // The change may read what follows from the plan, so it's made to a copy.
+  var changed = copy @current
+  change(edit changed)
+  @current = changed
+  settle()
+}
 
 // A change is a step of its own, unless it's part of the run that made the last one.
 pub fn settle(run: Run? = none) {

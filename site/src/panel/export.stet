@@ -5,9 +5,9 @@ import extra/code_view
 import ../rules/grid { DecimalPlaces }
 import ../rules/polygon { Polygon, most_corners }
 import ../rules/survey { Tally }
-import ../state/advisor
 import ../state/commands
 import ../state/exporter
+import ../state/fit
 import ../state/session
 import ./home_table { HomeRow, HomeTable }
 import ./slider { Slider }
@@ -29,7 +29,7 @@ pub view Export() {
     />
   </section>
   <Decimals/>
-  if advisor.improve.running {
+  if fit.run.running {
     <p class="fitting" role="status">"The zone is still being fitted."</p>
   }
   if exporter.chosen is some(chosen) and exporter.file_text is some(text) {

@@ -9,6 +9,7 @@ import ../rules/handle_search { Move }
 import ../rules/survey { Verdict }
 import ../state/advisor
 import ../state/commands
+import ../state/fit
 import ../state/pieces { Handle }
 import ../state/session
 
@@ -21,9 +22,9 @@ pub view Suggestions() {
       <button
         class="primary small"
         disabled={@is_done}
-        on.click={if advisor.improve.running { advisor.improve.stop() } else { advisor.improve() }}
+        on.click={if fit.run.running { fit.run.stop() } else { fit.run() }}
       >
-        if advisor.improve.running {
+        if fit.run.running {
           <Icon name={icons.pause}/>"Stop fitting"
         } else {
           <Icon name={icons.wand_sparkles}/>"Fit it for me"

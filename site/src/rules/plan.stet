@@ -37,11 +37,6 @@ pub fn Plan.with_zone(take self, other: Zone) -> Plan {
 
 pub fn Plan.set_zone(edit self, other: Zone) { self = @with_zone(other) }
 
-// These are the settings that make no difference to the zone, its scores or the suggestions.
-pub fn Plan.with_export_settings_of(self, other: Plan) -> Plan {
-  Plan { ..self, corner_limit: other.corner_limit, decimal_places: other.decimal_places }
-}
-
 const center = Point { x: map_width / 2, y: map_height / 2 }
 
 // A plan starts as a first guess would, with a circle around two kitchens. They're on avenues,

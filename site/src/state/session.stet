@@ -7,7 +7,6 @@ import extra/undo { History }
 import widgets/toasts
 import ../rules/plan { Plan }
 import ../rules/survey { Tally }
-import ../rules/zone { Zone }
 import ../town/builder
 import ./drags { Drag }
 import ./keeper
@@ -46,7 +45,6 @@ pub live tally = Tally.of(@verdicts)
 pub live kitchens = @rides.kitchens.map(spot => @town.spots[spot])
 tested claim every kitchen in @kitchens { @town.snap(kitchen) == kitchen }
 
-live is_settled = @current == @settled
 pub live can_undo = @history.can_undo()
 pub live can_redo = @history.can_redo()
 
@@ -64,22 +62,24 @@ pub fn commit(change: fn(edit Plan)) {
   settle()
 }
 
-// A change is a step of its own, unless it's part of the run that made the last one.
-pub fn settle(run: Run? = none) {
-  if @is_settled { return }
-  if run is none or run != @open_run { @history.record(@settled) }
-  @open_run = run
-  @settled = @current
-  @saved.set(@settled)
+// Makes a change that's a step, and lets a gesture go on. The gesture has yet to become its own
+// step or be taken back, so the change is made both with and without it.
+pub fn commit_beside_gesture(change: fn(edit Plan), run: Run) {
+  var changed = copy @settled
+  change(edit changed)
+  record(changed, run)
+  adjust(change)
 }
 
-// Settles a fit's move by itself. The corner limit may be in the middle of a drag, which has yet to
-// become its own step or be taken back.
-pub fn settle_fitted(fitted: Zone) {
-  shown = @current.with_zone(fitted)
-  @current = @settled.with_zone(fitted)
-  settle(run: :fit)
-  @current = shown
+pub fn settle(run: Run? = none) { record(@current, run) }
+
+// A change is a step of its own, unless it's part of the run that made the last one.
+fn record(take plan: Plan, run: Run?) {
+  if plan == @settled { return }
+  if run is none or run != @open_run { @history.record(@settled) }
+  @open_run = run
+  @settled = plan
+  @saved.set(@settled)
 }
 
 // Puts the plan aside and opens another, as one step to undo.
@@ -120,7 +120,7 @@ pub fn redo() { travel((history, plan) => history.redo(edit plan)) }
 
 // In the middle of a gesture, Undo and Redo only take that back.
 fn travel(step: fn(edit History<Plan>, edit Plan)) {
-  if @is_settled and not drags.are_under_way {
+  if @current == @settled and not drags.are_under_way {
     step(edit @history, edit @settled)
     end_run()
     @saved.set(@settled)

@@ -20,16 +20,16 @@ import ./pin { Pin }
 import ./pointer
 import ./ride { Route }
 
+var zoom = Zoom()
+
+// A home that's chosen from a list could be anywhere, so the whole map comes into view.
+pub fn show_listed_home(address: Str) {
+  inspector.pin_from_list(address)
+  @zoom = Zoom()
+}
+
 pub view TownMap() {
-  var zoom = Zoom()
   var is_using_keys = false
-
-  // A home that's chosen from a list could be anywhere.
-  task show_listed_home {
-    restart on inspector.listed_count
-
-    @zoom = Zoom()
-  }
 
   // The map follows only the keys, since it mustn't shift under the pointer.
   task notice_keys {

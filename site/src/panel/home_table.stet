@@ -2,6 +2,7 @@
 import fields
 import extra/data_table
 import ../map/homes { Swatch }
+import ../map/map
 import ../rules/survey { Verdict }
 import ../state/inspector
 import ../state/session
@@ -47,8 +48,8 @@ pub view HomeTable(
         "address" => {
           <button
             class="plain address"
-            aria-pressed={inspector.pinned == row.address}
-            on.click={inspector.pin_from_list(row.address)}
+            aria-pressed={inspector.pinned_address == row.address}
+            on.click={map.show_listed_home(row.address)}
           >
             <Swatch verdict={row.verdict}/>{row.address}
           </button>

@@ -51,10 +51,15 @@ test "choosing a home in the list shows its ride, until Escape is pressed" {
   tab = open_tab("/")
   tab.click("Homes")
   address = tab.texts(css(".address"))[0]
-  tab.click("Zoom in")
-  wait(1s)
-  tab.click(address)
-  expect tab.is_disabled("Zoom out")
+
+  // The whole map comes into view, even if that home is the one that's pinned already.
+  for _ in 0..2 {
+    tab.click("Zoom in")
+    wait(1s)
+    tab.click(address)
+    expect tab.is_disabled("Zoom out")
+  }
+
   expect tab.texts(css(".ride-card h2")) == [address]
   expect tab.is_visible("No route leads here, so an order would always be late.")
   tab.press("escape")

@@ -5,18 +5,17 @@ import ./session
 
 const reach_pixels = 14.0
 
+data Pinned { address: Text, is_from_list: Bool }
+
 var pointed_at: Text? = none
-pub var pinned: Text? = none
+var pinned: Pinned? = none
 
-// How many times a home has been chosen from a list.
-pub var listed_count = 0
-var was_pinned_from_list = false
-
-live address = @pointed_at else @pinned
+pub live pinned_address = @pinned?.address
+live address = @pointed_at else @pinned_address
 pub live index = session.town.homes.find_where(home => home.address == @address)
 
-pub live is_showing_pinned = @index is not none and @address == @pinned
-pub live is_showing_listed = @is_showing_pinned and @was_pinned_from_list
+pub live is_showing_pinned = @index is not none and @address == @pinned_address
+pub live is_showing_listed = @is_showing_pinned and @pinned?.is_from_list == true
 
 pub live ride = if @index is some(at) {
   Trip.to(session.town.homes[at], session.town, session.rides)
@@ -31,8 +30,7 @@ pub fn point(event: PointerEvent) {
 }
 
 pub fn pin_under(event: PointerEvent) {
-  @pinned = address_under(event)
-  @was_pinned_from_list = false
+  @pinned = address_under(event).map(found => Pinned { address: found, is_from_list: false })
 }
 
 fn address_under(event: PointerEvent) -> Text? {
@@ -46,9 +44,7 @@ fn address_under(event: PointerEvent) -> Text? {
 pub fn point_away() { @pointed_at = none }
 
 pub fn pin_from_list(wanted: Str) {
-  (@pointed_at, @pinned) = (none, wanted)
-  @was_pinned_from_list = true
-  @listed_count += 1
+  (@pointed_at, @pinned) = (none, Pinned { address: wanted, is_from_list: true })
 }
 
 pub fn close() { (@pointed_at, @pinned) = (none, none) }

@@ -4,6 +4,7 @@ import ./corner_search
 import ./geometry { is_on_ring, is_simple, twice_area }
 import ./grid { DecimalPlaces }
 import ./region { Region, lies_inside }
+import ./rounding
 
 pub const most_corners = 80
 pub type CornerLimit = Int where 3 <= it <= most_corners
@@ -119,7 +120,7 @@ fn round_best(
     if grid.has_corners(best, decimals) { return best }
     nearest = grid.rounded(best, decimals)
     if can_export(nearest, zone, homes) { return nearest }
-    careful = corner_search.round_with_care(best, homes.map(home => home.place), decimals)
+    careful = rounding.round_with_care(best, homes.map(home => home.place), decimals)
     if careful is some(region)
         and region.corner_count() <= limit
         and grid.has_corners(region, decimals) {

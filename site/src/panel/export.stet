@@ -2,9 +2,11 @@
 import browser
 import icons { Icon }
 import extra/code_view
+import ../rules/corner_limit { all_limits, fewest_corners, most_corners }
 import ../rules/grid { DecimalPlaces }
-import ../rules/polygon { Polygon, most_corners }
+import ../rules/polygon { Polygon }
 import ../rules/survey { Tally }
+import ../rules/tradeoff
 import ../state/commands
 import ../state/exporter
 import ../state/fit
@@ -22,7 +24,7 @@ pub view Export() {
     <Slider
       id="corner-limit"
       aria-label="Corner limit"
-      min="3"
+      min={fewest_corners}
       max={most_corners}
       at={session.corner_limit}
       on.slide={session.adjust(plan => plan.corner_limit = value)}
@@ -67,7 +69,7 @@ table step_length(decimals: DecimalPlaces) -> Str {
   6 => "11 cm"
 }
 
-const bar_count = most_corners - 2
+const bar_count = all_limits.size
 const chart_height = 40.0
 
 // A bar for each limit. Its height is a square root, so that a single home still shows.
@@ -81,12 +83,12 @@ view Chart() {
     role="img"
     aria-label="The number of homes that change sides at each limit"
   >
-    for step, count in @counts key step {
+    for index, count in @counts key index {
       height = F64(count).sqrt() * @scale + 2.0
       <rect
         class.exact={count == 0}
-        class.chosen={step + 3 == session.corner_limit}
-        x={4 * step}
+        class.chosen={all_limits[index] == session.corner_limit}
+        x={4 * index}
         y={chart_height + 2.0 - height}
         width="3"
         height={height}
@@ -97,7 +99,7 @@ view Chart() {
 }
 
 view Comparison(chosen: Polygon, text: Str) {
-  live fewest = polygon.fewest_exact(exporter.changed_counts)
+  live fewest = tradeoff.fewest_exact(exporter.changed_counts)
 
   <section class="stack comparison">
     <p class="outcome" class.exact={chosen.changed_count() == 0} role="status">{outcome(chosen)}</p>

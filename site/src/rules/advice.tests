@@ -3,6 +3,7 @@ import math { pi }
 import sha256
 import ../town/builder
 import ./boundary { Boundary }
+import ./drafting
 import ./geojson
 import ./geometry { Point }
 import ./plan { Plan }
@@ -141,7 +142,7 @@ test "the moves up to a fit's first cut-out, and that zone's files, match their 
     zone = found[0].zone
   }
 
-  drafts = polygon.draft(zone.region(), town.homes)
+  drafts = drafting.draft(zone.region(), town.homes)
   for limit in 3..=80 {
     chosen =
       polygon.choose(drafts, limit, 6, zone.region(), town.homes) else panic("there's no file")

@@ -4,6 +4,7 @@
 // Corners are cut one at a time, always the one that's missed least. Whenever that puts homes on
 // the wrong side, the corners near them are nudged, on or off the curve, to win them back. A hole
 // is filled in once that does better than cutting as many corners elsewhere.
+import ./corner_limit { fewest_corners }
 import ./gauge { Gauge, Wish }
 import ./geometry { Point }
 import ./region { Region }
@@ -18,7 +19,7 @@ const sidestep_meters = [0.2, 0.5]
 // The gauge always holds the rings.
 type Search { rings: Rings, gauge: Gauge }
 
-// At most one polygon for each number of corners, from `most` down to 3.
+// At most one polygon for each number of corners, from `most` down to the fewest.
 pub fn simplify(zone: Region, homes: [Point], most: Int) -> List<Region> {
   wishes = homes.map(place => Wish { place, wants_inside: zone.includes(place) })
 
@@ -26,7 +27,7 @@ pub fn simplify(zone: Region, homes: [Point], most: Int) -> List<Region> {
   var waiting = List.filled(zone.corner_count() + 1, List<Search>())
   waiting[zone.corner_count()].push(Search { rings: Rings(zone), gauge: Gauge(wishes, zone) })
   var polygons = List<Region>()
-  for count in reverse 3..waiting.size {
+  for count in reverse fewest_corners..waiting.size {
     var rivals = replace(edit waiting[count], [])
     if count <= most {
       for edit rival in rivals { rival.tidy(homes) }

@@ -1,4 +1,5 @@
 import ./region { Region }
+import ./rounding
 
 test "a polygon is written north up, closed, and with its changed homes" {
   corners = [Point { x: 0, y: 27_000 }, Point { x: 36_001, y: 27_005 }, Point { x: -7, y: 0 }]
@@ -65,7 +66,7 @@ test "corners have just the chosen places, zero has no sign, and a home keeps it
     (5, "[[[-0.00004,-0.00001],[0.03900,-0.00005],[-0.01100,0.02700],[-0.00004,-0.00001]]]"),
   )
   exact = [Point { x: -40, y: 27_005 }, Point { x: 39_004, y: 27_050 }, Point { x: -10_995, y: 0 }]
-  region = grid.rounded(Region { outer: exact }, decimals)
+  region = rounding.rounded(Region { outer: exact }, decimals)
   dropped = [Home { address: "3 Elm Street", place: Point { x: 1234, y: 26_000 }, spot: 0 }]
   written = write(Polygon { region, decimals, added: [], dropped }, "Oxwick", 5)
   expect written.words().list().join("")

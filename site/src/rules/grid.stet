@@ -5,8 +5,6 @@ import ./region { Region }
 
 pub type DecimalPlaces = Int where 4 <= it <= 6
 
-pub const choice_count = 5 * 5
-
 // A step in the last place, in units of the map.
 pub table step_of(decimals: DecimalPlaces) -> Int {
   4 => 100
@@ -44,48 +42,4 @@ pub fn nearest(point: Point, decimals: DecimalPlaces) -> Point {
   claim is_rounding_of(27_000 - result.y, 27_000 - point.y, decimals)
 
   Point { x: round(point.x, decimals), y: map_height - round(map_height - point.y, decimals) }
-}
-
-// The points that are up to two steps each way from the nearest, which comes first. The closer of
-// the rest come before the farther.
-pub fn choices_for(point: Point, decimals: DecimalPlaces) -> List<Point> {
-  (middle, step) = (nearest(point, decimals), step_of(decimals))
-  List
-    .filled_by(choice_count, i => Point {
-      x: middle.x + step * (i % 5 - 2),
-      y: middle.y + step * (i / 5 - 2),
-    })
-    .sorted_by(it => (it != middle, (it.x - point.x).pow(2) + (it.y - point.y).pow(2)))
-}
-
-// Neighbors that round to the same point become one corner, since an edge needs a length.
-fn rounded_ring(ring: [Point], decimals: DecimalPlaces) -> List<Point> {
-  spec places = ring.map(corner => nearest(corner, decimals))
-  claim result.size <= ring.size
-  claim (every it in result { places.has(it) }) and every it in places { result.has(it) }
-  claim if (every i in 1..places.size { places[i - 1] != places[i] })
-      and places.first() != places.last() {
-    result == places
-  }
-
-  var corners = List<Point>()
-  for corner in ring {
-    place = nearest(corner, decimals)
-    if corners.last() != place { corners.push(place) }
-  }
-
-  if corners.size > 1 and corners.last() == corners.first() { _ = corners.pop() }
-  corners
-}
-
-// The rings that this gives may be flat, tangled or touching.
-pub fn rounded(region: Region, decimals: DecimalPlaces) -> Region {
-  claim result.outer == rounded_ring(region.outer, decimals)
-  claim result.holes == region.holes.map(hole => rounded_ring(hole, decimals))
-  claim has_corners(result, decimals) and result.all_corners() <= region.all_corners()
-
-  Region {
-    outer: rounded_ring(region.outer, decimals),
-    holes: region.holes.map(hole => rounded_ring(hole, decimals)),
-  }
 }

@@ -19,12 +19,3 @@ test "a point goes to the nearest step, and a half goes away from zero on either
   expect has_point(at(exact, 0), decimals) == (exact == expected)
   expect has_point(at(0, exact), decimals) == (exact == expected)
 }
-
-test "every ring is rounded, and neighbors that come together are one corner" {
-  ring = [at(10, 10), at(490, 0), at(510, 20), at(0, 480), at(-20, 30)]
-  triangle = [at(0, 0), at(500, 0), at(0, 500)]
-  (exact, expected) =
-    (Region { outer: ring, holes: [ring] }, Region { outer: triangle, holes: [triangle] })
-  expect rounded(exact, 4) == expected and rounded(exact, 5) == exact
-  expect has_corners(expected, 4) and not has_corners(Region { ..expected, holes: [ring] }, 4)
-}

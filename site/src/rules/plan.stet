@@ -3,9 +3,9 @@ import json { Json }
 import ../town/builder
 import ./advice { Priority }
 import ./boundary { Boundary }
+import ./corner_limit { CornerLimit }
 import ./geometry { Point, map_height, map_width }
 import ./grid { DecimalPlaces }
-import ./polygon { CornerLimit }
 import ./survey { Minutes }
 import ./zone { Zone }
 

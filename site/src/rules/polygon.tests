@@ -1,19 +1,21 @@
 import math { tau }
 import random
-import ../testing/model { is_encircled, is_within, lies_on }
+import ../testing/model { is_encircled, lies_on }
 import ./boundary { Boundary }
-import ./geometry { Point, contains }
+import ./drafting { draft }
+import ./geometry { Point, contains, is_simple }
+import ./tradeoff { changed_counts, fewest_exact }
 import ./zone { Zone, handles_round }
 
-fn at(x: Int, y: Int) -> Point { Point { x: x * 1000, y: y * 1000 } }
+pub fn at(x: Int, y: Int) -> Point { Point { x: x * 1000, y: y * 1000 } }
 
 fn home(x: Int, y: Int) -> Home { Home { address: "{x} {y}", place: at(x, y), spot: 0 } }
 
-const square = [at(0, 0), at(10, 0), at(10, 10), at(0, 10)]
+pub const square = [at(0, 0), at(10, 0), at(10, 10), at(0, 10)]
 
-fn solid(outer: [Point]) -> Region { Region { outer } }
+pub fn solid(outer: [Point]) -> Region { Region { outer } }
 
-fn drafted(corners: [Point], changed_count: Size) -> Draft {
+pub fn drafted(corners: [Point], changed_count: Size) -> Draft {
   Draft { region: solid(corners), changed_count }
 }
 
@@ -149,7 +151,7 @@ test "a hole is never exported if it's tangled, out of place, on a home or one t
 }
 
 // The cut-outs are often large, and near the boundary or each other.
-fn pulled_about(seed: Int) -> Zone {
+pub fn pulled_about(seed: Int) -> Zone {
   var rng = random.new(seed)
   var zone = Zone(Boundary.circle(at(18, 13), 1000.0, 3 + rng.below(6)) else panic("it fits"))
   for _ in 0..150 {
@@ -200,109 +202,4 @@ test "a cut-out with no homes in it keeps its hole while there are corners to sp
   drafts = draft(zone, homes)
   expect choose(drafts, 10, 6, zone, homes)?.region.holes == zone.holes
   expect choose(drafts, 7, 6, zone, homes)?.region.holes == zone.holes[1..]
-}
-
-fn homes_at(places: [Point]) -> List<Home> {
-  places.map(place => Home { address: "{place.x} {place.y}", place, spot: 0 })
-}
-
-fn ring_of(corners: [(Int, Int)]) -> List<Point> { corners.map(((x, y)) => Point { x, y }) }
-
-// The zone itself is the only draft.
-fn at_four_places(zone: Region, homes: [Home]) -> Polygon {
-  choose([Draft { region: zone, changed_count: 0 }], 80, 4, zone, homes) else panic("it has room")
-}
-
-test "a home that changes sides only by rounding is listed" {
-  zone = solid(ring_of([(40, 0), (40, 1000), (1040, 1000), (1040, 0)]))
-  homes = homes_at(ring_of([(20, 500), (500, 500), (1020, 500)]))
-  polygon = at_four_places(zone, homes)
-  expect polygon.region.outer == ring_of([(0, 0), (0, 1000), (1000, 1000), (1000, 0)])
-  expect polygon.added == homes[..1] and polygon.dropped == homes[2..]
-}
-
-test "where rounding would put an edge on a home, one corner goes to its next nearest point" {
-  zone = solid(ring_of([(40, 10), (10, 1010), (1010, 1010), (1010, 10)]))
-  polygon = at_four_places(zone, homes_at(ring_of([(0, 500)])))
-  expect polygon.region.outer == ring_of([(100, 0), (0, 1000), (1000, 1000), (1000, 0)])
-}
-
-test "so it does where a ring would be flat, or would touch itself or another" {
-  box = [(0, 0), (0, 1000), (1000, 1000), (1000, 0)].list()
-  (rings, from, to) = each(
-    ([[(0, 0), (500, 40), (1000, 0)].list()].list(), (500, 40), (500, 100)),
-    ([box[..2] + [(500, 40)] + box[2..]].list(), (500, 40), (500, 100)),
-    ([box, [(40, 500), (500, 300), (500, 700)].list()].list(), (40, 500), (100, 500)),
-    (
-      [
-        box,
-        [(100, 500), (500, 300), (500, 700)].list(),
-        [(540, 500), (800, 300), (800, 700)].list(),
-      ].list(),
-      (540, 500),
-      (600, 500),
-    ),
-  )
-  zone = Region { outer: ring_of(rings[0]), holes: rings[1..].map(ring => ring_of(ring)) }
-  expect at_four_places(zone, []).region.rings()
-    == rings.map(ring => ring_of(ring.map(it => if it == from { to } else { it })))
-}
-
-test "a ring that rounding turns inside out still goes the right way round" {
-  zone = solid(ring_of([(0, 51), (500, 140), (1000, 151)]))
-  polygon = at_four_places(zone, [])
-  expect twice_area(zone.outer) < 0 and twice_area(polygon.region.outer) < 0
-  expect polygon.region.outer == ring_of([(1000, 200), (500, 100), (0, 100)])
-}
-
-test "a draft that can't be rounded gives way to one with fewer corners" {
-  zone = Region { outer: square, holes: [ring_of([(5010, 5010), (6010, 5010), (5010, 6010)])] }
-  homes =
-    homes_at(List.filled_by(25, i => Point { x: 4800 + 100 * (i % 5), y: 4800 + 100 * (i / 5) }))
-  drafts = [Draft { region: zone, changed_count: 0 }, drafted(square, 4)]
-  expect choose(drafts, 7, 5, zone, homes)?.region.holes == zone.holes
-  polygon = choose(drafts, 7, 4, zone, homes) else panic("the square is within the limit")
-  expect polygon.region.holes == [] and polygon.added.size == 4
-}
-
-// The smallest boundaries, whose curves have several corners to each step of 11 m.
-fn tiny_zone(seed: Int) -> Zone {
-  var rng = random.new(seed)
-  start = at(18, 13).moved(20.0 * rng.float(), tau * rng.float())
-  heading = tau * rng.float()
-  bend = if seed % 2 == 0 { 2.0 } else { 0.2 }
-  middle = start.moved(52.0, heading)
-  Zone(
-    Boundary.through([start, middle, middle.moved(52.0, heading + bend)]) else panic("it's whole")
-  )
-}
-
-test "a tiny or crowded zone gets a rounded polygon at every limit, with its rings in their places" {
-  set_time_limit(120s)
-  seed = each(0..8)
-  zone = each(pulled_about(seed), tiny_zone(seed)).region()
-
-  // These homes are all on the coarsest grid, and some are where corners would be rounded to.
-  places = List.filled_by(80, i => at(9 + 2 * (i % 10), 5 + 2 * (i / 10)))
-    + zone.rings().flat_map(ring => ring.chunks(24).map(chunk => grid.nearest(chunk[0], 4)))
-  homes = homes_at(places)
-  drafts = draft(zone, homes)
-  for (decimals, step) in [(4, 100), (5, 10)] {
-    counts = changed_counts(drafts, decimals, zone, homes)
-    for limit in 3..=80 {
-      polygon =
-        choose(drafts, limit, decimals, zone, homes) else panic("there's no polygon of {limit}")
-      expect polygon.changed_count() == counts[limit - 3]
-      rings = polygon.region.rings()
-      expect rings.all(ring => ring.all(it => it.x % step == 0 and it.y % step == 0))
-      expect not rings.any(ring => places.any(place => lies_on(ring, place)))
-      for index, hole in polygon.region.holes {
-        others = polygon.region.holes[..index] + polygon.region.holes[index + 1..]
-        expect twice_area(hole) > 0 and hole.all(it => is_within(rings[0], others, it))
-      }
-
-      // No hole is lost to rounding.
-      expect polygon.region.holes.size == best_within(drafts, limit)?.region.holes.size
-    }
-  }
 }

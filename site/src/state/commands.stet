@@ -1,10 +1,10 @@
 // The changes that a single button makes. Each gives up any drag, and is one step to undo.
 import widgets/toasts
 import ../rules/advice { Priority }
+import ../rules/corner_limit { CornerLimit }
 import ../rules/geometry { Point }
 import ../rules/grid { DecimalPlaces }
 import ../rules/plan { Plan, most_kitchens }
-import ../rules/polygon { CornerLimit }
 import ../rules/survey
 import ../rules/zone { Zone, most_cut_outs }
 import ./inspector

@@ -1,6 +1,8 @@
 // Keeps the polygon up to date while the Export tab is open.
+import ../rules/drafting { Draft }
 import ../rules/geojson
-import ../rules/polygon { Draft }
+import ../rules/polygon
+import ../rules/tradeoff
 import ../rules/zone { Zone }
 import ./background
 import ./drags
@@ -21,7 +23,12 @@ live drafts: List<Draft> = if @is_fresh { @drafted?.drafts else [] } else { [] }
 pub live changed_counts: List<Int> = if @drafts.is_empty() {
   []
 } else {
-  polygon.changed_counts(@drafts, session.decimal_places, session.zone.region(), session.town.homes)
+  tradeoff.changed_counts(
+    @drafts,
+    session.decimal_places,
+    session.zone.region(),
+    session.town.homes,
+  )
 }
 
 pub live chosen = polygon.choose(
@@ -41,6 +48,6 @@ task simplify {
 
   if @is_fresh { return }
   (seed, zone, homes) = (session.seed, session.zone, session.town.homes)
-  found = await background.run(() => polygon.draft(zone.region(), homes))
+  found = await background.run(() => drafting.draft(zone.region(), homes))
   @drafted = Drafted { seed, zone, drafts: found }
 }

@@ -3,6 +3,7 @@ import ../town/town { Home }
 import ./geometry { is_simple }
 import ./region { Region, lies_inside }
 
+// Programs differ about a point that's right on an edge, so no home is left for them to decide.
 pub spec fn is_fit_to_export(polygon: Region, zone: Region, homes: [Home]) -> Bool {
   is_simple(polygon.outer)
     and polygon.holes.size <= zone.holes.size

@@ -3,7 +3,7 @@ import ../town/town { Home }
 import ./corner_limit { CornerLimit }
 import ./drafting { Draft, best_within }
 import ./export_check { can_export, is_fit_to_export }
-import ./geometry { is_on_ring, twice_area }
+import ./geometry { twice_area }
 import ./grid { DecimalPlaces }
 import ./region { Region }
 import ./rounding
@@ -44,6 +44,7 @@ pub fn choose(
       and polygon.decimals == decimals
   }
 
+  // No household gains or loses the service without being named.
   claim if result is some(polygon) {
     polygon.added
         == homes.filter(it => polygon.region.includes(it.place) and not zone.includes(it.place))
@@ -51,24 +52,7 @@ pub fn choose(
         == homes.filter(it => zone.includes(it.place) and not polygon.region.includes(it.place))
   }
 
-  // No household gains or loses the service without being named.
-  claim if result is some(polygon) {
-    every home in homes {
-      polygon.region.includes(home.place) == zone.includes(home.place)
-        or polygon.added.has(home)
-        or polygon.dropped.has(home)
-    }
-  }
-
-  // Programs differ about a point that's right on an edge, so no home is left for them to decide.
-  claim if result is some(polygon) {
-    every home in homes {
-      not is_on_ring(polygon.region.outer, home.place)
-        and every hole in polygon.region.holes { not is_on_ring(hole, home.place) }
-    }
-  }
-
-  // Nor is an export refused without a reason, and at six places it's the best draft as it stands.
+  // No export is refused without a reason, and at six places it's the best draft as it stands.
   claim if best_within(drafts, limit) is some(best)
       and (decimals == 6 or grid.has_corners(best.region, decimals))
       and is_fit_to_export(wound_for_export(best.region), zone, homes) {

@@ -24,7 +24,7 @@ pub view Arrows() {
 // For a removal, it's the curve that goes, which is drawn filled in.
 fn changed_curve(suggestion: Suggestion) -> List<Point> {
   match suggestion.remedy {
-    :move(move) => suggestion.zone.curve(move.border).outline
+    :move(move) => suggestion.zone.curve(move.curve_id).outline
     :cut_out(_) => suggestion.zone.cut_outs[session.zone.cut_outs.size].outline
     :remove(index) => session.zone.cut_outs[index].outline
   }

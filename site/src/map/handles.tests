@@ -1,5 +1,5 @@
 import test_tabs { BrowserTab, css, open_tab, role }
-import ../rules/boundary { Boundary }
+import ../rules/curve { Curve }
 import ../rules/plan { Plan }
 import ../testing/judging { expect_homes_judged }
 import ../testing/plans { five_cut_out_homes, place_of, plan_cut_at, plan_with_cut_out }
@@ -102,7 +102,7 @@ test "the last three handles can't be removed" {
 
 // Its three handles are only just far enough apart.
 fn cramped_plan() -> Plan {
-  Plan { ..Plan(1), boundary: Boundary.circle(north, 30.0, 3) else panic("it has room") }
+  Plan { ..Plan(1), boundary: Curve.circle(north, 30.0, 3) else panic("it has room") }
 }
 
 test "an arrow key that's refused says why, as a drag does" {

@@ -1,7 +1,7 @@
 // What a mouse or a finger does to the handles and the kitchens.
 import page
 import ../rules/geometry { Point, map_height, map_width }
-import ../rules/zone { Border }
+import ../rules/zone { CurveId }
 import ../state/drags { Drag }
 import ../state/editing
 import ../state/pieces { Handle, Piece }
@@ -26,13 +26,11 @@ fn handle_under(event: PointerEvent) -> Handle {
   sheet = page.rect(".sheet") else panic("a handle is on the sheet")
   pointer =
     point_at((event.client_x - sheet.x) / sheet.width, (event.client_y - sheet.y) / sheet.height)
-  all = session.zone.borders()
-    .flat_map(border => List.filled_by(session.zone.curve(border).handles.size, index => Handle {
-      border,
-      index,
-    }))
+  all = session.zone.curve_ids().flat_map(curve_id => {
+    List.filled_by(session.zone.curve(curve_id).handles.size, index => Handle { curve_id, index })
+  })
 
-  places = all.map(it => session.zone.curve(it.border).handles[it.index])
+  places = all.map(it => session.zone.curve(it.curve_id).handles[it.index])
   all[geometry.nearest(places, pointer) else panic("a boundary has handles")]
 }
 
@@ -52,10 +50,10 @@ pub fn grab_handle(event: PointerEvent) {
 }
 
 // Adding a handle and dragging it away are one step.
-pub fn grab_span(border: Border, span: Size, event: PointerEvent) {
+pub fn grab_span(curve_id: CurveId, span: Size, event: PointerEvent) {
   event.stop_propagation()
-  if not can_grab(event) or not editing.split(border, span) { return }
-  grab(:handle(Handle { border, index: span + 1 }), event, has_added: true)
+  if not can_grab(event) or not editing.split(curve_id, span) { return }
+  grab(:handle(Handle { curve_id, index: span + 1 }), event, has_added: true)
 }
 
 // The browser reports one for any two quick presses, whatever they did.

@@ -1,5 +1,5 @@
 import test_tabs { BoundingBox, BrowserTab, css, open_tab, wait }
-import ../rules/boundary { Boundary }
+import ../rules/curve { Curve }
 import ../rules/geometry { Point }
 import ../rules/plan { Plan, Seed }
 import ../testing/judging { expected_verdicts }
@@ -207,7 +207,7 @@ test "at any size, no card hides its ride or shifts the map, however its home wa
 
   // With one kitchen, some rides cross the whole town. The zone's handles cover none of these
   // homes.
-  boundary = Boundary.circle(Point { x: 18_000, y: 13_500 }, 200.0, 3) else panic("it fits")
+  boundary = Curve.circle(Point { x: 18_000, y: 13_500 }, 200.0, 3) else panic("it fits")
   plan = Plan { ..Plan(1), boundary, kitchens: Plan(1).kitchens[1..] }
   tab = open_sized(plan, width, height)
   sheet = tab.bounding_box(css(".sheet"))

@@ -1,5 +1,5 @@
 // The zone's cut-outs, and the homes that each keeps out.
-import ../rules/boundary { Boundary }
+import ../rules/curve { Curve }
 import ../rules/survey
 import ../rules/zone { most_cut_outs }
 import ../state/commands
@@ -22,7 +22,7 @@ pub view CutOuts() {
   </section>
 }
 
-view Row(index: Size, cut_out: Boundary) {
+view Row(index: Size, cut_out: Curve) {
   live kept_out = survey.count_kept_out(session.homes, cut_out.outline, session.promise)
 
   <li>

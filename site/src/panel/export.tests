@@ -1,6 +1,6 @@
 import json
 import test_tabs { BrowserTab, css, open_tab, wait }
-import ../rules/boundary { Boundary }
+import ../rules/curve { Curve }
 import ../rules/geometry { Point }
 import ../rules/plan { Plan }
 import ../testing/model { expected_seconds, is_encircled, is_within, lies_on, ride_text }
@@ -176,7 +176,7 @@ test "nothing can be downloaded for an older curve" {
 // thousands of units. No triangle comes close to it.
 fn horseshoe_plan(slot: [(Int, Int)], corner_limit: Int) -> Plan {
   places = [(0, 0), (18, 0), (36, 0)] + slot + [(36, 27), (18, 27), (0, 27), (0, 13)]
-  boundary = Boundary.through(places.map(((x, y)) => Point { x: x * 1000, y: y * 1000 }))
+  boundary = Curve.through(places.map(((x, y)) => Point { x: x * 1000, y: y * 1000 }))
     else panic("it doesn't cross itself")
   Plan { ..Plan(47), boundary, promise: 9, corner_limit }
 }
@@ -428,10 +428,7 @@ test "a hole's corners are rounded too" {
 test "corners that are west or south of zero are rounded, and keep their last zeros" {
   set_time_limit(120s)
   handles = [(0, 0), (36_000, 0), (36_000, 27_000), (0, 27_000)].map(((x, y)) => Point { x, y })
-  tab = open_export(Plan {
-    ..Plan(1),
-    boundary: Boundary.through(handles) else panic("it's whole"),
-  })
+  tab = open_export(Plan { ..Plan(1), boundary: Curve.through(handles) else panic("it's whole") })
 
   set_limit(tab, 3)
   tab.click("4")

@@ -103,7 +103,7 @@ fn describe(move: Move) -> Text {
   eighths = (8.0 * move.from.angle_to(move.to) / tau).round().to_int_clamped(-4, 4)
   way = "{move.from.meters_to(move.to).to_fixed(0)} m {compass[eighths.floor_mod(8)]}"
   index = if move.is_new { move.handle - 1 } else { move.handle }
-  name = handles.name_of(Handle { border: move.border, index })
+  name = handles.name_of(Handle { curve_id: move.curve_id, index })
   if move.is_new { "Add a handle after {name}, {way}" } else { "Move handle {name} by {way}" }
 }
 

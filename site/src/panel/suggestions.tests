@@ -1,6 +1,6 @@
 import json
 import test_tabs { BrowserTab, becomes_true, css, open_tab, wait }
-import ../rules/boundary { Boundary }
+import ../rules/curve { Curve }
 import ../rules/geometry { Point }
 import ../rules/plan { Plan }
 import ../rules/zone { Zone, handles_round }
@@ -76,7 +76,7 @@ test "a suggestion does what its words, its arrow and its preview say" {
 test "a suggestion that adds a handle puts it where it says, and leaves the others alone" {
   // The first of these goes in the span that closes the ring.
   (number, after) = each((2, 6), (3, 3))
-  boundary = Boundary.circle(Point { x: 18_000, y: 13_500 }, 1000.0, 6) else panic("it fits")
+  boundary = Curve.circle(Point { x: 18_000, y: 13_500 }, 1000.0, 6) else panic("it fits")
   plan = Plan { ..Plan(3), boundary, promise: 4, priority: :reach }
   tab = open_with(plan)
   (handles, plus) = (drawn_handles(tab), drawn_points(tab, ".outline")[16 * after - 8])
@@ -147,7 +147,7 @@ fn fitted_zone() -> Zone {
     (13_147, 22_699), (9941, 20_665), (10_515, 19_146), (7037, 12_891), (7430, 6172),
     (7725, 5128), (10_511, 4287), (13_867, 642),
   ]
-  Zone(Boundary.through(places.map(((x, y)) => Point { x, y })) else panic("they're allowed"))
+  Zone(Curve.through(places.map(((x, y)) => Point { x, y })) else panic("they're allowed"))
 }
 
 test "a new cut-out is where its words, its arrow and its preview say" {
@@ -206,7 +206,7 @@ test "a preview shows only while its row is pointed at, however that ends" {
     :other_panel => tab.press_in("Town", "enter")
     :no_suggestions => {
       // This zone is far from the few homes that a kitchen on the island can reach.
-      boundary = Boundary.circle(Point { x: 1000, y: 26_000 }, 60.0, 3) else panic("it fits")
+      boundary = Curve.circle(Point { x: 1000, y: 26_000 }, 60.0, 3) else panic("it fits")
       island = Plan { ..Plan(1), boundary, kitchens: [Point { x: 28_500, y: 10_000 }] }
       tab.store(:local, "plan", json.encode(island))
       wait(1s)

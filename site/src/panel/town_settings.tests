@@ -1,5 +1,5 @@
 import test_tabs { css, open_tab }
-import ../rules/boundary { Boundary }
+import ../rules/curve { Curve }
 import ../rules/geometry { Point }
 import ../rules/plan { Plan, Seed }
 import ../testing/judging { expect_homes_judged, expected_verdicts }
@@ -109,7 +109,7 @@ test "a new kitchen avoids the corner with no way out that's nearest the slowest
 
 fn zone_around_one_home(seed: Seed, pick: Int) -> Plan {
   homes = builder.build(seed).homes
-  boundary = Boundary.circle(homes[pick % homes.size].place, 40.0, 3) else panic("it has room")
+  boundary = Curve.circle(homes[pick % homes.size].place, 40.0, 3) else panic("it has room")
   Plan { ..Plan(seed), boundary }
 }
 

@@ -129,13 +129,13 @@ spec fn does_as_it_says(remedy: Remedy, before: Zone, changed: Zone) -> Bool {
 // One handle goes from where the move says to where it says, and the others, on every curve, stay
 // where they were.
 spec fn moves_as_it_says(move: Move, before: Zone, changed: Zone) -> Bool {
-  if not (move.fits(before) and changed.has(move.border)) { return false }
+  if not (move.fits(before) and changed.has(move.curve_id)) { return false }
   (at, handles, moved) =
-    (move.handle, before.curve(move.border).handles, changed.curve(move.border))
+    (move.handle, before.curve(move.curve_id).handles, changed.curve(move.curve_id))
   rest = if move.is_new { handles[at..] } else { handles[at + 1..] }
   moved.handles == handles[..at] + [move.to] + rest
-    and changed.boundary == before.boundary_with(move.border, moved)
-    and changed.cut_outs == before.cut_outs_with(move.border, moved)
+    and changed.boundary == before.boundary_with(move.curve_id, moved)
+    and changed.cut_outs == before.cut_outs_with(move.curve_id, moved)
 }
 
 fn tally_for(zone: Zone, homes: [TimedHome], promise: Minutes) -> Tally {
@@ -154,20 +154,20 @@ fn after(zone: Zone, remedy: Remedy) -> Zone? {
 }
 
 fn after_move(zone: Zone, move: Move) -> Zone? {
-  drawn = zone.curve(move.border)
+  drawn = zone.curve(move.curve_id)
   edited = if move.is_new {
     (try drawn.with_span_split(move.handle - 1)).with_handle_moved(move.handle, move.to)
   } else {
     drawn.with_handle_moved(move.handle, move.to)
   }
 
-  zone.with_curve(move.border, edited) catch _ { return none }
+  zone.with_curve(move.curve_id, edited) catch _ { return none }
 }
 
 // Two remedies that end close together would mend the same homes.
 fn are_alike(first: Remedy, second: Remedy) -> Bool {
   match (first, second) {
-    (:move(a), :move(b)) => (a.border, a.handle, a.is_new) == (b.border, b.handle, b.is_new)
+    (:move(a), :move(b)) => (a.curve_id, a.handle, a.is_new) == (b.curve_id, b.handle, b.is_new)
       or a.to.meters_to(b.to) < 300.0
     (:cut_out(a), :cut_out(b)) => a.center.meters_to(b.center) < 300.0
     else => false

@@ -2,7 +2,7 @@ import codec
 import math { pi }
 import sha256
 import ../town/builder
-import ./boundary { Boundary }
+import ./curve { Curve }
 import ./drafting
 import ./geojson
 import ./geometry { Point }
@@ -13,7 +13,7 @@ import ./zone { handles_round }
 const center = Point { x: 18_000, y: 13_500 }
 
 fn circle(handle_count: Size) -> Zone {
-  Zone(Boundary.circle(center, 1000.0, handle_count) else panic("it fits on the map"))
+  Zone(Curve.circle(center, 1000.0, handle_count) else panic("it fits on the map"))
 }
 
 fn Suggestion.move(self) -> Move {
@@ -75,7 +75,7 @@ test "a cut-out's handle is sent out for slow homes, and pulled in past quick on
   radius = zone.cut_outs[1].handles[0].meters_to(center)
   wrong = each(home(radius + 20.0, -pi / 2.0, none), home(radius - 15.0, -pi / 2.0, 60))
   best = suggest(zone, List.filled(2, wrong), 5, :balance)[0]
-  expect best.move().border == :cut_out(1) and best.tally.misplaced() == 0
+  expect best.move().curve_id == :cut_out(1) and best.tally.misplaced() == 0
   expect best.zone.boundary == zone.boundary and best.zone.cut_outs[0] == zone.cut_outs[0]
 }
 
@@ -84,7 +84,7 @@ test "the boundary isn't pulled through a cut-out, but still goes as far as it m
   homes = List.filled(3, home(950.0, 0.0, none))
     + List.filled(9, home(750.0, 0.0, none))
     + List.filled(30, home(620.0, 0.0, none))
-  expect suggest(zone, homes, 5, :balance).any(it => it.move().border == :boundary)
+  expect suggest(zone, homes, 5, :balance).any(it => it.move().curve_id == :boundary)
 }
 
 // The quick homes all round it keep the boundary from coming in for it.

@@ -1,56 +1,99 @@
-// The smooth, closed curve that runs through a ring of handles.
-//
-// It's a centripetal Catmull-Rom spline, which makes no loops or cusps between two handles. It's
-// traced as many short edges, and those very edges are both drawn and used to judge the homes.
-import ./geometry { Point }
+// A smooth, closed curve that the manager draws, as a zone's boundary or as one of its cut-outs. An
+// edit that would tangle it is refused.
+import math { tau }
+import ./geometry { Point, is_simple }
+import ./spline
 
-pub const points_per_span = 16
+pub const fewest_handles = 3
+pub const most_handles = 40
 
-// Span i runs from handle i to the next. Moving a handle bends two spans on each side of it.
-pub fn trace(handles: [Point]) -> List<Point> {
-  claim result.size == handles.size * points_per_span
+// Handles that were any closer would hide each other.
+const least_meters_apart = 50.0
 
-  var points = List<Point>()
-  for span in 0..handles.size { points.extend(trace_span(handles, span)) }
-  points
+// `outline` is the curve traced as many short edges, which are what's drawn and what judges the
+// homes.
+pub type Curve { pub readonly handles: List<Point>, pub readonly outline: List<Point> }
+  claim fewest_handles <= @handles.size <= most_handles
+  claim every handle in @handles { handle.is_on_map() }
+  claim @outline == spline.trace(@handles)
+  claim is_simple(@outline)
+
+// Only the handles are saved, and they're checked again when they're read back.
+pub Curve is StandIn {
+  fn stand_in(self) -> List<Point> { @handles }
+  fn from_stand_in(take handles: List<Point>) -> Curve? { Curve.through(handles) }
 }
 
-// The points of one span, from its own handle up to just before the next.
-pub fn trace_span(handles: [Point], span: Int) -> List<Point> {
-  (before, from) = (geometry.corner_before(handles, span), handles[span])
-  (to, after) = (geometry.corner_after(handles, span), handles[(span + 2) % handles.size])
-  knots = (knot_gap(before, from), knot_gap(from, to), knot_gap(to, after))
-  across = Cubic(before.x, from.x, to.x, after.x, knots)
-  down = Cubic(before.y, from.y, to.y, after.y, knots)
-  List.filled_by(points_per_span, step => {
-    share = F64(step) / F64(points_per_span)
-    Point.near(across.at(share), down.at(share))
-  })
+// The limits are written out again, so that a slip in a constant would be noticed.
+pub spec fn are_allowed(handles: [Point]) -> Bool {
+  3 <= handles.size <= 40
+    and (every handle in handles { 0 <= handle.x <= 36_000 and 0 <= handle.y <= 27_000 })
+    and (every i, handle in handles { handle.meters_to(handles[(i + 1) % handles.size]) >= 50.0 })
+    and geometry.never_meets_itself(spline.trace(handles))
 }
 
-// Two handles in one place still get a gap, so that nothing is divided by zero.
-fn knot_gap(from: Point, to: Point) -> F64 { max(from.meters_to(to), 0.01).sqrt() }
+pub fn Curve.through(take handles: List<Point>) -> Curve? {
+  claim (result is not none) == are_allowed(handles)
+  claim if result is some(curve) { curve.handles == handles }
 
-// One coordinate along a span, given by its value and its slope at each end.
-data Cubic { start: F64, end: F64, start_slope: F64, end_slope: F64 }
+  if not (fewest_handles <= handles.size <= most_handles) { return none }
+  if not handles.all(handle => handle.is_on_map()) or is_crowded(handles) { return none }
+  outline = spline.trace(handles)
+  if not is_simple(outline) { return none }
+  Curve { handles, outline }
+}
 
-fn Cubic.new(before: Int, from: Int, to: Int, after: Int, knots: (F64, F64, F64)) -> Cubic {
-  Cubic {
-    start: F64(from),
-    end: F64(to),
-    start_slope: knots.1 * slope(F64(from - before), knots.0, F64(to - from), knots.1),
-    end_slope: knots.1 * slope(F64(to - from), knots.1, F64(after - to), knots.2),
+fn is_crowded(handles: [Point]) -> Bool {
+  for index, handle in handles {
+    if handle.meters_to(geometry.corner_after(handles, index)) < least_meters_apart { return true }
   }
+
+  false
 }
 
-// The slope at a handle, from how far the curve rises over the gap on each side of it.
-fn slope(rise_in: F64, gap_in: F64, rise_out: F64, gap_out: F64) -> F64 {
-  rise_in / gap_in + rise_out / gap_out - (rise_in + rise_out) / (gap_in + gap_out)
+pub fn Curve.circle(center: Point, meters: F64, handle_count: Size) -> Curve? {
+  Curve.through(List.filled_by(handle_count, index => {
+    center.moved(meters, tau * (F64(index) / F64(handle_count) - 0.25)).kept_on_map()
+  }))
 }
 
-fn Cubic.at(self, share: F64) -> F64 {
-  rest = 1.0 - share
-  @start * rest * rest * (1.0 + 2.0 * share)
-    + @end * share * share * (1.0 + 2.0 * rest)
-    + (@start_slope * rest - @end_slope * share) * share * rest
+// An edit gives just these handles, and is refused just if they aren't allowed.
+spec fn is_edit_to(edited: Curve?, handles: [Point]) -> Bool {
+  (edited is not none) == are_allowed(handles)
+    and if edited is some(curve) { curve.handles == handles }
+}
+
+pub fn Curve.with_handle_moved(self, index: Size, to: Point) -> Curve? {
+  require index < @handles.size
+  claim is_edit_to(result, @handles[..index] + [to.kept_on_map()] + @handles[index + 1..])
+
+  var handles = copy @handles
+  handles[index] = to.kept_on_map()
+  Curve.through(handles)
+}
+
+// The new handle comes just after the one that starts this span.
+pub fn Curve.with_span_split(self, span: Size) -> Curve? {
+  require span < @handles.size
+  claim is_edit_to(
+    result,
+    @handles[..span + 1] + [@middle_of(span).kept_on_map()] + @handles[span + 1..],
+  )
+
+  var handles = copy @handles
+  handles.insert(span + 1, @middle_of(span).kept_on_map())
+  Curve.through(handles)
+}
+
+pub fn Curve.without_handle(self, index: Size) -> Curve? {
+  require index < @handles.size
+  claim is_edit_to(result, @handles[..index] + @handles[index + 1..])
+
+  Curve.through(@handles[..index] + @handles[index + 1..])
+}
+
+pub fn Curve.middle_of(self, span: Size) -> Point {
+  require span < @handles.size
+
+  @outline[span * spline.points_per_span + spline.points_per_span / 2]
 }

@@ -1,16 +1,16 @@
 // Looks for places where a handle would leave fewer homes on the wrong side. It only proposes, and
 // advice.stet decides.
-import ./boundary { Boundary }
-import ./curve
+import ./curve { Curve }
 import ./gauge { Gauge, Wish }
 import ./geometry { Point, meters_along }
-import ./zone { Border, Zone }
+import ./spline
+import ./zone { CurveId, Zone }
 
 const direction_count = 12
 const homes_aimed_at = 30
 const move_meters = [30.0, 70.0, 130.0, 210.0, 320.0, 480.0]
 
-// Lengthening the boundary by this much has to win a home, which keeps it from growing tentacles.
+// Lengthening a curve by this much has to win a home, which keeps it from growing tentacles.
 const meters_a_home = 500.0
 
 // A kink of a right angle counts as this many homes, which keeps it from growing spikes.
@@ -19,21 +19,21 @@ const price_of_a_kink = 6.0
 // A new handle counts against its move as this many homes.
 const price_of_a_handle = 0.9
 
-// The best place may turn out to tangle the boundary, so each handle has a few in reserve.
+// The best place may turn out to tangle the curve, so each handle has a few in reserve.
 const proposals_a_handle = 3
 
 // If `is_new`, the handle is first added, by splitting the span before it.
-pub data Move { border: Border = :boundary, handle: Size, is_new: Bool, from: Point, to: Point }
+pub data Move { curve_id: CurveId = :boundary, handle: Size, is_new: Bool, from: Point, to: Point }
 
 // The words and the arrow start from `from`, so that has to be where the handle really starts.
 pub spec fn Move.fits(self, zone: Zone) -> Bool {
-  zone.has(@border)
+  zone.has(@curve_id)
     and @to.is_on_map()
     and if @is_new {
-      1 <= @handle <= zone.curve(@border).handles.size
-        and @from == zone.curve(@border).middle_of(@handle - 1).kept_on_map()
+      1 <= @handle <= zone.curve(@curve_id).handles.size
+        and @from == zone.curve(@curve_id).middle_of(@handle - 1).kept_on_map()
     } else {
-      zone.curve(@border).handles.get(@handle) == @from
+      zone.curve(@curve_id).handles.get(@handle) == @from
     }
 }
 
@@ -46,39 +46,40 @@ pub fn propose(zone: Zone, wishes: [Wish]) -> List<Move> {
   var proposals = List<Proposal>()
   var gauge = Gauge(wishes, zone.region())
   cost = gauge.cost
-  for border in zone.borders() {
-    drawn = zone.curve(border)
+  for curve_id in zone.curve_ids() {
+    drawn = zone.curve(curve_id)
     for handle in 0..drawn.handles.size {
       // The prover can find this by itself, but only after a long search.
       invariant every it in proposals { it.move.fits(zone) }
 
-      proposals.extend(try_places(edit gauge, zone, border, drawn.handles, handle, false, cost))
+      proposals.extend(try_places(edit gauge, zone, curve_id, drawn.handles, handle, false, cost))
 
       var split = copy drawn.handles
       split.insert(handle + 1, drawn.middle_of(handle).kept_on_map())
-      if split.size > border.most_handles() { continue }
+      if split.size > curve_id.most_handles() { continue }
       var split_gauge = copy gauge
       split_gauge.flip_ring(drawn.outline)
-      split_gauge.flip_ring(curve.trace(split))
-      proposals.extend(try_places(edit split_gauge, zone, border, split, handle + 1, true, cost))
+      split_gauge.flip_ring(spline.trace(split))
+      proposals.extend(try_places(edit split_gauge, zone, curve_id, split, handle + 1, true, cost))
     }
   }
 
   proposals.sorted_by(proposal => -proposal.worth).map(proposal => proposal.move)
 }
 
-// The gauge holds the zone with this border through these handles, and is left as it was.
+// The gauge holds the zone with this curve through these handles, and is left as it was.
 fn try_places(
   edit gauge: Gauge,
   zone: Zone,
-  border: Border,
+  curve_id: CurveId,
   handles: [Point],
   handle: Size,
   is_new: Bool,
   cost_to_beat: Int,
 ) -> List<Proposal> {
   claim every it in result {
-    it.move == Move { border, handle, is_new, from: handles[handle], to: it.move.to.kept_on_map() }
+    it.move
+      == Move { curve_id, handle, is_new, from: handles[handle], to: it.move.to.kept_on_map() }
   }
 
   stretch = stretch_around(handles, handle)
@@ -89,7 +90,7 @@ fn try_places(
   gauge.flip(stretch)
   for to in places.map(place => place.kept_on_map()) {
     invariant every it in proposals {
-      it.move == Move { border, handle, is_new, from, to: it.move.to.kept_on_map() }
+      it.move == Move { curve_id, handle, is_new, from, to: it.move.to.kept_on_map() }
     }
 
     trial[handle] = to
@@ -99,7 +100,7 @@ fn try_places(
     price = untidiness(bent) - allowance
     if F64(gain) > price {
       proposals.push(Proposal {
-        move: Move { border, handle, is_new, from, to },
+        move: Move { curve_id, handle, is_new, from, to },
         worth: F64(gain) - price,
       })
     }
@@ -113,14 +114,14 @@ fn try_places(
     trial[handle] = proposal.move.to
 
     // Among cut-outs there's so little room that all of a handle's reserve might be refused.
-    if zone.cut_outs.is_empty() or allows(zone, border, trial) { kept.push(proposal) }
+    if zone.cut_outs.is_empty() or allows(zone, curve_id, trial) { kept.push(proposal) }
   }
 
   kept
 }
 
-fn allows(zone: Zone, border: Border, handles: [Point]) -> Bool {
-  _ = zone.with_curve(border, Boundary.through(handles)) catch _ { return false }
+fn allows(zone: Zone, curve_id: CurveId, handles: [Point]) -> Bool {
+  _ = zone.with_curve(curve_id, Curve.through(handles)) catch _ { return false }
   true
 }
 
@@ -146,7 +147,7 @@ fn stretch_around(handles: [Point], handle: Int) -> List<Point> {
   span_count = min(4, handles.size)
   var points = List<Point>()
   for step in 0..span_count {
-    points.extend(curve.trace_span(handles, (handle - 2 + step).floor_mod(handles.size)))
+    points.extend(spline.trace_span(handles, (handle - 2 + step).floor_mod(handles.size)))
   }
 
   points.push(handles[(handle - 2 + span_count).floor_mod(handles.size)])

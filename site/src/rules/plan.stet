@@ -2,8 +2,8 @@
 import json { Json }
 import ../town/builder
 import ./advice { Priority }
-import ./boundary { Boundary }
 import ./corner_limit { CornerLimit }
+import ./curve { Curve }
 import ./geometry { Point, map_height, map_width }
 import ./grid { DecimalPlaces }
 import ./survey { Minutes }
@@ -19,8 +19,8 @@ pub fn kitchen_letter(index: Int) -> Str { "ABCD"[index..index + 1] }
 
 pub data Plan is Json {
   seed: Seed,
-  boundary: Boundary,
-  cut_outs: List<Boundary> = [],
+  boundary: Curve,
+  cut_outs: List<Curve> = [],
   kitchens: Kitchens,
   closed_bridges: List<Text> = [],
   promise: Minutes = 5,
@@ -89,6 +89,6 @@ pub fn Plan.is_same_as(self, other: Plan) -> Bool {
     and other.closed_bridges.all(name => @closed_bridges.has(name))
 }
 
-pub fn first_boundary() -> Boundary {
-  Boundary.circle(center, 1200.0, 16) else panic("a circle in the middle fits on the map")
+pub fn first_boundary() -> Curve {
+  Curve.circle(center, 1200.0, 16) else panic("a circle in the middle fits on the map")
 }

@@ -1,7 +1,7 @@
 import math { tau }
 import random
 import ../testing/model { is_encircled, lies_on }
-import ./boundary { Boundary }
+import ./curve { Curve }
 import ./drafting { draft }
 import ./geometry { Point, contains, is_simple }
 import ./tradeoff { changed_counts, fewest_exact }
@@ -69,13 +69,13 @@ test "any boundary gets a polygon at every limit" (radii: [Radius; 7]) {
   set_time_limit(120s)
   handles =
     List.filled_by(7, i => at(18, 13).moved(F64(radii[i]), tau * F64(i) / 7.0).kept_on_map())
-  expect_polygons_for((Boundary.through(handles) else return).outline)
+  expect_polygons_for((Curve.through(handles) else return).outline)
 }
 
 test "so does one that's been pulled all over the map, whichever way it runs" (seed: u16) {
   set_time_limit(120s)
   var rng = random.new(seed)
-  var boundary = Boundary.circle(at(18, 13), 1000.0, 3 + rng.below(10)) else panic("it fits")
+  var boundary = Curve.circle(at(18, 13), 1000.0, 3 + rng.below(10)) else panic("it fits")
   for _ in 0..60 {
     (handle, to) = (rng.below(boundary.handles.size), at(rng.below(37), rng.below(28)))
     boundary = boundary.with_handle_moved(handle, to) else continue
@@ -88,7 +88,7 @@ test "so does a narrow spiral, where cutting a corner would often cross the othe
   arm = List.filled_by(20, i => (300.0 + 45.0 * F64(i), 0.9 * F64(i)))
   outer = arm.map(((meters, angle)) => at(18, 13).moved(meters + 60.0, angle))
   inner = arm.map(((meters, angle)) => at(18, 13).moved(meters, angle))
-  spiral = Boundary.through(outer + inner.reversed()) else panic("it doesn't cross itself")
+  spiral = Curve.through(outer + inner.reversed()) else panic("it doesn't cross itself")
   expect_polygons_for(spiral.outline)
 }
 
@@ -110,7 +110,7 @@ test "no polygon touches a home, even if they stand all along the curve" (
 }
 
 test "corners leave the curve to keep homes in" {
-  outline = (Boundary.circle(at(18, 13), 1000.0, 12) else panic("it fits on the map")).outline
+  outline = (Curve.circle(at(18, 13), 1000.0, 12) else panic("it fits on the map")).outline
   drafts = draft(solid(outline), grid_of_homes())
   expect fewest_exact(changed_counts(drafts, 6, solid(outline), grid_of_homes())) is some(count)
     and count <= 24
@@ -153,16 +153,16 @@ test "a hole is never exported if it's tangled, out of place, on a home or one t
 // The cut-outs are often large, and near the boundary or each other.
 pub fn pulled_about(seed: Int) -> Zone {
   var rng = random.new(seed)
-  var zone = Zone(Boundary.circle(at(18, 13), 1000.0, 3 + rng.below(6)) else panic("it fits"))
+  var zone = Zone(Curve.circle(at(18, 13), 1000.0, 3 + rng.below(6)) else panic("it fits"))
   for _ in 0..150 {
     (meters, angle) = (1000.0 * rng.float(), tau * rng.float())
-    border = zone.borders()[rng.below(zone.borders().size)]
-    handle = rng.below(zone.curve(border).handles.size)
-    moved = zone.curve(border).handles[handle].moved(meters / 2.0, angle)
+    curve_id = zone.curve_ids()[rng.below(zone.curve_ids().size)]
+    handle = rng.below(zone.curve(curve_id).handles.size)
+    moved = zone.curve(curve_id).handles[handle].moved(meters / 2.0, angle)
     zone = (if rng.below(4) == 0 {
       zone.with_cut_out(handles_round(at(18, 13).moved(meters, angle), 90.0, 4))
     } else {
-      zone.with_curve(border, zone.curve(border).with_handle_moved(handle, moved))
+      zone.with_curve(curve_id, zone.curve(curve_id).with_handle_moved(handle, moved))
     }) catch _ {
       continue
     }

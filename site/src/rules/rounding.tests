@@ -1,7 +1,7 @@
 import math { tau }
 import random
 import ../testing/model { is_within, lies_on }
-import ./boundary { Boundary }
+import ./curve { Curve }
 import ./drafting { draft }
 import ./geometry { twice_area }
 import ./polygon { Polygon, at, choose, drafted, pulled_about, solid, square }
@@ -91,9 +91,7 @@ fn tiny_zone(seed: Int) -> Zone {
   heading = tau * rng.float()
   bend = if seed % 2 == 0 { 2.0 } else { 0.2 }
   middle = start.moved(52.0, heading)
-  Zone(
-    Boundary.through([start, middle, middle.moved(52.0, heading + bend)]) else panic("it's whole")
-  )
+  Zone(Curve.through([start, middle, middle.moved(52.0, heading + bend)]) else panic("it's whole"))
 }
 
 test "a tiny or crowded zone gets a rounded polygon at every limit, with its rings in their places" {

@@ -1,7 +1,7 @@
 // The area that takes orders: a boundary, less its cut-outs. An edit is refused if it would leave a
 // cut-out touching another curve, or on the wrong side of one.
 import math { tau }
-import ./boundary { Boundary, most_handles }
+import ./curve { Curve, most_handles }
 import ./geometry { Point }
 import ./region { Region, lie_apart, lies_inside }
 
@@ -9,37 +9,37 @@ pub const most_cut_outs = 5
 const most_cut_out_handles = 12
 
 // The oldest cut-out comes first.
-pub type Zone { pub readonly boundary: Boundary, pub readonly cut_outs: List<Boundary> }
+pub type Zone { pub readonly boundary: Curve, pub readonly cut_outs: List<Curve> }
   claim can_have(@boundary, @cut_outs)
 
-// One of a zone's curves.
-pub type Border = boundary | cut_out(Size)
+// Says which of a zone's curves is meant.
+pub type CurveId = boundary | cut_out(Size)
 
-pub fn Border.most_handles(self) -> Int {
+pub fn CurveId.most_handles(self) -> Int {
   if self == :boundary { most_handles } else { most_cut_out_handles }
 }
 
 pub type Refusal = too_many | tangled | not_inside | not_apart
 
-pub fn can_have(boundary: Boundary, cut_outs: [Boundary]) -> Bool {
+pub fn can_have(boundary: Curve, cut_outs: [Curve]) -> Bool {
   claim result == are_allowed(boundary, cut_outs)
 
   fault_in(boundary, cut_outs) is none
 }
 
 // The limits are written out again, so that a slip in a constant would be noticed.
-pub spec fn are_allowed(boundary: Boundary, cut_outs: [Boundary]) -> Bool {
+pub spec fn are_allowed(boundary: Curve, cut_outs: [Curve]) -> Bool {
   cut_outs.size <= 5
     and (every it in cut_outs { it.handles.size <= 12 })
     and are_inside(boundary, cut_outs)
     and are_apart(cut_outs)
 }
 
-spec fn are_inside(boundary: Boundary, cut_outs: [Boundary]) -> Bool {
+spec fn are_inside(boundary: Curve, cut_outs: [Curve]) -> Bool {
   every it in cut_outs { lies_inside(it.outline, boundary.outline) }
 }
 
-spec fn are_apart(cut_outs: [Boundary]) -> Bool {
+spec fn are_apart(cut_outs: [Curve]) -> Bool {
   every later in 0..cut_outs.size {
     every earlier in 0..later {
       lie_apart(cut_outs[earlier].outline, cut_outs[later].outline)
@@ -47,7 +47,7 @@ spec fn are_apart(cut_outs: [Boundary]) -> Bool {
   }
 }
 
-fn fault_in(boundary: Boundary, cut_outs: [Boundary]) -> Refusal? {
+fn fault_in(boundary: Curve, cut_outs: [Curve]) -> Refusal? {
   claim (result is none) == are_allowed(boundary, cut_outs)
 
   // The reason that's given is a true one.
@@ -63,18 +63,18 @@ fn fault_in(boundary: Boundary, cut_outs: [Boundary]) -> Refusal? {
   none
 }
 
-fn region_of(boundary: Boundary, cut_outs: [Boundary]) -> Region {
+fn region_of(boundary: Curve, cut_outs: [Curve]) -> Region {
   Region { outer: boundary.outline, holes: cut_outs.map(it => it.outline) }
 }
 
-pub fn Zone.new(take boundary: Boundary, take cut_outs: List<Boundary> = []) -> Zone {
+pub fn Zone.new(take boundary: Curve, take cut_outs: List<Curve> = []) -> Zone {
   proved require can_have(boundary, cut_outs)
   claim result.boundary == boundary and result.cut_outs == cut_outs
 
   Zone { boundary, cut_outs }
 }
 
-fn Zone.checked(take boundary: Boundary, take cut_outs: List<Boundary>) -> Zone {
+fn Zone.checked(take boundary: Curve, take cut_outs: List<Curve>) -> Zone {
   claim succeeds == are_allowed(boundary, cut_outs)
   claim if succeeds { result.boundary == boundary and result.cut_outs == cut_outs }
 
@@ -88,47 +88,47 @@ pub fn Zone.region(self) -> Region {
   region_of(@boundary, @cut_outs)
 }
 
-pub fn Zone.borders(self) -> List<Border> {
-  claim every border in result { @has(border) }
+pub fn Zone.curve_ids(self) -> List<CurveId> {
+  claim every curve_id in result { @has(curve_id) }
 
-  [Border.boundary] + List.filled_by(@cut_outs.size, index => Border.cut_out(index))
+  [CurveId.boundary] + List.filled_by(@cut_outs.size, index => CurveId.cut_out(index))
 }
 
-pub fn Zone.has(self, border: Border) -> Bool {
-  if border is :cut_out(index) { index < @cut_outs.size } else { true }
+pub fn Zone.has(self, curve_id: CurveId) -> Bool {
+  if curve_id is :cut_out(index) { index < @cut_outs.size } else { true }
 }
 
-pub fn Zone.curve(self, border: Border) -> read Boundary {
-  require @has(border)
+pub fn Zone.curve(self, curve_id: CurveId) -> read Curve {
+  require @has(curve_id)
 
-  if border is :cut_out(index) { @cut_outs[index] } else { @boundary }
+  if curve_id is :cut_out(index) { @cut_outs[index] } else { @boundary }
 }
 
 // The boundary and the cut-outs that there would be with this curve in place of one of them.
-pub spec fn Zone.boundary_with(self, border: Border, curve: Boundary) -> Boundary {
-  if border == :boundary { curve } else { @boundary }
+pub spec fn Zone.boundary_with(self, curve_id: CurveId, curve: Curve) -> Curve {
+  if curve_id == :boundary { curve } else { @boundary }
 }
 
-pub spec fn Zone.cut_outs_with(self, border: Border, curve: Boundary) -> [Boundary] {
-  require @has(border)
+pub spec fn Zone.cut_outs_with(self, curve_id: CurveId, curve: Curve) -> [Curve] {
+  require @has(curve_id)
 
-  :cut_out(index) = border else return @cut_outs
+  :cut_out(index) = curve_id else return @cut_outs
   @cut_outs[..index] + [curve] + @cut_outs[index + 1..]
 }
 
 // `edited` is what an edit of that curve gave, which is none if it would be tangled.
-pub fn Zone.with_curve(self, border: Border, edited: Boundary?) -> Zone {
-  require @has(border)
+pub fn Zone.with_curve(self, curve_id: CurveId, edited: Curve?) -> Zone {
+  require @has(curve_id)
   claim succeeds
     == (edited is some(curve)
-      and are_allowed(@boundary_with(border, curve), @cut_outs_with(border, curve)))
+      and are_allowed(@boundary_with(curve_id, curve), @cut_outs_with(curve_id, curve)))
   claim if succeeds and edited is some(curve) {
-    result.boundary == @boundary_with(border, curve)
-      and result.cut_outs == @cut_outs_with(border, curve)
+    result.boundary == @boundary_with(curve_id, curve)
+      and result.cut_outs == @cut_outs_with(curve_id, curve)
   }
 
   curve = edited else fail Refusal.tangled
-  :cut_out(index) = border else return Zone.checked(curve, @cut_outs)
+  :cut_out(index) = curve_id else return Zone.checked(curve, @cut_outs)
   Zone.checked(@boundary, @cut_outs[..index] + [curve] + @cut_outs[index + 1..])
 }
 
@@ -139,10 +139,10 @@ pub fn handles_round(center: Point, meters: F64, count: Size) -> List<Point> {
 
 pub fn Zone.with_cut_out(self, handles: [Point]) -> Zone {
   claim succeeds
-    == (Boundary.through(handles) is some(curve) and are_allowed(@boundary, @cut_outs + [curve]))
+    == (Curve.through(handles) is some(curve) and are_allowed(@boundary, @cut_outs + [curve]))
   claim if succeeds { result.is_cut_from(self, handles) }
 
-  Zone.checked(@boundary, @cut_outs + [Boundary.through(handles) else fail Refusal.tangled])
+  Zone.checked(@boundary, @cut_outs + [Curve.through(handles) else fail Refusal.tangled])
 }
 
 // It's the other zone with one more cut-out, which has these handles.
@@ -170,7 +170,7 @@ pub fn Zone.with_cut_out_round(self, home: Point) -> Zone? {
 }
 
 spec fn Zone.has_room_for(self, handles: [Point]) -> Bool {
-  Boundary.through(handles) is some(curve) and are_allowed(@boundary, @cut_outs + [curve])
+  Curve.through(handles) is some(curve) and are_allowed(@boundary, @cut_outs + [curve])
 }
 
 pub fn Zone.without_cut_out(self, index: Size) -> Zone {

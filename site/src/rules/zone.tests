@@ -3,13 +3,13 @@ import ../testing/model { is_encircled }
 
 const center = Point { x: 18_000, y: 13_500 }
 
-fn round(middle: Point, meters: F64, handle_count: Size = 6) -> Boundary {
-  Boundary.circle(middle, meters, handle_count) else panic("it fits on the map")
+fn round(middle: Point, meters: F64, handle_count: Size = 6) -> Curve {
+  Curve.circle(middle, meters, handle_count) else panic("it fits on the map")
 }
 
 fn east(meters: F64) -> Point { center.moved(meters, 0.0) }
 
-fn zone_with(cut_outs: List<Boundary>) -> Zone { Zone.checked(round(center, 1000.0, 12), cut_outs) }
+fn zone_with(cut_outs: List<Curve>) -> Zone { Zone.checked(round(center, 1000.0, 12), cut_outs) }
 
 test "a new cut-out has six handles, clockwise from due north, and 90 m away" {
   zone = zone_with([]).with_cut_out_round(center) else panic("there's room")
@@ -30,7 +30,7 @@ test "it's 60 m if that's all that fits, by the boundary or by another cut-out" 
 
 test "a circle isn't squashed to fit on the map, even where the boundary bulges off it" {
   corners = [(0, 0), (36_000, 0), (36_000, 27_000), (0, 27_000)].map(((x, y)) => Point { x, y })
-  zone = Zone(Boundary.through(corners) else panic("it's a rectangle"))
+  zone = Zone(Curve.through(corners) else panic("it's a rectangle"))
   expect zone.with_cut_out_round(Point { x: 18_000, y: 600 })?.cut_outs[0].handles[0].y == 60
   expect zone.with_cut_out_round(Point { x: 18_000, y: 500 }) is none
 }
@@ -67,10 +67,10 @@ test "however handles are pulled about, all of each cut-out stays inside and cle
   var zone = zone_with([-500.0, 0.0, 500.0].map(meters => round(east(meters), 90.0)))
   var accepted_count = 0
   for _ in 0..80 {
-    border = zone.borders()[rng.below(4)]
-    handle = rng.below(zone.curve(border).handles.size)
-    to = zone.curve(border).handles[handle].moved(900.0 * rng.float(), tau * rng.float())
-    zone = zone.with_curve(border, zone.curve(border).with_handle_moved(handle, to)) catch _ {
+    curve_id = zone.curve_ids()[rng.below(4)]
+    handle = rng.below(zone.curve(curve_id).handles.size)
+    to = zone.curve(curve_id).handles[handle].moved(900.0 * rng.float(), tau * rng.float())
+    zone = zone.with_curve(curve_id, zone.curve(curve_id).with_handle_moved(handle, to)) catch _ {
       continue
     }
 

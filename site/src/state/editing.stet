@@ -1,8 +1,8 @@
 // Moving, adding and removing the pieces on the map, and why an edit is refused.
 import widgets/toasts
-import ../rules/boundary { fewest_handles }
+import ../rules/curve { fewest_handles }
 import ../rules/geometry { Point }
-import ../rules/zone { Border, Refusal }
+import ../rules/zone { CurveId, Refusal }
 import ./drags
 import ./pieces { Handle, Piece }
 import ./selection
@@ -20,10 +20,10 @@ fn explain(refusal: Refusal, tangled: Str) -> Text {
 // Returns why not, if the piece can't go there.
 pub fn move(piece: Piece, to: Point) -> Text? {
   match piece {
-    :handle(Handle { border, index }) => {
-      name = if border == :boundary { "The boundary" } else { "A cut-out" }
-      edited = session.zone.curve(border).with_handle_moved(index, to)
-      reshaped = session.zone.with_curve(border, edited) catch refusal {
+    :handle(Handle { curve_id, index }) => {
+      name = if curve_id == :boundary { "The boundary" } else { "A cut-out" }
+      edited = session.zone.curve(curve_id).with_handle_moved(index, to)
+      reshaped = session.zone.with_curve(curve_id, edited) catch refusal {
         return explain(refusal, "{name} can’t cross itself, and handles need a little room.")
       }
 
@@ -53,9 +53,9 @@ pub fn nudge(piece: Piece, to: Point, event: KeyEvent) {
 }
 
 // Returns false, and says why, if the span has no room for a new handle.
-pub fn split(border: Border, span: Size) -> Bool {
-  edited = session.zone.curve(border).with_span_split(span)
-  reshaped = session.zone.with_curve(border, edited) catch refusal {
+pub fn split(curve_id: CurveId, span: Size) -> Bool {
+  edited = session.zone.curve(curve_id).with_span_split(span)
+  reshaped = session.zone.with_curve(curve_id, edited) catch refusal {
     toasts.show(explain(refusal, "There’s no room for another handle here."))
     return false
   }
@@ -64,22 +64,22 @@ pub fn split(border: Border, span: Size) -> Bool {
   true
 }
 
-pub fn add_handle(border: Border, span: Size) {
-  if drags.on_map is not none or not split(border, span) { return }
+pub fn add_handle(curve_id: CurveId, span: Size) {
+  if drags.on_map is not none or not split(curve_id, span) { return }
   session.settle()
-  Window.focus(Handle { border, index: span + 1 }.element_id())
+  Window.focus(Handle { curve_id, index: span + 1 }.element_id())
 }
 
 pub fn remove_handle(handle: Handle) {
   if drags.on_map is not none { return }
-  curve = session.zone.curve(handle.border)
-  noun = if handle.border == :boundary { "boundary" } else { "cut-out" }
+  curve = session.zone.curve(handle.curve_id)
+  noun = if handle.curve_id == :boundary { "boundary" } else { "cut-out" }
   if curve.handles.size == fewest_handles {
     return toasts.show("A {noun} needs at least {fewest_handles} handles.")
   }
 
   reshaped = session.zone.with_curve(
-    handle.border,
+    handle.curve_id,
     curve.without_handle(handle.index),
   ) catch refusal {
     return toasts.show(explain(refusal, "Without that handle, the {noun} would be tangled."))

@@ -1,7 +1,7 @@
 // Fit it for me: what it comes to, what it outlasts and what stops it.
 import json
 import test_tabs { BrowserTab, becomes_true, css, open_tab, wait }
-import ../rules/boundary { Boundary }
+import ../rules/curve { Curve }
 import ../rules/geometry { Point }
 import ../rules/plan { Plan }
 import ../rules/survey { Verdict }
@@ -185,7 +185,7 @@ fn act_out(tab: BrowserTab, interlude: Interlude) -> (Int, Int)? {
 // Its fit takes seven moves, which are quick to find.
 fn small_plan() -> Plan {
   kitchen = Plan(1).kitchens[0]
-  boundary = Boundary.circle(kitchen, 250.0, 3) else panic("it fits")
+  boundary = Curve.circle(kitchen, 250.0, 3) else panic("it fits")
   Plan { ..Plan(1), boundary, kitchens: [kitchen], promise: 2 }
 }
 

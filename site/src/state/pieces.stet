@@ -1,9 +1,9 @@
 // The things on the map that can be moved.
-import ../rules/zone { Border }
+import ../rules/zone { CurveId }
 
-pub data Handle { border: Border, index: Size }
+pub data Handle { curve_id: CurveId, index: Size }
 pub type Piece = handle(Handle) | kitchen(Size)
 
 pub fn Handle.element_id(self) -> HtmlName {
-  if @border is :cut_out(number) { "cut-out-{number}-handle-{@index}" } else { "handle-{@index}" }
+  if @curve_id is :cut_out(number) { "cut-out-{number}-handle-{@index}" } else { "handle-{@index}" }
 }

@@ -1,6 +1,6 @@
 // Plans and places that several files' tests start from.
 import math { pi }
-import ../rules/boundary { Boundary }
+import ../rules/curve { Curve }
 import ../rules/geometry { Point }
 import ../rules/plan { Plan }
 import ../rules/zone { handles_round }
@@ -38,7 +38,7 @@ pub fn plan_cut_through(address: Str) -> Plan {
 // The starting plan, with a boundary through these places.
 pub fn plan_through(places: [(Int, Int)]) -> Plan {
   handles = places.map(((x, y)) => Point { x, y })
-  Plan { ..Plan(1), boundary: Boundary.through(handles) else panic("they're allowed") }
+  Plan { ..Plan(1), boundary: Curve.through(handles) else panic("they're allowed") }
 }
 
 // The starting plan, with a round cut-out in the middle of the map.

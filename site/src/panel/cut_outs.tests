@@ -95,7 +95,7 @@ test "a home that's right on a cut-out's curve is still included" {
 }
 
 test "a kitchen may stand in a cut-out, and no ride changes" {
-  cut = Plan(1).zone().with_cut_out_round(Plan(1).kitchens[0]) else panic("there's room")
+  cut = Plan(1).zone().with_cut_out_round(Plan(1).kitchens[0])
   tab = open_with(Plan(1).with_zone(cut))
   expect scores(tab)[1] > starting_scores[1]
   expect_homes_judged(tab, Plan(1))

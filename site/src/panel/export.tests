@@ -471,7 +471,9 @@ test "where rounding by hand would put an edge on a home, one corner steps aside
   homes = builder.build(2).homes
   var zone = Plan(2).zone()
   for index in 0..40 {
-    zone = zone.with_cut_out_round(homes[(137 * index + 300) % homes.size].place) else continue
+    zone = zone.with_cut_out_round(homes[(137 * index + 300) % homes.size].place) catch _ {
+      continue
+    }
   }
 
   plan = Plan { ..Plan(2).with_zone(zone), corner_limit: 80 }

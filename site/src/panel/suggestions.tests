@@ -1,9 +1,9 @@
 import json
 import test_tabs { BrowserTab, becomes_true, css, open_tab, wait }
-import ../rules/curve { Curve }
+import ../rules/curve { Curve, handles_round }
 import ../rules/geometry { Point }
 import ../rules/plan { Plan }
-import ../rules/zone { Zone, handles_round }
+import ../rules/zone { Zone }
 import ../testing/judging { expect_homes_judged }
 import ../testing/model { is_encircled }
 import ../testing/plans { place_of }

@@ -2,13 +2,12 @@ import codec
 import math { pi }
 import sha256
 import ../town/builder
-import ./curve { Curve }
+import ./curve { Curve, handles_round }
 import ./drafting
 import ./geojson
 import ./geometry { Point }
 import ./plan { Plan }
 import ./polygon
-import ./zone { handles_round }
 
 const center = Point { x: 18_000, y: 13_500 }
 

@@ -51,10 +51,14 @@ fn is_crowded(handles: [Point]) -> Bool {
   false
 }
 
+// The handles go clockwise from due north.
+pub fn handles_round(center: Point, meters: F64, count: Size) -> List<Point> {
+  List.filled_by(count, index => center.moved(meters, tau * (F64(index) / F64(count) - 0.25)))
+}
+
+// A handle that would be off the map stops at its edge.
 pub fn Curve.circle(center: Point, meters: F64, handle_count: Size) -> Curve? {
-  Curve.through(List.filled_by(handle_count, index => {
-    center.moved(meters, tau * (F64(index) / F64(handle_count) - 0.25)).kept_on_map()
-  }))
+  Curve.through(handles_round(center, meters, handle_count).map(handle => handle.kept_on_map()))
 }
 
 // An edit gives just these handles, and is refused just if they aren't allowed.

@@ -20,7 +20,7 @@ test "any change to the map is work, and any change at all makes another plan" {
   start = Plan(1)
   moved =
     start.boundary.with_handle_moved(0, Point { x: 18_000, y: 2699 }) else panic("it has room")
-  cut = start.zone().with_cut_out_round(center) else panic("it has room")
+  cut = start.zone().with_cut_out_round(center)
   (changed, is_work) = each(
     (start.with_zone(cut), true),
     (Plan { ..start, boundary: moved }, true),
@@ -46,7 +46,7 @@ test "a saved plan's cut-outs read back, unless they're too many or out of place
     ([12, 13].list(), false),
     ([12, 2].list(), false),
   )
-  handles = places.map(x => zone.handles_round(Point { ..center, x: x * 1000 }, 90.0, 6))
+  handles = places.map(x => curve.handles_round(Point { ..center, x: x * 1000 }, 90.0, 6))
   text = json.encode(start).replace(`"cut_outs":[]`, `"cut_outs":` + json.encode(handles))
   read_back = json.try_decode<Plan>(text)
   expect read_back.map(plan => plan.cut_outs.map(it => it.handles))

@@ -1,8 +1,9 @@
 // Looks for pockets of slow homes that a round cut-out would take out of the zone. It only
 // proposes, and advice.stet decides. Moves of its handles can then fit a cut-out more closely.
+import ./curve { handles_round }
 import ./gauge { Wish }
 import ./geometry { Point }
-import ./zone { Zone, handles_round }
+import ./zone { Zone }
 
 // Each radius, with as many handles as have room on it, up to six.
 const sizes = [(36.0, 4), (52.0, 6), (70.0, 6), (90.0, 6), (120.0, 6), (160.0, 6), (220.0, 6)]

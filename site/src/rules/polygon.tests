@@ -1,11 +1,11 @@
 import math { tau }
 import random
 import ../testing/model { is_encircled, lies_on }
-import ./curve { Curve }
+import ./curve { Curve, handles_round }
 import ./drafting { draft }
 import ./geometry { Point, contains, is_simple }
 import ./tradeoff { changed_counts, fewest_exact }
-import ./zone { Zone, handles_round }
+import ./zone { Zone }
 
 pub fn at(x: Int, y: Int) -> Point { Point { x: x * 1000, y: y * 1000 } }
 

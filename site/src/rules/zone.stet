@@ -1,7 +1,6 @@
 // The area that takes orders: a boundary, less its cut-outs. An edit is refused if it would leave a
 // cut-out touching another curve, or on the wrong side of one.
-import math { tau }
-import ./curve { Curve, most_handles }
+import ./curve { Curve, handles_round, most_handles }
 import ./geometry { Point }
 import ./region { Region, lie_apart, lies_inside }
 
@@ -19,7 +18,13 @@ pub fn CurveId.most_handles(self) -> Int {
   if self == :boundary { most_handles } else { most_cut_out_handles }
 }
 
-pub type Refusal = too_many | tangled | not_inside | not_apart
+// `not_a_curve` is for handles that break the rules of any curve, which curve.stet has.
+pub type Refusal =
+  | too_many_cut_outs
+  | too_many_cut_out_handles
+  | not_a_curve
+  | not_inside
+  | not_apart
 
 pub fn can_have(boundary: Curve, cut_outs: [Curve]) -> Bool {
   claim result == are_allowed(boundary, cut_outs)
@@ -51,12 +56,16 @@ fn fault_in(boundary: Curve, cut_outs: [Curve]) -> Refusal? {
   claim (result is none) == are_allowed(boundary, cut_outs)
 
   // The reason that's given is a true one.
-  claim (result == :too_many) == (cut_outs.size > 5)
+  claim (result == :too_many_cut_outs) == (cut_outs.size > 5)
+  claim if result == :too_many_cut_out_handles {
+    any it in cut_outs { it.handles.size > 12 }
+  }
+
   claim if result == :not_inside { not are_inside(boundary, cut_outs) }
   claim if result == :not_apart { not are_apart(cut_outs) }
 
-  if cut_outs.size > most_cut_outs { return :too_many }
-  if cut_outs.any(it => it.handles.size > most_cut_out_handles) { return :tangled }
+  if cut_outs.size > most_cut_outs { return :too_many_cut_outs }
+  if cut_outs.any(it => it.handles.size > most_cut_out_handles) { return :too_many_cut_out_handles }
   area = region_of(boundary, cut_outs)
   if not area.has_holes_inside() { return :not_inside }
   if not area.has_holes_apart() { return :not_apart }
@@ -116,7 +125,7 @@ pub spec fn Zone.cut_outs_with(self, curve_id: CurveId, curve: Curve) -> [Curve]
   @cut_outs[..index] + [curve] + @cut_outs[index + 1..]
 }
 
-// `edited` is what an edit of that curve gave, which is none if it would be tangled.
+// `edited` is what an edit of that curve gave, which is none if the curve's own rules refused it.
 pub fn Zone.with_curve(self, curve_id: CurveId, edited: Curve?) -> Zone {
   require @has(curve_id)
   claim succeeds
@@ -127,22 +136,20 @@ pub fn Zone.with_curve(self, curve_id: CurveId, edited: Curve?) -> Zone {
       and result.cut_outs == @cut_outs_with(curve_id, curve)
   }
 
-  curve = edited else fail Refusal.tangled
+  curve = edited else fail Refusal.not_a_curve
   :cut_out(index) = curve_id else return Zone.checked(curve, @cut_outs)
   Zone.checked(@boundary, @cut_outs[..index] + [curve] + @cut_outs[index + 1..])
-}
-
-// The handles go clockwise from due north.
-pub fn handles_round(center: Point, meters: F64, count: Size) -> List<Point> {
-  List.filled_by(count, index => center.moved(meters, tau * (F64(index) / F64(count) - 0.25)))
 }
 
 pub fn Zone.with_cut_out(self, handles: [Point]) -> Zone {
   claim succeeds
     == (Curve.through(handles) is some(curve) and are_allowed(@boundary, @cut_outs + [curve]))
   claim if succeeds { result.is_cut_from(self, handles) }
+  claim (fails :too_many_cut_outs) == (@cut_outs.size == 5)
 
-  Zone.checked(@boundary, @cut_outs + [Curve.through(handles) else fail Refusal.tangled])
+  // This reason comes first, since no other handles would do either.
+  if @cut_outs.size == most_cut_outs { fail Refusal.too_many_cut_outs }
+  Zone.checked(@boundary, @cut_outs + [Curve.through(handles) else fail Refusal.not_a_curve])
 }
 
 // It's the other zone with one more cut-out, which has these handles.
@@ -153,20 +160,19 @@ pub spec fn Zone.is_cut_from(self, other: Zone, handles: [Point]) -> Bool {
     and @cut_outs[other.cut_outs.size].handles == handles
 }
 
-// It's none if there's no room, or the zone has all the cut-outs that it may.
-pub fn Zone.with_cut_out_round(self, home: Point) -> Zone? {
+pub fn Zone.with_cut_out_round(self, home: Point) -> Zone {
   spec wide = handles_round(home, 90.0, 6)
   spec narrow = handles_round(home, 60.0, 6)
-  claim (result is not none) == (@has_room_for(wide) or @has_room_for(narrow))
-  claim if result is some(zone) {
-    zone.is_cut_from(self, if @has_room_for(wide) { wide } else { narrow })
+  claim succeeds == (@has_room_for(wide) or @has_room_for(narrow))
+  claim if succeeds {
+    result.is_cut_from(self, if @has_room_for(wide) { wide } else { narrow })
   }
 
-  for meters in [90.0, 60.0] {
-    return @with_cut_out(handles_round(home, meters, 6)) catch _ { continue }
-  }
+  claim (fails :too_many_cut_outs) == (@cut_outs.size == 5)
 
-  none
+  @with_cut_out(handles_round(home, 90.0, 6)) catch _ {
+    @with_cut_out(handles_round(home, 60.0, 6))
+  }
 }
 
 spec fn Zone.has_room_for(self, handles: [Point]) -> Bool {

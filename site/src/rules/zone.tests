@@ -1,3 +1,4 @@
+import math { tau }
 import random
 import ../testing/model { is_encircled }
 
@@ -12,7 +13,7 @@ fn east(meters: F64) -> Point { center.moved(meters, 0.0) }
 fn zone_with(cut_outs: List<Curve>) -> Zone { Zone.checked(round(center, 1000.0, 12), cut_outs) }
 
 test "a new cut-out has six handles, clockwise from due north, and 90 m away" {
-  zone = zone_with([]).with_cut_out_round(center) else panic("there's room")
+  zone = zone_with([]).with_cut_out_round(center)
   offsets = zone.cut_outs[0].handles.map(it => (it.x - center.x, it.y - center.y))
   expect offsets == [(0, -810), (701, -405), (701, 405), (0, 810), (-701, 405), (-701, -405)]
 }
@@ -20,28 +21,32 @@ test "a new cut-out has six handles, clockwise from due north, and 90 m away" {
 test "it's 60 m if that's all that fits, by the boundary or by another cut-out" {
   zone = zone_with([round(center, 90.0)])
   for home in [east(925.0), east(165.0)] {
-    expect zone.with_cut_out_round(home)?.cut_outs[1].handles[0] == Point { ..home, y: 12_960 }
+    expect zone.with_cut_out_round(home).cut_outs[1].handles[0] == Point { ..home, y: 12_960 }
   }
 
-  for home in [east(950.0), east(130.0), east(1200.0)] {
-    expect zone.with_cut_out_round(home) is none
-  }
+  expect zone.with_cut_out_round(east(950.0)) fails Refusal.not_inside
+  expect zone.with_cut_out_round(east(130.0)) fails Refusal.not_apart
+  expect zone.with_cut_out_round(east(1200.0)) fails Refusal.not_inside
 }
 
 test "a circle isn't squashed to fit on the map, even where the boundary bulges off it" {
   corners = [(0, 0), (36_000, 0), (36_000, 27_000), (0, 27_000)].map(((x, y)) => Point { x, y })
   zone = Zone(Curve.through(corners) else panic("it's a rectangle"))
-  expect zone.with_cut_out_round(Point { x: 18_000, y: 600 })?.cut_outs[0].handles[0].y == 60
-  expect zone.with_cut_out_round(Point { x: 18_000, y: 500 }) is none
+  expect zone.with_cut_out_round(Point { x: 18_000, y: 600 }).cut_outs[0].handles[0].y == 60
+  expect zone.with_cut_out_round(Point { x: 18_000, y: 500 }) fails Refusal.not_a_curve
 }
 
 test "there are five cut-outs at most, and each has 12 handles at most" {
   five = zone_with(List.filled_by(5, index => round(east(F64(index - 2) * 300.0), 90.0)))
   north = Point { ..center, y: 9000 }
-  expect five.with_cut_out(handles_round(north, 90.0, 6)) fails Refusal.too_many
+  expect five.with_cut_out(handles_round(north, 90.0, 6)) fails Refusal.too_many_cut_outs
+  expect five.with_cut_out_round(Point { ..center, y: 0 }) fails Refusal.too_many_cut_outs
   expect five.without_cut_out(1).cut_outs == five.cut_outs[..1] + five.cut_outs[2..]
   full = zone_with([round(center, 300.0, 12)])
-  expect full.with_curve(:cut_out(0), full.cut_outs[0].with_span_split(0)) fails Refusal.tangled
+  expect full.with_curve(
+    :cut_out(0),
+    full.cut_outs[0].with_span_split(0),
+  ) fails Refusal.too_many_cut_out_handles
 }
 
 test "no curve may jump past a cut-out, though it would meet none" {

@@ -6,7 +6,7 @@ import ../rules/geometry { Point }
 import ../rules/grid { DecimalPlaces }
 import ../rules/plan { Plan, most_kitchens }
 import ../rules/survey
-import ../rules/zone { Zone, most_cut_outs }
+import ../rules/zone { Refusal, Zone }
 import ./inspector
 import ./keeper
 import ./session
@@ -33,14 +33,17 @@ pub fn remove_kitchen(index: Size) {
 
 pub fn cut_out_round(home: Point) {
   session.commit(plan => {
-    if session.zone.cut_outs.size == most_cut_outs {
-      return toasts.show("There are five cut-outs already, which is the most that a zone can have.")
+    reshaped = session.zone.with_cut_out_round(home) catch refusal {
+      return toasts.show(why_no_cut_out(refusal))
     }
 
-    reshaped = session.zone.with_cut_out_round(home)
-      else return toasts.show("There’s no room for a cut-out here, clear of the other curves.")
     plan.set_zone(reshaped)
   })
+}
+
+table why_no_cut_out(refusal: Refusal) -> Str {
+  :too_many_cut_outs => "There are five cut-outs already, which is the most that a zone can have."
+  else               => "There’s no room for a cut-out here, clear of the other curves."
 }
 
 pub fn remove_cut_out(index: Size) {

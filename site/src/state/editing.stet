@@ -8,12 +8,13 @@ import ./pieces { Handle, Piece }
 import ./selection
 import ./session
 
-// `tangled` is what to say if the curve breaks its own rules.
-fn explain(refusal: Refusal, tangled: Str) -> Text {
+// `otherwise` is what to say if it's the edited curve itself that's at fault, and not where it
+// lies.
+fn explain(refusal: Refusal, otherwise: Str) -> Text {
   match refusal {
     :not_inside => "A cut-out has to stay inside the boundary, without touching it."
     :not_apart => "Cut-outs can’t touch or overlap each other."
-    else => tangled
+    else => otherwise
   }
 }
 

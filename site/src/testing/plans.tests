@@ -1,9 +1,8 @@
 // Plans and places that several files' tests start from.
 import math { pi }
-import ../rules/curve { Curve }
+import ../rules/curve { Curve, handles_round }
 import ../rules/geometry { Point }
 import ../rules/plan { Plan }
-import ../rules/zone { handles_round }
 import ../town/builder
 
 // Slow, missed, served and left out, for Everbridge's starting plan.
@@ -22,9 +21,7 @@ pub fn place_of(address: Str) -> Point {
 // The starting plan, with a cut-out at each of these homes.
 pub fn plan_cut_at(addresses: [Text]) -> Plan {
   var zone = Plan(1).zone()
-  for address in addresses {
-    zone = zone.with_cut_out_round(place_of(address)) else panic("{address} has no room")
-  }
+  for address in addresses { zone = zone.with_cut_out_round(place_of(address)) }
 
   Plan(1).with_zone(zone)
 }
@@ -32,7 +29,7 @@ pub fn plan_cut_at(addresses: [Text]) -> Plan {
 // The starting plan, with a cut-out whose northern handle is exactly on this home.
 pub fn plan_cut_through(address: Str) -> Plan {
   zone = Plan(1).zone().with_cut_out_round(place_of(address).moved(90.0, pi / 2.0))
-  Plan(1).with_zone(zone else panic("{address} has no room"))
+  Plan(1).with_zone(zone)
 }
 
 // The starting plan, with a boundary through these places.

@@ -37,6 +37,13 @@ pub spec fn Move.fits(self, zone: Zone) -> Bool {
     }
 }
 
+// A handle that's to be tried in other places. `handles` has all of its curve's, even if it's new.
+data Candidate { curve_id: CurveId, handles: [Point], handle: Size, is_new: Bool }
+
+fn Candidate.move_to(self, to: Point) -> Move {
+  Move { curve_id: @curve_id, handle: @handle, is_new: @is_new, from: @handles[@handle], to }
+}
+
 data Proposal { move: Move, worth: F64 }
 
 // The most promising come first.
@@ -52,7 +59,8 @@ pub fn propose(zone: Zone, wishes: [Wish]) -> List<Move> {
       // The prover can find this by itself, but only after a long search.
       invariant every it in proposals { it.move.fits(zone) }
 
-      proposals.extend(try_places(edit gauge, zone, curve_id, drawn.handles, handle, false, cost))
+      existing = Candidate { curve_id, handles: drawn.handles, handle, is_new: false }
+      proposals.extend(try_places(edit gauge, zone, existing, cost))
 
       var split = copy drawn.handles
       split.insert(handle + 1, drawn.middle_of(handle).kept_on_map())
@@ -60,28 +68,24 @@ pub fn propose(zone: Zone, wishes: [Wish]) -> List<Move> {
       var split_gauge = copy gauge
       split_gauge.flip_ring(drawn.outline)
       split_gauge.flip_ring(spline.trace(split))
-      proposals.extend(try_places(edit split_gauge, zone, curve_id, split, handle + 1, true, cost))
+      added = Candidate { curve_id, handles: split, handle: handle + 1, is_new: true }
+      proposals.extend(try_places(edit split_gauge, zone, added, cost))
     }
   }
 
   proposals.sorted_by(proposal => -proposal.worth).map(proposal => proposal.move)
 }
 
-// The gauge holds the zone with this curve through these handles, and is left as it was.
+// The gauge holds the zone with the candidate's curve through its handles, and is left as it was.
 fn try_places(
   edit gauge: Gauge,
   zone: Zone,
-  curve_id: CurveId,
-  handles: [Point],
-  handle: Size,
-  is_new: Bool,
+  candidate: Candidate,
   cost_to_beat: Int,
 ) -> List<Proposal> {
-  claim every it in result {
-    it.move
-      == Move { curve_id, handle, is_new, from: handles[handle], to: it.move.to.kept_on_map() }
-  }
+  claim every it in result { it.move == candidate.move_to(it.move.to.kept_on_map()) }
 
+  Candidate { curve_id, handles, handle, is_new } = candidate
   stretch = stretch_around(handles, handle)
   allowance = untidiness(stretch) - if is_new { price_of_a_handle } else { 0.0 }
   var trial = handles.list(), proposals = List<Proposal>()
@@ -89,9 +93,7 @@ fn try_places(
   places = from.circles(move_meters, direction_count) + places_past(from, gauge.wrong_places())
   gauge.flip(stretch)
   for to in places.map(place => place.kept_on_map()) {
-    invariant every it in proposals {
-      it.move == Move { curve_id, handle, is_new, from, to: it.move.to.kept_on_map() }
-    }
+    invariant every it in proposals { it.move == candidate.move_to(it.move.to.kept_on_map()) }
 
     trial[handle] = to
     bent = stretch_around(trial, handle)
@@ -99,10 +101,7 @@ fn try_places(
     if gain <= 0 { continue }
     price = untidiness(bent) - allowance
     if F64(gain) > price {
-      proposals.push(Proposal {
-        move: Move { curve_id, handle, is_new, from, to },
-        worth: F64(gain) - price,
-      })
+      proposals.push(Proposal { move: candidate.move_to(to), worth: F64(gain) - price })
     }
   }
 

@@ -4,7 +4,7 @@ import ../state/panel_tab { Tab }
 import ../state/selection
 import ./cut_outs { CutOuts }
 import ./export { Export }
-import ./misplaced { Misplaced }
+import ./home_list { HomeList }
 import ./promise { Promise }
 import ./scoreboard { Scoreboard }
 import ./suggestions { Suggestions }
@@ -30,7 +30,7 @@ pub view Panel() {
           <CutOuts/>
         }
         :town => <TownSettings/>
-        :homes => <Misplaced/>
+        :homes => <HomeList/>
         :export => <Export/>
       }
     </tabs.Panel>

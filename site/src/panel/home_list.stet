@@ -1,10 +1,10 @@
-// The homes that are on the wrong side of the boundary, or all of them, which is how the keys reach
-// a home that a mouse would point at.
+// The Homes tab. It lists the homes that are on the wrong side, or all of them, which is how the
+// keys reach a home that a mouse would point at.
 import ../rules/survey { Verdict }
 import ../state/session
 import ./home_table { HomeRow, HomeTable }
 
-pub view Misplaced() {
+pub view HomeList() {
   var lists_all = false
   live rows = listed_rows(@lists_all)
 
